@@ -1,0 +1,56 @@
+// These tests run the real main on a simulated network, disk and clock.
+import tasks
+import server/scenarios { power_loss, set_disk_fault, start, write_bytes }
+
+with scenarios
+
+fn with_server(scenario: fn()) {
+  scenarios.run(main, settings: ["--listen", "127.0.0.1:8090"], scenario)
+}
+
+// Sends a request on the named connection, which stays open. Returns the reply, which is empty if
+// none came within a second. Reading a reply takes 100 ms.
+fn send(connection: Str, request: Str) -> Text {
+  write_bytes(connection, "{request}\n", 1s).bytes().utf8_lossy().trim_end()
+}
+
+test "a job's id isn't used again after a power failure" {
+  with_server(() => {
+    expect send("before", "PUT acme ann a\nPUT acme\nPUT acme ann b") == "OK 1\nERR args\nOK 2"
+    power_loss()
+    start([])
+    expect send("after", "PUT acme ann c") == "OK 3"
+  })
+}
+
+test "producers that put at once each get a different id" {
+  with_server(() => {
+    replies = simulate(only: [], () => tasks.map_index(3, i => send("p{i}", "PUT acme ann x")))
+    expect replies.sorted() == ["OK 1", "OK 2", "OK 3"]
+  })
+}
+
+test "a line that isn't a command closes the connection, and the lines after it aren't run" {
+  with_server(() => {
+    reply = write_bytes("stranger", "HELLO\nPUT acme ann a\n", 1s)
+    expect reply.bytes() == "ERR unknown\n" and reply.is_closed()
+    expect send("producer", "PUT acme ann b") == "OK 1"
+  })
+}
+
+test "a line that's too long closes the connection" {
+  with_server(() => {
+    reply = write_bytes("producer", "PUT acme ann {"x".repeat(70_000)}\n", 1s)
+    expect reply.bytes() == "ERR too_long\n" and reply.is_closed()
+  })
+}
+
+test "a job that can't be saved isn't accepted" {
+  with_server(() => {
+    expect send("producer", "PUT acme ann a") == "OK 1"
+    set_disk_fault(:full)
+    expect send("producer", "PUT acme ann b") == "ERR unavailable"
+    set_disk_fault(:ok)
+    expect send("producer", "PUT acme ann c") == "OK 2"
+  })
+}
