@@ -1,10 +1,30 @@
 // Carries out each request on the State, and words its reply. Nothing here waits for a client or
 // reads the clock.
-import ./protocol { Command }
-import ./state { State }
+import ./protocol { Command, Query }
+import ./state { Delivery, State }
 
-pub fn run(edit state: State, command: Command) -> Text {
+pub fn run(edit state: State, command: Command, now: Moment) -> Text {
   match command {
     :put(owner, payload) => "OK {state.put(owner, payload)}"
+    :end(id, outcome) => "OK {state.end_attempt(id, outcome, now)}"
+  }
+}
+
+// Returns none if no job is ready.
+pub fn take_job(edit state: State, now: Moment) -> Text? {
+  Delivery { id, owner, payload } = try state.deliver(now)
+  "RUN {id.0} {id.1} {owner.customer} {owner.user} {payload}"
+}
+
+pub fn answer(state: State, query: Query) -> Text {
+  match query {
+    :job(id) => {
+      job = state.job(id)
+      "OK {job.owner.customer} {job.owner.user} {job.stage.name} {job.attempts}"
+    }
+    :attempt(id) => {
+      attempt = state.attempt(id)
+      "OK {attempt.outcome?.name else "running"} {attempt.recorded}"
+    }
   }
 }

@@ -1,7 +1,22 @@
-// A job, apart from its payload.
+// A job, apart from its payload and its attempts.
+import server/store
 import ./labels { Owner }
 
 // Jobs are numbered from 1, in the order that they were accepted.
 pub type JobId = distinct Int
 
-pub data Job { owner: Owner }
+// A job and one of its attempts, which are numbered from 1. A worker names both, so that it can't
+// end an attempt that has since been given to another worker.
+pub type AttemptId = (JobId, Int)
+
+pub type Stage = ready | running | done
+
+pub data Job { owner: Owner, stage: Stage = :ready, attempts: Size = 0 }
+
+pub data JobIndexes { ready: store.Index<JobId> }
+
+pub JobIndexes is store.Indexes<JobId, Job> {
+  fn add_keys(edit self, id: JobId, job: Job) {
+    if job.stage is :ready { @ready.add(id) }
+  }
+}

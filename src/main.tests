@@ -1,6 +1,6 @@
 // These tests run the real main on a simulated network, disk and clock.
 import tasks
-import server/scenarios { power_loss, set_disk_fault, start, write_bytes }
+import server/scenarios { power_loss, set_disk_fault, start, wait, write_bytes }
 
 with scenarios
 
@@ -12,6 +12,10 @@ fn with_server(scenario: fn()) {
 // none came within a second. Reading a reply takes 100 ms.
 fn send(connection: Str, request: Str) -> Text {
   write_bytes(connection, "{request}\n", 1s).bytes().utf8_lossy().trim_end()
+}
+
+fn number_in(reply: Str, position: Size) -> Int {
+  reply.words().get(position)?.to_int() else panic("no number there in {reply}")
 }
 
 test "a job's id isn't used again after a power failure" {
@@ -27,6 +31,27 @@ test "producers that put at once each get a different id" {
   with_server(() => {
     replies = simulate(only: [], () => tasks.map_index(3, i => send("p{i}", "PUT acme ann x")))
     expect replies.sorted() == ["OK 1", "OK 2", "OK 3"]
+  })
+}
+
+test "workers that take at once never get the same job" {
+  with_server(() => {
+    expect send("producer", "PUT acme ann a\nPUT acme ann b") == "OK 1\nOK 2"
+    replies = simulate(only: [], () => tasks.map_index(3, i => send("w{i}", "TAKE")))
+    expect replies.sorted() == ["NONE", "RUN 1 1 acme ann a", "RUN 2 1 acme ann b"]
+  })
+}
+
+test "a worker can acknowledge a job after a restart, and all of its time is recorded" {
+  with_server(() => {
+    expect send("before", "PUT acme ann a") == "OK 1"
+    expect send("before", "TAKE") == "RUN 1 1 acme ann a"
+    power_loss()
+    wait(5s)
+    start([])
+    expect send("after", "TAKE") == "NONE"
+    expect 5_100 <= number_in(send("after", "ACK 1 1"), 1) < 6_000
+    expect send("after", "JOB 1") == "OK acme ann done 1"
   })
 }
 

@@ -1,16 +1,32 @@
 // Parses a line into a request. README.md lists the commands.
+import ./attempts { Outcome }
+import ./jobs { AttemptId, JobId }
 import ./labels { Name, Owner, Payload }
 import ./rejection { Rejection }
 
 pub const max_line_size = "PUT   ".size + 2 * labels.max_name_size + labels.max_payload_size
 
-pub type Command = put(owner: Owner, payload: Payload)
+pub type Request = command(Command) | query(Query) | take_job
 
-pub fn parse(line: [u8]) -> Command {
-  (verb, arguments) = line.cut(' ')
-  if verb == "PUT" { return parse_put(arguments else fail Rejection.args) }
-  fail Rejection.unknown
+pub type Command = put(owner: Owner, payload: Payload) | end(id: AttemptId, outcome: Outcome)
+
+pub type Query = job(JobId) | attempt(AttemptId)
+
+pub fn parse(line: [u8]) -> Request {
+  if line.strip_prefix("PUT ") is some(arguments) { return :command(parse_put(arguments)) }
+
+  text = line.utf8_lossy()
+  match text.split(' ').list()[..] {
+    ["TAKE"] => :take_job
+    ["ACK", job, attempt] => :command(:end(parse_attempt_id(job, attempt), :done))
+    ["JOB", job] => :query(:job(parse_job_id(job)))
+    ["ATTEMPT", job, attempt] => :query(:attempt(parse_attempt_id(job, attempt)))
+    [word, ..] if is_command(word) => fail Rejection.args
+    else => fail Rejection.unknown
+  }
 }
+
+fn is_command(word: Str) -> Bool { word is "PUT" | "TAKE" | "ACK" | "JOB" | "ATTEMPT" }
 
 // The payload is the rest of the line, spaces and all.
 fn parse_put(arguments: [u8]) -> Command {
@@ -22,3 +38,11 @@ fn parse_put(arguments: [u8]) -> Command {
 }
 
 fn parse_name(word: Str) -> Name { Name.of(word) else fail Rejection.bad }
+
+fn parse_number(word: Str) -> Int { word.parse_digits(10) else fail Rejection.bad }
+
+fn parse_job_id(word: Str) -> JobId { JobId(parse_number(word)) }
+
+fn parse_attempt_id(job: Str, attempt: Str) -> AttemptId {
+  (parse_job_id(job), parse_number(attempt))
+}

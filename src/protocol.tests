@@ -1,5 +1,5 @@
 expect parse("PUT acme ann resize  a.png ")
-  == :put(Owner { customer: "acme", user: "ann" }, "resize  a.png ")
+  == :command(:put(Owner { customer: "acme", user: "ann" }, "resize  a.png "))
 
 test "a line that can't be parsed is told why" {
   for (line, rejection) in [
@@ -11,6 +11,10 @@ test "a line that can't be parsed is told why" {
     ("PUT  ann x", "bad"),
     ("PUT acmé ann x", "bad"),
     ("PUT acme ann x\ry", "bad"),
+    ("ACK 1", "args"),
+    ("ACK 1 1 ", "args"),
+    ("ACK 1 -1", "bad"),
+    ("JOB 99999999999999999999", "bad"),
   ] {
     expect rejection_of(line) == rejection
   }

@@ -3,6 +3,7 @@ import error
 import net
 import server/listener
 import server/rules
+import server/store
 import ./commands
 import ./protocol
 import ./rejection { Rejection }
@@ -36,8 +37,16 @@ pub fn handle_connection(edit connection: listener.Connection) {
 }
 
 fn respond(line: [u8]) -> Text {
-  command = protocol.parse(line)
-  database.change(rules.no_caller(), (state, _) => commands.run(edit state, command))
+  match protocol.parse(line) {
+    :command(command) =>
+      database.change(rules.no_caller(), (state, tx) => commands.run(edit state, command, tx.now))
+    :query(query) => store.read_state(database.state(), state => commands.answer(state, query))
+    :take_job => {
+      reply =
+        database.change(rules.no_caller(), (state, tx) => commands.take_job(edit state, tx.now))
+      reply else "NONE"
+    }
+  }
 }
 
 pub fn send_goodbye(socket: net.Conn, reason: listener.EndReason) {

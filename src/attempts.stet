@@ -1,0 +1,34 @@
+// One delivery of a job to a worker, and the time recorded for it.
+import server/store
+import ./labels { Owner }
+
+// Worker time, in milliseconds.
+pub type Ms = Size
+
+pub type Outcome = done
+
+pub type Attempt {
+  pub readonly owner: Owner,
+  pub readonly started: Moment,
+  pub readonly recorded: Ms = 0,
+  pub readonly outcome: Outcome? = none,  // This is none while the attempt is running.
+}
+
+pub Attempt is store.Row
+
+pub fn Attempt.new(owner: Owner, started: Moment) -> Attempt { Attempt { owner, started } }
+
+// Records that the attempt has run until `now`. Recorded time never shrinks, even if the clock is
+// set back. It's at least 1 ms, or a customer whose jobs took no time could keep its turn forever.
+pub fn Attempt.record_until(edit self, now: Moment) {
+  require @outcome is none
+
+  @recorded = max(max(@recorded, 1), (now - @started).ms())
+}
+
+pub fn Attempt.end(edit self, outcome: Outcome, now: Moment) {
+  require @outcome is none
+
+  @record_until(now)
+  @outcome = outcome
+}

@@ -1,0 +1,41 @@
+// A queue for tests to send requests to, with a clock that they move and no server or disk.
+import server/saved_state
+import ./commands
+import ./protocol
+import ./state { State }
+
+pub type Bench { pub state: State = State.new(), pub now: Moment = Moment.epoch() }
+
+pub fn Bench.new() -> Bench { Bench {} }
+
+// Handles a request as talk.stet does, and fails the test if its change breaks one of the rules.
+pub fn Bench.send(edit self, line: Str) -> Text {
+  var draft = copy @state
+  reply = respond(edit draft, line, @now) catch e { return "ERR {e.name}" }
+  @commit(draft)
+  reply
+}
+
+pub fn Bench.wait(edit self, time: Duration) { @now += time }
+
+fn Bench.commit(edit self, take draft: State) {
+  var tx = saved_state.fake_tx("", @now)
+  saved_state.run_rules(@state, draft, edit tx)
+  expect tx.broken_rule is none
+  @state = draft
+}
+
+fn respond(edit state: State, line: Str, now: Moment) -> Text {
+  match protocol.parse(line) {
+    :command(command) => commands.run(edit state, command, now)
+    :query(query) => commands.answer(state, query)
+    :take_job => commands.take_job(edit state, now) else "NONE"
+  }
+}
+
+// Returns a bench that has accepted these requests.
+pub fn bench_after(lines: [Str]) -> Bench {
+  var bench = Bench.new()
+  for line in lines { expect not bench.send(line).starts_with("ERR") }
+  bench
+}
