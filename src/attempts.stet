@@ -10,13 +10,22 @@ pub type Outcome = done
 pub type Attempt {
   pub readonly owner: Owner,
   pub readonly started: Moment,
+  pub readonly estimate: Ms,
   pub readonly recorded: Ms = 0,
   pub readonly outcome: Outcome? = none,  // This is none while the attempt is running.
 }
 
 pub Attempt is store.Row
 
-pub fn Attempt.new(owner: Owner, started: Moment) -> Attempt { Attempt { owner, started } }
+pub fn Attempt.new(owner: Owner, started: Moment, estimate: Ms) -> Attempt {
+  Attempt { owner, started, estimate }
+}
+
+// The part of the estimate that hasn't been used yet. The owner is charged this as well as the
+// recorded time, until the attempt ends.
+pub fn Attempt.reserved(self) -> Ms {
+  if @outcome is none { max(@estimate - @recorded, 0) } else { 0 }
+}
 
 // Records that the attempt has run until `now`. Recorded time never shrinks, even if the clock is
 // set back. It's at least 1 ms, or a customer whose jobs took no time could keep its turn forever.

@@ -16,6 +16,11 @@ pub fn Bench.send(edit self, line: Str) -> Text {
   reply
 }
 
+// Sends a request for a report, and returns one figure from each of its lines.
+pub fn Bench.figures(edit self, request: Str, label: Str) -> List<Int> {
+  @send(request).words().filter_map(word => word.strip_prefix("{label}=")?.to_int())
+}
+
 pub fn Bench.wait(edit self, time: Duration) { @now += time }
 
 fn Bench.commit(edit self, take draft: State) {

@@ -1,6 +1,9 @@
 // Carries out each request on the State, and words its reply. Nothing here waits for a client or
 // reads the clock.
 import ./protocol { Command, Query }
+import ./rejection { Rejection }
+import ./report
+import ./roster
 import ./state { Delivery, State }
 
 pub fn run(edit state: State, command: Command, now: Moment) -> Text {
@@ -22,9 +25,17 @@ pub fn answer(state: State, query: Query) -> Text {
       job = state.job(id)
       "OK {job.owner.customer} {job.owner.user} {job.stage.name} {job.attempts}"
     }
+    :customers(after) => report.page(state.customers, roster.all_customers, after)
+    :users(customer, after) => {
+      if not state.customers.accounts.has((roster.all_customers, customer)) {
+        fail Rejection.missing
+      }
+
+      report.page(state.users, customer, after)
+    }
     :attempt(id) => {
       attempt = state.attempt(id)
-      "OK {attempt.outcome?.name else "running"} {attempt.recorded}"
+      "OK {attempt.outcome?.name else "running"} {attempt.estimate} {attempt.recorded}"
     }
   }
 }

@@ -10,7 +10,11 @@ pub type Request = command(Command) | query(Query) | take_job
 
 pub type Command = put(owner: Owner, payload: Payload) | end(id: AttemptId, outcome: Outcome)
 
-pub type Query = job(JobId) | attempt(AttemptId)
+pub type Query =
+  | job(JobId)
+  | attempt(AttemptId)
+  | customers(after: Name?)
+  | users(customer: Name, after: Name?)
 
 pub fn parse(line: [u8]) -> Request {
   if line.strip_prefix("PUT ") is some(arguments) { return :command(parse_put(arguments)) }
@@ -21,12 +25,18 @@ pub fn parse(line: [u8]) -> Request {
     ["ACK", job, attempt] => :command(:end(parse_attempt_id(job, attempt), :done))
     ["JOB", job] => :query(:job(parse_job_id(job)))
     ["ATTEMPT", job, attempt] => :query(:attempt(parse_attempt_id(job, attempt)))
+    ["REPORT"] => :query(:customers(none))
+    ["REPORT", after] => :query(:customers(parse_name(after)))
+    ["USERS", customer] => :query(:users(parse_name(customer), none))
+    ["USERS", customer, after] => :query(:users(parse_name(customer), parse_name(after)))
     [word, ..] if is_command(word) => fail Rejection.args
     else => fail Rejection.unknown
   }
 }
 
-fn is_command(word: Str) -> Bool { word is "PUT" | "TAKE" | "ACK" | "JOB" | "ATTEMPT" }
+fn is_command(word: Str) -> Bool {
+  word is "PUT" | "TAKE" | "ACK" | "JOB" | "ATTEMPT" | "REPORT" | "USERS"
+}
 
 // The payload is the rest of the line, spaces and all.
 fn parse_put(arguments: [u8]) -> Command {

@@ -3,4 +3,4 @@ pub type Rejection =
   | unknown  // There's no such command.
   | args     // It has the wrong number of arguments.
   | bad      // An argument is malformed or out of range.
-  | missing  // There's no such job or attempt.
+  | missing  // There's no such job, attempt or customer.

@@ -1,10 +1,16 @@
-// The stored data, and the rules that every change to it has to follow.
+// The stored data, and the steps in a job's life.
+part rules
+
 import server/saved_state
 import server/store
+import ./accounts { Change }
 import ./attempts { Attempt, Ms, Outcome }
 import ./jobs { AttemptId, Job, JobId, JobIndexes }
 import ./labels { Owner, Payload }
 import ./rejection { Rejection }
+import ./roster { AccountId, customer_id, Roster, user_id }
+
+const first_estimate: Ms = 1_000  // For a customer none of whose attempts has ended yet.
 
 // Whatever grows with the number of jobs is on disk, so that an enormous import can't fill memory.
 pub type State {
@@ -13,6 +19,8 @@ pub type State {
   // These are apart from the jobs, so that a change to a job doesn't write its payload again.
   payloads: store.Table<JobId, Payload, store.OnDisk> = store.Table(),
   attempts: store.Table<AttemptId, Attempt, store.OnDisk> = store.Table(),
+  pub readonly customers: Roster = Roster(),
+  pub readonly users: Roster = Roster(),
   jobs_accepted: Size = 0,
 }
 
@@ -21,14 +29,6 @@ pub State is store.Tables
 pub const database = saved_state.Database<State>.new()
 
 pub fn State.new() -> State { State {} }
-
-pub State is saved_state.Stored {
-  // This runs after every change, and nothing is saved if a rule is broken.
-  fn rules(before: State, after: State, edit tx: saved_state.Tx) {
-    only_running = after.attempts.all_old_rows(before.attempts, attempt => attempt.outcome is none)
-    tx.guard_rule("an attempt that has ended never changes", only_running)
-  }
-}
 
 pub fn State.job(self, id: JobId) -> Job { @jobs.get(id) else fail Rejection.missing }
 
@@ -41,6 +41,7 @@ pub fn State.put(edit self, owner: Owner, payload: Payload) -> JobId {
   id = JobId(@jobs_accepted)
   @jobs.insert(id, Job { owner })
   @payloads.insert(id, payload)
+  @book(owner, Change { ready: 1 })
   id
 }
 
@@ -53,7 +54,10 @@ pub fn State.deliver(edit self, now: Moment) -> Delivery? {
   job.stage = :running
   job.attempts += 1
   @jobs.put(id, job)
-  @attempts.insert((id, job.attempts), Attempt(job.owner, now))
+
+  attempt = Attempt(job.owner, now, @estimate_for(job.owner))
+  @attempts.insert((id, job.attempts), attempt)
+  @book(job.owner, Change { ready: -1, running: 1, reserved: attempt.reserved() })
 
   payload = @payloads.get(id) else panic("a job keeps its payload until it's finished")
   Delivery { id: (id, job.attempts), owner: job.owner, payload }
@@ -61,12 +65,38 @@ pub fn State.deliver(edit self, now: Moment) -> Delivery? {
 
 // Returns the time recorded. A repeat changes nothing, so a worker that got no reply can ask again.
 pub fn State.end_attempt(edit self, id: AttemptId, outcome: Outcome, now: Moment) -> Ms {
-  var attempt = @attempt(id)
-  if attempt.outcome == outcome { return attempt.recorded }
+  before = @attempt(id)
+  if before.outcome == outcome { return before.recorded }
 
+  var attempt = before
   attempt.end(outcome, now)
   @attempts.put(id, attempt)
   @jobs.put(id.0, Job { ..@job(id.0), stage: :done })
   @payloads.remove(id.0)
+  @book(attempt.owner, Change {
+    ..settlement(before, attempt),
+    running: -1,
+    duration: attempt.recorded,
+  })
+
   attempt.recorded
+}
+
+// ## Charges
+
+// A user that hasn't been timed yet is assumed to be like the rest of its customer's.
+fn State.estimate_for(self, owner: Owner) -> Ms {
+  @users.accounts.get(user_id(owner))?.estimate
+    else @customers.accounts.get(customer_id(owner))?.estimate
+    else first_estimate
+}
+
+// The difference between what an attempt was charged before an edit and what it costs after.
+fn settlement(before: Attempt, after: Attempt) -> Change {
+  Change { used: after.recorded - before.recorded, reserved: after.reserved() - before.reserved() }
+}
+
+fn State.book(edit self, owner: Owner, change: Change) {
+  @customers.book(customer_id(owner), change)
+  @users.book(user_id(owner), change)
 }

@@ -1,0 +1,41 @@
+// The rules that every change to the State has to follow.
+part of state
+
+pub State is saved_state.Stored {
+  // This runs after every change, and nothing is saved if a rule is broken.
+  fn rules(before: State, after: State, edit tx: saved_state.Tx) {
+    only_running = after.attempts.all_old_rows(before.attempts, attempt => attempt.outcome is none)
+    tx.guard_rule("an attempt that has ended never changes", only_running)
+
+    charges_add_up = charges_match(before, after, before.customers, after.customers, customer_id)
+      and charges_match(before, after, before.users, after.users, user_id)
+    tx.guard_rule("the time charged equals the time recorded for attempts", charges_add_up)
+  }
+}
+
+// Whether a roster's charges have followed the attempts.
+inline fn charges_match(
+  before: State,
+  after: State,
+  old_roster: Roster,
+  roster: Roster,
+  account_of: pure fn(Owner) -> AccountId,
+) -> Bool {
+  used_matches = after.attempts.totals_match(
+    before.attempts,
+    key: attempt => account_of(attempt.owner),
+    amount: attempt => attempt.recorded,
+    totals: roster.accounts,
+    totals_before: old_roster.accounts,
+    total: account => account.totals.used,
+  )
+  reserved_matches = after.attempts.totals_match(
+    before.attempts,
+    key: attempt => account_of(attempt.owner),
+    amount: attempt => attempt.reserved(),
+    totals: roster.accounts,
+    totals_before: old_roster.accounts,
+    total: account => account.totals.reserved,
+  )
+  used_matches and reserved_matches
+}
