@@ -23,6 +23,25 @@ pub fn Bench.figures(edit self, request: Str, label: Str) -> List<Int> {
 
 pub fn Bench.wait(edit self, time: Duration) { @now += time }
 
+// Puts jobs whose payload is the number of milliseconds that `work` takes over each.
+pub fn Bench.put_jobs(edit self, owner: Str, count: Size, ms: Size) {
+  for _ in 0..count { expect @send("PUT {owner} {ms}").starts_with("OK") }
+}
+
+// Has one worker run this many jobs, one after another. Returns their owners, as "acme/ann".
+pub fn Bench.work(edit self, count: Size) -> List<Text> {
+  var owners = List<Text>()
+  for _ in 0..count {
+    reply = @send("TAKE")
+    ["RUN", job, attempt, customer, user, ms] = reply.words().list()[..] else panic("got {reply}")
+    @wait(Duration.from_ms(ms.to_int() else panic("the payload isn't a time")))
+    expect @send("ACK {job} {attempt}") == "OK {ms}"
+    owners.push("{customer}/{user}")
+  }
+
+  owners
+}
+
 fn Bench.commit(edit self, take draft: State) {
   var tx = saved_state.fake_tx("", @now)
   saved_state.run_rules(@state, draft, edit tx)

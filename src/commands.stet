@@ -10,6 +10,14 @@ pub fn run(edit state: State, command: Command, now: Moment) -> Text {
   match command {
     :put(owner, payload) => "OK {state.put(owner, payload)}"
     :end(id, outcome) => "OK {state.end_attempt(id, outcome, now)}"
+    :set_customer_weight(customer, weight) => {
+      state.set_customer_weight(customer, weight)
+      "OK"
+    }
+    :set_user_weight(owner, weight) => {
+      state.set_user_weight(owner, weight)
+      "OK"
+    }
   }
 }
 

@@ -1,4 +1,5 @@
 // Parses a line into a request. README.md lists the commands.
+import ./accounts { Weight }
 import ./attempts { Outcome }
 import ./jobs { AttemptId, JobId }
 import ./labels { Name, Owner, Payload }
@@ -8,7 +9,11 @@ pub const max_line_size = "PUT   ".size + 2 * labels.max_name_size + labels.max_
 
 pub type Request = command(Command) | query(Query) | take_job
 
-pub type Command = put(owner: Owner, payload: Payload) | end(id: AttemptId, outcome: Outcome)
+pub type Command =
+  | put(owner: Owner, payload: Payload)
+  | end(id: AttemptId, outcome: Outcome)
+  | set_customer_weight(customer: Name, weight: Weight)
+  | set_user_weight(owner: Owner, weight: Weight)
 
 pub type Query =
   | job(JobId)
@@ -23,6 +28,10 @@ pub fn parse(line: [u8]) -> Request {
   match text.split(' ').list()[..] {
     ["TAKE"] => :take_job
     ["ACK", job, attempt] => :command(:end(parse_attempt_id(job, attempt), :done))
+    ["WEIGHT", customer, weight] =>
+      :command(:set_customer_weight(parse_name(customer), parse_weight(weight)))
+    ["WEIGHT", customer, user, weight] =>
+      :command(:set_user_weight(parse_owner(customer, user), parse_weight(weight)))
     ["JOB", job] => :query(:job(parse_job_id(job)))
     ["ATTEMPT", job, attempt] => :query(:attempt(parse_attempt_id(job, attempt)))
     ["REPORT"] => :query(:customers(none))
@@ -35,7 +44,7 @@ pub fn parse(line: [u8]) -> Request {
 }
 
 fn is_command(word: Str) -> Bool {
-  word is "PUT" | "TAKE" | "ACK" | "JOB" | "ATTEMPT" | "REPORT" | "USERS"
+  word is "PUT" | "TAKE" | "ACK" | "WEIGHT" | "JOB" | "ATTEMPT" | "REPORT" | "USERS"
 }
 
 // The payload is the rest of the line, spaces and all.
@@ -43,13 +52,18 @@ fn parse_put(arguments: [u8]) -> Command {
   text = arguments.utf8() else fail Rejection.bad
   (customer, some(rest)) = text.cut(' ') else fail Rejection.args
   (user, some(payload)) = rest.cut(' ') else fail Rejection.args
-  owner = Owner { customer: parse_name(customer), user: parse_name(user) }
-  :put(owner, Payload.of(payload) else fail Rejection.bad)
+  :put(parse_owner(customer, user), Payload.of(payload) else fail Rejection.bad)
 }
 
 fn parse_name(word: Str) -> Name { Name.of(word) else fail Rejection.bad }
 
+fn parse_owner(customer: Str, user: Str) -> Owner {
+  Owner { customer: parse_name(customer), user: parse_name(user) }
+}
+
 fn parse_number(word: Str) -> Int { word.parse_digits(10) else fail Rejection.bad }
+
+fn parse_weight(word: Str) -> Weight { Weight.of(parse_number(word)) else fail Rejection.bad }
 
 fn parse_job_id(word: Str) -> JobId { JobId(parse_number(word)) }
 

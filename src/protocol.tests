@@ -14,6 +14,9 @@ test "a line that can't be parsed is told why" {
     ("ACK 1", "args"),
     ("ACK 1 1 ", "args"),
     ("ACK 1 -1", "bad"),
+    ("WEIGHT acme", "args"),
+    ("WEIGHT acme 0", "bad"),
+    ("WEIGHT acme ann 1001", "bad"),
     ("JOB 99999999999999999999", "bad"),
   ] {
     expect rejection_of(line) == rejection

@@ -12,7 +12,9 @@ pub fn page(roster: Roster, group: Str, after: Name?) -> Text {
   var reply = "OK {rows.size}"
   for ((_, name), account) in rows {
     totals = account.totals
-    reply.add("\n{name} used={totals.used} charged={totals.used + totals.reserved}")
+    reply.add(
+      "\n{name} weight={account.weight} used={totals.used} charged={totals.used + totals.reserved}"
+    )
     reply.add(" ready={totals.ready} running={totals.running}")
   }
 

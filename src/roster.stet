@@ -1,7 +1,7 @@
 // The accounts at one level of the hierarchy. The queue has one roster for customers and one for
 // users, which work the same way.
 import server/store
-import ./accounts { Account, Change }
+import ./accounts { Account, Change, Group, Service, Weight }
 import ./labels { Name, Owner }
 
 // The name of a group of accounts that compete with each other, and a name within that group. Each
@@ -13,15 +13,44 @@ pub const all_customers = ""
 pub fn customer_id(owner: Owner) -> AccountId { (all_customers, owner.customer) }
 pub fn user_id(owner: Owner) -> AccountId { (owner.customer, owner.user) }
 
-pub type Roster { pub readonly accounts: store.Table<AccountId, Account> = store.Table() }
+pub data AccountIndexes { line: store.Index<(Text, Service, Int)> }
+
+pub AccountIndexes is store.Indexes<AccountId, Account> {
+  fn add_keys(edit self, id: AccountId, account: Account) {
+    if account.is_waiting() {
+      (service, ticket) = account.place_in_line()
+      @line.add((id.0, service, ticket))
+    }
+  }
+}
+
+pub type Roster {
+  pub readonly accounts: store.Table<AccountId, Account, store.InMemory, AccountIndexes> =
+    store.Table(),
+  groups: store.Table<Text, Group> = store.Table(),
+}
 
 pub Roster is store.Tables
 
 pub fn Roster.new() -> Roster { Roster {} }
 
-// Applies a change to an account, which is opened if it's new.
+// Returns the least served of a group's accounts that have a job ready.
+pub fn Roster.first_in_line(self, group: Text) -> AccountId? {
+  @accounts.all_by(it => it.line).under(group).limit(1).keys().first()
+}
+
 pub fn Roster.book(edit self, id: AccountId, change: Change) {
-  var account = @accounts.get(id) else Account()
-  account.apply(change)
+  @update(id, (group, account) => group.book(edit account, change))
+}
+
+pub fn Roster.set_weight(edit self, id: AccountId, weight: Weight) {
+  @update(id, (group, account) => group.set_weight(edit account, weight))
+}
+
+// Edits an account along with its group. Either is created if it's new.
+fn Roster.update(edit self, id: AccountId, make_edit: fn(edit Group, edit Account)) {
+  var group = @groups.get(id.0) else Group(), account = @accounts.get(id) else Account()
+  make_edit(edit group, edit account)
   @accounts.put(id, account)
+  @groups.put(id.0, group)
 }

@@ -10,6 +10,11 @@ pub State is saved_state.Stored {
     charges_add_up = charges_match(before, after, before.customers, after.customers, customer_id)
       and charges_match(before, after, before.users, after.users, user_id)
     tx.guard_rule("the time charged equals the time recorded for attempts", charges_add_up)
+
+    lines_are_right = ready_counts_match(
+      before, after, before.customers, after.customers, customer_id,
+    ) and ready_counts_match(before, after, before.users, after.users, user_id)
+    tx.guard_rule("whoever has a job ready is in line", lines_are_right)
   }
 }
 
@@ -38,4 +43,22 @@ inline fn charges_match(
     total: account => account.totals.reserved,
   )
   used_matches and reserved_matches
+}
+
+// Whether a roster's counts of ready jobs, which decide who is in line, have followed the jobs.
+inline fn ready_counts_match(
+  before: State,
+  after: State,
+  old_roster: Roster,
+  roster: Roster,
+  account_of: pure fn(Owner) -> AccountId,
+) -> Bool {
+  after.jobs.totals_match(
+    before.jobs,
+    key: job => account_of(job.owner),
+    amount: job => if job.stage is :ready { 1 } else { 0 },
+    totals: roster.accounts,
+    totals_before: old_roster.accounts,
+    total: account => account.totals.ready,
+  )
 }

@@ -3,12 +3,12 @@ part rules
 
 import server/saved_state
 import server/store
-import ./accounts { Change }
+import ./accounts { Change, Weight }
 import ./attempts { Attempt, Ms, Outcome }
 import ./jobs { AttemptId, Job, JobId, JobIndexes }
-import ./labels { Owner, Payload }
+import ./labels { Name, Owner, Payload }
 import ./rejection { Rejection }
-import ./roster { AccountId, customer_id, Roster, user_id }
+import ./roster { AccountId, all_customers, customer_id, Roster, user_id }
 
 const first_estimate: Ms = 1_000  // For a customer none of whose attempts has ended yet.
 
@@ -47,9 +47,21 @@ pub fn State.put(edit self, owner: Owner, payload: Payload) -> JobId {
 
 pub data Delivery { id: AttemptId, owner: Owner, payload: Payload }
 
+// Returns the least served customer that has a job ready, and its least served user that has one.
+fn State.least_served(self) -> Owner? {
+  (_, customer) = try @customers.first_in_line(all_customers)
+  (_, user) = @users.first_in_line(customer) else panic("each of a customer's jobs is some user's")
+  Owner { customer, user }
+}
+
+fn State.oldest_ready_job(self, owner: Owner) -> JobId {
+  ids = @jobs.all_by(it => it.ready).under((owner.customer, owner.user)).limit(1).keys()
+  ids.first() else panic("a user that's in line has a job ready")
+}
+
 // Starts an attempt at the job that should run next. Returns none if no job is ready.
 pub fn State.deliver(edit self, now: Moment) -> Delivery? {
-  id = try @jobs.all_by(it => it.ready).limit(1).keys().first()
+  id = @oldest_ready_job(try @least_served())
   var job = @jobs.get(id) else panic("an index only finds jobs that exist")
   job.stage = :running
   job.attempts += 1
@@ -80,6 +92,17 @@ pub fn State.end_attempt(edit self, id: AttemptId, outcome: Outcome, now: Moment
   })
 
   attempt.recorded
+}
+
+// ## Weights
+
+pub fn State.set_customer_weight(edit self, customer: Name, weight: Weight) {
+  @customers.set_weight((all_customers, customer), weight)
+}
+
+pub fn State.set_user_weight(edit self, owner: Owner, weight: Weight) {
+  @customers.book(customer_id(owner), Change {})  // Reports find a user through its customer.
+  @users.set_weight(user_id(owner), weight)
 }
 
 // ## Charges

@@ -39,3 +39,8 @@ test "an attempt that has ended can't be started again, even at the same charge"
   again.record_until(Moment.epoch() + 1s)
   expect not is_allowed(state => state.attempts.put((JobId(1), 1), again))
 }
+
+test "a job can't be ready without its owner being in line" {
+  expect is_allowed(state => { _ = state.put(ann, "x") })
+  expect not is_allowed(state => state.jobs.put(JobId(3), Job { owner: ann }))
+}

@@ -1,0 +1,54 @@
+// Who gets the workers' time. These go through the commands, as a client does.
+import ./bench { Bench, bench_after }
+
+test "a small job doesn't wait behind another customer's import" {
+  var bench = Bench.new()
+  bench.put_jobs("big ann", 100, 1_000)
+  bench.put_jobs("small bo", 1, 10)
+  expect bench.work(3) == ["big/ann", "small/bo", "big/ann"]
+}
+
+test "customers get time in proportion to their weights, however long their jobs are" {
+  var bench = bench_after(["WEIGHT acme 3"])
+  bench.put_jobs("acme ann", 100, 500)
+  bench.put_jobs("zeta ann", 100, 100)
+  _ = bench.work(88)
+  expect bench.figures("REPORT", "used") == [16_500, 5_500]
+  expect bench.figures("REPORT", "weight") == [3, 1]
+}
+
+test "users divide their customer's time by weight, and having more users gains it nothing" {
+  var bench = bench_after(["WEIGHT acme bo 2"])
+  for owner in ["acme ann", "acme bo", "acme cy", "zeta ann"] { bench.put_jobs(owner, 50, 100) }
+  _ = bench.work(80)
+  expect bench.figures("REPORT", "used") == [4_000, 4_000]
+  expect bench.figures("USERS acme", "used") == [1_000, 2_000, 1_000]
+}
+
+test "no time is lost to rounding, even with the shortest jobs and the greatest weights" {
+  var bench = bench_after(["WEIGHT acme 1000", "WEIGHT zeta 600"])
+  for owner in ["acme ann", "zeta ann"] { bench.put_jobs(owner, 100, 1) }
+  _ = bench.work(80)
+  expect bench.figures("REPORT", "used") == [50, 30]
+}
+
+test "estimates spread the workers by weight before any job has ended" {
+  var bench = bench_after(["WEIGHT zeta 2"])
+  for owner in ["acme ann", "zeta ann"] { bench.put_jobs(owner, 9, 1) }
+  for _ in 0..9 { _ = bench.send("TAKE") }
+  expect bench.figures("REPORT", "running") == [3, 6]
+}
+
+test "a tie goes to whoever joined the line first" {
+  var bench = bench_after(["PUT zeta zed 5", "PUT acme bo 5", "PUT acme ann 5"])
+  expect bench.work(3) == ["zeta/zed", "acme/bo", "acme/ann"]
+}
+
+test "a new weight applies from then on, and doesn't reprice the past" {
+  var bench = Bench.new()
+  for owner in ["acme ann", "zeta ann"] { bench.put_jobs(owner, 50, 100) }
+  _ = bench.work(20)
+  expect bench.send("WEIGHT zeta 4") == "OK"
+  _ = bench.work(10)
+  expect bench.figures("REPORT", "used") == [1_200, 1_800]
+}
