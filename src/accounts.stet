@@ -77,7 +77,13 @@ fn corrected(estimate: Ms?, duration: Ms) -> Ms {
 // ## Groups
 
 // What the accounts that compete with each other have in common.
-pub type Group { tickets_issued: Int = 0 }
+pub type Group {
+  // The lowest position at which an account can join the line. It keeps up with those who are being
+  // served, so an account gains nothing by staying idle.
+  pub readonly floor: Service = 0,
+  highest: Service = 0,  // The highest position of any account.
+  tickets_issued: Int = 0,
+}
 
 pub Group is store.Row
 
@@ -88,6 +94,16 @@ pub fn Group.book(edit self, edit account: Account, change: Change) {
   was_waiting = account.is_waiting()
   account.apply(change)
   if account.is_waiting() and not was_waiting { @add_to_line(edit account) }
+  @highest = max(@highest, account.position)
+}
+
+// Raises the floor to whoever is first in line. If nobody is waiting then nobody is being kept from
+// anything, so everyone starts level again.
+//
+// This goes by position, which leaves out estimates. If it included them, a refund could drop an
+// account far below the floor, and it would then crowd out everyone who joined later.
+pub fn Group.raise_floor(edit self, first_in_line: Account?) {
+  @floor = max(@floor, first_in_line?.position else @highest)
 }
 
 // The new weight applies to time that's recorded from now on. The account keeps its position.
@@ -100,4 +116,8 @@ pub fn Group.set_weight(edit self, edit account: Account, weight: Weight) {
 fn Group.add_to_line(edit self, edit account: Account) {
   @tickets_issued += 1
   account.ticket = @tickets_issued
+  if account.position < @floor {
+    account.position = @floor
+    account.remainder = 0
+  }
 }

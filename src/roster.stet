@@ -52,5 +52,8 @@ fn Roster.update(edit self, id: AccountId, make_edit: fn(edit Group, edit Accoun
   var group = @groups.get(id.0) else Group(), account = @accounts.get(id) else Account()
   make_edit(edit group, edit account)
   @accounts.put(id, account)
+
+  first = @first_in_line(id.0).map(key => @accounts.get(key) else panic("it was just found"))
+  group.raise_floor(first)
   @groups.put(id.0, group)
 }

@@ -52,3 +52,59 @@ test "a new weight applies from then on, and doesn't reprice the past" {
   _ = bench.work(10)
   expect bench.figures("REPORT", "used") == [1_200, 1_800]
 }
+
+// ## Idleness
+
+test "a customer or user that was idle, or is new, takes turns and no more" {
+  (busy, idle) = each(("acme ann", "zeta ann"), ("acme ann", "acme bo"))
+  var bench = Bench.new()
+  if each(true, false) {
+    bench.put_jobs(idle, 1, 100)
+    _ = bench.work(1)
+  }
+
+  bench.put_jobs(busy, 100, 100)
+  _ = bench.work(50)
+  bench.put_jobs(idle, 50, 100)
+  expect bench.work(10).count(owner => owner == idle.replace(" ", "/")) == 5
+}
+
+test "time that nobody else wanted isn't held against a customer" {
+  var bench = Bench.new()
+  bench.put_jobs("acme ann", 5, 1)
+  for _ in 0..5 { _ = bench.send("TAKE") }
+  bench.wait(20s)
+  for job in 1..=5 { _ = bench.send("ACK {job} 1") }
+
+  for owner in ["zeta ann", "acme ann"] { bench.put_jobs(owner, 10, 100) }
+  expect bench.work(10).count(owner => owner == "acme/ann") == 5
+}
+
+test "going idle for a moment doesn't clear a debt to those who are still waiting" {
+  var bench = bench_after(["PUT acme ann 1000"])
+  bench.put_jobs("zeta ann", 20, 100)
+  expect bench.work(1) == ["acme/ann"]
+  bench.put_jobs("acme ann", 1, 1_000)
+  expect bench.work(12).find("acme/ann") == 11
+}
+
+test "a refund of high estimates doesn't shut out a customer that joined before it" {
+  var bench = bench_after(["PUT acme ann 20000"])
+  _ = bench.work(1)
+  bench.put_jobs("acme ann", 30, 100)
+  for _ in 0..10 { _ = bench.send("TAKE") }
+  expect bench.figures("REPORT", "charged") == [220_000]
+
+  bench.put_jobs("zeta ann", 20, 100)
+  bench.wait(10ms)
+  for job in 2..=11 { _ = bench.send("ACK {job} 1") }
+  expect bench.work(11).count(owner => owner == "zeta/ann") == 6
+}
+
+test "keeping one job running doesn't save up credit" {
+  var bench = bench_after(["PUT zeta ann 1", "TAKE"])
+  bench.put_jobs("acme ann", 100, 100)
+  _ = bench.work(50)
+  bench.put_jobs("zeta ann", 50, 100)
+  expect bench.work(30).count(owner => owner == "zeta/ann") == 10
+}
