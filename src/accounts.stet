@@ -13,6 +13,7 @@ const micros_per_ms = 1_000
 pub data Totals {
   ready: Size = 0,    // The number of jobs that are ready.
   running: Size = 0,  // The number of jobs that workers hold.
+  delayed: Size = 0,  // The number of jobs that are waiting to be tried again.
   used: Ms = 0,       // The time recorded for attempts.
   reserved: Ms = 0,   // What running attempts have been charged beyond that, by estimate.
 }
@@ -21,6 +22,7 @@ pub data Totals {
 pub data Change {
   ready: Int = 0,
   running: Int = 0,
+  delayed: Int = 0,
   used: Ms = 0,
   reserved: Int = 0,
   duration: Ms? = none,  // How long the attempt took in all, if one has just ended.
@@ -55,6 +57,7 @@ fn Account.apply(edit self, change: Change) {
   @totals = Totals {
     ready: @totals.ready + change.ready,
     running: @totals.running + change.running,
+    delayed: @totals.delayed + change.delayed,
     used: @totals.used + change.used,
     reserved: @totals.reserved + change.reserved,
   }

@@ -5,7 +5,10 @@ import ./labels { Owner }
 // Worker time, in milliseconds.
 pub type Ms = Size
 
-pub type Outcome = done
+pub type Outcome =
+  | done
+  | failed   // The worker wants the job tried again.
+  | dropped  // The worker has given the job up.
 
 pub type Attempt {
   pub readonly owner: Owner,

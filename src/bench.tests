@@ -21,7 +21,15 @@ pub fn Bench.figures(edit self, request: Str, label: Str) -> List<Int> {
   @send(request).words().filter_map(word => word.strip_prefix("{label}=")?.to_int())
 }
 
-pub fn Bench.wait(edit self, time: Duration) { @now += time }
+// Moves the clock, and then does the timer's work.
+pub fn Bench.wait(edit self, time: Duration) {
+  @now += time
+  while @state.next_due() is some(due) and due <= @now {
+    var draft = copy @state
+    draft.catch_up(@now)
+    @commit(draft)
+  }
+}
 
 // Puts jobs whose payload is the number of milliseconds that `work` takes over each.
 pub fn Bench.put_jobs(edit self, owner: Str, count: Size, ms: Size) {

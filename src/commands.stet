@@ -31,7 +31,7 @@ pub fn answer(state: State, query: Query) -> Text {
   match query {
     :job(id) => {
       job = state.job(id)
-      "OK {job.owner.customer} {job.owner.user} {job.stage.name} {job.attempts}"
+      "OK {job.owner.customer} {job.owner.user} {job.stage.name()} {job.attempts}"
     }
     :customers(after) => report.page(state.customers, roster.all_customers, after)
     :users(customer, after) => {

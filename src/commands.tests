@@ -77,3 +77,59 @@ test "a report lists one group by name, 500 at a time" {
   expect bench.figures("REPORT acm", "ready") == [501, 1]
   expect bench.send("USERS nobody") == "ERR missing"
 }
+
+test "a failed attempt is charged, and its job is tried again after a delay that doubles" {
+  var bench = bench_after(["PUT acme ann a"])
+  for (attempt, delay) in [(1, 1s), (2, 2s), (3, 4s)] {
+    expect bench.send("TAKE") == "RUN 1 {attempt} acme ann a"
+    bench.wait(100ms)
+    expect bench.send("FAIL 1 {attempt}") == "OK 100"
+    bench.wait(delay - 1ms)
+    expect bench.send("JOB 1") == "OK acme ann delayed {attempt}"
+    expect bench.send("TAKE") == "NONE"
+    expect bench.figures("REPORT", "delayed") == [1]
+    bench.wait(1ms)
+  }
+
+  expect bench.figures("REPORT", "charged") == [300]
+  expect bench.send("ATTEMPT 1 2") == "OK failed 100 100"
+}
+
+test "a delayed job doesn't hold up the rest, and then goes ahead of its user's later ones" {
+  var bench =
+    bench_after(["PUT acme ann a", "PUT acme ann b", "PUT acme ann c", "TAKE", "FAIL 1 1"])
+  expect bench.send("TAKE") == "RUN 2 1 acme ann b"
+  bench.wait(1s)
+  expect bench.send("TAKE") == "RUN 1 2 acme ann a"
+}
+
+test "an attempt that has ended can't end the one after it" {
+  var bench = bench_after(["PUT acme ann a", "TAKE", "FAIL 1 1"])
+  bench.wait(1s)
+  _ = bench.send("TAKE")
+  expect bench.send("ACK 1 1") == "ERR ended"
+  expect bench.send("FAIL 1 1") == "OK 1"
+  expect bench.send("JOB 1") == "OK acme ann running 2"
+}
+
+test "a dropped job is charged, and isn't tried again" {
+  var bench = bench_after(["PUT acme ann a", "TAKE"])
+  bench.wait(70ms)
+  expect bench.send("DROP 1 1") == "OK 70"
+  bench.wait(2h)
+  expect bench.send("TAKE") == "NONE"
+  expect bench.send("JOB 1") == "OK acme ann dropped 1"
+  expect bench.figures("USERS acme", "charged") == [70]
+}
+
+test "more retries than fit in a batch all become ready" {
+  var bench = Bench.new()
+  bench.put_jobs("acme ann", 201, 1)
+  for job in 1..=201 {
+    _ = bench.send("TAKE")
+    _ = bench.send("FAIL {job} 1")
+  }
+
+  bench.wait(1s)
+  expect bench.figures("REPORT", "ready") == [201]
+}

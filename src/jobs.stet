@@ -1,5 +1,6 @@
 // A job, apart from its payload and its attempts.
 import server/store
+import ./attempts { Outcome }
 import ./labels { Name, Owner }
 
 // Jobs are numbered from 1, in the order that they were accepted.
@@ -9,14 +10,51 @@ pub type JobId = distinct Int
 // end an attempt that has since been given to another worker.
 pub type AttemptId = (JobId, Int)
 
-pub type Stage = ready | running | done
+pub type Stage = ready | running | delayed(until: Moment) | done | dropped
+
+pub table Stage.name(self) -> Str {
+  :ready      => "ready"
+  :running    => "running"
+  :delayed(_) => "delayed"
+  :done       => "done"
+  :dropped    => "dropped"
+}
 
 pub data Job { owner: Owner, stage: Stage = :ready, attempts: Size = 0 }
 
-pub data JobIndexes { ready: store.Index<(Name, Name, JobId)> }
+// When the job next changes without being asked to.
+pub fn Job.due(self) -> Moment? {
+  if @stage is :delayed(until) { until } else { none }
+}
+
+// Where the job goes when its latest attempt ends.
+pub fn Job.stage_after(self, outcome: Outcome, ended: Moment) -> Stage {
+  match outcome {
+    :done => :done
+    :dropped => :dropped
+    :failed => :delayed(ended + retry_delay(@attempts))
+  }
+}
+
+pub const min_retry_delay = 1s
+const max_retry_delay = 1h
+
+// The delay doubles with each failure, so that a job that always fails can't keep a worker busy.
+fn retry_delay(failures: Size) -> Duration {
+  var delay = min_retry_delay
+  for _ in 1..failures {
+    delay *= 2
+    if delay >= max_retry_delay { return max_retry_delay }
+  }
+
+  delay
+}
+
+pub data JobIndexes { ready: store.Index<(Name, Name, JobId)>, due: store.Index<Moment> }
 
 pub JobIndexes is store.Indexes<JobId, Job> {
   fn add_keys(edit self, id: JobId, job: Job) {
     if job.stage is :ready { @ready.add((job.owner.customer, job.owner.user, id)) }
+    if job.due() is some(time) { @due.add(time) }
   }
 }

@@ -11,6 +11,7 @@ import server/saved_state
 import server/saved_state_disk
 import ./state { database }
 import ./talk
+import ./timer
 
 data Options is cli.Cli {
   listen: net.Address,  // where producers and workers connect
@@ -25,6 +26,7 @@ fn serve(address: net.Address) {
     port => Console.line("listening on {address.line_with_port(port)}"),
     connection => talk.handle_connection(edit connection),
     talk.send_goodbye,
+    background: timer.run,
   )
   if not has_listened { tasks.quit(1) }
 }

@@ -55,6 +55,16 @@ test "a worker can acknowledge a job after a restart, and all of its time is rec
   })
 }
 
+test "the timer makes a failed job ready again, even after a restart" {
+  with_server(() => {
+    expect send("before", "PUT acme ann a\nTAKE\nFAIL 1 1\nTAKE").ends_with("\nNONE")
+    power_loss()
+    start([])
+    wait(1s)
+    expect send("after", "TAKE") == "RUN 1 2 acme ann a"
+  })
+}
+
 test "a line that isn't a command closes the connection, and the lines after it aren't run" {
   with_server(() => {
     reply = write_bytes("stranger", "HELLO\nPUT acme ann a\n", 1s)

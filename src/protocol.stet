@@ -28,6 +28,8 @@ pub fn parse(line: [u8]) -> Request {
   match text.split(' ').list()[..] {
     ["TAKE"] => :take_job
     ["ACK", job, attempt] => :command(:end(parse_attempt_id(job, attempt), :done))
+    ["FAIL", job, attempt] => :command(:end(parse_attempt_id(job, attempt), :failed))
+    ["DROP", job, attempt] => :command(:end(parse_attempt_id(job, attempt), :dropped))
     ["WEIGHT", customer, weight] =>
       :command(:set_customer_weight(parse_name(customer), parse_weight(weight)))
     ["WEIGHT", customer, user, weight] =>
@@ -44,7 +46,8 @@ pub fn parse(line: [u8]) -> Request {
 }
 
 fn is_command(word: Str) -> Bool {
-  word is "PUT" | "TAKE" | "ACK" | "WEIGHT" | "JOB" | "ATTEMPT" | "REPORT" | "USERS"
+  word is "PUT" | "TAKE" | "ACK" | "FAIL" | "DROP" | "WEIGHT" | "JOB" | "ATTEMPT" | "REPORT"
+    | "USERS"
 }
 
 // The payload is the rest of the line, spaces and all.

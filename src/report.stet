@@ -15,7 +15,7 @@ pub fn page(roster: Roster, group: Str, after: Name?) -> Text {
     reply.add(
       "\n{name} weight={account.weight} used={totals.used} charged={totals.used + totals.reserved}"
     )
-    reply.add(" ready={totals.ready} running={totals.running}")
+    reply.add(" ready={totals.ready} running={totals.running} delayed={totals.delayed}")
   }
 
   reply

@@ -11,6 +11,7 @@ import ./rejection { Rejection }
 import ./roster { AccountId, all_customers, customer_id, Roster, user_id }
 
 const first_estimate: Ms = 1_000  // For a customer none of whose attempts has ended yet.
+const batch_size = 200
 
 // Whatever grows with the number of jobs is on disk, so that an enormous import can't fill memory.
 pub type State {
@@ -31,6 +32,11 @@ pub const database = saved_state.Database<State>.new()
 pub fn State.new() -> State { State {} }
 
 pub fn State.job(self, id: JobId) -> Job { @jobs.get(id) else fail Rejection.missing }
+
+// Returns a job whose id came from the State itself, and not from a client.
+fn State.stored_job(self, id: JobId) -> Job {
+  @jobs.get(id) else panic("indexes and attempts only name jobs that exist")
+}
 
 pub fn State.attempt(self, id: AttemptId) -> Attempt {
   @attempts.get(id) else fail Rejection.missing
@@ -62,7 +68,7 @@ fn State.oldest_ready_job(self, owner: Owner) -> JobId {
 // Starts an attempt at the job that should run next. Returns none if no job is ready.
 pub fn State.deliver(edit self, now: Moment) -> Delivery? {
   id = @oldest_ready_job(try @least_served())
-  var job = @jobs.get(id) else panic("an index only finds jobs that exist")
+  var job = @stored_job(id)
   job.stage = :running
   job.attempts += 1
   @jobs.put(id, job)
@@ -79,19 +85,36 @@ pub fn State.deliver(edit self, now: Moment) -> Delivery? {
 pub fn State.end_attempt(edit self, id: AttemptId, outcome: Outcome, now: Moment) -> Ms {
   before = @attempt(id)
   if before.outcome == outcome { return before.recorded }
+  if before.outcome is not none { fail Rejection.ended }
 
-  var attempt = before
+  var attempt = before, job = @stored_job(id.0)
   attempt.end(outcome, now)
+  job.stage = job.stage_after(outcome, now)
   @attempts.put(id, attempt)
-  @jobs.put(id.0, Job { ..@job(id.0), stage: :done })
-  @payloads.remove(id.0)
-  @book(attempt.owner, Change {
-    ..settlement(before, attempt),
-    running: -1,
-    duration: attempt.recorded,
-  })
+  @jobs.put(id.0, job)
 
+  var change = Change { ..settlement(before, attempt), running: -1, duration: attempt.recorded }
+  if job.stage is :delayed(_) { change.delayed = 1 } else { @payloads.remove(id.0) }
+  @book(attempt.owner, change)
   attempt.recorded
+}
+
+// ## Time passing
+
+// Returns when `catch_up` will next have something to do.
+pub fn State.next_due(self) -> Moment? {
+  id = try @jobs.all_by(it => it.due).limit(1).keys().first()
+  @stored_job(id).due()
+}
+
+// Makes the jobs whose delays are over ready. It handles one batch, so that other changes don't
+// wait for long.
+pub fn State.catch_up(edit self, now: Moment) {
+  for id in @jobs.all_by(it => it.due).through(now).limit(batch_size).keys() {
+    job = @stored_job(id)
+    @jobs.put(id, Job { ..job, stage: :ready })
+    @book(job.owner, Change { delayed: -1, ready: 1 })
+  }
 }
 
 // ## Weights

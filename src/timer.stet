@@ -1,0 +1,32 @@
+// Makes the changes that fall due with time.
+import tasks
+import server/rules
+import server/store
+import ./jobs
+import ./state { database }
+
+// Nothing falls due sooner than this after it's scheduled. So a timer that looks this often is
+// never late, and no command has to wake it.
+const longest_sleep = jobs.min_retry_delay
+
+pub fn run() {
+  loop {
+    pause = tasks.isolated(tick) catch e {
+      if tasks.is_canceled() { return }
+      Log.line("the timer will try again: {e}")
+      longest_sleep
+    }
+
+    if tasks.sleep(pause) is not :woke { return }
+  }
+}
+
+// Returns how long to sleep before the next tick.
+fn tick() -> Duration {
+  due = store.read_state(database.state(), state => state.next_due()) else return longest_sleep
+  time_left = due - Clock.now()
+  if time_left > 0s { return min(time_left, longest_sleep) }
+
+  database.change(rules.no_caller(), (state, tx) => state.catch_up(tx.now))
+  0s
+}
