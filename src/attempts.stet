@@ -9,6 +9,7 @@ pub type Outcome =
   | done
   | failed   // The worker wants the job tried again.
   | dropped  // The worker has given the job up.
+  | expired  // The lease ran out.
 
 pub type Attempt {
   pub readonly owner: Owner,

@@ -1,17 +1,22 @@
 // A queue for tests to send requests to, with a clock that they move and no server or disk.
 import server/saved_state
 import ./commands
+import ./policy { Policy }
 import ./protocol
 import ./state { State }
 
-pub type Bench { pub state: State = State.new(), pub now: Moment = Moment.epoch() }
+pub type Bench {
+  pub state: State = State.new(),
+  pub now: Moment = Moment.epoch(),
+  pub policy: Policy = Policy {},
+}
 
 pub fn Bench.new() -> Bench { Bench {} }
 
 // Handles a request as talk.stet does, and fails the test if its change breaks one of the rules.
 pub fn Bench.send(edit self, line: Str) -> Text {
   var draft = copy @state
-  reply = respond(edit draft, line, @now) catch e { return "ERR {e.name}" }
+  reply = respond(edit draft, line, @now, @policy) catch e { return "ERR {e.name}" }
   @commit(draft)
   reply
 }
@@ -41,7 +46,8 @@ pub fn Bench.work(edit self, count: Size) -> List<Text> {
   var owners = List<Text>()
   for _ in 0..count {
     reply = @send("TAKE")
-    ["RUN", job, attempt, customer, user, ms] = reply.words().list()[..] else panic("got {reply}")
+    ["RUN", job, attempt, customer, user, _, ms] =
+      reply.words().list()[..] else panic("got {reply}")
     @wait(Duration.from_ms(ms.to_int() else panic("the payload isn't a time")))
     expect @send("ACK {job} {attempt}") == "OK {ms}"
     owners.push("{customer}/{user}")
@@ -57,11 +63,11 @@ fn Bench.commit(edit self, take draft: State) {
   @state = draft
 }
 
-fn respond(edit state: State, line: Str, now: Moment) -> Text {
+fn respond(edit state: State, line: Str, now: Moment, policy: Policy) -> Text {
   match protocol.parse(line) {
-    :command(command) => commands.run(edit state, command, now)
+    :command(command) => commands.run(edit state, command, now, policy)
     :query(query) => commands.answer(state, query)
-    :take_job => commands.take_job(edit state, now) else "NONE"
+    :take_job => commands.take_job(edit state, now, policy) else "NONE"
   }
 }
 

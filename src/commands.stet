@@ -1,15 +1,17 @@
 // Carries out each request on the State, and words its reply. Nothing here waits for a client or
 // reads the clock.
+import ./policy { Policy }
 import ./protocol { Command, Query }
 import ./rejection { Rejection }
 import ./report
 import ./roster
 import ./state { Delivery, State }
 
-pub fn run(edit state: State, command: Command, now: Moment) -> Text {
+pub fn run(edit state: State, command: Command, now: Moment, policy: Policy) -> Text {
   match command {
     :put(owner, payload) => "OK {state.put(owner, payload)}"
     :end(id, outcome) => "OK {state.end_attempt(id, outcome, now)}"
+    :touch(id) => "OK {state.touch(id, now, policy.lease)}"
     :set_customer_weight(customer, weight) => {
       state.set_customer_weight(customer, weight)
       "OK"
@@ -22,9 +24,9 @@ pub fn run(edit state: State, command: Command, now: Moment) -> Text {
 }
 
 // Returns none if no job is ready.
-pub fn take_job(edit state: State, now: Moment) -> Text? {
-  Delivery { id, owner, payload } = try state.deliver(now)
-  "RUN {id.0} {id.1} {owner.customer} {owner.user} {payload}"
+pub fn take_job(edit state: State, now: Moment, policy: Policy) -> Text? {
+  Delivery { id, owner, payload } = try state.deliver(now, policy.lease)
+  "RUN {id.0} {id.1} {owner.customer} {owner.user} {policy.lease.ms()} {payload}"
 }
 
 pub fn answer(state: State, query: Query) -> Text {

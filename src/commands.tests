@@ -3,9 +3,9 @@ import ./bench { Bench, bench_after }
 test "a user's jobs are delivered in order, once each" {
   var bench = bench_after(["PUT acme ann first job", "PUT acme ann second"])
   expect bench.send("JOB 1") == "OK acme ann ready 0"
-  expect bench.send("TAKE") == "RUN 1 1 acme ann first job"
+  expect bench.send("TAKE") == "RUN 1 1 acme ann 30000 first job"
   expect bench.send("JOB 1") == "OK acme ann running 1"
-  expect bench.send("TAKE") == "RUN 2 1 acme ann second"
+  expect bench.send("TAKE") == "RUN 2 1 acme ann 30000 second"
   expect bench.send("TAKE") == "NONE"
 }
 
@@ -81,7 +81,7 @@ test "a report lists one group by name, 500 at a time" {
 test "a failed attempt is charged, and its job is tried again after a delay that doubles" {
   var bench = bench_after(["PUT acme ann a"])
   for (attempt, delay) in [(1, 1s), (2, 2s), (3, 4s)] {
-    expect bench.send("TAKE") == "RUN 1 {attempt} acme ann a"
+    expect bench.send("TAKE") == "RUN 1 {attempt} acme ann 30000 a"
     bench.wait(100ms)
     expect bench.send("FAIL 1 {attempt}") == "OK 100"
     bench.wait(delay - 1ms)
@@ -98,9 +98,9 @@ test "a failed attempt is charged, and its job is tried again after a delay that
 test "a delayed job doesn't hold up the rest, and then goes ahead of its user's later ones" {
   var bench =
     bench_after(["PUT acme ann a", "PUT acme ann b", "PUT acme ann c", "TAKE", "FAIL 1 1"])
-  expect bench.send("TAKE") == "RUN 2 1 acme ann b"
+  expect bench.send("TAKE") == "RUN 2 1 acme ann 30000 b"
   bench.wait(1s)
-  expect bench.send("TAKE") == "RUN 1 2 acme ann a"
+  expect bench.send("TAKE") == "RUN 1 2 acme ann 30000 a"
 }
 
 test "an attempt that has ended can't end the one after it" {
@@ -132,4 +132,35 @@ test "more retries than fit in a batch all become ready" {
 
   bench.wait(1s)
   expect bench.figures("REPORT", "ready") == [201]
+}
+
+test "a job whose worker goes silent is tried again, and the attempt is charged to its deadline" {
+  var bench = bench_after(["PUT acme ann a", "TAKE"])
+  bench.wait(30s - 1ms)
+  expect bench.send("ATTEMPT 1 1") == "OK running 1000 0"
+  bench.wait(1h)
+  expect bench.send("ATTEMPT 1 1") == "OK expired 1000 30000"
+  expect bench.send("TAKE") == "RUN 1 2 acme ann 30000 a"
+  expect bench.send("{each("ACK", "FAIL", "DROP", "TOUCH")} 1 1") == "ERR ended"
+  expect bench.figures("REPORT", "used") == [30_000]
+}
+
+test "a lease ends at its deadline, even if the timer is late" {
+  var bench = bench_after(["PUT acme ann a", "TAKE"])
+  bench.now += 30s
+  expect bench.send("{each("ACK", "TOUCH")} 1 1") == "ERR ended"
+}
+
+test "TOUCH renews a lease, and raises the charge once the estimate is used up" {
+  var bench = bench_after(["PUT acme ann a", "TAKE"])
+  for (time, used, charged) in [(400ms, 400, 1_000), (29s, 29_400, 29_400), (29s, 58_400, 58_400)] {
+    bench.wait(time)
+    expect bench.send("TOUCH 1 1") == "OK {used}"
+    expect bench.figures("REPORT", "used") == [used]
+    expect bench.figures("REPORT", "charged") == [charged]
+  }
+
+  bench.wait(-1h)
+  expect bench.send("ACK 1 1") == "OK 58400"
+  expect bench.figures("REPORT", "charged") == [58_400]
 }

@@ -10,11 +10,11 @@ pub type JobId = distinct Int
 // end an attempt that has since been given to another worker.
 pub type AttemptId = (JobId, Int)
 
-pub type Stage = ready | running | delayed(until: Moment) | done | dropped
+pub type Stage = ready | running(deadline: Moment) | delayed(until: Moment) | done | dropped
 
 pub table Stage.name(self) -> Str {
   :ready      => "ready"
-  :running    => "running"
+  :running(_) => "running"
   :delayed(_) => "delayed"
   :done       => "done"
   :dropped    => "dropped"
@@ -24,7 +24,11 @@ pub data Job { owner: Owner, stage: Stage = :ready, attempts: Size = 0 }
 
 // When the job next changes without being asked to.
 pub fn Job.due(self) -> Moment? {
-  if @stage is :delayed(until) { until } else { none }
+  match @stage {
+    :running(deadline) => deadline
+    :delayed(until) => until
+    :ready | :done | :dropped => none
+  }
 }
 
 // Where the job goes when its latest attempt ends.
@@ -32,7 +36,7 @@ pub fn Job.stage_after(self, outcome: Outcome, ended: Moment) -> Stage {
   match outcome {
     :done => :done
     :dropped => :dropped
-    :failed => :delayed(ended + retry_delay(@attempts))
+    :failed | :expired => :delayed(ended + retry_delay(@attempts))
   }
 }
 

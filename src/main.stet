@@ -1,4 +1,4 @@
-// fairq --listen HOST:PORT [--data DIR]
+// fairq --listen HOST:PORT [--data DIR] [--lease TIME]
 //
 // A job queue that shares worker time among customers and their users by weight. README.md
 // describes its protocol.
@@ -9,22 +9,24 @@ import tasks
 import server/listener
 import server/saved_state
 import server/saved_state_disk
+import ./policy { default_lease, Lease, Policy }
 import ./state { database }
 import ./talk
 import ./timer
 
 data Options is cli.Cli {
-  listen: net.Address,  // where producers and workers connect
-  data: cli.File?,      // the folder that holds the queue (data by default)
+  listen: net.Address,           // where producers and workers connect
+  data: cli.File?,               // the folder that holds the queue (data by default)
+  lease: Lease = default_lease,  // how long a worker may hold a job without a TOUCH
 }
 
-fn serve(address: net.Address) {
+fn serve(address: net.Address, policy: Policy) {
   has_listened = listener.serve(
     address.host,
     address.port,
     talk.options,
     port => Console.line("listening on {address.line_with_port(port)}"),
-    connection => talk.handle_connection(edit connection),
+    connection => talk.handle_connection(edit connection, policy),
     talk.send_goodbye,
     background: timer.run,
   )
@@ -35,7 +37,8 @@ fn main() {
   system.private_file_modes()  // so that this machine's other users can't read the payloads
   options = cli.read<Options>("fairq")
   data: Path = options.data?.path() else "data"
+  policy = Policy { lease: options.lease }
   with saved_state.Store = saved_state_disk.open_in(database, data) {
-    database.upkeep().run(() => serve(options.listen))
+    database.upkeep().run(() => serve(options.listen, policy))
   }
 }

@@ -1,6 +1,6 @@
 // These tests run the real main on a simulated network, disk and clock.
 import tasks
-import server/scenarios { power_loss, set_disk_fault, start, wait, write_bytes }
+import server/scenarios { close, power_loss, set_disk_fault, start, wait, write_bytes }
 
 with scenarios
 
@@ -38,14 +38,14 @@ test "workers that take at once never get the same job" {
   with_server(() => {
     expect send("producer", "PUT acme ann a\nPUT acme ann b") == "OK 1\nOK 2"
     replies = simulate(only: [], () => tasks.map_index(3, i => send("w{i}", "TAKE")))
-    expect replies.sorted() == ["NONE", "RUN 1 1 acme ann a", "RUN 2 1 acme ann b"]
+    expect replies.sorted() == ["NONE", "RUN 1 1 acme ann 30000 a", "RUN 2 1 acme ann 30000 b"]
   })
 }
 
 test "a worker can acknowledge a job after a restart, and all of its time is recorded" {
   with_server(() => {
     expect send("before", "PUT acme ann a") == "OK 1"
-    expect send("before", "TAKE") == "RUN 1 1 acme ann a"
+    expect send("before", "TAKE") == "RUN 1 1 acme ann 30000 a"
     power_loss()
     wait(5s)
     start([])
@@ -61,7 +61,17 @@ test "the timer makes a failed job ready again, even after a restart" {
     power_loss()
     start([])
     wait(1s)
-    expect send("after", "TAKE") == "RUN 1 2 acme ann a"
+    expect send("after", "TAKE") == "RUN 1 2 acme ann 30000 a"
+  })
+}
+
+test "--lease sets how long a worker that has vanished keeps its job" {
+  scenarios.run(main, settings: ["--listen", "127.0.0.1:8090", "--lease", "2s"], () => {
+    expect send("lost", "PUT acme ann a\nTAKE") == "OK 1\nRUN 1 1 acme ann 2000 a"
+    close("lost")
+    wait(3s)
+    expect send("other", "ATTEMPT 1 1") == "OK expired 1000 2000"
+    expect send("other", "TAKE") == "RUN 1 2 acme ann 2000 a"
   })
 }
 

@@ -12,6 +12,7 @@ pub type Request = command(Command) | query(Query) | take_job
 pub type Command =
   | put(owner: Owner, payload: Payload)
   | end(id: AttemptId, outcome: Outcome)
+  | touch(id: AttemptId)
   | set_customer_weight(customer: Name, weight: Weight)
   | set_user_weight(owner: Owner, weight: Weight)
 
@@ -30,6 +31,7 @@ pub fn parse(line: [u8]) -> Request {
     ["ACK", job, attempt] => :command(:end(parse_attempt_id(job, attempt), :done))
     ["FAIL", job, attempt] => :command(:end(parse_attempt_id(job, attempt), :failed))
     ["DROP", job, attempt] => :command(:end(parse_attempt_id(job, attempt), :dropped))
+    ["TOUCH", job, attempt] => :command(:touch(parse_attempt_id(job, attempt)))
     ["WEIGHT", customer, weight] =>
       :command(:set_customer_weight(parse_name(customer), parse_weight(weight)))
     ["WEIGHT", customer, user, weight] =>
@@ -46,8 +48,8 @@ pub fn parse(line: [u8]) -> Request {
 }
 
 fn is_command(word: Str) -> Bool {
-  word is "PUT" | "TAKE" | "ACK" | "FAIL" | "DROP" | "WEIGHT" | "JOB" | "ATTEMPT" | "REPORT"
-    | "USERS"
+  word is "PUT" | "TAKE" | "ACK" | "FAIL" | "DROP" | "TOUCH" | "WEIGHT" | "JOB" | "ATTEMPT"
+    | "REPORT" | "USERS"
 }
 
 // The payload is the rest of the line, spaces and all.

@@ -4,4 +4,4 @@ pub type Rejection =
   | args     // It has the wrong number of arguments.
   | bad      // An argument is malformed or out of range.
   | missing  // There's no such job, attempt or customer.
-  | ended    // The attempt has already ended in some other way.
+  | ended    // The attempt has already ended in some other way, or its lease has run out.

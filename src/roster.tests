@@ -108,3 +108,16 @@ test "keeping one job running doesn't save up credit" {
   bench.put_jobs("zeta ann", 50, 100)
   expect bench.work(30).count(owner => owner == "zeta/ann") == 10
 }
+
+test "a customer that joins while long jobs are running gets no credit for their time so far" {
+  var bench = Bench.new()
+  bench.put_jobs("acme ann", 20, 100)
+  _ = bench.send("TAKE")
+  for _ in 0..10 {
+    bench.wait(20s)
+    _ = bench.send("TOUCH 1 1")
+  }
+
+  bench.put_jobs("zeta ann", 20, 100)
+  expect bench.work(10).count(owner => owner == "zeta/ann") == 5
+}

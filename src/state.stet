@@ -7,6 +7,7 @@ import ./accounts { Change, Weight }
 import ./attempts { Attempt, Ms, Outcome }
 import ./jobs { AttemptId, Job, JobId, JobIndexes }
 import ./labels { Name, Owner, Payload }
+import ./policy { Lease }
 import ./rejection { Rejection }
 import ./roster { AccountId, all_customers, customer_id, Roster, user_id }
 
@@ -66,10 +67,10 @@ fn State.oldest_ready_job(self, owner: Owner) -> JobId {
 }
 
 // Starts an attempt at the job that should run next. Returns none if no job is ready.
-pub fn State.deliver(edit self, now: Moment) -> Delivery? {
+pub fn State.deliver(edit self, now: Moment, lease: Lease) -> Delivery? {
   id = @oldest_ready_job(try @least_served())
   var job = @stored_job(id)
-  job.stage = :running
+  job.stage = :running(now + lease)
   job.attempts += 1
   @jobs.put(id, job)
 
@@ -81,15 +82,40 @@ pub fn State.deliver(edit self, now: Moment) -> Delivery? {
   Delivery { id: (id, job.attempts), owner: job.owner, payload }
 }
 
+// Renews a lease, and records the time so far, so that a long job counts against its owner while it
+// runs. Returns that time.
+pub fn State.touch(edit self, id: AttemptId, now: Moment, lease: Lease) -> Ms {
+  before = @held_attempt(id, now)
+  var attempt = before
+  attempt.record_until(now)
+  @attempts.put(id, attempt)
+  @jobs.put(id.0, Job { ..@stored_job(id.0), stage: :running(now + lease) })
+  @book(attempt.owner, settlement(before, attempt))
+  attempt.recorded
+}
+
 // Returns the time recorded. A repeat changes nothing, so a worker that got no reply can ask again.
 pub fn State.end_attempt(edit self, id: AttemptId, outcome: Outcome, now: Moment) -> Ms {
-  before = @attempt(id)
-  if before.outcome == outcome { return before.recorded }
-  if before.outcome is not none { fail Rejection.ended }
+  attempt = @attempt(id)
+  if attempt.outcome == outcome { return attempt.recorded }
+  @settle(id, @held_attempt(id, now), outcome, now)
+}
 
+// Returns an attempt that a worker may still act on. A lease ends at its deadline, whether or not
+// the timer has noticed.
+fn State.held_attempt(self, id: AttemptId, now: Moment) -> Attempt {
+  attempt = @attempt(id)
+  if attempt.outcome is not none { fail Rejection.ended }
+  :running(deadline) = @stored_job(id.0).stage else panic("a running attempt's job is running")
+  if now >= deadline { fail Rejection.ended }
+  attempt
+}
+
+// Ends a running attempt, replaces its estimate with its true time, and moves its job on.
+fn State.settle(edit self, id: AttemptId, before: Attempt, outcome: Outcome, ended: Moment) -> Ms {
   var attempt = before, job = @stored_job(id.0)
-  attempt.end(outcome, now)
-  job.stage = job.stage_after(outcome, now)
+  attempt.end(outcome, ended)
+  job.stage = job.stage_after(outcome, ended)
   @attempts.put(id, attempt)
   @jobs.put(id.0, job)
 
@@ -107,14 +133,26 @@ pub fn State.next_due(self) -> Moment? {
   @stored_job(id).due()
 }
 
-// Makes the jobs whose delays are over ready. It handles one batch, so that other changes don't
-// wait for long.
+// Ends the attempts whose leases have run out, and makes the jobs whose delays are over ready. It
+// handles one batch, so that other changes don't wait for long.
 pub fn State.catch_up(edit self, now: Moment) {
   for id in @jobs.all_by(it => it.due).through(now).limit(batch_size).keys() {
     job = @stored_job(id)
-    @jobs.put(id, Job { ..job, stage: :ready })
-    @book(job.owner, Change { delayed: -1, ready: 1 })
+    match job.stage {
+      :running(deadline) => @expire((id, job.attempts), deadline)
+      :delayed(_) => {
+        @jobs.put(id, Job { ..job, stage: :ready })
+        @book(job.owner, Change { delayed: -1, ready: 1 })
+      }
+      :ready | :done | :dropped => panic("such a job is never due")
+    }
   }
+}
+
+// The attempt is timed to its deadline and not to now, so an outage costs one lease at most.
+fn State.expire(edit self, id: AttemptId, deadline: Moment) {
+  attempt = @attempts.get(id) else panic("a running job has an attempt")
+  _ = @settle(id, attempt, :expired, deadline)
 }
 
 // ## Weights

@@ -8,7 +8,7 @@ fn is_allowed(make_edit: fn(edit State) fails Rejection) -> Bool {
   var before = State.new()
   for _ in 0..2 {
     _ = before.put(ann, "x")
-    _ = before.deliver(now)
+    _ = before.deliver(now, 30s)
   }
 
   _ = before.end_attempt((JobId(1), 1), :done, now + 1s)

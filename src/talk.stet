@@ -5,6 +5,7 @@ import server/listener
 import server/rules
 import server/store
 import ./commands
+import ./policy { Policy }
 import ./protocol
 import ./rejection { Rejection }
 import ./state { database }
@@ -16,11 +17,12 @@ pub const options: listener.Options = listener.Options {
   memory_per_connection: 4 * protocol.max_line_size,
 }
 
-pub fn handle_connection(edit connection: listener.Connection) {
+pub fn handle_connection(edit connection: listener.Connection, policy: Policy) {
+  connection.idle_timeout += policy.lease  // A worker may be silent for as long as it holds a job.
   loop {
     connection.mark_idle()  // A shutdown doesn't wait for a connection that is between requests.
     line = connection.read_line(protocol.max_line_size)
-    reply = respond(line) catch e {
+    reply = respond(line, policy) catch e {
       match e {
         // The client may be speaking another protocol, so its later lines mustn't run as commands.
         Rejection(:unknown) => return connection.send("ERR unknown\n")
@@ -36,14 +38,18 @@ pub fn handle_connection(edit connection: listener.Connection) {
   }
 }
 
-fn respond(line: [u8]) -> Text {
+fn respond(line: [u8], policy: Policy) -> Text {
   match protocol.parse(line) {
-    :command(command) =>
-      database.change(rules.no_caller(), (state, tx) => commands.run(edit state, command, tx.now))
+    :command(command) => database.change(
+      rules.no_caller(),
+      (state, tx) => commands.run(edit state, command, tx.now, policy),
+    )
     :query(query) => store.read_state(database.state(), state => commands.answer(state, query))
     :take_job => {
-      reply =
-        database.change(rules.no_caller(), (state, tx) => commands.take_job(edit state, tx.now))
+      reply = database.change(
+        rules.no_caller(),
+        (state, tx) => commands.take_job(edit state, tx.now, policy),
+      )
       reply else "NONE"
     }
   }

@@ -3,11 +3,12 @@ import tasks
 import server/rules
 import server/store
 import ./jobs
+import ./policy
 import ./state { database }
 
 // Nothing falls due sooner than this after it's scheduled. So a timer that looks this often is
 // never late, and no command has to wake it.
-const longest_sleep = jobs.min_retry_delay
+const longest_sleep = min(jobs.min_retry_delay, policy.min_lease)
 
 pub fn run() {
   loop {
