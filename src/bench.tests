@@ -13,7 +13,8 @@ pub type Bench {
 
 pub fn Bench.new() -> Bench { Bench {} }
 
-// Handles a request as talk.stet does, and fails the test if its change breaks one of the rules.
+// Handles a request as talk.stet does, but without waiting, and fails the test if its change breaks
+// one of the rules.
 pub fn Bench.send(edit self, line: Str) -> Text {
   var draft = copy @state
   reply = respond(edit draft, line, @now, @policy) catch e { return "ERR {e.name}" }
@@ -67,7 +68,7 @@ fn respond(edit state: State, line: Str, now: Moment, policy: Policy) -> Text {
   match protocol.parse(line) {
     :command(command) => commands.run(edit state, command, now, policy)
     :query(query) => commands.answer(state, query)
-    :take_job => commands.take_job(edit state, now, policy) else "NONE"
+    :take_job(_) => commands.take_job(edit state, now, policy) else "NONE"
   }
 }
 

@@ -9,6 +9,7 @@ import tasks
 import server/listener
 import server/saved_state
 import server/saved_state_disk
+import ./dispatch { WaitingWorkers, Workers }
 import ./policy { default_lease, Lease, Policy }
 import ./state { database }
 import ./talk
@@ -38,7 +39,7 @@ fn main() {
   options = cli.read<Options>("fairq")
   data: Path = options.data?.path() else "data"
   policy = Policy { lease: options.lease }
-  with saved_state.Store = saved_state_disk.open_in(database, data) {
+  with saved_state.Store = saved_state_disk.open_in(database, data), Workers = WaitingWorkers() {
     database.upkeep().run(() => serve(options.listen, policy))
   }
 }

@@ -1,6 +1,8 @@
 // These tests run the real main on a simulated network, disk and clock.
 import tasks
-import server/scenarios { close, power_loss, set_disk_fault, start, wait, write_bytes }
+import server/scenarios {
+  checkpoint, close, power_loss, send_sigterm, set_disk_fault, start, wait, write_bytes,
+}
 
 with scenarios
 
@@ -12,6 +14,16 @@ fn with_server(scenario: fn()) {
 // none came within a second. Reading a reply takes 100 ms.
 fn send(connection: Str, request: Str) -> Text {
   write_bytes(connection, "{request}\n", 1s).bytes().utf8_lossy().trim_end()
+}
+
+// Sends a request without waiting for its reply.
+fn begin(connection: Str, request: Str) {
+  expect write_bytes(connection, "{request}\n", 1ms).bytes().is_empty()
+}
+
+// Returns what has already been sent to the connection.
+fn received(connection: Str) -> Text {
+  write_bytes(connection, "", 1ms).bytes().utf8_lossy().trim_end()
 }
 
 fn number_in(reply: Str, position: Size) -> Int {
@@ -97,5 +109,70 @@ test "a job that can't be saved isn't accepted" {
     expect send("producer", "PUT acme ann b") == "ERR unavailable"
     set_disk_fault(:ok)
     expect send("producer", "PUT acme ann c") == "OK 2"
+  })
+}
+
+// ## Waiting workers
+
+test "waiting workers get jobs at once, in the order that they asked" {
+  with_server(() => {
+    for worker in ["w1", "w2", "w3"] { begin(worker, "TAKE 20000") }
+    expect send("producer", "PUT acme ann a\nPUT acme ann b") == "OK 1\nOK 2"
+    expect received("w1") == "RUN 1 1 acme ann 30000 a"
+    expect received("w2") == "RUN 2 1 acme ann 30000 b"
+    expect received("w3") == ""
+    wait(20s)
+    expect received("w3") == "NONE"
+  })
+}
+
+test "a waiting worker gets a retry as soon as its delay is over" {
+  with_server(() => {
+    _ = send("first", "PUT acme ann a\nTAKE")
+    begin("second", "TAKE 9223372036854775807")
+    wait(300ms)
+    _ = send("first", "FAIL 1 1")
+    wait(850ms)
+    expect received("second") == ""
+    wait(100ms)
+    expect received("second") == "RUN 1 2 acme ann 30000 a"
+  })
+}
+
+test "when producers and workers act at once, no job is left while a worker waits" {
+  with_server(() => {
+    simulate(only: [], () => {
+      begin("w0", "TAKE 60000")
+      _ = tasks.all(
+        () => tasks.map_index(3, i => send("p{i}", "PUT c{i} ann x")),
+        () => tasks.map_index(2, i => write_bytes("w{i + 1}", "TAKE 60000\n", 200ms)),
+      )
+    })
+
+    for job in 1..=3 { expect send("p0", "JOB {job}").ends_with(" running 1") }
+  })
+}
+
+test "a worker that disconnects while it waits isn't given a job" {
+  with_server(() => {
+    begin("gone", "TAKE 60000")
+    begin("here", "TAKE 60000")
+    close("gone")
+    expect send("producer", "PUT acme ann a") == "OK 1"
+    expect received("here") == "RUN 1 1 acme ann 30000 a"
+  })
+}
+
+test "earlier replies aren't held back by a wait" {
+  with_server(() => { expect send("worker", "WEIGHT acme 2\nTAKE 60000") == "OK" })
+}
+
+test "a shutdown ends a wait" {
+  with_server(() => {
+    begin("worker", "TAKE 60000")
+    since = checkpoint()
+    send_sigterm()
+    expect since.exit_codes() == [0]
+    expect received("worker") == "NONE"
   })
 }

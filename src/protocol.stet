@@ -7,7 +7,7 @@ import ./rejection { Rejection }
 
 pub const max_line_size = "PUT   ".size + 2 * labels.max_name_size + labels.max_payload_size
 
-pub type Request = command(Command) | query(Query) | take_job
+pub type Request = command(Command) | query(Query) | take_job(timeout: Duration)
 
 pub type Command =
   | put(owner: Owner, payload: Payload)
@@ -27,7 +27,8 @@ pub fn parse(line: [u8]) -> Request {
 
   text = line.utf8_lossy()
   match text.split(' ').list()[..] {
-    ["TAKE"] => :take_job
+    ["TAKE"] => :take_job(0s)
+    ["TAKE", timeout] => :take_job(Duration.from_ms(parse_number(timeout)))
     ["ACK", job, attempt] => :command(:end(parse_attempt_id(job, attempt), :done))
     ["FAIL", job, attempt] => :command(:end(parse_attempt_id(job, attempt), :failed))
     ["DROP", job, attempt] => :command(:end(parse_attempt_id(job, attempt), :dropped))

@@ -15,6 +15,10 @@ pub State is saved_state.Stored {
       before, after, before.customers, after.customers, customer_id,
     ) and ready_counts_match(before, after, before.users, after.users, user_id)
     tx.guard_rule("whoever has a job ready is in line", lines_are_right)
+
+    ready_added = after.jobs.total_change(before.jobs, job => ready_count(job))
+    workers_know = ready_added == after.ready_jobs - before.ready_jobs
+    tx.guard_rule("waiting workers are told of every job that's ready", workers_know)
   }
 }
 
@@ -56,9 +60,13 @@ inline fn ready_counts_match(
   after.jobs.totals_match(
     before.jobs,
     key: job => account_of(job.owner),
-    amount: job => if job.stage is :ready { 1 } else { 0 },
+    amount: job => ready_count(job),
     totals: roster.accounts,
     totals_before: old_roster.accounts,
     total: account => account.totals.ready,
   )
+}
+
+fn ready_count(job: Job) -> Int {
+  if job.stage is :ready { 1 } else { 0 }
 }

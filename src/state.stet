@@ -23,6 +23,7 @@ pub type State {
   attempts: store.Table<AttemptId, Attempt, store.OnDisk> = store.Table(),
   pub readonly customers: Roster = Roster(),
   pub readonly users: Roster = Roster(),
+  pub readonly ready_jobs: Size = 0,
   jobs_accepted: Size = 0,
 }
 
@@ -181,6 +182,7 @@ fn settlement(before: Attempt, after: Attempt) -> Change {
 }
 
 fn State.book(edit self, owner: Owner, change: Change) {
+  @ready_jobs += change.ready
   @customers.book(customer_id(owner), change)
   @users.book(user_id(owner), change)
 }

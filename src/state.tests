@@ -44,3 +44,7 @@ test "a job can't be ready without its owner being in line" {
   expect is_allowed(state => { _ = state.put(ann, "x") })
   expect not is_allowed(state => state.jobs.put(JobId(3), Job { owner: ann }))
 }
+
+test "the count that wakes workers can't drift from the jobs" {
+  expect not is_allowed(state => { state.ready_jobs += 1 })
+}

@@ -2,9 +2,9 @@
 import error
 import net
 import server/listener
-import server/rules
 import server/store
 import ./commands
+import ./dispatch
 import ./policy { Policy }
 import ./protocol
 import ./rejection { Rejection }
@@ -22,11 +22,12 @@ pub fn handle_connection(edit connection: listener.Connection, policy: Policy) {
   loop {
     connection.mark_idle()  // A shutdown doesn't wait for a connection that is between requests.
     line = connection.read_line(protocol.max_line_size)
-    reply = respond(line, policy) catch e {
+    reply = respond(edit connection, line, policy) catch e {
       match e {
         // The client may be speaking another protocol, so its later lines mustn't run as commands.
         Rejection(:unknown) => return connection.send("ERR unknown\n")
         Rejection(reason) => "ERR {reason.name}"
+        listener.EndReason(reason) => fail reason
         error.Error(failure) => {
           Log.line("the store failed: {failure}")
           if failure.had_no_effect() { "ERR unavailable" } else { "ERR unconfirmed" }
@@ -38,20 +39,12 @@ pub fn handle_connection(edit connection: listener.Connection, policy: Policy) {
   }
 }
 
-fn respond(line: [u8], policy: Policy) -> Text {
+fn respond(edit connection: listener.Connection, line: [u8], policy: Policy) -> Text {
   match protocol.parse(line) {
-    :command(command) => database.change(
-      rules.no_caller(),
-      (state, tx) => commands.run(edit state, command, tx.now, policy),
-    )
+    :command(command) =>
+      dispatch.change((state, now) => commands.run(edit state, command, now, policy))
     :query(query) => store.read_state(database.state(), state => commands.answer(state, query))
-    :take_job => {
-      reply = database.change(
-        rules.no_caller(),
-        (state, tx) => commands.take_job(edit state, tx.now, policy),
-      )
-      reply else "NONE"
-    }
+    :take_job(timeout) => dispatch.wait_for_job(edit connection, timeout, policy) else "NONE"
   }
 }
 

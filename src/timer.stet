@@ -1,7 +1,7 @@
 // Makes the changes that fall due with time.
 import tasks
-import server/rules
 import server/store
+import ./dispatch
 import ./jobs
 import ./policy
 import ./state { database }
@@ -28,6 +28,6 @@ fn tick() -> Duration {
   time_left = due - Clock.now()
   if time_left > 0s { return min(time_left, longest_sleep) }
 
-  database.change(rules.no_caller(), (state, tx) => state.catch_up(tx.now))
+  dispatch.change((state, now) => state.catch_up(now))
   0s
 }

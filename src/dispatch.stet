@@ -1,0 +1,66 @@
+// Keeps workers waiting until there's a job, and wakes them when there is.
+import error
+import server/listener
+import server/marks
+import server/rules
+import server/waiters
+import ./commands
+import ./policy { Policy }
+import ./state { database, State }
+
+const any_job = "job"  // Any worker can run any job, so they all wait under one key.
+
+pub shared port Workers = WaitingWorkers { answer, wake }
+
+pub type WaitingWorkers { line: waiters.Waiters }
+
+pub fn WaitingWorkers.new() -> WaitingWorkers { WaitingWorkers { line: waiters.Waiters.new() } }
+
+fn WaitingWorkers.answer(edit self, query: waiters.Query, ready: Size) -> waiters.Reply {
+  @line.answer(query, _ => ready)
+}
+
+fn WaitingWorkers.wake(edit self, ready: Size) { @line.wake(any_job, ready) }
+
+// Runs `apply` on a draft of the State, and waits until its edits are on disk. Every change goes
+// through here, so that none can make a job ready without waking a worker.
+pub fn change<T: Copy + Owned, E: Copy + Owned>(
+  apply: pure fn(edit State, Moment) -> T fails E allowing marks.Rows,
+) -> T {
+  value = database.change(rules.no_caller(), (state, tx) => apply(edit state, tx.now))
+  Workers.wake(database.state().ready_jobs)
+  value
+}
+
+type Handover = delivered(reply: Text) | not_saved(error.Error)
+
+// Returns the reply that delivers a job, or none if no job came in time.
+pub fn wait_for_job(
+  edit connection: listener.Connection,
+  timeout: Duration,
+  policy: Policy,
+) -> Text? {
+  handover = try waiters.wait_in_queue(
+    edit connection,
+    [any_job],
+    timeout,
+    waiters.WaitOptions {},
+    query => Workers.answer(query, database.state().ready_jobs),
+    _ => hand_over(policy),
+  )
+
+  match handover {
+    :delivered(reply) => reply
+    :not_saved(failure) => fail failure
+  }
+}
+
+// Returns none if another worker was quicker. A failure is a value, since the wait can't pass it
+// on.
+fn hand_over(policy: Policy) -> Handover? {
+  reply = change((state, now) => commands.take_job(edit state, now, policy)) catch e {
+    return :not_saved(e)
+  }
+
+  :delivered(try reply)
+}
