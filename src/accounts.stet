@@ -10,6 +10,11 @@ pub type Service = Int
 
 const micros_per_ms = 1_000
 
+// Worker time in units so small that dividing it among a group loses nothing that a report shows.
+type FineTime = i128
+
+const fine_per_ms: FineTime = 1_000_000_000_000_000
+
 pub data Totals {
   ready: Size = 0,    // The number of jobs that are ready.
   running: Size = 0,  // The number of jobs that workers hold.
@@ -37,6 +42,10 @@ pub type Account {
   pub readonly position: Service = 0,
   remainder: Size = 0,  // What was left over from dividing by the weight, to carry into the next.
   ticket: Int = 0,      // When it last joined the line, which breaks a tie.
+
+  // Its share of the group's time, up to when the group's `share_per_weight` was `share_mark`.
+  share: FineTime = 0,
+  share_mark: FineTime = 0,
 }
 
 pub Account is store.Row
@@ -44,6 +53,11 @@ pub Account is store.Row
 pub fn Account.new() -> Account { Account {} }
 
 pub fn Account.is_waiting(self) -> Bool { @totals.ready > 0 }
+
+// Its weight in dividing up time for the report. An idle account isn't owed any.
+fn Account.active_weight(self) -> Int {
+  if @totals.ready > 0 or @totals.running > 0 { @weight } else { 0 }
+}
 
 // The service that it has been charged for, including estimates.
 pub fn Account.service(self) -> Service {
@@ -86,6 +100,11 @@ pub type Group {
   pub readonly floor: Service = 0,
   highest: Service = 0,  // The highest position of any account.
   tickets_issued: Int = 0,
+  active_weight: Size = 0,  // The sum of the accounts' active weights.
+
+  // The share that an account of weight 1 would have if it had always been active. With this,
+  // sharing out time doesn't have to visit every account.
+  share_per_weight: FineTime = 0,
 }
 
 pub Group is store.Row
@@ -95,7 +114,13 @@ pub fn Group.new() -> Group { Group {} }
 // Applies a change to one of the group's accounts.
 pub fn Group.book(edit self, edit account: Account, change: Change) {
   was_waiting = account.is_waiting()
-  account.apply(change)
+
+  // Time is only recorded for an account with a running job, so there's some weight to divide by.
+  if change.used > 0 {
+    @share_per_weight += change.used * fine_per_ms / @active_weight
+  }
+
+  @edit_account(edit account, each => each.apply(change))
   if account.is_waiting() and not was_waiting { @add_to_line(edit account) }
   @highest = max(@highest, account.position)
 }
@@ -112,8 +137,28 @@ pub fn Group.raise_floor(edit self, first_in_line: Account?) {
 // The new weight applies to time that's recorded from now on. The account keeps its position.
 pub fn Group.set_weight(edit self, edit account: Account, weight: Weight) {
   if weight == account.weight { return }
-  account.weight = weight
-  account.remainder = 0
+  @edit_account(edit account, each => {
+    each.weight = weight
+    each.remainder = 0
+  })
+}
+
+// An account's weighted share of the time recorded while it was active, to the nearest millisecond.
+pub fn Group.share_of(self, account: Account) -> Ms {
+  Ms((@fine_share_of(account) + fine_per_ms / 2) / fine_per_ms)
+}
+
+fn Group.fine_share_of(self, account: Account) -> FineTime {
+  account.share + (@share_per_weight - account.share_mark) * account.active_weight()
+}
+
+// Brings an account's share up to date, and then makes an edit that may change its active weight.
+fn Group.edit_account(edit self, edit account: Account, make_edit: fn(edit Account)) {
+  account.share = @fine_share_of(account)
+  account.share_mark = @share_per_weight
+  @active_weight -= account.active_weight()
+  make_edit(edit account)
+  @active_weight += account.active_weight()
 }
 
 fn Group.add_to_line(edit self, edit account: Account) {

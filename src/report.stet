@@ -1,22 +1,26 @@
-// Lists the accounts of one group.
+// Compares the time that each account of a group has received with its weighted share.
+import ./accounts { Account, Group }
 import ./labels { Name }
 import ./roster { Roster }
 
 const accounts_per_page = 500
 
 // Returns a count, and then that many lines, in the order of the accounts' names.
-pub fn page(roster: Roster, group: Str, after: Name?) -> Text {
+pub fn page(roster: Roster, group_name: Text, after: Name?) -> Text {
   start: Str = if after is some(name) { name } else { "" }
-  rows = roster.accounts.all().under(group).after((group, start)).limit(accounts_per_page).to_list()
+  walk = roster.accounts.all().under(group_name).after((group_name, start))
+  rows = walk.limit(accounts_per_page).to_list()
+  group = roster.group(group_name)
 
   var reply = "OK {rows.size}"
-  for ((_, name), account) in rows {
-    totals = account.totals
-    reply.add(
-      "\n{name} weight={account.weight} used={totals.used} charged={totals.used + totals.reserved}"
-    )
-    reply.add(" ready={totals.ready} running={totals.running} delayed={totals.delayed}")
-  }
-
+  for ((_, name), account) in rows { reply.add("\n{name} {figures(group, account)}") }
   reply
+}
+
+fn figures(group: Group, account: Account) -> Text {
+  totals = account.totals
+  share = group.share_of(account)
+  "weight={account.weight} used={totals.used} share={share} ahead={totals.used - share}"
+    + " charged={totals.used + totals.reserved}"
+    + " ready={totals.ready} running={totals.running} delayed={totals.delayed}"
 }

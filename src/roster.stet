@@ -39,6 +39,8 @@ pub fn Roster.first_in_line(self, group: Text) -> AccountId? {
   @accounts.all_by(it => it.line).under(group).limit(1).keys().first()
 }
 
+pub fn Roster.group(self, name: Text) -> Group { @groups.get(name) else Group() }
+
 pub fn Roster.book(edit self, id: AccountId, change: Change) {
   @update(id, (group, account) => group.book(edit account, change))
 }
@@ -49,7 +51,7 @@ pub fn Roster.set_weight(edit self, id: AccountId, weight: Weight) {
 
 // Edits an account along with its group. Either is created if it's new.
 fn Roster.update(edit self, id: AccountId, make_edit: fn(edit Group, edit Account)) {
-  var group = @groups.get(id.0) else Group(), account = @accounts.get(id) else Account()
+  var group = @group(id.0), account = @accounts.get(id) else Account()
   make_edit(edit group, edit account)
   @accounts.put(id, account)
 

@@ -1,0 +1,45 @@
+import ./bench { Bench, bench_after }
+
+test "a report sets the time that each received beside its weighted share" {
+  var bench = bench_after(["WEIGHT zeta 3", "WEIGHT idle 9", "PUT acme ann 400", "PUT zeta bo 1"])
+  _ = bench.work(1)
+  _ = bench.send("TAKE")
+  expect bench.send("REPORT").lines() == [
+    "OK 3",
+    "acme weight=1 used=400 share=100 ahead=300 charged=400 ready=0 running=0 delayed=0",
+    "idle weight=9 used=0 share=0 ahead=0 charged=0 ready=0 running=0 delayed=0",
+    "zeta weight=3 used=0 share=300 ahead=-300 charged=1000 ready=0 running=1 delayed=0",
+  ]
+}
+
+test "nobody is owed time from while they were idle" {
+  var bench = Bench.new()
+  bench.put_jobs("acme ann", 20, 100)
+  _ = bench.work(10)
+  bench.put_jobs("zeta ann", 20, 100)
+  _ = bench.work(4)
+  expect bench.figures("REPORT", "share") == [1_200, 200]
+  expect bench.figures("REPORT", "ahead") == [0, 0]
+}
+
+test "users' shares divide their own customer's time, at the weights they had then" {
+  var bench = Bench.new()
+  for owner in ["acme ann", "acme bo", "zeta ann"] { bench.put_jobs(owner, 20, 100) }
+  _ = bench.work(8)
+  _ = bench.send("WEIGHT acme bo 3")
+  _ = bench.work(8)
+  expect bench.figures("USERS acme", "share") == [300, 500]
+  expect bench.figures("USERS zeta", "share") == [800]
+}
+
+test "fractions of a millisecond add up" {
+  var bench = Bench.new()
+  for owner in ["a u", "b u", "c u"] { bench.put_jobs(owner, 20, 1) }
+  _ = bench.work(30)
+  expect bench.figures("REPORT", "share") == [10, 10, 10]
+}
+
+test "a new queue has an empty report" {
+  var bench = Bench.new()
+  expect bench.send("REPORT") == "OK 0"
+}
