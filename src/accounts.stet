@@ -19,6 +19,7 @@ pub data Totals {
   ready: Size = 0,    // The number of jobs that are ready.
   running: Size = 0,  // The number of jobs that workers hold.
   delayed: Size = 0,  // The number of jobs that are waiting to be tried again.
+  backlog: Size = 0,  // The bytes that all of those jobs count for.
   used: Ms = 0,       // The time recorded for attempts.
   reserved: Ms = 0,   // What running attempts have been charged beyond that, by estimate.
 }
@@ -28,6 +29,7 @@ pub data Change {
   ready: Int = 0,
   running: Int = 0,
   delayed: Int = 0,
+  backlog: Int = 0,
   used: Ms = 0,
   reserved: Int = 0,
   duration: Ms? = none,  // How long the attempt took in all, if one has just ended.
@@ -72,6 +74,7 @@ fn Account.apply(edit self, change: Change) {
     ready: @totals.ready + change.ready,
     running: @totals.running + change.running,
     delayed: @totals.delayed + change.delayed,
+    backlog: @totals.backlog + change.backlog,
     used: @totals.used + change.used,
     reserved: @totals.reserved + change.reserved,
   }

@@ -9,7 +9,7 @@ import ./state { Delivery, State }
 
 pub fn run(edit state: State, command: Command, now: Moment, policy: Policy) -> Text {
   match command {
-    :put(owner, payload) => "OK {state.put(owner, payload)}"
+    :put(owner, payload) => "OK {state.put(owner, payload, policy)}"
     :end(id, outcome) => "OK {state.end_attempt(id, outcome, now)}"
     :touch(id) => "OK {state.touch(id, now, policy.lease)}"
     :set_customer_weight(customer, weight) => {
@@ -17,10 +17,17 @@ pub fn run(edit state: State, command: Command, now: Moment, policy: Policy) -> 
       "OK"
     }
     :set_user_weight(owner, weight) => {
-      state.set_user_weight(owner, weight)
+      state.set_user_weight(owner, weight, policy)
       "OK"
     }
   }
+}
+
+// Whether a command has to work even when the disk or the memory is nearly full. Workers' commands
+// do, since they're how the queue empties.
+pub table is_essential(command: Command) -> Bool {
+  :end(..) or :touch(_)                                        => true
+  :put(..) or :set_customer_weight(..) or :set_user_weight(..) => false
 }
 
 // Returns none if no job is ready.

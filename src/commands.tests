@@ -164,3 +164,25 @@ test "TOUCH renews a lease, and raises the charge once the estimate is used up" 
   expect bench.send("ACK 1 1") == "OK 58400"
   expect bench.figures("REPORT", "charged") == [58_400]
 }
+
+test "a customer's full backlog doesn't stop the others, and has room again once a job is finished" {
+  var bench = Bench.new()
+  bench.policy.backlog_mb = 1
+  sixteenth = "x".repeat(65_536 - 256)
+  for job in 1..=16 { expect bench.send("PUT acme ann {sixteenth}") == "OK {job}" }
+  expect bench.send("PUT acme bo x") == "ERR quota"
+  expect bench.send("PUT zeta ann x") == "OK 17"
+
+  for line in ["TAKE", "FAIL 1 1"] { _ = bench.send(line) }
+  expect bench.send("PUT acme bo x") == "ERR quota"
+  for line in ["TAKE", "TAKE", "{each("ACK", "DROP")} 2 1"] { _ = bench.send(line) }
+  expect bench.send("PUT acme bo {sixteenth}") == "OK 18"
+}
+
+test "a customer can't add users past its quota" {
+  var bench = bench_after(["PUT acme ann x", "WEIGHT acme bo 2"])
+  bench.policy.max_users = 2
+  expect bench.send(each("PUT acme cy x", "WEIGHT acme cy 2")) == "ERR quota"
+  expect bench.send("PUT acme bo x") == "OK 2"
+  expect bench.send("PUT zeta cy x") == "OK 3"
+}

@@ -23,11 +23,17 @@ fn WaitingWorkers.answer(edit self, query: waiters.Query, ready: Size) -> waiter
 fn WaitingWorkers.wake(edit self, ready: Size) { @line.wake(any_job, ready) }
 
 // Runs `apply` on a draft of the State, and waits until its edits are on disk. Every change goes
-// through here, so that none can make a job ready without waking a worker.
+// through here, so that none can make a job ready without waking a worker. An essential change
+// may use the room that the store holds in reserve.
 pub fn change<T: Copy + Owned, E: Copy + Owned>(
+  is_essential: Bool,
   apply: pure fn(edit State, Moment) -> T fails E allowing marks.Rows,
 ) -> T {
-  value = database.change(rules.no_caller(), (state, tx) => apply(edit state, tx.now))
+  value = database.change(rules.no_caller(), (state, tx) => {
+    if is_essential { tx.allow_when_full() }
+    apply(edit state, tx.now)
+  })
+
   Workers.wake(database.state().ready_jobs)
   value
 }
@@ -58,7 +64,10 @@ pub fn wait_for_job(
 // Returns none if another worker was quicker. A failure is a value, since the wait can't pass it
 // on.
 fn hand_over(policy: Policy) -> Handover? {
-  reply = change((state, now) => commands.take_job(edit state, now, policy)) catch e {
+  reply = change(
+    is_essential: true,
+    (state, now) => commands.take_job(edit state, now, policy),
+  ) catch e {
     return :not_saved(e)
   }
 

@@ -1,7 +1,7 @@
 // A job, apart from its payload and its attempts.
 import server/store
 import ./attempts { Outcome }
-import ./labels { Name, Owner }
+import ./labels { Name, Owner, Payload }
 
 // Jobs are numbered from 1, in the order that they were accepted.
 pub type JobId = distinct Int
@@ -20,7 +20,19 @@ pub table Stage.name(self) -> Str {
   :dropped    => "dropped"
 }
 
-pub data Job { owner: Owner, stage: Stage = :ready, attempts: Size = 0 }
+pub data Job {
+  owner: Owner,
+  size: Size,  // The bytes that it counts for in its owner's backlog, until it's finished.
+  stage: Stage = :ready,
+  attempts: Size = 0,
+}
+
+// Roughly what a job takes on disk besides its payload.
+const overhead_bytes = 256
+
+pub fn Job.new(owner: Owner, payload: Payload) -> Job {
+  Job { owner, size: payload.size + overhead_bytes }
+}
 
 // When the job next changes without being asked to.
 pub fn Job.due(self) -> Moment? {

@@ -1,4 +1,4 @@
-// fairq --listen HOST:PORT [--data DIR] [--lease TIME]
+// fairq --listen HOST:PORT [OPTIONS]
 //
 // A job queue that shares worker time among customers and their users by weight. README.md
 // describes its protocol.
@@ -10,15 +10,21 @@ import server/listener
 import server/saved_state
 import server/saved_state_disk
 import ./dispatch { WaitingWorkers, Workers }
-import ./policy { default_lease, Lease, Policy }
+import ./policy { Lease, Policy, Quota }
 import ./state { database }
 import ./talk
 import ./timer
 
 data Options is cli.Cli {
-  listen: net.Address,           // where producers and workers connect
-  data: cli.File?,               // the folder that holds the queue (data by default)
-  lease: Lease = default_lease,  // how long a worker may hold a job without a TOUCH
+  listen: net.Address,  // where producers and workers connect
+  data: cli.File?,  // the folder that holds the queue (data by default)
+  lease: Lease = policy.default_lease,  // how long a worker keeps a job without TOUCH
+  backlog_mb: Quota = policy.default_backlog_mb,  // room for one customer's unfinished jobs
+  max_users: Quota = policy.default_max_users,  // how many users one customer may have
+}
+
+fn Options.to_policy(self) -> Policy {
+  Policy { lease: @lease, backlog_mb: @backlog_mb, max_users: @max_users }
 }
 
 fn serve(address: net.Address, policy: Policy) {
@@ -38,8 +44,7 @@ fn main() {
   system.private_file_modes()  // so that this machine's other users can't read the payloads
   options = cli.read<Options>("fairq")
   data: Path = options.data?.path() else "data"
-  policy = Policy { lease: options.lease }
   with saved_state.Store = saved_state_disk.open_in(database, data), Workers = WaitingWorkers() {
-    database.upkeep().run(() => serve(options.listen, policy))
+    database.upkeep().run(() => serve(options.listen, options.to_policy()))
   }
 }

@@ -2,10 +2,16 @@
 
 pub const min_lease = 1s
 pub const default_lease = 30s
+pub const default_backlog_mb = 4_096
+pub const default_max_users = 1_000_000
 
 pub type Lease = Duration where min_lease <= it <= 24h
+pub type Quota = Int where 1 <= it <= 1_000_000_000
 
 pub data Policy {
-  // How long a worker may go without a word about a job that it holds.
   lease: Lease = default_lease,
+
+  // These are for each customer, so that one can't take the room that the others need.
+  backlog_mb: Quota = default_backlog_mb,
+  max_users: Quota = default_max_users,
 }

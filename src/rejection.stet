@@ -5,3 +5,4 @@ pub type Rejection =
   | bad      // An argument is malformed or out of range.
   | missing  // There's no such job, attempt or customer.
   | ended    // The attempt has already ended in some other way, or its lease has run out.
+  | quota    // The customer has no room for another job, or for another user.

@@ -7,7 +7,7 @@ import ./accounts { Change, Weight }
 import ./attempts { Attempt, Ms, Outcome }
 import ./jobs { AttemptId, Job, JobId, JobIndexes }
 import ./labels { Name, Owner, Payload }
-import ./policy { Lease }
+import ./policy { Lease, Policy }
 import ./rejection { Rejection }
 import ./roster { AccountId, all_customers, customer_id, Roster, user_id }
 
@@ -44,13 +44,23 @@ pub fn State.attempt(self, id: AttemptId) -> Attempt {
   @attempts.get(id) else fail Rejection.missing
 }
 
-pub fn State.put(edit self, owner: Owner, payload: Payload) -> JobId {
+pub fn State.put(edit self, owner: Owner, payload: Payload, policy: Policy) -> JobId {
+  job = Job(owner, payload)
+  @check_room_for_user(owner, policy)
+  backlog = @customers.accounts.get(customer_id(owner))?.totals.backlog else 0
+  if backlog + job.size > (policy.backlog_mb << 20) { fail Rejection.quota }
+
   @jobs_accepted += 1
   id = JobId(@jobs_accepted)
-  @jobs.insert(id, Job { owner })
+  @jobs.insert(id, job)
   @payloads.insert(id, payload)
-  @book(owner, Change { ready: 1 })
+  @book(owner, Change { ready: 1, backlog: job.size })
   id
+}
+
+fn State.check_room_for_user(self, owner: Owner, policy: Policy) {
+  if @users.accounts.has(user_id(owner)) { return }
+  if @users.accounts.count_under(owner.customer) >= policy.max_users { fail Rejection.quota }
 }
 
 pub data Delivery { id: AttemptId, owner: Owner, payload: Payload }
@@ -121,7 +131,13 @@ fn State.settle(edit self, id: AttemptId, before: Attempt, outcome: Outcome, end
   @jobs.put(id.0, job)
 
   var change = Change { ..settlement(before, attempt), running: -1, duration: attempt.recorded }
-  if job.stage is :delayed(_) { change.delayed = 1 } else { @payloads.remove(id.0) }
+  if job.stage is :delayed(_) {
+    change.delayed = 1
+  } else {
+    change.backlog = -job.size
+    @payloads.remove(id.0)
+  }
+
   @book(attempt.owner, change)
   attempt.recorded
 }
@@ -162,7 +178,8 @@ pub fn State.set_customer_weight(edit self, customer: Name, weight: Weight) {
   @customers.set_weight((all_customers, customer), weight)
 }
 
-pub fn State.set_user_weight(edit self, owner: Owner, weight: Weight) {
+pub fn State.set_user_weight(edit self, owner: Owner, weight: Weight, policy: Policy) {
+  @check_room_for_user(owner, policy)
   @customers.book(customer_id(owner), Change {})  // Reports find a user through its customer.
   @users.set_weight(user_id(owner), weight)
 }

@@ -41,8 +41,10 @@ pub fn handle_connection(edit connection: listener.Connection, policy: Policy) {
 
 fn respond(edit connection: listener.Connection, line: [u8], policy: Policy) -> Text {
   match protocol.parse(line) {
-    :command(command) =>
-      dispatch.change((state, now) => commands.run(edit state, command, now, policy))
+    :command(command) => dispatch.change(
+      commands.is_essential(command),
+      (state, now) => commands.run(edit state, command, now, policy),
+    )
     :query(query) => store.read_state(database.state(), state => commands.answer(state, query))
     :take_job(timeout) => dispatch.wait_for_job(edit connection, timeout, policy) else "NONE"
   }

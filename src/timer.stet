@@ -28,6 +28,6 @@ fn tick() -> Duration {
   time_left = due - Clock.now()
   if time_left > 0s { return min(time_left, longest_sleep) }
 
-  dispatch.change((state, now) => state.catch_up(now))
+  dispatch.change(is_essential: true, (state, now) => state.catch_up(now))
   0s
 }
