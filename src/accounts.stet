@@ -21,6 +21,7 @@ pub data Totals {
   delayed: Size = 0,  // The number of jobs that are waiting to be tried again.
   backlog: Size = 0,  // The bytes that all of those jobs count for.
   used: Ms = 0,       // The time recorded for attempts.
+  forgotten: Ms = 0,  // The part of that whose attempts are too old to be kept.
   reserved: Ms = 0,   // What running attempts have been charged beyond that, by estimate.
 }
 
@@ -31,6 +32,7 @@ pub data Change {
   delayed: Int = 0,
   backlog: Int = 0,
   used: Ms = 0,
+  forgotten: Ms = 0,
   reserved: Int = 0,
   duration: Ms? = none,  // How long the attempt took in all, if one has just ended.
 }
@@ -76,6 +78,7 @@ fn Account.apply(edit self, change: Change) {
     delayed: @totals.delayed + change.delayed,
     backlog: @totals.backlog + change.backlog,
     used: @totals.used + change.used,
+    forgotten: @totals.forgotten + change.forgotten,
     reserved: @totals.reserved + change.reserved,
   }
 

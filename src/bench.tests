@@ -35,6 +35,12 @@ pub fn Bench.wait(edit self, time: Duration) {
     draft.catch_up(@now)
     @commit(draft)
   }
+
+  while not @state.finished_by(@now - @policy.history).is_empty() {
+    var draft = copy @state
+    draft.forget_finished(@now - @policy.history)
+    @commit(draft)
+  }
 }
 
 // Puts jobs whose payload is the number of milliseconds that `work` takes over each.

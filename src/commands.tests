@@ -186,3 +186,17 @@ test "a customer can't add users past its quota" {
   expect bench.send("PUT acme bo x") == "OK 2"
   expect bench.send("PUT zeta cy x") == "OK 3"
 }
+
+test "a finished job is forgotten after a week, but not its time, and an unfinished one never is" {
+  var bench = bench_after(["PUT acme ann a", "PUT acme ann b", "TAKE", "FAIL 1 1"])
+  bench.wait(1s)
+  for line in ["TAKE", "{each("ACK", "DROP")} 1 2", "TAKE", "FAIL 2 1"] { _ = bench.send(line) }
+  bench.wait(168h - 1ms)
+  expect bench.send("ATTEMPT 1 1") == "OK failed 1000 1"
+  report = bench.send("REPORT")
+
+  bench.wait(1ms)
+  for line in ["JOB 1", "ATTEMPT 1 1", "ACK 1 2"] { expect bench.send(line) == "ERR missing" }
+  expect bench.send("REPORT") == report
+  expect bench.send("ATTEMPT 2 1") == "OK failed 1 1"
+}

@@ -10,14 +10,19 @@ pub type JobId = distinct Int
 // end an attempt that has since been given to another worker.
 pub type AttemptId = (JobId, Int)
 
-pub type Stage = ready | running(deadline: Moment) | delayed(until: Moment) | done | dropped
+pub type Stage =
+  | ready
+  | running(deadline: Moment)
+  | delayed(until: Moment)
+  | done(at: Moment)
+  | dropped(at: Moment)
 
 pub table Stage.name(self) -> Str {
   :ready      => "ready"
   :running(_) => "running"
   :delayed(_) => "delayed"
-  :done       => "done"
-  :dropped    => "dropped"
+  :done(_)    => "done"
+  :dropped(_) => "dropped"
 }
 
 pub data Job {
@@ -39,15 +44,22 @@ pub fn Job.due(self) -> Moment? {
   match @stage {
     :running(deadline) => deadline
     :delayed(until) => until
-    :ready | :done | :dropped => none
+    :ready | :done(_) | :dropped(_) => none
+  }
+}
+
+pub fn Job.finished_at(self) -> Moment? {
+  match @stage {
+    :done(at) | :dropped(at) => at
+    :ready | :running(_) | :delayed(_) => none
   }
 }
 
 // Where the job goes when its latest attempt ends.
 pub fn Job.stage_after(self, outcome: Outcome, ended: Moment) -> Stage {
   match outcome {
-    :done => :done
-    :dropped => :dropped
+    :done => :done(ended)
+    :dropped => :dropped(ended)
     :failed | :expired => :delayed(ended + retry_delay(@attempts))
   }
 }
@@ -66,11 +78,16 @@ fn retry_delay(failures: Size) -> Duration {
   delay
 }
 
-pub data JobIndexes { ready: store.Index<(Name, Name, JobId)>, due: store.Index<Moment> }
+pub data JobIndexes {
+  ready: store.Index<(Name, Name, JobId)>,
+  due: store.Index<Moment>,
+  finished: store.Index<Moment>,
+}
 
 pub JobIndexes is store.Indexes<JobId, Job> {
   fn add_keys(edit self, id: JobId, job: Job) {
     if job.stage is :ready { @ready.add((job.owner.customer, job.owner.user, id)) }
     if job.due() is some(time) { @due.add(time) }
+    if job.finished_at() is some(time) { @finished.add(time) }
   }
 }

@@ -10,7 +10,7 @@ import server/listener
 import server/saved_state
 import server/saved_state_disk
 import ./dispatch { WaitingWorkers, Workers }
-import ./policy { Lease, Policy, Quota }
+import ./policy { History, Lease, Policy, Quota }
 import ./state { database }
 import ./talk
 import ./timer
@@ -19,12 +19,13 @@ data Options is cli.Cli {
   listen: net.Address,  // where producers and workers connect
   data: cli.File?,  // the folder that holds the queue (data by default)
   lease: Lease = policy.default_lease,  // how long a worker keeps a job without TOUCH
+  history: History = policy.default_history,  // how long a finished job can be looked up
   backlog_mb: Quota = policy.default_backlog_mb,  // room for one customer's unfinished jobs
   max_users: Quota = policy.default_max_users,  // how many users one customer may have
 }
 
 fn Options.to_policy(self) -> Policy {
-  Policy { lease: @lease, backlog_mb: @backlog_mb, max_users: @max_users }
+  Policy { lease: @lease, history: @history, backlog_mb: @backlog_mb, max_users: @max_users }
 }
 
 fn serve(address: net.Address, policy: Policy) {
@@ -35,7 +36,7 @@ fn serve(address: net.Address, policy: Policy) {
     port => Console.line("listening on {address.line_with_port(port)}"),
     connection => talk.handle_connection(edit connection, policy),
     talk.send_goodbye,
-    background: timer.run,
+    background: () => timer.run(policy.history),
   )
   if not has_listened { tasks.quit(1) }
 }

@@ -87,6 +87,16 @@ test "--lease sets how long a worker that has vanished keeps its job" {
   })
 }
 
+test "--history sets how long a finished job is kept" {
+  scenarios.run(main, settings: ["--listen", "127.0.0.1:8090", "--history", "1m"], () => {
+    _ = send("client", "PUT acme ann a\nTAKE\nACK 1 1")
+    wait(59s)
+    expect send("client", "JOB 1") == "OK acme ann done 1"
+    wait(12s)
+    expect send("client", "JOB 1") == "ERR missing"
+  })
+}
+
 test "a line that isn't a command closes the connection, and the lines after it aren't run" {
   with_server(() => {
     reply = write_bytes("stranger", "HELLO\nPUT acme ann a\n", 1s)

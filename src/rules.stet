@@ -4,8 +4,20 @@ part of state
 pub State is saved_state.Stored {
   // This runs after every change, and nothing is saved if a rule is broken.
   fn rules(before: State, after: State, edit tx: saved_state.Tx) {
-    only_running = after.attempts.all_old_rows(before.attempts, attempt => attempt.outcome is none)
-    tx.guard_rule("an attempt that has ended never changes", only_running)
+    jobs_are_kept = after.jobs.all_changes(before.jobs, (_, old_job, job) => {
+      job is not none or old_job?.finished_at() is not none
+    })
+
+    tx.guard_rule("a job is kept until it's finished", jobs_are_kept)
+
+    ends_are_final = after.attempts.all_changes(before.attempts, (id, old_attempt, attempt) => {
+      if attempt is none { not after.jobs.has(id.0) } else { old_attempt?.outcome is none }
+    })
+
+    tx.guard_rule(
+      "an attempt that has ended never changes, and only goes with its job",
+      ends_are_final,
+    )
 
     charges_add_up = charges_match(before, after, before.customers, after.customers, customer_id)
       and charges_match(before, after, before.users, after.users, user_id)
@@ -36,7 +48,7 @@ inline fn charges_match(
     amount: attempt => attempt.recorded,
     totals: roster.accounts,
     totals_before: old_roster.accounts,
-    total: account => account.totals.used,
+    total: account => account.totals.used - account.totals.forgotten,
   )
   reserved_matches = after.attempts.totals_match(
     before.attempts,

@@ -44,6 +44,10 @@ pub fn State.attempt(self, id: AttemptId) -> Attempt {
   @attempts.get(id) else fail Rejection.missing
 }
 
+fn State.stored_attempt(self, id: AttemptId) -> Attempt {
+  @attempts.get(id) else panic("a job's attempts are kept as long as it is")
+}
+
 pub fn State.put(edit self, owner: Owner, payload: Payload, policy: Policy) -> JobId {
   job = Job(owner, payload)
   @check_room_for_user(owner, policy)
@@ -161,15 +165,36 @@ pub fn State.catch_up(edit self, now: Moment) {
         @jobs.put(id, Job { ..job, stage: :ready })
         @book(job.owner, Change { delayed: -1, ready: 1 })
       }
-      :ready | :done | :dropped => panic("such a job is never due")
+      :ready | :done(_) | :dropped(_) => panic("such a job is never due")
     }
   }
 }
 
 // The attempt is timed to its deadline and not to now, so an outage costs one lease at most.
 fn State.expire(edit self, id: AttemptId, deadline: Moment) {
-  attempt = @attempts.get(id) else panic("a running job has an attempt")
-  _ = @settle(id, attempt, :expired, deadline)
+  _ = @settle(id, @stored_attempt(id), :expired, deadline)
+}
+
+// Returns one batch of the jobs that were finished by this time.
+pub fn State.finished_by(self, time: Moment) -> List<JobId> {
+  @jobs.all_by(it => it.finished).through(time).limit(batch_size).keys()
+}
+
+// Removes one batch of the jobs that were finished by this time, along with their attempts. Their
+// time stays in their owners' totals.
+pub fn State.forget_finished(edit self, time: Moment) {
+  var attempts_removed = 0
+  for id in @finished_by(time) {
+    if attempts_removed >= batch_size { return }  // A job may have had thousands.
+    for number in 1..=@stored_job(id).attempts {
+      attempt = @stored_attempt((id, number))
+      @attempts.remove((id, number))
+      @book(attempt.owner, Change { forgotten: attempt.recorded })
+      attempts_removed += 1
+    }
+
+    @jobs.remove(id)
+  }
 }
 
 // ## Weights

@@ -48,3 +48,12 @@ test "a job can't be ready without its owner being in line" {
 test "the count that wakes workers can't drift from the jobs" {
   expect not is_allowed(state => { state.ready_jobs += 1 })
 }
+
+test "only a finished job can be removed, and its attempts can't go without it" {
+  expect is_allowed(state => state.forget_finished(Moment.epoch() + 1h))
+  expect not is_allowed(state => state.jobs.remove(JobId(2)))
+  expect not is_allowed(state => {
+    state.attempts.remove((JobId(1), 1))
+    state.book(ann, Change { forgotten: 1_000 })
+  })
+}
