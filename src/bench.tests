@@ -24,7 +24,11 @@ pub fn Bench.send(edit self, line: Str) -> Text {
 
 // Sends a request for a report, and returns one figure from each of its lines.
 pub fn Bench.figures(edit self, request: Str, label: Str) -> List<Int> {
-  @send(request).words().filter_map(word => word.strip_prefix("{label}=")?.to_int())
+  figures_in(@send(request), label)
+}
+
+pub fn figures_in(report: Str, label: Str) -> List<Int> {
+  report.words().filter_map(word => word.strip_prefix("{label}=")?.to_int())
 }
 
 // Moves the clock, and then does the timer's work.

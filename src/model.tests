@@ -1,0 +1,263 @@
+// Compares the queue with a slow, plain model of the same rules. The model keeps no
+// totals and no indexes, shares out time by visiting everyone, and calls nothing of the real code.
+import sim
+import ./bench { Bench, figures_in }
+
+const customers: List<Text> = ["acme", "bolt", "cask"]
+const users: List<Text> = ["ann", "bo"]
+const lease = 30_000
+
+// Every weight that's used here divides 1,000, and every sum of up to three divides `parts`. So the
+// model's arithmetic is exact.
+const weights = [1, 2, 4]
+const parts = 2_520
+
+// A customer, in the group "", or a user, in its customer's group.
+data Party {
+  group: Text,
+  name: Text,
+  weight: Int = 1,
+  position: Int = 0,
+  joined: Int = 0,
+  estimate: Int? = none,
+  share_parts: Int = 0,
+}
+
+data ModelJob { customer: Text, user: Text, stage: Text = "ready", due: Int = 0, attempts: Int = 0 }
+
+data Run {
+  job: Int,
+  number: Int,
+  started: Int,
+  estimate: Int,
+  time: Int = 0,
+  outcome: Text = "running",
+}
+
+type Model {
+  now: Int = 0,
+  parties: List<Party> = [],
+  jobs: List<ModelJob> = [],
+  runs: List<Run> = [],
+  floors: Map<Text, Int> = Map(),
+  joins: Int = 0,
+}
+
+fn Party.owns(self, job: ModelJob) -> Bool {
+  if @group == "" { job.customer == @name } else { job.customer == @group and job.user == @name }
+}
+
+fn Model.count(self, party: Party, stage: Str) -> Int {
+  @jobs.count(job => party.owns(job) and job.stage == stage)
+}
+
+fn Model.used(self, party: Party) -> Int {
+  @runs.filter(run => party.owns(@jobs[run.job])).sum(run => run.time)
+}
+
+fn Model.charged(self, party: Party) -> Int {
+  @runs
+    .filter(run => party.owns(@jobs[run.job]))
+    .sum(run => if run.outcome == "running" { max(run.estimate, run.time) } else { run.time })
+}
+
+fn Model.service(self, party: Party) -> Int {
+  party.position + (@charged(party) - @used(party)) * 1_000 / party.weight
+}
+
+fn Model.least_served(self, group: Str) -> Party? {
+  waiting = @parties.filter(party => party.group == group and @count(party, "ready") > 0)
+  waiting.sorted_by(party => (@service(party), party.joined)).first()
+}
+
+fn Model.find(self, group: Str, name: Str) -> Size {
+  @parties.find_where(party => party.group == group and party.name == name) else panic("unknown")
+}
+
+fn Model.owners(self, job: ModelJob) -> [Size; 2] {
+  [@find("", job.customer), @find(job.customer, job.user)]
+}
+
+fn Model.raise_floors(edit self, customer: Str) {
+  for group in ["", customer] {
+    highest = @parties.filter(party => party.group == group).map(party => party.position).max()
+    level = @least_served(group)?.position else highest else 0
+    @floors[group] = max(@floors.get(group) else 0, level)
+  }
+}
+
+fn Model.make_ready(edit self, index: Size) {
+  job = copy @jobs[index]
+  for at in @owners(job) {
+    if @count(@parties[at], "ready") > 0 { continue }
+    @joins += 1
+    @parties[at].joined = @joins
+    @parties[at].position = max(@parties[at].position, @floors.get(@parties[at].group) else 0)
+  }
+
+  @jobs[index].stage = "ready"
+  @raise_floors(job.customer)
+}
+
+fn Model.record(edit self, index: Size, until: Int) {
+  run = copy @runs[index]
+  added = max(max(until - run.started, 1) - run.time, 0)
+  @runs[index].time += added
+  for at in @owners(@jobs[run.job]) {
+    @parties[at].position += added * 1_000 / @parties[at].weight
+    active = List.filled_by(@parties.size, i => i).filter(i => {
+      @parties[i].group == @parties[at].group
+        and @count(@parties[i], "ready") + @count(@parties[i], "running") > 0
+    })
+
+    total_weight = active.sum(i => @parties[i].weight)
+    for i in active {
+      @parties[i].share_parts += added * parts * @parties[i].weight / total_weight
+    }
+  }
+}
+
+fn Model.end(edit self, index: Size, outcome: Str, at: Int) {
+  @record(index, at)
+  @runs[index].outcome = outcome
+  run = copy @runs[index]
+  for owner in @owners(@jobs[run.job]) {
+    before = @parties[owner].estimate else run.time
+    gap = run.time - before
+    @parties[owner].estimate = before + (gap + 3 * gap.sign()) / 4
+  }
+
+  @jobs[run.job].stage = if outcome is "done" | "dropped" { outcome } else { "delayed" }
+  @jobs[run.job].due = at + min(1_000 << min(run.number - 1, 20), 3_600_000)
+  @raise_floors(copy @jobs[run.job].customer)
+}
+
+// ## Each request, with the reply that it should get
+
+fn Model.put(edit self, customer: Str, user: Str) -> Text {
+  @jobs.push(ModelJob { customer, user, stage: "new" })
+  @make_ready(@jobs.size - 1)
+  "OK {@jobs.size}"
+}
+
+fn Model.take_job(edit self) -> Text {
+  if not @jobs.any(job => job.stage == "ready") { return "NONE" }
+  customer = @least_served("") else panic("a job is ready")
+  user = @least_served(customer.name) else panic("a job is ready")
+  index = @jobs.find_where(job => user.owns(job) and job.stage == "ready") else panic("it's ready")
+  number = @jobs[index].attempts + 1
+  @jobs[index] = ModelJob { ..@jobs[index], stage: "running", due: @now + lease, attempts: number }
+  estimate = user.estimate else customer.estimate else 1_000
+  @runs.push(Run { job: index, number, started: @now, estimate })
+  @raise_floors(customer.name)
+  "RUN {index + 1} {number} {customer.name} {user.name} {lease} x"
+}
+
+fn Model.finish(edit self, index: Size, outcome: Str) -> Text {
+  if @runs[index].outcome == "running" { @end(index, outcome, @now) }
+  if @runs[index].outcome == outcome { "OK {@runs[index].time}" } else { "ERR ended" }
+}
+
+fn Model.touch(edit self, index: Size) -> Text {
+  if @runs[index].outcome != "running" { return "ERR ended" }
+  @record(index, @now)
+  job = @runs[index].job
+  @jobs[job].due = @now + lease
+  @raise_floors(copy @jobs[job].customer)
+  "OK {@runs[index].time}"
+}
+
+fn Model.tick(edit self) {
+  for index in 0..@jobs.size {
+    job = copy @jobs[index]
+    if job.due != @now { continue }
+    if job.stage == "delayed" { @make_ready(index) }
+    if job.stage == "running" {
+      run = @runs.find_last_where(each => each.job == index) else panic("it's running")
+      @end(run, "expired", @now)
+    }
+  }
+}
+
+fn Model.next_due(self) -> Int? {
+  @jobs.filter(job => job.stage is "running" | "delayed").map(job => job.due).min()
+}
+
+// ## The comparison
+
+fn pass_time(edit bench: Bench, edit model: Model, ms: Int) {
+  end = model.now + ms
+  while model.now < end {
+    step = min(model.next_due() else end, end) - model.now
+    model.now += step
+    model.tick()
+    bench.wait(Duration.from_ms(step))
+  }
+}
+
+fn take_step(edit bench: Bench, edit model: Model) {
+  (customer, user) = (customers[Sim.below(3)], users[Sim.below(2)])
+  match Sim.below(12) {
+    0..=2 => expect bench.send("PUT {customer} {user} x") == model.put(customer, user)
+    3..=5 => expect bench.send("TAKE") == model.take_job()
+    6..=8 => report_on_attempt(edit bench, edit model)
+    9 | 10 => pass_time(edit bench, edit model, [1, 7, 300, 1_000, 16_000][Sim.below(5)])
+    else => {
+      (group, name) = if Sim.below(2) == 0 { ("", customer[..]) } else { (customer[..], user[..]) }
+      weight = weights[Sim.below(3)]
+      expect bench.send("WEIGHT {"{group} {name}".trim()} {weight}") == "OK"
+      at = model.find(group, name)
+      model.parties[at].weight = weight
+      model.raise_floors(customer)
+    }
+  }
+}
+
+// The attempt is a recent one, which may have ended already.
+fn report_on_attempt(edit bench: Bench, edit model: Model) {
+  if model.runs.is_empty() { return }
+  index = model.runs.size - 1 - Sim.below(min(model.runs.size, 3))
+  id = "{model.runs[index].job + 1} {model.runs[index].number}"
+  match Sim.below(5) {
+    0 | 1 => expect bench.send("ACK {id}") == model.finish(index, "done")
+    2 => expect bench.send("FAIL {id}") == model.finish(index, "failed")
+    3 => expect bench.send("DROP {id}") == model.finish(index, "dropped")
+    else => expect bench.send("TOUCH {id}") == model.touch(index)
+  }
+}
+
+fn compare_report(edit bench: Bench, model: Model, group: Str) {
+  report = bench.send(if group == "" { "REPORT" } else { "USERS {group}" })
+  parties = model.parties.filter(party => party.group == group)
+  expect figures_in(report, "used") == parties.map(party => model.used(party))
+  expect figures_in(report, "charged") == parties.map(party => model.charged(party))
+  for stage in ["ready", "running", "delayed"] {
+    expect figures_in(report, stage) == parties.map(party => model.count(party, stage))
+  }
+
+  // Each share is a nearest millisecond to the exact one, and the exact ones add up.
+  for i, share in figures_in(report, "share") {
+    expect (share * parts - parties[i].share_parts).abs() <= parts / 2
+  }
+
+  expect parties.sum(party => party.share_parts) == figures_in(report, "used").sum() * parts
+}
+
+test "the queue agrees with a plain model" {
+  simulate(() => {
+    var bench = Bench.new(), model = Model {}
+    for customer in customers {
+      model.parties.push(Party { group: "", name: customer })
+      for user in users {
+        model.parties.push(Party { group: customer, name: user })
+        _ = bench.send("WEIGHT {customer} {user} 1")
+      }
+    }
+
+    for _ in 0..10 {
+      for _ in 0..12 { take_step(edit bench, edit model) }
+      compare_report(edit bench, model, "")
+      for customer in customers { compare_report(edit bench, model, customer) }
+    }
+  })
+}
