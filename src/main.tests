@@ -1,8 +1,9 @@
 // These tests run the real main on a simulated network, disk and clock.
 import tasks
 import server/scenarios {
-  checkpoint, close, power_loss, send_sigterm, set_disk_fault, start, wait, write_bytes,
+  checkpoint, close, move_clock, power_loss, send_sigterm, set_disk_fault, start, wait, write_bytes,
 }
+import ./bench { figures_in }
 
 with scenarios
 
@@ -184,5 +185,56 @@ test "a shutdown ends a wait" {
     send_sigterm()
     expect since.exit_codes() == [0]
     expect received("worker") == "NONE"
+  })
+}
+
+// ## Races and failures
+
+test "when two workers end one attempt at once, one succeeds and the time is charged once" {
+  with_server(() => {
+    simulate(only: [], () => {
+      _ = send("producer", "PUT acme ann a\nTAKE")
+      replies = tasks.map(["ACK", "DROP"], verb => send(verb, "{verb} 1 1")).sorted()
+      expect replies[0] == "ERR ended"
+      expect figures_in(send("producer", "REPORT"), "charged") == [number_in(replies[1], 1)]
+    })
+  })
+}
+
+// This runs many times, each with a different fault inside `simulate`: a crash, a power loss, a
+// full disk or a failed sync, at each write and sync in turn.
+test "whatever fails, an accepted job is run and is charged exactly what its attempts took" {
+  with_server(() => {
+    expect send("first", "PUT acme ann a") == "OK 1"
+    (put, ack) = simulate(() => {
+      reply = send("producer", "PUT acme ann b")
+      _ = send("taker", "TAKE")
+      (reply, send("acker", "ACK 1 1"))
+    })
+
+    // Any lease that was lost runs out, and a new worker finishes what's left.
+    move_clock(1m)
+    wait(2s)
+    while send("after", "TAKE").words().list()[..] is ["RUN", job, attempt, ..] {
+      expect send("after", "ACK {job} {attempt}").starts_with("OK ")
+    }
+
+    if ack.starts_with("OK") {
+      expect send("after", "ATTEMPT 1 1") == "OK done 1000 {number_in(ack, 1)}"
+    }
+
+    var recorded = 0
+    for job in 1..=2 {
+      status = send("after", "JOB {job}")
+      if job == 2 and put != "OK 2" and status == "ERR missing" { continue }
+      expect status.starts_with("OK acme ann done ") and not (job == 2 and put == "ERR unavailable")
+      for attempt in 1..=number_in(status, 4) {
+        recorded += number_in(send("after", "ATTEMPT {job} {attempt}"), 3)
+      }
+    }
+
+    for report in ["REPORT", "USERS acme"] {
+      expect figures_in(send("after", report), "charged") == [recorded]
+    }
   })
 }

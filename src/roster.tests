@@ -1,4 +1,5 @@
 // Who gets the workers' time. These go through the commands, as a client does.
+import random
 import ./bench { Bench, bench_after }
 
 test "a small job doesn't wait behind another customer's import" {
@@ -120,4 +121,44 @@ test "a customer that joins while long jobs are running gets no credit for their
 
   bench.put_jobs("zeta ann", 20, 100)
   expect bench.work(10).count(owner => owner == "zeta/ann") == 5
+}
+
+// ## Many workers
+
+data Running { ends: Moment, id: Text }
+
+// This knows nothing of how the queue chooses. The jobs' lengths are unpredictable, so that the
+// estimates are often far out, and a third of the attempts fail.
+test "busy customers stay within a few jobs of each other, however late one of them joins" {
+  var rng = random.new(each(0..20))
+  (workers, longest) = (4, 400)
+  var bench = bench_after(["WEIGHT acme 2", "WEIGHT late 1"]), running = List<Running>()
+  var at_join = [0, 0, 0]
+  for round in 0..200 {
+    if round == 100 { at_join = used_per_weight(edit bench) }
+    ready = bench.figures("REPORT", "ready")
+    for i, customer in ["acme", "late", "zeta"] {
+      if customer == "late" and round < 100 { continue }
+      if (ready.get(i) else 0) <= workers { bench.put_jobs("{customer} ann", workers + 1, 0) }
+    }
+
+    while running.size < workers {
+      words = bench.send("TAKE").words().map(word => copy word)
+      ms = if words[3] == "zeta" { 1 + rng.below(100) } else { [5, longest][rng.below(2)] }
+      running.push(Running { ends: bench.now + ms * 1ms, id: "{words[1]} {words[2]}" })
+    }
+
+    next = running.remove(running.find_min_by(each => each.ends) else panic("none is running"))
+    bench.wait(next.ends - bench.now)
+    expect bench.send("{["ACK", "ACK", "FAIL"][rng.below(3)]} {next.id}").starts_with("OK")
+  }
+
+  at_end = used_per_weight(edit bench)
+  gains = List.filled_by(3, i => at_end[i] - at_join[i]).sorted()
+  expect gains[2] - gains[0] <= workers * longest
+}
+
+fn used_per_weight(edit bench: Bench) -> [Int; 3] {
+  used = bench.figures("REPORT", "used")
+  [used[0] / 2, used[1], used[2]]
 }
