@@ -22,7 +22,7 @@ pub data Totals {
   backlog: Size = 0,  // The bytes that all of those jobs count for.
   used: Ms = 0,       // The time recorded for attempts.
   forgotten: Ms = 0,  // The part of that whose attempts are too old to be kept.
-  reserved: Ms = 0,   // What running attempts have been charged beyond that, by estimate.
+  reserved: Ms = 0,   // What running attempts have been charged beyond their time so far.
 }
 
 // How one event in a job's life changes its owner's totals.
@@ -35,6 +35,13 @@ pub data Change {
   forgotten: Ms = 0,
   reserved: Int = 0,
   duration: Ms? = none,  // How long the attempt took in all, if one has just ended.
+}
+
+pub spec fn Totals.is_after(self, before: Totals, change: Change) -> Bool {
+  @ready == before.ready + change.ready
+    and @used == before.used + change.used
+    and @forgotten == before.forgotten + change.forgotten
+    and @reserved == before.reserved + change.reserved
 }
 
 pub type Account {
@@ -65,6 +72,9 @@ fn Account.active_weight(self) -> Int {
 
 // The service that it has been charged for, including estimates.
 pub fn Account.service(self) -> Service {
+  claim if @totals.reserved == 0 and @remainder < @weight { result == @position }
+  claim result >= @position + @totals.reserved * 1_000 / @weight
+
   @position + (@remainder + @totals.reserved * micros_per_ms) / @weight
 }
 
@@ -92,6 +102,13 @@ fn Account.apply(edit self, change: Change) {
 // Moves an estimate a quarter of the way to the true duration. The step is rounded up, so that the
 // estimate reaches a duration that keeps recurring.
 fn corrected(estimate: Ms?, duration: Ms) -> Ms {
+  // It gets closer, and doesn't overshoot.
+  claim if estimate is some(before) and before != duration {
+    before < result <= duration or duration <= result < before
+  } else {
+    result == duration
+  }
+
   guess = estimate else return duration
   step = (duration - guess).abs().ceil_div(4)
   if duration > guess { guess + step } else { guess - step }
@@ -119,6 +136,18 @@ pub fn Group.new() -> Group { Group {} }
 
 // Applies a change to one of the group's accounts.
 pub fn Group.book(edit self, edit account: Account, change: Change) {
+  spec joins = (old account).totals.ready == 0 and change.ready > 0
+
+  // **No saved credit.** However long an account was idle, it joins the line at the floor or above.
+  claim if joins { account.position >= @floor }
+  claim @floor == old @floor and account.position >= old account.position
+
+  // Otherwise it moves by exactly the time that it used, divided by its weight.
+  claim if not joins {
+    (account.position - old account.position) * account.weight + account.remainder
+      == old account.remainder + change.used * 1_000
+  }
+
   was_waiting = account.is_waiting()
 
   // Time is only recorded for an account with a running job, so there's some weight to divide by.
@@ -137,6 +166,9 @@ pub fn Group.book(edit self, edit account: Account, change: Change) {
 // This goes by position, which leaves out estimates. If it included them, a refund could drop an
 // account far below the floor, and it would then crowd out everyone who joined later.
 pub fn Group.raise_floor(edit self, first_in_line: Account?) {
+  claim @floor >= old @floor
+  claim if first_in_line is some(first) { @floor >= first.position }
+
   @floor = max(@floor, first_in_line?.position else @highest)
 }
 

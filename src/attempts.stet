@@ -35,12 +35,17 @@ pub fn Attempt.reserved(self) -> Ms {
 // set back. It's at least 1 ms, or a customer whose jobs took no time could keep its turn forever.
 pub fn Attempt.record_until(edit self, now: Moment) {
   require @outcome is none
+  claim @recorded >= old @recorded and @recorded >= 1
 
   @recorded = max(max(@recorded, 1), (now - @started).ms())
 }
 
 pub fn Attempt.end(edit self, outcome: Outcome, now: Moment) {
   require @outcome is none
+
+  // Whatever the outcome, all that's left of the charge is the time that the attempt took.
+  claim @outcome == outcome and @reserved() == 0
+  claim if (now - @started).ms() >= max(old @recorded, 1) { @recorded == (now - @started).ms() }
 
   @record_until(now)
   @outcome = outcome

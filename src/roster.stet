@@ -1,7 +1,7 @@
 // The accounts at one level of the hierarchy. The queue has one roster for customers and one for
 // users, which work the same way.
 import server/store
-import ./accounts { Account, Change, Group, Service, Weight }
+import ./accounts { Account, Change, Group, Service, Totals, Weight }
 import ./labels { Name, Owner }
 
 // The name of a group of accounts that compete with each other, and a name within that group. Each
@@ -34,18 +34,46 @@ pub Roster is store.Tables
 
 pub fn Roster.new() -> Roster { Roster {} }
 
+pub spec fn Roster.totals_of(self, id: AccountId) -> Totals {
+  @accounts.row(id)?.totals else Totals {}
+}
+
+pub spec fn Roster.has_waiting(self, group: Text) -> Bool {
+  any id: AccountId {
+    id.0 == group and @accounts.row(id) is some(each) and each.totals.ready > 0
+  }
+}
+
+// Whether this account has a job ready, and no other in the group that has one is less served.
+pub spec fn Roster.is_least_served(self, group: Text, id: AccountId) -> Bool {
+  chosen = @accounts.row(id) else return false
+  id.0 == group and chosen.totals.ready > 0 and every other_id: AccountId {
+    if other_id.0 == group and @accounts.row(other_id) is some(other) and other.totals.ready > 0 {
+      chosen.service() <= other.service()
+    }
+  }
+}
+
 // Returns the least served of a group's accounts that have a job ready.
 pub fn Roster.first_in_line(self, group: Text) -> AccountId? {
+  claim if result is some(id) { @is_least_served(group, id) } else { not @has_waiting(group) }
+
   @accounts.all_by(it => it.line).under(group).limit(1).keys().first()
 }
 
 pub fn Roster.group(self, name: Text) -> Group { @groups.get(name) else Group() }
 
 pub fn Roster.book(edit self, id: AccountId, change: Change) {
+  claim @accounts.differs_only_at(old @accounts, id)
+  claim @totals_of(id).is_after((old self).totals_of(id), change)
+
   @update(id, (group, account) => group.book(edit account, change))
 }
 
 pub fn Roster.set_weight(edit self, id: AccountId, weight: Weight) {
+  claim @accounts.differs_only_at(old @accounts, id)
+  claim @totals_of(id) == (old self).totals_of(id)
+
   @update(id, (group, account) => group.set_weight(edit account, weight))
 }
 

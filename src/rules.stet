@@ -4,20 +4,22 @@ part of state
 pub State is saved_state.Stored {
   // This runs after every change, and nothing is saved if a rule is broken.
   fn rules(before: State, after: State, edit tx: saved_state.Tx) {
-    jobs_are_kept = after.jobs.all_changes(before.jobs, (_, old_job, job) => {
+    none_is_lost = after.jobs.all_changes(before.jobs, (_, old_job, job) => {
       job is not none or old_job?.finished_at() is not none
     })
 
-    tx.guard_rule("a job is kept until it's finished", jobs_are_kept)
+    keeps_jobs = tx.keeps_rule("a job is kept until it's finished", none_is_lost)
+    proved require keeps_jobs
 
     ends_are_final = after.attempts.all_changes(before.attempts, (id, old_attempt, attempt) => {
       if attempt is none { not after.jobs.has(id.0) } else { old_attempt?.outcome is none }
     })
 
-    tx.guard_rule(
+    keeps_ends = tx.keeps_rule(
       "an attempt that has ended never changes, and only goes with its job",
       ends_are_final,
     )
+    proved require keeps_ends
 
     charges_add_up = charges_match(before, after, before.customers, after.customers, customer_id)
       and charges_match(before, after, before.users, after.users, user_id)
@@ -28,9 +30,15 @@ pub State is saved_state.Stored {
     ) and ready_counts_match(before, after, before.users, after.users, user_id)
     tx.guard_rule("whoever has a job ready is in line", lines_are_right)
 
+    // This proves the last two rules, in words that a claim can use about tables on disk.
+    if not tx.skips_proof {
+      proved require after.keeps_books(before)
+    }
+
     ready_added = after.jobs.total_change(before.jobs, job => ready_count(job))
     workers_know = ready_added == after.ready_jobs - before.ready_jobs
-    tx.guard_rule("waiting workers are told of every job that's ready", workers_know)
+    keeps_count = tx.keeps_rule("waiting workers are told of every job that's ready", workers_know)
+    proved require keeps_count
   }
 }
 
@@ -81,4 +89,55 @@ inline fn ready_counts_match(
 
 fn ready_count(job: Job) -> Int {
   if job.stage is :ready { 1 } else { 0 }
+}
+
+// Whether every account's totals have moved exactly as its attempts and jobs have. Each step in a
+// job's life claims this, which splits the proof for a whole change into small ones.
+pub spec fn State.keeps_books(self, before: State) -> Bool {
+  @books_follow(before, :customers) and @books_follow(before, :users)
+}
+
+spec type Level = customers | users
+
+spec fn State.books_follow(self, before: State, level: Level) -> Bool {
+  every id: AccountId {
+    (now, was) = (@totals_of(level, id), before.totals_of(level, id))
+    used =
+      @attempts.sum_change(before.attempts, row => part_for(level, id, row.owner, row.recorded))
+    reserved =
+      @attempts.sum_change(before.attempts, row => part_for(level, id, row.owner, row.reserved()))
+    ready = @jobs.sum_change(before.jobs, row => part_for(level, id, row.owner, ready_count(row)))
+
+    used == (now.used - now.forgotten) - (was.used - was.forgotten)
+      and reserved == now.reserved - was.reserved
+      and ready == now.ready - was.ready
+  }
+}
+
+spec fn State.totals_of(self, level: Level, id: AccountId) -> Totals {
+  if level is :customers { @customers.totals_of(id) } else { @users.totals_of(id) }
+}
+
+// How much of an amount that belongs to `owner` counts toward the account `id`.
+spec fn part_for(level: Level, id: AccountId, owner: Owner, amount: Int) -> Int {
+  account = if level is :customers { customer_id(owner) } else { user_id(owner) }
+  if account == id { amount } else { 0 }
+}
+
+// Whether all that has happened to the jobs and attempts is that finished jobs have been removed,
+// and attempts of theirs.
+pub spec fn State.only_forgets(self, before: State) -> Bool {
+  jobs_stay = every id: JobId {
+    @jobs.row(id) == before.jobs.row(id)
+      or (@jobs.row(id) is none and before.jobs.row(id)?.finished_at() is not none)
+  }
+
+  attempts_stay = every id: AttemptId {
+    @attempts.row(id) == before.attempts.row(id)
+      or (@attempts.row(id) is none and @jobs.row(id.0) is none)
+  }
+
+  none_was_ready = @jobs.sum_change(before.jobs, job => ready_count(job)) == 0
+
+  jobs_stay and attempts_stay and none_was_ready and @ready_jobs == before.ready_jobs
 }

@@ -3,7 +3,7 @@ part rules
 
 import server/saved_state
 import server/store
-import ./accounts { Change, Weight }
+import ./accounts { Change, Totals, Weight }
 import ./attempts { Attempt, Ms, Outcome }
 import ./jobs { AttemptId, Job, JobId, JobIndexes }
 import ./labels { Name, Owner, Payload }
@@ -49,6 +49,8 @@ fn State.stored_attempt(self, id: AttemptId) -> Attempt {
 }
 
 pub fn State.put(edit self, owner: Owner, payload: Payload, policy: Policy) -> JobId {
+  claim if succeeds { @keeps_books(old self) }
+
   job = Job(owner, payload)
   @check_room_for_user(owner, policy)
   backlog = @customers.accounts.get(customer_id(owner))?.totals.backlog else 0
@@ -83,8 +85,18 @@ fn State.oldest_ready_job(self, owner: Owner) -> JobId {
 
 // Starts an attempt at the job that should run next. Returns none if no job is ready.
 pub fn State.deliver(edit self, now: Moment, lease: Lease) -> Delivery? {
-  id = @oldest_ready_job(try @least_served())
+  claim (result is none) == not (old @customers).has_waiting(all_customers)
+  claim if result is some(delivery) {
+    (old @customers).is_least_served(all_customers, customer_id(delivery.owner))
+      and (old @users).is_least_served(delivery.owner.customer, user_id(delivery.owner))
+  }
+
+  claim @keeps_books(old self)
+
+  owner = try @least_served()
+  id = @oldest_ready_job(owner)
   var job = @stored_job(id)
+  if job.owner != owner or job.stage is not :ready { panic("the index of ready jobs is wrong") }
   job.stage = :running(now + lease)
   job.attempts += 1
   @jobs.put(id, job)
@@ -100,6 +112,8 @@ pub fn State.deliver(edit self, now: Moment, lease: Lease) -> Delivery? {
 // Renews a lease, and records the time so far, so that a long job counts against its owner while it
 // runs. Returns that time.
 pub fn State.touch(edit self, id: AttemptId, now: Moment, lease: Lease) -> Ms {
+  claim if succeeds { @keeps_books(old self) }
+
   before = @held_attempt(id, now)
   var attempt = before
   attempt.record_until(now)
@@ -111,6 +125,8 @@ pub fn State.touch(edit self, id: AttemptId, now: Moment, lease: Lease) -> Ms {
 
 // Returns the time recorded. A repeat changes nothing, so a worker that got no reply can ask again.
 pub fn State.end_attempt(edit self, id: AttemptId, outcome: Outcome, now: Moment) -> Ms {
+  claim if succeeds { @keeps_books(old self) }
+
   attempt = @attempt(id)
   if attempt.outcome == outcome { return attempt.recorded }
   @settle(id, @held_attempt(id, now), outcome, now)
@@ -157,21 +173,33 @@ pub fn State.next_due(self) -> Moment? {
 // Ends the attempts whose leases have run out, and makes the jobs whose delays are over ready. It
 // handles one batch, so that other changes don't wait for long.
 pub fn State.catch_up(edit self, now: Moment) {
+  claim @keeps_books(old self)
+
   for id in @jobs.all_by(it => it.due).through(now).limit(batch_size).keys() {
+    invariant @keeps_books(old self)
+
     job = @stored_job(id)
     match job.stage {
       :running(deadline) => @expire((id, job.attempts), deadline)
-      :delayed(_) => {
-        @jobs.put(id, Job { ..job, stage: :ready })
-        @book(job.owner, Change { delayed: -1, ready: 1 })
-      }
+      :delayed(_) => @end_delay(id, job)
       :ready | :done(_) | :dropped(_) => panic("such a job is never due")
     }
   }
 }
 
+fn State.end_delay(edit self, id: JobId, job: Job) {
+  proved require @jobs.row(id) == job and job.stage is :delayed(_)
+  claim @keeps_books(old self)
+
+  @jobs.put(id, Job { ..job, stage: :ready })
+  @book(job.owner, Change { delayed: -1, ready: 1 })
+}
+
 // The attempt is timed to its deadline and not to now, so an outage costs one lease at most.
 fn State.expire(edit self, id: AttemptId, deadline: Moment) {
+  proved require @jobs.row(id.0)?.stage is some(:running(_))
+  claim @keeps_books(old self)
+
   _ = @settle(id, @stored_attempt(id), :expired, deadline)
 }
 
@@ -183,27 +211,48 @@ pub fn State.finished_by(self, time: Moment) -> List<JobId> {
 // Removes one batch of the jobs that were finished by this time, along with their attempts. Their
 // time stays in their owners' totals.
 pub fn State.forget_finished(edit self, time: Moment) {
+  claim @keeps_books(old self) and @only_forgets(old self)
+
   var attempts_removed = 0
   for id in @finished_by(time) {
-    if attempts_removed >= batch_size { return }  // A job may have had thousands.
-    for number in 1..=@stored_job(id).attempts {
-      attempt = @stored_attempt((id, number))
-      @attempts.remove((id, number))
-      @book(attempt.owner, Change { forgotten: attempt.recorded })
-      attempts_removed += 1
-    }
+    invariant @keeps_books(old self) and @only_forgets(old self)
 
-    @jobs.remove(id)
+    if attempts_removed >= batch_size { return }  // A job may have had thousands.
+    attempts_removed += @forget(id)
   }
+}
+
+// Returns the number of attempts that went with the job.
+fn State.forget(edit self, id: JobId) -> Size {
+  claim @keeps_books(old self) and @only_forgets(old self)
+
+  job = @stored_job(id)
+  if job.finished_at() is none { panic("the index of finished jobs is wrong") }
+  @jobs.remove(id)
+  for number in 1..job.attempts + 1 {
+    invariant @jobs.row(id) is none
+    invariant @keeps_books(old self) and @only_forgets(old self)
+
+    attempt = @stored_attempt((id, number))
+    if attempt.outcome is none { panic("a finished job has no running attempt") }
+    @attempts.remove((id, number))
+    @book(attempt.owner, Change { forgotten: attempt.recorded })
+  }
+
+  job.attempts
 }
 
 // ## Weights
 
 pub fn State.set_customer_weight(edit self, customer: Name, weight: Weight) {
+  claim @keeps_books(old self)
+
   @customers.set_weight((all_customers, customer), weight)
 }
 
 pub fn State.set_user_weight(edit self, owner: Owner, weight: Weight, policy: Policy) {
+  claim if succeeds { @keeps_books(old self) }
+
   @check_room_for_user(owner, policy)
   @customers.book(customer_id(owner), Change {})  // Reports find a user through its customer.
   @users.set_weight(user_id(owner), weight)
