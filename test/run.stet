@@ -1,31 +1,103 @@
-// Starts the built server, has a hundred producers put a job at once, and stops it.
+// Checks the built server for what a simulation can't show: real sockets, a real kill, a large
+// import and the longest request.
 import exec
 import net
 import settings
+import tasks
 import unix
+import server/listener { Connection }
 
-fn main() {
+const producers = 20
+const jobs_per_producer = 1_000
+const import_size = producers * jobs_per_producer
+const workers = 50
+
+fn start_server(port: net.Port) -> exec.Child {
   program = Env.get("PROGRAM") else panic("PROGRAM isn't set")
-  port = settings.port("PORT") else panic("PORT isn't set")
-  command = exec.any_program(program, ["--listen", "127.0.0.1:{port}"])
+  command = exec.any_program(program, ["--listen", "127.0.0.1:{port}", "--lease", "1h"])
   :started(server) = exec.start(command, exec.Start { output: :pipe, error: :inherit })
     else panic("the server didn't start")
   if Exec.stream(server, :output)?.next() is none { panic("the server didn't start") }
+  server
+}
 
-  var clients = List<net.Conn>(), ids = List<Int>()
-  for _ in 0..100 { clients.push(net.connect("127.0.0.1", port)) }
-  for client in clients { client.add("PUT acme ann x\n".bytes) }
-  for client in clients {
-    ids.push(
-      (client.next() else []).utf8_lossy().trim().trim_prefix("OK ").to_int() else panic("no id")
-    )
+fn with_client<T: Owned>(
+  port: net.Port,
+  talk: concurrent fn(edit Connection) -> T fails listener.EndReason,
+) -> T {
+  socket = net.connect("127.0.0.1", port)
+  var connection = listener.wrap_outgoing(socket.id(), 60s)
+  talk(edit connection)
+}
+
+fn next_line(edit client: Connection) -> Text { client.read_line(100_000).utf8_lossy() }
+
+fn ask(edit client: Connection, request: Str) -> Text {
+  client.send("{request}\n")
+  next_line(edit client)
+}
+
+fn check(holds: Bool, what: Str) {
+  if not holds { panic("it isn't true that {what}") }
+}
+
+// Acknowledges the job that a reply delivered, and returns the time recorded.
+fn acknowledge(edit client: Connection, delivery: Str) -> Int {
+  ["RUN", job, attempt, ..] = delivery.words().list()[..] else panic("got {delivery}")
+  reply = ask(edit client, "ACK {job} {attempt}")
+  reply.strip_prefix("OK ")?.to_int() else panic("got {reply}")
+}
+
+fn put_import(edit client: Connection) {
+  for user in 0..jobs_per_producer {
+    check(ask(edit client, "PUT big u{user} row").starts_with("OK "), "a job is accepted")
   }
+}
 
-  if ids.sorted() != List.filled_by(100, i => i + 1) { panic("wrong ids") }
+fn check_longest_job_goes_first(edit client: Connection) {
+  name = "n".repeat(128)
+  payload = "p".repeat(65_536)
+  id = import_size + 1
+  check(ask(edit client, "PUT {name} {name} {payload}") == "OK {id}", "no job was lost")
+
+  // It's level with the import, whose first job wins the tie. That job's estimate then decides.
+  check(ask(edit client, "TAKE").starts_with("RUN "), "the import starts")
+  delivery = ask(edit client, "TAKE")
+  check(delivery == "RUN {id} 1 {name} {name} 3600000 {payload}", "a new customer is next")
+  _ = acknowledge(edit client, delivery)
+}
+
+// Returns the time recorded for each job that it ran.
+fn work(edit client: Connection) -> List<Int> {
+  var times = List<Int>()
+  loop {
+    delivery = ask(edit client, "TAKE 200")
+    if delivery == "NONE" { return times }
+    times.push(acknowledge(edit client, delivery))
+  }
+}
+
+fn check_report(edit client: Connection, used: Int) {
+  check(ask(edit client, "REPORT") == "OK 2", "there are two customers")
+  words = next_line(edit client).words().map(word => copy word)
+  for figure in ["used={used}", "charged={used + 1_000}", "ready=0", "running=1"] {
+    check(words.has(figure), "the import has {figure}")
+  }
+}
+
+fn main() {
+  port = settings.port("PORT") else panic("PORT isn't set")
+  killed = start_server(port)
+  _ = tasks.map_index(producers, _ => with_client(port, client => put_import(edit client)))
+  _ = exec.stop(killed, :kill, 10s)
+
+  server = start_server(port)
+  with_client(port, client => check_longest_job_goes_first(edit client))
+  times = tasks.map_index(workers, _ => with_client(port, client => work(edit client)))
+  check(times.sum(each => each.size) == import_size - 1, "every other job ran once")
+  with_client(port, client => check_report(edit client, times.sum(each => each.sum())))
 
   // On Windows, :term is a kill.
   stopped = exec.stop(server, :term, 10s)
-  if stopped is not :exited(0) and Process.system() is not :windows {
-    panic("the server didn't stop cleanly")
-  }
+  check(stopped is :exited(0) or Process.system() is :windows, "the server stops cleanly")
 }
