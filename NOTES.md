@@ -24,3 +24,27 @@ SPEC.md is a brief, so each of these was decided without the owner.
    Nobody is charged twice for one attempt.
 5. A job that was accepted is never lost, and only one worker holds it at a time.
 6. The shares in a report add up to the time that was received.
+
+## Other rules that a user would notice
+- An attempt is timed from delivery to its end on the server's wall clock, and counts for at least
+  1 ms. Setting the clock back never takes recorded time away, but it lengthens leases and delays.
+- TOUCH records the time so far, so a long job counts against its owner while it runs.
+- A lease doesn't belong to a connection. A worker can report on another connection, or after a
+  restart, and a worker that disconnects keeps its job until the lease runs out.
+- An attempt whose lease runs out is charged up to its deadline, even if the server was down. An ACK
+  at or after the deadline gets `ERR ended`, and the job runs again.
+- Repeating an ACK, FAIL or DROP gives the same reply and changes nothing. Repeating a PUT adds a
+  second job.
+- A tie goes to whoever joined the line first. Waiting workers are served in the order they asked.
+- Going idle doesn't clear a debt while others are waiting. Once nobody is, everyone starts level.
+- A new weight applies to time that's recorded from then on.
+- A retry goes ahead of its user's later jobs.
+- Each share in a report is rounded to the nearest millisecond, so their sum may be off by that
+  rounding. Each page of a report is from one moment, and different pages may not be.
+- A job counts against `--backlog-mb` as its payload plus 256 bytes, until it's done or dropped.
+- A finished job's payload is removed at once. The job and its attempts are forgotten after
+  `--history`, which is a week by default. Customers, users and their totals are never removed.
+- When the disk or the memory is nearly full, PUT and WEIGHT are refused first, and workers go on.
+- A waiting TAKE gets `NONE` at a shutdown. A client that closes its sending side while it waits is
+  taken to have gone.
+- A connection is closed after it has been silent between requests for a lease plus five minutes.
