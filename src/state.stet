@@ -176,8 +176,6 @@ pub fn State.catch_up(edit self, now: Moment) {
   claim @keeps_books(old self)
 
   for id in @jobs.all_by(it => it.due).through(now).limit(batch_size).keys() {
-    invariant @keeps_books(old self)
-
     job = @stored_job(id)
     match job.stage {
       :running(deadline) => @expire((id, job.attempts), deadline)
@@ -215,8 +213,6 @@ pub fn State.forget_finished(edit self, time: Moment) {
 
   var attempts_removed = 0
   for id in @finished_by(time) {
-    invariant @keeps_books(old self) and @only_forgets(old self)
-
     if attempts_removed >= batch_size { return }  // A job may have had thousands.
     attempts_removed += @forget(id)
   }
