@@ -84,8 +84,9 @@ These are proved, taking the store library's word for how its tables behave:
 - In every change, each customer's and each user's charge moves by exactly as much as its attempts'
   recorded time and unused estimates, and its count of ready jobs moves with its jobs. The only
   exception is that forgetting an old job leaves its time in the totals.
-- An attempt that has ended has no estimate left in its charge, and never changes again. A job is
-  never removed until it's finished. These and the previous rule are also checked before each save.
+- An attempt that has ended never changes again, and a job is never removed until it's finished.
+  These and the previous rule are also checked before each save.
+- Ending an attempt leaves none of its estimate in its charge.
 - An account that joins the line starts at the floor or above, and a refund never lowers its settled
   time. That the floor is raised after every change is only tested.
 - Correcting an estimate moves it toward the true time, and never past it.

@@ -72,8 +72,8 @@ fn Account.active_weight(self) -> Int {
 
 // The service that it has been charged for, including estimates.
 pub fn Account.service(self) -> Service {
-  claim if @totals.reserved == 0 and @remainder < @weight { result == @position }
-  claim result >= @position + @totals.reserved * 1_000 / @weight
+  // It's the position plus the estimates for the account's weight, rounded down.
+  claim 0 <= @remainder + @totals.reserved * 1_000 - (result - @position) * @weight < @weight
 
   @position + (@remainder + @totals.reserved * micros_per_ms) / @weight
 }
