@@ -44,7 +44,9 @@ SPEC.md is a brief, so each of these was decided without the owner.
 - A job counts against `--backlog-mb` as its payload plus 256 bytes, until it's done or dropped.
 - A finished job's payload is removed at once. The job and its attempts are forgotten after
   `--history`, which is a week by default. Customers, users and their totals are never removed.
-- When the disk or the memory is nearly full, PUT and WEIGHT are refused first, and workers go on.
+- Once about half of the memory limit (STET_MEMORY) is in use, a new customer or user gets
+  `ERR unavailable`. Those already known, and the workers, go on.
+- When the disk is nearly full, PUT and WEIGHT are refused first, and workers use the store's reserve.
 - A waiting TAKE gets `NONE` at a shutdown. A client that closes its sending side while it waits is
   taken to have gone.
 - A connection is closed after it has been silent between requests for a lease plus five minutes.

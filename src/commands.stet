@@ -30,6 +30,16 @@ pub table is_essential(command: Command) -> Bool {
   :put(..) or :set_customer_weight(..) or :set_user_weight(..) => false
 }
 
+// Whether a command names a customer or a user that has no account yet.
+pub fn opens_account(state: State, command: Command) -> Bool {
+  match command {
+    :put(owner, _) | :set_user_weight(owner, _) =>
+      not state.users.accounts.has(roster.user_id(owner))
+    :set_customer_weight(customer, _) => not state.has_customer(customer)
+    :end(..) | :touch(_) => false
+  }
+}
+
 // Returns none if no job is ready.
 pub fn take_job(edit state: State, now: Moment, policy: Policy) -> Text? {
   Delivery { id, owner, payload } = try state.deliver(now, policy.lease)
@@ -44,10 +54,7 @@ pub fn answer(state: State, query: Query) -> Text {
     }
     :customers(after) => report.page(state.customers, roster.all_customers, after)
     :users(customer, after) => {
-      if not state.customers.accounts.has((roster.all_customers, customer)) {
-        fail Rejection.missing
-      }
-
+      if not state.has_customer(customer) { fail Rejection.missing }
       report.page(state.users, customer, after)
     }
     :attempt(id) => {

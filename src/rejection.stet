@@ -1,8 +1,9 @@
 // Why a request was rejected. The client gets "ERR" and the case's name, and nothing has changed.
 pub type Rejection =
-  | unknown  // There's no such command.
-  | args     // It has the wrong number of arguments.
-  | bad      // An argument is malformed or out of range.
-  | missing  // There's no such job, attempt or customer.
-  | ended    // The attempt has already ended in some other way, or its lease has run out.
-  | quota    // The customer has no room for another job, or for another user.
+  | unknown      // There's no such command.
+  | args         // It has the wrong number of arguments.
+  | bad          // An argument is malformed or out of range.
+  | missing      // There's no such job, attempt or customer.
+  | ended        // The attempt has already ended in some other way, or its lease has run out.
+  | quota        // The customer has no room for another job, or for another user.
+  | unavailable  // There's no memory for another customer or user.

@@ -33,6 +33,10 @@ pub const database = saved_state.Database<State>.new()
 
 pub fn State.new() -> State { State {} }
 
+pub fn State.has_customer(self, customer: Name) -> Bool {
+  @customers.accounts.has((all_customers, customer))
+}
+
 pub fn State.job(self, id: JobId) -> Job { @jobs.get(id) else fail Rejection.missing }
 
 // Returns a job whose id came from the State itself, and not from a client.

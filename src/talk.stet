@@ -1,6 +1,8 @@
 // Handles one connection. A command gets its reply only once its change is safely on disk.
 import error
 import net
+import runtime
+import server/config
 import server/listener
 import server/store
 import ./commands
@@ -41,13 +43,27 @@ pub fn handle_connection(edit connection: listener.Connection, policy: Policy) {
 
 fn respond(edit connection: listener.Connection, line: [u8], policy: Policy) -> Text {
   match protocol.parse(line) {
-    :command(command) => dispatch.change(
-      commands.is_essential(command),
-      (state, now) => commands.run(edit state, command, now, policy),
-    )
+    :command(command) => run_command(command, policy)
     :query(query) => store.read_state(database.state(), state => commands.answer(state, query))
     :take_job(timeout) => dispatch.wait_for_job(edit connection, timeout, policy) else "NONE"
   }
+}
+
+fn run_command(command: protocol.Command, policy: Policy) -> Text {
+  if commands.opens_account(database.state(), command) and not has_memory_for_accounts() {
+    fail Rejection.unavailable
+  }
+
+  is_essential = commands.is_essential(command)
+  dispatch.change(is_essential, (state, now) => commands.run(edit state, command, now, policy))
+}
+
+// Accounts stay in memory for good. If they grew until the store refused them, the tables on disk
+// would have no room for their caches, and workers couldn't take jobs. So they stop at about half
+// of the limit, which is a fifth sooner than the library's own test.
+fn has_memory_for_accounts() -> Bool {
+  limit = runtime.read(:memory_limit) else return true
+  config.has_memory_for_growth(limit / 5)
 }
 
 pub fn send_goodbye(socket: net.Conn, reason: listener.EndReason) {

@@ -1,5 +1,5 @@
 // Checks the built server for what a simulation can't show: real sockets, a real kill, a large
-// import and the longest request.
+// import, the longest request and a memory limit.
 import exec
 import net
 import settings
@@ -12,11 +12,17 @@ const jobs_per_producer = 1_000
 const import_size = producers * jobs_per_producer
 const workers = 50
 
-fn start_server(port: net.Port) -> exec.Child {
+fn start_server(port: net.Port, data: Str, memory: Setting) -> exec.Child {
   program = Env.get("PROGRAM") else panic("PROGRAM isn't set")
-  command = exec.any_program(program, ["--listen", "127.0.0.1:{port}", "--lease", "1h"])
-  :started(server) = exec.start(command, exec.Start { output: :pipe, error: :inherit })
-    else panic("the server didn't start")
+  command =
+    exec.any_program(program, ["--listen", "127.0.0.1:{port}", "--lease", "1h", "--data", data])
+  limit = exec.EnvVar { name: "STET_MEMORY", value: memory }
+  :started(server) = exec.start(command, exec.Start {
+    output: :pipe,
+    error: :inherit,
+    settings: [limit],
+  }) else panic("the server didn't start")
+
   if Exec.stream(server, :output)?.next() is none { panic("the server didn't start") }
   server
 }
@@ -85,19 +91,58 @@ fn check_report(edit client: Connection, used: Int) {
   }
 }
 
-fn main() {
-  port = settings.port("PORT") else panic("PORT isn't set")
-  killed = start_server(port)
+fn check_import(port: net.Port) {
+  killed = start_server(port, "import", "1G")
   _ = tasks.map_index(producers, _ => with_client(port, client => put_import(edit client)))
   _ = exec.stop(killed, :kill, 10s)
 
-  server = start_server(port)
+  server = start_server(port, "import", "1G")
   with_client(port, client => check_longest_job_goes_first(edit client))
   times = tasks.map_index(workers, _ => with_client(port, client => work(edit client)))
   check(times.sum(each => each.size) == import_size - 1, "every other job ran once")
   with_client(port, client => check_report(edit client, times.sum(each => each.sum())))
+  stop_server(server)
+}
 
+fn put_new_users_until_refused(edit client: Connection, customer: Int) {
+  for user in 0..100_000 {
+    reply = ask(edit client, "PUT c{customer} {user.zero_pad(128)} row")
+    if not reply.starts_with("OK ") { return check(reply == "ERR unavailable", "memory ran short") }
+  }
+
+  panic("memory never ran short")
+}
+
+fn check_queue_still_works(edit client: Connection) {
+  reply = ask(edit client, "PUT c0 {0.zero_pad(128)} row")
+  check(reply.starts_with("OK "), "a user that's already known can put a job")
+  for _ in 0..200 {
+    delivery = ask(edit client, "TAKE")
+    _ = acknowledge(edit client, delivery)
+  }
+}
+
+fn check_full_memory(port: net.Port) {
+  server = start_server(port, "crowd", "64M")
+  _ = tasks.map_index(
+    producers,
+    i => with_client(port, client => put_new_users_until_refused(edit client, i)),
+  )
+  _ = tasks.map_index(
+    workers,
+    _ => with_client(port, client => check_queue_still_works(edit client)),
+  )
+  stop_server(server)
+}
+
+fn stop_server(server: exec.Child) {
   // On Windows, :term is a kill.
   stopped = exec.stop(server, :term, 10s)
   check(stopped is :exited(0) or Process.system() is :windows, "the server stops cleanly")
+}
+
+fn main() {
+  port = settings.port("PORT") else panic("PORT isn't set")
+  check_import(port)
+  check_full_memory(port)
 }
