@@ -88,3 +88,35 @@ pub fn bench_after(lines: [Str]) -> Bench {
   for line in lines { expect not bench.send(line).starts_with("ERR") }
   bench
 }
+
+// Two owners that compete, either as customers or as users of one customer. The report lists them
+// in this order, and `other_weight` is how a request for the second one's weight begins.
+pub table Rivals | busy: Str | other: Str | report: Str | other_weight: Str {
+  customers | "acme ann" | "zeta ann" | "REPORT"     | "WEIGHT zeta"
+  users     | "acme ann" | "acme zed" | "USERS acme" | "WEIGHT acme zed"
+}
+
+// An attempt that a worker holds. Its id and its owner are as a request gives them.
+pub data Held { id: Text, owner: Text, ms: Int }
+
+// Takes a job whose payload is a time.
+pub fn Bench.take_job(edit self) -> Held {
+  reply = @send("TAKE")
+  ["RUN", job, attempt, customer, user, _, payload] =
+    reply.words().list()[..] else panic("got {reply}")
+  ms = payload.to_int() else panic("the payload isn't a time")
+  Held { id: "{job} {attempt}", owner: "{customer} {user}", ms }
+}
+
+pub fn Bench.take_jobs(edit self, count: Size) -> List<Held> {
+  List.filled_by(count, _ => @take_job())
+}
+
+pub fn Bench.acknowledge(edit self, attempts: [Held]) {
+  for held in attempts { expect @send("ACK {held.id}").starts_with("OK") }
+}
+
+// Has one worker run this many jobs, and returns how many of them were this owner's.
+pub fn Bench.turns_of(edit self, owner: Str, count: Size) -> Size {
+  @work(count).count(each => each == owner.replace(" ", "/"))
+}
