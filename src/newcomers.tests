@@ -1,5 +1,5 @@
 // What an account is given when it comes while others' jobs are running.
-import ./bench { Bench, Rivals }
+import ./bench { Bench, Held, Rivals }
 
 test "a newcomer gets no credit and no share for jobs that ran without TOUCH before it came" {
   rivals = each(Rivals.all)
@@ -38,4 +38,81 @@ test "a newcomer isn't put behind, and its coming renews no lease" {
   for held in running {
     expect bench.send("ATTEMPT {held.id}") == "OK expired 1000 30000"
   }
+}
+
+// ## Any history
+
+type Arrival = first_time | after_idling | by_retry
+type Workers = Int where 1 <= it <= 6
+type Pause = Int where 1 <= it <= 3_500
+type WorkerAction = carry_on | touch | start_another
+data Step { pause: Pause, worker: u8, action: WorkerAction }
+type Steps = List<Step> where it.size <= 8
+
+// The sixth failure delays a job for this long, which is time for any Steps and a last Pause.
+const sixth_delay = 32s
+
+fn fail_six_times(edit bench: Bench, owner: Str) {
+  bench.put_jobs(owner, 1, 1_000)
+  for failures in 0..6 {
+    bench.wait(sixth_delay * failures)
+    held = bench.take_job()
+    expect bench.send("FAIL {held.id}").starts_with("OK")
+  }
+}
+
+// Returns the attempts that are running at the end.
+fn keep_busy(edit bench: Bench, workers: Workers, steps: Steps) -> List<Held> {
+  var running = bench.take_jobs(workers)
+  for step in steps {
+    bench.wait(step.pause * 1ms)
+    worker = Int(step.worker) % workers
+    match step.action {
+      :carry_on => {}
+      :touch => expect bench.send("TOUCH {running[worker].id}").starts_with("OK")
+      :start_another => {
+        bench.acknowledge([running[worker]])
+        running[worker] = bench.take_job()
+      }
+    }
+  }
+
+  running
+}
+
+// This knows nothing of when the queue records time. No time passes between the arrival and the
+// acknowledgments, so the newcomer is owed nothing.
+test "however an account comes, it starts level, to within a second for each running job" (
+  rivals: Rivals,
+  arrival: Arrival,
+  workers: Workers,
+  steps: Steps,
+  last_pause: Pause,
+) {
+  var bench = Bench.new()
+  bench.policy.lease = 1h
+  match arrival {
+    :first_time => expect bench.send("{rivals.other_weight} 1") == "OK"
+    :after_idling => {
+      bench.put_jobs(rivals.other, 1, 1_000)
+      _ = bench.work(1)
+    }
+    :by_retry => {
+      fail_six_times(edit bench, rivals.other)
+      bench.wait(sixth_delay - (steps.sum(step => step.pause) + last_pause) * 1ms)
+    }
+  }
+
+  bench.put_jobs(rivals.busy, 30, 1_000)
+  share_before = bench.figures(rivals.report, "share")[1]
+  running = keep_busy(edit bench, workers, steps)
+  bench.wait(last_pause * 1ms)
+  bench.put_jobs(rivals.other, 10, 1_000)
+  bench.acknowledge(running)
+
+  expect bench.figures(rivals.report, "share")[1] - share_before <= workers * 1_000 / 2
+
+  order = bench.work(workers + 2).map(owner => owner.replace("/", " "))
+  expect order[..2].has(rivals.other)
+  expect order.has(rivals.busy)
 }
