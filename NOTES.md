@@ -1,7 +1,10 @@
 # Notes
 
 ## Open questions about the spec
-SPEC.md is a brief, so each of these was decided without the owner.
+None.
+
+## Settled questions
+SPEC.md is a brief that leaves these open. The owner has confirmed each answer.
 
 - **Who makes the estimate?** The server does, from the attempts that it has timed. Producers only
   label a job, so they can't buy priority with a low guess.
@@ -19,7 +22,9 @@ SPEC.md is a brief, so each of these was decided without the owner.
 1. The next job goes to the least served customer for its weight, and then to that customer's least
    served user.
 2. No worker waits while an eligible job is ready.
-3. An idle customer or user can't save up credit to crowd out others later.
+3. An idle customer or user can't save up credit to crowd out others later. Nobody gains credit, or
+   a share in the report, from time when it had no work, beyond a second for each job that was
+   running when it came.
 4. Time charged equals the time recorded for attempts exactly, including attempts that failed.
    Nobody is charged twice for one attempt.
 5. A job that was accepted is never lost, and only one worker holds it at a time.
@@ -28,7 +33,9 @@ SPEC.md is a brief, so each of these was decided without the owner.
 ## Other rules that a user would notice
 - An attempt is timed from delivery to its end on the server's wall clock, and counts for at least
   1 ms. Setting the clock back never takes recorded time away, but it lengthens leases and delays.
-- TOUCH records the time so far, so a long job counts against its owner while it runs.
+- TOUCH records the time so far, so a long job counts against its owner while it runs. Running jobs'
+  time is also recorded before a customer or user joins the line, if any of them is a second behind.
+  That renews no lease, and the PUT or the retry waits for it.
 - A lease doesn't belong to a connection. A worker can report on another connection, or after a
   restart, and a worker that disconnects keeps its job until the lease runs out.
 - An attempt whose lease runs out is charged up to its deadline, even if the server was down. An ACK

@@ -72,7 +72,9 @@ Any other reply is `ERR` and one of these words:
 - **Choosing.** Of the customers with a job ready, the one charged least for its weight goes next.
   Then its users are compared in the same way, and that user's oldest ready job runs.
 - **Idleness.** One that comes back, or is new, starts no lower than a floor, which rises to the
-  settled time of whoever is first in line. So it has no credit for the time that it was away.
+  settled time of whoever is first in line. So it has no credit for the time that it was away, and
+  no share of it in the report. That's true to within a second for each job that was running when it
+  came, whatever the lease is and whether or not the workers have sent `TOUCH`.
 - **Retries.** After a `FAIL`, or a lease that ran out, a job is delayed for a second. That doubles
   with each failure, up to an hour. So a job may run more than once.
 
@@ -93,7 +95,8 @@ These are proved, taking the store library's word for how its tables behave:
 
 The rest is only tested, against a plain model, by simulated races, crashes and disk faults, and on
 the built server. That includes waking the waiting workers, leases, retries, quotas, the order of one
-user's jobs, the report's shares, the protocol, and that accepted jobs survive a crash.
+user's jobs, the report's shares, the one-second limit on a newcomer's credit, the protocol, and that
+accepted jobs survive a crash.
 
 ## The code
 - **main**, **talk** and **protocol** start the server, run each connection and parse its lines.

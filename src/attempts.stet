@@ -5,6 +5,9 @@ import ./labels { Owner }
 // Worker time, in milliseconds.
 pub type Ms = Size
 
+// How far a running attempt's recorded time may lag when an account joins the line.
+pub const max_unrecorded = 1s
+
 pub type Outcome =
   | done
   | failed   // The worker wants the job tried again.
@@ -30,6 +33,8 @@ pub fn Attempt.new(owner: Owner, started: Moment, estimate: Ms) -> Attempt {
 pub fn Attempt.reserved(self) -> Ms {
   if @outcome is none { max(@estimate - @recorded, 0) } else { 0 }
 }
+
+pub fn Attempt.recorded_until(self) -> Moment { @started + Duration.from_ms(@recorded) }
 
 // Records that the attempt has run until `now`. Recorded time never shrinks, even if the clock is
 // set back. It's at least 1 ms, or a customer whose jobs took no time could keep its turn forever.

@@ -16,10 +16,12 @@ pub fn Bench.new() -> Bench { Bench {} }
 // Handles a request as talk.stet does, but without waiting, and fails the test if its change breaks
 // one of the rules.
 pub fn Bench.send(edit self, line: Str) -> Text {
-  var draft = copy @state
-  reply = respond(edit draft, line, @now, @policy) catch e { return "ERR {e.name}" }
-  @commit(draft)
-  reply
+  loop {
+    var draft = copy @state
+    reply = respond(edit draft, line, @now, @policy) catch e { return "ERR {e.name}" }
+    @commit(draft)
+    return reply else continue
+  }
 }
 
 // Sends a request for a report, and returns one figure from each of its lines.
@@ -74,9 +76,9 @@ fn Bench.commit(edit self, take draft: State) {
   @state = draft
 }
 
-fn respond(edit state: State, line: Str, now: Moment, policy: Policy) -> Text {
+fn respond(edit state: State, line: Str, now: Moment, policy: Policy) -> Text? {
   match protocol.parse(line) {
-    :command(command) => commands.run(edit state, command, now, policy)
+    :command(command) => commands.run(edit state, command, now, now, policy)
     :query(query) => commands.answer(state, query)
     :take_job(_) => commands.take_job(edit state, now, policy) else "NONE"
   }
@@ -91,9 +93,9 @@ pub fn bench_after(lines: [Str]) -> Bench {
 
 // Two owners that compete, either as customers or as users of one customer. The report lists them
 // in this order, and `other_weight` is how a request for the second one's weight begins.
-pub table Rivals | busy: Str | other: Str | report: Str | other_weight: Str {
-  customers | "acme ann" | "zeta ann" | "REPORT"     | "WEIGHT zeta"
-  users     | "acme ann" | "acme zed" | "USERS acme" | "WEIGHT acme zed"
+pub table Rivals | busy: Str  | other: Str | report: Str  | other_weight: Str {
+  customers      | "acme ann" | "zeta ann" | "REPORT"     | "WEIGHT zeta"
+  users          | "acme ann" | "acme zed" | "USERS acme" | "WEIGHT acme zed"
 }
 
 // An attempt that a worker holds. Its id and its owner are as a request gives them.

@@ -7,9 +7,17 @@ import ./report
 import ./roster
 import ./state { Delivery, State }
 
-pub fn run(edit state: State, command: Command, now: Moment, policy: Policy) -> Text {
+// Returns none if there was earlier work to save first. The command then has to be run again, with
+// the same time of arrival.
+pub fn run(
+  edit state: State,
+  command: Command,
+  arrived: Moment,
+  now: Moment,
+  policy: Policy,
+) -> Text? {
   match command {
-    :put(owner, payload) => "OK {state.put(owner, payload, policy)}"
+    :put(owner, payload) => "OK {try state.put(owner, payload, arrived, now, policy)}"
     :end(id, outcome) => "OK {state.end_attempt(id, outcome, now)}"
     :touch(id) => "OK {state.touch(id, now, policy.lease)}"
     :set_customer_weight(customer, weight) => {

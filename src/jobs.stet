@@ -1,6 +1,6 @@
 // A job, apart from its payload and its attempts.
 import server/store
-import ./attempts { Outcome }
+import ./attempts { Attempt, Outcome }
 import ./labels { Name, Owner, Payload }
 
 // Jobs are numbered from 1, in the order that they were accepted.
@@ -89,5 +89,13 @@ pub JobIndexes is store.Indexes<JobId, Job> {
     if job.stage is :ready { @ready.add((job.owner.customer, job.owner.user, id)) }
     if job.due() is some(time) { @due.add(time) }
     if job.finished_at() is some(time) { @finished.add(time) }
+  }
+}
+
+pub data AttemptIndexes { running: store.Index<Moment> }
+
+pub AttemptIndexes is store.Indexes<AttemptId, Attempt> {
+  fn add_keys(edit self, _id: AttemptId, attempt: Attempt) {
+    if attempt.outcome is none { @running.add(attempt.recorded_until()) }
   }
 }

@@ -190,6 +190,21 @@ test "a shutdown ends a wait" {
 
 // ## Races and failures
 
+test "newcomers that come at once, just after an outage, get no share of the time before" {
+  with_server(() => {
+    _ = send("before", "PUT acme ann a\nPUT acme ann b\nTAKE\nTAKE")
+    power_loss()
+    wait(20s)
+    start([])
+    replies = simulate(only: [], () => tasks.map_index(2, i => send("p{i}", "PUT new{i} ann x")))
+    expect replies.sorted() == ["OK 3", "OK 4"]
+
+    report = send("after", "REPORT")
+    used = figures_in(report, "used")
+    expect used[0] >= 40_000 and figures_in(report, "share") == [used[0], 0, 0]
+  })
+}
+
 test "when two workers end one attempt at once, one succeeds and the time is charged once" {
   with_server(() => {
     simulate(only: [], () => {

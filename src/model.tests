@@ -86,8 +86,23 @@ fn Model.raise_floors(edit self, customer: Str) {
   }
 }
 
+// If any running attempt has a second that isn't recorded, they're all brought up to date.
+fn Model.record_before_joining(edit self) {
+  lagging = List
+    .filled_by(@runs.size, i => i)
+    .filter(i => @runs[i].outcome == "running" and @runs[i].started + @runs[i].time < @now)
+    .sorted_by(i => (@runs[i].started + @runs[i].time, @runs[i].job))
+  if lagging.all(i => @now - @runs[i].started - @runs[i].time < 1_000) { return }
+  for i in lagging {
+    job = copy @jobs[@runs[i].job]
+    if job.due == @now { @end(i, "expired", @now) } else { @record(i, @now) }
+    @raise_floors(job.customer)
+  }
+}
+
 fn Model.make_ready(edit self, index: Size) {
   job = copy @jobs[index]
+  if @owners(job).any(at => @count(@parties[at], "ready") == 0) { @record_before_joining() }
   for at in @owners(job) {
     if @count(@parties[at], "ready") > 0 { continue }
     @joins += 1

@@ -1,5 +1,6 @@
 // What an account is given when it comes while others' jobs are running.
-import ./bench { Bench, Held, Rivals }
+import ./bench { Bench, bench_after, Held, Rivals }
+import ./labels { Owner }
 
 test "a newcomer gets no credit and no share for jobs that ran without TOUCH before it came" {
   rivals = each(Rivals.all)
@@ -38,6 +39,48 @@ test "a newcomer isn't put behind, and its coming renews no lease" {
   for held in running {
     expect bench.send("ATTEMPT {held.id}") == "OK expired 1000 30000"
   }
+}
+
+test "more running jobs than fit in a batch are all recorded before an account joins" {
+  var bench = bench_after(["PUT zeta ann 1", "TAKE", "FAIL 1 1"])
+  bench.put_jobs("acme ann", 201, 1)
+  _ = bench.take_jobs(201)
+  if each(true, false) {
+    bench.wait(1s)
+  } else {
+    bench.now += 1s
+    bench.put_jobs("zeta ann", 1, 1)
+  }
+
+  expect bench.figures("REPORT", "ready") == [0, 1]
+  expect bench.figures("REPORT", "used") == [201_000, 1]
+  expect bench.figures("REPORT", "share") == [201_000, 1]
+}
+
+test "a newcomer that comes before a late timer gets nothing from a lease that has run out" {
+  var bench = bench_after(["PUT acme ann a", "TAKE"])
+  bench.now += 1h
+  bench.put_jobs("zeta ann", 1, 1)
+  expect bench.send("ATTEMPT 1 1") == "OK expired 1000 30000"
+  expect bench.figures("REPORT", "share") == [30_000, 0]
+}
+
+test "a newcomer gets no share of a job that was delivered after the clock was set back" {
+  var bench = Bench.new()
+  bench.wait(2h)
+  bench.put_jobs("acme ann", 1, 1)
+  bench.wait(-1h)
+  _ = bench.take_job()
+  bench.wait(10s)
+  for line in ["PUT zeta ann a", "ACK 1 1"] { _ = bench.send(line) }
+  expect bench.figures("REPORT", "share") == [10_000, 0]
+}
+
+test "a PUT isn't held up if the clock is set back after it arrives" {
+  var bench = bench_after(["PUT acme ann a", "TAKE"])
+  zeta = Owner { customer: "zeta", user: "ann" }
+  expect bench.state.put(zeta, "x", arrived: bench.now + 1h, now: bench.now, policy: bench.policy)
+    is not none
 }
 
 // ## Any history

@@ -107,7 +107,7 @@ test "keeping one job running doesn't save up credit" {
   bench.put_jobs("acme ann", 100, 100)
   _ = bench.work(50)
   bench.put_jobs("zeta ann", 50, 100)
-  expect bench.work(30).count(owner => owner == "zeta/ann") == 10
+  expect bench.work(30).count(owner => owner == "zeta/ann") == 15
 }
 
 test "a customer that joins while long jobs are running gets no credit for their time so far" {

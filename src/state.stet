@@ -4,8 +4,8 @@ part rules
 import server/saved_state
 import server/store
 import ./accounts { Change, Totals, Weight }
-import ./attempts { Attempt, Ms, Outcome }
-import ./jobs { AttemptId, Job, JobId, JobIndexes }
+import ./attempts { Attempt, max_unrecorded, Ms, Outcome }
+import ./jobs { AttemptId, AttemptIndexes, Job, JobId, JobIndexes }
 import ./labels { Name, Owner, Payload }
 import ./policy { Lease, Policy }
 import ./rejection { Rejection }
@@ -20,11 +20,14 @@ pub type State {
 
   // These are apart from the jobs, so that a change to a job doesn't write its payload again.
   payloads: store.Table<JobId, Payload, store.OnDisk> = store.Table(),
-  attempts: store.Table<AttemptId, Attempt, store.OnDisk> = store.Table(),
+  attempts: store.Table<AttemptId, Attempt, store.OnDisk, AttemptIndexes> = store.Table(),
   pub readonly customers: Roster = Roster(),
   pub readonly users: Roster = Roster(),
   pub readonly ready_jobs: Size = 0,
   jobs_accepted: Size = 0,
+
+  // Every running attempt is recorded at least this far. It saves most PUTs a search of the disk.
+  recorded_until: Moment = Moment.epoch(),
 }
 
 pub State is store.Tables
@@ -52,13 +55,28 @@ fn State.stored_attempt(self, id: AttemptId) -> Attempt {
   @attempts.get(id) else panic("a job's attempts are kept as long as it is")
 }
 
-pub fn State.put(edit self, owner: Owner, payload: Payload, policy: Policy) -> JobId {
+// Adds a job that was asked for at `arrived`. Returns none if it recorded a batch of running time
+// instead, and has to be called again.
+pub fn State.put(
+  edit self,
+  owner: Owner,
+  payload: Payload,
+  arrived: Moment,
+  now: Moment,
+  policy: Policy,
+) -> JobId? {
   claim if succeeds { @keeps_books(old self) }
 
   job = Job(owner, payload)
   @check_room_for_user(owner, policy)
   backlog = @customers.accounts.get(customer_id(owner))?.totals.backlog else 0
   if backlog + job.size > (policy.backlog_mb << 20) { fail Rejection.quota }
+
+  // The clock may have been set back since it arrived.
+  if @must_record_before_joining(owner, min(arrived, now)) {
+    @record_running(now)
+    return none
+  }
 
   @jobs_accepted += 1
   id = JobId(@jobs_accepted)
@@ -107,6 +125,7 @@ pub fn State.deliver(edit self, now: Moment, lease: Lease) -> Delivery? {
 
   attempt = Attempt(job.owner, now, @estimate_for(job.owner))
   @attempts.insert((id, job.attempts), attempt)
+  @recorded_until = min(@recorded_until, now)  // The clock may have been set back.
   @book(job.owner, Change { ready: -1, running: 1, reserved: attempt.reserved() })
 
   payload = @payloads.get(id) else panic("a job keeps its payload until it's finished")
@@ -118,11 +137,16 @@ pub fn State.deliver(edit self, now: Moment, lease: Lease) -> Delivery? {
 pub fn State.touch(edit self, id: AttemptId, now: Moment, lease: Lease) -> Ms {
   claim if succeeds { @keeps_books(old self) }
 
-  before = @held_attempt(id, now)
+  recorded = @record(id, @held_attempt(id, now), now)
+  @jobs.put(id.0, Job { ..@stored_job(id.0), stage: :running(now + lease) })
+  recorded
+}
+
+// Records a running attempt's time so far, and returns it.
+fn State.record(edit self, id: AttemptId, before: Attempt, now: Moment) -> Ms {
   var attempt = before
   attempt.record_until(now)
   @attempts.put(id, attempt)
-  @jobs.put(id.0, Job { ..@stored_job(id.0), stage: :running(now + lease) })
   @book(attempt.owner, settlement(before, attempt))
   attempt.recorded
 }
@@ -141,9 +165,13 @@ pub fn State.end_attempt(edit self, id: AttemptId, outcome: Outcome, now: Moment
 fn State.held_attempt(self, id: AttemptId, now: Moment) -> Attempt {
   attempt = @attempt(id)
   if attempt.outcome is not none { fail Rejection.ended }
-  :running(deadline) = @stored_job(id.0).stage else panic("a running attempt's job is running")
-  if now >= deadline { fail Rejection.ended }
+  if now >= @deadline_of(id) { fail Rejection.ended }
   attempt
+}
+
+fn State.deadline_of(self, id: AttemptId) -> Moment {
+  :running(deadline) = @stored_job(id.0).stage else panic("a running attempt's job is running")
+  deadline
 }
 
 // Ends a running attempt, replaces its estimate with its true time, and moves its job on.
@@ -168,6 +196,36 @@ fn State.settle(edit self, id: AttemptId, before: Attempt, outcome: Outcome, end
 
 // ## Time passing
 
+// Whether a job that's ready at `time` would bring its owner into line while too much of the time
+// before that is unrecorded. The floor and the shares only follow recorded time, so the owner would
+// be paid for it.
+fn State.must_record_before_joining(edit self, owner: Owner, time: Moment) -> Bool {
+  // If the user is in line, then so is its customer.
+  if @users.accounts.get(user_id(owner))?.is_waiting() else false { return false }
+  if time - @recorded_until < max_unrecorded { return false }
+
+  furthest_behind = @attempts.all_by(it => it.running).limit(1).keys().first()
+  @recorded_until = furthest_behind.map(id => @stored_attempt(id).recorded_until()) else time
+  time - @recorded_until >= max_unrecorded
+}
+
+// Records the time so far of one batch of running attempts, starting with those that lag most. It
+// renews no lease.
+fn State.record_running(edit self, now: Moment) {
+  claim @keeps_books(old self)
+
+  for id in @attempts.all_by(it => it.running).before(now).limit(batch_size).keys() {
+    @record_or_expire(id, now)
+  }
+}
+
+fn State.record_or_expire(edit self, id: AttemptId, now: Moment) {
+  claim @keeps_books(old self)
+
+  deadline = @deadline_of(id)
+  if now >= deadline { @expire(id, deadline) } else { _ = @record(id, @stored_attempt(id), now) }
+}
+
 // Returns when `catch_up` will next have something to do.
 pub fn State.next_due(self) -> Moment? {
   id = try @jobs.all_by(it => it.due).limit(1).keys().first()
@@ -183,7 +241,10 @@ pub fn State.catch_up(edit self, now: Moment) {
     job = @stored_job(id)
     match job.stage {
       :running(deadline) => @expire((id, job.attempts), deadline)
-      :delayed(_) => @end_delay(id, job)
+      :delayed(until) => {
+        if @must_record_before_joining(job.owner, until) { return @record_running(now) }
+        @end_delay(id, job)
+      }
       :ready | :done(_) | :dropped(_) => panic("such a job is never due")
     }
   }

@@ -7,7 +7,7 @@ fn is_allowed(make_edit: fn(edit State) fails Rejection) -> Bool {
   now = Moment.epoch()
   var before = State.new()
   for _ in 0..2 {
-    _ = before.put(ann, "x", Policy {})
+    _ = before.put(ann, "x", now, now, Policy {})
     _ = before.deliver(now, 30s)
   }
 
@@ -41,7 +41,8 @@ test "an attempt that has ended can't be started again, even at the same charge"
 }
 
 test "a job can't be ready without its owner being in line" {
-  expect is_allowed(state => { _ = state.put(ann, "x", Policy {}) })
+  now = Moment.epoch()
+  expect is_allowed(state => { _ = state.put(ann, "x", now, now, Policy {}) })
   expect not is_allowed(state => state.jobs.put(JobId(3), Job(ann, "x")))
 }
 

@@ -55,7 +55,14 @@ fn run_command(command: protocol.Command, policy: Policy) -> Text {
   }
 
   is_essential = commands.is_essential(command)
-  dispatch.change(is_essential, (state, now) => commands.run(edit state, command, now, policy))
+  arrived = Clock.now()
+  loop {
+    reply = dispatch.change(
+      is_essential,
+      (state, now) => commands.run(edit state, command, arrived, now, policy),
+    )
+    return reply else continue
+  }
 }
 
 // Accounts stay in memory for good. If they grew until the store refused them, the tables on disk
