@@ -1,5 +1,5 @@
 // What an account is owed when it keeps only one job queued, as a workflow does.
-import ./bench { Bench, bench_after, Rivals }
+import ./bench { Bench, bench_after, Held, Rivals }
 
 // Has one worker run a job, and returns its owner. If the job is a step of the workflow, the next
 // step is put just before it's acknowledged.
@@ -56,4 +56,101 @@ test "holding one job while other workers come and go saves up no credit" {
 
   bench.acknowledge([held])
   expect bench.turns_of(rivals.busy, 10) >= 1
+}
+
+// ## Any workflow
+
+type Workers = Int where 1 <= it <= 4
+type Lengths = List<Length> where 1 <= it.size <= 3
+type Length = Int where 1 <= it <= 999
+type Weight = Int where 1 <= it <= 4
+
+// When the owner puts its next job: they're all there from the start, or it's put as soon as the
+// last is delivered, or only when a worker is about to finish a job or ask for one.
+type Supply = all_at_once | after_delivery | just_in_time
+
+data Load { rivals: Rivals, weight: Weight, workers: Workers, busy_ms: Lengths, other_ms: Lengths }
+data Running { held: Held, ends: Moment }
+
+const deliveries = 30
+
+// Returns the owners of the jobs, in the order that they were delivered.
+fn order_of_jobs(load: Load, supply: Supply) -> List<Text> {
+  rivals = load.rivals
+  var bench = bench_after(["{rivals.other_weight} {load.weight}"])
+  bench.put_jobs(rivals.busy, deliveries + 1, 0)
+  bench.put_jobs(rivals.other, if supply is :all_at_once { deliveries + 1 } else { 1 }, 0)
+
+  // A lone worker's jobs are longer. With several, a PUT would record long jobs' time early, which
+  // can fairly change the order.
+  unit = if load.workers == 1 { 25ms } else { 1ms }
+  var running = List<Running>(), order = List<Text>()
+  for _ in 0..deliveries {
+    if running.size == load.workers {
+      next = running.remove(running.find_min_by(each => each.ends) else panic("none is running"))
+      bench.wait(next.ends - bench.now)
+      top_up(edit bench, rivals)
+      bench.acknowledge([next.held])
+    }
+
+    top_up(edit bench, rivals)
+    held = bench.take_job()
+    if supply is :after_delivery { top_up(edit bench, rivals) }
+
+    lengths = if held.owner == rivals.busy { load.busy_ms } else { load.other_ms }
+    running.push(Running { held, ends: bench.now + lengths[order.size % lengths.size] * unit })
+    order.push(held.owner)
+  }
+
+  order
+}
+
+fn top_up(edit bench: Bench, rivals: Rivals) {
+  if bench.figures(rivals.report, "ready")[1] == 0 { bench.put_jobs(rivals.other, 1, 0) }
+}
+
+// This knows nothing of how the queue chooses.
+test "an account that keeps one job queued is served just as if it had queued them all" (
+  load: Load,
+  is_late: Bool,
+) {
+  supply: Supply = if is_late { :just_in_time } else { :after_delivery }
+  expect order_of_jobs(load, supply) == order_of_jobs(load, :all_at_once)
+}
+
+type Seconds = Int where 0 <= it <= 6
+
+// The busy account has all the workers while the other waits, and then all but one while the other
+// has nothing ready. No worker asks for a job in that time.
+test "an account keeps what it was owed while it holds a job, and doesn't add to it" (
+  rivals: Rivals,
+  workers: Workers,
+  waiting: Seconds,
+  holding: Seconds,
+  touches: Bool,
+) {
+  var bench = Bench.new()
+  bench.put_jobs(rivals.busy, workers + 2, 1_000)
+  running = bench.take_jobs(workers + 1)
+  bench.put_jobs(rivals.other, 1, 1_000)
+  bench.wait(waiting * 1s)
+  bench.acknowledge(running[..1])
+  held = bench.take_job()
+  expect held.owner == rivals.other
+
+  for _ in 0..holding {
+    bench.wait(1s)
+    if touches {
+      for each in running[1..] { _ = bench.send("TOUCH {each.id}") }
+    }
+  }
+
+  bench.put_jobs(rivals.other, 50, 1_000)
+  bench.acknowledge(running[1..])
+  bench.acknowledge([held])
+
+  var turns = 0
+  while bench.turns_of(rivals.other, 1) == 1 { turns += 1 }
+  owed = waiting * (workers + 1)
+  expect owed <= turns <= owed + workers + 1
 }
