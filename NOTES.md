@@ -1,7 +1,14 @@
 # Notes
 
 ## Open questions about the spec
-None.
+- **Is a customer that acknowledges its last job, and then puts the next, still owed anything?** No.
+  It may have a job ready whenever a worker asks, but it came back with nothing ready or running. A
+  workflow has to put its next step first.
+- **What if a customer holds a job with nothing ready, and no worker asks meanwhile?** It has missed
+  no turn, but mustn't save up credit. So for the first second it counts as waiting, if others are,
+  and after that it only keeps what it was owed.
+- **Who is a newcomer level with, if those who are waiting aren't level?** The least served of them,
+  so that it isn't put behind. Like that one, it then goes ahead of a customer that has had more.
 
 ## Settled questions
 SPEC.md is a brief that leaves these open. The owner has confirmed each answer.
@@ -29,6 +36,8 @@ SPEC.md is a brief that leaves these open. The owner has confirmed each answer.
    Nobody is charged twice for one attempt.
 5. A job that was accepted is never lost, and only one worker holds it at a time.
 6. The shares in a report add up to the time that was received.
+7. A customer or user that always has a job ready or running, and has one ready whenever a worker is
+   given a job, gets its weighted share, however few it keeps queued.
 
 ## Other rules that a user would notice
 - An attempt is timed from delivery to its end on the server's wall clock, and counts for at least
@@ -42,8 +51,15 @@ SPEC.md is a brief that leaves these open. The owner has confirmed each answer.
   at or after the deadline gets `ERR ended`, and the job runs again.
 - Repeating an ACK, FAIL or DROP gives the same reply and changes nothing. Repeating a PUT adds a
   second job.
-- A tie goes to whoever joined the line first. Waiting workers are served in the order they asked.
-- Going idle doesn't clear a debt while others are waiting. Once nobody is, everyone starts level.
+- A tie goes to whoever joined the line first, and returning to a kept place isn't joining again.
+  Waiting workers are served in the order they asked.
+- Going idle doesn't clear a debt while others are waiting. Once nobody is, and no place is kept,
+  everyone starts level.
+- A user's place is only lost to a delivery for another user of the same customer.
+- If nobody else is waiting, an account whose place is kept can lose up to a second of what it's
+  owed for each job that's running.
+- One that comes while a place is kept gets its first job as if level with that place. If the place
+  has been given up by then, its later jobs start from the floor.
 - A new weight applies to time that's recorded from then on.
 - A retry goes ahead of its user's later jobs.
 - Each share in a report is rounded to the nearest millisecond, so their sum may be off by that

@@ -75,6 +75,11 @@ Any other reply is `ERR` and one of these words:
   settled time of whoever is first in line. So it has no credit for the time that it was away, and
   no share of it in the report. That's true to within a second for each job that was running when it
   came, whatever the lease is and whether or not the workers have sent `TOUCH`.
+- **Workflows.** When an account's last ready job is delivered, its place is kept until it has
+  nothing running or another's job is delivered. If it puts a job before then, it keeps what it's
+  owed from waiting, and is served until it has caught up. So put a workflow's next step before you
+  acknowledge the current one. Holding a job with nothing ready doesn't add to what's owed, beyond
+  the same second for each running job.
 - **Retries.** After a `FAIL`, or a lease that ran out, a job is delayed for a second. That doubles
   with each failure, up to an hour. So a job may run more than once.
 
@@ -89,8 +94,11 @@ These are proved, taking the store library's word for how its tables behave:
 - An attempt that has ended never changes again, and a job is never removed until it's finished.
   These and the previous rule are also checked before each save.
 - Ending an attempt leaves none of its estimate in its charge.
-- An account that joins the line starts at the floor or above, and a refund never lowers its settled
-  time. That the floor is raised after every change is only tested.
+- An account that joins the line starts at the floor or above. Or it starts no lower than a kept
+  place, and is lifted to the floor when it's first served. A refund never lowers its settled time.
+  That the floor is raised after every change is only tested.
+- An account that returns to a kept place is lifted no higher than that place's own floor. When a
+  place is kept or given up, and how far its floor rises, are only tested.
 - Correcting an estimate moves it toward the true time, and never past it.
 
 The rest is only tested, against a plain model, by simulated races, crashes and disk faults, and on

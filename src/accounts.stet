@@ -1,6 +1,6 @@
 // What one customer or one user has been charged, and where that puts it in line for a worker.
 import server/store
-import ./attempts { Ms }
+import ./attempts { max_unrecorded, Ms }
 
 pub type Weight = Int where 1 <= it <= 1_000
 
@@ -34,7 +34,9 @@ pub data Change {
   used: Ms = 0,
   forgotten: Ms = 0,
   reserved: Int = 0,
-  duration: Ms? = none,  // How long the attempt took in all, if one has just ended.
+  duration: Ms? = none,        // How long the attempt took in all, if one has just ended.
+  used_until: Moment? = none,  // When the time in `used` ended.
+  delivered: Moment? = none,   // When the attempt started, if one just has.
 }
 
 pub spec fn Totals.is_after(self, before: Totals, change: Change) -> Bool {
@@ -53,6 +55,9 @@ pub type Account {
   pub readonly position: Service = 0,
   remainder: Size = 0,  // What was left over from dividing by the weight, to carry into the next.
   ticket: Int = 0,      // When it last joined the line, which breaks a tie.
+
+  // Whether it joined below the floor, level with a kept place, and hasn't been served since.
+  is_provisional: Bool = false,
 
   // Its share of the group's time, up to when the group's `share_per_weight` was `share_mark`.
   share: FineTime = 0,
@@ -99,6 +104,13 @@ fn Account.apply(edit self, change: Change) {
   if change.duration is some(duration) { @estimate = corrected(@estimate, duration) }
 }
 
+fn Account.lift_to(edit self, floor: Service) {
+  if @position < floor {
+    @position = floor
+    @remainder = 0
+  }
+}
+
 // Moves an estimate a quarter of the way to the true duration. The step is rounded up, so that the
 // estimate reaches a duration that keeps recurring.
 fn corrected(estimate: Ms?, duration: Ms) -> Ms {
@@ -114,13 +126,40 @@ fn corrected(estimate: Ms?, duration: Ms) -> Ms {
   if duration > guess { guess + step } else { guess - step }
 }
 
+// ## Kept places
+
+// An account leaves the line when its last ready job is delivered. Its place is kept until it goes
+// idle or the group's next job is delivered, since until then it hasn't missed a turn.
+data KeptPlace {
+  ticket: Int,  // Whose place it is.
+  since: Moment,
+  position: Service,  // Where the account is now.
+
+  // The lowest position at which it can return. This starts where the account was, and rises with
+  // the group's floor, so the account keeps what it was owed and doesn't add to it.
+  floor: Service,
+}
+
+// How much of a change's time passed while the account was out of line. The rest was recorded late.
+//
+// If others are waiting, a short absence doesn't count, so that putting a job just in time is as
+// good as queuing it. If nobody is, a second more counts, since that much may be left unrecorded
+// from the account's last absence.
+fn KeptPlace.time_absent(self, change: Change, others_wait: Bool) -> Ms {
+  until = change.used_until else return 0
+  left = if others_wait { @since + max_unrecorded } else { @since - max_unrecorded }
+  (until - left).ms().clamp(0, change.used)
+}
+
 // ## Groups
 
 // What the accounts that compete with each other have in common.
 pub type Group {
   // The lowest position at which an account can join the line. It keeps up with those who are being
-  // served, so an account gains nothing by staying idle.
+  // served, so an account gains nothing by staying idle. It only falls when one returns to a place
+  // that was kept for it.
   pub readonly floor: Service = 0,
+  kept: KeptPlace? = none,
   highest: Service = 0,  // The highest position of any account.
   tickets_issued: Int = 0,
   active_weight: Size = 0,  // The sum of the accounts' active weights.
@@ -137,13 +176,33 @@ pub fn Group.new() -> Group { Group {} }
 // Applies a change to one of the group's accounts.
 pub fn Group.book(edit self, edit account: Account, change: Change) {
   spec joins = (old account).totals.ready == 0 and change.ready > 0
+  spec ends_provisional = (old account).is_provisional and change.delivered is not none
 
   // **No saved credit.** However long an account was idle, it joins the line at the floor or above.
-  claim if joins { account.position >= @floor }
-  claim @floor == old @floor and account.position >= old account.position
+  // Or it joins level with a kept place or above, and is at the floor once it has been served.
+  claim if joins and account.position < @floor {
+    account.is_provisional and @kept is some(kept) and account.position >= kept.position
+  }
+
+  claim if (old account).is_provisional and not joins {
+    if ends_provisional { account.position >= @floor } else { account.is_provisional }
+  }
+
+  claim account.position >= old account.position
+
+  // **No lost credit.** One that returns to its kept place only has to meet that place's floor.
+  claim if joins and (old self).place_kept_for(old account) is some(kept) {
+    account.ticket == kept.ticket
+      and @floor == kept.floor
+      and if change.used == 0 and old account.remainder < account.weight {
+        account.position == max(old account.position, kept.floor)
+      }
+  } else {
+    @floor == old @floor
+  }
 
   // Otherwise it moves by exactly the time that it used, divided by its weight.
-  claim if not joins {
+  claim if not joins and not ends_provisional {
     (account.position - old account.position) * account.weight + account.remainder
       == old account.remainder + change.used * 1_000
   }
@@ -156,20 +215,40 @@ pub fn Group.book(edit self, edit account: Account, change: Change) {
   }
 
   @edit_account(edit account, each => each.apply(change))
-  if account.is_waiting() and not was_waiting { @add_to_line(edit account) }
+  if account.is_waiting() and not was_waiting {
+    @add_to_line(edit account)
+  } else if change.delivered is some(now) {
+    @serve(edit account, now)
+  } else if @place_kept_for(account) is some(kept) {
+    is_idle = account.totals.running == 0
+    @kept = if is_idle { none } else { KeptPlace { ..kept, position: account.position } }
+  }
+
   @highest = max(@highest, account.position)
 }
 
-// Raises the floor to whoever is first in line. If nobody is waiting then nobody is being kept from
-// anything, so everyone starts level again.
+// Raises the floor to whoever is first in line, after a change to an account. If nobody is waiting
+// then nobody is being kept from anything, so everyone starts level again.
 //
 // This goes by position, which leaves out estimates. If it included them, a refund could drop an
 // account far below the floor, and it would then crowd out everyone who joined later.
-pub fn Group.raise_floor(edit self, first_in_line: Account?) {
+pub fn Group.raise_floor(edit self, first_in_line: Account?, changed: Account, change: Change) {
   claim @floor >= old @floor
   claim if first_in_line is some(first) { @floor >= first.position }
 
+  // A kept place's floor only rises when time is recorded, and no more than the group's does.
+  claim if (old @kept) is some(was) {
+    @kept is some(kept)
+      and 0 <= kept.floor - was.floor <= @floor - old @floor
+      and if change.used == 0 { kept.floor == was.floor }
+  }
+
+  before = @floor
   @floor = max(@floor, first_in_line?.position else @highest)
+  if edit @kept is some(kept) {
+    absent = kept.time_absent(change, others_wait: first_in_line is not none)
+    kept.floor += min(@floor - before, absent * micros_per_ms / changed.weight)
+  }
 }
 
 // The new weight applies to time that's recorded from now on. The account keeps its position.
@@ -199,11 +278,38 @@ fn Group.edit_account(edit self, edit account: Account, make_edit: fn(edit Accou
   @active_weight += account.active_weight()
 }
 
+fn Group.place_kept_for(self, account: Account) -> KeptPlace? {
+  if @kept is some(kept) and kept.ticket == account.ticket { kept } else { none }
+}
+
 fn Group.add_to_line(edit self, edit account: Account) {
-  @tickets_issued += 1
-  account.ticket = @tickets_issued
-  if account.position < @floor {
-    account.position = @floor
-    account.remainder = 0
+  if @place_kept_for(account) is some(kept) {
+    @floor = kept.floor  // It wouldn't have passed the account, had that stayed in line.
+    @kept = none
+  } else {
+    @tickets_issued += 1
+    account.ticket = @tickets_issued
+  }
+
+  // While a place is kept, nobody knows whether its account will return. So a newcomer starts level
+  // with it, in case it does, and is lifted to the floor at its first delivery, in case it didn't.
+  if @kept is some(kept) and account.totals.running == 0 {
+    account.lift_to(min(@floor, max(kept.floor, kept.position)))
+  } else {
+    account.lift_to(@floor)
+  }
+
+  account.is_provisional = account.position < @floor
+}
+
+fn Group.serve(edit self, edit account: Account, now: Moment) {
+  if account.is_provisional { account.lift_to(@floor) }
+  account.is_provisional = false
+
+  (ticket, position) = (account.ticket, account.position)
+  @kept = if account.is_waiting() {
+    none
+  } else {
+    KeptPlace { ticket, since: now, position, floor: position }
   }
 }

@@ -19,6 +19,13 @@ data Party {
   weight: Int = 1,
   position: Int = 0,
   joined: Int = 0,
+  is_provisional: Bool = false,
+
+  // From when its last ready job is delivered until it returns, goes idle or misses a delivery:
+  // when it left the line, and the position that it can come back to.
+  left: Int? = none,
+  own_floor: Int = 0,
+
   estimate: Int? = none,
   share_parts: Int = 0,
 }
@@ -78,11 +85,27 @@ fn Model.owners(self, job: ModelJob) -> [Size; 2] {
   [@find("", job.customer), @find(job.customer, job.user)]
 }
 
-fn Model.raise_floors(edit self, customer: Str) {
+fn Model.find_absent(self, group: Str) -> Size? {
+  @parties.find_where(party => party.group == group and party.left is not none)
+}
+
+// Time that a job has just had recorded.
+data Spell { job: ModelJob, from: Int, until: Int }
+
+fn Model.raise_floors(edit self, customer: Str, spell: Spell? = none) {
   for group in ["", customer] {
     highest = @parties.filter(party => party.group == group).map(party => party.position).max()
     level = @least_served(group)?.position else highest else 0
-    @floors[group] = max(@floors.get(group) else 0, level)
+    rise = max(level - (@floors.get(group) else 0), 0)
+    @floors.get_or_insert(group, 0) += rise
+
+    // An absent party is owed nothing for time that passed while it was away.
+    absent = @find_absent(group) else continue
+    Spell { job, from, until } = spell else continue
+    left = @parties[absent].left else panic("it's absent")
+    away_from = if @least_served(group) is none { left - 1_000 } else { left + 1_000 }
+    weight = @parties[@owners(job)[if group == "" { 0 } else { 1 }]].weight
+    @parties[absent].own_floor += min(rise, max(until - max(from, away_from), 0) * 1_000 / weight)
   }
 }
 
@@ -95,8 +118,12 @@ fn Model.record_before_joining(edit self) {
   if lagging.all(i => @now - @runs[i].started - @runs[i].time < 1_000) { return }
   for i in lagging {
     job = copy @jobs[@runs[i].job]
-    if job.due == @now { @end(i, "expired", @now) } else { @record(i, @now) }
-    @raise_floors(job.customer)
+    if job.due == @now {
+      @end(i, "expired", @now)
+    } else {
+      spell = @record(i, @now)
+      @raise_floors(job.customer, spell)
+    }
   }
 }
 
@@ -104,17 +131,42 @@ fn Model.make_ready(edit self, index: Size) {
   job = copy @jobs[index]
   if @owners(job).any(at => @count(@parties[at], "ready") == 0) { @record_before_joining() }
   for at in @owners(job) {
-    if @count(@parties[at], "ready") > 0 { continue }
-    @joins += 1
-    @parties[at].joined = @joins
-    @parties[at].position = max(@parties[at].position, @floors.get(@parties[at].group) else 0)
+    if @count(@parties[at], "ready") == 0 { @join(at) }
   }
 
   @jobs[index].stage = "ready"
   @raise_floors(job.customer)
 }
 
-fn Model.record(edit self, index: Size, until: Int) {
+fn Model.join(edit self, at: Size) {
+  party = copy @parties[at]
+  if party.left is not none {
+    @parties[at] = Party { ..party, left: none, position: max(party.position, party.own_floor) }
+    @floors[party.group] = party.own_floor
+    return
+  }
+
+  floor = @floors.get(party.group) else 0
+  var level = floor
+  if @count(party, "running") == 0 and @find_absent(party.group) is some(absent) {
+    level = min(floor, max(@parties[absent].position, @parties[absent].own_floor))
+  }
+
+  @joins += 1
+  position = max(party.position, level)
+  @parties[at] = Party { ..party, joined: @joins, position, is_provisional: position < floor }
+}
+
+fn Model.serve(edit self, at: Size) {
+  party = copy @parties[at]
+  if @find_absent(party.group) is some(absent) { @parties[absent].left = none }
+  floor = if party.is_provisional { @floors.get(party.group) else 0 } else { 0 }
+  position = max(party.position, floor)
+  left: Int? = if @count(party, "ready") == 0 { @now } else { none }
+  @parties[at] = Party { ..party, position, is_provisional: false, left, own_floor: position }
+}
+
+fn Model.record(edit self, index: Size, until: Int) -> Spell {
   run = copy @runs[index]
   added = max(max(until - run.started, 1) - run.time, 0)
   @runs[index].time += added
@@ -130,10 +182,13 @@ fn Model.record(edit self, index: Size, until: Int) {
       @parties[i].share_parts += added * parts * @parties[i].weight / total_weight
     }
   }
+
+  from = run.started + run.time
+  Spell { job: @jobs[run.job], from, until: from + added }
 }
 
 fn Model.end(edit self, index: Size, outcome: Str, at: Int) {
-  @record(index, at)
+  spell = @record(index, at)
   @runs[index].outcome = outcome
   run = copy @runs[index]
   for owner in @owners(@jobs[run.job]) {
@@ -144,7 +199,11 @@ fn Model.end(edit self, index: Size, outcome: Str, at: Int) {
 
   @jobs[run.job].stage = if outcome is "done" | "dropped" { outcome } else { "delayed" }
   @jobs[run.job].due = at + min(1_000 << min(run.number - 1, 20), 3_600_000)
-  @raise_floors(copy @jobs[run.job].customer)
+  for owner in @owners(spell.job) {
+    if @count(@parties[owner], "running") == 0 { @parties[owner].left = none }
+  }
+
+  @raise_floors(spell.job.customer, spell)
 }
 
 // ## Each request, with the reply that it should get
@@ -164,6 +223,7 @@ fn Model.take_job(edit self) -> Text {
   @jobs[index] = ModelJob { ..@jobs[index], stage: "running", due: @now + lease, attempts: number }
   estimate = user.estimate else customer.estimate else 1_000
   @runs.push(Run { job: index, number, started: @now, estimate })
+  for at in @owners(@jobs[index]) { @serve(at) }
   @raise_floors(customer.name)
   "RUN {index + 1} {number} {customer.name} {user.name} {lease} x"
 }
@@ -175,10 +235,10 @@ fn Model.finish(edit self, index: Size, outcome: Str) -> Text {
 
 fn Model.touch(edit self, index: Size) -> Text {
   if @runs[index].outcome != "running" { return "ERR ended" }
-  @record(index, @now)
+  spell = @record(index, @now)
   job = @runs[index].job
   @jobs[job].due = @now + lease
-  @raise_floors(copy @jobs[job].customer)
+  @raise_floors(spell.job.customer, spell)
   "OK {@runs[index].time}"
 }
 

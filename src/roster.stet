@@ -67,23 +67,28 @@ pub fn Roster.book(edit self, id: AccountId, change: Change) {
   claim @accounts.differs_only_at(old @accounts, id)
   claim @totals_of(id).is_after((old self).totals_of(id), change)
 
-  @update(id, (group, account) => group.book(edit account, change))
+  @update(id, change, (group, account) => group.book(edit account, change))
 }
 
 pub fn Roster.set_weight(edit self, id: AccountId, weight: Weight) {
   claim @accounts.differs_only_at(old @accounts, id)
   claim @totals_of(id) == (old self).totals_of(id)
 
-  @update(id, (group, account) => group.set_weight(edit account, weight))
+  @update(id, Change {}, (group, account) => group.set_weight(edit account, weight))
 }
 
 // Edits an account along with its group. Either is created if it's new.
-fn Roster.update(edit self, id: AccountId, make_edit: fn(edit Group, edit Account)) {
+fn Roster.update(
+  edit self,
+  id: AccountId,
+  change: Change,
+  make_edit: fn(edit Group, edit Account),
+) {
   var group = @group(id.0), account = @accounts.get(id) else Account()
   make_edit(edit group, edit account)
   @accounts.put(id, account)
 
   first = @first_in_line(id.0).map(key => @accounts.get(key) else panic("it was just found"))
-  group.raise_floor(first)
+  group.raise_floor(first, account, change)
   @groups.put(id.0, group)
 }

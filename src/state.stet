@@ -126,7 +126,7 @@ pub fn State.deliver(edit self, now: Moment, lease: Lease) -> Delivery? {
   attempt = Attempt(job.owner, now, @estimate_for(job.owner))
   @attempts.insert((id, job.attempts), attempt)
   @recorded_until = min(@recorded_until, now)  // The clock may have been set back.
-  @book(job.owner, Change { ready: -1, running: 1, reserved: attempt.reserved() })
+  @book(job.owner, Change { ready: -1, running: 1, reserved: attempt.reserved(), delivered: now })
 
   payload = @payloads.get(id) else panic("a job keeps its payload until it's finished")
   Delivery { id: (id, job.attempts), owner: job.owner, payload }
@@ -330,7 +330,11 @@ fn State.estimate_for(self, owner: Owner) -> Ms {
 
 // The difference between what an attempt was charged before an edit and what it costs after.
 fn settlement(before: Attempt, after: Attempt) -> Change {
-  Change { used: after.recorded - before.recorded, reserved: after.reserved() - before.reserved() }
+  Change {
+    used: after.recorded - before.recorded,
+    used_until: after.recorded_until(),
+    reserved: after.reserved() - before.reserved(),
+  }
 }
 
 fn State.book(edit self, owner: Owner, change: Change) {

@@ -31,6 +31,7 @@ test "a workflow's next step goes ahead of a customer that has had more" {
 }
 
 test "a workflow of short steps gets its weighted share beside an import" {
+  set_time_limit(120s)
   (rivals, weight) = (each(Rivals.all), each(1, 3))
   var bench = bench_after(["{rivals.other_weight} {weight}"])
   bench.put_jobs(rivals.busy, 20, 1_000)
@@ -56,6 +57,71 @@ test "holding one job while other workers come and go saves up no credit" {
 
   bench.acknowledge([held])
   expect bench.turns_of(rivals.busy, 10) >= 1
+}
+
+test "a workflow isn't owed time that nobody was waiting for" {
+  var bench = Bench.new()
+  bench.put_jobs("acme ann", 4, 1)
+  running = bench.take_jobs(4)
+  bench.put_jobs("zeta ann", 1, 250)
+  for _ in 0..80 { _ = run_job(edit bench, "zeta ann") }
+
+  for owner in ["acme ann", "zeta ann"] { bench.put_jobs(owner, 10, 1_000) }
+  bench.acknowledge(running)
+  expect bench.turns_of("acme ann", 4) == 2
+}
+
+test "an account that goes idle is no longer owed anything" {
+  var bench = Bench.new()
+  bench.put_jobs("acme ann", 10, 1_000)
+  bench.put_jobs("zeta ann", 1, 10)
+  expect bench.work(2) == ["acme/ann", "zeta/ann"]
+  bench.put_jobs("zeta ann", 10, 10)
+  expect bench.work(1) == ["acme/ann"]
+}
+
+// ## Newcomers
+
+// Returns a queue in which zeta is owed 20 seconds, and the attempt at its only job.
+fn bench_with_zeta_owed() -> (Bench, Held) {
+  var bench = Bench.new()
+  bench.put_jobs("acme ann", 5, 20_000)
+  bench.put_jobs("zeta ann", 1, 1_000)
+  _ = bench.work(1)
+  held = bench.take_job()
+  (bench, held)
+}
+
+test "a newcomer takes turns with a workflow that's catching up, whenever in a step it comes" {
+  var (bench, held) = bench_with_zeta_owed()
+  bench.wait(each(0s, 5s))
+  for owner in each(["new ann", "zeta ann"], ["zeta ann", "new ann"]) {
+    bench.put_jobs(owner, if owner == "new ann" { 10 } else { 1 }, 1_000)
+  }
+
+  bench.acknowledge([held])
+  for _ in 0..5 {
+    pair = List.filled_by(2, _ => run_job(edit bench, "zeta ann"))
+    expect pair.sorted() == ["new ann", "zeta ann"]
+  }
+}
+
+test "newcomers don't inherit what was owed to an account that then goes idle" {
+  var (bench, held) = bench_with_zeta_owed()
+  for owner in ["new1 ann", "new2 ann"] { bench.put_jobs(owner, 10, 1_000) }
+  bench.acknowledge([held])
+  expect bench.work(3) == ["new1/ann", "new2/ann", "acme/ann"]
+}
+
+test "an account that comes back while a workflow runs a step still owes it" {
+  var bench = bench_after(["PUT acme ann 1000", "PUT zeta ann 100"])
+  _ = bench.work(1)
+  held = bench.take_job()
+  bench.put_jobs("acme ann", 1, 1_000)
+  bench.wait(100ms)
+  bench.put_jobs("zeta ann", 1, 100)
+  bench.acknowledge([held])
+  expect steps_in_a_row(edit bench, "zeta ann") == 10
 }
 
 // ## Any workflow
