@@ -17,9 +17,7 @@ pub fn Bench.new() -> Bench { Bench {} }
 // one of the rules.
 pub fn Bench.send(edit self, line: Str) -> Text {
   loop {
-    var draft = copy @state
-    reply = respond(edit draft, line, @now, @policy) catch e { return "ERR {e.name}" }
-    @commit(draft)
+    reply = @respond(protocol.parse(line)) catch e { return "ERR {e.name}" }
     return reply else continue
   }
 }
@@ -30,7 +28,8 @@ pub fn Bench.figures(edit self, request: Str, label: Str) -> List<Int> {
 }
 
 pub fn figures_in(report: Str, label: Str) -> List<Int> {
-  report.words().filter_map(word => word.strip_prefix("{label}=")?.to_int())
+  prefix = "{label}="
+  report.words().filter_map(word => word.strip_prefix(prefix)?.to_int())
 }
 
 // Moves the clock, and then does the timer's work.
@@ -76,12 +75,16 @@ fn Bench.commit(edit self, take draft: State) {
   @state = draft
 }
 
-fn respond(edit state: State, line: Str, now: Moment, policy: Policy) -> Text? {
-  match protocol.parse(line) {
-    :command(command) => commands.run(edit state, command, now, now, policy)
-    :query(query) => commands.answer(state, query)
-    :take_job(_) => commands.take_job(edit state, now, policy) else "NONE"
+fn Bench.respond(edit self, request: protocol.Request) -> Text? {
+  var draft = copy @state
+  reply: Text? = match request {
+    :query(query) => return commands.answer(@state, query)
+    :command(command) => commands.run(edit draft, command, @now, @now, @policy)
+    :take_job(_) => commands.take_job(edit draft, @now, @policy) else "NONE"
   }
+
+  @commit(draft)
+  reply
 }
 
 // Returns a bench that has accepted these requests.

@@ -7,19 +7,44 @@ const customers: List<Text> = ["acme", "bolt", "cask"]
 const users: List<Text> = ["ann", "bo"]
 const lease = 30_000
 
-// Every weight that's used here divides 1,000, and every sum of up to three divides `parts`. So the
-// model's arithmetic is exact.
-const weights = [1, 2, 4]
-const parts = 2_520
+// Each run uses one of these, which all include the weight that an account starts with. Only the
+// first set divides a millisecond with nothing left over.
+table Weights | values: [Int; 3] {
+  whole       | [1, 2, 4]
+  small       | [1, 3, 7]
+  large       | [1, 7, 999]
+  greatest    | [1, 6, 1_000]
+}
+
+// Returns a number that every sum of up to three of the weights divides. Shares are counted in that
+// many parts of a millisecond, so the model's are exact.
+fn parts_for(weights: [Int; 3]) -> i128 {
+  choices = [0, weights[0], weights[1], weights[2]]
+  var parts: i128 = 1
+  for first in weights {
+    for second in choices {
+      for third in choices {
+        total = first + second + third
+        parts *= total / total.gcd(Int(parts % total))
+      }
+    }
+  }
+
+  parts
+}
 
 // A customer, in the group "", or a user, in its customer's group.
 data Party {
   group: Text,
   name: Text,
   weight: Int = 1,
-  position: Int = 0,
   joined: Int = 0,
   is_provisional: Bool = false,
+
+  // Where it was when it was last lifted or given a new weight, and the time that it has had since.
+  // That's divided all at once, so the model has no remainder to carry.
+  start: Int = 0,
+  time_since: Int = 0,
 
   // From when its last ready job is delivered until it returns, goes idle or misses a delivery:
   // when it left the line, and the position that it can come back to.
@@ -27,7 +52,7 @@ data Party {
   own_floor: Int = 0,
 
   estimate: Int? = none,
-  share_parts: Int = 0,
+  share_parts: i128 = 0,
 }
 
 data ModelJob { customer: Text, user: Text, stage: Text = "ready", due: Int = 0, attempts: Int = 0 }
@@ -42,6 +67,8 @@ data Run {
 }
 
 type Model {
+  weights: [Int; 3],
+  parts: i128,
   now: Int = 0,
   parties: List<Party> = [],
   jobs: List<ModelJob> = [],
@@ -54,27 +81,41 @@ fn Party.owns(self, job: ModelJob) -> Bool {
   if @group == "" { job.customer == @name } else { job.customer == @group and job.user == @name }
 }
 
+fn Party.position(self) -> Int { @start + @time_since * 1_000 / @weight }
+
+fn Party.restart_at(edit self, position: Int) { (@start, @time_since) = (position, 0) }
+
+fn Party.lift_to(edit self, level: Int) {
+  if @position() < level { @restart_at(level) }
+}
+
+fn Party.set_weight(edit self, weight: Int) {
+  if weight != @weight { @restart_at(@position()) }
+  @weight = weight
+}
+
 fn Model.count(self, party: Party, stage: Str) -> Int {
-  @jobs.count(job => party.owns(job) and job.stage == stage)
+  @jobs.count(job => job.stage == stage and party.owns(job))
 }
 
 fn Model.used(self, party: Party) -> Int {
-  @runs.filter(run => party.owns(@jobs[run.job])).sum(run => run.time)
+  @runs.sum(run => if party.owns(@jobs[run.job]) { run.time } else { 0 })
 }
 
-fn Model.charged(self, party: Party) -> Int {
+// What it has been charged beyond the time that it has used.
+fn Model.reserved(self, party: Party) -> Int {
   @runs
-    .filter(run => party.owns(@jobs[run.job]))
-    .sum(run => if run.outcome == "running" { max(run.estimate, run.time) } else { run.time })
+    .filter(run => run.outcome == "running" and party.owns(@jobs[run.job]))
+    .sum(run => max(run.estimate, run.time) - run.time)
 }
 
 fn Model.service(self, party: Party) -> Int {
-  party.position + (@charged(party) - @used(party)) * 1_000 / party.weight
+  party.start + (party.time_since + @reserved(party)) * 1_000 / party.weight
 }
 
 fn Model.least_served(self, group: Str) -> Party? {
   waiting = @parties.filter(party => party.group == group and @count(party, "ready") > 0)
-  waiting.sorted_by(party => (@service(party), party.joined)).first()
+  waiting.min_by(party => (@service(party), party.joined))
 }
 
 fn Model.find(self, group: Str, name: Str) -> Size {
@@ -94,8 +135,8 @@ data Spell { job: ModelJob, from: Int, until: Int }
 
 fn Model.raise_floors(edit self, customer: Str, spell: Spell? = none) {
   for group in ["", customer] {
-    highest = @parties.filter(party => party.group == group).map(party => party.position).max()
-    level = @least_served(group)?.position else highest else 0
+    highest = @parties.filter(party => party.group == group).map(party => party.position()).max()
+    level = @least_served(group)?.position() else highest else 0
     rise = max(level - (@floors.get(group) else 0), 0)
     @floors.get_or_insert(group, 0) += rise
 
@@ -141,7 +182,8 @@ fn Model.make_ready(edit self, index: Size) {
 fn Model.join(edit self, at: Size) {
   party = copy @parties[at]
   if party.left is not none {
-    @parties[at] = Party { ..party, left: none, position: max(party.position, party.own_floor) }
+    @parties[at].left = none
+    @parties[at].lift_to(party.own_floor)
     @floors[party.group] = party.own_floor
     return
   }
@@ -149,21 +191,21 @@ fn Model.join(edit self, at: Size) {
   floor = @floors.get(party.group) else 0
   var level = floor
   if @count(party, "running") == 0 and @find_absent(party.group) is some(absent) {
-    level = min(floor, max(@parties[absent].position, @parties[absent].own_floor))
+    level = min(floor, max(@parties[absent].position(), @parties[absent].own_floor))
   }
 
   @joins += 1
-  position = max(party.position, level)
-  @parties[at] = Party { ..party, joined: @joins, position, is_provisional: position < floor }
+  @parties[at].lift_to(level)
+  @parties[at].joined = @joins
+  @parties[at].is_provisional = @parties[at].position() < floor
 }
 
 fn Model.serve(edit self, at: Size) {
-  party = copy @parties[at]
+  var party = copy @parties[at]
   if @find_absent(party.group) is some(absent) { @parties[absent].left = none }
-  floor = if party.is_provisional { @floors.get(party.group) else 0 } else { 0 }
-  position = max(party.position, floor)
+  if party.is_provisional { party.lift_to(@floors.get(party.group) else 0) }
   left: Int? = if @count(party, "ready") == 0 { @now } else { none }
-  @parties[at] = Party { ..party, position, is_provisional: false, left, own_floor: position }
+  @parties[at] = Party { ..party, is_provisional: false, left, own_floor: party.position() }
 }
 
 fn Model.record(edit self, index: Size, until: Int) -> Spell {
@@ -171,7 +213,7 @@ fn Model.record(edit self, index: Size, until: Int) -> Spell {
   added = max(max(until - run.started, 1) - run.time, 0)
   @runs[index].time += added
   for at in @owners(@jobs[run.job]) {
-    @parties[at].position += added * 1_000 / @parties[at].weight
+    @parties[at].time_since += added
     active = List.filled_by(@parties.size, i => i).filter(i => {
       @parties[i].group == @parties[at].group
         and @count(@parties[i], "ready") + @count(@parties[i], "running") > 0
@@ -179,7 +221,7 @@ fn Model.record(edit self, index: Size, until: Int) -> Spell {
 
     total_weight = active.sum(i => @parties[i].weight)
     for i in active {
-      @parties[i].share_parts += added * parts * @parties[i].weight / total_weight
+      @parties[i].share_parts += @parts / total_weight * @parties[i].weight * added
     }
   }
 
@@ -279,10 +321,10 @@ fn take_step(edit bench: Bench, edit model: Model) {
     9 | 10 => pass_time(edit bench, edit model, [1, 7, 300, 1_000, 16_000][Sim.below(5)])
     else => {
       (group, name) = if Sim.below(2) == 0 { ("", customer[..]) } else { (customer[..], user[..]) }
-      weight = weights[Sim.below(3)]
+      weight = model.weights[Sim.below(3)]
       expect bench.send("WEIGHT {"{group} {name}".trim()} {weight}") == "OK"
       at = model.find(group, name)
-      model.parties[at].weight = weight
+      model.parties[at].set_weight(weight)
       model.raise_floors(customer)
     }
   }
@@ -304,35 +346,49 @@ fn report_on_attempt(edit bench: Bench, edit model: Model) {
 fn compare_report(edit bench: Bench, model: Model, group: Str) {
   report = bench.send(if group == "" { "REPORT" } else { "USERS {group}" })
   parties = model.parties.filter(party => party.group == group)
-  expect figures_in(report, "used") == parties.map(party => model.used(party))
-  expect figures_in(report, "charged") == parties.map(party => model.charged(party))
+  used = parties.map(party => model.used(party))
+  expect figures_in(report, "used") == used
+  expect figures_in(report, "charged")
+    == List.filled_by(parties.size, i => used[i] + model.reserved(parties[i]))
   for stage in ["ready", "running", "delayed"] {
     expect figures_in(report, stage) == parties.map(party => model.count(party, stage))
   }
 
   // Each share is a nearest millisecond to the exact one, and the exact ones add up.
   for i, share in figures_in(report, "share") {
-    expect (share * parts - parties[i].share_parts).abs() <= parts / 2
+    expect (share * model.parts - parties[i].share_parts).abs() <= model.parts / 2
   }
 
-  expect parties.sum(party => party.share_parts) == figures_in(report, "used").sum() * parts
+  expect parties.sum(party => party.share_parts) == used.sum() * model.parts
 }
 
-test "the queue agrees with a plain model" {
-  simulate(() => {
-    var bench = Bench.new(), model = Model {}
-    for customer in customers {
-      model.parties.push(Party { group: "", name: customer })
-      for user in users {
-        model.parties.push(Party { group: customer, name: user })
-        _ = bench.send("WEIGHT {customer} {user} 1")
-      }
-    }
+// A slip in rounding would seldom change the order of jobs, so this looks at the places themselves.
+fn compare_line(bench: Bench, model: Model, group: Str) {
+  roster = if group == "" { bench.state.customers } else { bench.state.users }
+  expect roster.group(group).floor == (model.floors.get(group) else 0)
+  for party in model.parties.filter(each => each.group == group) {
+    account = roster.accounts.get((party.group, party.name)) else panic("it was given a weight")
+    expect account.position == party.position() and account.service() == model.service(party)
+  }
+}
 
-    for _ in 0..10 {
-      for _ in 0..12 { take_step(edit bench, edit model) }
-      compare_report(edit bench, model, "")
-      for customer in customers { compare_report(edit bench, model, customer) }
+test "the queue agrees with a plain model" (weights: Weights) {
+  set_time_limit(120s)
+  var bench = Bench.new()
+  var model = Model { weights: weights.values, parts: parts_for(weights.values) }
+  for customer in customers {
+    model.parties.push(Party { group: "", name: customer })
+    for user in users {
+      model.parties.push(Party { group: customer, name: user })
+      _ = bench.send("WEIGHT {customer} {user} 1")
     }
-  })
+  }
+
+  for _ in 0..10 {
+    for _ in 0..12 { take_step(edit bench, edit model) }
+    for group in [""] + customers {
+      compare_report(edit bench, model, group)
+      compare_line(bench, model, group)
+    }
+  }
 }
