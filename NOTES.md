@@ -8,7 +8,10 @@
   no turn, but mustn't save up credit. So for the first second it counts as waiting, if others are,
   and after that it only keeps what it was owed.
 - **Who is a newcomer level with, if those who are waiting aren't level?** The least served of them,
-  so that it isn't put behind. Like that one, it then goes ahead of a customer that has had more.
+  so that it isn't put behind. Like that one, it then goes ahead of a customer that has had more,
+  by all that that one was owed, even if that one has a single job and leaves. README.md has a case
+  that gives 41 turns in a row. Rule 3's limit of a second thus holds against the least served, but
+  not against the others. If the rule means them too, the way that newcomers start has to change.
 
 ## Settled questions
 SPEC.md is a brief that leaves these open. The owner has confirmed each answer.

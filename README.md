@@ -72,9 +72,15 @@ Any other reply is `ERR` and one of these words:
 - **Choosing.** Of the customers with a job ready, the one charged least for its weight goes next.
   Then its users are compared in the same way, and that user's oldest ready job runs.
 - **Idleness.** One that comes back, or is new, starts no lower than a floor, which rises to the
-  settled time of whoever is first in line. So it has no credit for the time that it was away, and
-  no share of it in the report. That's true to within a second for each job that was running when it
-  came, whatever the lease is and whether or not the workers have sent `TOUCH`.
+  settled time of whoever is first in line. So it starts no better off than the least served of
+  those who are waiting, and the report gives it no share of the time that it was away. That's true
+  to within a second of each job that was running when it came, whatever the lease is and whether or
+  not the workers have sent `TOUCH`.
+- **Coming while another is owed time.** A newcomer that's level with the least served is as far
+  behind the rest as that one is, and is served until it has caught up, even if that one leaves. The
+  limit of a second doesn't apply to this. Say acme holds four workers for ten seconds while one job
+  of beta's waits, and then zeta comes with 50 one-second jobs. After beta's job, zeta gets 40 or 41
+  in a row. Without beta, it would take turns with acme.
 - **Workflows.** When an account's last ready job is delivered, its place is kept until it has
   nothing running or another's job is delivered. If it puts a job before then, it keeps what it's
   owed from waiting, and is served until it has caught up. So put a workflow's next step before you

@@ -1,0 +1,249 @@
+// Rules 3 and 7 among three or more rivals. These tests know nothing of floors or kept places, and
+// look only at replies.
+import sim
+import ./bench { Bench, Held }
+
+// The rivals are either customers or one customer's users.
+type Level = customers | users
+
+// A report lists them in this order.
+type Rival = acme | beta | gamma | zeta
+
+type Weight = Int where 1 <= it <= 7
+type Workers = Int where 1 <= it <= 4
+
+// A queue whose leases are too long to run out.
+type Contest { bench: Bench, level: Level }
+
+fn Contest.new(level: Level, weights: [Weight; 4] = [1; 4]) -> Contest {
+  var bench = Bench.new()
+  bench.policy.lease = 24h
+  for rival in Rival.all {
+    account = if level is :customers { rival.name } else { "firm {rival.name}" }
+    expect bench.send("WEIGHT {account} {weights[Int(rival)]}") == "OK"
+  }
+
+  Contest { bench, level }
+}
+
+// Puts jobs that take a second each.
+fn Contest.put(edit self, rival: Rival, count: Size) {
+  owner = if @level is :customers { "{rival.name} ann" } else { "firm {rival.name}" }
+  @bench.put_jobs(owner, count, 1_000)
+}
+
+fn Contest.figure(edit self, rival: Rival, label: Str) -> Int {
+  @bench.figures(if @level is :customers { "REPORT" } else { "USERS firm" }, label)[Int(rival)]
+}
+
+fn owner_of(held: Held) -> Rival {
+  Rival.all.first_where(rival => held.owner.contains(rival.name)) else panic("it's nobody's")
+}
+
+// Has one worker run a job, and returns whose it was.
+fn Contest.run_job(edit self) -> Rival {
+  held = @bench.take_job()
+  @bench.wait(held.ms * 1ms)
+  @bench.acknowledge([held])
+  owner_of(held)
+}
+
+// Runs jobs up to the next one that isn't this rival's, and returns how many came first.
+fn Contest.turns_in_a_row(edit self, rival: Rival) -> Size {
+  var turns = 0
+  while @run_job() == rival { turns += 1 }
+  turns
+}
+
+// ## Newcomers
+
+// NOTES.md has an open question about this.
+test "a newcomer goes as far ahead of a busy account as one that was kept waiting could" {
+  (beta_jobs, turns) = each((0, 1), (1, 41))
+  var contest = Contest(each(Level.all))
+  contest.put(:acme, 50)
+  running = contest.bench.take_jobs(4)
+  contest.put(:beta, beta_jobs)
+  contest.bench.wait(10_001ms)  // The odd millisecond rules out a tie.
+  contest.put(:zeta, 50)
+  contest.bench.acknowledge(running)
+
+  expect contest.figure(:zeta, "share") == 0
+  expect contest.run_job() == if beta_jobs == 0 { :acme } else { :beta }
+  expect contest.turns_in_a_row(:zeta) == turns
+}
+
+type Seconds = Int where 0 <= it <= 4
+type Jobs = Int where 1 <= it <= 4
+
+// Acme has every worker, first by itself and then while beta waits. Then zeta comes.
+test "a newcomer takes turns with the least served, and is owed just what that one was" (
+  level: Level,
+  workers: Workers,
+  alone: Seconds,
+  waiting: Seconds,
+  beta_jobs: Jobs,
+  has_run_before: Bool,
+) {
+  var contest = Contest(level)
+  if has_run_before {
+    contest.put(:zeta, 1)
+    _ = contest.run_job()
+  }
+
+  contest.put(:acme, workers + 1)
+  running = contest.bench.take_jobs(workers)
+  contest.bench.wait(alone * 1s)
+  contest.put(:beta, beta_jobs)
+  contest.bench.wait(waiting * 1s)
+
+  // This is in turns. An attempt counts for at least 1 ms, and it takes a turn to make that up.
+  owed = if alone + waiting == 0 { 1 } else { workers * waiting }
+  contest.put(:zeta, owed + 1)
+  contest.bench.acknowledge(running)
+
+  for turn in 0..owed {
+    if turn < beta_jobs { expect contest.run_job() == :beta }
+    expect contest.run_job() == :zeta
+  }
+
+  expect contest.run_job() == :acme
+}
+
+// Makes random requests, with jobs for these rivals.
+fn Contest.act_at_random(edit self, rivals: [Rival], edit running: List<Held>) {
+  for _ in 0..20 {
+    match Sim.below(9) {
+      0 | 1 => @put(sim.one_of(rivals), 1)
+      2..=4 => if @bench.state.ready_jobs > 0 { running.push(@bench.take_job()) }
+      5 | 6 => @bench.wait(sim.one_of([1ms, 400ms, 999ms, 3s, 20s]))
+      else => if not running.is_empty() {
+        (at, verb) = (Sim.below(running.size), ["ACK", "ACK", "FAIL", "TOUCH"][Sim.below(4)])
+        expect @bench.send("{verb} {running[at].id}").starts_with("OK")
+        if verb != "TOUCH" { running.remove(at) }
+      }
+    }
+  }
+}
+
+test "after any history, a newcomer is ahead of the least served by at most a second for each job" (
+  level: Level,
+  weights: [Weight; 4],
+) {
+  set_time_limit(120s)
+  var contest = Contest(level, weights), running = List<Held>()
+  others = [Rival.acme, :beta, :gamma]
+  contest.act_at_random(Rival.all, edit running)
+  while contest.figure(:zeta, "ready") + contest.figure(:zeta, "delayed") > 0 {
+    contest.bench.wait(1s)
+    if contest.bench.state.ready_jobs > 0 { running.push(contest.bench.take_job()) }
+  }
+
+  contest.bench.acknowledge(running.filter(held => owner_of(held) is :zeta))
+  running.retain(held => owner_of(held) is not :zeta)
+  share_before = contest.figure(:zeta, "share")
+  contest.act_at_random(others, edit running)
+
+  // Zeta has been idle, and comes back just before the running jobs end. A second of another's time
+  // can be worth as many of zeta's turns as its weight.
+  if contest.bench.state.ready_jobs == 0 { contest.put(sim.one_of(others), 1) }
+  most_turns = 1 + running.size * weights[Int(Rival.zeta)]
+  contest.put(:zeta, most_turns + 1)
+  contest.bench.acknowledge(running)
+
+  expect contest.figure(:zeta, "share") - share_before <= running.size * 1_000
+  expect contest.turns_in_a_row(:zeta) <= most_turns
+}
+
+// ## Workflows
+
+// With several workers, jobs take under a second. NOTES.md has an open question about a workflow
+// that has nothing ready for longer than that while others' jobs run.
+type Length = Int where 1 <= it <= 999
+
+// Acme has an import, beta and zeta have workflows, and gamma has a few jobs.
+data Load {
+  level: Level,
+  weights: [Weight; 4],
+  lengths: [[Length; 2]; 4],
+  workers: Workers,
+  gamma_jobs: Jobs,
+}
+
+// When a workflow's next job is put: they're all there from the start, or it's put as soon as the
+// last is delivered, or only when a worker is about to finish a job or ask for one.
+type Supply = all_at_once | after_delivery | just_in_time
+
+data Running { held: Held, ends: Moment }
+data Turn { rival: Rival, time: Duration }
+
+const deliveries = 30
+const workflows = [Rival.beta, :zeta]
+
+fn Load.unit(self) -> Duration {
+  if @workers == 1 { 25ms } else { 1ms }
+}
+
+// Returns the jobs in the order that they were delivered. If gamma returns, that's at random, while
+// a job is running.
+fn Load.turns(self, supply: Supply, gamma_returns: Bool) -> List<Turn> {
+  var contest = Contest(@level, @weights), running = List<Running>(), turns = List<Turn>()
+  contest.put(:acme, deliveries + 1)
+  contest.put(:gamma, @gamma_jobs)
+  for rival in workflows {
+    contest.put(rival, if supply is :all_at_once { deliveries + 1 } else { 1 })
+  }
+
+  for delivery in 0..deliveries {
+    if running.size == @workers {
+      next = running.remove(running.find_min_by(each => each.ends) else panic("none is running"))
+      contest.bench.wait(next.ends - contest.bench.now)
+      if gamma_returns and Sim.below(3) == 0 { contest.put(:gamma, 1) }
+      contest.top_up()
+      contest.bench.acknowledge([next.held])
+    }
+
+    contest.top_up()
+    held = contest.bench.take_job()
+    if supply is :after_delivery { contest.top_up() }
+
+    rival = owner_of(held)
+    time = @lengths[Int(rival)][delivery % 2] * @unit()
+    running.push(Running { held, ends: contest.bench.now + time })
+    turns.push(Turn { rival, time })
+  }
+
+  turns
+}
+
+fn Contest.top_up(edit self) {
+  for rival in workflows {
+    if @figure(rival, "ready") == 0 { @put(rival, 1) }
+  }
+}
+
+test "two workflows among other rivals are served just as if they had queued all their jobs" (
+  load: Load,
+  is_late: Bool,
+) {
+  set_time_limit(120s)
+  supply: Supply = if is_late { :just_in_time } else { :after_delivery }
+  expect load.turns(supply, gamma_returns: false) == load.turns(:all_at_once, gamma_returns: false)
+}
+
+// A lone worker has no job running when it asks, so no estimate comes into this.
+test "while another rival comes and goes, no steady one is served before one that has had less" (
+  load: Load,
+  supply: Supply,
+) {
+  set_time_limit(120s)
+  var micros = [0; 4]
+  for turn in Load { ..load, workers: 1 }.turns(supply, gamma_returns: true) {
+    served = List.filled_by(4, i => micros[i] / load.weights[i])
+    if turn.rival is not :gamma {
+      expect [Rival.acme, :beta, :zeta].all(other => served[Int(turn.rival)] <= served[Int(other)])
+    }
+
+    micros[Int(turn.rival)] += turn.time.micros()
+  }
+}
