@@ -3,6 +3,7 @@ import error
 import server/listener
 import server/marks
 import server/rules
+import server/saved_state
 import server/waiters
 import ./commands
 import ./policy { Policy }
@@ -20,7 +21,16 @@ fn WaitingWorkers.answer(edit self, query: waiters.Query, ready: Size) -> waiter
   @line.answer(query, _ => ready)
 }
 
-fn WaitingWorkers.wake(edit self, ready: Size) { @line.wake(any_job, ready) }
+fn WaitingWorkers.wake(edit self, ready: Size) {
+  claim any waiters.Waiters.wake(_, key, count) returned _ { key == any_job and count == ready }
+
+  @line.wake(any_job, ready)
+}
+
+// This is a cleanup because a change can be saved even though its task is stopped partway.
+unique type WakeUp {} cleanup wake_workers()
+
+fn wake_workers() { Workers.wake(database.state().ready_jobs) }
 
 // Runs `apply` on a draft of the State, and waits until its edits are on disk. Every change goes
 // through here, so that none can make a job ready without waking a worker. An essential change
@@ -29,13 +39,18 @@ pub fn change<T: Copy + Owned, E: Copy + Owned>(
   is_essential: Bool,
   apply: pure fn(edit State, Moment) -> T fails E allowing marks.Rows,
 ) -> T {
-  value = database.change(rules.no_caller(), (state, tx) => {
+  // Once it's saved, the waiting workers are told how many jobs are ready by then.
+  claim after saved_state.Database.change(_, _, _) returned _ {
+    any saved_state.Database<State>.state(_) returned saved {
+      any Workers.wake(ready) returned _ { ready == saved.ready_jobs }
+    }
+  }
+
+  _wake_up = WakeUp {}
+  database.change(rules.no_caller(), (state, tx) => {
     if is_essential { tx.allow_when_full() }
     apply(edit state, tx.now)
   })
-
-  Workers.wake(database.state().ready_jobs)
-  value
 }
 
 type Handover = delivered(reply: Text) | not_saved(error.Error)
@@ -46,6 +61,11 @@ pub fn wait_for_job(
   timeout: Duration,
   policy: Policy,
 ) -> Text? {
+  // Whether a worker has to wait is decided by the latest count of ready jobs.
+  claim before Workers.answer(_, ready) {
+    last saved_state.Database<State>.state(_) returned saved and ready == saved.ready_jobs
+  }
+
   handover = try waiters.wait_in_queue(
     edit connection,
     [any_job],

@@ -15,6 +15,9 @@ import ./state { database }
 import ./talk
 import ./timer
 
+// There's no way to save a change without waking the workers.
+claim never uses saved_state.Database.change except [dispatch.change]
+
 data Options is cli.Cli {
   listen: net.Address,  // where producers and workers connect
   data: cli.File?,  // the folder that holds the queue (data by default)

@@ -174,6 +174,55 @@ test "a worker that disconnects while it waits isn't given a job" {
   })
 }
 
+test "whatever fails as a job is put, no worker goes on waiting while it's ready" {
+  count = each(1, 2)
+  with_server(() => {
+    expect send("first", "WEIGHT acme 1") == "OK"
+    for i in 0..count { begin("w{i}", "TAKE 60000") }
+    _ = simulate(() => tasks.map_index(count, i => send("p{i}", "PUT acme ann a")))
+
+    // A fault may have ended a wait. If it hasn't, that worker's next request gets no reply.
+    replies = List.filled_by(count, i => write_bytes("w{i}", "REPORT\n", 10ms))
+    one_waits = replies.any(reply => reply.bytes().is_empty() and not reply.is_closed())
+    expect not one_waits or figures_in(send("after", "REPORT"), "ready") == [0]
+  })
+}
+
+test "a worker is woken for a job whose producer hung up while it was being saved" {
+  with_server(() => {
+    begin("worker", "TAKE 60000")
+    set_disk_fault(:slow(100ms))
+    begin("producer", "PUT acme ann a")
+    close("producer")
+    wait(250ms)  // The job is saved, and then its delivery.
+    expect received("worker") == "RUN 1 1 acme ann 30000 a"
+  })
+}
+
+test "every waiting worker is woken when several leases run out together" {
+  scenarios.run(main, settings: ["--listen", "127.0.0.1:8090", "--lease", "2s"], () => {
+    _ = send("lost", "PUT acme ann a\nPUT acme ann b\nTAKE\nTAKE")
+    wait(400ms)
+    for worker in ["w1", "w2"] { begin(worker, "TAKE 60000") }
+    wait(2_450ms)
+    expect received("w1") == "" and received("w2") == ""
+    wait(100ms)
+    expect received("w1") == "RUN 1 2 acme ann 2000 a"
+    expect received("w2") == "RUN 2 2 acme ann 2000 b"
+    expect send("lost", "TOUCH 1 1\nACK 2 1") == "ERR ended\nERR ended"
+  })
+}
+
+test "a worker whose delivery can't be saved is told so, and the job goes to the next to ask" {
+  with_server(() => {
+    expect send("producer", "PUT acme ann a") == "OK 1"
+    set_disk_fault(:full)
+    expect send("w1", "TAKE 60000") == "ERR unavailable"
+    set_disk_fault(:ok)
+    expect send("w2", "TAKE") == "RUN 1 1 acme ann 30000 a"
+  })
+}
+
 test "earlier replies aren't held back by a wait" {
   with_server(() => { expect send("worker", "WEIGHT acme 2\nTAKE 60000") == "OK" })
 }
