@@ -35,6 +35,11 @@ pub State is saved_state.Stored {
       proved require after.keeps_books(before)
     }
 
+    // These are about rows that the change didn't touch as well, so they're proved and not checked.
+    if not tx.skips_proof {
+      proved require after.keeps_holders(before)
+    }
+
     ready_added = after.jobs.total_change(before.jobs, job => ready_count(job))
     workers_know = ready_added == after.ready_jobs - before.ready_jobs
     keeps_count = tx.keeps_rule("waiting workers are told of every job that's ready", workers_know)

@@ -1,5 +1,5 @@
 // The stored data, and the steps in a job's life.
-part rules
+part holders, rules
 
 import server/saved_state
 import server/store
@@ -66,6 +66,17 @@ pub fn State.put(
   policy: Policy,
 ) -> JobId? {
   claim if succeeds { @keeps_books(old self) }
+  claim if succeeds { @keeps_holders(old self) }
+  claim if succeeds { @keeps_leases(old self, now) }
+
+  // A job that's accepted has an id of its own, and is ready, just as it was given.
+  claim if succeeds and result is some(id) {
+    (old @jobs).row(id) is none
+      and @jobs.row(id) is some(added)
+      and added.owner == owner
+      and added.stage is :ready
+      and @payloads.row(id) == payload
+  }
 
   job = Job(owner, payload)
   @check_room_for_user(owner, policy)
@@ -113,7 +124,18 @@ pub fn State.deliver(edit self, now: Moment, lease: Lease) -> Delivery? {
       and (old @users).is_least_served(delivery.owner.customer, user_id(delivery.owner))
   }
 
+  // The job was ready, so nobody held it. The worker gets its payload, a new attempt and a lease.
+  claim if result is some(Delivery { id, owner, payload }) {
+    (old @jobs).row(id.0) is some(was)
+      and was.stage is :ready
+      and was.owner == owner
+      and (old @payloads).row(id.0) == payload
+      and (old @attempts).row(id) is none
+      and @is_held_until(id, now + lease)
+  }
+
   claim @keeps_books(old self)
+  claim @keeps_holders(old self)
 
   owner = try @least_served()
   id = @oldest_ready_job(owner)
@@ -136,6 +158,9 @@ pub fn State.deliver(edit self, now: Moment, lease: Lease) -> Delivery? {
 // runs. Returns that time.
 pub fn State.touch(edit self, id: AttemptId, now: Moment, lease: Lease) -> Ms {
   claim if succeeds { @keeps_books(old self) }
+  claim if succeeds { @keeps_holders(old self) }
+  claim succeeds == (old self).is_held_at(id, now)
+  claim if succeeds { @is_held_until(id, now + lease) }
 
   recorded = @record(id, @held_attempt(id, now), now)
   @jobs.put(id.0, Job { ..@stored_job(id.0), stage: :running(now + lease) })
@@ -154,6 +179,11 @@ fn State.record(edit self, id: AttemptId, before: Attempt, now: Moment) -> Ms {
 // Returns the time recorded. A repeat changes nothing, so a worker that got no reply can ask again.
 pub fn State.end_attempt(edit self, id: AttemptId, outcome: Outcome, now: Moment) -> Ms {
   claim if succeeds { @keeps_books(old self) }
+  claim if succeeds { @keeps_holders(old self) }
+
+  // The worker that holds a job can end its attempt, and nobody else can.
+  claim succeeds == ((old self).is_held_at(id, now) or (old @attempts).row(id)?.outcome == outcome)
+  claim if succeeds { @attempts.row(id)?.outcome == outcome }
 
   attempt = @attempt(id)
   if attempt.outcome == outcome { return attempt.recorded }
@@ -213,6 +243,8 @@ fn State.must_record_before_joining(edit self, owner: Owner, time: Moment) -> Bo
 // renews no lease.
 fn State.record_running(edit self, now: Moment) {
   claim @keeps_books(old self)
+  claim @keeps_holders(old self)
+  claim @keeps_leases(old self, now)
 
   for id in @attempts.all_by(it => it.running).before(now).limit(batch_size).keys() {
     @record_or_expire(id, now)
@@ -221,6 +253,8 @@ fn State.record_running(edit self, now: Moment) {
 
 fn State.record_or_expire(edit self, id: AttemptId, now: Moment) {
   claim @keeps_books(old self)
+  claim @keeps_holders(old self)
+  claim @keeps_leases(old self, now)
 
   deadline = @deadline_of(id)
   if now >= deadline { @expire(id, deadline) } else { _ = @record(id, @stored_attempt(id), now) }
@@ -236,9 +270,12 @@ pub fn State.next_due(self) -> Moment? {
 // handles one batch, so that other changes don't wait for long.
 pub fn State.catch_up(edit self, now: Moment) {
   claim @keeps_books(old self)
+  claim @keeps_holders(old self)
+  claim @keeps_leases(old self, now)
 
   for id in @jobs.all_by(it => it.due).through(now).limit(batch_size).keys() {
     job = @stored_job(id)
+    if job.due() is some(due) and due > now { panic("the index of due jobs is wrong") }
     match job.stage {
       :running(deadline) => @expire((id, job.attempts), deadline)
       :delayed(until) => {
@@ -253,6 +290,8 @@ pub fn State.catch_up(edit self, now: Moment) {
 fn State.end_delay(edit self, id: JobId, job: Job) {
   proved require @jobs.row(id) == job and job.stage is :delayed(_)
   claim @keeps_books(old self)
+  claim @keeps_holders(old self)
+  claim @jobs.differs_only_at(old @jobs, id)
 
   @jobs.put(id, Job { ..job, stage: :ready })
   @book(job.owner, Change { delayed: -1, ready: 1 })
@@ -262,6 +301,8 @@ fn State.end_delay(edit self, id: JobId, job: Job) {
 fn State.expire(edit self, id: AttemptId, deadline: Moment) {
   proved require @jobs.row(id.0)?.stage is some(:running(_))
   claim @keeps_books(old self)
+  claim @keeps_holders(old self)
+  claim @jobs.differs_only_at(old @jobs, id.0)
 
   _ = @settle(id, @stored_attempt(id), :expired, deadline)
 }
@@ -275,6 +316,7 @@ pub fn State.finished_by(self, time: Moment) -> List<JobId> {
 // time stays in their owners' totals.
 pub fn State.forget_finished(edit self, time: Moment) {
   claim @keeps_books(old self) and @only_forgets(old self)
+  claim @keeps_holders(old self)
 
   var attempts_removed = 0
   for id in @finished_by(time) {
@@ -286,12 +328,14 @@ pub fn State.forget_finished(edit self, time: Moment) {
 // Returns the number of attempts that went with the job.
 fn State.forget(edit self, id: JobId) -> Size {
   claim @keeps_books(old self) and @only_forgets(old self)
+  claim @keeps_holders(old self)
 
   job = @stored_job(id)
   if job.finished_at() is none { panic("the index of finished jobs is wrong") }
   @jobs.remove(id)
   for number in 1..job.attempts + 1 {
     invariant @jobs.row(id) is none
+    invariant @keeps_holders(old self)
     invariant @keeps_books(old self) and @only_forgets(old self)
 
     attempt = @stored_attempt((id, number))
@@ -307,12 +351,14 @@ fn State.forget(edit self, id: JobId) -> Size {
 
 pub fn State.set_customer_weight(edit self, customer: Name, weight: Weight) {
   claim @keeps_books(old self)
+  claim @keeps_holders(old self)
 
   @customers.set_weight((all_customers, customer), weight)
 }
 
 pub fn State.set_user_weight(edit self, owner: Owner, weight: Weight, policy: Policy) {
   claim if succeeds { @keeps_books(old self) }
+  claim if succeeds { @keeps_holders(old self) }
 
   @check_room_for_user(owner, policy)
   @customers.book(customer_id(owner), Change {})  // Reports find a user through its customer.
