@@ -39,6 +39,15 @@ pub data Change {
   delivered: Moment? = none,   // When the attempt started, if one just has.
 }
 
+// Only a delivery takes a job out of line, and no time is recorded as a job enters or leaves it.
+pub spec fn Change.is_one_event(self) -> Bool {
+  if @delivered is none {
+    @ready == 0 or (@ready == 1 and @running == 0 and @used == 0)
+  } else {
+    @ready == -1 and @running == 1 and @used == 0
+  }
+}
+
 pub spec fn Totals.is_after(self, before: Totals, change: Change) -> Bool {
   @ready == before.ready + change.ready
     and @used == before.used + change.used
@@ -63,6 +72,7 @@ pub type Account {
   share: FineTime = 0,
   share_mark: FineTime = 0,
 }
+  claim @remainder < @weight
 
 pub Account is store.Row
 
@@ -85,6 +95,25 @@ pub fn Account.service(self) -> Service {
 
 // The waiting account with the lowest place is served next.
 pub fn Account.place_in_line(self) -> (Service, Int) { (@service(), @ticket) }
+
+// The worker time that its position stands for, in microseconds.
+spec fn Account.settled_time(self) -> Int {
+  opaque
+  @position * @weight + @remainder
+}
+
+// Whether its position has moved by exactly the time that it has used, for its weight. It can move
+// further only by joining the line, or by being served for the first time after joining below the
+// floor. A new weight doesn't move it.
+pub spec fn Account.place_follows(self, before: Account) -> Bool {
+  moved = @settled_time() - before.settled_time()
+  used = (@totals.used - before.totals.used) * 1_000
+  joined = before.totals.ready == 0 and @totals.ready > 0
+  first_served = before.is_provisional and @totals.ready < before.totals.ready
+
+  if @weight != before.weight { return used == 0 and @position == before.position }
+  if joined or first_served { moved >= used } else { moved == used }
+}
 
 fn Account.apply(edit self, change: Change) {
   @totals = Totals {
@@ -175,6 +204,7 @@ pub fn Group.new() -> Group { Group {} }
 
 // Applies a change to one of the group's accounts.
 pub fn Group.book(edit self, edit account: Account, change: Change) {
+  proved require change.is_one_event()
   spec joins = (old account).totals.ready == 0 and change.ready > 0
   spec ends_provisional = (old account).is_provisional and change.delivered is not none
 
@@ -194,9 +224,7 @@ pub fn Group.book(edit self, edit account: Account, change: Change) {
   claim if joins and (old self).place_kept_for(old account) is some(kept) {
     account.ticket == kept.ticket
       and @floor == kept.floor
-      and if change.used == 0 and old account.remainder < account.weight {
-        account.position == max(old account.position, kept.floor)
-      }
+      and if change.used == 0 { account.position == max(old account.position, kept.floor) }
   } else {
     @floor == old @floor
   }
@@ -206,6 +234,8 @@ pub fn Group.book(edit self, edit account: Account, change: Change) {
     (account.position - old account.position) * account.weight + account.remainder
       == old account.remainder + change.used * 1_000
   }
+
+  claim account.weight == old account.weight and account.place_follows(old account)
 
   was_waiting = account.is_waiting()
 

@@ -38,6 +38,22 @@ pub spec fn Roster.totals_of(self, id: AccountId) -> Totals {
   @accounts.row(id)?.totals else Totals {}
 }
 
+pub spec fn Roster.account(self, id: AccountId) -> Account { @accounts.row(id) else Account() }
+
+// Whether every account's place in line has followed the time that it used.
+pub spec fn Roster.places_follow(self, before: Roster) -> Bool {
+  every id: AccountId { @account(id).place_follows(before.account(id)) }
+}
+
+// The same, with no delivery and no new weight. If each step of a batch does this, so does the
+// batch.
+pub spec fn Roster.only_charges(self, before: Roster) -> Bool {
+  every id: AccountId {
+    (now, was) = (@account(id), before.account(id))
+    now.place_follows(was) and now.weight == was.weight and now.totals.ready >= was.totals.ready
+  }
+}
+
 pub spec fn Roster.has_waiting(self, group: Text) -> Bool {
   any id: AccountId {
     id.0 == group and @accounts.row(id) is some(each) and each.totals.ready > 0
@@ -64,8 +80,11 @@ pub fn Roster.first_in_line(self, group: Text) -> AccountId? {
 pub fn Roster.group(self, name: Text) -> Group { @groups.get(name) else Group() }
 
 pub fn Roster.book(edit self, id: AccountId, change: Change) {
+  proved require change.is_one_event()
   claim @accounts.differs_only_at(old @accounts, id)
   claim @totals_of(id).is_after((old self).totals_of(id), change)
+  claim @account(id).weight == (old self).account(id).weight
+  claim @account(id).place_follows((old self).account(id))
 
   @update(id, change, (group, account) => group.book(edit account, change))
 }
@@ -73,6 +92,7 @@ pub fn Roster.book(edit self, id: AccountId, change: Change) {
 pub fn Roster.set_weight(edit self, id: AccountId, weight: Weight) {
   claim @accounts.differs_only_at(old @accounts, id)
   claim @totals_of(id) == (old self).totals_of(id)
+  claim @account(id).weight == weight and @account(id).place_follows((old self).account(id))
 
   @update(id, Change {}, (group, account) => group.set_weight(edit account, weight))
 }

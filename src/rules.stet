@@ -35,9 +35,10 @@ pub State is saved_state.Stored {
       proved require after.keeps_books(before)
     }
 
-    // These are about rows that the change didn't touch as well, so they're proved and not checked.
+    // These are only proved. Nothing checks them as the server runs.
     if not tx.skips_proof {
       proved require after.keeps_holders(before)
+      proved require after.places_follow(before)
     }
 
     ready_added = after.jobs.total_change(before.jobs, job => ready_count(job))
@@ -127,6 +128,14 @@ spec fn State.totals_of(self, level: Level, id: AccountId) -> Totals {
 spec fn part_for(level: Level, id: AccountId, owner: Owner, amount: Int) -> Int {
   account = if level is :customers { customer_id(owner) } else { user_id(owner) }
   if account == id { amount } else { 0 }
+}
+
+pub spec fn State.places_follow(self, before: State) -> Bool {
+  @customers.places_follow(before.customers) and @users.places_follow(before.users)
+}
+
+pub spec fn State.only_charges(self, before: State) -> Bool {
+  @customers.only_charges(before.customers) and @users.only_charges(before.users)
 }
 
 // Whether all that has happened to the jobs and attempts is that finished jobs have been removed,
