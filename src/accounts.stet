@@ -1,4 +1,6 @@
 // What one customer or one user has been charged, and where that puts it in line for a worker.
+part floors
+
 import server/store
 import ./attempts { max_unrecorded, Ms }
 

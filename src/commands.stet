@@ -16,6 +16,11 @@ pub fn run(
   now: Moment,
   policy: Policy,
 ) -> Text? {
+  claim if succeeds { state.keeps_books(old state) }
+  claim if succeeds {
+    state.stays_valid(old state) and state.places_follow(old state)
+  }
+
   match command {
     :put(owner, payload) => "OK {try state.put(owner, payload, arrived, now, policy)}"
     :end(id, outcome) => "OK {state.end_attempt(id, outcome, now)}"

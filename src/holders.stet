@@ -42,10 +42,6 @@ pub spec fn State.holders_are_right(self) -> Bool {
   attempts_have_jobs and jobs_have_attempts and jobs_have_payloads and only_workers_finish
 }
 
-pub spec fn State.keeps_holders(self, before: State) -> Bool {
-  if before.holders_are_right() { @holders_are_right() }
-}
-
 // Whether every lease that hadn't run out by `now` is just as it was.
 pub spec fn State.keeps_leases(self, before: State, now: Moment) -> Bool {
   every id: JobId {
@@ -54,8 +50,6 @@ pub spec fn State.keeps_leases(self, before: State, now: Moment) -> Bool {
     }
   }
 }
-
-pub proof fn holders_start_right() { claim State.new().holders_are_right() }
 
 // **One holder.** A job never has two attempts running.
 pub proof fn has_one_holder(state: State, job: JobId, first: Int, second: Int) {

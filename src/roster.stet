@@ -1,7 +1,9 @@
 // The accounts at one level of the hierarchy. The queue has one roster for customers and one for
 // users, which work the same way.
+part line
+
 import server/store
-import ./accounts { Account, Change, Group, Service, Totals, Weight }
+import ./accounts { Account, Booking, Change, Group, Service, Totals, Weight }
 import ./labels { Name, Owner }
 
 // The name of a group of accounts that compete with each other, and a name within that group. Each
@@ -73,6 +75,7 @@ pub spec fn Roster.is_least_served(self, group: Text, id: AccountId) -> Bool {
 // Returns the least served of a group's accounts that have a job ready.
 pub fn Roster.first_in_line(self, group: Text) -> AccountId? {
   claim if result is some(id) { @is_least_served(group, id) } else { not @has_waiting(group) }
+  claim if result is some(id) { @is_first(id) }
 
   @accounts.all_by(it => it.line).under(group).limit(1).keys().first()
 }
@@ -81,10 +84,14 @@ pub fn Roster.group(self, name: Text) -> Group { @groups.get(name) else Group() 
 
 pub fn Roster.book(edit self, id: AccountId, change: Change) {
   proved require change.is_one_event()
+  proved require change.delivered is none or @is_first(id)
   claim @accounts.differs_only_at(old @accounts, id)
   claim @totals_of(id).is_after((old self).totals_of(id), change)
   claim @account(id).weight == (old self).account(id).weight
   claim @account(id).place_follows((old self).account(id))
+  claim if (old self).lines_are_right() { @lines_are_right() }
+  claim if (old self).lines_are_right() { @line_follows(old self, id, change) }
+  claim if (old self).lines_are_right() { @gives_no_head_start(old self, id, change) }
 
   @update(id, change, (group, account) => group.book(edit account, change))
 }
@@ -93,6 +100,8 @@ pub fn Roster.set_weight(edit self, id: AccountId, weight: Weight) {
   claim @accounts.differs_only_at(old @accounts, id)
   claim @totals_of(id) == (old self).totals_of(id)
   claim @account(id).weight == weight and @account(id).place_follows((old self).account(id))
+  claim if (old self).lines_are_right() { @lines_are_right() }
+  claim if (old self).lines_are_right() { @line_follows(old self, id, Change {}) }
 
   @update(id, Change {}, (group, account) => group.set_weight(edit account, weight))
 }

@@ -37,7 +37,7 @@ pub State is saved_state.Stored {
 
     // These are only proved. Nothing checks them as the server runs.
     if not tx.skips_proof {
-      proved require after.keeps_holders(before)
+      proved require after.stays_valid(before)
       proved require after.places_follow(before)
     }
 
@@ -128,6 +128,17 @@ spec fn State.totals_of(self, level: Level, id: AccountId) -> Totals {
 spec fn part_for(level: Level, id: AccountId, owner: Owner, amount: Int) -> Int {
   account = if level is :customers { customer_id(owner) } else { user_id(owner) }
   if account == id { amount } else { 0 }
+}
+
+// What's true of a new State, and is still true after every change.
+pub spec fn State.is_valid(self) -> Bool {
+  @holders_are_right() and @customers.lines_are_right() and @users.lines_are_right()
+}
+
+pub proof fn new_state_is_valid() { claim State.new().is_valid() }
+
+pub spec fn State.stays_valid(self, before: State) -> Bool {
+  if before.is_valid() { @is_valid() }
 }
 
 pub spec fn State.places_follow(self, before: State) -> Bool {

@@ -66,7 +66,7 @@ pub fn State.put(
   policy: Policy,
 ) -> JobId? {
   claim if succeeds { @keeps_books(old self) }
-  claim if succeeds { @keeps_holders(old self) and @places_follow(old self) }
+  claim if succeeds { @stays_valid(old self) and @places_follow(old self) }
   claim if succeeds { @keeps_leases(old self, now) }
 
   // A job that's accepted has an id of its own, and is ready, just as it was given.
@@ -135,7 +135,7 @@ pub fn State.deliver(edit self, now: Moment, lease: Lease) -> Delivery? {
   }
 
   claim @keeps_books(old self)
-  claim @keeps_holders(old self) and @places_follow(old self)
+  claim @stays_valid(old self) and @places_follow(old self)
 
   owner = try @least_served()
   id = @oldest_ready_job(owner)
@@ -158,7 +158,7 @@ pub fn State.deliver(edit self, now: Moment, lease: Lease) -> Delivery? {
 // runs. Returns that time.
 pub fn State.touch(edit self, id: AttemptId, now: Moment, lease: Lease) -> Ms {
   claim if succeeds { @keeps_books(old self) }
-  claim if succeeds { @keeps_holders(old self) and @places_follow(old self) }
+  claim if succeeds { @stays_valid(old self) and @places_follow(old self) }
   claim succeeds == (old self).is_held_at(id, now)
   claim if succeeds { @is_held_until(id, now + lease) }
 
@@ -179,7 +179,7 @@ fn State.record(edit self, id: AttemptId, before: Attempt, now: Moment) -> Ms {
 // Returns the time recorded. A repeat changes nothing, so a worker that got no reply can ask again.
 pub fn State.end_attempt(edit self, id: AttemptId, outcome: Outcome, now: Moment) -> Ms {
   claim if succeeds { @keeps_books(old self) }
-  claim if succeeds { @keeps_holders(old self) and @places_follow(old self) }
+  claim if succeeds { @stays_valid(old self) and @places_follow(old self) }
 
   // The worker that holds a job can end its attempt, and nobody else can.
   claim succeeds == ((old self).is_held_at(id, now) or (old @attempts).row(id)?.outcome == outcome)
@@ -243,7 +243,7 @@ fn State.must_record_before_joining(edit self, owner: Owner, time: Moment) -> Bo
 // renews no lease.
 fn State.record_running(edit self, now: Moment) {
   claim @keeps_books(old self)
-  claim @keeps_holders(old self) and @only_charges(old self)
+  claim @stays_valid(old self) and @only_charges(old self)
   claim @keeps_leases(old self, now)
 
   for id in @attempts.all_by(it => it.running).before(now).limit(batch_size).keys() {
@@ -253,7 +253,7 @@ fn State.record_running(edit self, now: Moment) {
 
 fn State.record_or_expire(edit self, id: AttemptId, now: Moment) {
   claim @keeps_books(old self)
-  claim @keeps_holders(old self) and @only_charges(old self)
+  claim @stays_valid(old self) and @only_charges(old self)
   claim @keeps_leases(old self, now)
 
   deadline = @deadline_of(id)
@@ -270,7 +270,7 @@ pub fn State.next_due(self) -> Moment? {
 // handles one batch, so that other changes don't wait for long.
 pub fn State.catch_up(edit self, now: Moment) {
   claim @keeps_books(old self)
-  claim @keeps_holders(old self) and @only_charges(old self)
+  claim @stays_valid(old self) and @only_charges(old self)
   claim @keeps_leases(old self, now)
 
   for id in @jobs.all_by(it => it.due).through(now).limit(batch_size).keys() {
@@ -290,7 +290,7 @@ pub fn State.catch_up(edit self, now: Moment) {
 fn State.end_delay(edit self, id: JobId, job: Job) {
   proved require @jobs.row(id) == job and job.stage is :delayed(_)
   claim @keeps_books(old self)
-  claim @keeps_holders(old self) and @only_charges(old self)
+  claim @stays_valid(old self) and @only_charges(old self)
   claim @jobs.differs_only_at(old @jobs, id)
 
   @jobs.put(id, Job { ..job, stage: :ready })
@@ -301,7 +301,7 @@ fn State.end_delay(edit self, id: JobId, job: Job) {
 fn State.expire(edit self, id: AttemptId, deadline: Moment) {
   proved require @jobs.row(id.0)?.stage is some(:running(_))
   claim @keeps_books(old self)
-  claim @keeps_holders(old self) and @only_charges(old self)
+  claim @stays_valid(old self) and @only_charges(old self)
   claim @jobs.differs_only_at(old @jobs, id.0)
 
   _ = @settle(id, @stored_attempt(id), :expired, deadline)
@@ -316,7 +316,7 @@ pub fn State.finished_by(self, time: Moment) -> List<JobId> {
 // time stays in their owners' totals.
 pub fn State.forget_finished(edit self, time: Moment) {
   claim @keeps_books(old self) and @only_forgets(old self)
-  claim @keeps_holders(old self) and @only_charges(old self)
+  claim @stays_valid(old self) and @only_charges(old self)
 
   var attempts_removed = 0
   for id in @finished_by(time) {
@@ -328,14 +328,14 @@ pub fn State.forget_finished(edit self, time: Moment) {
 // Returns the number of attempts that went with the job.
 fn State.forget(edit self, id: JobId) -> Size {
   claim @keeps_books(old self) and @only_forgets(old self)
-  claim @keeps_holders(old self) and @only_charges(old self)
+  claim @stays_valid(old self) and @only_charges(old self)
 
   job = @stored_job(id)
   if job.finished_at() is none { panic("the index of finished jobs is wrong") }
   @jobs.remove(id)
   for number in 1..job.attempts + 1 {
     invariant @jobs.row(id) is none
-    invariant @keeps_holders(old self) and @only_charges(old self)
+    invariant @stays_valid(old self) and @only_charges(old self)
     invariant @keeps_books(old self) and @only_forgets(old self)
 
     attempt = @stored_attempt((id, number))
@@ -351,14 +351,14 @@ fn State.forget(edit self, id: JobId) -> Size {
 
 pub fn State.set_customer_weight(edit self, customer: Name, weight: Weight) {
   claim @keeps_books(old self)
-  claim @keeps_holders(old self) and @places_follow(old self)
+  claim @stays_valid(old self) and @places_follow(old self)
 
   @customers.set_weight((all_customers, customer), weight)
 }
 
 pub fn State.set_user_weight(edit self, owner: Owner, weight: Weight, policy: Policy) {
   claim if succeeds { @keeps_books(old self) }
-  claim if succeeds { @keeps_holders(old self) and @places_follow(old self) }
+  claim if succeeds { @stays_valid(old self) and @places_follow(old self) }
 
   @check_room_for_user(owner, policy)
   @customers.book(customer_id(owner), Change {})  // Reports find a user through its customer.
@@ -385,6 +385,9 @@ fn settlement(before: Attempt, after: Attempt) -> Change {
 
 fn State.book(edit self, owner: Owner, change: Change) {
   proved require change.is_one_event()
+  proved require if change.delivered is not none {
+    @customers.is_first(customer_id(owner)) and @users.is_first(user_id(owner))
+  }
 
   @ready_jobs += change.ready
   @customers.book(customer_id(owner), change)

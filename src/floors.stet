@@ -1,0 +1,117 @@
+// How a group's floor and its kept place relate to its accounts, in words for claims. None of this
+// runs.
+part of accounts
+
+spec fn Account.charged(self) -> Int {
+  @position + (@remainder + @totals.reserved * 1_000) / @weight
+}
+
+pub spec fn Account.is_ahead_of(self, other: Account) -> Bool {
+  @charged() < other.charged() or (@charged() == other.charged() and @ticket < other.ticket)
+}
+
+pub spec fn Account.shares_ticket_with(self, other: Account) -> Bool {
+  @ticket > 0 and @ticket == other.ticket
+}
+
+pub spec fn Group.keeps_place_of(self, account: Account) -> Bool {
+  @kept is some(kept) and kept.ticket == account.ticket
+}
+
+pub spec fn Group.is_valid(self) -> Bool {
+  0 <= @highest
+    and @floor <= @highest
+    and 0 <= @tickets_issued
+    and if @kept is some(kept) { 0 < kept.ticket <= @tickets_issued and kept.floor <= @floor }
+}
+
+// Whether the group's figures are right for one of its accounts.
+pub spec fn Group.agrees_with(self, account: Account) -> Bool {
+  has_ticket =
+    account.ticket <= @tickets_issued and (account.ticket > 0 or account.totals.ready == 0)
+  place_is_right = if @kept is some(kept) and kept.ticket == account.ticket {
+    account.totals.ready == 0 and account.totals.running > 0 and kept.position == account.position
+  }
+
+  account.position <= @highest and has_ticket and place_is_right
+}
+
+// Whether the floor is as high as any account has been.
+pub spec fn Group.is_level(self) -> Bool { @floor == @highest }
+
+// ## One change
+
+// A group and one of its accounts, before a change to that account and after it.
+pub data Booking { old_group: Group, was: Account, change: Change, group: Group, account: Account }
+
+pub spec fn Booking.joins(self) -> Bool { @was.totals.ready == 0 and @account.totals.ready > 0 }
+
+// The floor that the account has to meet, which is its own if it's returning to a kept place.
+pub spec fn Booking.floor_to_meet(self) -> Int {
+  if @joins() and @old_group.kept is some(kept) and kept.ticket == @was.ticket {
+    kept.floor
+  } else {
+    @old_group.floor
+  }
+}
+
+// Whether an account that joins starts at the floor, unless it's already higher. If it was idle and
+// a place is kept, it only has to be level with that until it's first served.
+pub spec fn Booking.starts_right(self) -> Bool {
+  floor = @floor_to_meet()
+  if @joins() {
+    level = if @old_group.kept is some(kept) and @was.totals.running == 0 {
+      min(floor, max(kept.floor, kept.position))
+    } else {
+      floor
+    }
+
+    @account.position == max(@was.position, level)
+      and @account.is_provisional == (@account.position < floor)
+  } else if @was.is_provisional and @change.delivered is not none {
+    @account.position == max(@was.position, floor) and not @account.is_provisional
+  } else {
+    @account.is_provisional == @was.is_provisional
+  }
+}
+
+// Whether a place is kept from the delivery of an account's last ready job until that account
+// returns, goes idle or misses a delivery, and at no other time.
+pub spec fn Booking.keeps_right_place(self, others_wait: Bool) -> Bool {
+  is_out_of_line = @account.totals.ready == 0 and @account.totals.running > 0
+  if @change.delivered is some(now) {
+    kept = @group.kept else return not is_out_of_line
+    return is_out_of_line
+      and kept.ticket == @account.ticket
+      and kept.since == now
+      and kept.floor == @account.position
+  }
+
+  old_kept = @old_group.kept else return @group.kept is none
+  if old_kept.ticket == @was.ticket and not is_out_of_line { return @group.kept is none }
+  kept = @group.kept else return false
+
+  // Its floor follows the group's, but only for time that passed while it was out of line.
+  rise = min(
+    @group.floor - @old_group.floor,
+    @ms_out_of_line(kept, others_wait) * 1_000 / @account.weight,
+  )
+  kept.ticket == old_kept.ticket
+    and kept.since == old_kept.since
+    and kept.floor == old_kept.floor + rise
+}
+
+spec fn Booking.ms_out_of_line(self, kept: KeptPlace, others_wait: Bool) -> Int {
+  until = @change.used_until else return 0
+  left = if others_wait { kept.since + 1s } else { kept.since - 1s }
+  min(max((until - left).ms(), 0), @change.used)
+}
+
+pub spec fn Booking.highest_follows(self) -> Bool {
+  @group.highest == max(@old_group.highest, @account.position)
+}
+
+// Whether the account has joined below the floor only for now, and no lower than a kept place.
+pub spec fn Booking.is_level_with_kept_place(self) -> Bool {
+  @account.is_provisional and @group.kept is some(kept) and @account.position >= kept.position
+}

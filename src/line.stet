@@ -1,0 +1,92 @@
+// What's always true of each group's line, in words for claims. None of this runs.
+part of roster
+
+pub spec fn Roster.group_of(self, name: Text) -> Group { @groups.contents().get(name) else Group() }
+
+// Whether this account has a job ready, and no other in its group that has one is ahead of it.
+pub spec fn Roster.is_first(self, id: AccountId) -> Bool {
+  first = @accounts.row(id) else return false
+  first.totals.ready > 0 and every other_id: AccountId {
+    if other_id.0 == id.0 and @accounts.row(other_id) is some(other) and other.totals.ready > 0 {
+      not other.is_ahead_of(first)
+    }
+  }
+}
+
+// Whether a group's floor has reached whoever is first in line, or everyone if nobody is waiting.
+spec fn Roster.floor_is_raised(self, name: Text) -> Bool {
+  reaches_first = every id: AccountId {
+    if id.0 == name and @is_first(id) { @account(id).position <= @group_of(name).floor }
+  }
+
+  reaches_first and (@has_waiting(name) or @group_of(name).is_level())
+}
+
+spec fn Roster.groups_agree(self) -> Bool {
+  are_valid = every name: Text { @group_of(name).is_valid() }
+  agree = every id: AccountId { @group_of(id.0).agrees_with(@account(id)) }
+
+  // A kept place is known by its ticket, so this stops another account from taking it.
+  tickets_differ = every id: AccountId {
+    every other: AccountId {
+      if other.0 == id.0 and other != id { not @account(id).shares_ticket_with(@account(other)) }
+    }
+  }
+
+  are_valid and agree and tickets_differ
+}
+
+pub spec fn Roster.lines_are_right(self) -> Bool {
+  @groups_agree() and every name: Text { @floor_is_raised(name) }
+}
+
+// ## One change
+
+spec fn Roster.booking(self, before: Roster, id: AccountId, change: Change) -> Booking {
+  Booking {
+    old_group: before.group_of(id.0),
+    was: before.account(id),
+    change,
+    group: @group_of(id.0),
+    account: @account(id),
+  }
+}
+
+// Whether a change to one account has done just what it should to its group, and left the others.
+pub spec fn Roster.line_follows(self, before: Roster, id: AccountId, change: Change) -> Bool {
+  opaque
+  booking = @booking(before, id, change)
+
+  // The floor rises to whoever is now first in line, and no further.
+  floor_follows = every first: AccountId {
+    if first.0 == id.0 and @is_first(first) {
+      booking.group.floor == max(booking.floor_to_meet(), @account(first).position)
+    }
+  }
+
+  floor_follows
+    and booking.highest_follows()
+    and booking.starts_right()
+    and booking.keeps_right_place(others_wait: @has_waiting(id.0))
+    and @groups.differs_only_at(before.groups, id.0)
+}
+
+// **No saved credit,** put without the floor. An account that joins is no lower than whoever was
+// first in line, or than anyone at all if nobody was waiting. Only a kept place makes an exception.
+pub spec fn Roster.gives_no_head_start(
+  self,
+  before: Roster,
+  id: AccountId,
+  change: Change,
+) -> Bool {
+  opaque
+  booking = @booking(before, id, change)
+  is_exception = booking.old_group.keeps_place_of(booking.was) or booking.is_level_with_kept_place()
+  if booking.joins() and not is_exception {
+    every other: AccountId {
+      if other.0 == id.0 and (before.is_first(other) or not before.has_waiting(id.0)) {
+        booking.account.position >= before.account(other).position
+      }
+    }
+  }
+}
