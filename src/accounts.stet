@@ -1,5 +1,5 @@
 // What one customer or one user has been charged, and where that puts it in line for a worker.
-part floors
+part figures, floors
 
 import server/store
 import ./attempts { max_unrecorded, Ms }
@@ -294,6 +294,8 @@ pub fn Group.set_weight(edit self, edit account: Account, weight: Weight) {
 
 // An account's weighted share of the time recorded while it was active, to the nearest millisecond.
 pub fn Group.share_of(self, account: Account) -> Ms {
+  claim if @exact_share(account) >= 0 { result == @rounded_share(account) }
+
   Ms((@fine_share_of(account) + fine_per_ms / 2) / fine_per_ms)
 }
 

@@ -1,9 +1,9 @@
 // The accounts at one level of the hierarchy. The queue has one roster for customers and one for
 // users, which work the same way.
-part line
+part line, shares
 
 import server/store
-import ./accounts { Account, Booking, Change, Group, Service, Totals, Weight }
+import ./accounts { Account, Booking, Change, Figure, Group, Service, Sums, Totals, Weight }
 import ./labels { Name, Owner }
 
 // The name of a group of accounts that compete with each other, and a name within that group. Each
@@ -92,6 +92,10 @@ pub fn Roster.book(edit self, id: AccountId, change: Change) {
   claim if (old self).lines_are_right() { @lines_are_right() }
   claim if (old self).lines_are_right() { @line_follows(old self, id, change) }
   claim if (old self).lines_are_right() { @gives_no_head_start(old self, id, change) }
+  claim @shares_follow(old self, id, change)
+  claim if (old self).shares_are_right() { @shares_are_right() } by {
+    shares_stay_right(old self, self, id, change)
+  }
 
   @update(id, change, (group, account) => group.book(edit account, change))
 }
@@ -102,6 +106,10 @@ pub fn Roster.set_weight(edit self, id: AccountId, weight: Weight) {
   claim @account(id).weight == weight and @account(id).place_follows((old self).account(id))
   claim if (old self).lines_are_right() { @lines_are_right() }
   claim if (old self).lines_are_right() { @line_follows(old self, id, Change {}) }
+  claim @shares_follow(old self, id, Change {})
+  claim if (old self).shares_are_right() { @shares_are_right() } by {
+    shares_stay_right(old self, self, id, Change {})
+  }
 
   @update(id, Change {}, (group, account) => group.set_weight(edit account, weight))
 }
