@@ -52,6 +52,7 @@ pub spec fn Change.is_one_event(self) -> Bool {
 
 pub spec fn Totals.is_after(self, before: Totals, change: Change) -> Bool {
   @ready == before.ready + change.ready
+    and @running == before.running + change.running
     and @used == before.used + change.used
     and @forgotten == before.forgotten + change.forgotten
     and @reserved == before.reserved + change.reserved

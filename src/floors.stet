@@ -99,6 +99,7 @@ pub spec fn Booking.keeps_right_place(self, others_wait: Bool) -> Bool {
   kept.ticket == old_kept.ticket
     and kept.since == old_kept.since
     and kept.floor == old_kept.floor + rise
+    and (kept.ticket == @was.ticket or kept.position == old_kept.position)
 }
 
 spec fn Booking.ms_out_of_line(self, kept: KeptPlace, others_wait: Bool) -> Int {
@@ -109,6 +110,16 @@ spec fn Booking.ms_out_of_line(self, kept: KeptPlace, others_wait: Bool) -> Int 
 
 pub spec fn Booking.highest_follows(self) -> Bool {
   @group.highest == max(@old_group.highest, @account.position)
+}
+
+// Whether the account has a new ticket just if it has joined, and not by returning to a kept place.
+pub spec fn Booking.ticket_follows(self) -> Bool {
+  if @joins() and not @old_group.keeps_place_of(@was) {
+    @account.ticket == @group.tickets_issued
+      and @group.tickets_issued == @old_group.tickets_issued + 1
+  } else {
+    @account.ticket == @was.ticket and @group.tickets_issued == @old_group.tickets_issued
+  }
 }
 
 // Whether the account has joined below the floor only for now, and no lower than a kept place.

@@ -65,9 +65,14 @@ pub spec fn Roster.line_follows(self, before: Roster, id: AccountId, change: Cha
   }
 
   floor_follows
+    and (@has_waiting(id.0) or booking.group.is_level())
+    and booking.group.is_valid()
+    and booking.group.agrees_with(booking.account)
     and booking.highest_follows()
+    and booking.ticket_follows()
     and booking.starts_right()
     and booking.keeps_right_place(others_wait: @has_waiting(id.0))
+    and @accounts.differs_only_at(before.accounts, id)
     and @groups.differs_only_at(before.groups, id.0)
 }
 
@@ -89,4 +94,12 @@ pub spec fn Roster.gives_no_head_start(
       }
     }
   }
+}
+
+proof fn lines_stay_right(before: Roster, after: Roster, id: AccountId, change: Change) {
+  require before.lines_are_right(), after.line_follows(before, id, change)
+  require change.is_one_event(), after.totals_of(id).is_after(before.totals_of(id), change)
+
+  claim after.lines_are_right()
+  claim after.gives_no_head_start(before, id, change)
 }

@@ -113,11 +113,20 @@ spec fn State.books_follow(self, before: State, level: Level) -> Bool {
     reserved =
       @attempts.sum_change(before.attempts, row => part_for(level, id, row.owner, row.reserved()))
     ready = @jobs.sum_change(before.jobs, row => part_for(level, id, row.owner, ready_count(row)))
+    running = @attempts.sum_change(
+      before.attempts,
+      row => part_for(level, id, row.owner, running_count(row)),
+    )
 
     used == (now.used - now.forgotten) - (was.used - was.forgotten)
       and reserved == now.reserved - was.reserved
       and ready == now.ready - was.ready
+      and running == now.running - was.running
   }
+}
+
+spec fn running_count(attempt: Attempt) -> Int {
+  if attempt.outcome is none { 1 } else { 0 }
 }
 
 spec fn State.totals_of(self, level: Level, id: AccountId) -> Totals {
