@@ -36,6 +36,12 @@ pub Roster is store.Tables
 
 pub fn Roster.new() -> Roster { Roster {} }
 
+// This is opaque so that the State's proofs, which only pass it along, stay quick.
+pub spec fn Roster.is_valid(self) -> Bool {
+  opaque
+  @lines_are_right() and @shares_are_right()
+}
+
 pub spec fn Roster.totals_of(self, id: AccountId) -> Totals {
   @accounts.row(id)?.totals else Totals {}
 }
@@ -89,15 +95,10 @@ pub fn Roster.book(edit self, id: AccountId, change: Change) {
   claim @totals_of(id).is_after((old self).totals_of(id), change)
   claim @account(id).weight == (old self).account(id).weight
   claim @account(id).place_follows((old self).account(id))
-  claim if (old self).lines_are_right() { @line_follows(old self, id, change) }
-  claim if (old self).lines_are_right() {
-    @lines_are_right() and @gives_no_head_start(old self, id, change)
-  } by {
-    lines_stay_right(old self, self, id, change)
-  }
-
   claim @shares_follow(old self, id, change)
-  claim if (old self).shares_are_right() { @shares_are_right() } by {
+  claim if (old self).is_valid() { @line_follows(old self, id, change) }
+  claim if (old self).is_valid() { @is_valid() and @gives_no_head_start(old self, id, change) } by {
+    lines_stay_right(old self, self, id, change)
     shares_stay_right(old self, self, id, change)
   }
 
@@ -108,13 +109,10 @@ pub fn Roster.set_weight(edit self, id: AccountId, weight: Weight) {
   claim @accounts.differs_only_at(old @accounts, id)
   claim @totals_of(id) == (old self).totals_of(id)
   claim @account(id).weight == weight and @account(id).place_follows((old self).account(id))
-  claim if (old self).lines_are_right() { @line_follows(old self, id, Change {}) }
-  claim if (old self).lines_are_right() { @lines_are_right() } by {
-    lines_stay_right(old self, self, id, Change {})
-  }
-
   claim @shares_follow(old self, id, Change {})
-  claim if (old self).shares_are_right() { @shares_are_right() } by {
+  claim if (old self).is_valid() { @line_follows(old self, id, Change {}) }
+  claim if (old self).is_valid() { @is_valid() } by {
+    lines_stay_right(old self, self, id, Change {})
     shares_stay_right(old self, self, id, Change {})
   }
 

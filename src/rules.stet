@@ -141,11 +141,7 @@ spec fn part_for(level: Level, id: AccountId, owner: Owner, amount: Int) -> Int 
 
 // What's true of a new State, and is still true after every change.
 pub spec fn State.is_valid(self) -> Bool {
-  @holders_are_right()
-    and @customers.lines_are_right()
-    and @users.lines_are_right()
-    and @customers.shares_are_right()
-    and @users.shares_are_right()
+  @holders_are_right() and @customers.is_valid() and @users.is_valid()
 }
 
 pub proof fn new_state_is_valid() { claim State.new().is_valid() }

@@ -27,6 +27,7 @@ pub spec fn Roster.shares_are_right(self) -> Bool {
 // Whether a change to one account has shared out its time, and has edited no other account or
 // group.
 pub spec fn Roster.shares_follow(self, before: Roster, id: AccountId, change: Change) -> Bool {
+  opaque
   @accounts.differs_only_at(before.accounts, id)
     and @accounts.row(id) is not none
     and @groups.differs_only_at(before.groups, id.0)
