@@ -83,7 +83,18 @@ pub fn Roster.first_in_line(self, group: Text) -> AccountId? {
   claim if result is some(id) { @is_least_served(group, id) } else { not @has_waiting(group) }
   claim if result is some(id) { @is_first(id) }
 
-  @accounts.all_by(it => it.line).under(group).limit(1).keys().first()
+  first = @accounts.all_by(it => it.line).under(group).limit(1).keys().first()
+
+  // This is the index's order. Without it, the proof takes a long search.
+  prove if first is some(id) and @accounts.row(id) is some(chosen) {
+    every other_id: AccountId {
+      if other_id.0 == group and @accounts.row(other_id) is some(other) and other.is_waiting() {
+        chosen.place_in_line() <= other.place_in_line()
+      }
+    }
+  }
+
+  first
 }
 
 pub fn Roster.group(self, name: Text) -> Group { @groups.get(name) else Group() }
