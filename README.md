@@ -90,27 +90,55 @@ Any other reply is `ERR` and one of these words:
   with each failure, up to an hour. So a job may run more than once.
 
 ## What's proved and what's tested
-These are proved, taking the store library's word for how its tables behave:
-- A delivered job belongs to the least served customer that has a job ready, and to that customer's
-  least served user that has one. A delivery finds nothing only if no customer has a job ready. The
-  job itself is found by an index on disk, whose answer is checked on every call.
-- In every change, each customer's and each user's charge moves by exactly as much as its attempts'
-  recorded time and unused estimates, and its count of ready jobs moves with its jobs. The only
-  exception is that forgetting an old job leaves its time in the totals.
-- An attempt that has ended never changes again, and a job is never removed until it's finished.
-  These and the previous rule are also checked before each save.
-- Ending an attempt leaves none of its estimate in its charge.
-- An account that joins the line starts at the floor or above. Or it starts no lower than a kept
-  place, and is lifted to the floor when it's first served. A refund never lowers its settled time.
-  That the floor is raised after every change is only tested.
-- An account that returns to a kept place is lifted no higher than that place's own floor. When a
-  place is kept or given up, and how far its floor rises, are only tested.
-- Correcting an estimate moves it toward the true time, and never past it.
+The proofs take the libraries' word for how tables and waits behave, and don't rule out a panic,
+after which its change isn't saved. Those about floors, kept places, holders and shares start from
+an empty queue, and show that every change keeps the rule. Nothing checks them against data that an
+earlier version saved. Here's what is proved for each rule in NOTES.md, and where the proof stops.
+
+1. **Who is next.** A delivered job belongs to the least served customer that has a job ready, and
+   to that customer's least served user that has one. A tie goes to whoever joined the line first.
+   Every change moves each account's place by exactly the time that it used, for its weight. A place
+   moves further only when the account joins the line, or is first served after joining below the
+   floor. A new weight leaves it where it is, but drops what was left over from dividing, which is
+   under a millisecond. The job itself is found by an index on disk. That it's ready and is that
+   user's is checked on every call, and that it's the oldest is only tested.
+2. **No needless wait.** A delivery finds nothing only if no customer has a job ready, and the counts
+   of ready jobs move with the jobs. Every change goes through one function, which gives the line of
+   workers the latest count once it's saved. A worker that asks is judged by the latest count too.
+   That the workers then wake, in order, is only tested, as is waking them after a change whose task
+   was stopped. If a wake-up is ever missed, the library looks again within a second.
+3. **No saved credit.** After every change, the floor has reached whoever is first in line, or the
+   highest account if nobody is waiting, and it rises no further. An account that joins the line
+   starts at the floor, or where it was if that's higher. Or it starts no lower than a kept place,
+   and is lifted to the floor when it's first served. Or it returns to its own place, as in rule 7.
+   A refund never lowers its settled time, and an idle account gains no share. All of that is about
+   recorded time. That at most a second of each running job is unrecorded when an account joins is
+   only tested, as is the number of turns that a newcomer then gets.
+4. **Exact charges.** In every change, each customer's and each user's charge moves by exactly as
+   much as its attempts' recorded time and unused estimates. The only exception is that forgetting
+   an old job leaves its time in the totals. An attempt that has ended never changes again. Both
+   are also checked before each save. Ending an attempt leaves none of its estimate in its charge,
+   and correcting an estimate moves it toward the true time, and never past it.
+5. **One holder, and no lost jobs.** An accepted job gets an id that's not in use, and has a payload
+   and is never removed until it's finished. It's only finished by an attempt that's done or dropped.
+   A running job has exactly one running attempt, and any other job has none. Touching or ending
+   an attempt is allowed just while it's running and its lease hasn't run out, apart from repeating
+   the way that it ended. Neither the timer nor a `PUT` ends a lease early, for which the timer
+   checks what its index finds on every call. That leases and delays do end, and that accepted jobs
+   survive a crash, are only tested.
+6. **Shares add up.** Time is divided by weight among the accounts that have a job ready or running
+   when it's recorded. The shares of all the customers, or of one customer's users, add up to the
+   time that they received. For each account, the sum can be off by half a millisecond, and short by
+   a trillionth of that time. Writing the figures into a report's pages is only tested.
+7. **Workflows.** A place is kept from the delivery of an account's last ready job until it returns,
+   goes idle or misses a delivery, and at no other time. On its return, it's lifted no higher than
+   that place's own floor. That starts where the account was, and rises with the group's floor by
+   no more than the time recorded for its absence. The absence counts from a second after the
+   delivery if others are waiting, and from a second before if not. That this adds up to its
+   weighted share is only tested, among up to four rivals.
 
 The rest is only tested, against a plain model, by simulated races, crashes and disk faults, and on
-the built server. That includes waking the waiting workers, leases, retries, quotas, the order of one
-user's jobs, the report's shares, the one-second limit on a newcomer's credit, the protocol, and that
-accepted jobs survive a crash.
+the built server. That includes retries, quotas and the protocol.
 
 ## The code
 - **main**, **talk** and **protocol** start the server, run each connection and parse its lines.
@@ -118,3 +146,5 @@ accepted jobs survive a crash.
 - **commands** and **report** carry out the requests. **state** has the tables and the steps in a
   job's life, and **rules** has what every change must keep.
 - **accounts** has the arithmetic of fair shares, and **roster** keeps accounts in line by it.
+- **holders**, **line**, **floors**, **shares** and **figures** have only the terms and lemmas for
+  claims, and never run. The first is part of state, and the rest are parts of roster and accounts.
