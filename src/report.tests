@@ -1,4 +1,4 @@
-import ./bench { Bench, bench_after }
+import ./bench { Bench, bench_after, Rivals }
 
 test "a report sets the time that each received beside its weighted share" {
   var bench = bench_after(["WEIGHT zeta 3", "WEIGHT idle 9", "PUT acme ann 400", "PUT zeta bo 1"])
@@ -42,4 +42,34 @@ test "fractions of a millisecond add up" {
 test "a new queue has an empty report" {
   var bench = Bench.new()
   expect bench.send("REPORT") == "OK 0"
+}
+
+// ## Time that isn't recorded yet
+
+test "one that leaves keeps its share of the jobs that are still running" {
+  rivals = each(Rivals.all)
+  var bench = Bench.new()
+  bench.put_jobs(rivals.busy, 4, 20_000)
+  long_jobs = bench.take_jobs(4)
+  bench.put_jobs(rivals.other, 1, 5_000)
+  _ = bench.work(1)
+  bench.wait(15s)
+  bench.acknowledge(long_jobs)
+
+  // For five seconds, it had one worker out of five.
+  expect bench.figures(rivals.report, "ahead") == [7_500, -7_500]
+}
+
+test "a new weight doesn't reprice the time that running jobs have already had" {
+  rivals = each(Rivals.all)
+  var bench = bench_after(["{rivals.other_weight} 7"])
+  bench.put_jobs(rivals.other, 10, 1_000)
+  running = bench.take_jobs(4)
+  bench.put_jobs(rivals.busy, 50, 1_000)
+  bench.wait(10s)
+  expect bench.send("{rivals.other_weight} 1") == "OK"
+  bench.acknowledge(running)
+
+  expect bench.figures(rivals.report, "share") == [5_000, 35_000]
+  expect bench.turns_of(rivals.busy, 7) == 6
 }
