@@ -1,4 +1,5 @@
-import ./bench { Bench, bench_after, Rivals }
+import sim
+import ./bench { Bench, bench_after, Held, Rivals }
 
 test "a report sets the time that each received beside its weighted share" {
   var bench = bench_after(["WEIGHT zeta 3", "WEIGHT idle 9", "PUT acme ann 400", "PUT zeta bo 1"])
@@ -72,4 +73,59 @@ test "a new weight doesn't reprice the time that running jobs have already had" 
 
   expect bench.figures(rivals.report, "share") == [5_000, 35_000]
   expect bench.turns_of(rivals.busy, 7) == 6
+}
+
+// Lets a second pass, and divides the workers' time by weight among those who have work during it.
+fn share_a_second(edit bench: Bench, report: Str, edit shares: [F64; 3]) {
+  (ready, running) = (bench.figures(report, "ready"), bench.figures(report, "running"))
+  weights = bench.figures(report, "weight")
+  active = [0, 1, 2].filter(i => ready[i] + running[i] > 0)
+  for i in active {
+    shares[i] += F64(running.sum() * 1_000 * weights[i]) / F64(active.sum(each => weights[each]))
+  }
+
+  bench.wait(1s)
+}
+
+// This knows nothing of when the queue records time. Everything happens on a whole second, so the
+// lag of under a second that's allowed doesn't come into it.
+test "each share is of the time that passed while its account had work, at the weights of then" (
+  are_users: Bool,
+) {
+  set_time_limit(120s)
+  (report, prefix, suffix) = if are_users {
+    ("USERS firm", "firm ", "")
+  } else {
+    ("REPORT", "", " ann")
+  }
+
+  var bench = Bench.new(), attempts = List<Held>(), shares = [0.0; 3]
+  bench.policy.lease = 5s
+  for name in 0..3 { _ = bench.send("WEIGHT {prefix}{name} 1") }
+
+  for _ in 0..40 {
+    account = "{prefix}{Sim.below(3)}"
+    match Sim.below(10) {
+      0 | 1 => bench.put_jobs("{account}{suffix}", 1, 0)
+      2..=4 => if bench.state.ready_jobs > 0 { attempts.push(bench.take_job()) }
+      5 | 6 => {
+        share_a_second(edit bench, report, edit shares)
+        for held in attempts {
+          if Sim.below(4) == 0 { _ = bench.send("TOUCH {held.id}") }
+        }
+      }
+      7 => expect bench.send("WEIGHT {account} {1 + Sim.below(7)}") == "OK"
+      else => if not attempts.is_empty() {
+        verb = ["ACK", "FAIL", "DROP"][Sim.below(3)]
+        _ = bench.send("{verb} {attempts[Sim.below(attempts.size)].id}")
+      }
+    }
+  }
+
+  for _ in 0..5 { share_a_second(edit bench, report, edit shares) }  // The last leases run out.
+
+  // A share is rounded, and an attempt that took no time counts for a millisecond.
+  for i, share in bench.figures(report, "share") {
+    expect (F64(share) - shares[i]).abs() <= F64(1 + attempts.size)
+  }
 }
