@@ -46,8 +46,11 @@ SPEC.md is a brief that leaves these open. The owner has confirmed each answer.
 - An attempt is timed from delivery to its end on the server's wall clock, and counts for at least
   1 ms. Setting the clock back never takes recorded time away, but it lengthens leases and delays.
 - TOUCH records the time so far, so a long job counts against its owner while it runs. Running jobs'
-  time is also recorded before a customer or user joins the line, if any of them is a second behind.
-  That renews no lease, and the PUT or the retry waits for it.
+  time is also recorded before a customer or user joins the line, goes idle or gets a weight, if any
+  of them is a second behind. That renews no lease, and the request or the retry waits for it.
+- With over 200 jobs running, that wait counts toward the attempt that's ending. It's cut short in
+  the last second of a lease, and skipped for a lease that the timer didn't end on time, as in an
+  outage. The account that goes idle then gets no share of what's still unrecorded.
 - A lease doesn't belong to a connection. A worker can report on another connection, or after a
   restart, and a worker that disconnects keeps its job until the lease runs out.
 - An attempt whose lease runs out is charged up to its deadline, even if the server was down. An ACK
@@ -63,7 +66,7 @@ SPEC.md is a brief that leaves these open. The owner has confirmed each answer.
   owed for each job that's running.
 - One that comes while a place is kept gets its first job as if level with that place. If the place
   has been given up by then, its later jobs start from the floor.
-- A new weight applies to time that's recorded from then on.
+- A new weight applies to time that passes from then on, to within a second for each running job.
 - A retry goes ahead of its user's later jobs.
 - Each share in a report is rounded to the nearest millisecond, so their sum may be off by that
   rounding. Each page of a report is from one moment, and different pages may not be.

@@ -5,7 +5,8 @@ import ./labels { Owner }
 // Worker time, in milliseconds.
 pub type Ms = Size
 
-// How far a running attempt's recorded time may lag when an account joins the line.
+// How far a running attempt's recorded time may lag when an account joins the line, goes idle or
+// gets a new weight.
 pub const max_unrecorded = 1s
 
 pub type Outcome =

@@ -23,13 +23,18 @@ pub fn run(
 
   match command {
     :put(owner, payload) => "OK {try state.put(owner, payload, arrived, now, policy)}"
-    :end(id, outcome) => "OK {state.end_attempt(id, outcome, now)}"
+    :end(id, outcome) => {
+      if not state.prepare_to_end(id, arrived, now) { return none }
+      "OK {state.end_attempt(id, outcome, now)}"
+    }
     :touch(id) => "OK {state.touch(id, now, policy.lease)}"
     :set_customer_weight(customer, weight) => {
+      if not state.prepare_for_weight(arrived, now) { return none }
       state.set_customer_weight(customer, weight)
       "OK"
     }
     :set_user_weight(owner, weight) => {
+      if not state.prepare_for_weight(arrived, now) { return none }
       state.set_user_weight(owner, weight, policy)
       "OK"
     }

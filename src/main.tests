@@ -254,6 +254,16 @@ test "newcomers that come at once, just after an outage, get no share of the tim
   })
 }
 
+test "customers that leave at once each keep their share of a job that's still running" {
+  with_server(() => {
+    _ = send("producer", "PUT a ann x\nPUT b ann x\nPUT c ann x\nTAKE\nTAKE\nTAKE")
+    wait(10s)
+    replies = simulate(only: [], () => tasks.map_index(2, i => send("w{i}", "ACK {i + 1} 1")))
+    expect replies.all(reply => reply.starts_with("OK "))
+    expect figures_in(send("after", "REPORT"), "share").all(share => share >= 10_000)
+  })
+}
+
 test "when two workers end one attempt at once, one succeeds and the time is charged once" {
   with_server(() => {
     simulate(only: [], () => {

@@ -151,26 +151,21 @@ fn Model.raise_floors(edit self, customer: Str, spell: Spell? = none) {
 }
 
 // If any running attempt has a second that isn't recorded, they're all brought up to date.
-fn Model.record_before_joining(edit self) {
+fn Model.record_if_lagging(edit self) {
   lagging = List
     .filled_by(@runs.size, i => i)
     .filter(i => @runs[i].outcome == "running" and @runs[i].started + @runs[i].time < @now)
     .sorted_by(i => (@runs[i].started + @runs[i].time, @runs[i].job))
   if lagging.all(i => @now - @runs[i].started - @runs[i].time < 1_000) { return }
   for i in lagging {
-    job = copy @jobs[@runs[i].job]
-    if job.due == @now {
-      @end(i, "expired", @now)
-    } else {
-      spell = @record(i, @now)
-      @raise_floors(job.customer, spell)
-    }
+    spell = @record(i, @now)
+    @raise_floors(spell.job.customer, spell)
   }
 }
 
 fn Model.make_ready(edit self, index: Size) {
   job = copy @jobs[index]
-  if @owners(job).any(at => @count(@parties[at], "ready") == 0) { @record_before_joining() }
+  if @owners(job).any(at => @count(@parties[at], "ready") == 0) { @record_if_lagging() }
   for at in @owners(job) {
     if @count(@parties[at], "ready") == 0 { @join(at) }
   }
@@ -230,6 +225,10 @@ fn Model.record(edit self, index: Size, until: Int) -> Spell {
 }
 
 fn Model.end(edit self, index: Size, outcome: Str, at: Int) {
+  is_last_job = @owners(@jobs[@runs[index].job])
+    .any(owner => @count(@parties[owner], "ready") + @count(@parties[owner], "running") == 1)
+  if is_last_job { @record_if_lagging() }
+
   spell = @record(index, at)
   @runs[index].outcome = outcome
   run = copy @runs[index]
@@ -324,6 +323,7 @@ fn take_step(edit bench: Bench, edit model: Model) {
       weight = model.weights[Sim.below(3)]
       expect bench.send("WEIGHT {"{group} {name}".trim()} {weight}") == "OK"
       at = model.find(group, name)
+      model.record_if_lagging()
       model.parties[at].set_weight(weight)
       model.raise_floors(customer)
     }

@@ -61,6 +61,16 @@ test "one that leaves keeps its share of the jobs that are still running" {
   expect bench.figures(rivals.report, "ahead") == [7_500, -7_500]
 }
 
+test "a last ACK waits for more than one batch of running jobs, unless its lease is nearly over" {
+  (time, recorded_jobs) = each((28s, 250), (29s, 200))
+  var bench = Bench.new()
+  bench.put_jobs("acme ann", 250, 1)
+  _ = bench.take_jobs(250)
+  bench.put_jobs("zeta ann", 1, time.ms())
+  _ = bench.work(1)
+  expect bench.figures("REPORT", "share")[1] == (recorded_jobs + 1) * time.ms() / 2
+}
+
 test "a new weight doesn't reprice the time that running jobs have already had" {
   rivals = each(Rivals.all)
   var bench = bench_after(["{rivals.other_weight} 7"])

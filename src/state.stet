@@ -179,7 +179,7 @@ fn State.record(edit self, id: AttemptId, before: Attempt, now: Moment) -> Ms {
 // Returns the time recorded. A repeat changes nothing, so a worker that got no reply can ask again.
 pub fn State.end_attempt(edit self, id: AttemptId, outcome: Outcome, now: Moment) -> Ms {
   claim if succeeds { @keeps_books(old self) }
-  claim if succeeds { @stays_valid(old self) and @places_follow(old self) }
+  claim if succeeds { @stays_valid(old self) and @only_charges(old self) }
 
   // The worker that holds a job can end its attempt, and nobody else can.
   claim succeeds == ((old self).is_held_at(id, now) or (old @attempts).row(id)?.outcome == outcome)
@@ -232,11 +232,59 @@ fn State.settle(edit self, id: AttemptId, before: Attempt, outcome: Outcome, end
 fn State.must_record_before_joining(edit self, owner: Owner, time: Moment) -> Bool {
   // If the user is in line, then so is its customer.
   if @users.accounts.get(user_id(owner))?.is_waiting() else false { return false }
+  @recording_lags(time)
+}
+
+// The same, for an attempt that ends at `time` and leaves its owner idle. The owner would lose its
+// share of what's unrecorded.
+fn State.must_record_before_leaving(edit self, owner: Owner, time: Moment) -> Bool {
+  // If the user still has work, then so does its customer.
+  user = @users.accounts.get(user_id(owner)) else panic("an attempt's owner has an account")
+  if user.is_waiting() or user.totals.running > 1 { return false }
+  @recording_lags(time)
+}
+
+// Whether any running attempt has too much of its time before `time` unrecorded.
+fn State.recording_lags(edit self, time: Moment) -> Bool {
   if time - @recorded_until < max_unrecorded { return false }
 
   furthest_behind = @attempts.all_by(it => it.running).limit(1).keys().first()
   @recorded_until = furthest_behind.map(id => @stored_attempt(id).recorded_until()) else time
   time - @recorded_until >= max_unrecorded
+}
+
+// Records a batch of running time, if ending this attempt calls for it. Returns false if there's
+// more to record first.
+pub fn State.prepare_to_end(edit self, id: AttemptId, arrived: Moment, now: Moment) -> Bool {
+  claim @keeps_books(old self)
+  claim @stays_valid(old self) and @only_charges(old self)
+  claim @keeps_leases(old self, now)
+
+  // A worker isn't kept waiting when that could cost it its lease.
+  claim result or (old self).is_held_at(id, now + max_unrecorded)
+
+  attempt = @held_attempt(id, now) catch _ { return true }  // There's nothing to end.
+  time = min(arrived, now)
+  if not @must_record_before_leaving(attempt.owner, time) { return true }
+
+  can_wait = now + max_unrecorded < @deadline_of(id)
+  @record_running(now)
+  not (can_wait and @recording_lags(time))
+}
+
+// Records a batch of running time, so that a new weight won't apply to it. Returns false if the
+// weight has to wait for a later change.
+pub fn State.prepare_for_weight(edit self, arrived: Moment, now: Moment) -> Bool {
+  claim @keeps_books(old self)
+  claim @stays_valid(old self) and @only_charges(old self)
+  claim @keeps_leases(old self, now)
+  claim if result {
+    identical(@customers, old @customers) and identical(@users, old @users)
+  }
+
+  if not @recording_lags(min(arrived, now)) { return true }
+  @record_running(now)
+  false
 }
 
 // Records the time so far of one batch of running attempts, starting with those that lag most. It
@@ -257,7 +305,7 @@ fn State.record_or_expire(edit self, id: AttemptId, now: Moment) {
   claim @keeps_leases(old self, now)
 
   deadline = @deadline_of(id)
-  if now >= deadline { @expire(id, deadline) } else { _ = @record(id, @stored_attempt(id), now) }
+  if now > deadline { @expire(id, deadline) } else { _ = @record(id, @stored_attempt(id), now) }
 }
 
 // Returns when `catch_up` will next have something to do.
@@ -277,7 +325,15 @@ pub fn State.catch_up(edit self, now: Moment) {
     job = @stored_job(id)
     if job.due() is some(due) and due > now { panic("the index of due jobs is wrong") }
     match job.stage {
-      :running(deadline) => @expire((id, job.attempts), deadline)
+      :running(deadline) => {
+        // After an outage, this would record every attempt once for each second that was missed.
+        is_on_time = now - deadline < max_unrecorded
+        if is_on_time and @must_record_before_leaving(job.owner, deadline) {
+          return @record_running(deadline)
+        }
+
+        @expire((id, job.attempts), deadline)
+      }
       :delayed(until) => {
         if @must_record_before_joining(job.owner, until) { return @record_running(now) }
         @end_delay(id, job)
