@@ -247,3 +247,21 @@ test "while another rival comes and goes, no steady one is served before one tha
     micros[Int(turn.rival)] += turn.time.micros()
   }
 }
+
+// ## Beside a kept place
+
+test "of two workflows that have had the same, neither shuts the other out" {
+  var contest = Contest(each(Level.all))
+  contest.put(:gamma, 2)
+  long_job = contest.bench.take_job()
+  for rival in workflows { contest.put(rival, 1) }
+  contest.bench.wait(50s)
+  contest.bench.acknowledge([long_job])
+
+  steps = contest.bench.take_jobs(2)
+  for rival in workflows { contest.put(rival, 60) }
+  contest.bench.acknowledge(steps)
+  for _ in 0..3 {
+    for rival in [Rival.zeta, :beta] { expect contest.run_job() == rival }
+  }
+}
