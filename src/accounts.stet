@@ -223,6 +223,11 @@ pub fn Group.book(edit self, edit account: Account, change: Change) {
 
   claim account.position >= old account.position
 
+  // **Not put behind.** Joining never lifts an account past one whose place is kept.
+  claim if joins and @kept is some(kept) {
+    account.position <= max(old account.position, max(kept.floor, kept.position))
+  }
+
   // **No lost credit.** One that returns to its kept place only has to meet that place's floor.
   claim if joins and (old self).place_kept_for(old account) is some(kept) {
     account.ticket == kept.ticket

@@ -265,3 +265,34 @@ test "of two workflows that have had the same, neither shuts the other out" {
     for rival in [Rival.zeta, :beta] { expect contest.run_job() == rival }
   }
 }
+
+// Gamma has one long job while acme and zeta wait. Then workers take all of theirs in turn, so
+// those two are level, and zeta's place is kept. Returns the attempts that are running.
+fn Contest.hold_after_waiting(edit self, time: Duration, jobs_each: Jobs) -> List<Held> {
+  @put(:gamma, 1)
+  long_job = @bench.take_job()
+  for rival in [Rival.acme, :zeta] { @put(rival, jobs_each) }
+  @bench.wait(time)
+  @bench.acknowledge([long_job])
+  @bench.take_jobs(2 * jobs_each)
+}
+
+test "two that are level take turns, in whatever order they put more jobs and end their last" (
+  level: Level,
+  waiting: Seconds,
+  jobs_each: Jobs,
+) {
+  set_time_limit(120s)
+  var contest = Contest(level), to_put: List<Rival> = [:acme, :zeta]
+  var running = contest.hold_after_waiting(waiting * 5s, jobs_each)
+  while running.size + to_put.size > 0 {
+    at = Sim.below(running.size + to_put.size)
+    if at < running.size {
+      contest.bench.acknowledge([running.remove(at)])
+    } else {
+      contest.put(to_put.remove(at - running.size), 6)
+    }
+  }
+
+  for _ in 0..3 { expect contest.run_job() != contest.run_job() }
+}
