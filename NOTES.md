@@ -64,8 +64,9 @@ SPEC.md is a brief that leaves these open. The owner has confirmed each answer.
 - A user's place is only lost to a delivery for another user of the same customer.
 - If nobody else is waiting, an account whose place is kept can lose up to a second of what it's
   owed for each job that's running.
-- One that comes while a place is kept gets its first job as if level with that place. If the place
-  has been given up by then, its later jobs start from the floor.
+- One that joins the line while another's place is kept gets its first job as if level with that
+  place, whether or not it has jobs running. Its later jobs start from the floor as it was when it
+  joined, unless the other has returned by then, in which case the two stay level.
 - A new weight applies to time that passes from then on, to within a second for each running job.
 - A retry goes ahead of its user's later jobs.
 - Each share in a report is rounded to the nearest millisecond, so their sum may be off by that

@@ -70,6 +70,7 @@ pub type Account {
 
   // Whether it joined below the floor, level with a kept place, and hasn't been served since.
   is_provisional: Bool = false,
+  floor_on_joining: Service? = none,  // Earlier versions didn't save this.
 
   // Its share of the group's time, up to when the group's `share_per_weight` was `share_mark`.
   share: FineTime = 0,
@@ -192,7 +193,8 @@ pub type Group {
   // that was kept for it.
   pub readonly floor: Service = 0,
   kept: KeptPlace? = none,
-  highest: Service = 0,  // The highest position of any account.
+  floor_on_return: Service? = none,  // From a return to a kept place, until the next is kept.
+  highest: Service = 0,              // The highest position of any account.
   tickets_issued: Int = 0,
   active_weight: Size = 0,  // The sum of the accounts' active weights.
 
@@ -212,13 +214,17 @@ pub fn Group.book(edit self, edit account: Account, change: Change) {
   spec ends_provisional = (old account).is_provisional and change.delivered is not none
 
   // **No saved credit.** However long an account was idle, it joins the line at the floor or above.
-  // Or it joins level with a kept place or above, and is at the floor once it has been served.
+  // Or it joins level with a kept place or above, and meets its deferred floor when first served.
   claim if joins and account.position < @floor {
     account.is_provisional and @kept is some(kept) and account.position >= kept.position
   }
 
   claim if (old account).is_provisional and not joins {
-    if ends_provisional { account.position >= @floor } else { account.is_provisional }
+    if ends_provisional {
+      account.position >= (old self).deferred_floor(account)
+    } else {
+      account.is_provisional
+    }
   }
 
   claim account.position >= old account.position
@@ -325,25 +331,34 @@ fn Group.place_kept_for(self, account: Account) -> KeptPlace? {
 fn Group.add_to_line(edit self, edit account: Account) {
   if @place_kept_for(account) is some(kept) {
     @floor = kept.floor  // It wouldn't have passed the account, had that stayed in line.
+    @floor_on_return = kept.floor
     @kept = none
   } else {
     @tickets_issued += 1
     account.ticket = @tickets_issued
   }
 
-  // While a place is kept, nobody knows whether its account will return. So a newcomer starts level
+  // While a place is kept, nobody knows whether its account will return. So another starts level
   // with it, in case it does, and is lifted to the floor at its first delivery, in case it didn't.
-  if @kept is some(kept) and account.totals.running == 0 {
+  if @kept is some(kept) {
     account.lift_to(min(@floor, max(kept.floor, kept.position)))
   } else {
     account.lift_to(@floor)
   }
 
   account.is_provisional = account.position < @floor
+  account.floor_on_joining = @floor
+}
+
+// The floor that a provisional account has to meet at its first delivery. The group's may have
+// risen only because estimates were holding back this account, or the one that returned.
+fn Group.deferred_floor(self, account: Account) -> Service {
+  min(account.floor_on_joining else @floor, @floor_on_return else @floor)
 }
 
 fn Group.serve(edit self, edit account: Account, now: Moment) {
-  if account.is_provisional { account.lift_to(@floor) }
+  if account.is_provisional { account.lift_to(@deferred_floor(account)) }
+
   account.is_provisional = false
 
   (ticket, position) = (account.ticket, account.position)
@@ -352,4 +367,6 @@ fn Group.serve(edit self, edit account: Account, now: Moment) {
   } else {
     KeptPlace { ticket, since: now, position, floor: position }
   }
+
+  if @kept is not none { @floor_on_return = none }
 }

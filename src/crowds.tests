@@ -296,3 +296,16 @@ test "two that are level take turns, in whatever order they put more jobs and en
 
   for _ in 0..3 { expect contest.run_job() != contest.run_job() }
 }
+
+test "one that joins beside a kept place is owed the time that its estimates then keep it waiting" {
+  var contest = Contest(each(Level.all))
+  running = contest.hold_after_waiting(1s, jobs_each: 4)
+  contest.put(:acme, 10)
+  contest.bench.acknowledge(running.filter(held => owner_of(held) is :zeta))
+  contest.put(:gamma, 30)
+  expect contest.turns_in_a_row(:gamma) == 3
+
+  // Acme has now had four jobs for four seconds, and a fifth for one.
+  contest.bench.acknowledge(running)
+  expect contest.turns_in_a_row(:gamma) == 17 - 3
+}

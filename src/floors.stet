@@ -23,6 +23,7 @@ pub spec fn Group.is_valid(self) -> Bool {
     and @floor <= @highest
     and 0 <= @tickets_issued
     and if @kept is some(kept) { 0 < kept.ticket <= @tickets_issued and kept.floor <= @floor }
+    and if @floor_on_return is some(floor) { @kept is none and floor <= @floor }
 }
 
 // Whether the group's figures are right for one of its accounts.
@@ -55,12 +56,13 @@ pub spec fn Booking.floor_to_meet(self) -> Int {
   }
 }
 
-// Whether an account that joins starts at the floor, unless it's already higher. If it was idle and
-// a place is kept, it only has to be level with that until it's first served.
+// Whether an account that joins starts at the floor, unless it's already higher. If a place is
+// kept, it only has to be level with that until it's first served. It then meets the floor that it
+// joined under, or a lower one if a return has lowered the floor since.
 pub spec fn Booking.starts_right(self) -> Bool {
   floor = @floor_to_meet()
   if @joins() {
-    level = if @old_group.kept is some(kept) and @was.totals.running == 0 {
+    level = if @old_group.kept is some(kept) {
       min(floor, max(kept.floor, kept.position))
     } else {
       floor
@@ -68,10 +70,13 @@ pub spec fn Booking.starts_right(self) -> Bool {
 
     @account.position == max(@was.position, level)
       and @account.is_provisional == (@account.position < floor)
+      and @account.floor_on_joining == floor
   } else if @was.is_provisional and @change.delivered is not none {
-    @account.position == max(@was.position, floor) and not @account.is_provisional
+    deferred = min(@was.floor_on_joining else floor, @old_group.floor_on_return else floor)
+    @account.position == max(@was.position, deferred) and not @account.is_provisional
   } else {
     @account.is_provisional == @was.is_provisional
+      and @account.floor_on_joining == @was.floor_on_joining
   }
 }
 
@@ -106,6 +111,17 @@ spec fn Booking.ms_out_of_line(self, kept: KeptPlace, others_wait: Bool) -> Int 
   until = @change.used_until else return 0
   left = if others_wait { kept.since + 1s } else { kept.since - 1s }
   min(max((until - left).ms(), 0), @change.used)
+}
+
+// Whether a return to a kept place is remembered until the next place is kept, and no longer.
+pub spec fn Booking.remembers_return(self) -> Bool {
+  if @group.kept is not none { return @group.floor_on_return is none }
+  is_back = @joins() and @old_group.keeps_place_of(@was)
+  if is_back {
+    @group.floor_on_return == @floor_to_meet()
+  } else {
+    @group.floor_on_return == @old_group.floor_on_return
+  }
 }
 
 pub spec fn Booking.highest_follows(self) -> Bool {

@@ -71,6 +71,7 @@ pub spec fn Roster.line_follows(self, before: Roster, id: AccountId, change: Cha
     and booking.highest_follows()
     and booking.ticket_follows()
     and booking.starts_right()
+    and booking.remembers_return()
     and booking.keeps_right_place(others_wait: @has_waiting(id.0))
     and @accounts.differs_only_at(before.accounts, id)
     and @groups.differs_only_at(before.groups, id.0)

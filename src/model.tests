@@ -40,6 +40,7 @@ data Party {
   weight: Int = 1,
   joined: Int = 0,
   is_provisional: Bool = false,
+  floor_on_joining: Int = 0,
 
   // Where it was when it was last lifted or given a new weight, and the time that it has had since.
   // That's divided all at once, so the model has no remainder to carry.
@@ -74,6 +75,7 @@ type Model {
   jobs: List<ModelJob> = [],
   runs: List<Run> = [],
   floors: Map<Text, Int> = Map(),
+  floors_on_return: Map<Text, Int> = Map(),
   joins: Int = 0,
 }
 
@@ -180,12 +182,13 @@ fn Model.join(edit self, at: Size) {
     @parties[at].left = none
     @parties[at].lift_to(party.own_floor)
     @floors[party.group] = party.own_floor
+    @floors_on_return[party.group] = party.own_floor
     return
   }
 
   floor = @floors.get(party.group) else 0
   var level = floor
-  if @count(party, "running") == 0 and @find_absent(party.group) is some(absent) {
+  if @find_absent(party.group) is some(absent) {
     level = min(floor, max(@parties[absent].position(), @parties[absent].own_floor))
   }
 
@@ -193,13 +196,19 @@ fn Model.join(edit self, at: Size) {
   @parties[at].lift_to(level)
   @parties[at].joined = @joins
   @parties[at].is_provisional = @parties[at].position() < floor
+  @parties[at].floor_on_joining = floor
 }
 
 fn Model.serve(edit self, at: Size) {
   var party = copy @parties[at]
   if @find_absent(party.group) is some(absent) { @parties[absent].left = none }
-  if party.is_provisional { party.lift_to(@floors.get(party.group) else 0) }
+  if party.is_provisional {
+    floor = @floors_on_return.get(party.group) else @floors.get(party.group) else 0
+    party.lift_to(min(floor, party.floor_on_joining))
+  }
+
   left: Int? = if @count(party, "ready") == 0 { @now } else { none }
+  if left is not none { @floors_on_return.swap_remove(party.group) }
   @parties[at] = Party { ..party, is_provisional: false, left, own_floor: party.position() }
 }
 
