@@ -309,3 +309,13 @@ test "one that joins beside a kept place is owed the time that its estimates the
   contest.bench.acknowledge(running)
   expect contest.turns_in_a_row(:gamma) == 17 - 3
 }
+
+test "holding a job saves up no credit, even if an account that's now idle has had more" {
+  var contest = Contest(each(Level.all))
+  running = contest.hold_after_waiting(50s, jobs_each: 4)
+  contest.bench.acknowledge(running.filter(held => owner_of(held) is :zeta)[1..])
+  contest.bench.wait(10s)
+  for rival in [Rival.zeta, :acme] { contest.put(rival, 40) }
+  contest.bench.acknowledge(running)
+  expect contest.turns_in_a_row(:zeta) == 1
+}
