@@ -319,3 +319,27 @@ test "holding a job saves up no credit, even if an account that's now idle has h
   contest.bench.acknowledge(running)
   expect contest.turns_in_a_row(:zeta) == 1
 }
+
+test "one that was level when it took its last job still is, whatever a third account has had" (
+  level: Level,
+  waiting: Seconds,
+  holding: Seconds,
+  jobs_each: Jobs,
+  acme_waits: Bool,
+) {
+  set_time_limit(120s)
+  var contest = Contest(level)
+  running = contest.hold_after_waiting(waiting * 5s, jobs_each)
+  contest.bench.acknowledge(running.filter(held => owner_of(held) is :zeta)[1..])
+  if acme_waits { contest.put(:acme, 1) }
+  for _ in 0..holding {
+    contest.bench.wait(1s)
+    _ = contest.bench.send("TOUCH {running[Sim.below(running.size)].id}")
+  }
+
+  for rival in [Rival.zeta, :acme] { contest.put(rival, 8) }
+  contest.bench.acknowledge(running)
+
+  // Zeta wins the tie, and may be owed a second of each of acme's jobs.
+  expect 1 <= contest.turns_in_a_row(:zeta) <= 1 + jobs_each
+}
