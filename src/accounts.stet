@@ -169,7 +169,7 @@ data KeptPlace {
   position: Service,  // Where the account is now.
 
   // The lowest position at which it can return. This starts where the account was, and rises with
-  // the group's floor, so the account keeps what it was owed and doesn't add to it.
+  // the group's pace, so the account keeps what it was owed and doesn't add to it.
   floor: Service,
 }
 
@@ -276,22 +276,36 @@ pub fn Group.book(edit self, edit account: Account, change: Change) {
 //
 // This goes by position, which leaves out estimates. If it included them, a refund could drop an
 // account far below the floor, and it would then crowd out everyone who joined later.
-pub fn Group.raise_floor(edit self, first_in_line: Account?, changed: Account, change: Change) {
+pub fn Group.raise_floor(edit self, first_in_line: Account?) {
   claim @floor >= old @floor
   claim if first_in_line is some(first) { @floor >= first.position }
 
-  // A kept place's floor only rises when time is recorded, and no more than the group's does.
+  @floor = max(@floor, first_in_line?.position else @highest)
+}
+
+// Raises a kept place's floor by as much as a change has advanced the pace, which is the position
+// of whoever is first in line, or else of the highest account that has a job running.
+//
+// The group's floor won't do for this, since it can stand still above everyone who has work.
+pub fn Group.keep_pace(
+  edit self,
+  old_pace: Service,
+  first_in_line: Account?,
+  changed: Account,
+  change: Change,
+) {
+  // It only rises when time is recorded, and never past the group's floor.
   claim if (old @kept) is some(was) {
     @kept is some(kept)
-      and 0 <= kept.floor - was.floor <= @floor - old @floor
+      and was.floor <= kept.floor <= max(was.floor, @floor)
       and if change.used == 0 { kept.floor == was.floor }
   }
 
-  before = @floor
-  @floor = max(@floor, first_in_line?.position else @highest)
   if edit @kept is some(kept) {
+    advance = (first_in_line?.position else changed.position) - old_pace
     absent = kept.time_absent(change, others_wait: first_in_line is not none)
-    kept.floor += min(@floor - before, absent * micros_per_ms / changed.weight)
+    kept.floor += min(advance, @floor - kept.floor)
+      .clamp(0, absent * micros_per_ms / changed.weight)
   }
 }
 

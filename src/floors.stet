@@ -82,7 +82,7 @@ pub spec fn Booking.starts_right(self) -> Bool {
 
 // Whether a place is kept from the delivery of an account's last ready job until that account
 // returns, goes idle or misses a delivery, and at no other time.
-pub spec fn Booking.keeps_right_place(self, others_wait: Bool) -> Bool {
+pub spec fn Booking.keeps_right_place(self) -> Bool {
   is_out_of_line = @account.totals.ready == 0 and @account.totals.running > 0
   if @change.delivered is some(now) {
     kept = @group.kept else return not is_out_of_line
@@ -95,16 +95,18 @@ pub spec fn Booking.keeps_right_place(self, others_wait: Bool) -> Bool {
   old_kept = @old_group.kept else return @group.kept is none
   if old_kept.ticket == @was.ticket and not is_out_of_line { return @group.kept is none }
   kept = @group.kept else return false
-
-  // Its floor follows the group's, but only for time that passed while it was out of line.
-  rise = min(
-    @group.floor - @old_group.floor,
-    @ms_out_of_line(kept, others_wait) * 1_000 / @account.weight,
-  )
   kept.ticket == old_kept.ticket
     and kept.since == old_kept.since
-    and kept.floor == old_kept.floor + rise
     and (kept.ticket == @was.ticket or kept.position == old_kept.position)
+}
+
+// Whether the floor of a place that's still kept has risen with the pace, but only for time that
+// passed while its account was out of line, and no higher than the group's floor.
+pub spec fn Booking.keeps_pace(self, advance: Int, others_wait: Bool) -> Bool {
+  if @change.delivered is none and @old_group.kept is some(old_kept) and @group.kept is some(kept) {
+    rise = min(max(advance, 0), @ms_out_of_line(kept, others_wait) * 1_000 / @account.weight)
+    kept.floor == min(old_kept.floor + rise, @group.floor)
+  }
 }
 
 spec fn Booking.ms_out_of_line(self, kept: KeptPlace, others_wait: Bool) -> Int {

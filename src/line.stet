@@ -13,6 +13,16 @@ pub spec fn Roster.is_first(self, id: AccountId) -> Bool {
   }
 }
 
+// Whether this account is first in line, or if nobody is, the highest that has a job running.
+spec fn Roster.sets_pace(self, id: AccountId) -> Bool {
+  if @has_waiting(id.0) { return @is_first(id) }
+  @account(id).totals.running > 0 and every other_id: AccountId {
+    if other_id.0 == id.0 and @accounts.row(other_id) is some(other) and other.totals.running > 0 {
+      other.position <= @account(id).position
+    }
+  }
+}
+
 // Whether a group's floor has reached whoever is first in line, or everyone if nobody is waiting.
 spec fn Roster.floor_is_raised(self, name: Text) -> Bool {
   reaches_first = every id: AccountId {
@@ -72,9 +82,29 @@ pub spec fn Roster.line_follows(self, before: Roster, id: AccountId, change: Cha
     and booking.ticket_follows()
     and booking.starts_right()
     and booking.remembers_return()
-    and booking.keeps_right_place(others_wait: @has_waiting(id.0))
+    and booking.keeps_right_place()
     and @accounts.differs_only_at(before.accounts, id)
     and @groups.differs_only_at(before.groups, id.0)
+}
+
+// Whether a kept place has followed the pace of its group, which no idle account has a part in.
+pub spec fn Roster.pace_follows(self, before: Roster, id: AccountId, change: Change) -> Bool {
+  opaque
+  booking = @booking(before, id, change)
+  every setter: AccountId {
+    if setter.0 == id.0 and before.sets_pace(setter) {
+      old_pace = before.account(setter).position
+      follows_first = every first: AccountId {
+        if first.0 == id.0 and @is_first(first) {
+          booking.keeps_pace(@account(first).position - old_pace, others_wait: true)
+        }
+      }
+
+      follows_first
+        and (@has_waiting(id.0)
+          or booking.keeps_pace(booking.account.position - old_pace, others_wait: false))
+    }
+  }
 }
 
 // **No saved credit,** put without the floor. An account that joins is no lower than whoever was

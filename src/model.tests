@@ -132,23 +132,32 @@ fn Model.find_absent(self, group: Str) -> Size? {
   @parties.find_where(party => party.group == group and party.left is not none)
 }
 
-// Time that a job has just had recorded.
-data Spell { job: ModelJob, from: Int, until: Int }
+// Time that a job has just had recorded, and the pace of each of its owners' groups before that.
+data Spell { job: ModelJob, from: Int, until: Int, paces: [Int; 2] }
+
+fn Model.pace(self, group: Str) -> Int {
+  running = @parties.filter(party => party.group == group and @count(party, "running") > 0)
+  @least_served(group)?.position()
+    else running.map(party => party.position()).max()
+    else panic("a job is running")
+}
 
 fn Model.raise_floors(edit self, customer: Str, spell: Spell? = none) {
-  for group in ["", customer] {
+  for i, group in ["", customer] {
     highest = @parties.filter(party => party.group == group).map(party => party.position()).max()
     level = @least_served(group)?.position() else highest else 0
-    rise = max(level - (@floors.get(group) else 0), 0)
-    @floors.get_or_insert(group, 0) += rise
+    floor = max(level, @floors.get(group) else 0)
+    @floors[group] = floor
 
     // An absent party is owed nothing for time that passed while it was away.
     absent = @find_absent(group) else continue
-    Spell { job, from, until } = spell else continue
+    Spell { job, from, until, paces } = spell else continue
     left = @parties[absent].left else panic("it's absent")
     away_from = if @least_served(group) is none { left - 1_000 } else { left + 1_000 }
-    weight = @parties[@owners(job)[if group == "" { 0 } else { 1 }]].weight
-    @parties[absent].own_floor += min(rise, max(until - max(from, away_from), 0) * 1_000 / weight)
+    owner = copy @parties[@owners(job)[i]]
+    advance = max((@least_served(group) else owner).position() - paces[i], 0)
+    rise = min(advance, max(until - max(from, away_from), 0) * 1_000 / owner.weight)
+    @parties[absent].own_floor = min(@parties[absent].own_floor + rise, floor)
   }
 }
 
@@ -214,6 +223,7 @@ fn Model.serve(edit self, at: Size) {
 
 fn Model.record(edit self, index: Size, until: Int) -> Spell {
   run = copy @runs[index]
+  paces = [@pace(""), @pace(@jobs[run.job].customer)]
   added = max(max(until - run.started, 1) - run.time, 0)
   @runs[index].time += added
   for at in @owners(@jobs[run.job]) {
@@ -230,7 +240,7 @@ fn Model.record(edit self, index: Size, until: Int) -> Spell {
   }
 
   from = run.started + run.time
-  Spell { job: @jobs[run.job], from, until: from + added }
+  Spell { job: @jobs[run.job], from, until: from + added, paces }
 }
 
 fn Model.end(edit self, index: Size, outcome: Str, at: Int) {

@@ -15,7 +15,10 @@ pub const all_customers = ""
 pub fn customer_id(owner: Owner) -> AccountId { (all_customers, owner.customer) }
 pub fn user_id(owner: Owner) -> AccountId { (owner.customer, owner.user) }
 
-pub data AccountIndexes { line: store.Index<(Text, Service, Int)> }
+pub data AccountIndexes {
+  line: store.Index<(Text, Service, Int)>,
+  running: store.Index<(Text, Service)>,
+}
 
 pub AccountIndexes is store.Indexes<AccountId, Account> {
   fn add_keys(edit self, id: AccountId, account: Account) {
@@ -23,6 +26,8 @@ pub AccountIndexes is store.Indexes<AccountId, Account> {
       (service, ticket) = account.place_in_line()
       @line.add((id.0, service, ticket))
     }
+
+    if account.totals.running > 0 { @running.add((id.0, account.position)) }
   }
 }
 
@@ -97,6 +102,22 @@ pub fn Roster.first_in_line(self, group: Text) -> AccountId? {
   first
 }
 
+// Returns the account that a kept place has to keep pace with.
+fn Roster.pacesetter(self, group: Text) -> AccountId? {
+  claim if result is some(id) {
+    id.0 == group and @sets_pace(id)
+  } else {
+    every id: AccountId { id.0 != group or not @sets_pace(id) }
+  }
+
+  @first_in_line(group)
+    else @accounts.all_by(it => it.running).under(group).reversed().limit(1).keys().first()
+}
+
+fn Roster.found_account(self, id: AccountId) -> Account {
+  @accounts.get(id) else panic("it was just found")
+}
+
 pub fn Roster.group(self, name: Text) -> Group { @groups.get(name) else Group() }
 
 pub fn Roster.book(edit self, id: AccountId, change: Change) {
@@ -108,6 +129,7 @@ pub fn Roster.book(edit self, id: AccountId, change: Change) {
   claim @account(id).place_follows((old self).account(id))
   claim @shares_follow(old self, id, change)
   claim if (old self).is_valid() { @line_follows(old self, id, change) }
+  claim if (old self).is_valid() { @pace_follows(old self, id, change) }
   claim if (old self).is_valid() { @is_valid() and @gives_no_head_start(old self, id, change) } by {
     lines_stay_right(old self, self, id, change)
     shares_stay_right(old self, self, id, change)
@@ -122,6 +144,7 @@ pub fn Roster.set_weight(edit self, id: AccountId, weight: Weight) {
   claim @account(id).weight == weight and @account(id).place_follows((old self).account(id))
   claim @shares_follow(old self, id, Change {})
   claim if (old self).is_valid() { @line_follows(old self, id, Change {}) }
+  claim if (old self).is_valid() { @pace_follows(old self, id, Change {}) }
   claim if (old self).is_valid() { @is_valid() } by {
     lines_stay_right(old self, self, id, Change {})
     shares_stay_right(old self, self, id, Change {})
@@ -138,10 +161,12 @@ fn Roster.update(
   make_edit: fn(edit Group, edit Account),
 ) {
   var group = @group(id.0), account = @accounts.get(id) else Account()
+  old_pace = @pacesetter(id.0).map(key => @found_account(key).position)
   make_edit(edit group, edit account)
   @accounts.put(id, account)
 
-  first = @first_in_line(id.0).map(key => @accounts.get(key) else panic("it was just found"))
-  group.raise_floor(first, account, change)
+  first = @first_in_line(id.0).map(key => @found_account(key))
+  group.raise_floor(first)
+  if old_pace is some(pace) { group.keep_pace(pace, first, account, change) }
   @groups.put(id.0, group)
 }
