@@ -16,7 +16,10 @@ pub fn run(
   now: Moment,
   policy: Policy,
 ) -> Text? {
-  claim if succeeds { state.keeps_books(old state) }
+  claim if succeeds {
+    state.keeps_books(old state) and state.keeps_history(old state)
+  }
+
   claim if succeeds {
     state.stays_valid(old state) and state.places_follow(old state)
   }

@@ -158,6 +158,21 @@ pub spec fn State.only_charges(self, before: State) -> Bool {
   @customers.only_charges(before.customers) and @users.only_charges(before.users)
 }
 
+// Whether no job or attempt has been removed, no attempt that had ended has changed, and the count
+// of ready jobs has followed the jobs. If each step of a change does this, so does the change.
+pub spec fn State.keeps_history(self, before: State) -> Bool {
+  jobs_stay = every id: JobId { before.jobs.row(id) is none or @jobs.row(id) is not none }
+  attempts_stay = every id: AttemptId {
+    if before.attempts.row(id) is some(was) {
+      @attempts.row(id) is some(attempt) and (was.outcome is none or attempt == was)
+    }
+  }
+
+  ready_added = @jobs.sum_change(before.jobs, job => ready_count(job))
+
+  jobs_stay and attempts_stay and ready_added == @ready_jobs - before.ready_jobs
+}
+
 // Whether all that has happened to the jobs and attempts is that finished jobs have been removed,
 // and attempts of theirs.
 pub spec fn State.only_forgets(self, before: State) -> Bool {

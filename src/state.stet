@@ -65,7 +65,7 @@ pub fn State.put(
   now: Moment,
   policy: Policy,
 ) -> JobId? {
-  claim if succeeds { @keeps_books(old self) }
+  claim if succeeds { @keeps_books(old self) and @keeps_history(old self) }
   claim if succeeds { @stays_valid(old self) and @places_follow(old self) }
   claim if succeeds { @keeps_leases(old self, now) }
 
@@ -157,7 +157,7 @@ pub fn State.deliver(edit self, now: Moment, lease: Lease) -> Delivery? {
 // Renews a lease, and records the time so far, so that a long job counts against its owner while it
 // runs. Returns that time.
 pub fn State.touch(edit self, id: AttemptId, now: Moment, lease: Lease) -> Ms {
-  claim if succeeds { @keeps_books(old self) }
+  claim if succeeds { @keeps_books(old self) and @keeps_history(old self) }
   claim if succeeds { @stays_valid(old self) and @places_follow(old self) }
   claim succeeds == (old self).is_held_at(id, now)
   claim if succeeds { @is_held_until(id, now + lease) }
@@ -178,7 +178,7 @@ fn State.record(edit self, id: AttemptId, before: Attempt, now: Moment) -> Ms {
 
 // Returns the time recorded. A repeat changes nothing, so a worker that got no reply can ask again.
 pub fn State.end_attempt(edit self, id: AttemptId, outcome: Outcome, now: Moment) -> Ms {
-  claim if succeeds { @keeps_books(old self) }
+  claim if succeeds { @keeps_books(old self) and @keeps_history(old self) }
   claim if succeeds { @stays_valid(old self) and @only_charges(old self) }
 
   // The worker that holds a job can end its attempt, and nobody else can.
@@ -256,7 +256,7 @@ fn State.recording_lags(edit self, time: Moment) -> Bool {
 // Records a batch of running time, if ending this attempt calls for it. Returns false if there's
 // more to record first.
 pub fn State.prepare_to_end(edit self, id: AttemptId, arrived: Moment, now: Moment) -> Bool {
-  claim @keeps_books(old self)
+  claim @keeps_books(old self) and @keeps_history(old self)
   claim @stays_valid(old self) and @only_charges(old self)
   claim @keeps_leases(old self, now)
 
@@ -275,7 +275,7 @@ pub fn State.prepare_to_end(edit self, id: AttemptId, arrived: Moment, now: Mome
 // Records a batch of running time, so that a new weight won't apply to it. Returns false if the
 // weight has to wait for a later change.
 pub fn State.prepare_for_weight(edit self, arrived: Moment, now: Moment) -> Bool {
-  claim @keeps_books(old self)
+  claim @keeps_books(old self) and @keeps_history(old self)
   claim @stays_valid(old self) and @only_charges(old self)
   claim @keeps_leases(old self, now)
   claim if result {
@@ -290,7 +290,7 @@ pub fn State.prepare_for_weight(edit self, arrived: Moment, now: Moment) -> Bool
 // Records the time so far of one batch of running attempts, starting with those that lag most. It
 // renews no lease.
 fn State.record_running(edit self, now: Moment) {
-  claim @keeps_books(old self)
+  claim @keeps_books(old self) and @keeps_history(old self)
   claim @stays_valid(old self) and @only_charges(old self)
   claim @keeps_leases(old self, now)
 
@@ -300,7 +300,7 @@ fn State.record_running(edit self, now: Moment) {
 }
 
 fn State.record_or_expire(edit self, id: AttemptId, now: Moment) {
-  claim @keeps_books(old self)
+  claim @keeps_books(old self) and @keeps_history(old self)
   claim @stays_valid(old self) and @only_charges(old self)
   claim @keeps_leases(old self, now)
 
@@ -356,7 +356,7 @@ fn State.end_delay(edit self, id: JobId, job: Job) {
 // The attempt is timed to its deadline and not to now, so an outage costs one lease at most.
 fn State.expire(edit self, id: AttemptId, deadline: Moment) {
   proved require @jobs.row(id.0)?.stage is some(:running(_))
-  claim @keeps_books(old self)
+  claim @keeps_books(old self) and @keeps_history(old self)
   claim @stays_valid(old self) and @only_charges(old self)
   claim @jobs.differs_only_at(old @jobs, id.0)
 
