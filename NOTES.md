@@ -10,8 +10,23 @@
 - **Who is a newcomer level with, if those who are waiting aren't level?** The least served of them,
   so that it isn't put behind. Like that one, it then goes ahead of a customer that has had more,
   by all that that one was owed, even if that one has a single job and leaves. README.md has a case
-  that gives 41 turns in a row. Rule 3's limit of a second thus holds against the least served, but
-  not against the others. If the rule means them too, the way that newcomers start has to change.
+  that gives 41 turns in a row. One that holds a job with nothing ready gains in the same way. So
+  rule 3 holds against the least served, but not against the others. One line can't make it level
+  with both. Starting its later jobs level with the most served would keep rule 3, but it would then
+  wait while the least served catches up, against rule 7.
+- **Should every newcomer's first job go ahead of a steady customer?** It does. So for as long as
+  there's always a new customer in line, a steady one that's a job ahead gets nothing, against rule
+  7. The same goes for users. The alternative is a floor that rises with all the time that's used,
+  and then a newcomer's first job would sometimes wait longer.
+- **Should the floor fall after a refund?** It doesn't. If high estimates made an account look
+  caught up, and its jobs were short, a newcomer waits until it really has caught up. Lowering the
+  floor would end that wait, but give more newcomers the credit in the question before last.
+- **Should a higher weight shrink a debt?** It doesn't. One that ran a ten-second job at weight 1,
+  beside a rival of weight 7, waits 70 seconds even if it's then given 7 too. So set a new
+  customer's weight before its first job.
+- **May one customer's users take all the room for accounts?** They can, unless `--max-users` is set
+  to suit the memory. At 64 MB, about 100,000 users with long names do it, and every new customer is
+  refused from then on. The alternatives are a lower default, or forgetting idle users' totals.
 
 ## Settled questions
 SPEC.md is a brief that leaves these open. The owner has confirmed each answer.
@@ -29,6 +44,8 @@ SPEC.md is a brief that leaves these open. The owner has confirmed each answer.
   workers are taken to be the operator's own services.
 
 ## Rules that must always hold
+The open questions give the known cases in which rules 3 and 7 aren't kept.
+
 1. The next job goes to the least served customer for its weight, and then to that customer's least
    served user.
 2. No worker waits while an eligible job is ready.
@@ -66,7 +83,7 @@ SPEC.md is a brief that leaves these open. The owner has confirmed each answer.
   owed for each job that's running.
 - One that joins the line while another's place is kept gets its first job as if level with that
   place, whether or not it has jobs running. Its later jobs start from the floor as it was when it
-  joined, unless the other has returned by then, in which case the two stay level.
+  joined. If the other has returned by then, they start from the floor that it returned to.
 - A new weight applies to time that passes from then on, to within a second for each running job.
 - A retry goes ahead of its user's later jobs.
 - Each share in a report is rounded to the nearest millisecond, so their sum may be off by that

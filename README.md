@@ -51,6 +51,8 @@ with nothing below a space except tabs.
 In a report, `used` is the time received, and `share` is its weighted share: whenever time is
 recorded, it's divided by weight among those who have a job ready or running. `ahead` is `used` less
 `share`, and `charged` is `used` plus what's left of running attempts' estimates. The rest count jobs.
+Running jobs are recorded to within a second before anyone comes, goes idle or gets a weight, so
+shares don't depend on `TOUCH`. NOTES.md has two exceptions, at the end of a lease.
 
 Any other reply is `ERR` and one of these words:
 
@@ -85,7 +87,8 @@ Any other reply is `ERR` and one of these words:
   nothing running or another's job is delivered. If it puts a job before then, it keeps what it's
   owed from waiting, and is served until it has caught up. So put a workflow's next step before you
   acknowledge the current one. Holding a job with nothing ready doesn't add to what's owed, beyond
-  the same second for each running job.
+  the same second for each running job. That's measured against whoever is first in line, or if
+  nobody is, the most served of those with a job running. It can still gain on the others.
 - **Retries.** After a `FAIL`, or a lease that ran out, a job is delayed for a second. That doubles
   with each failure, up to an hour. So a job may run more than once.
 
@@ -110,7 +113,9 @@ earlier version saved. Here's what is proved for each rule in NOTES.md, and wher
 3. **No saved credit.** After every change, the floor has reached whoever is first in line, or the
    highest account if nobody is waiting, and it rises no further. An account that joins the line
    starts at the floor, or where it was if that's higher. Or it starts no lower than a kept place,
-   and is lifted to the floor when it's first served. Or it returns to its own place, as in rule 7.
+   and is lifted when it's first served to the floor that it joined under, or to a lower one if a
+   return has lowered the floor since. Or it returns to its own place, as in rule 7. Joining never
+   lifts it past a kept place. None of this limits its lead over anyone but the first in line.
    A refund never lowers its settled time, and an idle account gains no share. All of that is about
    recorded time. That at most a second of each running job is unrecorded when an account joins is
    only tested, as is the number of turns that a newcomer then gets.
@@ -123,19 +128,21 @@ earlier version saved. Here's what is proved for each rule in NOTES.md, and wher
    and is never removed until it's finished. It's only finished by an attempt that's done or dropped.
    A running job has exactly one running attempt, and any other job has none. Touching or ending
    an attempt is allowed just while it's running and its lease hasn't run out, apart from repeating
-   the way that it ended. Neither the timer nor a `PUT` ends a lease early, for which the timer
-   checks what its index finds on every call. That leases and delays do end, and that accepted jobs
-   survive a crash, are only tested.
+   the way that it ended. Neither the timer nor recording running time ends a lease early, for which
+   the timer checks what its index finds on every call. That leases and delays do end, and that
+   accepted jobs survive a crash, are only tested.
 6. **Shares add up.** Time is divided by weight among the accounts that have a job ready or running
    when it's recorded. The shares of all the customers, or of one customer's users, add up to the
    time that they received. For each account, the sum can be off by half a millisecond, and short by
-   a trillionth of that time. Writing the figures into a report's pages is only tested.
+   a trillionth of that time. That time is recorded before those accounts or their weights change is
+   only tested, as is writing the figures into a report's pages.
 7. **Workflows.** A place is kept from the delivery of an account's last ready job until it returns,
    goes idle or misses a delivery, and at no other time. On its return, it's lifted no higher than
-   that place's own floor. That starts where the account was, and rises with the group's floor by
-   no more than the time recorded for its absence. The absence counts from a second after the
-   delivery if others are waiting, and from a second before if not. That this adds up to its
-   weighted share is only tested, among up to four rivals.
+   that place's own floor. That starts where the account was, and rises as whoever is first in line
+   advances, or if nobody is, the highest account with a job running. It rises by no more than the
+   time recorded for its absence, and never past the group's floor. The absence counts from a second
+   after the delivery if others are waiting, and from a second before if not. That this adds up to
+   its weighted share is only tested, among up to four rivals, and NOTES.md has cases where it doesn't.
 
 The rest is only tested, against a plain model, by simulated races, crashes and disk faults, and on
 the built server. That includes retries, quotas and the protocol.

@@ -343,3 +343,44 @@ test "one that was level when it took its last job still is, whatever a third ac
   // Zeta wins the tie, and may be owed a second of each of acme's jobs.
   expect 1 <= contest.turns_in_a_row(:zeta) <= 1 + jobs_each
 }
+
+// ## Open questions
+// These pin the cases in NOTES.md, where rules 3 and 7 aren't kept. They don't say what's right.
+
+test "holding a job gains as much on a busy account as one that's kept waiting does" {
+  var contest = Contest(each(Level.all))
+  contest.put(:acme, 5)
+  running = contest.bench.take_jobs(4)
+  for rival in [Rival.zeta, :beta] { contest.put(rival, 1) }
+  held = contest.bench.take_jobs(1)
+  contest.bench.wait(10s)
+  contest.put(:zeta, 50)
+  contest.bench.acknowledge(running + held)
+  expect contest.run_job() == :beta
+  expect contest.turns_in_a_row(:zeta) == 30
+}
+
+test "a steady customer waits for as long as a new one is always in line" {
+  var bench = Bench.new()
+  bench.put_jobs("acme ann", 2, 1_000)
+  bench.put_jobs("new0 ann", 1, 1_000)
+  expect bench.work(1) == ["acme/ann"]
+  for i in 0..30 {
+    bench.put_jobs("new{i + 1} ann", 1, 1_000)
+    expect bench.work(1) == ["new{i}/ann"]
+  }
+}
+
+test "a newcomer waits for an account that a refund has left below the floor" {
+  var bench = Bench.new()
+  bench.put_jobs("acme ann", 1, 20_000)
+  _ = bench.work(1)
+  bench.put_jobs("beta ann", 2, 25_000)
+  bench.put_jobs("acme ann", 30, 1_000)
+  _ = bench.work(1)
+  running = bench.take_jobs(2)
+  bench.wait(1s)
+  bench.acknowledge(running)
+  bench.put_jobs("zeta ann", 1, 1_000)
+  expect bench.work(26).find("zeta/ann") == 25
+}
