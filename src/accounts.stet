@@ -372,7 +372,6 @@ fn Group.deferred_floor(self, account: Account) -> Service {
 
 fn Group.serve(edit self, edit account: Account, now: Moment) {
   if account.is_provisional { account.lift_to(@deferred_floor(account)) }
-
   account.is_provisional = false
 
   (ticket, position) = (account.ticket, account.position)

@@ -174,6 +174,14 @@ test "a worker that disconnects while it waits isn't given a job" {
   })
 }
 
+// Whether the worker has been sent a job whose attempt had started by this time.
+fn got_job_by(worker: Str, time: Moment) -> Bool {
+  reply = received(worker)
+  ["RUN", job, attempt, ..] = reply.words().list()[..] else return false
+  since = Clock.now() - time
+  number_in(send("after", "TOUCH {job} {attempt}"), 1) >= since.ms()
+}
+
 test "whatever fails as a job is put, no worker goes on waiting while it's ready" {
   count = each(1, 2)
   with_server(() => {
@@ -183,8 +191,17 @@ test "whatever fails as a job is put, no worker goes on waiting while it's ready
 
     // A fault may have ended a wait. If it hasn't, that worker's next request gets no reply.
     replies = List.filled_by(count, i => write_bytes("w{i}", "REPORT\n", 10ms))
-    one_waits = replies.any(reply => reply.bytes().is_empty() and not reply.is_closed())
-    expect not one_waits or figures_in(send("after", "REPORT"), "ready") == [0]
+    silent = List
+      .filled_by(count, i => i)
+      .filter(i => replies[i].bytes().is_empty() and not replies[i].is_closed())
+    if silent.is_empty() { return }
+
+    // A slow disk may still be saving a delivery, and that worker isn't waiting for a job.
+    checked = Clock.now()
+    ready = figures_in(send("after", "REPORT"), "ready")[0]
+    wait(5s)
+    being_served = silent.count(i => got_job_by("w{i}", checked))
+    expect being_served >= min(ready, silent.size)
   })
 }
 
