@@ -20,7 +20,7 @@
   and then a newcomer's first job would sometimes wait longer.
 - **Should the floor fall after a refund?** It doesn't. If high estimates made an account look
   caught up, and its jobs were short, a newcomer waits until it really has caught up. Lowering the
-  floor would end that wait, but give more newcomers the credit in the question before last.
+  floor would end that wait, but more newcomers would inherit what another is owed.
 - **Should a higher weight shrink a debt?** It doesn't. One that ran a ten-second job at weight 1,
   beside a rival of weight 7, waits 70 seconds even if it's then given 7 too. So set a new
   customer's weight before its first job.

@@ -84,10 +84,15 @@ fn work(edit client: Connection) -> List<Int> {
   }
 }
 
-fn check_report(edit client: Connection, used: Int) {
+fn check_report(edit client: Connection, acknowledged: Int) {
+  // The import's first job is still held, and its time was recorded as other users went idle.
+  reply = ask(edit client, "ATTEMPT 1 1")
+  held = reply.strip_prefix("OK running 1000 ")?.to_int() else panic("got {reply}")
+  (used, charged) = (acknowledged + held, acknowledged + max(held, 1_000))
+
   check(ask(edit client, "REPORT") == "OK 2", "there are two customers")
   words = next_line(edit client).words().map(word => copy word)
-  for figure in ["used={used}", "charged={used + 1_000}", "ready=0", "running=1"] {
+  for figure in ["used={used}", "charged={charged}", "ready=0", "running=1"] {
     check(words.has(figure), "the import has {figure}")
   }
 }
