@@ -1,0 +1,119 @@
+// What a steady account gets while newcomers keep coming, and how long those newcomers wait. These
+// tests look only at replies.
+import ./bench { Bench }
+
+// The rivals are either customers or one customer's users.
+type Level = customers | users
+
+// Steady's jobs are all there from the start, or each is put just before it acknowledges the last.
+type Supply = all_at_once | before_ack
+
+type Stream {
+  bench: Bench = Bench.new(),
+  level: Level,
+  supply: Supply = :all_at_once,
+  newcomers: Size = 0,
+
+  // The newcomers that have a job ready, and how many TAKEs each has seen.
+  in_line: Map<Text, Int> = Map(),
+  longest_wait: Int = 0,
+}
+
+fn Stream.owner(self, name: Str) -> Text {
+  if @level is :customers { "{name} ann" } else { "firm {name}" }
+}
+
+fn Stream.put(edit self, name: Str, count: Size, ms: Size = 1_000) {
+  @bench.put_jobs(@owner(name), count, ms)
+}
+
+fn Stream.set_weight(edit self, name: Str, weight: Int) {
+  account = if @level is :customers { copy name } else { "firm {name}" }
+  expect @bench.send("WEIGHT {account} {weight}") == "OK"
+}
+
+// Has newcomers put one job each, until this many of them have one ready.
+fn Stream.top_up(edit self, count: Size, ms: Size = 1_000) {
+  while @in_line.size < count {
+    @newcomers += 1
+    @put("new{@newcomers}", 1, ms)
+    @in_line["new{@newcomers}"] = 0
+  }
+}
+
+data Job { name: Text, id: Text, ends: Moment, ms: Size }
+
+fn Stream.start_job(edit self) -> Job {
+  held = @bench.take_job()
+  name = held.owner.trim_prefix("firm ").trim_suffix(" ann")
+  for waiting in @in_line.keys() { @in_line.increment(waiting) }
+  @longest_wait = max(@longest_wait, @in_line.values().max() else 0)
+  @in_line.swap_remove(name)
+  Job { name, id: held.id, ends: @bench.now + held.ms * 1ms, ms: held.ms }
+}
+
+fn Stream.run_until_end(edit self, job: Job) {
+  while job.ends - @bench.now > 20s {
+    @bench.wait(20s)
+    expect @bench.send("TOUCH {job.id}").starts_with("OK")
+  }
+
+  @bench.wait(job.ends - @bench.now)
+  if job.name == "steady" and @supply is :before_ack { @put("steady", 1, job.ms) }
+}
+
+fn Stream.acknowledge(edit self, job: Job) { expect @bench.send("ACK {job.id}").starts_with("OK") }
+
+// Has one worker run this many jobs, with this many newcomers in line at each TAKE. Returns whose
+// they were.
+fn Stream.run(edit self, deliveries: Size, in_line: Size, ms: Size = 1_000) -> List<Text> {
+  List.filled_by(deliveries, _ => {
+    @top_up(in_line, ms)
+    job = @start_job()
+    @run_until_end(job)
+    @acknowledge(job)
+    job.name
+  })
+}
+
+fn turns(order: [Text], name: Str) -> Size { order.count(each => each == name) }
+
+test "a steady account gets its share of a stream, and no newcomer waits long" {
+  set_time_limit(120s)
+  var stream = Stream { level: each(Level.all), supply: each(Supply.all) }
+  stream.put("steady", if stream.supply is :all_at_once { 200 } else { 1 })
+  expect 20 <= turns(stream.run(100, in_line: 2), "steady") <= 40
+  expect stream.longest_wait <= 6
+
+  // It hasn't been left with a credit or a debt.
+  stream.put("zeta", 50)
+  order = stream.run(12, in_line: 0)
+  expect turns(order, "steady") >= 4 and turns(order, "zeta") >= 4
+}
+
+test "a steady account with a higher weight gets more of a stream" {
+  var stream = Stream { level: each(Level.all) }
+  stream.set_weight("steady", 9)
+  stream.put("steady", 200)
+  expect 35 <= turns(stream.run(100, in_line: 2), "steady") <= 90
+}
+
+test "a steady account that starts out ahead of a stream waits, but not forever" {
+  var stream = Stream { level: each(Level.all) }
+  stream.put("steady", 1, 10_000)
+  stream.put("steady", 199)
+  expect stream.run(1, in_line: 1) == ["steady"]
+  order = stream.run(100, in_line: 2)
+  expect turns(order[..5], "steady") == 0 and turns(order, "steady") >= 10
+}
+
+test "a newcomer doesn't wait while an import catches up on another's long job" {
+  (weight, ms, takes) = each((1, 1_000, 4), (1_000, 1_000, 4), (1, 100, 15))
+  var stream = Stream { level: each(Level.all) }
+  stream.set_weight("acme", weight)
+  stream.put("gamma", 1, 60_000)
+  stream.put("acme", 200, ms)
+  expect stream.run(1, in_line: 0) == ["gamma"]
+  stream.put("zeta", 1)
+  expect stream.run(takes, in_line: 0).has("zeta")
+}
