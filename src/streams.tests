@@ -41,15 +41,15 @@ fn Stream.top_up(edit self, count: Size, ms: Size = 1_000) {
   }
 }
 
-data Job { name: Text, id: Text, ends: Moment, ms: Size }
+data Job { name: Text, id: Text, ends: Moment, ms: Size, is_first: Bool }
 
 fn Stream.start_job(edit self) -> Job {
   held = @bench.take_job()
   name = held.owner.trim_prefix("firm ").trim_suffix(" ann")
   for waiting in @in_line.keys() { @in_line.increment(waiting) }
   @longest_wait = max(@longest_wait, @in_line.values().max() else 0)
-  @in_line.swap_remove(name)
-  Job { name, id: held.id, ends: @bench.now + held.ms * 1ms, ms: held.ms }
+  is_first = @in_line.swap_remove(name) is not none
+  Job { name, id: held.id, ends: @bench.now + held.ms * 1ms, ms: held.ms, is_first }
 }
 
 fn Stream.run_until_end(edit self, job: Job) {
@@ -116,4 +116,114 @@ test "a newcomer doesn't wait while an import catches up on another's long job" 
   expect stream.run(1, in_line: 0) == ["gamma"]
   stream.put("zeta", 1)
   expect stream.run(takes, in_line: 0).has("zeta")
+}
+
+// ## Any stream
+
+type Few = Int where 1 <= it <= 4
+type Weight = Int where 1 <= it <= 9
+type Length = Int where 500 <= it <= 3_000
+
+// When newcomers put their jobs. At the last two, another's place is often being kept.
+type Arrival = before_take | after_take | before_ack
+
+data Load {
+  level: Level,
+  supply: Supply,
+  workers: Few,
+  in_line: Few,
+  arrival: Arrival,
+  has_second_steps: Bool,  // Whether each newcomer puts another job before its first ACK.
+  steady_ms: Length,
+  newcomer_ms: Length,
+}
+
+// Waits for a free worker if there's none, and has it take a job. Returns whose that is.
+fn Stream.deliver(edit self, load: Load, edit running: List<Job>) -> Text {
+  if running.size == load.workers {
+    next = running.remove(running.find_min_by(job => job.ends) else panic("none is running"))
+    @run_until_end(next)
+    if load.arrival is :before_ack { @top_up(load.in_line + 1, load.newcomer_ms) }
+    if load.has_second_steps and next.is_first { @put(next.name, 1, next.ms) }
+    @acknowledge(next)
+  }
+
+  @top_up(load.in_line, load.newcomer_ms)
+  job = @start_job()
+  running.push(job)
+  if load.arrival is :after_take { @top_up(load.in_line + 1, load.newcomer_ms) }
+  job.name
+}
+
+test "whatever the stream, a steady account keeps getting turns" (
+  load: Load,
+  weight: Weight,
+  first_ms: Length,
+) {
+  set_time_limit(120s)
+  var stream = Stream { level: load.level, supply: load.supply }, running = List<Job>()
+  stream.set_weight("steady", weight)
+  stream.put("steady", 1, first_ms)
+  if load.supply is :all_at_once { stream.put("steady", 3, load.steady_ms) }
+
+  // Its share is at least a 20th, and its jobs are at most six times as long as the others.
+  for _ in 0..4 {
+    var passed_over = 0
+    while stream.deliver(load, edit running) != "steady" {
+      passed_over += 1
+      expect passed_over <= 20 * 6
+    }
+  }
+}
+
+test "at equal weights, with jobs of up to a second, a steady account gets its share of a stream" (
+  drawn: Load,
+) {
+  set_time_limit(120s)
+  load = Load {
+    ..drawn,
+    steady_ms: 500 + drawn.steady_ms / 6,
+    newcomer_ms: 500 + drawn.newcomer_ms / 6,
+  }
+
+  var stream = Stream { level: load.level }, running = List<Job>()
+  stream.put("steady", 60, load.steady_ms)
+  for _ in 0..60 { _ = stream.deliver(load, edit running) }
+
+  // The report lists it last. It may be a turn behind, and have a job that isn't recorded yet.
+  ahead =
+    stream.bench.figures(if load.level is :customers { "REPORT" } else { "USERS firm" }, "ahead")
+  expect ahead[ahead.size - 1] >= -2_000
+}
+
+// ## Any wait
+
+type AnyWeight = Int where 1 <= it <= 1_000
+type Seconds = Int where 1 <= it <= 600
+
+test "however long they've waited, a newcomer waits for at most a second and a job of each rival's" (
+  level: Level,
+  weights: [AnyWeight; 3],
+  lengths: [Length; 3],
+  long_job: Seconds,
+  earlier: Few,
+) {
+  // Each rival is timed first, since a refund of a high estimate can add to a newcomer's wait.
+  var stream = Stream { level }
+  for i in 0..3 { stream.put("rival{i}", 1, lengths[i]) }
+  _ = stream.run(3, in_line: 0)
+
+  stream.put("gamma", 1, long_job * 1_000)
+  for i in 0..3 {
+    stream.set_weight("rival{i}", weights[i])
+    stream.put("rival{i}", 10, lengths[i])
+  }
+
+  _ = stream.run(earlier, in_line: 0)
+  stream.put("zeta", 1)
+  var waited = [0; 3]
+  while stream.run(1, in_line: 0)[0].strip_prefix("rival")?.to_int() is some(i) {
+    expect waited[i] <= 1_000
+    waited[i] += lengths[i]
+  }
 }
