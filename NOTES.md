@@ -1,29 +1,6 @@
 # Notes
 
 ## Open questions about the spec
-- **Is a customer that acknowledges its last job, and then puts the next, still owed anything?** No.
-  It may have a job ready whenever a worker asks, but it came back with nothing ready or running. A
-  workflow has to put its next step first.
-- **What if a customer holds a job with nothing ready, and no worker asks meanwhile?** It has missed
-  no turn, but mustn't save up credit. So for the first second it counts as waiting, if others are,
-  and after that it only keeps what it was owed.
-- **Who is a newcomer level with, if those who are waiting aren't level?** The least served of them,
-  so that it isn't put behind. Like that one, it then goes ahead of a customer that has had more,
-  by all that that one was owed, even if that one has a single job and leaves. README.md has a case
-  that gives 41 turns in a row. One that holds a job with nothing ready gains in the same way. So
-  rule 3 holds against the least served, but not against the others. One line can't make it level
-  with both. Starting its later jobs level with the most served would keep rule 3, but it would then
-  wait while the least served catches up, against rule 7.
-- **Should every newcomer's first job go ahead of a steady customer?** It does. So for as long as
-  there's always a new customer in line, a steady one that's a job ahead gets nothing, against rule
-  7. The same goes for users. The alternative is a floor that rises with all the time that's used,
-  and then a newcomer's first job would sometimes wait longer.
-- **Should the floor fall after a refund?** It doesn't. If high estimates made an account look
-  caught up, and its jobs were short, a newcomer waits until it really has caught up. Lowering the
-  floor would end that wait, but more newcomers would inherit what another is owed.
-- **Should a higher weight shrink a debt?** It doesn't. One that ran a ten-second job at weight 1,
-  beside a rival of weight 7, waits 70 seconds even if it's then given 7 too. So set a new
-  customer's weight before its first job.
 - **May one customer's users take all the room for accounts?** They can, unless `--max-users` is set
   to suit the memory. At 64 MB, about 100,000 users with long names do it, and every new customer is
   refused from then on. The alternatives are a lower default, or forgetting idle users' totals.
@@ -42,22 +19,41 @@ SPEC.md is a brief that leaves these open. The owner has confirmed each answer.
   attempts, and a worker is told which attempt it has.
 - **Who may connect?** Anyone who can reach the port, since the spec has no sign-in. Producers and
   workers are taken to be the operator's own services.
+- **Is a customer that acknowledges its last job, and then puts the next, still owed anything?** No.
+  That counts as going idle, so a workflow has to put its next step first.
+- **What if a customer holds a job with nothing ready, and no worker asks meanwhile?** For the first
+  second it counts as waiting, if others are, and after that it only keeps what it was owed.
+- **Who is a newcomer level with, if those who are waiting aren't level?** The least served of them,
+  apart from the extra wait in the next answer. So it may go ahead of one that has had more by as
+  much as the least served could, and so may one that holds a job. It doesn't have to wait while the
+  other catches up.
+- **Should every newcomer's first job go ahead of a steady customer?** No, since a stream of them
+  would starve it. That job may wait for up to a second more of each waiting rival's work, rounded
+  up to a whole job. Where that's too short to give the steady one its full share, it gets less.
+- **Should the floor fall after a refund?** No. If high estimates made an account look caught up,
+  and its jobs were short, it really is owed that time, and a newcomer waits until it has had it.
+- **Should a higher weight shrink a debt?** No, so a weight should be set before the first job.
 
 ## Rules that must always hold
-The open questions give the known cases in which rules 3 and 7 aren't kept.
-
 1. The next job goes to the least served customer for its weight, and then to that customer's least
    served user.
 2. No worker waits while an eligible job is ready.
-3. An idle customer or user can't save up credit to crowd out others later. Nobody gains credit, or
-   a share in the report, from time when it had no work, beyond a second for each job that was
-   running when it came.
+3. An idle customer or user can't save up credit. It comes back no better off than the least served
+   of those who are waiting or have a kept place, and the report gives it no share of time when it
+   had no work. Both hold to within a second for each job that was running when it came. It may
+   still go ahead of one that has had more, by as much as the least served could, and so may one
+   that holds a job with nothing ready.
 4. Time charged equals the time recorded for attempts exactly, including attempts that failed.
    Nobody is charged twice for one attempt.
 5. A job that was accepted is never lost, and only one worker holds it at a time.
 6. The shares in a report add up to the time that was received.
-7. A customer or user that always has a job ready or running, and has one ready whenever a worker is
-   given a job, gets its weighted share, however few it keeps queued.
+7. A customer or user that always has a job ready is never starved by newcomers. Nor is one that
+   puts each job before it acknowledges the last. Among rivals that always have a job ready too, it
+   gets its weighted share to within a few jobs, however few it keeps queued. For that, it has to
+   have one ready whenever a worker is given a job, and never go over a second with none ready while
+   others' jobs run. It may get less while newcomers keep coming, if jobs take over a second or
+   weights differ. It also waits while others go ahead as rule 3 allows, and until it has paid off a
+   debt at the weight that it had then.
 
 ## Other rules that a user would notice
 - An attempt is timed from delivery to its end on the server's wall clock, and counts for at least
@@ -81,9 +77,13 @@ The open questions give the known cases in which rules 3 and 7 aren't kept.
 - A user's place is only lost to a delivery for another user of the same customer.
 - If nobody else is waiting, an account whose place is kept can lose up to a second of what it's
   owed for each job that's running.
+- A newcomer's extra wait applies to any account that joins the line with nothing running, even for
+  a retry. It's at most a second of each rival's work at any weights, and a kept place counts as a
+  rival. There's none if nobody is waiting.
 - One that joins the line while another's place is kept gets its first job as if level with that
-  place, whether or not it has jobs running. Its later jobs start from the floor as it was when it
-  joined. If the other has returned by then, they start from the floor that it returned to.
+  place, apart from that wait, whether or not it has jobs running. Its later jobs start from the
+  floor as it was when it joined. If the other has returned by then, they start from the floor that
+  it returned to.
 - A new weight applies to time that passes from then on, to within a second for each running job.
 - A retry goes ahead of its user's later jobs.
 - Each share in a report is rounded to the nearest millisecond, so their sum may be off by that

@@ -39,7 +39,7 @@ on disk before its reply is sent, and requests can be sent without waiting for e
 | `ACK job attempt` | `OK time` | The job is done. |
 | `FAIL job attempt` | `OK time` | The job should be tried again. |
 | `DROP job attempt` | `OK time` | The job failed, and shouldn't be tried again. |
-| `WEIGHT customer [user] weight` | `OK` | Sets a weight from 1 to 1,000. It's 1 until then. |
+| `WEIGHT customer [user] weight` | `OK` | Sets a weight from 1 to 1,000. It's 1 until then. Set it before the first job. |
 | `JOB job` | `OK customer user stage attempts` | The stage is `ready`, `running`, `delayed`, `done` or `dropped`. |
 | `ATTEMPT job attempt` | `OK outcome estimate time` | The outcome is `running`, `done`, `failed`, `dropped` or `expired`. |
 | `REPORT [after]` | `OK n`, and n lines | Lists up to 500 customers by name. For the next page, give the last name. |
@@ -78,10 +78,19 @@ Any other reply is `ERR` and one of these words:
   those who are waiting, and the report gives it no share of the time that it was away. That's true
   to within a second of each job that was running when it came, whatever the lease is and whether or
   not the workers have sent `TOUCH`.
+- **A stream of newcomers** would hold that floor still. So one that was idle also starts no lower
+  than a tide, which rises with all the time that's used, divided by the weight of those who have
+  work. The tide stops a second's work past any account that's waiting or has a kept place. So a
+  newcomer waits for at most a second more of each rival's work, rounded up to a whole job, and an
+  account that always has a job ready keeps getting turns.
+- **With long jobs or a high weight,** that second is too short to give such an account its full
+  share. Say two newcomers have a job ready at every `TAKE`. If all jobs take a second, a steady
+  customer gets 33 of 100, which is its third. If they take ten seconds it gets 9, and with
+  one-second jobs at weight 9 it gets 47, where its share is 82.
 - **Coming while another is owed time.** A newcomer that's level with the least served is as far
   behind the rest as that one is, and is served until it has caught up, even if that one leaves. The
   limit of a second doesn't apply to this. Say acme holds four workers for ten seconds while one job
-  of beta's waits, and then zeta comes with 50 one-second jobs. After beta's job, zeta gets 40 or 41
+  of beta's waits, and then zeta comes with 50 one-second jobs. After beta's job, zeta gets 39 or 40
   in a row. Without beta, it would take turns with acme.
 - **Workflows.** When an account's last ready job is delivered, its place is kept until it has
   nothing running or another's job is delivered. If it puts a job before then, it keeps what it's
@@ -89,12 +98,15 @@ Any other reply is `ERR` and one of these words:
   acknowledge the current one. Holding a job with nothing ready doesn't add to what's owed, beyond
   the same second for each running job. That's measured against whoever is first in line, or if
   nobody is, the most served of those with a job running. It can still gain on the others.
+- **Weights.** Set a weight before the account's first job, since a higher weight doesn't shrink a
+  debt. One that ran a ten-second job at weight 1, beside a rival of weight 7, waits 70 seconds even
+  if it's then given 7 too.
 - **Retries.** After a `FAIL`, or a lease that ran out, a job is delayed for a second. That doubles
   with each failure, up to an hour. So a job may run more than once.
 
 ## What's proved and what's tested
 The proofs take the libraries' word for how tables and waits behave, and don't rule out a panic,
-after which its change isn't saved. Those about floors, kept places, holders and shares start from
+after which its change isn't saved. Those about floors, tides, kept places, holders and shares start from
 an empty queue, and show that every change keeps the rule. Nothing checks them against data that an
 earlier version saved. Here's what is proved for each rule in NOTES.md, and where the proof stops.
 
@@ -114,8 +126,9 @@ earlier version saved. Here's what is proved for each rule in NOTES.md, and wher
    highest account if nobody is waiting, and it rises no further. An account that joins the line
    starts at the floor, or where it was if that's higher. Or it starts no lower than a kept place,
    and is lifted when it's first served to the floor that it joined under, or to a lower one if a
-   return has lowered the floor since. Or it returns to its own place, as in rule 7. Joining never
-   lifts it past a kept place. None of this limits its lead over anyone but the first in line.
+   return has lowered the floor since. Or it returns to its own place, as in rule 7. If it was idle
+   and the tide is higher, it starts there, and nothing else lifts it past a kept place as it joins.
+   None of this limits its lead over anyone but the first in line.
    A refund never lowers its settled time, and an idle account gains no share. All of that is about
    recorded time. That at most a second of each running job is unrecorded when an account joins is
    only tested, as is the number of turns that a newcomer then gets.
@@ -136,13 +149,20 @@ earlier version saved. Here's what is proved for each rule in NOTES.md, and wher
    time that they received. For each account, the sum can be off by half a millisecond, and short by
    a trillionth of that time. That time is recorded before those accounts or their weights change is
    only tested, as is writing the figures into a report's pages.
-7. **Workflows.** A place is kept from the delivery of an account's last ready job until it returns,
+7. **Steady accounts.** While anyone is waiting, the tide rises by all the time that's recorded, for
+   the weight of those who have work, and stops short only at a second's work past an account that's
+   waiting or has a kept place. It's never further than that past any of them. So an account that's
+   lifted above the floor as it joins is within a second's work of everyone who is waiting. That a
+   steady account then keeps getting turns, and how many, is only tested, with up to four workers
+   and five newcomers in line.
+
+   A place is kept from the delivery of an account's last ready job until it returns,
    goes idle or misses a delivery, and at no other time. On its return, it's lifted no higher than
    that place's own floor. That starts where the account was, and rises as whoever is first in line
    advances, or if nobody is, the highest account with a job running. It rises by no more than the
    time recorded for its absence, and never past the group's floor. The absence counts from a second
    after the delivery if others are waiting, and from a second before if not. That this adds up to
-   its weighted share is only tested, among up to four rivals, and NOTES.md has cases where it doesn't.
+   its weighted share is only tested, among up to four rivals, and rule 7 gives its limits.
 
 The rest is only tested, against a plain model, by simulated races, crashes and disk faults, and on
 the built server. That includes retries, quotas and the protocol.
@@ -153,5 +173,5 @@ the built server. That includes retries, quotas and the protocol.
 - **commands** and **report** carry out the requests. **state** has the tables and the steps in a
   job's life, and **rules** has what every change must keep.
 - **accounts** has the arithmetic of fair shares, and **roster** keeps accounts in line by it.
-- **holders**, **line**, **floors**, **shares** and **figures** have only the terms and lemmas for
+- **holders**, **line**, **floors**, **tides**, **shares** and **figures** have only the terms and lemmas for
   claims, and never run. The first is part of state, and the rest are parts of roster and accounts.

@@ -12,6 +12,9 @@ pub type Service = Int
 
 const micros_per_ms = 1_000
 
+// How much more of each rival's work a newcomer may wait for, so that newcomers can't starve it.
+const max_extra_wait: Ms = 1_000
+
 // Worker time in units so small that dividing it among a group loses nothing that a report shows.
 type FineTime = i128
 
@@ -100,6 +103,13 @@ pub fn Account.service(self) -> Service {
 // The waiting account with the lowest place is served next.
 pub fn Account.place_in_line(self) -> (Service, Int) { (@service(), @ticket) }
 
+// How high the tide may rise while the account waits.
+pub fn Account.tide_limit(self) -> Service { extra_wait_past(@position, @weight) }
+
+fn extra_wait_past(position: Service, weight: Weight) -> Service {
+  position + max_extra_wait * micros_per_ms / weight
+}
+
 // The worker time that its position stands for, in microseconds.
 spec fn Account.settled_time(self) -> Int {
   opaque
@@ -166,12 +176,16 @@ fn corrected(estimate: Ms?, duration: Ms) -> Ms {
 data KeptPlace {
   ticket: Int,  // Whose place it is.
   since: Moment,
-  position: Service,  // Where the account is now.
+  position: Service,       // Where the account is now.
+  weight: Weight = 1_000,  // Earlier versions didn't save this. The greatest is the safest guess.
 
   // The lowest position at which it can return. This starts where the account was, and rises with
   // the group's pace, so the account keeps what it was owed and doesn't add to it.
   floor: Service,
 }
+
+// Where the account would be if it returned now.
+fn KeptPlace.level(self) -> Service { max(@floor, @position) }
 
 // How much of a change's time passed while the account was out of line. The rest was recorded late.
 //
@@ -192,11 +206,15 @@ pub type Group {
   // served, so an account gains nothing by staying idle. It only falls when one returns to a place
   // that was kept for it.
   pub readonly floor: Service = 0,
+
+  // No idle account joins below this either. It rises with all the time that's used, since a stream
+  // of newcomers that each started at the floor would hold the floor still.
+  pub readonly tide: Service = 0,
   kept: KeptPlace? = none,
   floor_on_return: Service? = none,  // From a return to a kept place, until the next is kept.
   highest: Service = 0,              // The highest position of any account.
   tickets_issued: Int = 0,
-  active_weight: Size = 0,  // The sum of the accounts' active weights.
+  pub readonly active_weight: Size = 0,  // The sum of the accounts' active weights.
 
   // The share that an account of weight 1 would have if it had always been active. With this,
   // sharing out time doesn't have to visit every account.
@@ -229,9 +247,11 @@ pub fn Group.book(edit self, edit account: Account, change: Change) {
 
   claim account.position >= old account.position
 
-  // **Not put behind.** Joining never lifts an account past one whose place is kept.
+  // **Not put behind.** Joining never lifts an account past one whose place is kept, except that
+  // an idle one meets the tide.
   claim if joins and @kept is some(kept) {
     account.position <= max(old account.position, max(kept.floor, kept.position))
+      or (account.totals.running == 0 and account.position == @tide)
   }
 
   // **No lost credit.** One that returns to its kept place only has to meet that place's floor.
@@ -250,6 +270,12 @@ pub fn Group.book(edit self, edit account: Account, change: Change) {
   }
 
   claim account.weight == old account.weight and account.place_follows(old account)
+
+  claim account.totals.is_after((old account).totals, change) and @tide == old @tide
+  claim {
+    booking = Booking { old_group: old self, was: old account, change, group: self, account }
+    booking.shares_follow() and if booking.began_right() { booking.is_right() }
+  }
 
   was_waiting = account.is_waiting()
 
@@ -301,11 +327,40 @@ pub fn Group.keep_pace(
       and if change.used == 0 { kept.floor == was.floor }
   }
 
+  // Nothing else changes.
+  claim identical(self, Group { ..old self, kept: @kept })
+  claim if @kept is some(kept) {
+    (old @kept) is some(was) and kept == KeptPlace { ..was, floor: kept.floor }
+  }
+
+  claim if (old self).is_valid() {
+    Booking { old_group: old self, was: changed, change, group: self, account: changed }.keeps_pace(
+      (first_in_line?.position else changed.position) - old_pace,
+      others_wait: first_in_line is not none,
+    )
+  }
+
   if edit @kept is some(kept) {
     advance = (first_in_line?.position else changed.position) - old_pace
     absent = kept.time_absent(change, others_wait: first_in_line is not none)
     kept.floor += min(advance, @floor - kept.floor)
       .clamp(0, absent * micros_per_ms / changed.weight)
+  }
+}
+
+// Raises the tide by time that was used among this much weight, and to where accounts join, but
+// holds it back for a kept place and for the lowest limit of those in line. If there's nobody in
+// line, then nobody can be starved.
+pub fn Group.move_tide(edit self, used: Ms, weight: Size, line_limit: Service?) {
+  claim identical(self, Group { ..old self, tide: @tide })
+  spec free = (old self).free_tide(old @tide, used, weight, anyone_waits: line_limit is not none)
+  claim @tide == min(free, min(line_limit else free, @kept_a_second_on() else free))
+
+  if used > 0 { @tide += (used * micros_per_ms).ceil_div(weight) }
+  level = @level_to_join()
+  @tide = if line_limit is some(limit) { min(max(@tide, level), limit) } else { level }
+  if @kept is some(kept) {
+    @tide = min(@tide, extra_wait_past(kept.level(), kept.weight))
   }
 }
 
@@ -316,6 +371,8 @@ pub fn Group.set_weight(edit self, edit account: Account, weight: Weight) {
     each.weight = weight
     each.remainder = 0
   })
+
+  if @place_kept_for(account) is some(kept) { @kept = KeptPlace { ..kept, weight } }
 }
 
 // An account's weighted share of the time recorded while it was active, to the nearest millisecond.
@@ -350,18 +407,18 @@ fn Group.add_to_line(edit self, edit account: Account) {
   } else {
     @tickets_issued += 1
     account.ticket = @tickets_issued
+    if account.totals.running == 0 { account.lift_to(@tide) }
   }
 
-  // While a place is kept, nobody knows whether its account will return. So another starts level
-  // with it, in case it does, and is lifted to the floor at its first delivery, in case it didn't.
-  if @kept is some(kept) {
-    account.lift_to(min(@floor, max(kept.floor, kept.position)))
-  } else {
-    account.lift_to(@floor)
-  }
-
+  account.lift_to(@level_to_join())
   account.is_provisional = account.position < @floor
   account.floor_on_joining = @floor
+}
+
+// While a place is kept, nobody knows whether its account will return. So another starts level
+// with it, in case it does, and is lifted to the floor at its first delivery, in case it didn't.
+fn Group.level_to_join(self) -> Service {
+  if @kept is some(kept) { min(@floor, kept.level()) } else { @floor }
 }
 
 // The floor that a provisional account has to meet at its first delivery. The group's may have
@@ -378,7 +435,7 @@ fn Group.serve(edit self, edit account: Account, now: Moment) {
   @kept = if account.is_waiting() {
     none
   } else {
-    KeptPlace { ticket, since: now, position, floor: position }
+    KeptPlace { ticket, since: now, position, weight: account.weight, floor: position }
   }
 
   if @kept is not none { @floor_on_return = none }

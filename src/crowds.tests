@@ -57,9 +57,9 @@ fn Contest.turns_in_a_row(edit self, rival: Rival) -> Size {
 
 // ## Newcomers
 
-// NOTES.md has an open question about this.
+// Beta is owed 41 turns, and zeta starts a second after it.
 test "a newcomer goes as far ahead of a busy account as one that was kept waiting could" {
-  (beta_jobs, turns) = each((0, 1), (1, 41))
+  (beta_jobs, turns) = each((0, 1), (1, 40))
   var contest = Contest(each(Level.all))
   contest.put(:acme, 50)
   running = contest.bench.take_jobs(4)
@@ -77,7 +77,7 @@ type Seconds = Int where 0 <= it <= 4
 type Jobs = Int where 1 <= it <= 4
 
 // Acme has every worker, first by itself and then while beta waits. Then zeta comes.
-test "a newcomer takes turns with the least served, and is owed just what that one was" (
+test "a newcomer takes turns with the least served, and is owed a second less than that one" (
   level: Level,
   workers: Workers,
   alone: Seconds,
@@ -104,7 +104,9 @@ test "a newcomer takes turns with the least served, and is owed just what that o
 
   for turn in 0..owed {
     if turn < beta_jobs { expect contest.run_job() == :beta }
-    expect contest.run_job() == :zeta
+
+    // Zeta starts later by beta's share of the time that it waited, up to a second.
+    if turn > 0 or owed == 1 { expect contest.run_job() == :zeta }
   }
 
   expect contest.run_job() == :acme
@@ -157,8 +159,8 @@ test "after any history, a newcomer is ahead of the least served by at most a se
 
 // ## Workflows
 
-// With several workers, jobs take under a second. NOTES.md has an open question about a workflow
-// that has nothing ready for longer than that while others' jobs run.
+// With several workers, jobs take under a second. Rule 7 in NOTES.md doesn't cover a workflow that
+// has nothing ready for longer than that while others' jobs run.
 type Length = Int where 1 <= it <= 999
 
 // Acme has an import, beta and zeta have workflows, and gamma has a few jobs.
@@ -344,8 +346,7 @@ test "one that was level when it took its last job still is, whatever a third ac
   expect 1 <= contest.turns_in_a_row(:zeta) <= 1 + jobs_each
 }
 
-// ## Open questions
-// These pin the cases in NOTES.md, where rules 3 and 7 aren't kept. They don't say what's right.
+// ## The limits of rule 3
 
 test "holding a job gains as much on a busy account as one that's kept waiting does" {
   var contest = Contest(each(Level.all))
@@ -358,17 +359,6 @@ test "holding a job gains as much on a busy account as one that's kept waiting d
   contest.bench.acknowledge(running + held)
   expect contest.run_job() == :beta
   expect contest.turns_in_a_row(:zeta) == 30
-}
-
-test "a steady customer waits for as long as a new one is always in line" {
-  var bench = Bench.new()
-  bench.put_jobs("acme ann", 2, 1_000)
-  bench.put_jobs("new0 ann", 1, 1_000)
-  expect bench.work(1) == ["acme/ann"]
-  for i in 0..30 {
-    bench.put_jobs("new{i + 1} ann", 1, 1_000)
-    expect bench.work(1) == ["new{i}/ann"]
-  }
 }
 
 test "a newcomer waits for an account that a refund has left below the floor" {

@@ -31,7 +31,10 @@ pub spec fn Group.agrees_with(self, account: Account) -> Bool {
   has_ticket =
     account.ticket <= @tickets_issued and (account.ticket > 0 or account.totals.ready == 0)
   place_is_right = if @kept is some(kept) and kept.ticket == account.ticket {
-    account.totals.ready == 0 and account.totals.running > 0 and kept.position == account.position
+    account.totals.ready == 0
+      and account.totals.running > 0
+      and kept.position == account.position
+      and kept.weight == account.weight
   }
 
   account.position <= @highest and has_ticket and place_is_right
@@ -39,6 +42,24 @@ pub spec fn Group.agrees_with(self, account: Account) -> Bool {
 
 // Whether the floor is as high as any account has been.
 pub spec fn Group.is_level(self) -> Bool { @floor == @highest }
+
+// Where one more second of its work would take it.
+pub spec fn Account.a_second_on(self) -> Int { @position + 1_000_000 / @weight }
+
+// The same, for the account whose place is kept, if it returned now.
+pub spec fn Group.kept_a_second_on(self) -> Int? {
+  kept = try @kept
+  max(kept.floor, kept.position) + 1_000_000 / kept.weight
+}
+
+// Where a tide should go next, unless someone holds it back. While anyone waits, it rises by the
+// time used for each unit of weight, rounded up. It's never left below where an account would join.
+pub spec fn Group.free_tide(self, tide: Int, used: Int, weight: Int, anyone_waits: Bool) -> Int {
+  opaque
+  level = if @kept is some(kept) { min(@floor, max(kept.floor, kept.position)) } else { @floor }
+  rise = if used > 0 and weight > 0 { (used * 1_000).ceil_div(weight) } else { 0 }
+  if anyone_waits { max(tide + rise, level) } else { level }
+}
 
 // ## One change
 
@@ -58,7 +79,8 @@ pub spec fn Booking.floor_to_meet(self) -> Int {
 
 // Whether an account that joins starts at the floor, unless it's already higher. If a place is
 // kept, it only has to be level with that until it's first served. It then meets the floor that it
-// joined under, or a lower one if a return has lowered the floor since.
+// joined under, or a lower one if a return has lowered the floor since. If it was idle, it also has
+// to meet the tide at once.
 pub spec fn Booking.starts_right(self) -> Bool {
   floor = @floor_to_meet()
   if @joins() {
@@ -68,7 +90,8 @@ pub spec fn Booking.starts_right(self) -> Bool {
       floor
     }
 
-    @account.position == max(@was.position, level)
+    start = if @was.totals.running == 0 { max(level, @old_group.tide) } else { level }
+    @account.position == max(@was.position, start)
       and @account.is_provisional == (@account.position < floor)
       and @account.floor_on_joining == floor
   } else if @was.is_provisional and @change.delivered is not none {
@@ -97,7 +120,8 @@ pub spec fn Booking.keeps_right_place(self) -> Bool {
   kept = @group.kept else return false
   kept.ticket == old_kept.ticket
     and kept.since == old_kept.since
-    and (kept.ticket == @was.ticket or kept.position == old_kept.position)
+    and (kept.ticket == @was.ticket
+      or (kept.position == old_kept.position and kept.weight == old_kept.weight))
 }
 
 // Whether the floor of a place that's still kept has risen with the pace, but only for time that
@@ -143,4 +167,30 @@ pub spec fn Booking.ticket_follows(self) -> Bool {
 // Whether the account has joined below the floor only for now, and no lower than a kept place.
 pub spec fn Booking.is_level_with_kept_place(self) -> Bool {
   @account.is_provisional and @group.kept is some(kept) and @account.position >= kept.position
+}
+
+// Whether the group's figures were right for the account, which wasn't served from above the floor.
+pub spec fn Booking.began_right(self) -> Bool {
+  @old_group.is_valid()
+    and @old_group.agrees_with(@was)
+    and (@change.delivered is none or @was.position <= @old_group.floor)
+}
+
+// Whether the change has done all that it should, before the group follows its line.
+pub spec fn Booking.is_right(self) -> Bool {
+  pace_is_left = if @change.delivered is none
+      and @old_group.kept is some(old_kept)
+      and @group.kept is some(kept) {
+    kept.floor == old_kept.floor
+  }
+
+  @group.is_valid()
+    and @group.agrees_with(@account)
+    and @group.floor == @floor_to_meet()
+    and @highest_follows()
+    and @ticket_follows()
+    and @starts_right()
+    and @remembers_return()
+    and @keeps_right_place()
+    and pace_is_left
 }

@@ -76,6 +76,7 @@ type Model {
   runs: List<Run> = [],
   floors: Map<Text, Int> = Map(),
   floors_on_return: Map<Text, Int> = Map(),
+  tides: Map<Text, Int> = Map(),
   joins: Int = 0,
 }
 
@@ -159,6 +160,31 @@ fn Model.raise_floors(edit self, customer: Str, spell: Spell? = none) {
     rise = min(advance, max(until - max(from, away_from), 0) * 1_000 / owner.weight)
     @parties[absent].own_floor = min(@parties[absent].own_floor + rise, floor)
   }
+
+  for group in ["", customer] { @settle_tide(group) }
+}
+
+// A newcomer waits for at most a second more of the work of each party that's waiting or absent.
+fn Model.settle_tide(edit self, group: Str) {
+  var limits = List<Int>()
+  for party in @parties.filter(each => each.group == group) {
+    second = 1_000_000 / party.weight
+    if @count(party, "ready") > 0 { limits.push(party.position() + second) }
+    if party.left is not none { limits.push(max(party.position(), party.own_floor) + second) }
+  }
+
+  tide = max(@tides.get(group) else 0, @level(group))
+  @tides[group] = if @least_served(group) is none {
+    @level(group)
+  } else {
+    min(tide, limits.min() else tide)
+  }
+}
+
+fn Model.level(self, group: Str) -> Int {
+  floor = @floors.get(group) else 0
+  absent = @find_absent(group) else return floor
+  min(floor, max(@parties[absent].position(), @parties[absent].own_floor))
 }
 
 // If any running attempt has a second that isn't recorded, they're all brought up to date.
@@ -196,13 +222,9 @@ fn Model.join(edit self, at: Size) {
   }
 
   floor = @floors.get(party.group) else 0
-  var level = floor
-  if @find_absent(party.group) is some(absent) {
-    level = min(floor, max(@parties[absent].position(), @parties[absent].own_floor))
-  }
-
   @joins += 1
-  @parties[at].lift_to(level)
+  @parties[at].lift_to(@level(party.group))
+  if @count(party, "running") == 0 { @parties[at].lift_to(@tides.get(party.group) else 0) }
   @parties[at].joined = @joins
   @parties[at].is_provisional = @parties[at].position() < floor
   @parties[at].floor_on_joining = floor
@@ -234,6 +256,7 @@ fn Model.record(edit self, index: Size, until: Int) -> Spell {
     })
 
     total_weight = active.sum(i => @parties[i].weight)
+    @tides.get_or_insert(@parties[at].group, 0) += (added * 1_000 + total_weight - 1) / total_weight
     for i in active {
       @parties[i].share_parts += @parts / total_weight * @parties[i].weight * added
     }
@@ -385,6 +408,7 @@ fn compare_report(edit bench: Bench, model: Model, group: Str) {
 fn compare_line(bench: Bench, model: Model, group: Str) {
   roster = if group == "" { bench.state.customers } else { bench.state.users }
   expect roster.group(group).floor == (model.floors.get(group) else 0)
+  expect roster.group(group).tide == (model.tides.get(group) else 0)
   for party in model.parties.filter(each => each.group == group) {
     account = roster.accounts.get((party.group, party.name)) else panic("it was given a weight")
     expect account.position == party.position() and account.service() == model.service(party)

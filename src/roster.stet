@@ -1,6 +1,6 @@
 // The accounts at one level of the hierarchy. The queue has one roster for customers and one for
 // users, which work the same way.
-part line, shares
+part line, shares, tides
 
 import server/store
 import ./accounts { Account, Booking, Change, Figure, Group, Service, Sums, Totals, Weight }
@@ -18,6 +18,9 @@ pub fn user_id(owner: Owner) -> AccountId { (owner.customer, owner.user) }
 pub data AccountIndexes {
   line: store.Index<(Text, Service, Int)>,
   running: store.Index<(Text, Service)>,
+
+  // Those in line whose limit on the tide may be lower than that of whoever is first.
+  tide_limits: store.Index<(Text, Service)>,
 }
 
 pub AccountIndexes is store.Indexes<AccountId, Account> {
@@ -25,6 +28,9 @@ pub AccountIndexes is store.Indexes<AccountId, Account> {
     if account.is_waiting() {
       (service, ticket) = account.place_in_line()
       @line.add((id.0, service, ticket))
+      if account.weight > 1 or account.totals.reserved > 0 {
+        @tide_limits.add((id.0, account.tide_limit()))
+      }
     }
 
     if account.totals.running > 0 { @running.add((id.0, account.position)) }
@@ -44,7 +50,7 @@ pub fn Roster.new() -> Roster { Roster {} }
 // This is opaque so that the State's proofs, which only pass it along, stay quick.
 pub spec fn Roster.is_valid(self) -> Bool {
   opaque
-  @lines_are_right() and @shares_are_right()
+  @lines_are_right() and @shares_are_right() and @tides_are_right()
 }
 
 pub spec fn Roster.totals_of(self, id: AccountId) -> Totals {
@@ -114,6 +120,34 @@ fn Roster.pacesetter(self, group: Text) -> AccountId? {
     else @accounts.all_by(it => it.running).under(group).reversed().limit(1).keys().first()
 }
 
+// Returns the lowest limit on the tide of a group's accounts that have a job ready.
+fn Roster.lowest_tide_limit(self, first: AccountId) -> Service {
+  proved require @is_first(first)
+  claim @line_allows_tide(first.0, result) and @line_stops_tide(first.0, result)
+
+  limit = @found_account(first).tide_limit()
+  lowest = @accounts.all_by(it => it.tide_limits).under(first.0).limit(1).keys().first()
+
+  // Those that the index leaves out are no lower than the first, and the rest are in its order.
+  prove every id: AccountId {
+    if id.0 == first.0 and @accounts.row(id) is some(each) and each.is_waiting() {
+      if each.weight == 1 and each.totals.reserved == 0 { limit <= each.a_second_on() }
+    }
+  }
+
+  prove every id: AccountId {
+    if id.0 == first.0 and @accounts.row(id) is some(each) and each.is_waiting() {
+      if each.weight > 1 or each.totals.reserved > 0 {
+        lowest is some(key)
+          and @accounts.row(key) is some(low)
+          and low.tide_limit() <= each.tide_limit()
+      }
+    }
+  }
+
+  min(limit, @found_account(lowest else return limit).tide_limit())
+}
+
 fn Roster.found_account(self, id: AccountId) -> Account {
   @accounts.get(id) else panic("it was just found")
 }
@@ -130,12 +164,18 @@ pub fn Roster.book(edit self, id: AccountId, change: Change) {
   claim @shares_follow(old self, id, change)
   claim if (old self).is_valid() { @line_follows(old self, id, change) }
   claim if (old self).is_valid() { @pace_follows(old self, id, change) }
-  claim if (old self).is_valid() { @is_valid() and @gives_no_head_start(old self, id, change) } by {
+  claim @tide_follows(old self, id, change)
+  claim if (old self).is_valid() {
+    @is_valid() and @gives_no_head_start(old self, id, change) and @adds_little_wait(old self, id)
+  } by {
     lines_stay_right(old self, self, id, change)
     shares_stay_right(old self, self, id, change)
+    tides_stay_right(old self, self, id, change)
   }
 
-  @update(id, change, (group, account) => group.book(edit account, change))
+  var group = @group(id.0), account = @accounts.get(id) else Account()
+  group.book(edit account, change)
+  @save(id, account, group, change)
 }
 
 pub fn Roster.set_weight(edit self, id: AccountId, weight: Weight) {
@@ -145,28 +185,66 @@ pub fn Roster.set_weight(edit self, id: AccountId, weight: Weight) {
   claim @shares_follow(old self, id, Change {})
   claim if (old self).is_valid() { @line_follows(old self, id, Change {}) }
   claim if (old self).is_valid() { @pace_follows(old self, id, Change {}) }
+  claim @tide_follows(old self, id, Change {})
   claim if (old self).is_valid() { @is_valid() } by {
     lines_stay_right(old self, self, id, Change {})
     shares_stay_right(old self, self, id, Change {})
+    tides_stay_right(old self, self, id, Change {})
   }
 
-  @update(id, Change {}, (group, account) => group.set_weight(edit account, weight))
+  var group = @group(id.0), account = @accounts.get(id) else Account()
+  group.set_weight(edit account, weight)
+  @save(id, account, group, Change {})
 }
 
-// Edits an account along with its group. Either is created if it's new.
-fn Roster.update(
-  edit self,
-  id: AccountId,
-  change: Change,
-  make_edit: fn(edit Group, edit Account),
-) {
-  var group = @group(id.0), account = @accounts.get(id) else Account()
+// Saves an account and its group after a change, and has the group follow its line.
+fn Roster.save(edit self, id: AccountId, account: Account, booked: Group, change: Change) {
+  spec booking = Booking {
+    old_group: (old self).group_of(id.0),
+    was: (old self).account(id),
+    change,
+    group: booked,
+    account,
+  }
+
+  spec is_right = (old self).is_valid() and change.is_one_event() and booking.is_right()
+  claim @accounts.differs_only_at(old @accounts, id) and @accounts.row(id) == account
+  claim if booking.shares_follow() { @shares_follow(old self, id, change) }
+  claim if is_right { @line_follows(old self, id, change) }
+  claim if is_right { @pace_follows(old self, id, change) }
+  claim if booked.tide == booking.old_group.tide { @tide_follows(old self, id, change) }
+
   old_pace = @pacesetter(id.0).map(key => @found_account(key).position)
-  make_edit(edit group, edit account)
+  old_weight = @group(id.0).active_weight
   @accounts.put(id, account)
 
-  first = @first_in_line(id.0).map(key => @found_account(key))
+  var group = booked
+  first_id = @first_in_line(id.0)
+  first = first_id.map(key => @found_account(key))
+  prove if is_right and first is some(each) { group.agrees_with(each) }
+  prove if is_right {
+    every other: AccountId {
+      if other.0 == id.0 and @is_first(other) { first_id == other }
+    }
+  }
+
   group.raise_floor(first)
+  prove if is_right { group.is_valid() }
   if old_pace is some(pace) { group.keep_pace(pace, first, account, change) }
+  prove if is_right { group.is_valid() }
+  prove if is_right and old_pace is some(pace) {
+    Booking { ..booking, group }.keeps_pace(
+      (first?.position else account.position) - pace,
+      first is not none,
+    )
+  }
+
+  group.move_tide(change.used, old_weight, first_id.map(key => @lowest_tide_limit(key)))
+  prove if is_right { group.is_valid() and group.agrees_with(account) }
+  spec after = Booking { ..booking, group }
+  prove if is_right { after.highest_follows() and after.ticket_follows() }
+  prove if is_right { after.starts_right() }
+  prove if is_right { after.remembers_return() }
+  prove if is_right { after.keeps_right_place() }
   @groups.put(id.0, group)
 }

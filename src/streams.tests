@@ -118,6 +118,15 @@ test "a newcomer doesn't wait while an import catches up on another's long job" 
   expect stream.run(takes, in_line: 0).has("zeta")
 }
 
+// README.md gives these figures.
+test "with long jobs or a high weight, a steady account gets less than its share of a stream" {
+  (weight, ms, expected) = each((1, 1_000, 33), (1, 10_000, 9), (9, 1_000, 47))
+  var stream = Stream { level: :customers }
+  stream.set_weight("steady", weight)
+  stream.put("steady", 100, ms)
+  expect turns(stream.run(100, in_line: 2, ms), "steady") == expected
+}
+
 // ## Any stream
 
 type Few = Int where 1 <= it <= 4
