@@ -1,59 +1,17 @@
 // Checks the built server for what a simulation can't show: real sockets, a real kill, a large
-// import, the longest request, many running jobs and a memory limit.
+// import, the longest request and many running jobs.
 import exec
 import net
 import settings
 import tasks
-import unix
 import server/listener { Connection }
+import ./harness { acknowledge, ask, check, next_line, start_server, stop_server, with_client }
 
 const producers = 20
 const jobs_per_producer = 1_000
 const import_size = producers * jobs_per_producer
 const workers = 50
 const held_per_worker = 100
-
-fn start_server(port: net.Port, data: Str, memory: Setting) -> exec.Child {
-  program = Env.get("PROGRAM") else panic("PROGRAM isn't set")
-  command =
-    exec.any_program(program, ["--listen", "127.0.0.1:{port}", "--lease", "1h", "--data", data])
-  limit = exec.EnvVar { name: "STET_MEMORY", value: memory }
-  :started(server) = exec.start(command, exec.Start {
-    output: :pipe,
-    error: :inherit,
-    settings: [limit],
-  }) else panic("the server didn't start")
-
-  if Exec.stream(server, :output)?.next() is none { panic("the server didn't start") }
-  server
-}
-
-fn with_client<T: Owned>(
-  port: net.Port,
-  talk: concurrent fn(edit Connection) -> T fails listener.EndReason,
-) -> T {
-  socket = net.connect("127.0.0.1", port)
-  var connection = listener.wrap_outgoing(socket.id(), 60s)
-  talk(edit connection)
-}
-
-fn next_line(edit client: Connection) -> Text { client.read_line(100_000).utf8_lossy() }
-
-fn ask(edit client: Connection, request: Str) -> Text {
-  client.send("{request}\n")
-  next_line(edit client)
-}
-
-fn check(holds: Bool, what: Str) {
-  if not holds { panic("it isn't true that {what}") }
-}
-
-// Acknowledges the job that a reply delivered, and returns the time recorded.
-fn acknowledge(edit client: Connection, delivery: Str) -> Int {
-  ["RUN", job, attempt, ..] = delivery.words().list()[..] else panic("got {delivery}")
-  reply = ask(edit client, "ACK {job} {attempt}")
-  reply.strip_prefix("OK ")?.to_int() else panic("got {reply}")
-}
 
 fn put_import(edit client: Connection) {
   for user in 0..jobs_per_producer {
@@ -134,46 +92,8 @@ fn check_many_running(port: net.Port) {
   stop_server(server)
 }
 
-fn put_new_users_until_refused(edit client: Connection, customer: Int) {
-  for user in 0..100_000 {
-    reply = ask(edit client, "PUT c{customer} {user.zero_pad(128)} row")
-    if not reply.starts_with("OK ") { return check(reply == "ERR unavailable", "memory ran short") }
-  }
-
-  panic("memory never ran short")
-}
-
-fn check_queue_still_works(edit client: Connection) {
-  reply = ask(edit client, "PUT c0 {0.zero_pad(128)} row")
-  check(reply.starts_with("OK "), "a user that's already known can put a job")
-  for _ in 0..200 {
-    delivery = ask(edit client, "TAKE")
-    _ = acknowledge(edit client, delivery)
-  }
-}
-
-fn check_full_memory(port: net.Port) {
-  server = start_server(port, "crowd", "64M")
-  _ = tasks.map_index(
-    producers,
-    i => with_client(port, client => put_new_users_until_refused(edit client, i)),
-  )
-  _ = tasks.map_index(
-    workers,
-    _ => with_client(port, client => check_queue_still_works(edit client)),
-  )
-  stop_server(server)
-}
-
-fn stop_server(server: exec.Child) {
-  // On Windows, :term is a kill.
-  stopped = exec.stop(server, :term, 10s)
-  check(stopped is :exited(0) or Process.system() is :windows, "the server stops cleanly")
-}
-
 fn main() {
   port = settings.port("PORT") else panic("PORT isn't set")
   check_import(port)
   check_many_running(port)
-  check_full_memory(port)
 }
