@@ -1,0 +1,65 @@
+// Checks that one customer's users leave room in the built server's memory for other customers.
+import net
+import settings
+import tasks
+import server/listener { Connection }
+import ./harness { acknowledge, ask, check, start_server, stop_server, with_client }
+
+const producers = 50
+
+// How a request brings a new user.
+table Opening | verb: Str | last_word: Str {
+  by_put      | "PUT"     | "row"
+  by_weight   | "WEIGHT"  | "2"
+}
+
+fn Opening.request(self, customer: Str, user: Str) -> Text {
+  "{@verb} {customer} {user} {@last_word}"
+}
+
+// Adds users until this producer has had its part of 20,000 refusals. Returns how many were
+// accepted before the first.
+fn add_users(edit client: Connection, opening: Opening, producer: Int) -> Int {
+  var accepted = 0, refused = 0
+  for number in 0..100_000 {
+    reply = ask(edit client, opening.request("acme", (number * producers + producer).zero_pad(128)))
+    if reply.starts_with("OK") {
+      if refused == 0 { accepted += 1 }
+    } else {
+      check(reply == "ERR unavailable", "memory ran short")
+      refused += 1
+      if refused == 20_000 / producers { return accepted }
+    }
+  }
+
+  panic("memory never ran short")
+}
+
+fn check_others_get_in(edit client: Connection) {
+  for number in 0..1_000 {
+    check(ask(edit client, "PUT c{number} ann row").starts_with("OK "), "a new customer gets in")
+  }
+
+  check(ask(edit client, "PUT beta bo row").starts_with("OK "), "a small customer adds a user")
+  reply = ask(edit client, "PUT acme {0.zero_pad(128)} row")
+  check(reply.starts_with("OK "), "a user that's already known can put a job")
+  for _ in 0..200 {
+    delivery = ask(edit client, "TAKE")
+    _ = acknowledge(edit client, delivery)
+  }
+}
+
+fn check_room_is_left(port: net.Port, opening: Opening) {
+  server = start_server(port, opening.name, "64M")
+  with_client(port, client => check(ask(edit client, "PUT beta ann row") == "OK 1", "beta is in"))
+  accepted =
+    tasks.map_index(producers, i => with_client(port, client => add_users(edit client, opening, i)))
+  check(accepted.sum() >= 30_000, "a customer can have 30,000 users")
+  with_client(port, client => check_others_get_in(edit client))
+  stop_server(server)
+}
+
+fn main() {
+  port = settings.port("PORT") else panic("PORT isn't set")
+  for opening in Opening.all { check_room_is_left(port, opening) }
+}
