@@ -8,17 +8,20 @@ import ./harness { acknowledge, ask, check, start_server, stop_server, with_clie
 const producers = 20
 const workers = 50
 
-fn put_new_users_until_refused(edit client: Connection, customer: Int) {
+// Returns the number that were accepted. No customer gets enough of them to be refused early.
+fn put_new_users_until_refused(edit client: Connection, producer: Int) -> Int {
   for user in 0..100_000 {
-    reply = ask(edit client, "PUT c{customer} {user.zero_pad(128)} row")
-    if not reply.starts_with("OK ") { return check(reply == "ERR unavailable", "memory ran short") }
+    reply = ask(edit client, "PUT c{producer}-{user / 1_000} {user.zero_pad(128)} row")
+    if reply.starts_with("OK ") { continue }
+    check(reply == "ERR unavailable", "memory ran short")
+    return user
   }
 
   panic("memory never ran short")
 }
 
 fn check_queue_still_works(edit client: Connection) {
-  reply = ask(edit client, "PUT c0 {0.zero_pad(128)} row")
+  reply = ask(edit client, "PUT c0-0 {0.zero_pad(128)} row")
   check(reply.starts_with("OK "), "a user that's already known can put a job")
   for _ in 0..200 {
     delivery = ask(edit client, "TAKE")
@@ -28,10 +31,11 @@ fn check_queue_still_works(edit client: Connection) {
 
 fn check_full_memory(port: net.Port) {
   server = start_server(port, "crowd", "64M")
-  _ = tasks.map_index(
+  accepted = tasks.map_index(
     producers,
     i => with_client(port, client => put_new_users_until_refused(edit client, i)),
   )
+  check(accepted.sum() >= 80_000, "small customers can use half of the memory")
   _ = tasks.map_index(
     workers,
     _ => with_client(port, client => check_queue_still_works(edit client)),

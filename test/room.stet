@@ -35,6 +35,19 @@ fn add_users(edit client: Connection, opening: Opening, producer: Int) -> Int {
   panic("memory never ran short")
 }
 
+fn add_999_users(edit client: Connection) {
+  for user in 1..1_000 {
+    check(ask(edit client, "WEIGHT mid {user} 1") == "OK", "there's room at first")
+  }
+}
+
+fn check_thousandth_user_is_last(edit client: Connection, opening: Opening) {
+  check(ask(edit client, opening.request("mid", "1000")).starts_with("OK"), "999 users aren't many")
+  reply = ask(edit client, opening.request("mid", "zed"))
+  check(reply == "ERR unavailable", "another customer with 1,000 users is refused too")
+  check(ask(edit client, "USERS mid 999") == "OK 0", "a refusal changes nothing")
+}
+
 fn check_others_get_in(edit client: Connection) {
   for number in 0..1_000 {
     check(ask(edit client, "PUT c{number} ann row").starts_with("OK "), "a new customer gets in")
@@ -52,10 +65,12 @@ fn check_others_get_in(edit client: Connection) {
 fn check_room_is_left(port: net.Port, opening: Opening) {
   server = start_server(port, opening.name, "64M")
   with_client(port, client => check(ask(edit client, "PUT beta ann row") == "OK 1", "beta is in"))
+  with_client(port, client => add_999_users(edit client))
   accepted =
     tasks.map_index(producers, i => with_client(port, client => add_users(edit client, opening, i)))
   check(accepted.sum() >= 30_000, "a customer can have 30,000 users")
   with_client(port, client => check_others_get_in(edit client))
+  with_client(port, client => check_thousandth_user_is_last(edit client, opening))
   stop_server(server)
 }
 
