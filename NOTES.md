@@ -1,9 +1,11 @@
 # Notes
 
 ## Open questions about the spec
-- **May one customer's users take all the room for accounts?** They can, unless `--max-users` is set
-  to suit the memory. At 64 MB, about 100,000 users with long names do it, and every new customer is
-  refused from then on. The alternatives are a lower default, or forgetting idle users' totals.
+- **Should new customers get in past half of the memory, when the rest is the store's caches?** They
+  don't, since that limit was to stay as it is. The jobs on disk can come to take about 30% of the
+  memory, and at 64 MB, the 30,000 long names that one customer must be allowed take 15 to 35%. So
+  with a customer at its limit of users, and then some 250,000 jobs, new customers were refused. The
+  alternatives are to stop large customers much sooner, or to give the workers less of a margin.
 
 ## Settled questions
 SPEC.md is a brief that leaves these open. The owner has confirmed each answer.
@@ -33,6 +35,9 @@ SPEC.md is a brief that leaves these open. The owner has confirmed each answer.
 - **Should the floor fall after a refund?** No. If high estimates made an account look caught up,
   and its jobs were short, it really is owed that time, and a newcomer waits until it has had it.
 - **Should a higher weight shrink a debt?** No, so a weight should be set before the first job.
+- **May one customer's users take all the room for accounts?** No. As memory runs short, customers
+  that have 1,000 users or more are the first to be refused new ones. The default for `--max-users`
+  stays, and nobody's totals are forgotten.
 
 ## Rules that must always hold
 1. The next job goes to the least served customer for its weight, and then to that customer's least
@@ -54,6 +59,8 @@ SPEC.md is a brief that leaves these open. The owner has confirmed each answer.
    others' jobs run. It may get less while newcomers keep coming, if jobs take over a second or
    weights differ. It also waits while others go ahead as rule 3 allows, and until it has paid off a
    debt at the weight that it had then.
+8. No one customer's users can use up the room that other customers need to get in, even if they all
+   get a weight and a job later. Jobs can still take what's left, as the open question says.
 
 ## Other rules that a user would notice
 - An attempt is timed from delivery to its end on the server's wall clock, and counts for at least
@@ -91,8 +98,9 @@ SPEC.md is a brief that leaves these open. The owner has confirmed each answer.
 - A job counts against `--backlog-mb` as its payload plus 256 bytes, until it's done or dropped.
 - A finished job's payload is removed at once. The job and its attempts are forgotten after
   `--history`, which is a week by default. Customers, users and their totals are never removed.
-- Once about half of the memory limit (STET_MEMORY) is in use, a new customer or user gets
-  `ERR unavailable`. Those already known, and the workers, go on.
+- The memory that users may yet need is counted over all customers, so large customers are all
+  refused at about the same point. It leaves out what was needed when an earlier version's data was
+  first opened, so a customer that was already past the limit keeps its users, and the room they take.
 - When the disk is nearly full, PUT and WEIGHT are refused first, and workers use the store's reserve.
 - A waiting TAKE gets `NONE` at a shutdown. A client that closes its sending side while it waits is
   taken to have gone.

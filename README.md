@@ -104,6 +104,16 @@ Any other reply is `ERR` and one of these words:
 - **Retries.** After a `FAIL`, or a lease that ran out, a job is delayed for a second. That doubles
   with each failure, up to an hour. So a job may run more than once.
 
+## When memory runs short
+Customers and users stay in memory for good, so new ones get `ERR unavailable`, from `PUT` or
+`WEIGHT`, as the limit that `STET_MEMORY` sets comes near. Nothing changes then, and known users and
+workers go on.
+- **First, customers that have 1,000 users or more** are refused new ones. That's once 45% of the
+  limit would be in use if every user had a weight and a job ready. At 64 MB, it allows 33,000 to
+  41,000 users with 128-character names, or about 150,000 with short ones.
+- **New customers, and smaller customers' new users,** are refused once half of the limit is in use.
+  The caches for jobs on disk count toward that, and can grow to about 30% of it.
+
 ## What's proved and what's tested
 The proofs take the libraries' word for how tables and waits behave, and don't rule out a panic,
 after which its change isn't saved. Those about floors, tides, kept places, holders and shares start from
@@ -163,6 +173,8 @@ earlier version saved. Here's what is proved for each rule in NOTES.md, and wher
    time recorded for its absence, and never past the group's floor. The absence counts from a second
    after the delivery if others are waiting, and from a second before if not. That this adds up to
    its weighted share is only tested, among up to four rivals, and rule 7 gives its limits.
+8. **Room for others.** Nothing is proved. Who is refused as memory runs short is tested on the built
+   server, at 48 and 64 MB.
 
 The rest is only tested, against a plain model, by simulated races, crashes and disk faults, and on
 the built server. That includes retries, quotas and the protocol.

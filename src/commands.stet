@@ -51,13 +51,21 @@ pub table is_essential(command: Command) -> Bool {
   :put(..) or :set_customer_weight(..) or :set_user_weight(..) => false
 }
 
-// Whether a command names a customer or a user that has no account yet.
-pub fn opens_account(state: State, command: Command) -> Bool {
+// A customer with this many users is the first to be refused more, as memory runs short.
+const many_users = 1_000
+
+pub type NewAccount = ordinary | user_of_large_customer
+
+// Returns none unless a command names a customer or a user that has no account yet.
+pub fn account_opened_by(state: State, command: Command) -> NewAccount? {
   match command {
-    :put(owner, _) | :set_user_weight(owner, _) =>
-      not state.users.accounts.has(roster.user_id(owner))
-    :set_customer_weight(customer, _) => not state.has_customer(customer)
-    :end(..) | :touch(_) => false
+    :put(owner, _) | :set_user_weight(owner, _) => {
+      if state.users.accounts.has(roster.user_id(owner)) { return none }
+      is_large = state.users.accounts.count_under(owner.customer) >= many_users
+      if is_large { :user_of_large_customer } else { :ordinary }
+    }
+    :set_customer_weight(customer, _) => if state.has_customer(customer) { none } else { :ordinary }
+    :end(..) | :touch(_) => none
   }
 }
 

@@ -6,4 +6,4 @@ pub type Rejection =
   | missing      // There's no such job, attempt or customer.
   | ended        // The attempt has already ended in some other way, or its lease has run out.
   | quota        // The customer has no room for another job, or for another user.
-  | unavailable  // There's no memory for another customer or user.
+  | unavailable  // There's no memory to spare for this new customer or user.

@@ -37,10 +37,21 @@ pub AccountIndexes is store.Indexes<AccountId, Account> {
   }
 }
 
+// The most memory, in bytes, that joining the line and getting a weight could add for an account.
+// Each adds an index entry, which holds the group's name twice, in a block that may be half empty.
+fn room_needed(id: AccountId, account: Account) -> Int {
+  entries = if not account.is_waiting() { 2 } else if account.weight == 1 { 1 } else { 0 }
+  entries * 2 * (2 * id.0.size + id.1.size + 24)
+}
+
 pub type Roster {
   pub readonly accounts: store.Table<AccountId, Account, store.InMemory, AccountIndexes> =
     store.Table(),
   groups: store.Table<Text, Group> = store.Table(),
+
+  // The sum of the accounts' `room_needed`. An earlier version's data starts it at 0, so it can be
+  // short by what those accounts needed then.
+  room_needed: Int = 0,
 }
 
 pub Roster is store.Tables
@@ -154,6 +165,9 @@ fn Roster.found_account(self, id: AccountId) -> Account {
 
 pub fn Roster.group(self, name: Text) -> Group { @groups.get(name) else Group() }
 
+// How much more memory the accounts would take if they all had a weight and a job ready.
+pub fn Roster.room_to_grow(self) -> Size { max(@room_needed, 0) }
+
 pub fn Roster.book(edit self, id: AccountId, change: Change) {
   proved require change.is_one_event()
   proved require change.delivered is none or @is_first(id)
@@ -216,6 +230,8 @@ fn Roster.save(edit self, id: AccountId, account: Account, booked: Group, change
 
   old_pace = @pacesetter(id.0).map(key => @found_account(key).position)
   old_weight = @group(id.0).active_weight
+  old_room = @accounts.get(id).map(was => room_needed(id, was)) else 0
+  @room_needed += room_needed(id, account) - old_room
   @accounts.put(id, account)
 
   var group = booked

@@ -50,7 +50,8 @@ fn respond(edit connection: listener.Connection, line: [u8], policy: Policy) -> 
 }
 
 fn run_command(command: protocol.Command, policy: Policy) -> Text {
-  if commands.opens_account(database.state(), command) and not has_memory_for_accounts() {
+  if commands.account_opened_by(database.state(), command) is some(account)
+      and not has_memory_for(account) {
     fail Rejection.unavailable
   }
 
@@ -68,9 +69,15 @@ fn run_command(command: protocol.Command, policy: Policy) -> Text {
 // Accounts stay in memory for good. If they grew until the store refused them, the tables on disk
 // would have no room for their caches, and workers couldn't take jobs. So they stop at about half
 // of the limit, which is a fifth sooner than the library's own test.
-fn has_memory_for_accounts() -> Bool {
+//
+// Large customers' users stop a twentieth sooner still, to leave room for the rest. Known users
+// can't be refused, so that counts the memory that they may yet need.
+fn has_memory_for(account: commands.NewAccount) -> Bool {
   limit = runtime.read(:memory_limit) else return true
-  config.has_memory_for_growth(limit / 5)
+  config.has_memory_for_growth(match account {
+    :ordinary => limit / 5
+    :user_of_large_customer => limit / 4 + database.state().users.room_to_grow()
+  })
 }
 
 pub fn send_goodbye(socket: net.Conn, reason: listener.EndReason) {
