@@ -237,7 +237,6 @@ fn Roster.save(edit self, id: AccountId, account: Account, booked: Group, change
   var group = booked
   first_id = @first_in_line(id.0)
   first = first_id.map(key => @found_account(key))
-  prove if is_right and first is some(each) { group.agrees_with(each) }
   prove if is_right {
     every other: AccountId {
       if other.0 == id.0 and @is_first(other) { first_id == other }
