@@ -85,8 +85,8 @@ SPEC.md is a brief that leaves these open. The owner has confirmed each answer.
 - If nobody else is waiting, an account whose place is kept can lose up to a second of what it's
   owed for each job that's running.
 - A newcomer's extra wait applies to any account that joins the line with nothing running, even for
-  a retry. It's at most a second of each rival's work at any weights, and a kept place counts as a
-  rival. There's none if nobody is waiting.
+  a retry. Its limit is the same at any weights, and a kept place counts as a rival. There's no
+  extra wait if nobody is waiting.
 - One that joins the line while another's place is kept gets its first job as if level with that
   place, apart from that wait, whether or not it has jobs running. Its later jobs start from the
   floor as it was when it joined. If the other has returned by then, they start from the floor that

@@ -88,10 +88,10 @@ Any other reply is `ERR` and one of these words:
   customer gets 33 of 100, which is its third. If they take ten seconds it gets 9, and with
   one-second jobs at weight 9 it gets 47, where its share is 82.
 - **Coming while another is owed time.** A newcomer that's level with the least served is as far
-  behind the rest as that one is, and is served until it has caught up, even if that one leaves. The
-  limit of a second doesn't apply to this. Say acme holds four workers for ten seconds while one job
-  of beta's waits, and then zeta comes with 50 one-second jobs. After beta's job, zeta gets 39 or 40
-  in a row. Without beta, it would take turns with acme.
+  behind the rest as that one is, less the tide's second, and is served until it has caught up, even
+  if that one leaves. That can be far more than a second for each running job. Say acme holds four
+  workers for ten seconds while one job of beta's waits, and then zeta comes with 50 one-second jobs.
+  After beta's job, zeta gets 39 or 40 in a row. Without beta, it would take turns with acme.
 - **Workflows.** When an account's last ready job is delivered, its place is kept until it has
   nothing running or another's job is delivered. If it puts a job before then, it keeps what it's
   owed from waiting, and is served until it has caught up. So put a workflow's next step before you
@@ -109,8 +109,8 @@ Customers and users stay in memory for good, so new ones get `ERR unavailable`, 
 `WEIGHT`, as the limit that `STET_MEMORY` sets comes near. Nothing changes then, and known users and
 workers go on.
 - **First, customers that have 1,000 users or more** are refused new ones. That's once 45% of the
-  limit would be in use if every user had a weight and a job ready. At 64 MB, it allows 33,000 to
-  41,000 users with 128-character names, or about 150,000 with short ones.
+  limit would be in use if every user had a weight and a job ready. At 64 MB, a customer with a short
+  name can have 33,000 to 41,000 users with 128-character names, or about 150,000 with short ones.
 - **New customers, and smaller customers' new users,** are refused once half of the limit is in use.
   The caches for jobs on disk count toward that, and can grow to about 30% of it.
 

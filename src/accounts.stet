@@ -271,6 +271,7 @@ pub fn Group.book(edit self, edit account: Account, change: Change) {
 
   claim account.weight == old account.weight and account.place_follows(old account)
 
+  // These spare the Roster's proofs from reading this function.
   claim account.totals.is_after((old account).totals, change) and @tide == old @tide
   claim {
     booking = Booking { old_group: old self, was: old account, change, group: self, account }

@@ -237,6 +237,8 @@ fn Roster.save(edit self, id: AccountId, account: Account, booked: Group, change
   var group = booked
   first_id = @first_in_line(id.0)
   first = first_id.map(key => @found_account(key))
+
+  // No two accounts share a ticket, so only one is first.
   prove if is_right {
     every other: AccountId {
       if other.0 == id.0 and @is_first(other) { first_id == other }
@@ -255,6 +257,8 @@ fn Roster.save(edit self, id: AccountId, account: Account, booked: Group, change
   }
 
   group.move_tide(change.used, old_weight, first_id.map(key => @lowest_tide_limit(key)))
+
+  // Following the line has undone nothing that the booking did.
   prove if is_right { group.is_valid() and group.agrees_with(account) }
   spec after = Booking { ..booking, group }
   prove if is_right { after.highest_follows() and after.ticket_follows() }
