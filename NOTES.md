@@ -43,11 +43,11 @@ SPEC.md is a brief that leaves these open. The owner has confirmed each answer.
 1. The next job goes to the least served customer for its weight, and then to that customer's least
    served user.
 2. No worker waits while an eligible job is ready.
-3. An idle customer or user can't save up credit. It comes back no better off than the least served
-   of those who are waiting or have a kept place, and the report gives it no share of time when it
-   had no work. Both hold to within a second for each job that was running when it came. It may
-   still go ahead of one that has had more, by as much as the least served could, and so may one
-   that holds a job with nothing ready.
+3. An idle customer or user can't save up credit. Leaving estimates aside, it comes back no better
+   off than the least served of those who are waiting or have a kept place, and the report gives it
+   no share of time when it had no work. Both hold to within a second for each job that was running
+   when it came. It may still go ahead of one that has had more, by as much as the least served
+   could, and so may one that holds a job with nothing ready.
 4. Time charged equals the time recorded for attempts exactly, including attempts that failed.
    Nobody is charged twice for one attempt.
 5. A job that was accepted is never lost, and only one worker holds it at a time.
