@@ -1,11 +1,14 @@
 # Notes
 
 ## Open questions about the spec
-- **Should new customers get in past half of the memory, when the rest is the store's caches?** They
-  don't, since that limit was to stay as it is. The jobs on disk can come to take about 30% of the
-  memory, and at 64 MB, the 30,000 long names that one customer must be allowed take 15 to 35%. So
-  with a customer at its limit of users, and then some 250,000 jobs, new customers were refused. The
-  alternatives are to stop large customers much sooner, or to give the workers less of a margin.
+- **With long jobs, which gives way: a limited account's share, or the allowance of a second?** The
+  share does. An account that keeps touching its limit can only get its exact share if it may make
+  up for a missed turn, and a turn is as long as a rival's job. So where jobs take well over a
+  second, it can get less than rule 11 says. The alternative is an allowance of one rival's job.
+- **Do a customer's users wait, or go idle, while the customer is at its own limit?** They wait: they
+  keep their places among themselves, and go on dividing the customer's time as their `share`. That
+  limit favors none of them. If they counted as idle, then under `LIMIT acme 1` they would take
+  turns by the job, whatever their weights and however long the jobs were.
 
 ## Settled questions
 SPEC.md is a brief that leaves these open. The owner has confirmed each answer.
@@ -13,9 +16,9 @@ SPEC.md is a brief that leaves these open. The owner has confirmed each answer.
 - **Who makes the estimate?** The server does, from the attempts that it has timed. Producers only
   label a job, so they can't buy priority with a low guess.
 - **What's an eligible job?** One that isn't running, finished, or waiting out the delay after a
-  failed attempt.
+  failed attempt, and whose customer and user both have fewer jobs running than their limits.
 - **What's a weighted share while some customers are idle?** Time is owed only to those with a job
-  that's ready or running. Dividing all of history among everyone would show an idle customer as
+  that's eligible or running. Dividing all of history among everyone would show an idle customer as
   owed time that it can never claim.
 - **When is a failing job given up?** Only when a worker says so. The spec sets no limit on
   attempts, and a worker is told which attempt it has.
@@ -38,10 +41,12 @@ SPEC.md is a brief that leaves these open. The owner has confirmed each answer.
 - **May one customer's users take all the room for accounts?** No. As memory runs short, customers
   that have 1,000 users or more are the first to be refused new ones. The default for `--max-users`
   stays, and nobody's totals are forgotten.
+- **Should new customers get in past half of the memory, when the rest is the store's caches?** No.
+  That refusal is rare and temporary, and an operator who sees it should raise `STET_MEMORY`.
 
 ## Rules that must always hold
-1. The next job goes to the least served customer for its weight, and then to that customer's least
-   served user.
+1. Of those with an eligible job, the next goes to the least served customer for its weight, and then
+   to that customer's least served user.
 2. No worker waits while an eligible job is ready.
 3. An idle customer or user can't save up credit. Leaving estimates aside, it comes back no better
    off than the least served of those who are waiting or have a kept place, and the report gives it
@@ -60,17 +65,25 @@ SPEC.md is a brief that leaves these open. The owner has confirmed each answer.
    weights differ. It also waits while others go ahead as rule 3 allows, and until it has paid off a
    debt at the weight that it had then.
 8. No one customer's users can use up the room that other customers need to get in, even if they all
-   get a weight and a job later. Jobs can still take what's left, as the open question says.
+   get a weight and a job later. The caches for jobs on disk can still take what's left.
+9. No delivery ever takes a customer or user past its limit, however many workers ask at once.
+10. Being limited or paused saves up no credit, for that account or for anyone who comes later. While
+    none of its jobs is eligible, it counts as having none ready, with rule 3's allowance of a second
+    for each running job.
+11. Touching its limit doesn't cost an account its place. Among rivals that always have jobs ready,
+    each gets about its weighted share, or about all that its limit allows if that's less, and the
+    others divide the rest by weight. The first open question gives the exception.
 
 ## Other rules that a user would notice
 - An attempt is timed from delivery to its end on the server's wall clock, and counts for at least
   1 ms. Setting the clock back never takes recorded time away, but it lengthens leases and delays.
 - TOUCH records the time so far, so a long job counts against its owner while it runs. Running jobs'
-  time is also recorded before a customer or user joins the line, goes idle or gets a weight, if any
-  of them is a second behind. That renews no lease, and the request or the retry waits for it.
+  time is also recorded before a customer or user joins the line, goes idle or gets a weight or a
+  limit, if any of them is a second behind. That renews no lease, and the request or the retry waits.
 - With over 200 jobs running, that wait counts toward the attempt that's ending. It's cut short in
   the last second of a lease, and skipped for a lease that the timer didn't end on time, as in an
-  outage. The account that goes idle then gets no share of what's still unrecorded.
+  outage. The account that goes idle then gets no share of what's still unrecorded, and one that
+  comes back from its limit is owed that time until it next loses its place.
 - A lease doesn't belong to a connection. A worker can report on another connection, or after a
   restart, and a worker that disconnects keeps its job until the lease runs out.
 - An attempt whose lease runs out is charged up to its deadline, even if the server was down. An ACK
@@ -92,6 +105,10 @@ SPEC.md is a brief that leaves these open. The owner has confirmed each answer.
   floor as it was when it joined. If the other has returned by then, they start from the floor that
   it returned to.
 - A new weight applies to time that passes from then on, to within a second for each running job.
+- One that the end of an attempt brings back from a limit wasn't idle, so it has no newcomer's extra
+  wait. One that a new limit lets back in joins the line as if it had just put a job.
+- While a limit holds back an account whose place is kept, all the time that's recorded counts as its
+  absence, even in the first second.
 - A retry goes ahead of its user's later jobs.
 - Each share in a report is rounded to the nearest millisecond, so their sum may be off by that
   rounding. Each page of a report is from one moment, and different pages may not be.
@@ -101,7 +118,11 @@ SPEC.md is a brief that leaves these open. The owner has confirmed each answer.
 - The memory that users may yet need is counted over all customers, so large customers are all
   refused at about the same point. It leaves out what was needed when an earlier version's data was
   first opened, so a customer that was already past the limit keeps its users, and the room they take.
-- When the disk is nearly full, PUT and WEIGHT are refused first, and workers use the store's reserve.
+- When the disk is nearly full, PUT, WEIGHT and a LIMIT that opens an account are refused first.
+  Workers and any other LIMIT use the store's reserve.
+- A start with a different `--max-running` saves a change for each customer that has unfinished jobs
+  and no limit of its own, before it listens. That may use the reserve too. If it fails, so does the
+  start.
 - A waiting TAKE gets `NONE` at a shutdown. A client that closes its sending side while it waits is
   taken to have gone.
 - A connection is closed after it has been silent between requests for a lease plus five minutes.

@@ -114,6 +114,8 @@ workers go on.
 - **New customers, and smaller customers' new users,** are refused once half of the limit is in use.
   The caches for jobs on disk count toward that, and can grow to about 30% of it.
 
+So a large backlog can get new customers refused for a while. If you see that, raise `STET_MEMORY`.
+
 ## What's proved and what's tested
 The proofs take the libraries' word for how tables and waits behave, and don't rule out a panic,
 after which its change isn't saved. Those about floors, tides, kept places, holders and shares start from
