@@ -34,12 +34,13 @@ on disk before its reply is sent, and requests can be sent without waiting for e
 | Request | Reply | What it does |
 |-|-|-|
 | `PUT customer user payload` | `OK job` | Adds a job. The payload is the rest of the line. |
-| `TAKE [wait]` | `RUN job attempt customer user lease payload`, or `NONE` | Starts an attempt at the next job. If none is ready, it waits that long for one. |
+| `TAKE [wait]` | `RUN job attempt customer user lease payload`, or `NONE` | Starts an attempt at the next job. If none is eligible, it waits that long for one. |
 | `TOUCH job attempt` | `OK time` | Renews the lease. Send it within each lease while the job runs. |
 | `ACK job attempt` | `OK time` | The job is done. |
 | `FAIL job attempt` | `OK time` | The job should be tried again. |
 | `DROP job attempt` | `OK time` | The job failed, and shouldn't be tried again. |
 | `WEIGHT customer [user] weight` | `OK` | Sets a weight from 1 to 1,000. It's 1 until then. Set it before the first job. |
+| `LIMIT customer [user] n` | `OK` | Lets it have at most n jobs running, from 0 to 1,000,000. Zero pauses it, and `default` removes its own limit. |
 | `JOB job` | `OK customer user stage attempts` | The stage is `ready`, `running`, `delayed`, `done` or `dropped`. |
 | `ATTEMPT job attempt` | `OK outcome estimate time` | The outcome is `running`, `done`, `failed`, `dropped` or `expired`. |
 | `REPORT [after]` | `OK n`, and n lines | Lists up to 500 customers by name. For the next page, give the last name. |
@@ -49,10 +50,11 @@ A name is 1 to 128 printable ASCII characters with no spaces. A payload is 1 to 
 with nothing below a space except tabs.
 
 In a report, `used` is the time received, and `share` is its weighted share: whenever time is
-recorded, it's divided by weight among those who have a job ready or running. `ahead` is `used` less
-`share`, and `charged` is `used` plus what's left of running attempts' estimates. The rest count jobs.
-Running jobs are recorded to within a second before anyone comes, goes idle or gets a weight, so
-shares don't depend on `TOUCH`. NOTES.md has two exceptions, at the end of a lease.
+recorded, it's divided by weight among those who have a job eligible or running. `ahead` is `used` less
+`share`, and `charged` is `used` plus what's left of running attempts' estimates. The next three count
+jobs, and the line ends with `limit` if the account has one.
+Running jobs are recorded to within a second before anyone comes, goes idle or gets a weight or a
+limit, so shares don't depend on `TOUCH`. NOTES.md has two exceptions, at the end of a lease.
 
 Any other reply is `ERR` and one of these words:
 
@@ -71,7 +73,7 @@ Any other reply is `ERR` and one of these words:
   attempt itself, and replaces the estimate with the true time when it ends, however it ends.
 - **Estimates** are for each user, and move a quarter of the way to each attempt's true time. A new
   user gets its customer's estimate, and a new customer gets one second.
-- **Choosing.** Of the customers with a job ready, the one charged least for its weight goes next.
+- **Choosing.** Of the customers with an eligible job, the one charged least for its weight goes next.
   Then its users are compared in the same way, and that user's oldest ready job runs.
 - **Idleness.** One that comes back, or is new, starts no lower than a floor, which rises to the
   settled time of whoever is first in line. So it starts no better off than the least served of
@@ -105,8 +107,8 @@ Any other reply is `ERR` and one of these words:
   with each failure, up to an hour. So a job may run more than once.
 
 ## When memory runs short
-Customers and users stay in memory for good, so new ones get `ERR unavailable`, from `PUT` or
-`WEIGHT`, as the limit that `STET_MEMORY` sets comes near. Nothing changes then, and known users and
+Customers and users stay in memory for good, so new ones get `ERR unavailable`, from `PUT`, `WEIGHT`
+or `LIMIT`, as the limit that `STET_MEMORY` sets comes near. Nothing changes then, and known users and
 workers go on.
 - **First, customers that have 1,000 users or more** are refused new ones. That's once 45% of the
   limit would be in use if every user had a weight and a job ready. At 64 MB, a customer with a short

@@ -6,6 +6,11 @@ import ./attempts { max_unrecorded, Ms }
 
 pub type Weight = Int where 1 <= it <= 1_000
 
+// The most jobs that an account may have running. Zero pauses it.
+pub type Limit = Int where 0 <= it <= 1_000_000
+
+pub data Limits { own: Limit? = none }
+
 // Worker time divided by weight, in microseconds. Among the accounts of a group, less means less
 // served. Even at the greatest weight, a millisecond makes a difference.
 pub type Service = Int
@@ -28,9 +33,12 @@ pub data Totals {
   used: Ms = 0,       // The time recorded for attempts.
   forgotten: Ms = 0,  // The part of that whose attempts are too old to be kept.
   reserved: Ms = 0,   // What running attempts have been charged beyond their time so far.
+
+  // How many of a customer's ready jobs can't start yet because of its users' limits.
+  held_by_users: Size = 0,
 }
 
-// How one event in a job's life changes its owner's totals.
+// How one event in a job's life, or a new limit, changes an account.
 pub data Change {
   ready: Int = 0,
   running: Int = 0,
@@ -39,6 +47,8 @@ pub data Change {
   used: Ms = 0,
   forgotten: Ms = 0,
   reserved: Int = 0,
+  held_by_users: Int = 0,
+  limits: Limits? = none,      // What replaces the account's limits, if anything does.
   duration: Ms? = none,        // How long the attempt took in all, if one has just ended.
   used_until: Moment? = none,  // When the time in `used` ended.
   delivered: Moment? = none,   // When the attempt started, if one just has.
@@ -63,6 +73,7 @@ pub spec fn Totals.is_after(self, before: Totals, change: Change) -> Bool {
 
 pub type Account {
   pub readonly weight: Weight = 1,
+  pub readonly limits: Limits = Limits {},
   pub readonly totals: Totals = Totals {},
   pub readonly estimate: Ms? = none,  // How long its attempts tend to take, once one has ended.
 
@@ -85,11 +96,26 @@ pub Account is store.Row
 
 pub fn Account.new() -> Account { Account {} }
 
-pub fn Account.is_waiting(self) -> Bool { @totals.ready > 0 }
+// How many of its jobs could start now, one after another. For a user, this leaves aside its
+// customer's limit, which favors none of that customer's users.
+fn Account.startable(self) -> Int {
+  offered = @totals.ready - @totals.held_by_users
+  limit = @limits.own else return offered
+  min(offered, max(limit - @totals.running, 0))
+}
+
+// How many of its ready jobs couldn't.
+pub fn Account.held_back(self) -> Size { @totals.ready - @startable() }
+
+// Whether it's in line for a worker.
+pub fn Account.is_waiting(self) -> Bool { @startable() > 0 }
+
+// Whether it's only out of line because of a limit.
+pub fn Account.is_held(self) -> Bool { @totals.ready > 0 and not @is_waiting() }
 
 // Its weight in dividing up time for the report. An idle account isn't owed any.
 fn Account.active_weight(self) -> Int {
-  if @totals.ready > 0 or @totals.running > 0 { @weight } else { 0 }
+  if @is_waiting() or @totals.running > 0 { @weight } else { 0 }
 }
 
 // The service that it has been charged for, including estimates.
@@ -138,7 +164,10 @@ fn Account.apply(edit self, change: Change) {
     used: @totals.used + change.used,
     forgotten: @totals.forgotten + change.forgotten,
     reserved: @totals.reserved + change.reserved,
+    held_by_users: @totals.held_by_users + change.held_by_users,
   }
+
+  if change.limits is some(limits) { @limits = limits }
 
   micros = @remainder + change.used * micros_per_ms
   @position += micros / @weight
@@ -171,8 +200,8 @@ fn corrected(estimate: Ms?, duration: Ms) -> Ms {
 
 // ## Kept places
 
-// An account leaves the line when its last ready job is delivered. Its place is kept until it goes
-// idle or the group's next job is delivered, since until then it hasn't missed a turn.
+// An account leaves the line when its last eligible job is delivered. Its place is kept until it
+// goes idle or the group's next job is delivered, since until then it hasn't missed a turn.
 data KeptPlace {
   ticket: Int,  // Whose place it is.
   since: Moment,

@@ -32,23 +32,35 @@ pub fn run(
     }
     :touch(id) => "OK {state.touch(id, now, policy.lease)}"
     :set_customer_weight(customer, weight) => {
-      if not state.prepare_for_weight(arrived, now) { return none }
+      if not state.prepare_for_setting(arrived, now) { return none }
       state.set_customer_weight(customer, weight)
       "OK"
     }
     :set_user_weight(owner, weight) => {
-      if not state.prepare_for_weight(arrived, now) { return none }
+      if not state.prepare_for_setting(arrived, now) { return none }
       state.set_user_weight(owner, weight, policy)
+      "OK"
+    }
+    :set_customer_limit(customer, limit) => {
+      if not state.prepare_for_setting(arrived, now) { return none }
+      state.set_customer_limit(customer, limit)
+      "OK"
+    }
+    :set_user_limit(owner, limit) => {
+      if not state.prepare_for_setting(arrived, now) { return none }
+      state.set_user_limit(owner, limit, policy)
       "OK"
     }
   }
 }
 
 // Whether a command has to work even when the disk or the memory is nearly full. Workers' commands
-// do, since they're how the queue empties.
-pub table is_essential(command: Command) -> Bool {
-  :end(..) or :touch(_)                                        => true
-  :put(..) or :set_customer_weight(..) or :set_user_weight(..) => false
+// do, since they're how the queue empties. So does a known account's limit, which may be why it
+// can't.
+pub table is_essential(command: Command, opens_account: Bool) -> Bool {
+  :end(..) or :touch(_)                                        | _ => true
+  :set_customer_limit(..) or :set_user_limit(..)               | _ => not opens_account
+  :put(..) or :set_customer_weight(..) or :set_user_weight(..) | _ => false
 }
 
 // A customer with this many users is the first to be refused more, as memory runs short.
@@ -59,17 +71,23 @@ pub type NewAccount = ordinary | user_of_large_customer
 // Returns none unless a command names a customer or a user that has no account yet.
 pub fn account_opened_by(state: State, command: Command) -> NewAccount? {
   match command {
-    :put(owner, _) | :set_user_weight(owner, _) => {
+    :put(owner, _) | :set_user_weight(owner, _) | :set_user_limit(owner, _) => {
       if state.users.accounts.has(roster.user_id(owner)) { return none }
       is_large = state.users.accounts.count_under(owner.customer) >= many_users
       if is_large { :user_of_large_customer } else { :ordinary }
     }
-    :set_customer_weight(customer, _) => if state.has_customer(customer) { none } else { :ordinary }
+    :set_customer_weight(customer, _) | :set_customer_limit(customer, _) => if state.has_customer(
+      customer
+    ) {
+      none
+    } else {
+      :ordinary
+    }
     :end(..) | :touch(_) => none
   }
 }
 
-// Returns none if no job is ready.
+// Returns none if no job is eligible.
 pub fn take_job(edit state: State, now: Moment, policy: Policy) -> Text? {
   Delivery { id, owner, payload } = try state.deliver(now, policy.lease)
   "RUN {id.0} {id.1} {owner.customer} {owner.user} {policy.lease.ms()} {payload}"

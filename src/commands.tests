@@ -207,7 +207,7 @@ test "only a new user of a customer that has 1,000 is among the first to be refu
   expect bench.account_opened("PUT acme ann x") == NewAccount.ordinary
 
   _ = bench.send("PUT acme ann x")
-  for line in ["PUT acme bo x", "WEIGHT acme bo 2"] {
+  for line in ["PUT acme bo x", "WEIGHT acme bo 2", "LIMIT acme bo 2"] {
     expect bench.account_opened(line) == NewAccount.user_of_large_customer
   }
 
@@ -223,6 +223,20 @@ test "only a new user of a customer that has 1,000 is among the first to be refu
 fn Bench.account_opened(self, line: Str) -> NewAccount? {
   :command(command) = protocol.parse(line) else panic("it isn't a command")
   account_opened_by(@state, command)
+}
+
+test "a limit may use the store's reserve, unless it opens an account" {
+  bench = bench_after(["PUT acme ann x"])
+  for (line, is_known) in [
+    ("LIMIT acme 0", true),
+    ("LIMIT acme ann default", true),
+    ("LIMIT acme bo 1", false),
+    ("LIMIT zeta default", false),
+  ] {
+    :command(command) = protocol.parse(line) else panic("it isn't a command")
+    expect (bench.account_opened(line) is none) == is_known
+    expect is_essential(command, opens_account: not is_known) == is_known
+  }
 }
 
 test "room is set aside for a user until it has a weight and a job ready, and again afterward" {

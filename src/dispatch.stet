@@ -30,19 +30,19 @@ fn WaitingWorkers.wake(edit self, ready: Size) {
 // This is a cleanup because a change can be saved even though its task is stopped partway.
 unique type WakeUp {} cleanup wake_workers()
 
-fn wake_workers() { Workers.wake(database.state().ready_jobs) }
+fn wake_workers() { Workers.wake(database.state().startable_jobs()) }
 
 // Runs `apply` on a draft of the State, and waits until its edits are on disk. Every change goes
-// through here, so that none can make a job ready without waking a worker. An essential change
-// may use the room that the store holds in reserve.
+// through here, so that none can make a job eligible without waking a worker. An essential
+// change may use the room that the store holds in reserve.
 pub fn change<T: Copy + Owned, E: Copy + Owned>(
   is_essential: Bool,
   apply: pure fn(edit State, Moment) -> T fails E allowing marks.Rows,
 ) -> T {
-  // Once it's saved, the waiting workers are told how many jobs are ready by then.
+  // Once it's saved, the waiting workers are told how many jobs can start by then.
   claim after saved_state.Database.change(_, _, _) returned _ {
     any saved_state.Database<State>.state(_) returned saved {
-      any Workers.wake(ready) returned _ { ready == saved.ready_jobs }
+      any Workers.wake(ready) returned _ { ready == saved.startable_jobs() }
     }
   }
 
@@ -61,9 +61,9 @@ pub fn wait_for_job(
   timeout: Duration,
   policy: Policy,
 ) -> Text? {
-  // Whether a worker has to wait is decided by the latest count of ready jobs.
+  // Whether a worker has to wait is decided by the latest count of jobs that can start.
   claim before Workers.answer(_, ready) {
-    last saved_state.Database<State>.state(_) returned saved and ready == saved.ready_jobs
+    last saved_state.Database<State>.state(_) returned saved and ready == saved.startable_jobs()
   }
 
   handover = try waiters.wait_in_queue(
@@ -71,7 +71,7 @@ pub fn wait_for_job(
     [any_job],
     timeout,
     waiters.WaitOptions {},
-    query => Workers.answer(query, database.state().ready_jobs),
+    query => Workers.answer(query, database.state().startable_jobs()),
     _ => hand_over(policy),
   )
 

@@ -254,6 +254,70 @@ test "a shutdown ends a wait" {
   })
 }
 
+// ## Limits
+
+// Puts this many jobs in one write.
+fn put_jobs(owner: Str, count: Size) {
+  expect not send("producer", "PUT {owner} x\n".repeat(count).trim_end()).contains("ERR")
+}
+
+test "a waiting worker gets a job that was held back as soon as an attempt ends, in any way" {
+  (account, verb) = (each("acme", "acme ann"), each("ACK", "FAIL", "DROP", "none"))
+  with_server(() => {
+    expect send("operator", "LIMIT {account} 2") == "OK"
+    put_jobs("acme ann", 5)
+    expect send("first", "TAKE") == "RUN 1 1 acme ann 30000 x"
+    wait(5s)
+    expect send("second", "TAKE") == "RUN 2 1 acme ann 30000 x"
+    begin("worker", "TAKE 60000")
+    wait(24_700ms)
+    expect received("worker") == ""
+    if verb == "none" { wait(150ms) } else { _ = write_bytes("first", "{verb} 1 1\n", 10ms) }
+    expect received("worker") == "RUN 3 1 acme ann 30000 x"
+  })
+}
+
+test "a higher limit wakes as many workers as it makes room for, in the order that they asked" {
+  account = each("acme", "acme ann")
+  with_server(() => {
+    put_jobs("acme ann", 5)
+    expect send("operator", "LIMIT {account} 2\nTAKE\nTAKE\nTAKE").ends_with("x\nNONE")
+    for worker in ["w1", "w2", "w3"] { begin(worker, "TAKE 60000") }
+    expect send("operator", "LIMIT {account} 4") == "OK"
+    expect received("w1") == "RUN 3 1 acme ann 30000 x"
+    expect received("w2") == "RUN 4 1 acme ann 30000 x"
+    expect received("w3") == ""
+
+    // A worker that asks as it acknowledges doesn't jump the line.
+    expect send("w1", "ACK 3 1\nTAKE").ends_with("\nNONE")
+    expect received("w3") == "RUN 5 1 acme ann 30000 x"
+  })
+}
+
+test "workers that take at once never pass a limit" {
+  with_server(() => {
+    expect send("operator", "LIMIT acme 3\nLIMIT acme ann 1") == "OK\nOK"
+    for owner in ["acme ann", "acme bo"] { put_jobs(owner, 4) }
+    replies = simulate(only: [], () => tasks.map_index(5, i => send("w{i}", "TAKE")))
+    expect replies.count(reply => reply == "NONE") == 2
+    expect figures_in(send("operator", "USERS acme"), "running") == [1, 2]
+  })
+}
+
+test "a pause outlasts a crash, and holds back jobs that are put after it" {
+  with_server(() => {
+    put_jobs("acme ann", 5)
+    _ = send("before", "TAKE\nTAKE\nTAKE\nTAKE\nACK 1 1\nACK 2 1\nACK 3 1")
+    expect send("before", "LIMIT acme 0\nACK 4 1").starts_with("OK\nOK ")
+    power_loss()
+    start([])
+    expect send("after", "PUT acme ann x\nJOB 5\nTAKE") == "OK 6\nOK acme ann ready 0\nNONE"
+    expect send("after", "LIMIT acme default\nTAKE\nTAKE")
+      == "OK\nRUN 5 1 acme ann 30000 x\nRUN 6 1 acme ann 30000 x"
+    expect send("after", "REPORT").ends_with(" delayed=0")
+  })
+}
+
 // ## Races and failures
 
 test "newcomers that come at once, just after an outage, get no share of the time before" {

@@ -1,5 +1,5 @@
 // Parses a line into a request. README.md lists the commands.
-import ./accounts { Weight }
+import ./accounts { Limit, Weight }
 import ./attempts { Outcome }
 import ./jobs { AttemptId, JobId }
 import ./labels { Name, Owner, Payload }
@@ -15,6 +15,8 @@ pub type Command =
   | touch(id: AttemptId)
   | set_customer_weight(customer: Name, weight: Weight)
   | set_user_weight(owner: Owner, weight: Weight)
+  | set_customer_limit(customer: Name, limit: Limit?)
+  | set_user_limit(owner: Owner, limit: Limit?)
 
 pub type Query =
   | job(JobId)
@@ -37,6 +39,10 @@ pub fn parse(line: [u8]) -> Request {
       :command(:set_customer_weight(parse_name(customer), parse_weight(weight)))
     ["WEIGHT", customer, user, weight] =>
       :command(:set_user_weight(parse_owner(customer, user), parse_weight(weight)))
+    ["LIMIT", customer, limit] =>
+      :command(:set_customer_limit(parse_name(customer), parse_limit(limit)))
+    ["LIMIT", customer, user, limit] =>
+      :command(:set_user_limit(parse_owner(customer, user), parse_limit(limit)))
     ["JOB", job] => :query(:job(parse_job_id(job)))
     ["ATTEMPT", job, attempt] => :query(:attempt(parse_attempt_id(job, attempt)))
     ["REPORT"] => :query(:customers(none))
@@ -49,8 +55,8 @@ pub fn parse(line: [u8]) -> Request {
 }
 
 fn is_command(word: Str) -> Bool {
-  word is "PUT" | "TAKE" | "ACK" | "FAIL" | "DROP" | "TOUCH" | "WEIGHT" | "JOB" | "ATTEMPT"
-    | "REPORT" | "USERS"
+  word is "PUT" | "TAKE" | "ACK" | "FAIL" | "DROP" | "TOUCH" | "WEIGHT" | "LIMIT" | "JOB"
+    | "ATTEMPT" | "REPORT" | "USERS"
 }
 
 // The payload is the rest of the line, spaces and all.
@@ -70,6 +76,12 @@ fn parse_owner(customer: Str, user: Str) -> Owner {
 fn parse_number(word: Str) -> Int { word.parse_digits(10) else fail Rejection.bad }
 
 fn parse_weight(word: Str) -> Weight { Weight.of(parse_number(word)) else fail Rejection.bad }
+
+// Returns none if the account's own limit is to be removed.
+fn parse_limit(word: Str) -> Limit? {
+  if word == "default" { return none }
+  some(Limit.of(parse_number(word)) else fail Rejection.bad)
+}
 
 fn parse_job_id(word: Str) -> JobId { JobId(parse_number(word)) }
 

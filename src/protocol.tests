@@ -17,6 +17,12 @@ test "a line that can't be parsed is told why" {
     ("WEIGHT acme", "args"),
     ("WEIGHT acme 0", "bad"),
     ("WEIGHT acme ann 1001", "bad"),
+    ("LIMIT acme", "args"),
+    ("LIMIT acme ann 1 1", "args"),
+    ("LIMIT acme -1", "bad"),
+    ("LIMIT acme 1000001", "bad"),
+    ("LIMIT acme none", "bad"),
+    ("LIMIT acme ann 1000000", "none"),
     ("JOB 99999999999999999999", "bad"),
   ] {
     expect rejection_of(line) == rejection

@@ -20,7 +20,8 @@ pub fn page(roster: Roster, group_name: Text, after: Name?) -> Text {
 fn figures(group: Group, account: Account) -> Text {
   totals = account.totals
   share = group.share_of(account)
+  limit = account.limits.own.map(most => " limit={most}") else ""
   "weight={account.weight} used={totals.used} share={share} ahead={totals.used - share}"
     + " charged={totals.used + totals.reserved}"
-    + " ready={totals.ready} running={totals.running} delayed={totals.delayed}"
+    + " ready={totals.ready} running={totals.running} delayed={totals.delayed}{limit}"
 }

@@ -52,6 +52,7 @@ pub type Roster {
   // The sum of the accounts' `room_needed`. An earlier version's data starts it at 0, so it can be
   // short by what those accounts needed then.
   room_needed: Int = 0,
+  pub readonly held_back: Size = 0,  // The sum of the accounts' `held_back`.
 }
 
 pub Roster is store.Tables
@@ -100,7 +101,7 @@ pub spec fn Roster.is_least_served(self, group: Text, id: AccountId) -> Bool {
   }
 }
 
-// Returns the least served of a group's accounts that have a job ready.
+// Returns the least served of a group's accounts that have an eligible job.
 pub fn Roster.first_in_line(self, group: Text) -> AccountId? {
   claim if result is some(id) { @is_least_served(group, id) } else { not @has_waiting(group) }
   claim if result is some(id) { @is_first(id) }
@@ -131,7 +132,7 @@ fn Roster.pacesetter(self, group: Text) -> AccountId? {
     else @accounts.all_by(it => it.running).under(group).reversed().limit(1).keys().first()
 }
 
-// Returns the lowest limit on the tide of a group's accounts that have a job ready.
+// Returns the lowest limit on the tide of a group's accounts that are in line.
 fn Roster.lowest_tide_limit(self, first: AccountId) -> Service {
   proved require @is_first(first)
   claim @line_allows_tide(first.0, result) and @line_stops_tide(first.0, result)
@@ -230,8 +231,9 @@ fn Roster.save(edit self, id: AccountId, account: Account, booked: Group, change
 
   old_pace = @pacesetter(id.0).map(key => @found_account(key).position)
   old_weight = @group(id.0).active_weight
-  old_room = @accounts.get(id).map(was => room_needed(id, was)) else 0
-  @room_needed += room_needed(id, account) - old_room
+  was = @accounts.get(id)
+  @room_needed += room_needed(id, account) - (was.map(each => room_needed(id, each)) else 0)
+  @held_back += account.held_back() - (was?.held_back() else 0)
   @accounts.put(id, account)
 
   var group = booked

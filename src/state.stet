@@ -3,7 +3,7 @@ part holders, rules
 
 import server/saved_state
 import server/store
-import ./accounts { Change, Totals, Weight }
+import ./accounts { Change, Limit, Limits, Totals, Weight }
 import ./attempts { Attempt, max_unrecorded, Ms, Outcome }
 import ./jobs { AttemptId, AttemptIndexes, Job, JobId, JobIndexes }
 import ./labels { Name, Owner, Payload }
@@ -39,6 +39,9 @@ pub fn State.new() -> State { State {} }
 pub fn State.has_customer(self, customer: Name) -> Bool {
   @customers.accounts.has((all_customers, customer))
 }
+
+// How many workers could be given a job now.
+pub fn State.startable_jobs(self) -> Size { @ready_jobs - @customers.held_back }
 
 pub fn State.job(self, id: JobId) -> Job { @jobs.get(id) else fail Rejection.missing }
 
@@ -104,7 +107,7 @@ fn State.check_room_for_user(self, owner: Owner, policy: Policy) {
 
 pub data Delivery { id: AttemptId, owner: Owner, payload: Payload }
 
-// Returns the least served customer that has a job ready, and its least served user that has one.
+// Returns the least served customer with an eligible job, and its least served user that has one.
 fn State.least_served(self) -> Owner? {
   (_, customer) = try @customers.first_in_line(all_customers)
   (_, user) = @users.first_in_line(customer) else panic("each of a customer's jobs is some user's")
@@ -116,7 +119,7 @@ fn State.oldest_ready_job(self, owner: Owner) -> JobId {
   ids.first() else panic("a user that's in line has a job ready")
 }
 
-// Starts an attempt at the job that should run next. Returns none if no job is ready.
+// Starts an attempt at the job that should run next. Returns none if no job is eligible.
 pub fn State.deliver(edit self, now: Moment, lease: Lease) -> Delivery? {
   claim (result is none) == not (old @customers).has_waiting(all_customers)
   claim if result is some(delivery) {
@@ -230,17 +233,18 @@ fn State.settle(edit self, id: AttemptId, before: Attempt, outcome: Outcome, end
 // before that is unrecorded. The floor and the shares only follow recorded time, so the owner would
 // be paid for it.
 fn State.must_record_before_joining(edit self, owner: Owner, time: Moment) -> Bool {
-  // If the user is in line, then so is its customer.
-  if @users.accounts.get(user_id(owner))?.is_waiting() else false { return false }
+  // A job that's behind another of its user's brings nobody into line.
+  if (@users.accounts.get(user_id(owner))?.totals.ready else 0) > 0 { return false }
   @recording_lags(time)
 }
 
-// The same, for an attempt that ends at `time` and leaves its owner idle. The owner would lose its
-// share of what's unrecorded.
-fn State.must_record_before_leaving(edit self, owner: Owner, time: Moment) -> Bool {
-  // If the user still has work, then so does its customer.
+// The same, for an attempt that ends at `time`. That may bring its owner back from a limit, or
+// leave it idle, in which case it would lose its share of what's unrecorded.
+fn State.must_record_before_ending(edit self, owner: Owner, time: Moment) -> Bool {
   user = @users.accounts.get(user_id(owner)) else panic("an attempt's owner has an account")
-  if user.is_waiting() or user.totals.running > 1 { return false }
+  customer = @customers.accounts.get(customer_id(owner)) else panic("so does its customer")
+  has_more_work = user.is_waiting() or user.totals.running > 1
+  if has_more_work and not user.is_held() and not customer.is_held() { return false }
   @recording_lags(time)
 }
 
@@ -265,16 +269,16 @@ pub fn State.prepare_to_end(edit self, id: AttemptId, arrived: Moment, now: Mome
 
   attempt = @held_attempt(id, now) catch _ { return true }  // There's nothing to end.
   time = min(arrived, now)
-  if not @must_record_before_leaving(attempt.owner, time) { return true }
+  if not @must_record_before_ending(attempt.owner, time) { return true }
 
   can_wait = now + max_unrecorded < @deadline_of(id)
   @record_running(now)
   not (can_wait and @recording_lags(time))
 }
 
-// Records a batch of running time, so that a new weight won't apply to it. Returns false if the
-// weight has to wait for a later change.
-pub fn State.prepare_for_weight(edit self, arrived: Moment, now: Moment) -> Bool {
+// Records a batch of running time, so that a new weight or limit won't apply to it. Returns false
+// if that setting has to wait for a later change.
+pub fn State.prepare_for_setting(edit self, arrived: Moment, now: Moment) -> Bool {
   claim @keeps_books(old self) and @keeps_history(old self)
   claim @stays_valid(old self) and @only_charges(old self)
   claim @keeps_leases(old self, now)
@@ -328,7 +332,7 @@ pub fn State.catch_up(edit self, now: Moment) {
       :running(deadline) => {
         // After an outage, this would record every attempt once for each second that was missed.
         is_on_time = now - deadline < max_unrecorded
-        if is_on_time and @must_record_before_leaving(job.owner, deadline) {
+        if is_on_time and @must_record_before_ending(job.owner, deadline) {
           return @record_running(deadline)
         }
 
@@ -403,7 +407,7 @@ fn State.forget(edit self, id: JobId) -> Size {
   job.attempts
 }
 
-// ## Weights
+// ## Weights and limits
 
 pub fn State.set_customer_weight(edit self, customer: Name, weight: Weight) {
   claim @keeps_books(old self)
@@ -419,6 +423,21 @@ pub fn State.set_user_weight(edit self, owner: Owner, weight: Weight, policy: Po
   @check_room_for_user(owner, policy)
   @customers.book(customer_id(owner), Change {})  // Reports find a user through its customer.
   @users.set_weight(user_id(owner), weight)
+}
+
+pub fn State.set_customer_limit(edit self, customer: Name, limit: Limit?) {
+  claim @keeps_books(old self)
+  claim @stays_valid(old self) and @places_follow(old self)
+
+  @customers.book((all_customers, customer), Change { limits: Limits { own: limit } })
+}
+
+pub fn State.set_user_limit(edit self, owner: Owner, limit: Limit?, policy: Policy) {
+  claim if succeeds { @keeps_books(old self) }
+  claim if succeeds { @stays_valid(old self) and @places_follow(old self) }
+
+  @check_room_for_user(owner, policy)
+  @book(owner, Change {}, user_limits: Limits { own: limit })
 }
 
 // ## Charges
@@ -439,13 +458,15 @@ fn settlement(before: Attempt, after: Attempt) -> Change {
   }
 }
 
-fn State.book(edit self, owner: Owner, change: Change) {
+fn State.book(edit self, owner: Owner, change: Change, user_limits: Limits? = none) {
   proved require change.is_one_event()
   proved require if change.delivered is not none {
     @customers.is_first(customer_id(owner)) and @users.is_first(user_id(owner))
   }
 
   @ready_jobs += change.ready
-  @customers.book(customer_id(owner), change)
-  @users.book(user_id(owner), change)
+  held_before = @users.held_back
+  @users.book(user_id(owner), Change { ..change, limits: user_limits })
+  held_by_users = @users.held_back - held_before
+  @customers.book(customer_id(owner), Change { ..change, held_by_users })
 }

@@ -50,12 +50,10 @@ fn respond(edit connection: listener.Connection, line: [u8], policy: Policy) -> 
 }
 
 fn run_command(command: protocol.Command, policy: Policy) -> Text {
-  if commands.account_opened_by(database.state(), command) is some(account)
-      and not has_memory_for(account) {
-    fail Rejection.unavailable
-  }
+  opened = commands.account_opened_by(database.state(), command)
+  if opened is some(account) and not has_memory_for(account) { fail Rejection.unavailable }
 
-  is_essential = commands.is_essential(command)
+  is_essential = commands.is_essential(command, opens_account: opened is not none)
   arrived = Clock.now()
   loop {
     reply = dispatch.change(
