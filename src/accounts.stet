@@ -9,7 +9,13 @@ pub type Weight = Int where 1 <= it <= 1_000
 // The most jobs that an account may have running. Zero pauses it.
 pub type Limit = Int where 0 <= it <= 1_000_000
 
-pub data Limits { own: Limit? = none }
+pub data Limits {
+  own: Limit? = none,
+
+  // A customer's copy of `--max-running`, since its row alone has to say whether it's in line. Each
+  // start and each PUT renews this, so it's only out of date while it makes no difference.
+  by_default: Limit? = none,
+}
 
 // Worker time divided by weight, in microseconds. Among the accounts of a group, less means less
 // served. Even at the greatest weight, a millisecond makes a difference.
@@ -100,7 +106,7 @@ pub fn Account.new() -> Account { Account {} }
 // customer's limit, which favors none of that customer's users.
 fn Account.startable(self) -> Int {
   offered = @totals.ready - @totals.held_by_users
-  limit = @limits.own else return offered
+  limit = @limits.own else @limits.by_default else return offered
   min(offered, max(limit - @totals.running, 0))
 }
 

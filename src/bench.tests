@@ -78,7 +78,7 @@ fn Bench.commit(edit self, take draft: State) {
 fn Bench.respond(edit self, request: protocol.Request) -> Text? {
   var draft = copy @state
   reply: Text? = match request {
-    :query(query) => return commands.answer(@state, query)
+    :query(query) => return commands.answer(@state, query, @policy)
     :command(command) => commands.run(edit draft, command, @now, @now, @policy)
     :take_job(_) => commands.take_job(edit draft, @now, @policy) else "NONE"
   }

@@ -43,7 +43,7 @@ pub fn run(
     }
     :set_customer_limit(customer, limit) => {
       if not state.prepare_for_setting(arrived, now) { return none }
-      state.set_customer_limit(customer, limit)
+      state.set_customer_limit(customer, limit, policy)
       "OK"
     }
     :set_user_limit(owner, limit) => {
@@ -93,16 +93,17 @@ pub fn take_job(edit state: State, now: Moment, policy: Policy) -> Text? {
   "RUN {id.0} {id.1} {owner.customer} {owner.user} {policy.lease.ms()} {payload}"
 }
 
-pub fn answer(state: State, query: Query) -> Text {
+pub fn answer(state: State, query: Query, policy: Policy) -> Text {
   match query {
     :job(id) => {
       job = state.job(id)
       "OK {job.owner.customer} {job.owner.user} {job.stage.name()} {job.attempts}"
     }
-    :customers(after) => report.page(state.customers, roster.all_customers, after)
+    :customers(after) =>
+      report.page(state.customers, roster.all_customers, after, policy.max_running)
     :users(customer, after) => {
       if not state.has_customer(customer) { fail Rejection.missing }
-      report.page(state.users, customer, after)
+      report.page(state.users, customer, after, default_limit: none)
     }
     :attempt(id) => {
       attempt = state.attempt(id)

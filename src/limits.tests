@@ -69,6 +69,26 @@ test "a limit opens an account as a weight does, and one that's refused opens no
   expect bench.send("USERS acme") == "OK 1\n5 {figures} limit=5"
 }
 
+test "the default limit is for customers without their own, which may be higher or lower" {
+  var bench = Bench.new()
+  bench.policy.max_running = 2
+  for line in [
+    "LIMIT high 3",
+    "LIMIT low 1",
+    "LIMIT plain 0",
+    "LIMIT plain default",
+    "WEIGHT new 1",
+  ] {
+    _ = bench.send(line)
+  }
+
+  expect bench.figures("REPORT", "limit") == [3, 1, 2, 2]
+  for customer in ["high", "low", "new", "plain"] { bench.put_jobs("{customer} ann", 4, 1) }
+  _ = takes(edit bench, 9)
+  expect bench.figures("REPORT", "running") == [3, 1, 2, 2]
+  expect bench.figures("USERS high", "limit").is_empty()
+}
+
 test "a pause ends a share once nothing is running, however little time has been recorded" {
   (rivals, account) =
     each((Rivals.customers, "zeta"), (Rivals.customers, "zeta ann"), (Rivals.users, "acme zed"))

@@ -10,7 +10,8 @@ import server/listener
 import server/saved_state
 import server/saved_state_disk
 import ./dispatch { WaitingWorkers, Workers }
-import ./policy { History, Lease, Policy, Quota }
+import ./policy { History, Lease, MaxRunning, Policy, Quota }
+import ./startup
 import ./state { database }
 import ./talk
 import ./timer
@@ -25,13 +26,21 @@ data Options is cli.Cli {
   history: History = policy.default_history,  // how long a finished job can be looked up
   backlog_mb: Quota = policy.default_backlog_mb,  // room for one customer's unfinished jobs
   max_users: Quota = policy.default_max_users,  // how many users one customer may have
+  max_running: MaxRunning?,  // how many jobs a customer may have running, unless it has a LIMIT
 }
 
 fn Options.to_policy(self) -> Policy {
-  Policy { lease: @lease, history: @history, backlog_mb: @backlog_mb, max_users: @max_users }
+  Policy {
+    lease: @lease,
+    history: @history,
+    backlog_mb: @backlog_mb,
+    max_users: @max_users,
+    max_running: @max_running,
+  }
 }
 
 fn serve(address: net.Address, policy: Policy) {
+  startup.apply_max_running(policy)
   has_listened = listener.serve(
     address.host,
     address.port,

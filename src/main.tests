@@ -318,6 +318,53 @@ test "a pause outlasts a crash, and holds back jobs that are put after it" {
   })
 }
 
+fn start_with(options: [Text]) { start(["--listen", "127.0.0.1:8090"] + options) }
+
+test "--max-running keeps workers free, and may differ at each start" {
+  with_server(() => {
+    start_with(["--max-running", "6"])
+    for i in 1..=8 { begin("w{i}", "TAKE 60000") }
+    put_jobs("big ann", 200)
+    for i in 1..=6 { expect received("w{i}") == "RUN {i} 1 big ann 30000 x" }
+    expect send("first", "REPORT").ends_with(" running=6 delayed=0 limit=6")
+    put_jobs("small bo", 1)
+    expect received("w7") == "RUN 201 1 small bo 30000 x" and received("w8") == ""
+    expect send("first", "LIMIT big 7") == "OK"
+    expect received("w8") == "RUN 7 1 big ann 30000 x"
+
+    expect send("first", "LIMIT big default") == "OK"
+    for job in 1..=5 { expect send("first", "ACK {job} 1").starts_with("OK ") }
+    start_with(["--max-running", "2"])
+    expect send("second", "TAKE") == "NONE"
+    start_with([])
+    expect send("third", "TAKE") == "RUN 8 1 big ann 30000 x"
+    expect not send("third", "REPORT").contains("limit")
+  })
+}
+
+test "a new --max-running applies to jobs that are delayed, and to customers that were idle" {
+  with_server(() => {
+    put_jobs("acme ann", 2)
+    _ = send("before", "WEIGHT idle 1\nTAKE\nTAKE\nFAIL 1 1\nFAIL 2 1")
+    start_with(["--max-running", "1"])
+    wait(1s)
+    _ = send("after", "PUT idle ann x\nPUT idle ann x\nTAKE\nTAKE\nTAKE")
+    report = send("after", "REPORT")
+    expect figures_in(report, "running") == [1, 1] and figures_in(report, "ready") == [1, 1]
+  })
+}
+
+test "whatever fails as the server starts with a new --max-running, no customer passes it" {
+  set_time_limit(120s)
+  with_server(() => {
+    start_with(["--lease", "1h"])  // A scene waits for a minute after a start that failed.
+    for customer in ["acme", "beta"] { put_jobs("{customer} ann", 2) }
+    _ = send("before", "TAKE\nTAKE")
+    simulate(() => start_with(["--max-running", "1"]))
+    expect send("after", "TAKE") == "NONE"
+  })
+}
+
 // ## Races and failures
 
 test "newcomers that come at once, just after an outage, get no share of the time before" {

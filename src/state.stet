@@ -3,7 +3,7 @@ part holders, rules
 
 import server/saved_state
 import server/store
-import ./accounts { Change, Limit, Limits, Totals, Weight }
+import ./accounts { Account, Change, Limit, Limits, Totals, Weight }
 import ./attempts { Attempt, max_unrecorded, Ms, Outcome }
 import ./jobs { AttemptId, AttemptIndexes, Job, JobId, JobIndexes }
 import ./labels { Name, Owner, Payload }
@@ -83,8 +83,8 @@ pub fn State.put(
 
   job = Job(owner, payload)
   @check_room_for_user(owner, policy)
-  backlog = @customers.accounts.get(customer_id(owner))?.totals.backlog else 0
-  if backlog + job.size > (policy.backlog_mb << 20) { fail Rejection.quota }
+  customer = @customers.accounts.get(customer_id(owner)) else Account()
+  if customer.totals.backlog + job.size > (policy.backlog_mb << 20) { fail Rejection.quota }
 
   // The clock may have been set back since it arrived.
   if @must_record_before_joining(owner, min(arrived, now)) {
@@ -96,7 +96,8 @@ pub fn State.put(
   id = JobId(@jobs_accepted)
   @jobs.insert(id, job)
   @payloads.insert(id, payload)
-  @book(owner, Change { ready: 1, backlog: job.size })
+  limits = Limits { ..customer.limits, by_default: policy.max_running }
+  @book(owner, Change { ready: 1, backlog: job.size }, customer_limits: limits)
   id
 }
 
@@ -425,11 +426,26 @@ pub fn State.set_user_weight(edit self, owner: Owner, weight: Weight, policy: Po
   @users.set_weight(user_id(owner), weight)
 }
 
-pub fn State.set_customer_limit(edit self, customer: Name, limit: Limit?) {
+pub fn State.set_customer_limit(edit self, customer: Name, limit: Limit?, policy: Policy) {
   claim @keeps_books(old self)
   claim @stays_valid(old self) and @places_follow(old self)
 
-  @customers.book((all_customers, customer), Change { limits: Limits { own: limit } })
+  limits = Limits { own: limit, by_default: policy.max_running }
+  @customers.book((all_customers, customer), Change { limits })
+}
+
+// Returns the next batch of the customers whose jobs are still under an earlier `--max-running`.
+pub fn State.customers_with_old_default(self, after: Text, policy: Policy) -> List<Name> {
+  var names = List<Name>()
+  for row in @customers.accounts.all().after((all_customers, after)) {
+    Account { limits, totals, .. } = row.value()
+    if limits.own is none and limits.by_default != policy.max_running and totals.backlog > 0 {
+      names.push(row.key().1)
+      if names.size == batch_size { break }
+    }
+  }
+
+  names
 }
 
 pub fn State.set_user_limit(edit self, owner: Owner, limit: Limit?, policy: Policy) {
@@ -458,7 +474,13 @@ fn settlement(before: Attempt, after: Attempt) -> Change {
   }
 }
 
-fn State.book(edit self, owner: Owner, change: Change, user_limits: Limits? = none) {
+fn State.book(
+  edit self,
+  owner: Owner,
+  change: Change,
+  customer_limits: Limits? = none,
+  user_limits: Limits? = none,
+) {
   proved require change.is_one_event()
   proved require if change.delivered is not none {
     @customers.is_first(customer_id(owner)) and @users.is_first(user_id(owner))
@@ -468,5 +490,5 @@ fn State.book(edit self, owner: Owner, change: Change, user_limits: Limits? = no
   held_before = @users.held_back
   @users.book(user_id(owner), Change { ..change, limits: user_limits })
   held_by_users = @users.held_back - held_before
-  @customers.book(customer_id(owner), Change { ..change, held_by_users })
+  @customers.book(customer_id(owner), Change { ..change, held_by_users, limits: customer_limits })
 }
