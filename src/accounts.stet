@@ -92,6 +92,9 @@ pub type Account {
   is_provisional: Bool = false,
   floor_on_joining: Service? = none,  // Earlier versions didn't save this.
 
+  // Where the next in line was, if its last delivery left it held back by a limit.
+  owed_until: Service? = none,
+
   // Its share of the group's time, up to when the group's `share_per_weight` was `share_mark`.
   share: FineTime = 0,
   share_mark: FineTime = 0,
@@ -204,6 +207,33 @@ fn corrected(estimate: Ms?, duration: Ms) -> Ms {
   if duration > guess { guess + step } else { guess - step }
 }
 
+// ## Touching a limit
+
+// The rest of a group, as an account that reaches a limit or comes back from one finds it.
+pub data Rivalry {
+  first: Account? = none,  // The first in line, apart from that account.
+  running_jobs: Size = 0,  // The group's, counted at least as far as makes a difference.
+}
+
+// Whether a change may take it to a limit or bring it back, in which case its rivals matter.
+pub fn Account.may_touch_limit(self, change: Change) -> Bool {
+  change.running != 0 and @held_back() > 0 and @startable() <= 1
+}
+
+// How far below the floor it may join, when the end of an attempt brings it back from a limit.
+//
+// The floor moves a whole job at a time. An account that had to meet it after every job would lose
+// the turns that it was about to get, and fall well short of its share. None of this can pile up,
+// since it's measured from the floor each time.
+fn Account.lead_on_return(self, rivalry: Rivalry) -> Service {
+  rival = rivalry.first else return 0
+  second = max_unrecorded.ms() * micros_per_ms
+  allowance = min(second / rival.weight, rivalry.running_jobs * second / @weight)
+  still_owed = (@owed_until else @position) - @position
+  rivals_job = (rival.estimate else 0) * micros_per_ms / rival.weight
+  max(allowance, min(still_owed, rivals_job))
+}
+
 // ## Kept places
 
 // An account leaves the line when its last eligible job is delivered. Its place is kept until it
@@ -213,6 +243,7 @@ data KeptPlace {
   since: Moment,
   position: Service,       // Where the account is now.
   weight: Weight = 1_000,  // Earlier versions didn't save this. The greatest is the safest guess.
+  is_held: Bool = false,   // Whether the account has jobs that a limit is holding back.
 
   // The lowest position at which it can return. This starts where the account was, and rises with
   // the group's pace, so the account keeps what it was owed and doesn't add to it.
@@ -227,7 +258,11 @@ fn KeptPlace.level(self) -> Service { max(@floor, @position) }
 // If others are waiting, a short absence doesn't count, so that putting a job just in time is as
 // good as queuing it. If nobody is, a second more counts, since that much may be left unrecorded
 // from the account's last absence.
+//
+// For one that's held back, it all counts. Otherwise a run of short jobs at its limit would earn it
+// all the time that its rivals' long jobs took meanwhile.
 fn KeptPlace.time_absent(self, change: Change, others_wait: Bool) -> Ms {
+  if @is_held { return change.used }
   until = change.used_until else return 0
   left = if others_wait { @since + max_unrecorded } else { @since - max_unrecorded }
   (until - left).ms().clamp(0, change.used)
@@ -261,7 +296,7 @@ pub Group is store.Row
 pub fn Group.new() -> Group { Group {} }
 
 // Applies a change to one of the group's accounts.
-pub fn Group.book(edit self, edit account: Account, change: Change) {
+pub fn Group.book(edit self, edit account: Account, change: Change, rivalry: Rivalry) {
   proved require change.is_one_event()
   spec joins = (old account).totals.ready == 0 and change.ready > 0
   spec ends_provisional = (old account).is_provisional and change.delivered is not none
@@ -313,7 +348,7 @@ pub fn Group.book(edit self, edit account: Account, change: Change) {
     booking.shares_follow() and if booking.began_right() { booking.is_right() }
   }
 
-  was_waiting = account.is_waiting()
+  (was_waiting, was_idle) = (account.is_waiting(), account.totals.running == 0)
 
   // Time is only recorded for an account with a running job, so there's some weight to divide by.
   if change.used > 0 {
@@ -322,12 +357,18 @@ pub fn Group.book(edit self, edit account: Account, change: Change) {
 
   @edit_account(edit account, each => each.apply(change))
   if account.is_waiting() and not was_waiting {
-    @add_to_line(edit account)
+    lead = if change.running < 0 { account.lead_on_return(rivalry) } else { 0 }
+    @add_to_line(edit account, was_idle, lead)
   } else if change.delivered is some(now) {
     @serve(edit account, now)
+    account.owed_until = rivalry.first?.position
   } else if @place_kept_for(account) is some(kept) {
     is_idle = account.totals.running == 0
-    @kept = if is_idle { none } else { KeptPlace { ..kept, position: account.position } }
+    @kept = if is_idle {
+      none
+    } else {
+      KeptPlace { ..kept, position: account.position, is_held: account.is_held() }
+    }
   }
 
   @highest = max(@highest, account.position)
@@ -435,7 +476,8 @@ fn Group.place_kept_for(self, account: Account) -> KeptPlace? {
   if @kept is some(kept) and kept.ticket == account.ticket { kept } else { none }
 }
 
-fn Group.add_to_line(edit self, edit account: Account) {
+fn Group.add_to_line(edit self, edit account: Account, was_idle: Bool, lead: Service) {
+  below_floor = @floor - lead
   if @place_kept_for(account) is some(kept) {
     @floor = kept.floor  // It wouldn't have passed the account, had that stayed in line.
     @floor_on_return = kept.floor
@@ -443,12 +485,13 @@ fn Group.add_to_line(edit self, edit account: Account) {
   } else {
     @tickets_issued += 1
     account.ticket = @tickets_issued
-    if account.totals.running == 0 { account.lift_to(@tide) }
+    if was_idle { account.lift_to(@tide) }
   }
 
-  account.lift_to(@level_to_join())
-  account.is_provisional = account.position < @floor
-  account.floor_on_joining = @floor
+  floor = min(@floor, below_floor)
+  account.lift_to(min(floor, @level_to_join()))
+  account.is_provisional = account.position < floor
+  account.floor_on_joining = floor
 }
 
 // While a place is kept, nobody knows whether its account will return. So another starts level
@@ -467,11 +510,11 @@ fn Group.serve(edit self, edit account: Account, now: Moment) {
   if account.is_provisional { account.lift_to(@deferred_floor(account)) }
   account.is_provisional = false
 
-  (ticket, position) = (account.ticket, account.position)
+  (ticket, position, is_held) = (account.ticket, account.position, account.is_held())
   @kept = if account.is_waiting() {
     none
   } else {
-    KeptPlace { ticket, since: now, position, weight: account.weight, floor: position }
+    KeptPlace { ticket, since: now, position, weight: account.weight, is_held, floor: position }
   }
 
   if @kept is not none { @floor_on_return = none }

@@ -3,7 +3,9 @@
 part line, shares, tides
 
 import server/store
-import ./accounts { Account, Booking, Change, Figure, Group, Service, Sums, Totals, Weight }
+import ./accounts {
+  Account, Booking, Change, Figure, Group, Rivalry, Service, Sums, Totals, Weight,
+}
 import ./labels { Name, Owner }
 
 // The name of a group of accounts that compete with each other, and a name within that group. Each
@@ -160,6 +162,19 @@ fn Roster.lowest_tide_limit(self, first: AccountId) -> Service {
   min(limit, @found_account(lowest else return limit).tide_limit())
 }
 
+// Returns what an account is up against, if a change may take it to a limit or bring it back.
+fn Roster.rivalry(self, id: AccountId, account: Account, change: Change) -> Rivalry {
+  if not account.may_touch_limit(change) { return Rivalry {} }
+  front = @accounts.all_by(it => it.line).under(id.0).limit(2).keys()
+  first = @found_account(front.first_where(key => key != id) else return Rivalry {})
+  if change.delivered is not none { return Rivalry { first } }
+
+  // At a second each, this many jobs already come to a second of the rival's work.
+  enough = account.weight.ceil_div(first.weight)
+  running = @accounts.all_by(it => it.running).under(id.0).limit(enough).values()
+  Rivalry { first, running_jobs: running.sum(each => each.totals.running) }
+}
+
 fn Roster.found_account(self, id: AccountId) -> Account {
   @accounts.get(id) else panic("it was just found")
 }
@@ -189,7 +204,7 @@ pub fn Roster.book(edit self, id: AccountId, change: Change) {
   }
 
   var group = @group(id.0), account = @accounts.get(id) else Account()
-  group.book(edit account, change)
+  group.book(edit account, change, @rivalry(id, account, change))
   @save(id, account, group, change)
 }
 

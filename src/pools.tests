@@ -1,0 +1,255 @@
+// What each account gets from a pool of workers when some have limits. These tests look only at
+// replies.
+import ./bench { Bench, Held }
+
+// The accounts are either customers or one customer's users. Or they're customers that have one
+// user each, and the limits are on those users.
+type Level = customers | users | sole_users
+
+data Running { held: Held, ends: Moment }
+
+type Pool {
+  bench: Bench = Bench.new(),
+  level: Level,
+  workers: Size,
+
+  // Whether the workers whose jobs end together all acknowledge before any asks for another.
+  in_rounds: Bool = false,
+  running: List<Running> = [],
+}
+
+fn Pool.owner(self, name: Str) -> Text {
+  if @level is :users { "firm {name}" } else { "{name} ann" }
+}
+
+fn Pool.set_weight(edit self, name: Str, weight: Int) {
+  account = if @level is :users { @owner(name) } else { copy name }
+  expect @bench.send("WEIGHT {account} {weight}") == "OK"
+}
+
+fn Pool.set_limit(edit self, name: Str, limit: Str) {
+  account = if @level is :customers { copy name } else { @owner(name) }
+  expect @bench.send("LIMIT {account} {limit}") == "OK"
+}
+
+// Gives an account more jobs than there are workers. Each is replaced as it's delivered.
+fn Pool.add(edit self, name: Str, ms: Size = 1_000) {
+  @bench.put_jobs(@owner(name), @workers + 1, ms)
+}
+
+fn Pool.figures(edit self, label: Str) -> List<Int> {
+  @bench.figures(if @level is :users { "USERS firm" } else { "REPORT" }, label)
+}
+
+fn Pool.end_next_job(edit self) {
+  next = @running.remove(@running.find_min_by(each => each.ends) else panic("none is running"))
+  @bench.wait(next.ends - @bench.now)
+  @bench.acknowledge([next.held])
+  if @in_rounds and @running.any(each => each.ends == @bench.now) { @end_next_job() }
+}
+
+// Makes this many deliveries, and returns their owners.
+fn Pool.deliver(edit self, count: Size) -> List<Text> {
+  List.filled_by(count, _ => {
+    while @running.size >= @workers or @bench.state.startable_jobs() == 0 { @end_next_job() }
+    held = @bench.take_job()
+    @bench.put_jobs(held.owner, 1, held.ms)
+    @running.push(Running { held, ends: @bench.now + held.ms * 1ms })
+    held.owner
+  })
+}
+
+fn Pool.turns(self, order: [Text], name: Str) -> Size { order.count(each => each == @owner(name)) }
+
+fn any_pool(workers: Size) -> Pool {
+  Pool { level: each(Level.all), workers, in_rounds: each(false, true) }
+}
+
+// ## No credit
+
+test "a pause earns no share, and isn't paid back" {
+  set_time_limit(120s)
+  var pool = any_pool(workers: 4)
+  pool.set_limit("acme", "0")
+  for name in ["acme", "beta"] { pool.add(name) }
+  expect pool.turns(pool.deliver(240), "acme") == 0 and pool.figures("share")[0] == 0
+  pool.set_limit("acme", "default")
+  expect 16 <= pool.turns(pool.deliver(40), "acme") <= 26
+}
+
+test "time that a limit denied isn't paid back, to that account or to a newcomer" {
+  set_time_limit(120s)
+  var pool = any_pool(workers: 4)
+  pool.set_limit("acme", "1")
+  for name in ["acme", "beta"] { pool.add(name) }
+  expect 55 <= pool.turns(pool.deliver(240), "acme") <= 61
+
+  var freed = copy pool
+  freed.set_limit("acme", "default")
+  expect 16 <= freed.turns(freed.deliver(40), "acme") <= 26
+
+  pool.add("zeta")
+  order = pool.deliver(40)
+  expect pool.turns(order, "beta") >= 10 and pool.turns(order, "zeta") >= 10
+}
+
+// No rival is given a job meanwhile, so no place is ever lost.
+test "short jobs at a limit earn nothing from the long jobs that hold the other workers" {
+  limited = each(["acme"], ["acme", "able"])
+  var pool = Pool { level: each(Level.all), workers: limited.size }
+  pool.bench.put_jobs(pool.owner("beta"), 10, 1_000)
+  long_jobs = pool.bench.take_jobs(3)
+  for name in limited {
+    pool.set_limit(name, "1")
+    pool.add(name, ms: 500)
+  }
+
+  expect pool.turns(pool.deliver(40 * limited.size), "beta") == 0
+  pool.bench.acknowledge(long_jobs)
+  pool.set_limit("acme", "default")
+  expect pool.turns(pool.deliver(8 * limited.size), "beta") >= 1
+}
+
+test "a pause doesn't clear a debt to those who are still waiting" {
+  var pool = Pool { level: each(Level.all), workers: 1 }
+  pool.add("acme", ms: 10_000)
+  pool.add("beta")
+  _ = pool.deliver(2)
+  pool.set_limit("acme", "0")
+  _ = pool.deliver(3)
+  pool.set_limit("acme", "default")
+  expect pool.deliver(10).find(pool.owner("acme")) == 7
+}
+
+// ## No lost place
+
+test "an account that touches its limit with every job still gets its weighted share" {
+  set_time_limit(120s)
+  var pool = any_pool(workers: 1)
+  pool.set_weight("acme", 3)
+  pool.set_limit("acme", "1")
+  for name in ["acme", "beta"] { pool.add(name) }
+  expect 73 <= pool.turns(pool.deliver(100), "acme") <= 77
+}
+
+test "a limit that's above an account's share costs it nothing" {
+  set_time_limit(120s)
+  var pool = any_pool(workers: 4)
+  pool.set_limit("acme", "3")
+  for name in ["acme", "beta"] { pool.add(name) }
+  expect 95 <= pool.turns(pool.deliver(200), "acme") <= 105
+}
+
+test "an account gets all that its limit allows, and the others divide the rest by weight" {
+  set_time_limit(120s)
+  var pool = any_pool(workers: 8)
+  pool.set_weight("acme", 9)
+  pool.set_limit("acme", "2")
+  pool.set_weight("gamma", 2)
+  for name in ["acme", "beta", "gamma"] { pool.add(name) }
+  order = pool.deliver(240)
+  expect 55 <= pool.turns(order, "acme") <= 61
+  expect 55 <= pool.turns(order, "beta") <= 65
+  expect 115 <= pool.turns(order, "gamma") <= 125
+}
+
+test "two accounts that keep touching their limits each get their weighted share" {
+  set_time_limit(120s)
+  var pool = any_pool(workers: 2)
+  for name in ["acme", "beta"] {
+    pool.set_weight(name, 3)
+    pool.set_limit(name, "1")
+  }
+
+  for name in ["acme", "beta", "gamma"] { pool.add(name) }
+  order = pool.deliver(70)
+  for name in ["acme", "beta"] { expect 29 <= pool.turns(order, name) <= 31 }
+}
+
+test "an account at its limit keeps what it was owed from waiting behind long jobs" {
+  set_time_limit(120s)
+  var pool = any_pool(workers: 2)
+  for (name, ms) in [("acme", 500), ("beta", 10_000), ("gamma", 10_000)] {
+    pool.set_limit(name, "1")
+    pool.add(name, ms)
+  }
+
+  _ = pool.deliver(150)
+  used = pool.figures("used")
+  expect used[0] >= used[1] - 10_000 and used[0] >= used[2] - 10_000
+}
+
+// ## Any limits
+
+type Workers = Int where 1 <= it <= 6
+type Weight = Int where 1 <= it <= 9
+type Limit = Int where 1 <= it <= 4
+type Length = Int where 500 <= it <= 1_000
+data Tenant { weight: Weight, limit: Limit?, ms: Length }
+type Tenants = List<Tenant> where 2 <= it.size <= 4
+
+fn pool_of(tenants: Tenants, level: Level, workers: Workers, in_rounds: Bool) -> Pool {
+  var pool = Pool { level, workers, in_rounds }
+  for i, tenant in tenants {
+    pool.set_weight("t{i}", tenant.weight)
+    if tenant.limit is some(limit) { pool.set_limit("t{i}", "{limit}") }
+    pool.add("t{i}", tenant.ms)
+  }
+
+  pool
+}
+
+// Hands the workers out by weight, a thousandth at a time, to those who are below their limits.
+fn fair_thousandths(tenants: Tenants, workers: Workers) -> List<Int> {
+  var parts = List.filled(tenants.size, 0)
+  for _ in 0..workers * 1_000 {
+    open = List
+      .filled_by(tenants.size, i => i)
+      .filter(i => parts[i] < (tenants[i].limit else workers) * 1_000)
+    parts[open.min_by(i => parts[i] * 2_520 / tenants[i].weight) else break] += 1
+  }
+
+  parts
+}
+
+test "each account gets about its weighted share, or all that its limit allows if that's less" (
+  tenants: Tenants,
+  level: Level,
+  workers: Workers,
+  in_rounds: Bool,
+) {
+  set_time_limit(120s)
+  var pool = pool_of(tenants, level, workers, in_rounds)
+  _ = pool.deliver(20 * workers)
+
+  // Each may be a tenth short, and have a job for each worker that's yet to be run or recorded.
+  (used, ms) = (pool.figures("used"), (pool.bench.now - Moment.epoch()).ms())
+  for i, part in fair_thousandths(tenants, workers) {
+    expect used[i] >= part * ms / 1_000 * 9 / 10 - (1 + part.ceil_div(1_000)) * 1_000
+  }
+}
+
+// At equal weights, so that each second of credit is a second of work.
+test "however long the limits were in force, nobody is owed more than a second for each job" (
+  drawn: Tenants,
+  level: Level,
+  workers: Workers,
+  in_rounds: Bool,
+  extra: u8,
+) {
+  set_time_limit(120s)
+  tenants: Tenants = drawn.map(tenant => Tenant { ..tenant, weight: 1 })
+  var pool = pool_of(tenants, level, workers, in_rounds)
+  _ = pool.deliver(60 + Int(extra) % 8)
+  for i in 0..tenants.size { pool.set_limit("t{i}", "default") }
+  pool.add("zeta")
+  while not pool.running.is_empty() { pool.end_next_job() }
+
+  // One worker now evens them out. Even without limits, two may be a job apart for each worker.
+  before = pool.figures("used")
+  pool.workers = 1
+  _ = pool.deliver(40)
+  after = pool.figures("used")
+  gains = List.filled_by(after.size, i => after[i] - before[i]).sorted()
+  expect gains[gains.size - 1] - gains[0] <= (workers + 2) * 1_000
+}
