@@ -2,6 +2,7 @@
 // totals and no indexes, shares out time by visiting everyone, and calls nothing of the real code.
 import sim
 import ./bench { Bench, figures_in }
+import ./policy { MaxRunning }
 
 const customers: List<Text> = ["acme", "bolt", "cask"]
 const users: List<Text> = ["ann", "bo"]
@@ -38,6 +39,7 @@ data Party {
   group: Text,
   name: Text,
   weight: Int = 1,
+  limit: Int? = none,
   joined: Int = 0,
   is_provisional: Bool = false,
   floor_on_joining: Int = 0,
@@ -47,10 +49,11 @@ data Party {
   start: Int = 0,
   time_since: Int = 0,
 
-  // From when its last ready job is delivered until it returns, goes idle or misses a delivery:
+  // From when its last eligible job is delivered until it returns, goes idle or misses a delivery:
   // when it left the line, and the position that it can come back to.
   left: Int? = none,
   own_floor: Int = 0,
+  owed_until: Int? = none,  // Where its rival was, if its last delivery left it held back.
 
   estimate: Int? = none,
   share_parts: i128 = 0,
@@ -70,6 +73,7 @@ data Run {
 type Model {
   weights: [Int; 3],
   parts: i128,
+  max_running: Int?,
   now: Int = 0,
   parties: List<Party> = [],
   jobs: List<ModelJob> = [],
@@ -101,6 +105,27 @@ fn Model.count(self, party: Party, stage: Str) -> Int {
   @jobs.count(job => job.stage == stage and party.owns(job))
 }
 
+fn Model.room(self, party: Party) -> Int {
+  limit = party.limit else (if party.group == "" { @max_running } else { none })
+  max((limit else return @jobs.size) - @count(party, "running"), 0)
+}
+
+// How many jobs it could start. A user's limit counts for its customer, but not the other way
+// round.
+fn Model.startable(self, party: Party) -> Int {
+  wanted = if party.group == "" {
+    @parties.filter(user => user.group == party.name).sum(user => @startable(user))
+  } else {
+    @count(party, "ready")
+  }
+
+  min(wanted, @room(party))
+}
+
+fn Model.waits(self, party: Party) -> Bool { @startable(party) > 0 }
+
+fn Model.is_held(self, party: Party) -> Bool { @count(party, "ready") > 0 and not @waits(party) }
+
 fn Model.used(self, party: Party) -> Int {
   @runs.sum(run => if party.owns(@jobs[run.job]) { run.time } else { 0 })
 }
@@ -116,9 +141,9 @@ fn Model.service(self, party: Party) -> Int {
   party.start + (party.time_since + @reserved(party)) * 1_000 / party.weight
 }
 
-fn Model.least_served(self, group: Str) -> Party? {
-  waiting = @parties.filter(party => party.group == group and @count(party, "ready") > 0)
-  waiting.min_by(party => (@service(party), party.joined))
+fn Model.least_served(self, group: Str, apart_from: Str = "") -> Party? {
+  waiting = @parties.filter(party => party.group == group and @waits(party))
+  waiting.filter(party => party.name != apart_from).min_by(party => (@service(party), party.joined))
 }
 
 fn Model.find(self, group: Str, name: Str) -> Size {
@@ -154,7 +179,8 @@ fn Model.raise_floors(edit self, customer: Str, spell: Spell? = none) {
     absent = @find_absent(group) else continue
     Spell { job, from, until, paces } = spell else continue
     left = @parties[absent].left else panic("it's absent")
-    away_from = if @least_served(group) is none { left - 1_000 } else { left + 1_000 }
+    var away_from = if @least_served(group) is none { left - 1_000 } else { left + 1_000 }
+    if @is_held(@parties[absent]) { away_from = from }
     owner = copy @parties[@owners(job)[i]]
     advance = max((@least_served(group) else owner).position() - paces[i], 0)
     rise = min(advance, max(until - max(from, away_from), 0) * 1_000 / owner.weight)
@@ -169,7 +195,7 @@ fn Model.settle_tide(edit self, group: Str) {
   var limits = List<Int>()
   for party in @parties.filter(each => each.group == group) {
     second = 1_000_000 / party.weight
-    if @count(party, "ready") > 0 { limits.push(party.position() + second) }
+    if @waits(party) { limits.push(party.position() + second) }
     if party.left is not none { limits.push(max(party.position(), party.own_floor) + second) }
   }
 
@@ -203,28 +229,50 @@ fn Model.record_if_lagging(edit self) {
 fn Model.make_ready(edit self, index: Size) {
   job = copy @jobs[index]
   if @owners(job).any(at => @count(@parties[at], "ready") == 0) { @record_if_lagging() }
-  for at in @owners(job) {
-    if @count(@parties[at], "ready") == 0 { @join(at) }
-  }
-
+  outside = @out_of_line(@owners(job))
   @jobs[index].stage = "ready"
+  @admit(outside, by_ending: false)
   @raise_floors(job.customer)
 }
 
-fn Model.join(edit self, at: Size) {
+fn Model.out_of_line(self, parties: [Size]) -> List<Size> {
+  parties.filter(at => not @waits(@parties[at]))
+}
+
+// Those of these parties that now have an eligible job join the line.
+fn Model.admit(edit self, outside: [Size], by_ending: Bool) {
+  for at in outside {
+    if @waits(@parties[at]) { @join(at, by_ending) }
+  }
+}
+
+// How far behind a party may be, when one of its attempts has just ended and brought it back.
+fn Model.lead(self, party: Party) -> Int {
+  rival = @least_served(party.group, apart_from: party.name) else return 0
+  running =
+    1 + @parties.filter(each => each.group == party.group).sum(each => @count(each, "running"))
+  allowance = min(1_000_000 / rival.weight, running * 1_000_000 / party.weight)
+  owed = (party.owed_until else return allowance) - party.position()
+  max(allowance, min(owed, (rival.estimate else 0) * 1_000 / rival.weight))
+}
+
+fn Model.join(edit self, at: Size, by_ending: Bool) {
   party = copy @parties[at]
+  floor = (@floors.get(party.group) else 0) - (if by_ending { @lead(party) } else { 0 })
   if party.left is not none {
     @parties[at].left = none
-    @parties[at].lift_to(party.own_floor)
+    @parties[at].lift_to(min(party.own_floor, floor))
     @floors[party.group] = party.own_floor
     @floors_on_return[party.group] = party.own_floor
     return
   }
 
-  floor = @floors.get(party.group) else 0
   @joins += 1
-  @parties[at].lift_to(@level(party.group))
-  if @count(party, "running") == 0 { @parties[at].lift_to(@tides.get(party.group) else 0) }
+  @parties[at].lift_to(min(@level(party.group), floor))
+  if @count(party, "running") == 0 and not by_ending {
+    @parties[at].lift_to(@tides.get(party.group) else 0)
+  }
+
   @parties[at].joined = @joins
   @parties[at].is_provisional = @parties[at].position() < floor
   @parties[at].floor_on_joining = floor
@@ -238,7 +286,9 @@ fn Model.serve(edit self, at: Size) {
     party.lift_to(min(floor, party.floor_on_joining))
   }
 
-  left: Int? = if @count(party, "ready") == 0 { @now } else { none }
+  rival = @least_served(party.group, apart_from: party.name)
+  party.owed_until = if @is_held(party) { rival?.position() } else { none }
+  left: Int? = if @waits(party) { none } else { @now }
   if left is not none { @floors_on_return.swap_remove(party.group) }
   @parties[at] = Party { ..party, is_provisional: false, left, own_floor: party.position() }
 }
@@ -252,7 +302,7 @@ fn Model.record(edit self, index: Size, until: Int) -> Spell {
     @parties[at].time_since += added
     active = List.filled_by(@parties.size, i => i).filter(i => {
       @parties[i].group == @parties[at].group
-        and @count(@parties[i], "ready") + @count(@parties[i], "running") > 0
+        and (@waits(@parties[i]) or @count(@parties[i], "running") > 0)
     })
 
     total_weight = active.sum(i => @parties[i].weight)
@@ -267,10 +317,12 @@ fn Model.record(edit self, index: Size, until: Int) -> Spell {
 }
 
 fn Model.end(edit self, index: Size, outcome: Str, at: Int) {
-  is_last_job = @owners(@jobs[@runs[index].job])
-    .any(owner => @count(@parties[owner], "ready") + @count(@parties[owner], "running") == 1)
-  if is_last_job { @record_if_lagging() }
+  owners = @owners(@jobs[@runs[index].job])
+  is_last_job =
+    owners.any(owner => @count(@parties[owner], "ready") + @count(@parties[owner], "running") == 1)
+  if is_last_job or owners.any(owner => @is_held(@parties[owner])) { @record_if_lagging() }
 
+  outside = @out_of_line(owners)
   spell = @record(index, at)
   @runs[index].outcome = outcome
   run = copy @runs[index]
@@ -282,7 +334,8 @@ fn Model.end(edit self, index: Size, outcome: Str, at: Int) {
 
   @jobs[run.job].stage = if outcome is "done" | "dropped" { outcome } else { "delayed" }
   @jobs[run.job].due = at + min(1_000 << min(run.number - 1, 20), 3_600_000)
-  for owner in @owners(spell.job) {
+  @admit(outside, by_ending: true)
+  for owner in owners {
     if @count(@parties[owner], "running") == 0 { @parties[owner].left = none }
   }
 
@@ -298,8 +351,7 @@ fn Model.put(edit self, customer: Str, user: Str) -> Text {
 }
 
 fn Model.take_job(edit self) -> Text {
-  if not @jobs.any(job => job.stage == "ready") { return "NONE" }
-  customer = @least_served("") else panic("a job is ready")
+  customer = @least_served("") else return "NONE"
   user = @least_served(customer.name) else panic("a job is ready")
   index = @jobs.find_where(job => user.owns(job) and job.stage == "ready") else panic("it's ready")
   number = @jobs[index].attempts + 1
@@ -323,6 +375,16 @@ fn Model.touch(edit self, index: Size) -> Text {
   @jobs[job].due = @now + lease
   @raise_floors(spell.job.customer, spell)
   "OK {@runs[index].time}"
+}
+
+fn Model.set_limit(edit self, customer: Str, user: Str?, limit: Int?) {
+  @record_if_lagging()
+  var affected: List<Size> = [@find("", customer)]
+  if user is some(name) { affected.push(@find(customer, name)) }
+  outside = @out_of_line(affected)
+  @parties[affected[affected.size - 1]].limit = limit
+  @admit(outside, by_ending: false)
+  @raise_floors(customer)
 }
 
 fn Model.tick(edit self) {
@@ -372,6 +434,16 @@ fn take_step(edit bench: Bench, edit model: Model) {
   }
 }
 
+fn change_a_limit(edit bench: Bench, edit model: Model) {
+  customer = customers[Sim.below(3)]
+  user: Str? = if Sim.below(2) == 0 { none } else { users[Sim.below(2)][..] }
+  limits: [Int?; 5] = [none, 0, 1, 1, 2]
+  limit = limits[Sim.below(5)]
+  account = "{customer} {user else ""}".trim()
+  expect bench.send("LIMIT {account} {limit.map(most => "{most}") else "default"}") == "OK"
+  model.set_limit(customer, user, limit)
+}
+
 // The attempt is a recent one, which may have ended already.
 fn report_on_attempt(edit bench: Bench, edit model: Model) {
   if model.runs.is_empty() { return }
@@ -415,10 +487,10 @@ fn compare_line(bench: Bench, model: Model, group: Str) {
   }
 }
 
-test "the queue agrees with a plain model" (weights: Weights) {
-  set_time_limit(120s)
+fn compare(weights: Weights, has_limits: Bool, max_running: MaxRunning?) {
   var bench = Bench.new()
-  var model = Model { weights: weights.values, parts: parts_for(weights.values) }
+  bench.policy.max_running = max_running
+  var model = Model { weights: weights.values, parts: parts_for(weights.values), max_running }
   for customer in customers {
     model.parties.push(Party { group: "", name: customer })
     for user in users {
@@ -428,10 +500,34 @@ test "the queue agrees with a plain model" (weights: Weights) {
   }
 
   for _ in 0..10 {
+    if has_limits {
+      change_a_limit(edit bench, edit model)
+
+      // A limit only shows when there are jobs for it to hold back.
+      (customer, user) = (customers[Sim.below(3)], users[Sim.below(2)])
+      for _ in 0..3 {
+        expect bench.send("PUT {customer} {user} x") == model.put(customer, user)
+      }
+    }
+
     for _ in 0..12 { take_step(edit bench, edit model) }
+    expect bench.state.startable_jobs()
+      == model.parties.filter(party => party.group == "").sum(party => model.startable(party))
     for group in [""] + customers {
       compare_report(edit bench, model, group)
       compare_line(bench, model, group)
     }
   }
+}
+
+test "the queue agrees with a plain model" (weights: Weights) {
+  set_time_limit(120s)
+  compare(weights, has_limits: false, max_running: none)
+}
+
+type OneOrTwo = Int where 1 <= it <= 2
+
+test "with limits, the queue agrees with a plain model" (weights: Weights, max_running: OneOrTwo?) {
+  set_time_limit(120s)
+  compare(weights, has_limits: true, max_running)
 }
