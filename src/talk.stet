@@ -43,19 +43,18 @@ pub fn handle_connection(edit connection: listener.Connection, policy: Policy) {
 
 fn respond(edit connection: listener.Connection, line: [u8], policy: Policy) -> Text {
   match protocol.parse(line) {
-    :command(command) => run_command(command, policy)
+    :command(command) => run_command(command, arrived: Clock.now(), policy)
     :query(query) =>
       store.read_state(database.state(), state => commands.answer(state, query, policy))
     :take_job(timeout) => dispatch.wait_for_job(edit connection, timeout, policy) else "NONE"
   }
 }
 
-pub fn run_command(command: protocol.Command, policy: Policy) -> Text {
+pub fn run_command(command: protocol.Command, arrived: Moment, policy: Policy) -> Text {
   opened = commands.account_opened_by(database.state(), command)
   if opened is some(account) and not has_memory_for(account) { fail Rejection.unavailable }
 
   is_essential = commands.is_essential(command, opens_account: opened is not none)
-  arrived = Clock.now()
   loop {
     reply = dispatch.change(
       is_essential,

@@ -5,9 +5,14 @@ import unix
 import server/listener { Connection }
 
 pub fn start_server(port: net.Port, data: Str, memory: Setting) -> exec.Child {
+  try_to_start(port, data, memory, []) else panic("the server didn't start")
+}
+
+// Returns none if the server ends without listening.
+pub fn try_to_start(port: net.Port, data: Str, memory: Setting, options: [Text]) -> exec.Child? {
   program = Env.get("PROGRAM") else panic("PROGRAM isn't set")
-  command =
-    exec.any_program(program, ["--listen", "127.0.0.1:{port}", "--lease", "1h", "--data", data])
+  usual: List<Text> = ["--listen", "127.0.0.1:{port}", "--lease", "1h", "--data", data]
+  command = exec.any_program(program, usual + options)
   limit = exec.EnvVar { name: "STET_MEMORY", value: memory }
   :started(server) = exec.start(command, exec.Start {
     output: :pipe,
@@ -15,7 +20,7 @@ pub fn start_server(port: net.Port, data: Str, memory: Setting) -> exec.Child {
     settings: [limit],
   }) else panic("the server didn't start")
 
-  if Exec.stream(server, :output)?.next() is none { panic("the server didn't start") }
+  if Exec.stream(server, :output)?.next() is none { return none }
   server
 }
 
