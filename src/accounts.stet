@@ -60,7 +60,7 @@ pub data Change {
   delivered: Moment? = none,   // When the attempt started, if one just has.
 }
 
-// Only a delivery takes a job out of line, and no time is recorded as a job enters or leaves it.
+// Only a delivery takes away a ready job, and no time is recorded as one is added or taken.
 pub spec fn Change.is_one_event(self) -> Bool {
   if @delivered is none {
     @ready == 0 or (@ready == 1 and @running == 0 and @used == 0)
@@ -75,6 +75,7 @@ pub spec fn Totals.is_after(self, before: Totals, change: Change) -> Bool {
     and @used == before.used + change.used
     and @forgotten == before.forgotten + change.forgotten
     and @reserved == before.reserved + change.reserved
+    and @held_by_users == before.held_by_users + change.held_by_users
 }
 
 pub type Account {
@@ -114,10 +115,18 @@ fn Account.startable(self) -> Int {
 }
 
 // How many of its ready jobs couldn't.
-pub fn Account.held_back(self) -> Size { @totals.ready - @startable() }
+pub fn Account.held_back(self) -> Size {
+  claim result == @totals.ready - @jobs_that_can_start()
+
+  @totals.ready - @startable()
+}
 
 // Whether it's in line for a worker.
-pub fn Account.is_waiting(self) -> Bool { @startable() > 0 }
+pub fn Account.is_waiting(self) -> Bool {
+  claim result == @has_eligible_job()
+
+  @startable() > 0
+}
 
 // Whether it's only out of line because of a limit.
 pub fn Account.is_held(self) -> Bool { @totals.ready > 0 and not @is_waiting() }
@@ -157,7 +166,7 @@ spec fn Account.settled_time(self) -> Int {
 pub spec fn Account.place_follows(self, before: Account) -> Bool {
   moved = @settled_time() - before.settled_time()
   used = (@totals.used - before.totals.used) * 1_000
-  joined = before.totals.ready == 0 and @totals.ready > 0
+  joined = not before.has_eligible_job() and @has_eligible_job()
   first_served = before.is_provisional and @totals.ready < before.totals.ready
 
   if @weight != before.weight { return used == 0 and @position == before.position }
@@ -226,6 +235,8 @@ pub fn Account.may_touch_limit(self, change: Change) -> Bool {
 // the turns that it was about to get, and fall well short of its share. None of this can pile up,
 // since it's measured from the floor each time.
 fn Account.lead_on_return(self, rivalry: Rivalry) -> Service {
+  claim 0 <= result <= @greatest_lead(rivalry.first)
+
   rival = rivalry.first else return 0
   second = max_unrecorded.ms() * micros_per_ms
   allowance = min(second / rival.weight, rivalry.running_jobs * second / @weight)
@@ -298,13 +309,24 @@ pub fn Group.new() -> Group { Group {} }
 // Applies a change to one of the group's accounts.
 pub fn Group.book(edit self, edit account: Account, change: Change, rivalry: Rivalry) {
   proved require change.is_one_event()
-  spec joins = (old account).totals.ready == 0 and change.ready > 0
+  proved require change.delivered is none or account.has_eligible_job()
+  spec joins = (old account).joins_by(change)
+  spec charged = (old account).position_after(change)
   spec ends_provisional = (old account).is_provisional and change.delivered is not none
+
+  claim joins == (account.has_eligible_job() and not (old account).has_eligible_job())
 
   // **No saved credit.** However long an account was idle, it joins the line at the floor or above.
   // Or it joins level with a kept place or above, and meets its deferred floor when first served.
-  claim if joins and account.position < @floor {
+  claim if joins and change.running >= 0 and account.position < @floor {
     account.is_provisional and @kept is some(kept) and account.position >= kept.position
+  }
+
+  // If the end of an attempt brings it back from a limit, its floor is only a little lower.
+  claim if joins {
+    Booking { old_group: old self, was: old account, change, group: self, account }.starts_close(
+      rivalry.first
+    )
   }
 
   claim if (old account).is_provisional and not joins {
@@ -320,15 +342,16 @@ pub fn Group.book(edit self, edit account: Account, change: Change, rivalry: Riv
   // **Not put behind.** Joining never lifts an account past one whose place is kept, except that
   // an idle one meets the tide.
   claim if joins and @kept is some(kept) {
-    account.position <= max(old account.position, max(kept.floor, kept.position))
-      or (account.totals.running == 0 and account.position == @tide)
+    account.position <= max(charged, max(kept.floor, kept.position))
+      or ((old account).totals.running == 0 and account.position == @tide)
   }
 
   // **No lost credit.** One that returns to its kept place only has to meet that place's floor.
   claim if joins and (old self).place_kept_for(old account) is some(kept) {
     account.ticket == kept.ticket
       and @floor == kept.floor
-      and if change.used == 0 { account.position == max(old account.position, kept.floor) }
+      and account.position <= max(charged, kept.floor)
+      and if change.running >= 0 { account.position == max(charged, kept.floor) }
   } else {
     @floor == old @floor
   }
@@ -343,6 +366,7 @@ pub fn Group.book(edit self, edit account: Account, change: Change, rivalry: Riv
 
   // These spare the Roster's proofs from reading this function.
   claim account.totals.is_after((old account).totals, change) and @tide == old @tide
+  claim account.limits == (change.limits else old account.limits)
   claim {
     booking = Booking { old_group: old self, was: old account, change, group: self, account }
     booking.shares_follow() and if booking.began_right() { booking.is_right() }
@@ -357,8 +381,13 @@ pub fn Group.book(edit self, edit account: Account, change: Change, rivalry: Riv
 
   @edit_account(edit account, each => each.apply(change))
   if account.is_waiting() and not was_waiting {
-    lead = if change.running < 0 { account.lead_on_return(rivalry) } else { 0 }
-    @add_to_line(edit account, was_idle, lead)
+    own_floor: Service? = if change.running < 0 {
+      @floor - account.lead_on_return(rivalry)
+    } else {
+      none
+    }
+
+    @add_to_line(edit account, was_idle, own_floor)
   } else if change.delivered is some(now) {
     @serve(edit account, now)
     account.owed_until = rivalry.first?.position
@@ -476,8 +505,7 @@ fn Group.place_kept_for(self, account: Account) -> KeptPlace? {
   if @kept is some(kept) and kept.ticket == account.ticket { kept } else { none }
 }
 
-fn Group.add_to_line(edit self, edit account: Account, was_idle: Bool, lead: Service) {
-  below_floor = @floor - lead
+fn Group.add_to_line(edit self, edit account: Account, was_idle: Bool, own_floor: Service?) {
   if @place_kept_for(account) is some(kept) {
     @floor = kept.floor  // It wouldn't have passed the account, had that stayed in line.
     @floor_on_return = kept.floor
@@ -488,7 +516,7 @@ fn Group.add_to_line(edit self, edit account: Account, was_idle: Bool, lead: Ser
     if was_idle { account.lift_to(@tide) }
   }
 
-  floor = min(@floor, below_floor)
+  floor = min(@floor, own_floor else @floor)
   account.lift_to(min(floor, @level_to_join()))
   account.is_provisional = account.position < floor
   account.floor_on_joining = floor

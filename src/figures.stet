@@ -11,7 +11,7 @@ pub spec data Sums { accounts: Int, active_weight: Int, used: Int, base_share: I
 // An account's share is its base share, plus the group's `share_per_weight` times its active
 // weight.
 pub spec fn Account.figure(self, figure: Figure) -> Int {
-  weight = if @totals.ready + @totals.running > 0 { @weight } else { 0 }
+  weight = if @has_eligible_job() or @totals.running > 0 { @weight } else { 0 }
   match figure {
     :accounts => 1
     :active_weight => weight

@@ -2,6 +2,43 @@
 // runs.
 part of accounts
 
+// Whether an account could have this many jobs running.
+pub spec fn Limits.allow(self, running: Int) -> Bool {
+  if @own is some(most) { return running <= most }
+  if @by_default is some(most) { running <= most }
+}
+
+pub spec fn Account.has_eligible_job(self) -> Bool {
+  @totals.ready > @totals.held_by_users and @limits.allow(@totals.running + 1)
+}
+
+// Whether it has no eligible job, and a change would give it one.
+spec fn Account.joins_by(self, change: Change) -> Bool {
+  not @has_eligible_job()
+    and @totals.ready + change.ready > @totals.held_by_users + change.held_by_users
+    and (change.limits else @limits).allow(@totals.running + change.running + 1)
+}
+
+pub spec fn Account.jobs_that_can_start(self) -> Int {
+  wanted = @totals.ready - @totals.held_by_users
+  limit = @limits.own else @limits.by_default
+  most = limit else return wanted
+  min(wanted, max(most - @totals.running, 0))
+}
+
+// Where a change's time takes it, if it isn't lifted.
+pub spec fn Account.position_after(self, change: Change) -> Int {
+  @position + (@remainder + change.used * 1_000) / @weight
+}
+
+// The most that it may be below the floor on coming back from a limit. That's a second of its
+// rival's work, or else what it was owed on reaching the limit, up to one of that rival's jobs.
+pub spec fn Account.greatest_lead(self, rival: Account?) -> Int {
+  first = rival else return 0
+  owed = (@owed_until else @position) - @position
+  max(1_000_000 / first.weight, min(owed, (first.estimate else 0) * 1_000 / first.weight))
+}
+
 spec fn Account.charged(self) -> Int {
   @position + (@remainder + @totals.reserved * 1_000) / @weight
 }
@@ -29,9 +66,10 @@ pub spec fn Group.is_valid(self) -> Bool {
 // Whether the group's figures are right for one of its accounts.
 pub spec fn Group.agrees_with(self, account: Account) -> Bool {
   has_ticket =
-    account.ticket <= @tickets_issued and (account.ticket > 0 or account.totals.ready == 0)
+    account.ticket <= @tickets_issued and (account.ticket > 0 or not account.has_eligible_job())
   place_is_right = if @kept is some(kept) and kept.ticket == account.ticket {
-    account.totals.ready == 0
+    not account.has_eligible_job()
+      and kept.is_held == (account.totals.ready > 0)
       and account.totals.running > 0
       and kept.position == account.position
       and kept.weight == account.weight
@@ -66,7 +104,9 @@ pub spec fn Group.free_tide(self, tide: Int, used: Int, weight: Int, anyone_wait
 // A group and one of its accounts, before a change to that account and after it.
 pub data Booking { old_group: Group, was: Account, change: Change, group: Group, account: Account }
 
-pub spec fn Booking.joins(self) -> Bool { @was.totals.ready == 0 and @account.totals.ready > 0 }
+pub spec fn Booking.joins(self) -> Bool {
+  not @was.has_eligible_job() and @account.has_eligible_job()
+}
 
 // The floor that the account has to meet, which is its own if it's returning to a kept place.
 pub spec fn Booking.floor_to_meet(self) -> Int {
@@ -77,23 +117,31 @@ pub spec fn Booking.floor_to_meet(self) -> Int {
   }
 }
 
+// Whether an account that has joined has to meet that floor, or is at most its greatest lead below
+// the group's.
+pub spec fn Booking.starts_close(self, rival: Account?) -> Bool {
+  floor = @account.floor_on_joining else return false
+  floor >= min(@floor_to_meet(), @old_group.floor - @was.greatest_lead(rival))
+}
+
 // Whether an account that joins starts at the floor, unless it's already higher. If a place is
 // kept, it only has to be level with that until it's first served. It then meets the floor that it
 // joined under, or a lower one if a return has lowered the floor since. If it was idle, it also has
-// to meet the tide at once.
+// to meet the tide at once. Only if the end of an attempt brought it back may its floor be lower.
 pub spec fn Booking.starts_right(self) -> Bool {
   floor = @floor_to_meet()
   if @joins() {
+    own_floor = @account.floor_on_joining else return false
     level = if @old_group.kept is some(kept) {
-      min(floor, max(kept.floor, kept.position))
+      min(own_floor, max(kept.floor, kept.position))
     } else {
-      floor
+      own_floor
     }
 
     start = if @was.totals.running == 0 { max(level, @old_group.tide) } else { level }
-    @account.position == max(@was.position, start)
-      and @account.is_provisional == (@account.position < floor)
-      and @account.floor_on_joining == floor
+    @account.position == max(@was.position_after(@change), start)
+      and @account.is_provisional == (@account.position < own_floor)
+      and (own_floor == floor or (own_floor < floor and @change.running < 0))
   } else if @was.is_provisional and @change.delivered is not none {
     deferred = min(@was.floor_on_joining else floor, @old_group.floor_on_return else floor)
     @account.position == max(@was.position, deferred) and not @account.is_provisional
@@ -103,10 +151,10 @@ pub spec fn Booking.starts_right(self) -> Bool {
   }
 }
 
-// Whether a place is kept from the delivery of an account's last ready job until that account
+// Whether a place is kept from the delivery of an account's last eligible job until that account
 // returns, goes idle or misses a delivery, and at no other time.
 pub spec fn Booking.keeps_right_place(self) -> Bool {
-  is_out_of_line = @account.totals.ready == 0 and @account.totals.running > 0
+  is_out_of_line = not @account.has_eligible_job() and @account.totals.running > 0
   if @change.delivered is some(now) {
     kept = @group.kept else return not is_out_of_line
     return is_out_of_line
@@ -121,7 +169,9 @@ pub spec fn Booking.keeps_right_place(self) -> Bool {
   kept.ticket == old_kept.ticket
     and kept.since == old_kept.since
     and (kept.ticket == @was.ticket
-      or (kept.position == old_kept.position and kept.weight == old_kept.weight))
+      or (kept.position == old_kept.position
+        and kept.weight == old_kept.weight
+        and kept.is_held == old_kept.is_held))
 }
 
 // Whether the floor of a place that's still kept has risen with the pace, but only for time that
@@ -134,6 +184,7 @@ pub spec fn Booking.keeps_pace(self, advance: Int, others_wait: Bool) -> Bool {
 }
 
 spec fn Booking.ms_out_of_line(self, kept: KeptPlace, others_wait: Bool) -> Int {
+  if kept.is_held { return @change.used }
   until = @change.used_until else return 0
   left = if others_wait { kept.since + 1s } else { kept.since - 1s }
   min(max((until - left).ms(), 0), @change.used)

@@ -3,11 +3,11 @@ part of roster
 
 pub spec fn Roster.group_of(self, name: Text) -> Group { @groups.contents().get(name) else Group() }
 
-// Whether this account has a job ready, and no other in its group that has one is ahead of it.
+// Whether this account has an eligible job, and no other in its group that has one is ahead of it.
 pub spec fn Roster.is_first(self, id: AccountId) -> Bool {
   first = @accounts.row(id) else return false
-  first.totals.ready > 0 and every other_id: AccountId {
-    if other_id.0 == id.0 and @accounts.row(other_id) is some(other) and other.totals.ready > 0 {
+  first.has_eligible_job() and every other_id: AccountId {
+    if other_id.0 == id.0 and @accounts.row(other_id) is some(other) and other.has_eligible_job() {
       not other.is_ahead_of(first)
     }
   }
@@ -108,7 +108,8 @@ pub spec fn Roster.pace_follows(self, before: Roster, id: AccountId, change: Cha
 }
 
 // **No saved credit,** put without the floor. An account that joins is no lower than whoever was
-// first in line, or than anyone at all if nobody was waiting. Only a kept place makes an exception.
+// first in line, or than anyone at all if nobody was waiting. Only a kept place makes an exception,
+// or a return from a limit, for which see `returns_close`.
 pub spec fn Roster.gives_no_head_start(
   self,
   before: Roster,
@@ -118,7 +119,7 @@ pub spec fn Roster.gives_no_head_start(
   opaque
   booking = @booking(before, id, change)
   is_exception = booking.old_group.keeps_place_of(booking.was) or booking.is_level_with_kept_place()
-  if booking.joins() and not is_exception {
+  if booking.joins() and change.running >= 0 and not is_exception {
     every other: AccountId {
       if other.0 == id.0 and (before.is_first(other) or not before.has_waiting(id.0)) {
         booking.account.position >= before.account(other).position
@@ -127,9 +128,23 @@ pub spec fn Roster.gives_no_head_start(
   }
 }
 
+// **No credit from a limit.** However long an account was held back, the floor that it has to meet
+// is only a little below the group's, by the measure of whoever was first in line. If nobody was,
+// it isn't below at all.
+pub spec fn Roster.returns_close(self, before: Roster, id: AccountId, change: Change) -> Bool {
+  opaque
+  booking = @booking(before, id, change)
+  if booking.joins() {
+    booking.starts_close(none) or any first: AccountId {
+      first.0 == id.0 and before.is_first(first) and booking.starts_close(before.account(first))
+    }
+  }
+}
+
 proof fn lines_stay_right(before: Roster, after: Roster, id: AccountId, change: Change) {
   require before.lines_are_right(), after.line_follows(before, id, change)
   require change.is_one_event(), after.totals_of(id).is_after(before.totals_of(id), change)
+  require change.delivered is none or before.account(id).has_eligible_job()
 
   claim after.lines_are_right()
   claim after.gives_no_head_start(before, id, change)

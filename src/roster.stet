@@ -78,26 +78,37 @@ pub spec fn Roster.places_follow(self, before: Roster) -> Bool {
   every id: AccountId { @account(id).place_follows(before.account(id)) }
 }
 
-// The same, with no delivery and no new weight. If each step of a batch does this, so does the
-// batch.
+// The same, with no delivery, no new weight and nobody leaving the line. If each step of a batch
+// does this, so does the batch.
 pub spec fn Roster.only_charges(self, before: Roster) -> Bool {
   every id: AccountId {
     (now, was) = (@account(id), before.account(id))
-    now.place_follows(was) and now.weight == was.weight and now.totals.ready >= was.totals.ready
+    now.place_follows(was)
+      and now.weight == was.weight
+      and now.totals.ready >= was.totals.ready
+      and (now.has_eligible_job() or not was.has_eligible_job())
   }
+}
+
+// Whether the count of jobs that are held back has moved just as this account's have.
+pub spec fn Roster.counts_held_back(self, before: Roster, id: AccountId) -> Bool {
+  (now, was) = (@account(id), before.account(id))
+  @held_back - before.held_back
+    == (now.totals.ready - now.jobs_that_can_start())
+      - (was.totals.ready - was.jobs_that_can_start())
 }
 
 pub spec fn Roster.has_waiting(self, group: Text) -> Bool {
   any id: AccountId {
-    id.0 == group and @accounts.row(id) is some(each) and each.totals.ready > 0
+    id.0 == group and @accounts.row(id) is some(each) and each.has_eligible_job()
   }
 }
 
-// Whether this account has a job ready, and no other in the group that has one is less served.
+// Whether this account has an eligible job, and no other in the group that has one is less served.
 pub spec fn Roster.is_least_served(self, group: Text, id: AccountId) -> Bool {
   chosen = @accounts.row(id) else return false
-  id.0 == group and chosen.totals.ready > 0 and every other_id: AccountId {
-    if other_id.0 == group and @accounts.row(other_id) is some(other) and other.totals.ready > 0 {
+  id.0 == group and chosen.has_eligible_job() and every other_id: AccountId {
+    if other_id.0 == group and @accounts.row(other_id) is some(other) and other.has_eligible_job() {
       chosen.service() <= other.service()
     }
   }
@@ -164,10 +175,20 @@ fn Roster.lowest_tide_limit(self, first: AccountId) -> Service {
 
 // Returns what an account is up against, if a change may take it to a limit or bring it back.
 fn Roster.rivalry(self, id: AccountId, account: Account, change: Change) -> Rivalry {
+  claim if change.delivered is none and result.first is some(rival) {
+    any first: AccountId {
+      first.0 == id.0 and @is_first(first) and @account(first) == rival
+    }
+  }
+
   if not account.may_touch_limit(change) { return Rivalry {} }
-  front = @accounts.all_by(it => it.line).under(id.0).limit(2).keys()
-  first = @found_account(front.first_where(key => key != id) else return Rivalry {})
-  if change.delivered is not none { return Rivalry { first } }
+  if change.delivered is not none {
+    // The account itself is still at the front.
+    next = @accounts.all_by(it => it.line).under(id.0).limit(2).keys().get(1)
+    return Rivalry { first: next.map(key => @found_account(key)) }
+  }
+
+  first = @found_account(@first_in_line(id.0) else return Rivalry {})
 
   // At a second each, this many jobs already come to a second of the rival's work.
   enough = account.weight.ceil_div(first.weight)
@@ -190,13 +211,17 @@ pub fn Roster.book(edit self, id: AccountId, change: Change) {
   claim @accounts.differs_only_at(old @accounts, id)
   claim @totals_of(id).is_after((old self).totals_of(id), change)
   claim @account(id).weight == (old self).account(id).weight
+  claim @account(id).limits == (change.limits else (old self).account(id).limits)
+  claim @counts_held_back(old self, id) and @returns_close(old self, id, change)
   claim @account(id).place_follows((old self).account(id))
   claim @shares_follow(old self, id, change)
   claim if (old self).is_valid() { @line_follows(old self, id, change) }
   claim if (old self).is_valid() { @pace_follows(old self, id, change) }
   claim @tide_follows(old self, id, change)
   claim if (old self).is_valid() {
-    @is_valid() and @gives_no_head_start(old self, id, change) and @adds_little_wait(old self, id)
+    @is_valid()
+      and @gives_no_head_start(old self, id, change)
+      and @adds_little_wait(old self, id, change)
   } by {
     lines_stay_right(old self, self, id, change)
     shares_stay_right(old self, self, id, change)
@@ -211,6 +236,7 @@ pub fn Roster.book(edit self, id: AccountId, change: Change) {
 pub fn Roster.set_weight(edit self, id: AccountId, weight: Weight) {
   claim @accounts.differs_only_at(old @accounts, id)
   claim @totals_of(id) == (old self).totals_of(id)
+  claim @account(id).limits == (old self).account(id).limits and @held_back == old @held_back
   claim @account(id).weight == weight and @account(id).place_follows((old self).account(id))
   claim @shares_follow(old self, id, Change {})
   claim if (old self).is_valid() { @line_follows(old self, id, Change {}) }
@@ -239,6 +265,7 @@ fn Roster.save(edit self, id: AccountId, account: Account, booked: Group, change
 
   spec is_right = (old self).is_valid() and change.is_one_event() and booking.is_right()
   claim @accounts.differs_only_at(old @accounts, id) and @accounts.row(id) == account
+  claim @counts_held_back(old self, id)
   claim if booking.shares_follow() { @shares_follow(old self, id, change) }
   claim if is_right { @line_follows(old self, id, change) }
   claim if is_right { @pace_follows(old self, id, change) }

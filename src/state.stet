@@ -128,6 +128,13 @@ pub fn State.deliver(edit self, now: Moment, lease: Lease) -> Delivery? {
       and (old @users).is_least_served(delivery.owner.customer, user_id(delivery.owner))
   }
 
+  // **Never past a limit.** Both owners' limits allow all that they now have running.
+  claim if result is some(Delivery { owner, .. }) {
+    (customer, user) = (customer_id(owner), user_id(owner))
+    (old @customers).account(customer).limits.allow(@customers.totals_of(customer).running)
+      and (old @users).account(user).limits.allow(@users.totals_of(user).running)
+  }
+
   // The job was ready, so nobody held it. The worker gets its payload, a new attempt and a lease.
   claim if result is some(Delivery { id, owner, payload }) {
     (old @jobs).row(id.0) is some(was)
@@ -138,7 +145,7 @@ pub fn State.deliver(edit self, now: Moment, lease: Lease) -> Delivery? {
       and @is_held_until(id, now + lease)
   }
 
-  claim @keeps_books(old self)
+  claim @keeps_books(old self) and @keeps_history(old self)
   claim @stays_valid(old self) and @places_follow(old self)
 
   owner = try @least_served()

@@ -4,7 +4,7 @@ part of roster
 // Whether this is within a second's work of every account in a group that's waiting.
 spec fn Roster.line_allows_tide(self, name: Text, tide: Int) -> Bool {
   every id: AccountId {
-    if id.0 == name and @accounts.row(id) is some(each) and each.totals.ready > 0 {
+    if id.0 == name and @accounts.row(id) is some(each) and each.has_eligible_job() {
       tide <= each.a_second_on()
     }
   }
@@ -15,7 +15,7 @@ spec fn Roster.line_stops_tide(self, name: Text, tide: Int) -> Bool {
   any id: AccountId {
     id.0 == name
       and @accounts.row(id) is some(each)
-      and each.totals.ready > 0
+      and each.has_eligible_job()
       and tide == each.a_second_on()
   }
 }
@@ -44,13 +44,13 @@ pub spec fn Roster.tide_follows(self, before: Roster, id: AccountId, change: Cha
 
 // **No long wait,** put without the tide. If an account is lifted above the floor as it joins, then
 // a second more of any waiting account's work would take that one at least as far.
-pub spec fn Roster.adds_little_wait(self, before: Roster, id: AccountId) -> Bool {
+pub spec fn Roster.adds_little_wait(self, before: Roster, id: AccountId, change: Change) -> Bool {
   opaque
   (was, account) = (before.account(id), @account(id))
-  joins = was.totals.ready == 0 and account.totals.ready > 0
-  if joins and account.position > max(was.position, before.group_of(id.0).floor) {
+  joins = not was.has_eligible_job() and account.has_eligible_job()
+  if joins and account.position > max(was.position_after(change), before.group_of(id.0).floor) {
     every other: AccountId {
-      if other.0 == id.0 and before.account(other).totals.ready > 0 {
+      if other.0 == id.0 and before.account(other).has_eligible_job() {
         account.position <= before.account(other).a_second_on()
       }
     }
@@ -62,5 +62,5 @@ proof fn tides_stay_right(before: Roster, after: Roster, id: AccountId, change: 
   require after.line_follows(before, id, change), after.tide_follows(before, id, change)
 
   claim after.tides_are_right()
-  claim after.adds_little_wait(before, id)
+  claim after.adds_little_wait(before, id, change)
 }
