@@ -3,7 +3,7 @@ part of accounts
 
 const one_ms = 1_000_000_000_000_000  // In FineTime, but as an Int, which has no limit in a proof.
 
-pub spec type Figure = accounts | active_weight | used | base_share
+pub spec type Figure = accounts | active_weight | used | base_share | startable
 
 // Each figure, added up over a group's accounts.
 pub spec data Sums { accounts: Int, active_weight: Int, used: Int, base_share: Int }
@@ -17,6 +17,7 @@ pub spec fn Account.figure(self, figure: Figure) -> Int {
     :active_weight => weight
     :used => @totals.used
     :base_share => @share - @share_mark * weight
+    :startable => @jobs_that_can_start()
   }
 }
 

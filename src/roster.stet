@@ -1,6 +1,6 @@
 // The accounts at one level of the hierarchy. The queue has one roster for customers and one for
 // users, which work the same way.
-part line, shares, tides
+part line, offers, shares, tides
 
 import server/store
 import ./accounts {
@@ -212,6 +212,7 @@ pub fn Roster.book(edit self, id: AccountId, change: Change) {
   claim @totals_of(id).is_after((old self).totals_of(id), change)
   claim @account(id).weight == (old self).account(id).weight
   claim @account(id).limits == (change.limits else (old self).account(id).limits)
+  claim @accounts.row(id) is not none
   claim @counts_held_back(old self, id) and @returns_close(old self, id, change)
   claim @account(id).place_follows((old self).account(id))
   claim @shares_follow(old self, id, change)
@@ -235,7 +236,7 @@ pub fn Roster.book(edit self, id: AccountId, change: Change) {
 
 pub fn Roster.set_weight(edit self, id: AccountId, weight: Weight) {
   claim @accounts.differs_only_at(old @accounts, id)
-  claim @totals_of(id) == (old self).totals_of(id)
+  claim @totals_of(id) == (old self).totals_of(id) and @accounts.row(id) is not none
   claim @account(id).limits == (old self).account(id).limits and @held_back == old @held_back
   claim @account(id).weight == weight and @account(id).place_follows((old self).account(id))
   claim @shares_follow(old self, id, Change {})

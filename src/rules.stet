@@ -141,7 +141,22 @@ spec fn part_for(level: Level, id: AccountId, owner: Owner, amount: Int) -> Int 
 
 // What's true of a new State, and is still true after every change.
 pub spec fn State.is_valid(self) -> Bool {
-  @holders_are_right() and @customers.is_valid() and @users.is_valid()
+  @holders_are_right() and @customers.is_valid() and @users.is_valid() and @offers_add_up()
+}
+
+spec fn State.offers_add_up(self) -> Bool {
+  roster.offers_add_up(@customers, @users, @ready_jobs - @customers.held_back)
+}
+
+proof fn offers_follow(before: State, after: State, owner: Owner) {
+  spec customer = Edit { before: before.customers, after: after.customers, id: customer_id(owner) }
+  spec user = Edit { before: before.users, after: after.users, id: user_id(owner) }
+  spec old_count = before.ready_jobs - before.customers.held_back
+  spec count = after.ready_jobs - after.customers.held_back
+  spec is_in_step = customer.follows(user) and count == old_count + customer.gain()
+  claim if is_in_step and before.offers_add_up() { after.offers_add_up() }
+
+  if is_in_step { roster.offers_still_add_up(customer, user, old_count) }
 }
 
 pub proof fn new_state_is_valid() { claim State.new().is_valid() }

@@ -9,7 +9,7 @@ import ./jobs { AttemptId, AttemptIndexes, Job, JobId, JobIndexes }
 import ./labels { Name, Owner, Payload }
 import ./policy { Lease, Policy }
 import ./rejection { Rejection }
-import ./roster { AccountId, all_customers, customer_id, Roster, user_id }
+import ./roster { AccountId, all_customers, customer_id, Edit, Roster, user_id }
 
 const first_estimate: Ms = 1_000  // For a customer none of whose attempts has ended yet.
 const batch_size = 200
@@ -420,6 +420,9 @@ fn State.forget(edit self, id: JobId) -> Size {
 pub fn State.set_customer_weight(edit self, customer: Name, weight: Weight) {
   claim @keeps_books(old self)
   claim @stays_valid(old self) and @places_follow(old self)
+  claim if (old self).offers_add_up() { @offers_add_up() } by {
+    offers_follow(old self, self, Owner { customer, user: customer })  // Any user will do.
+  }
 
   @customers.set_weight((all_customers, customer), weight)
 }
@@ -427,6 +430,9 @@ pub fn State.set_customer_weight(edit self, customer: Name, weight: Weight) {
 pub fn State.set_user_weight(edit self, owner: Owner, weight: Weight, policy: Policy) {
   claim if succeeds { @keeps_books(old self) }
   claim if succeeds { @stays_valid(old self) and @places_follow(old self) }
+  claim if (old self).offers_add_up() { @offers_add_up() } by {
+    offers_follow(old self, self, owner)
+  }
 
   @check_room_for_user(owner, policy)
   @customers.book(customer_id(owner), Change {})  // Reports find a user through its customer.
@@ -434,11 +440,28 @@ pub fn State.set_user_weight(edit self, owner: Owner, weight: Weight, policy: Po
 }
 
 pub fn State.set_customer_limit(edit self, customer: Name, limit: Limit?, policy: Policy) {
+  claim @customers.account((all_customers, customer)).limits
+    == Limits { own: limit, by_default: policy.max_running }
   claim @keeps_books(old self)
   claim @stays_valid(old self) and @places_follow(old self)
+  claim if (old self).offers_add_up() { @offers_add_up() } by {
+    offers_follow(old self, self, Owner { customer, user: customer })  // Any user will do.
+  }
 
   limits = Limits { own: limit, by_default: policy.max_running }
   @customers.book((all_customers, customer), Change { limits })
+}
+
+pub fn State.set_user_limit(edit self, owner: Owner, limit: Limit?, policy: Policy) {
+  claim if succeeds {
+    @users.account(user_id(owner)).limits == Limits { own: limit }
+  }
+
+  claim if succeeds { @keeps_books(old self) }
+  claim if succeeds { @stays_valid(old self) and @places_follow(old self) }
+
+  @check_room_for_user(owner, policy)
+  @book(owner, Change {}, user_limits: Limits { own: limit })
 }
 
 // Returns the next batch of the customers whose jobs are still under an earlier `--max-running`.
@@ -453,14 +476,6 @@ pub fn State.customers_with_old_default(self, after: Text, policy: Policy) -> Li
   }
 
   names
-}
-
-pub fn State.set_user_limit(edit self, owner: Owner, limit: Limit?, policy: Policy) {
-  claim if succeeds { @keeps_books(old self) }
-  claim if succeeds { @stays_valid(old self) and @places_follow(old self) }
-
-  @check_room_for_user(owner, policy)
-  @book(owner, Change {}, user_limits: Limits { own: limit })
 }
 
 // ## Charges
@@ -488,9 +503,13 @@ fn State.book(
   customer_limits: Limits? = none,
   user_limits: Limits? = none,
 ) {
-  proved require change.is_one_event()
+  proved require change.is_one_event() and change.held_by_users == 0
   proved require if change.delivered is not none {
     @customers.is_first(customer_id(owner)) and @users.is_first(user_id(owner))
+  }
+
+  claim if (old self).offers_add_up() { @offers_add_up() } by {
+    offers_follow(old self, self, owner)
   }
 
   @ready_jobs += change.ready
