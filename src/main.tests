@@ -1,7 +1,8 @@
 // These tests run the real main on a simulated network, disk and clock.
 import tasks
 import server/scenarios {
-  checkpoint, close, move_clock, power_loss, send_sigterm, set_disk_fault, start, wait, write_bytes,
+  becomes_true, checkpoint, close, move_clock, power_loss, send_sigterm, set_disk_fault, start,
+  wait, write_bytes,
 }
 import ./bench { figures_in }
 
@@ -315,6 +316,24 @@ test "a pause outlasts a crash, and holds back jobs that are put after it" {
     expect send("after", "LIMIT acme default\nTAKE\nTAKE")
       == "OK\nRUN 5 1 acme ann 30000 x\nRUN 6 1 acme ann 30000 x"
     expect send("after", "REPORT").ends_with(" delayed=0")
+  })
+}
+
+test "when the disk is nearly full, a pause can still be lifted, but no account is opened" {
+  account = each("acme", "acme ann")
+  with_server(() => {
+    expect send("operator", "LIMIT {account} 0\nPUT acme ann x") == "OK\nOK 1"
+    scenarios.main_host().edit_disk(disk => { disk.free_bytes = 0 })
+    expect becomes_true(
+      10s,
+      () => send("producer", "PUT acme ann {"x".repeat(60_000)}") == "ERR unavailable",
+    )
+    for request in ["WEIGHT acme 2", "LIMIT zeta 1", "LIMIT acme bo 1"] {
+      expect send("operator", request) == "ERR unavailable"
+    }
+
+    expect send("operator", "LIMIT {account} default") == "OK"
+    expect send("worker", "TAKE") == "RUN 1 1 acme ann 30000 x"
   })
 }
 
