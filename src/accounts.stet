@@ -229,20 +229,23 @@ pub fn Account.may_touch_limit(self, change: Change) -> Bool {
   change.running != 0 and @held_back() > 0 and @startable() <= 1
 }
 
-// How far below the floor it may join, when the end of an attempt brings it back from a limit.
+// The floor that it has to meet when the end of an attempt brings it back from a limit, which is a
+// little below the group's. Returns none if nobody is waiting, since everyone then starts level.
 //
 // The floor moves a whole job at a time. An account that had to meet it after every job would lose
 // the turns that it was about to get, and fall well short of its share. None of this can pile up,
 // since it's measured from the floor each time.
-fn Account.lead_on_return(self, rivalry: Rivalry) -> Service {
-  claim 0 <= result <= @greatest_lead(rivalry.first)
+fn Account.floor_after_limit(self, floor: Service, rivalry: Rivalry) -> Service? {
+  claim if result is some(own) { own >= @lowest_floor(floor, rivalry.first) }
 
-  rival = rivalry.first else return 0
+  rival = try rivalry.first
   second = max_unrecorded.ms() * micros_per_ms
   allowance = min(second / rival.weight, rivalry.running_jobs * second / @weight)
   still_owed = (@owed_until else @position) - @position
   rivals_job = (rival.estimate else 0) * micros_per_ms / rival.weight
-  max(allowance, min(still_owed, rivals_job))
+
+  // The rival may be below the floor for the same reason.
+  min(floor - max(allowance, min(still_owed, rivals_job)), rival.position)
 }
 
 // ## Kept places
@@ -381,12 +384,7 @@ pub fn Group.book(edit self, edit account: Account, change: Change, rivalry: Riv
 
   @edit_account(edit account, each => each.apply(change))
   if account.is_waiting() and not was_waiting {
-    own_floor: Service? = if change.running < 0 {
-      @floor - account.lead_on_return(rivalry)
-    } else {
-      none
-    }
-
+    own_floor = if change.running < 0 { account.floor_after_limit(@floor, rivalry) } else { none }
     @add_to_line(edit account, was_idle, own_floor)
   } else if change.delivered is some(now) {
     @serve(edit account, now)

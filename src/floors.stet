@@ -31,12 +31,13 @@ pub spec fn Account.position_after(self, change: Change) -> Int {
   @position + (@remainder + change.used * 1_000) / @weight
 }
 
-// The most that it may be below the floor on coming back from a limit. That's a second of its
-// rival's work, or else what it was owed on reaching the limit, up to one of that rival's jobs.
-pub spec fn Account.greatest_lead(self, rival: Account?) -> Int {
-  first = rival else return 0
+// The lowest that it may be on coming back from a limit. That's level with its rival, or below the
+// floor by a second of that rival's work, or by what it was owed, up to one of that rival's jobs.
+pub spec fn Account.lowest_floor(self, floor: Int, rival: Account?) -> Int {
+  first = rival else return floor
   owed = (@owed_until else @position) - @position
-  max(1_000_000 / first.weight, min(owed, (first.estimate else 0) * 1_000 / first.weight))
+  lead = max(1_000_000 / first.weight, min(owed, (first.estimate else 0) * 1_000 / first.weight))
+  min(floor - lead, first.position)
 }
 
 spec fn Account.charged(self) -> Int {
@@ -117,11 +118,11 @@ pub spec fn Booking.floor_to_meet(self) -> Int {
   }
 }
 
-// Whether an account that has joined has to meet that floor, or is at most its greatest lead below
-// the group's.
+// Whether an account that has joined has to meet that floor, or the lowest that a return from a
+// limit allows.
 pub spec fn Booking.starts_close(self, rival: Account?) -> Bool {
   floor = @account.floor_on_joining else return false
-  floor >= min(@floor_to_meet(), @old_group.floor - @was.greatest_lead(rival))
+  floor >= min(@floor_to_meet(), @was.lowest_floor(@old_group.floor, rival))
 }
 
 // Whether an account that joins starts at the floor, unless it's already higher. If a place is

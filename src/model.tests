@@ -246,19 +246,21 @@ fn Model.admit(edit self, outside: [Size], by_ending: Bool) {
   }
 }
 
-// How far behind a party may be, when one of its attempts has just ended and brought it back.
-fn Model.lead(self, party: Party) -> Int {
-  rival = @least_served(party.group, apart_from: party.name) else return 0
+// The floor for a party, when one of its attempts has just ended and brought it back.
+fn Model.floor_after_limit(self, party: Party, floor: Int) -> Int {
+  rival = @least_served(party.group, apart_from: party.name) else return floor
   running =
     1 + @parties.filter(each => each.group == party.group).sum(each => @count(each, "running"))
   allowance = min(1_000_000 / rival.weight, running * 1_000_000 / party.weight)
-  owed = (party.owed_until else return allowance) - party.position()
-  max(allowance, min(owed, (rival.estimate else 0) * 1_000 / rival.weight))
+  owed = party.owed_until.map(until => until - party.position()) else 0
+  lead = max(allowance, min(owed, (rival.estimate else 0) * 1_000 / rival.weight))
+  min(floor - lead, rival.position())
 }
 
 fn Model.join(edit self, at: Size, by_ending: Bool) {
   party = copy @parties[at]
-  floor = (@floors.get(party.group) else 0) - (if by_ending { @lead(party) } else { 0 })
+  var floor = @floors.get(party.group) else 0
+  if by_ending { floor = @floor_after_limit(party, floor) }
   if party.left is not none {
     @parties[at].left = none
     @parties[at].lift_to(min(party.own_floor, floor))

@@ -179,6 +179,32 @@ test "an account at its limit keeps what it was owed from waiting behind long jo
   expect used[0] >= used[1] - 10_000 and used[0] >= used[2] - 10_000
 }
 
+test "an account that comes back from its limit isn't put behind another that just has" {
+  var pool = Pool { level: each(Level.all), workers: 3, in_rounds: true }
+  pool.add("t0")
+  for (name, weight, ms) in [("t1", 3, 500), ("t2", 9, 500), ("t3", 2, 502)] {
+    pool.set_weight(name, weight)
+    pool.set_limit(name, "1")
+    pool.add(name, ms)
+  }
+
+  _ = pool.deliver(60)
+  expect pool.figures("used")[2] >= (pool.bench.now - Moment.epoch()).ms() * 9 / 10
+}
+
+// README.md gives these figures. Its share is 60.
+test "if a rival's turn outlasts the allowance, one that keeps touching its limit gets less" {
+  (ms, expected) = each((100, 59), (1_000, 54), (10_000, 52))
+  var pool = Pool { level: :customers, workers: 3 }
+  for (name, weight, limit) in [("acme", 9, "2"), ("beta", 2, "1"), ("gamma", 1, "default")] {
+    pool.set_weight(name, weight)
+    pool.set_limit(name, limit)
+    pool.add(name, ms)
+  }
+
+  expect pool.turns(pool.deliver(90), "acme") == expected
+}
+
 // ## Any limits
 
 type Workers = Int where 1 <= it <= 6
@@ -225,7 +251,10 @@ test "each account gets about its weighted share, or all that its limit allows i
   // Each may be a tenth short, and have a job for each worker that's yet to be run or recorded.
   (used, ms) = (pool.figures("used"), (pool.bench.now - Moment.epoch()).ms())
   for i, part in fair_thousandths(tenants, workers) {
-    expect used[i] >= part * ms / 1_000 * 9 / 10 - (1 + part.ceil_div(1_000)) * 1_000
+    // As NOTES.md says, it may be more if a light rival's turn outlasts its allowance.
+    is_covered = tenants.all(rival => tenants[i].weight <= workers * rival.weight)
+    tenths = if is_covered or tenants[i].limit is none { 9 } else { 7 }
+    expect used[i] >= part * ms / 1_000 * tenths / 10 - (1 + part.ceil_div(1_000)) * 1_000
   }
 }
 
