@@ -1,10 +1,11 @@
 # Notes
 
 ## Open questions about the spec
-- **With long jobs, which gives way: a limited account's share, or the allowance of a second?** The
-  share does. An account that keeps touching its limit can only get its exact share if it may make
-  up for a missed turn, and a turn is as long as a rival's job. So where jobs take well over a
-  second, it can get less than rule 11 says. The alternative is an allowance of one rival's job.
+- **Which gives way: a limited account's share, or the allowance of a second for each running job?**
+  The share does. An account that keeps touching its limit can only get its exact share if it may
+  make up for a missed turn, and a turn is as long as a rival's job, scaled by their weights. So if
+  jobs take well over a second, or it far outweighs a rival, it can get less than rule 11 says: by a
+  third in the worst of some hundreds of simulated cases. The alternative is to allow one rival's job.
 - **Do a customer's users wait, or go idle, while the customer is at its own limit?** They wait: they
   keep their places among themselves, and go on dividing the customer's time as their `share`. That
   limit favors none of them. If they counted as idle, then under `LIMIT acme 1` they would take
@@ -52,7 +53,8 @@ SPEC.md is a brief that leaves these open. The owner has confirmed each answer.
    off than the least served of those who are waiting or have a kept place, and the report gives it
    no share of time when it had no work. Both hold to within a second for each job that was running
    when it came. It may still go ahead of one that has had more, by as much as the least served
-   could, and so may one that holds a job with nothing ready.
+   could, and so may one that holds a job with nothing ready. One that a limit holds back while it
+   has a job running isn't idle, and comes under rules 10 and 11.
 4. Time charged equals the time recorded for attempts exactly, including attempts that failed.
    Nobody is charged twice for one attempt.
 5. A job that was accepted is never lost, and only one worker holds it at a time.
@@ -69,7 +71,7 @@ SPEC.md is a brief that leaves these open. The owner has confirmed each answer.
 9. No delivery ever takes a customer or user past its limit, however many workers ask at once.
 10. Being limited or paused saves up no credit, for that account or for anyone who comes later. While
     none of its jobs is eligible, it counts as having none ready, with rule 3's allowance of a second
-    for each running job.
+    for each running job. It may also keep some of what it was owed from waiting before that.
 11. Touching its limit doesn't cost an account its place. Among rivals that always have jobs ready,
     each gets about its weighted share, or about all that its limit allows if that's less, and the
     others divide the rest by weight. The first open question gives the exception.
@@ -106,7 +108,8 @@ SPEC.md is a brief that leaves these open. The owner has confirmed each answer.
   it returned to.
 - A new weight applies to time that passes from then on, to within a second for each running job.
 - One that the end of an attempt brings back from a limit wasn't idle, so it has no newcomer's extra
-  wait. One that a new limit lets back in joins the line as if it had just put a job.
+  wait, and README.md says where it starts. A newcomer may have to wait while it catches up. One that
+  a new limit lets back in joins the line as if it had just put a job.
 - While a limit holds back an account whose place is kept, all the time that's recorded counts as its
   absence, even in the first second.
 - A retry goes ahead of its user's later jobs.

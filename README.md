@@ -106,6 +106,32 @@ Any other reply is `ERR` and one of these words:
 - **Retries.** After a `FAIL`, or a lease that ran out, a job is delayed for a second. That doubles
   with each failure, up to an hour. So a job may run more than once.
 
+## Limits
+Sharing by weight can't take a worker back, so an import that has them all keeps others waiting until
+one of its jobs ends. To keep two of eight workers free from it:
+
+    > LIMIT big 6
+    OK
+
+Or start with `--max-running 6`, which is the limit for every customer that has none of its own. **Those
+two workers then stand idle** whenever nobody else has a job, however many of the import's are ready.
+Each customer has its own six, so two imports can still take all eight.
+
+- **Eligible jobs.** A ready job is eligible while both its customer and its user have fewer jobs
+  running than their limits. One that's held back still counts as `ready`, and keeps its order.
+- **Changing a limit.** A lower one stops nothing that's running. `LIMIT big 0` pauses a customer,
+  and `PUT` still works. `LIMIT` is saved, but `--max-running` has to be given at each start.
+- **No credit.** An account with no eligible job counts as having none ready, so the time that a limit
+  denies it isn't paid back.
+- **No lost place.** When the end of an attempt brings an account back from a limit, it may start a
+  little below the floor: by a second's work of whoever is first in line, but no more than a second
+  of its own for each running job. If it's still owed more from waiting, it keeps that, up to one job
+  of that rival's. It's never lifted past that rival. If its place was kept, as a workflow's is,
+  it's lifted no higher than that place either.
+- **With long jobs or a high weight,** that can be too little to give it its full share. Say three
+  workers serve acme at weight 9 and limit 2, beta at weight 2 and limit 1, and gamma. Acme's share is
+  60 of 90 jobs. It gets 59 if jobs take 100 ms, 54 if they take a second, and 52 if they take ten.
+
 ## When memory runs short
 Customers and users stay in memory for good, so new ones get `ERR unavailable`, from `PUT`, `WEIGHT`
 or `LIMIT`, as the limit that `STET_MEMORY` sets comes near. Nothing changes then, and known users and
@@ -120,30 +146,33 @@ So a large backlog can get new customers refused for a while. If you see that, r
 
 ## What's proved and what's tested
 The proofs take the libraries' word for how tables and waits behave, and don't rule out a panic,
-after which its change isn't saved. Those about floors, tides, kept places, holders and shares start from
-an empty queue, and show that every change keeps the rule. Nothing checks them against data that an
-earlier version saved. Here's what is proved for each rule in NOTES.md, and where the proof stops.
+after which its change isn't saved. Those about floors, tides, kept places, holders, shares and who
+is in line start from an empty queue, and show that every change keeps the rule. Nothing checks them
+against data that an earlier version saved. Here's what is proved for each rule in NOTES.md, and
+where the proof stops.
 
-1. **Who is next.** A delivered job belongs to the least served customer that has a job ready, and
+1. **Who is next.** A delivered job belongs to the least served customer with an eligible job, and
    to that customer's least served user that has one. A tie goes to whoever joined the line first.
    Every change moves each account's place by exactly the time that it used, for its weight. A place
    moves further only when the account joins the line, or is first served after joining below the
    floor. A new weight leaves it where it is, but drops what was left over from dividing, which is
    under a millisecond. The job itself is found by an index on disk. That it's ready and is that
    user's is checked on every call, and that it's the oldest is only tested.
-2. **No needless wait.** A delivery finds nothing only if no customer has a job ready, and the counts
-   of ready jobs move with the jobs. Every change goes through one function, which gives the line of
+2. **No needless wait.** A delivery finds nothing only if no customer is in line, and the counts of
+   ready and running jobs move with the jobs. If a user has a job ready, and it and its customer are
+   below their limits, then that customer is in line. The count for the workers is exactly how many
+   jobs could start. Every change goes through one function, which gives the line of
    workers the latest count once it's saved. A worker that asks is judged by the latest count too.
    That the workers then wake, in order, is only tested, as is waking them after a change whose task
    was stopped. If a wake-up is ever missed, the library looks again within a second.
 3. **No saved credit.** After every change, the floor has reached whoever is first in line, or the
-   highest account if nobody is waiting, and it rises no further. An account that joins the line
-   starts at the floor, or where it was if that's higher. Or it starts no lower than a kept place,
-   and is lifted when it's first served to the floor that it joined under, or to a lower one if a
-   return has lowered the floor since. Or it returns to its own place, as in rule 7. If it was idle
-   and the tide is higher, it starts there, and nothing else lifts it past a kept place as it joins.
-   None of this limits its lead over anyone but the first in line.
-   A refund never lowers its settled time, and an idle account gains no share. All of that is about
+   highest account if nobody is waiting, and it rises no further. Apart from rule 10's case, an
+   account that joins the line starts at the floor, or where it was if that's higher. Or it starts
+   no lower than a kept place, and is lifted when it's first served to the floor that it joined
+   under, or to a lower one if a return has lowered the floor since. Or it returns to its own place,
+   as in rule 7. If it was idle and the tide is higher, it starts there, and nothing else lifts it
+   past a kept place as it joins. None of this limits its lead over anyone but the first in line. A
+   refund never lowers its settled time, and an idle account gains no share. All of that is about
    recorded time. That at most a second of each running job is unrecorded when an account joins is
    only tested, as is the number of turns that a newcomer then gets.
 4. **Exact charges.** In every change, each customer's and each user's charge moves by exactly as
@@ -158,7 +187,7 @@ earlier version saved. Here's what is proved for each rule in NOTES.md, and wher
    the way that it ended. Neither the timer nor recording running time ends a lease early, for which
    the timer checks what its index finds on every call. That leases and delays do end, and that
    accepted jobs survive a crash, are only tested.
-6. **Shares add up.** Time is divided by weight among the accounts that have a job ready or running
+6. **Shares add up.** Time is divided by weight among the accounts that have a job eligible or running
    when it's recorded. The shares of all the customers, or of one customer's users, add up to the
    time that they received. For each account, the sum can be off by half a millisecond, and short by
    a trillionth of that time. That time is recorded before those accounts or their weights change is
@@ -170,24 +199,39 @@ earlier version saved. Here's what is proved for each rule in NOTES.md, and wher
    steady account then keeps getting turns, and how many, is only tested, with up to four workers
    and five newcomers in line.
 
-   A place is kept from the delivery of an account's last ready job until it returns,
-   goes idle or misses a delivery, and at no other time. On its return, it's lifted no higher than
-   that place's own floor. That starts where the account was, and rises as whoever is first in line
+   A place is kept from the delivery of an account's last eligible job until it returns, goes idle
+   or misses a delivery, and at no other time. On its return, it's lifted no higher than that
+   place's own floor. That starts where the account was, and rises as whoever is first in line
    advances, or if nobody is, the highest account with a job running. It rises by no more than the
    time recorded for its absence, and never past the group's floor. The absence counts from a second
-   after the delivery if others are waiting, and from a second before if not. That this adds up to
-   its weighted share is only tested, among up to four rivals, and rule 7 gives its limits.
+   after the delivery if others are waiting, and from a second before if not. While a limit holds it
+   back, all recorded time counts. That this adds up to its weighted share is only tested, among up
+   to four rivals, and rule 7 gives its limits.
 8. **Room for others.** Nothing is proved. Who is refused as memory runs short is tested on the built
    server, at 48 and 64 MB.
+9. **Limits.** After a delivery, its customer and its user have no more jobs running than the limits
+   on their accounts allow. Setting a limit stores just that limit. That nothing else changes it, and
+   that a new `--max-running` reaches every customer's account, are only tested.
+10. **No credit from a limit.** An account with no eligible job and none running gains no share. One
+    that a new limit lets back in joins as in rule 3. One that the end of an attempt brings back has
+    to meet a floor in the same way: its kept place's, the position of whoever was first in line, or one
+    below the group's by at most a second of that rival's work or one of its jobs. If nobody was
+    waiting, it's the same as in rule 3. That this is at most a second of its own work for each running
+    job, and that it keeps no more than it was owed, are only tested, as are the turns that follow.
+11. **No lost place.** Such a return never meets the tide, and never lifts an account past a kept
+    place. The share that it then gets is only tested, with up to eight workers and four accounts.
 
 The rest is only tested, against a plain model, by simulated races, crashes and disk faults, and on
-the built server. That includes retries, quotas and the protocol.
+the built server. That includes retries, quotas, the protocol, and the speed of `TAKE` with 40,000
+accounts paused.
 
 ## The code
 - **main**, **talk** and **protocol** start the server, run each connection and parse its lines.
-  **dispatch** keeps workers waiting, and **timer** ends leases and delays.
+  **dispatch** keeps workers waiting, and **timer** ends leases and delays. **startup** applies a new
+  `--max-running`.
 - **commands** and **report** carry out the requests. **state** has the tables and the steps in a
   job's life, and **rules** has what every change must keep.
 - **accounts** has the arithmetic of fair shares, and **roster** keeps accounts in line by it.
-- **holders**, **line**, **floors**, **tides**, **shares** and **figures** have only the terms and lemmas for
-  claims, and never run. The first is part of state, and the rest are parts of roster and accounts.
+- **holders**, **line**, **floors**, **tides**, **offers**, **shares** and **figures** have only the
+  terms and lemmas for claims, and never run. The first is part of state, and the rest are parts of
+  roster and accounts.
