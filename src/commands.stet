@@ -55,8 +55,8 @@ pub fn run(
 }
 
 // Whether a command has to work even when the disk or the memory is nearly full. Workers' commands
-// do, since they're how the queue empties. So does a known account's limit, which may be why it
-// can't.
+// do, since they're how the queue empties. So does a known account's LIMIT, or a paused backlog
+// could never drain.
 pub table is_essential(command: Command, opens_account: Bool) -> Bool {
   :end(..) or :touch(_)                                        | _ => true
   :set_customer_limit(..) or :set_user_limit(..)               | _ => not opens_account
@@ -76,11 +76,8 @@ pub fn account_opened_by(state: State, command: Command) -> NewAccount? {
       is_large = state.users.accounts.count_under(owner.customer) >= many_users
       if is_large { :user_of_large_customer } else { :ordinary }
     }
-    :set_customer_weight(customer, _) | :set_customer_limit(customer, _) => if state.has_customer(
-      customer
-    ) {
-      none
-    } else {
+    :set_customer_weight(customer, _) | :set_customer_limit(customer, _) => {
+      if state.has_customer(customer) { return none }
       :ordinary
     }
     :end(..) | :touch(_) => none

@@ -41,7 +41,11 @@ pub fn State.has_customer(self, customer: Name) -> Bool {
 }
 
 // How many workers could be given a job now.
-pub fn State.startable_jobs(self) -> Size { @ready_jobs - @customers.held_back }
+pub fn State.startable_jobs(self) -> Size {
+  claim if @offers_add_up() { roster.offers_add_up(@customers, @users, result) }
+
+  @ready_jobs - @customers.held_back
+}
 
 pub fn State.job(self, id: JobId) -> Job { @jobs.get(id) else fail Rejection.missing }
 
