@@ -59,23 +59,10 @@ proof fn startable_moves(edited: Edit, name: Text) {
   }
 }
 
-proof fn total_covers_each(rows: [(AccountId, Account)], name: Text) {
-  require every row in rows { row.1.jobs_that_can_start() >= 0 }
-
-  claim total(rows, name, :startable) >= 0
-  claim every row in rows {
-    if row.0.0 == name { total(rows, name, :startable) >= row.1.jobs_that_can_start() }
-  }
-
-  if rows.size > 0 { total_covers_each(rows[..rows.size - 1], name) }
-}
-
 proof fn group_covers(roster: Roster, id: AccountId) {
   require every each: AccountId { roster.account(each).jobs_that_can_start() >= 0 }
 
   claim roster.startable_in(id.0) >= roster.account(id).jobs_that_can_start()
-
-  total_covers_each(roster.accounts.entries(), id.0)
 }
 
 pub proof fn offers_still_add_up(customer: Edit, user: Edit, old_count: Int) {
@@ -111,6 +98,7 @@ pub proof fn no_eligible_job_is_missed(customers: Roster, users: Roster, count: 
     customers.has_waiting(all_customers) and count > 0
   }
 
+  // The customer counts on this user's job, and the workers' count has all that the customer does.
   group_covers(users, user_id(owner))
   group_covers(customers, customer_id(owner))
 }

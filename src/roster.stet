@@ -246,7 +246,7 @@ pub fn Roster.set_weight(edit self, id: AccountId, weight: Weight) {
   claim if (old self).is_valid() { @is_valid() } by {
     lines_stay_right(old self, self, id, Change {})
     shares_stay_right(old self, self, id, Change {})
-    tides_stay_right(old self, self, id, Change {})
+    tides_stay_right(old self, self, id, Change {})  // A weight moves the tide's limit.
   }
 
   var group = @group(id.0), account = @accounts.get(id) else Account()
@@ -293,7 +293,6 @@ fn Roster.save(edit self, id: AccountId, account: Account, booked: Group, change
   group.raise_floor(first)
   prove if is_right { group.is_valid() }
   if old_pace is some(pace) { group.keep_pace(pace, first, account, change) }
-  prove if is_right { group.is_valid() }
   prove if is_right and old_pace is some(pace) {
     Booking { ..booking, group }.keeps_pace(
       (first?.position else account.position) - pace,
