@@ -121,6 +121,8 @@ SPEC.md is a brief that leaves these open. The owner has confirmed each answer.
 - The memory that users may yet need is counted over all customers, so large customers are all
   refused at about the same point. It leaves out what was needed when an earlier version's data was
   first opened, so a customer that was already past the limit keeps its users, and the room they take.
+- The memory in use rises and falls by a megabyte or two, so near the point where new accounts are
+  refused, one may get in just after another didn't.
 - When the disk is nearly full, PUT, WEIGHT and a LIMIT that opens an account are refused first.
   Workers and any other LIMIT use the store's reserve.
 - A start with a different `--max-running` saves a change for each customer that has unfinished jobs

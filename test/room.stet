@@ -41,6 +41,15 @@ fn add_999_users(edit client: Connection) {
   }
 }
 
+// The memory in use rises and falls by a megabyte or two, so it may be back under the point where
+// acme was refused. These 3,000 users need about 5 MB for good, which takes it well past that.
+fn add_small_customer(edit client: Connection, producer: Int) {
+  for user in 0..3_000 / producers {
+    reply = ask(edit client, "WEIGHT {producer.zero_pad(128)} {user.zero_pad(128)} 1")
+    check(reply == "OK", "a small customer's users get in")
+  }
+}
+
 fn check_thousandth_user_is_last(edit client: Connection, opening: Opening) {
   check(ask(edit client, opening.request("mid", "1000")).starts_with("OK"), "999 users aren't many")
   reply = ask(edit client, opening.request("mid", "zed"))
@@ -70,6 +79,10 @@ fn check_room_is_left(port: net.Port, opening: Opening) {
     tasks.map_index(producers, i => with_client(port, client => add_users(edit client, opening, i)))
   check(accepted.sum() >= 30_000, "a customer can have 30,000 users")
   with_client(port, client => check_others_get_in(edit client))
+  _ = tasks.map_index(
+    producers,
+    i => with_client(port, client => add_small_customer(edit client, i)),
+  )
   with_client(port, client => check_thousandth_user_is_last(edit client, opening))
   stop_server(server)
 }
