@@ -1,15 +1,11 @@
 # Notes
 
 ## Open questions about the spec
-- **Which gives way: a limited account's share, or the allowance of a second for each running job?**
-  The share does. An account that keeps touching its limit can only get its exact share if it may
-  make up for a missed turn, and a turn is as long as a rival's job, scaled by their weights. So if
-  jobs take well over a second, or it far outweighs a rival, it can get less than rule 11 says: by a
-  third in the worst of some hundreds of simulated cases. The alternative is to allow one rival's job.
-- **Do a customer's users wait, or go idle, while the customer is at its own limit?** They wait: they
-  keep their places among themselves, and go on dividing the customer's time as their `share`. That
-  limit favors none of them. If they counted as idle, then under `LIMIT acme 1` they would take
-  turns by the job, whatever their weights and however long the jobs were.
+- **Does a customer pay for a job that it cancels while a worker has it?** It pays for the time up to
+  the CANCEL, as rule 4 requires, and none after. The worker only finds out at its next request, so
+  until then it works unrecorded, and outside any limit. A customer that kept cancelling its running
+  jobs could hold more workers than its share or its limit. The alternative is to charge it, and count
+  the job against its limit, until the worker is told or the lease runs out.
 
 ## Settled questions
 SPEC.md is a brief that leaves these open. The owner has confirmed each answer.
@@ -21,8 +17,8 @@ SPEC.md is a brief that leaves these open. The owner has confirmed each answer.
 - **What's a weighted share while some customers are idle?** Time is owed only to those with a job
   that's eligible or running. Dividing all of history among everyone would show an idle customer as
   owed time that it can never claim.
-- **When is a failing job given up?** Only when a worker says so. The spec sets no limit on
-  attempts, and a worker is told which attempt it has.
+- **When is a failing job given up?** Only when a worker says so, or it's cancelled. The spec sets no
+  limit on attempts, and a worker is told which attempt it has.
 - **Who may connect?** Anyone who can reach the port, since the spec has no sign-in. Producers and
   workers are taken to be the operator's own services.
 - **Is a customer that acknowledges its last job, and then puts the next, still owed anything?** No.
@@ -44,6 +40,14 @@ SPEC.md is a brief that leaves these open. The owner has confirmed each answer.
   stays, and nobody's totals are forgotten.
 - **Should new customers get in past half of the memory, when the rest is the store's caches?** No.
   That refusal is rare and temporary, and an operator who sees it should raise `STET_MEMORY`.
+- **Which gives way: a limited account's share, or the allowance of a second for each running job?**
+  The share does. An account that keeps touching its limit can only get its exact share if it may
+  make up for a missed turn, and a turn is as long as a rival's job, scaled by their weights. So if
+  jobs take well over a second, or it far outweighs a rival, it can get less than rule 11 says: by a
+  third in the worst of some hundreds of simulated cases.
+- **Do a customer's users wait, or go idle, while the customer is at its own limit?** They wait: they
+  keep their places among themselves, and go on dividing the customer's time as their `share`. That
+  limit favors none of them.
 
 ## Rules that must always hold
 1. Of those with an eligible job, the next goes to the least served customer for its weight, and then
@@ -74,7 +78,9 @@ SPEC.md is a brief that leaves these open. The owner has confirmed each answer.
     for each running job. It may also keep some of what it was owed from waiting before that.
 11. Touching its limit doesn't cost an account its place. Among rivals that always have jobs ready,
     each gets about its weighted share, or about all that its limit allows if that's less, and the
-    others divide the rest by weight. The first open question gives the exception.
+    others divide the rest by weight. The settled question about which gives way has the exception.
+12. Once CANCEL has replied `OK`, that job is never delivered, even after a crash.
+13. CANCEL finishes no job but the one that it names.
 
 ## Other rules that a user would notice
 - An attempt is timed from delivery to its end on the server's wall clock, and counts for at least
@@ -92,6 +98,13 @@ SPEC.md is a brief that leaves these open. The owner has confirmed each answer.
   at or after the deadline gets `ERR ended`, and the job runs again.
 - Repeating an ACK, FAIL or DROP gives the same reply and changes nothing. Repeating a PUT adds a
   second job.
+- A cancelled attempt ends like any other, so its time corrects the estimates. If the lease ran out
+  before the CANCEL, the attempt is `expired`, and the job is still cancelled. Cancelling a delayed
+  job leaves its attempts as they were.
+- A TAKE that comes just before a CANCEL still gets the job, and the two replies may arrive in either
+  order. That attempt is then cancelled.
+- Cancelling an account's last ready job leaves it idle, unless it has one running. Then its place is
+  kept, as if that job had just been delivered, unless another's place is being kept already.
 - A tie goes to whoever joined the line first, and returning to a kept place isn't joining again.
   Waiting workers are served in the order they asked.
 - Going idle doesn't clear a debt while others are waiting. Once nobody is, and no place is kept,
@@ -115,7 +128,7 @@ SPEC.md is a brief that leaves these open. The owner has confirmed each answer.
 - A retry goes ahead of its user's later jobs.
 - Each share in a report is rounded to the nearest millisecond, so their sum may be off by that
   rounding. Each page of a report is from one moment, and different pages may not be.
-- A job counts against `--backlog-mb` as its payload plus 256 bytes, until it's done or dropped.
+- A job counts against `--backlog-mb` as its payload plus 256 bytes, until it's finished.
 - A finished job's payload is removed at once. The job and its attempts are forgotten after
   `--history`, which is a week by default. Customers, users and their totals are never removed.
 - The memory that users may yet need is counted over all customers, so large customers are all
@@ -124,7 +137,7 @@ SPEC.md is a brief that leaves these open. The owner has confirmed each answer.
 - The memory in use rises and falls by a megabyte or two, so near the point where new accounts are
   refused, one may get in just after another didn't.
 - When the disk is nearly full, PUT, WEIGHT and a LIMIT that opens an account are refused first.
-  Workers and any other LIMIT use the store's reserve.
+  Workers, CANCEL and any other LIMIT use the store's reserve.
 - A start with a different `--max-running` saves a change for each customer that has unfinished jobs
   and no limit of its own, before it listens. That may use the reserve too. If it fails, so does the
   start.
