@@ -39,10 +39,11 @@ on disk before its reply is sent, and requests can be sent without waiting for e
 | `ACK job attempt` | `OK time` | The job is done. |
 | `FAIL job attempt` | `OK time` | The job should be tried again. |
 | `DROP job attempt` | `OK time` | The job failed, and shouldn't be tried again. |
+| `CANCEL job` | `OK` | Calls off a job that isn't finished, so that it's never delivered again. A repeat changes nothing. |
 | `WEIGHT customer [user] weight` | `OK` | Sets a weight from 1 to 1,000. It's 1 until then. Set it before the first job. |
 | `LIMIT customer [user] n` | `OK` | Lets it have at most n jobs running, from 0 to 1,000,000. Zero pauses it, and `default` removes its own limit. |
-| `JOB job` | `OK customer user stage attempts` | The stage is `ready`, `running`, `delayed`, `done` or `dropped`. |
-| `ATTEMPT job attempt` | `OK outcome estimate time` | The outcome is `running`, `done`, `failed`, `dropped` or `expired`. |
+| `JOB job` | `OK customer user stage attempts` | The stage is `ready`, `running`, `delayed`, `done`, `dropped` or `cancelled`. |
+| `ATTEMPT job attempt` | `OK outcome estimate time` | The outcome is `running`, `done`, `failed`, `dropped`, `expired` or `cancelled`. |
 | `REPORT [after]` | `OK n`, and n lines | Lists up to 500 customers by name. For the next page, give the last name. |
 | `USERS customer [after]` | `OK n`, and n lines | The same, for one customer's users. |
 
@@ -62,7 +63,7 @@ Any other reply is `ERR` and one of these words:
 |-|-|
 | `args`, `bad` | The number of arguments is wrong, or one is malformed or out of range. |
 | `missing` | There's no such job, attempt or customer. |
-| `ended` | The attempt ended in another way, or its lease ran out. |
+| `ended` | The attempt ended in another way, or its lease ran out. For `CANCEL`, the job is done or dropped. |
 | `quota` | The customer has reached `--backlog-mb` or `--max-users`. |
 | `unavailable` | The disk or the memory is full or failing. Nothing changed, so try again later. |
 | `unconfirmed` | The disk failed, and the change may or may not have been saved. |

@@ -60,10 +60,10 @@ pub data Change {
   delivered: Moment? = none,   // When the attempt started, if one just has.
 }
 
-// Only a delivery takes away a ready job, and no time is recorded as one is added or taken.
+// Only a delivery or a CANCEL takes away a ready job, and no time is recorded as one comes or goes.
 pub spec fn Change.is_one_event(self) -> Bool {
   if @delivered is none {
-    @ready == 0 or (@ready == 1 and @running == 0 and @used == 0)
+    @ready == 0 or (@ready.abs() == 1 and @running == 0 and @used == 0)
   } else {
     @ready == -1 and @running == 1 and @used == 0
   }

@@ -11,9 +11,10 @@ pub const max_unrecorded = 1s
 
 pub type Outcome =
   | done
-  | failed   // The worker wants the job tried again.
-  | dropped  // The worker has given the job up.
-  | expired  // The lease ran out.
+  | failed     // The worker wants the job tried again.
+  | dropped    // The worker has given the job up.
+  | expired    // The lease ran out.
+  | cancelled  // The job was called off.
 
 pub type Attempt {
   pub readonly owner: Owner,

@@ -31,6 +31,10 @@ pub fn run(
       "OK {state.end_attempt(id, outcome, now)}"
     }
     :touch(id) => "OK {state.touch(id, now, policy.lease)}"
+    :cancel(id) => {
+      state.cancel(id, now)
+      "OK"
+    }
     :set_customer_weight(customer, weight) => {
       if not state.prepare_for_setting(arrived, now) { return none }
       state.set_customer_weight(customer, weight)
@@ -55,10 +59,10 @@ pub fn run(
 }
 
 // Whether a command has to work even when the disk or the memory is nearly full. Workers' commands
-// do, since they're how the queue empties. So does a known account's LIMIT, or a paused backlog
-// could never drain.
+// and CANCEL do, since they're how the queue empties. So does a known account's LIMIT, or a paused
+// backlog could never drain.
 pub table is_essential(command: Command, opens_account: Bool) -> Bool {
-  :end(..) or :touch(_)                                        | _ => true
+  :end(..) or :touch(_) or :cancel(_)                          | _ => true
   :set_customer_limit(..) or :set_user_limit(..)               | _ => not opens_account
   :put(..) or :set_customer_weight(..) or :set_user_weight(..) | _ => false
 }
@@ -80,7 +84,7 @@ pub fn account_opened_by(state: State, command: Command) -> NewAccount? {
       if state.has_customer(customer) { return none }
       :ordinary
     }
-    :end(..) | :touch(_) => none
+    :end(..) | :touch(_) | :cancel(_) => none
   }
 }
 

@@ -16,13 +16,15 @@ pub type Stage =
   | delayed(until: Moment)
   | done(at: Moment)
   | dropped(at: Moment)
+  | cancelled(at: Moment)
 
 pub table Stage.name(self) -> Str {
-  :ready      => "ready"
-  :running(_) => "running"
-  :delayed(_) => "delayed"
-  :done(_)    => "done"
-  :dropped(_) => "dropped"
+  :ready        => "ready"
+  :running(_)   => "running"
+  :delayed(_)   => "delayed"
+  :done(_)      => "done"
+  :dropped(_)   => "dropped"
+  :cancelled(_) => "cancelled"
 }
 
 pub data Job {
@@ -44,13 +46,13 @@ pub fn Job.due(self) -> Moment? {
   match @stage {
     :running(deadline) => deadline
     :delayed(until) => until
-    :ready | :done(_) | :dropped(_) => none
+    :ready | :done(_) | :dropped(_) | :cancelled(_) => none
   }
 }
 
 pub fn Job.finished_at(self) -> Moment? {
   match @stage {
-    :done(at) | :dropped(at) => at
+    :done(at) | :dropped(at) | :cancelled(at) => at
     :ready | :running(_) | :delayed(_) => none
   }
 }
@@ -60,6 +62,7 @@ pub fn Job.stage_after(self, outcome: Outcome, ended: Moment) -> Stage {
   match outcome {
     :done => :done(ended)
     :dropped => :dropped(ended)
+    :cancelled => :cancelled(ended)
     :failed | :expired => :delayed(ended + retry_delay(@attempts))
   }
 }

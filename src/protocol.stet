@@ -13,6 +13,7 @@ pub type Command =
   | put(owner: Owner, payload: Payload)
   | end(id: AttemptId, outcome: Outcome)
   | touch(id: AttemptId)
+  | cancel(id: JobId)
   | set_customer_weight(customer: Name, weight: Weight)
   | set_user_weight(owner: Owner, weight: Weight)
   | set_customer_limit(customer: Name, limit: Limit?)
@@ -35,6 +36,7 @@ pub fn parse(line: [u8]) -> Request {
     ["FAIL", job, attempt] => :command(:end(parse_attempt_id(job, attempt), :failed))
     ["DROP", job, attempt] => :command(:end(parse_attempt_id(job, attempt), :dropped))
     ["TOUCH", job, attempt] => :command(:touch(parse_attempt_id(job, attempt)))
+    ["CANCEL", job] => :command(:cancel(parse_job_id(job)))
     ["WEIGHT", customer, weight] =>
       :command(:set_customer_weight(parse_name(customer), parse_weight(weight)))
     ["WEIGHT", customer, user, weight] =>
@@ -55,7 +57,7 @@ pub fn parse(line: [u8]) -> Request {
 }
 
 fn is_command(word: Str) -> Bool {
-  word is "PUT" | "TAKE" | "ACK" | "FAIL" | "DROP" | "TOUCH" | "WEIGHT" | "LIMIT" | "JOB"
+  word is "PUT" | "TAKE" | "ACK" | "FAIL" | "DROP" | "TOUCH" | "CANCEL" | "WEIGHT" | "LIMIT" | "JOB"
     | "ATTEMPT" | "REPORT" | "USERS"
 }
 

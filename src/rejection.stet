@@ -4,6 +4,6 @@ pub type Rejection =
   | args         // It has the wrong number of arguments.
   | bad          // An argument is malformed or out of range.
   | missing      // There's no such job, attempt or customer.
-  | ended        // The attempt has already ended in some other way, or its lease has run out.
+  | ended        // The attempt or job has ended in some other way, or the lease has run out.
   | quota        // The customer has no room for another job, or for another user.
   | unavailable  // There's no memory to spare for this new customer or user.

@@ -239,6 +239,31 @@ fn State.settle(edit self, id: AttemptId, before: Attempt, outcome: Outcome, end
   attempt.recorded
 }
 
+// Finishes a job that's no longer wanted. A repeat changes nothing.
+pub fn State.cancel(edit self, id: JobId, now: Moment) {
+  job = @job(id)
+  match job.stage {
+    :ready => @withdraw(id, now, Change { ready: -1 })
+    :delayed(_) => @withdraw(id, now, Change { delayed: -1 })
+    :running(deadline) if now < deadline => _ = @end_attempt((id, job.attempts), :cancelled, now)
+    :running(deadline) => {
+      // The lease has ended, though the timer hasn't noticed.
+      @expire((id, job.attempts), deadline)
+      @withdraw(id, now, Change { delayed: -1 })
+    }
+    :cancelled(_) => {}
+    :done(_) | :dropped(_) => fail Rejection.ended
+  }
+}
+
+// Cancels a job that no worker holds. The change takes it out of its owner's counts.
+fn State.withdraw(edit self, id: JobId, now: Moment, change: Change) {
+  job = @stored_job(id)
+  @jobs.put(id, Job { ..job, stage: :cancelled(now) })
+  @payloads.remove(id)
+  @book(job.owner, Change { ..change, backlog: -job.size })
+}
+
 // ## Time passing
 
 // Whether a job that's ready at `time` would bring its owner into line while too much of the time
@@ -354,7 +379,7 @@ pub fn State.catch_up(edit self, now: Moment) {
         if @must_record_before_joining(job.owner, until) { return @record_running(now) }
         @end_delay(id, job)
       }
-      :ready | :done(_) | :dropped(_) => panic("such a job is never due")
+      :ready | :done(_) | :dropped(_) | :cancelled(_) => panic("such a job is never due")
     }
   }
 }

@@ -58,3 +58,12 @@ test "only a finished job can be removed, and its attempts can't go without it" 
     state.book(ann, Change { forgotten: 1_000 })
   })
 }
+
+test "a cancelled job's payload is removed at once" {
+  now = Moment.epoch()
+  var state = State.new()
+  _ = state.put(ann, "x", now, now, Policy {})
+  if each(true, false) { _ = state.deliver(now, 30s) }
+  state.cancel(JobId(1), now)
+  expect not state.payloads.has(JobId(1))
+}

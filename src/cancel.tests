@@ -1,0 +1,106 @@
+// What CANCEL does to a job, and to its owner's account. These tests look only at replies.
+import ./bench { Bench, bench_after }
+
+test "a cancelled job stops counting, and is never delivered" {
+  var bench = bench_after(["PUT acme ann a", "PUT acme ann b", "PUT acme ann c"])
+  expect bench.send("CANCEL 2") == "OK"
+  expect bench.send("JOB 2") == "OK acme ann cancelled 0"
+  for report in ["REPORT", "USERS acme"] {
+    expect bench.send(report).ends_with(" charged=0 ready=2 running=0 delayed=0")
+  }
+
+  expect bench.send("TAKE") == "RUN 1 1 acme ann 30000 a"
+  expect bench.send("TAKE") == "RUN 3 1 acme ann 30000 c"
+  expect bench.send("TAKE") == "NONE"
+  expect bench.send("PUT acme ann d") == "OK 4"
+}
+
+test "a job that's finished or unknown can't be cancelled" {
+  var bench =
+    bench_after(["PUT acme ann a", "PUT acme ann b", "TAKE", "TAKE", "ACK 1 1", "DROP 2 1"])
+  for (request, reply) in [
+    ("CANCEL 1", "ERR ended"),
+    ("CANCEL 2", "ERR ended"),
+    ("JOB 1", "OK acme ann done 1"),
+    ("JOB 2", "OK acme ann dropped 1"),
+    ("CANCEL 3", "ERR missing"),
+    ("CANCEL 0", "ERR missing"),
+    ("CANCEL x", "ERR bad"),
+    ("CANCEL -1", "ERR bad"),
+    ("CANCEL", "ERR args"),
+    ("CANCEL 1 1", "ERR args"),
+  ] {
+    expect bench.send(request) == reply
+  }
+}
+
+test "cancelling a job in any stage makes room in the backlog, and only once" {
+  var bench = Bench.new()
+  bench.policy.backlog_mb = 1
+  put = "PUT acme ann {"x".repeat(65_536)}"
+  for job in 1..=15 { expect bench.send(put) == "OK {job}" }
+  stage = each("ready", "running", "delayed")
+  if stage != "ready" {
+    for _ in 1..=7 { _ = bench.send("TAKE") }
+  }
+
+  if stage == "delayed" { _ = bench.send("FAIL 7 1") }
+  expect bench.send(put) == "ERR quota"
+  for _ in 0..2 { expect bench.send("CANCEL 7") == "OK" }
+  expect bench.send(put) == "OK 16"
+  expect bench.send(put) == "ERR quota"
+}
+
+test "a running job is charged up to its CANCEL, and its worker is told that it has ended" {
+  ms = each(300, 4_000)
+  var bench = bench_after(["PUT acme ann a", "TAKE"])
+  bench.wait(ms * 1ms)
+  expect bench.send("CANCEL 1") == "OK"
+  for pause in [0s, 2h] {
+    bench.wait(pause)
+    for verb in ["TOUCH", "ACK", "FAIL", "DROP"] { expect bench.send("{verb} 1 1") == "ERR ended" }
+    expect bench.send("CANCEL 1") == "OK" and bench.send("TAKE") == "NONE"
+    expect bench.send("JOB 1") == "OK acme ann cancelled 1"
+    expect bench.send("ATTEMPT 1 1") == "OK cancelled 1000 {ms}"
+    for report in ["REPORT", "USERS acme"] {
+      expect bench.send(report).ends_with(" ahead=0 charged={ms} ready=0 running=0 delayed=0")
+    }
+  }
+}
+
+test "a cancelled retry isn't tried again, and its failed attempt stays as it was" {
+  var bench = bench_after(["PUT acme ann a", "TAKE"])
+  bench.wait(70ms)
+  _ = bench.send("FAIL 1 1")
+  bench.wait(each(0s, 1s))
+  expect bench.send("CANCEL 1") == "OK"
+  expect bench.send("REPORT").ends_with(" charged=70 ready=0 running=0 delayed=0")
+  expect bench.send("FAIL 1 1") == "OK 70"
+  bench.wait(2h)
+  expect bench.send("TAKE") == "NONE"
+  expect bench.send("ATTEMPT 1 1") == "OK failed 1000 70"
+}
+
+test "a lease that ran out before the CANCEL is charged to its deadline, even if the timer is late" {
+  var bench = bench_after(["PUT acme ann a", "PUT acme ann b", "TAKE"])
+  bench.now += each(30s, 1h)
+  expect bench.send("CANCEL 1") == "OK"
+  expect bench.send("JOB 1") == "OK acme ann cancelled 1"
+  expect bench.send("ATTEMPT 1 1") == "OK expired 1000 30000"
+  expect bench.send("REPORT").ends_with(" charged=30000 ready=1 running=0 delayed=0")
+}
+
+test "a cancelled job is forgotten a week after its first CANCEL" {
+  var bench = bench_after(["PUT acme ann a"])
+  if each(true, false) { _ = bench.send("TAKE") }
+  bench.now += each(10s, 1h)
+  expect bench.send("CANCEL 1") == "OK"
+  bench.wait(168h - 1ms)
+  expect bench.send("CANCEL 1") == "OK"
+  report = bench.send("REPORT")
+
+  bench.wait(1ms)
+  for line in ["JOB 1", "CANCEL 1", "ATTEMPT 1 1"] { expect bench.send(line) == "ERR missing" }
+  expect bench.send("REPORT") == report
+  expect bench.send("PUT acme ann b") == "OK 2"
+}
