@@ -86,12 +86,13 @@ SPEC.md is a brief that leaves these open. The owner has confirmed each answer.
 - An attempt is timed from delivery to its end on the server's wall clock, and counts for at least
   1 ms. Setting the clock back never takes recorded time away, but it lengthens leases and delays.
 - TOUCH records the time so far, so a long job counts against its owner while it runs. Running jobs'
-  time is also recorded before a customer or user joins the line, goes idle or gets a weight or a
-  limit, if any of them is a second behind. That renews no lease, and the request or the retry waits.
-- With over 200 jobs running, that wait counts toward the attempt that's ending. It's cut short in
-  the last second of a lease, and skipped for a lease that the timer didn't end on time, as in an
-  outage. The account that goes idle then gets no share of what's still unrecorded, and one that
-  comes back from its limit is owed that time until it next loses its place.
+  time is also recorded before a customer or user joins the line, goes idle, cancels its last ready
+  job or gets a weight or a limit, if any of them is a second behind. That renews no lease, and the
+  request or the retry waits.
+- With over 200 jobs running, that wait counts toward the attempt that's ending. A worker's is cut
+  short in the last second of a lease, and it's skipped for a lease that the timer didn't end on
+  time, as in an outage. The account that goes idle then gets no share of what's still unrecorded,
+  and one that comes back from its limit is owed that time until it next loses its place.
 - A lease doesn't belong to a connection. A worker can report on another connection, or after a
   restart, and a worker that disconnects keeps its job until the lease runs out.
 - An attempt whose lease runs out is charged up to its deadline, even if the server was down. An ACK

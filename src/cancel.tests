@@ -1,5 +1,5 @@
 // What CANCEL does to a job, and to its owner's account. These tests look only at replies.
-import ./bench { Bench, bench_after }
+import ./bench { Bench, bench_after, Rivals }
 
 test "a cancelled job stops counting, and is never delivered" {
   var bench = bench_after(["PUT acme ann a", "PUT acme ann b", "PUT acme ann c"])
@@ -103,4 +103,61 @@ test "a cancelled job is forgotten a week after its first CANCEL" {
   for line in ["JOB 1", "CANCEL 1", "ATTEMPT 1 1"] { expect bench.send(line) == "ERR missing" }
   expect bench.send("REPORT") == report
   expect bench.send("PUT acme ann b") == "OK 2"
+}
+
+// ## Shares and places
+
+test "one that cancels its last job keeps its share of the time until then, and gets none after" {
+  (rivals, is_running, busy_jobs) = (each(Rivals.all), each(false, true), each(4, 250))
+  var bench = Bench.new()
+  bench.put_jobs(rivals.busy, busy_jobs, 1)
+  running = bench.take_jobs(busy_jobs)
+  bench.put_jobs(rivals.other, 1, 1)
+  if is_running { _ = bench.take_job() }
+  bench.wait(10s)
+  expect bench.send("CANCEL {busy_jobs + 1}") == "OK"
+  bench.wait(10s)
+  bench.acknowledge(running)
+
+  workers = busy_jobs + if is_running { 1 } else { 0 }
+  expect bench.figures(rivals.report, "share")[1] == workers * 10_000 / 2
+}
+
+test "one that cancels its only job after waiting has gone idle, and is no longer owed anything" {
+  rivals = each(Rivals.all)
+  var bench = Bench.new()
+  bench.put_jobs(rivals.busy, 20, 1_000)
+  running = bench.take_jobs(4)
+  bench.put_jobs(rivals.other, 1, 1_000)
+  bench.wait(10s)
+  expect bench.send("CANCEL 21") == "OK"
+  bench.put_jobs(rivals.other, 20, 1_000)
+  bench.acknowledge(running)
+  expect bench.turns_of(rivals.other, 10) == 5
+}
+
+test "one that cancels a job and still has others ready keeps what it's owed" {
+  rivals = each(Rivals.all)
+  var bench = Bench.new()
+  bench.put_jobs(rivals.busy, 20, 1_000)
+  running = bench.take_jobs(1)
+  bench.put_jobs(rivals.other, 20, 1_000)
+  bench.wait(10s)
+  bench.acknowledge(running)
+  expect bench.send("CANCEL 21") == "OK"
+  expect bench.turns_of(rivals.other, 10) == 10
+}
+
+test "cancelling a running job brings an account back from its limit with no credit" {
+  (rivals, account) =
+    each((Rivals.customers, "zeta"), (Rivals.customers, "zeta ann"), (Rivals.users, "acme zed"))
+  var bench = bench_after(["LIMIT {account} 1"])
+  bench.put_jobs(rivals.other, 20, 1_000)
+  _ = bench.take_job()
+  bench.put_jobs(rivals.busy, 20, 1_000)
+  running = bench.take_jobs(4)
+  bench.wait(10s)
+  expect bench.send("CANCEL 1") == "OK"
+  bench.acknowledge(running)
+  expect bench.turns_of(rivals.other, 10) is 5 | 6
 }

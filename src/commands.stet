@@ -32,6 +32,7 @@ pub fn run(
     }
     :touch(id) => "OK {state.touch(id, now, policy.lease)}"
     :cancel(id) => {
+      if not state.prepare_to_cancel(id, arrived, now) { return none }
       state.cancel(id, now)
       "OK"
     }

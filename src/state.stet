@@ -285,6 +285,13 @@ fn State.must_record_before_ending(edit self, owner: Owner, time: Moment) -> Boo
   @recording_lags(time)
 }
 
+// The same, for a ready job that's cancelled at `time`. Only a user's last takes anyone out of
+// line.
+fn State.must_record_before_leaving(edit self, owner: Owner, time: Moment) -> Bool {
+  user = @users.accounts.get(user_id(owner)) else panic("a job's owner has an account")
+  user.totals.ready == 1 and @recording_lags(time)
+}
+
 // Whether any running attempt has too much of its time before `time` unrecorded.
 fn State.recording_lags(edit self, time: Moment) -> Bool {
   if time - @recorded_until < max_unrecorded { return false }
@@ -311,6 +318,21 @@ pub fn State.prepare_to_end(edit self, id: AttemptId, arrived: Moment, now: Mome
   can_wait = now + max_unrecorded < @deadline_of(id)
   @record_running(now)
   not (can_wait and @recording_lags(time))
+}
+
+// Records a batch of running time, if cancelling this job calls for it. Returns false if the CANCEL
+// has to wait for a later change.
+pub fn State.prepare_to_cancel(edit self, id: JobId, arrived: Moment, now: Moment) -> Bool {
+  job = @jobs.get(id) else return true
+  time = min(arrived, now)
+  must_record = match job.stage {
+    :ready => @must_record_before_leaving(job.owner, time)
+    :running(_) => @must_record_before_ending(job.owner, time)
+    :delayed(_) | :done(_) | :dropped(_) | :cancelled(_) => false
+  }
+
+  if must_record { @record_running(now) }
+  not must_record
 }
 
 // Records a batch of running time, so that a new weight or limit won't apply to it. Returns false
