@@ -105,7 +105,8 @@ SPEC.md is a brief that leaves these open. The owner has confirmed each answer.
 - A TAKE that comes just before a CANCEL still gets the job, and the two replies may arrive in either
   order. That attempt is then cancelled.
 - Cancelling an account's last ready job leaves it idle, unless it has one running. Then its place is
-  kept, as if that job had just been delivered, unless another's place is being kept already.
+  kept, as if that job had just been delivered, unless another's place is being kept, or was when it
+  joined and it hasn't been served since. It then joins afresh with its next job.
 - A tie goes to whoever joined the line first, and returning to a kept place isn't joining again.
   Waiting workers are served in the order they asked.
 - Going idle doesn't clear a debt while others are waiting. Once nobody is, and no place is kept,

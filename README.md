@@ -101,6 +101,8 @@ Any other reply is `ERR` and one of these words:
   acknowledge the current one. Holding a job with nothing ready doesn't add to what's owed, beyond
   the same second for each running job. That's measured against whoever is first in line, or if
   nobody is, the most served of those with a job running. It can still gain on the others.
+  Cancelling the last ready job while another runs keeps the place too, unless another account's is
+  being kept. With none running, put the replacement first.
 - **Weights.** Set a weight before the account's first job, since a higher weight doesn't shrink a
   debt. One that ran a ten-second job at weight 1, beside a rival of weight 7, waits 70 seconds even
   if it's then given 7 too.

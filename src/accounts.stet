@@ -58,12 +58,15 @@ pub data Change {
   duration: Ms? = none,        // How long the attempt took in all, if one has just ended.
   used_until: Moment? = none,  // When the time in `used` ended.
   delivered: Moment? = none,   // When the attempt started, if one just has.
+  withdrawn: Moment? = none,   // When a ready job was cancelled, if one just was.
 }
 
 // Only a delivery or a CANCEL takes away a ready job, and no time is recorded as one comes or goes.
 pub spec fn Change.is_one_event(self) -> Bool {
-  if @delivered is none {
-    @ready == 0 or (@ready.abs() == 1 and @running == 0 and @used == 0)
+  if @withdrawn is not none {
+    @ready == -1 and @running == 0 and @used == 0 and @delivered is none
+  } else if @delivered is none {
+    @ready == 0 or (@ready == 1 and @running == 0 and @used == 0)
   } else {
     @ready == -1 and @running == 1 and @used == 0
   }
@@ -250,8 +253,9 @@ fn Account.floor_after_limit(self, floor: Service, rivalry: Rivalry) -> Service?
 
 // ## Kept places
 
-// An account leaves the line when its last eligible job is delivered. Its place is kept until it
-// goes idle or the group's next job is delivered, since until then it hasn't missed a turn.
+// An account leaves the line when its last eligible job is delivered or cancelled. Its place is
+// kept until it goes idle or the group's next job is delivered, since until then it hasn't missed a
+// turn.
 data KeptPlace {
   ticket: Int,  // Whose place it is.
   since: Moment,
@@ -389,6 +393,11 @@ pub fn Group.book(edit self, edit account: Account, change: Change, rivalry: Riv
   } else if change.delivered is some(now) {
     @serve(edit account, now)
     account.owed_until = rivalry.first?.position
+  } else if change.withdrawn is some(now) and was_waiting and not account.is_waiting() {
+    // A group keeps one place at a time, and a provisional account has none of its own yet.
+    if not was_idle and @kept is none and not account.is_provisional {
+      @keep_place(account, now, floor: min(account.position, @floor))
+    }
   } else if @place_kept_for(account) is some(kept) {
     is_idle = account.totals.running == 0
     @kept = if is_idle {
@@ -536,12 +545,11 @@ fn Group.serve(edit self, edit account: Account, now: Moment) {
   if account.is_provisional { account.lift_to(@deferred_floor(account)) }
   account.is_provisional = false
 
-  (ticket, position, is_held) = (account.ticket, account.position, account.is_held())
-  @kept = if account.is_waiting() {
-    none
-  } else {
-    KeptPlace { ticket, since: now, position, weight: account.weight, is_held, floor: position }
-  }
+  if account.is_waiting() { @kept = none } else { @keep_place(account, now, account.position) }
+}
 
-  if @kept is not none { @floor_on_return = none }
+fn Group.keep_place(edit self, account: Account, since: Moment, floor: Service) {
+  (ticket, position, is_held) = (account.ticket, account.position, account.is_held())
+  @kept = KeptPlace { ticket, since, position, weight: account.weight, is_held, floor }
+  @floor_on_return = none
 }

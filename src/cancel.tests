@@ -161,3 +161,27 @@ test "cancelling a running job brings an account back from its limit with no cre
   bench.acknowledge(running)
   expect bench.turns_of(rivals.other, 10) is 5 | 6
 }
+
+test "a place that's kept by a CANCEL is lost to another's delivery, and doesn't go on gaining" {
+  (rivals, misses_delivery) = (each(Rivals.all), each(false, true))
+  var bench = Bench.new()
+  bench.put_jobs(rivals.other, 2, 1_000)
+  held = bench.take_job()
+  bench.put_jobs(rivals.busy, 40, 1_000)
+  _ = bench.send("LIMIT {rivals.other} 1")
+  running = bench.take_jobs(4)
+  _ = bench.send("LIMIT {rivals.other} default")
+  bench.wait(2s)  // It waits with one worker to its rival's four, so it's owed six seconds.
+
+  expect bench.send("CANCEL 2") == "OK"
+  bench.wait(10s)
+  if misses_delivery { bench.acknowledge(bench.take_jobs(1)) }
+  bench.put_jobs(rivals.other, 40, 1_000)
+  bench.acknowledge(running + [held])
+
+  var turns = 0
+  while bench.turns_of(rivals.other, 1) == 1 { turns += 1 }
+
+  // Its first second out of line counts as waiting, which adds one for each of the rival's jobs.
+  expect turns == if misses_delivery { 0 } else { 6 + 4 }
+}

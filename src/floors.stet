@@ -153,7 +153,8 @@ pub spec fn Booking.starts_right(self) -> Bool {
 }
 
 // Whether a place is kept from the delivery of an account's last eligible job until that account
-// returns, goes idle or misses a delivery, and at no other time.
+// returns, goes idle or misses a delivery, and at no other time. Cancelling that job counts as its
+// delivery, if no other place is kept and the account isn't provisional.
 pub spec fn Booking.keeps_right_place(self) -> Bool {
   is_out_of_line = not @account.has_eligible_job() and @account.totals.running > 0
   if @change.delivered is some(now) {
@@ -162,6 +163,15 @@ pub spec fn Booking.keeps_right_place(self) -> Bool {
       and kept.ticket == @account.ticket
       and kept.since == now
       and kept.floor == @account.position
+  }
+
+  if @change.withdrawn is some(now) and @old_group.kept is none {
+    has_place = @was.has_eligible_job() and is_out_of_line and not @was.is_provisional
+    kept = @group.kept else return not has_place
+    return has_place
+      and kept.ticket == @account.ticket
+      and kept.since == now
+      and kept.floor == min(@account.position, @old_group.floor)
   }
 
   old_kept = @old_group.kept else return @group.kept is none

@@ -243,7 +243,7 @@ fn State.settle(edit self, id: AttemptId, before: Attempt, outcome: Outcome, end
 pub fn State.cancel(edit self, id: JobId, now: Moment) {
   job = @job(id)
   match job.stage {
-    :ready => @withdraw(id, now, Change { ready: -1 })
+    :ready => @withdraw(id, now, Change { ready: -1, withdrawn: now })
     :delayed(_) => @withdraw(id, now, Change { delayed: -1 })
     :running(deadline) if now < deadline => _ = @end_attempt((id, job.attempts), :cancelled, now)
     :running(deadline) => {

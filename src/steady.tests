@@ -132,8 +132,9 @@ type Length = Int where 1 <= it <= 999
 type Weight = Int where 1 <= it <= 4
 
 // When the owner puts its next job: they're all there from the start, or it's put as soon as the
-// last is delivered, or only when a worker is about to finish a job or ask for one.
-type Supply = all_at_once | after_delivery | just_in_time
+// last is delivered, or only when a worker is about to finish a job or ask for one. Or it's put
+// after the delivery, and is then cancelled and put again whenever the owner has one running.
+type Supply = all_at_once | after_delivery | just_in_time | replaced
 
 data Load { rivals: Rivals, weight: Weight, workers: Workers, busy_ms: Lengths, other_ms: Lengths }
 data Running { held: Held, ends: Moment }
@@ -150,18 +151,24 @@ fn order_of_jobs(load: Load, supply: Supply) -> List<Text> {
   // A lone worker's jobs are longer. With several, a PUT would record long jobs' time early, which
   // can fairly change the order.
   unit = if load.workers == 1 { 25ms } else { 1ms }
-  var running = List<Running>(), order = List<Text>()
+  var running = List<Running>(), order = List<Text>(), cancelled = 0
   for _ in 0..deliveries {
     if running.size == load.workers {
       next = running.remove(running.find_min_by(each => each.ends) else panic("none is running"))
       bench.wait(next.ends - bench.now)
+      if supply is :replaced and bench.figures(rivals.report, "running")[1] > 0 {
+        latest = deliveries + 1 + order.count(owner => owner == rivals.other) + 1 + cancelled
+        expect bench.send("CANCEL {latest}") == "OK"
+        cancelled += 1
+      }
+
       top_up(edit bench, rivals)
       bench.acknowledge([next.held])
     }
 
     top_up(edit bench, rivals)
     held = bench.take_job()
-    if supply is :after_delivery { top_up(edit bench, rivals) }
+    if supply is :after_delivery | :replaced { top_up(edit bench, rivals) }
 
     lengths = if held.owner == rivals.busy { load.busy_ms } else { load.other_ms }
     running.push(Running { held, ends: bench.now + lengths[order.size % lengths.size] * unit })
@@ -182,6 +189,12 @@ test "an account that keeps one job queued is served just as if it had queued th
 ) {
   supply: Supply = if is_late { :just_in_time } else { :after_delivery }
   expect order_of_jobs(load, supply) == order_of_jobs(load, :all_at_once)
+}
+
+test "an account that replaces its queued job while another runs is served just the same" (
+  load: Load,
+) {
+  expect order_of_jobs(load, :replaced) == order_of_jobs(load, :all_at_once)
 }
 
 type Seconds = Int where 0 <= it <= 6
