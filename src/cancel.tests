@@ -185,3 +185,21 @@ test "a place that's kept by a CANCEL is lost to another's delivery, and doesn't
   // Its first second out of line counts as waiting, which adds one for each of the rival's jobs.
   expect turns == if misses_delivery { 0 } else { 6 + 4 }
 }
+
+// The model's runs seldom reach this.
+test "one that joined level with another's kept place can't make that its own by a CANCEL" {
+  var bench = bench_after(["PUT beta ann 1000", "TAKE"])
+  bench.put_jobs("acme ann", 20, 1_000)
+  running = bench.take_jobs(4)
+  bench.put_jobs("zeta ann", 1, 1_000)
+  bench.wait(10s)
+  bench.acknowledge(running)
+  expect bench.send("TAKE") == "RUN 22 1 zeta ann 30000 1000"
+
+  for line in ["PUT beta ann 1000", "ACK 22 1", "CANCEL 23"] {
+    expect bench.send(line).starts_with("OK")
+  }
+
+  bench.put_jobs("beta ann", 10, 1_000)
+  expect bench.turns_of("beta ann", 10) == 5
+}

@@ -49,8 +49,8 @@ data Party {
   start: Int = 0,
   time_since: Int = 0,
 
-  // From when its last eligible job is delivered until it returns, goes idle or misses a delivery:
-  // when it left the line, and the position that it can come back to.
+  // From when its last eligible job is delivered or cancelled until it returns, goes idle or misses
+  // a delivery: when it left the line, and the position that it can come back to.
   left: Int? = none,
   own_floor: Int = 0,
   owed_until: Int? = none,  // Where its rival was, if its last delivery left it held back.
@@ -334,7 +334,7 @@ fn Model.end(edit self, index: Size, outcome: Str, at: Int) {
     @parties[owner].estimate = before + (gap + 3 * gap.sign()) / 4
   }
 
-  @jobs[run.job].stage = if outcome is "done" | "dropped" { outcome } else { "delayed" }
+  @jobs[run.job].stage = if outcome is "failed" | "expired" { "delayed" } else { outcome }
   @jobs[run.job].due = at + min(1_000 << min(run.number - 1, 20), 3_600_000)
   @admit(outside, by_ending: true)
   for owner in owners {
@@ -379,6 +379,38 @@ fn Model.touch(edit self, index: Size) -> Text {
   "OK {@runs[index].time}"
 }
 
+fn Model.cancel(edit self, index: Size) -> Text {
+  match @jobs[index].stage[..] {
+    "done" | "dropped" => return "ERR ended"
+    "running" => @end(@latest_run(index), "cancelled", @now)
+    "ready" => @cancel_ready_job(index)
+    else => @jobs[index].stage = "cancelled"
+  }
+
+  "OK"
+}
+
+fn Model.cancel_ready_job(edit self, index: Size) {
+  owners = @owners(@jobs[index])
+  if owners.any(at => @count(@parties[at], "ready") == 1) { @record_if_lagging() }
+  in_line = owners.filter(at => @waits(@parties[at]))
+  @jobs[index].stage = "cancelled"
+  for at in @out_of_line(in_line) {
+    party = copy @parties[at]
+    if @count(party, "running") == 0 or party.is_provisional { continue }
+    if @find_absent(party.group) is not none { continue }
+    own_floor = min(party.position(), @floors.get(party.group) else 0)
+    @parties[at] = Party { ..party, left: @now, own_floor }
+    @floors_on_return.swap_remove(party.group)
+  }
+
+  @raise_floors(copy @jobs[index].customer)
+}
+
+fn Model.latest_run(self, job: Size) -> Size {
+  @runs.find_last_where(run => run.job == job) else panic("it has been delivered")
+}
+
 fn Model.set_limit(edit self, customer: Str, user: Str?, limit: Int?) {
   @record_if_lagging()
   var affected: List<Size> = [@find("", customer)]
@@ -394,10 +426,7 @@ fn Model.tick(edit self) {
     job = copy @jobs[index]
     if job.due != @now { continue }
     if job.stage == "delayed" { @make_ready(index) }
-    if job.stage == "running" {
-      run = @runs.find_last_where(each => each.job == index) else panic("it's running")
-      @end(run, "expired", @now)
-    }
+    if job.stage == "running" { @end(@latest_run(index), "expired", @now) }
   }
 }
 
@@ -459,6 +488,25 @@ fn report_on_attempt(edit bench: Bench, edit model: Model) {
   }
 }
 
+// The job is a recent one, or one that has been delivered recently, and may be finished already.
+fn cancel_a_job(edit bench: Bench, edit model: Model) {
+  recent = List.filled_by(model.jobs.size, i => i).last_items(4)
+    + model.runs.last_items(2).map(run => run.job)
+  if recent.is_empty() { return }
+  index = recent[Sim.below(recent.size)]
+  expect bench.send("CANCEL {index + 1}") == model.cancel(index)
+}
+
+fn compare_jobs(edit bench: Bench, model: Model) {
+  for index, ModelJob { customer, user, stage, attempts, .. } in model.jobs {
+    expect bench.send("JOB {index + 1}") == "OK {customer} {user} {stage} {attempts}"
+  }
+
+  for Run { job, number, outcome, estimate, time, .. } in model.runs {
+    expect bench.send("ATTEMPT {job + 1} {number}") == "OK {outcome} {estimate} {time}"
+  }
+}
+
 fn compare_report(edit bench: Bench, model: Model, group: Str) {
   report = bench.send(if group == "" { "REPORT" } else { "USERS {group}" })
   parties = model.parties.filter(party => party.group == group)
@@ -489,7 +537,7 @@ fn compare_line(bench: Bench, model: Model, group: Str) {
   }
 }
 
-fn compare(weights: Weights, has_limits: Bool, max_running: MaxRunning?) {
+fn compare(weights: Weights, has_limits: Bool, max_running: MaxRunning?, cancels: Bool = false) {
   var bench = Bench.new()
   bench.policy.max_running = max_running
   var model = Model { weights: weights.values, parts: parts_for(weights.values), max_running }
@@ -512,7 +560,11 @@ fn compare(weights: Weights, has_limits: Bool, max_running: MaxRunning?) {
       }
     }
 
-    for _ in 0..12 { take_step(edit bench, edit model) }
+    for _ in 0..12 {
+      take_step(edit bench, edit model)
+      if cancels and Sim.below(6) == 0 { cancel_a_job(edit bench, edit model) }
+    }
+
     expect bench.state.startable_jobs()
       == model.parties.filter(party => party.group == "").sum(party => model.startable(party))
     for group in [""] + customers {
@@ -520,6 +572,8 @@ fn compare(weights: Weights, has_limits: Bool, max_running: MaxRunning?) {
       compare_line(bench, model, group)
     }
   }
+
+  compare_jobs(edit bench, model)
 }
 
 test "the queue agrees with a plain model" (weights: Weights) {
@@ -532,4 +586,13 @@ type OneOrTwo = Int where 1 <= it <= 2
 test "with limits, the queue agrees with a plain model" (weights: Weights, max_running: OneOrTwo?) {
   set_time_limit(120s)
   compare(weights, has_limits: true, max_running)
+}
+
+test "with cancellations, the queue agrees with a plain model" (
+  weights: Weights,
+  has_limits: Bool,
+  max_running: OneOrTwo?,
+) {
+  set_time_limit(120s)
+  compare(weights, has_limits, max_running, cancels: true)
 }
