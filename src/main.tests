@@ -384,6 +384,131 @@ test "whatever fails as the server starts with a new --max-running, no customer 
   })
 }
 
+// ## Cancelling
+
+test "a CANCEL outlasts a crash, and can be repeated after it" {
+  with_server(() => {
+    expect send("before", "PUT acme ann a\nPUT acme ann b\nCANCEL 1") == "OK 1\nOK 2\nOK"
+    if each(true, false) { scenarios.kill() } else { power_loss() }
+    start([])
+    expect send("after", "JOB 1\nCANCEL 1") == "OK acme ann cancelled 0\nOK"
+    expect send("after", "TAKE\nTAKE") == "RUN 2 1 acme ann 30000 b\nNONE"
+  })
+}
+
+test "jobs that were cancelled during a pause don't go to the workers when it's lifted" {
+  with_server(() => {
+    expect send("operator", "LIMIT acme 0") == "OK"
+    put_jobs("acme ann", 3)
+    for worker in ["w1", "w2"] { begin(worker, "TAKE 60000") }
+    expect send("operator", "CANCEL 1\nCANCEL 2") == "OK\nOK"
+    expect send("operator", "REPORT").ends_with(" ready=1 running=0 delayed=0 limit=0")
+    expect send("operator", "LIMIT acme default") == "OK"
+    expect received("w1") == "RUN 3 1 acme ann 30000 x"
+    expect received("w2") == ""
+    put_jobs("acme ann", 1)
+    expect received("w2") == "RUN 4 1 acme ann 30000 x"
+  })
+}
+
+test "cancelling a running job makes room under a limit for a worker that's waiting" {
+  account = each("acme", "acme ann")
+  with_server(() => {
+    put_jobs("acme ann", 2)
+    expect send("first", "LIMIT {account} 1\nTAKE") == "OK\nRUN 1 1 acme ann 30000 x"
+    begin("second", "TAKE 60000")
+    expect write_bytes("operator", "CANCEL 1\n", 10ms).bytes() == "OK\n"
+    expect received("second") == "RUN 2 1 acme ann 30000 x"
+    expect send("first", "ACK 1 1") == "ERR ended"
+  })
+}
+
+test "--history sets how long a cancelled job is kept" {
+  scenarios.run(main, settings: ["--listen", "127.0.0.1:8090", "--history", "1s"], () => {
+    expect send("client", "PUT acme ann a\nPUT acme ann b\nCANCEL 1") == "OK 1\nOK 2\nOK"
+    wait(15s)
+    expect send("client", "JOB 1\nCANCEL 1") == "ERR missing\nERR missing"
+    expect send("client", "TAKE") == "RUN 2 1 acme ann 30000 b"
+  })
+}
+
+test "when the disk is nearly full, a job in any stage can be cancelled" {
+  with_server(() => {
+    put_jobs("acme ann", 2)
+    _ = send("worker", "TAKE\nTAKE\nPUT zeta ann x")
+    scenarios.main_host().edit_disk(disk => { disk.free_bytes = 0 })
+    expect becomes_true(
+      10s,
+      () => send("producer", "PUT acme ann {"x".repeat(60_000)}") == "ERR unavailable",
+    )
+    wait(1s)  // There's now running time to record first.
+    expect send("operator", "CANCEL 3\nCANCEL 2") == "OK\nOK"
+    expect send("worker", "FAIL 1 1\nCANCEL 1").ends_with("\nOK")
+    expect send("operator", "JOB 1\nJOB 2\nJOB 3").count(" cancelled ") == 3
+  })
+}
+
+test "a worker that's woken for a job that's then cancelled keeps its turn" {
+  with_server(() => {
+    for worker in ["w1", "w2"] { begin(worker, "TAKE 60000") }
+    set_disk_fault(:slow(100ms))
+    begin("producer", "PUT acme ann a")
+    begin("operator", "CANCEL 1")
+    wait(1s)
+    set_disk_fault(:ok)
+    expect received("operator") == "OK" and received("w1") == ""
+    expect send("producer", "PUT acme ann b") == "OK 1\nOK 2"
+    expect received("w1") == "RUN 2 1 acme ann 30000 b" and received("w2") == ""
+  })
+}
+
+test "when a job is cancelled as it's acknowledged, one succeeds and the time is charged once" {
+  with_server(() => {
+    simulate(only: [], () => {
+      _ = send("producer", "PUT acme ann a\nTAKE")
+      replies = tasks.map_index(2, i => send("c{i}", ["ACK 1 1", "CANCEL 1"][i]))
+      expect replies.count(reply => reply == "ERR ended") == 1
+      outcome = if replies[1] == "OK" { "cancelled" } else { "done" }
+      expect send("producer", "JOB 1") == "OK acme ann {outcome} 1"
+      charged = figures_in(send("producer", "REPORT"), "charged")[0]
+      expect send("producer", "ATTEMPT 1 1") == "OK {outcome} 1000 {charged}"
+    })
+  })
+}
+
+// The second CANCEL changes nothing, but its reply still has to wait until the first is saved.
+test "whatever fails as a job is cancelled twice and taken, an OK means that it never runs again" {
+  set_time_limit(120s)
+  with_server(() => {
+    expect send("first", "PUT acme ann a\nPUT acme ann b") == "OK 1\nOK 2"
+    requests = ["CANCEL 1", "CANCEL 1", "TAKE"]
+    replies = simulate(() => tasks.map_index(3, i => send("c{i}", requests[i])))
+    power_loss()
+    start([])
+
+    // Any lease runs out, and a new worker takes what's left.
+    move_clock(1m)
+    wait(2s)
+    deliveries = send("after", "TAKE\nTAKE")
+    expect deliveries.count(" acme ann 30000 b") == 1
+    is_cancelled = send("after", "JOB 1").starts_with("OK acme ann cancelled ")
+    expect is_cancelled == not deliveries.contains(" acme ann 30000 a")
+    if replies.has("OK") { expect is_cancelled }
+  })
+}
+
+test "a repeated CANCEL gets no reply until the first is on disk" {
+  with_server(() => {
+    put_jobs("acme ann", 1)
+    set_disk_fault(:slow(500ms))
+    for client in ["c1", "c2"] { begin(client, "CANCEL 1") }
+    wait(400ms)
+    expect received("c1") == "" and received("c2") == ""
+    wait(1s)
+    expect received("c1") == "OK" and received("c2") == "OK"
+  })
+}
+
 // ## Races and failures
 
 test "newcomers that come at once, just after an outage, get no share of the time before" {
