@@ -170,7 +170,9 @@ pub spec fn Account.place_follows(self, before: Account) -> Bool {
   moved = @settled_time() - before.settled_time()
   used = (@totals.used - before.totals.used) * 1_000
   joined = not before.has_eligible_job() and @has_eligible_job()
-  first_served = before.is_provisional and @totals.ready < before.totals.ready
+  first_served = before.is_provisional
+    and @totals.ready < before.totals.ready
+    and @totals.running > before.totals.running
 
   if @weight != before.weight { return used == 0 and @position == before.position }
   if joined or first_served { moved >= used } else { moved == used }

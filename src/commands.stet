@@ -1,5 +1,6 @@
 // Carries out each request on the State, and words its reply. Nothing here waits for a client or
 // reads the clock.
+import ./jobs { JobId }
 import ./policy { Policy }
 import ./protocol { Command, Query }
 import ./rejection { Rejection }
@@ -22,6 +23,18 @@ pub fn run(
 
   claim if succeeds {
     state.stays_valid(old state) and state.places_follow(old state)
+  }
+
+  // A CANCEL only gets its reply once the job is cancelled, and it finishes no other.
+  claim if succeeds and command is :cancel(id) {
+    (result is none or state.is_cancelled(id)) and every other: JobId {
+      other == id or state.is_finished(other) == (old state).is_finished(other)
+    }
+  }
+
+  // No other request cancels a job.
+  claim if succeeds and command is not :cancel(_) | :end(_, :cancelled) {
+    every id: JobId { state.is_cancelled(id) == (old state).is_cancelled(id) }
   }
 
   match command {

@@ -51,6 +51,21 @@ pub spec fn State.keeps_leases(self, before: State, now: Moment) -> Bool {
   }
 }
 
+pub spec fn State.is_cancelled(self, id: JobId) -> Bool {
+  @jobs.row(id)?.stage is some(:cancelled(_))
+}
+
+pub spec fn State.is_finished(self, id: JobId) -> Bool {
+  @jobs.row(id)?.stage is some(:done(_) | :dropped(_) | :cancelled(_))
+}
+
+// Whether the jobs that are finished are just those that were, and they're as they were.
+pub spec fn State.finishes_none(self, before: State) -> Bool {
+  every id: JobId {
+    if @is_finished(id) or before.is_finished(id) { @jobs.row(id) == before.jobs.row(id) }
+  }
+}
+
 // **One holder.** A job never has two attempts running.
 pub proof fn has_one_holder(state: State, job: JobId, first: Int, second: Int) {
   require state.holders_are_right()

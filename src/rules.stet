@@ -5,10 +5,11 @@ pub State is saved_state.Stored {
   // This runs after every change, and nothing is saved if a rule is broken.
   fn rules(before: State, after: State, edit tx: saved_state.Tx) {
     none_is_lost = after.jobs.all_changes(before.jobs, (_, old_job, job) => {
-      job is not none or old_job?.finished_at() is not none
+      (job is none) == (old_job?.finished_at() is not none)
     })
 
-    keeps_jobs = tx.keeps_rule("a job is kept until it's finished", none_is_lost)
+    keeps_jobs =
+      tx.keeps_rule("a job is kept until it's finished, and then never changes", none_is_lost)
     proved require keeps_jobs
 
     ends_are_final = after.attempts.all_changes(before.attempts, (id, old_attempt, attempt) => {
@@ -173,10 +174,15 @@ pub spec fn State.only_charges(self, before: State) -> Bool {
   @customers.only_charges(before.customers) and @users.only_charges(before.users)
 }
 
-// Whether no job or attempt has been removed, no attempt that had ended has changed, and the count
+// Whether no job or attempt has been removed, none that was over has changed, and the count
 // of ready jobs has followed the jobs. If each step of a change does this, so does the change.
 pub spec fn State.keeps_history(self, before: State) -> Bool {
-  jobs_stay = every id: JobId { before.jobs.row(id) is none or @jobs.row(id) is not none }
+  jobs_stay = every id: JobId {
+    if before.jobs.row(id) is some(was) {
+      @jobs.row(id) is some(job) and (was.finished_at() is none or job == was)
+    }
+  }
+
   attempts_stay = every id: AttemptId {
     if before.attempts.row(id) is some(was) {
       @attempts.row(id) is some(attempt) and (was.outcome is none or attempt == was)

@@ -5,7 +5,7 @@ import server/saved_state
 import server/store
 import ./accounts { Account, Change, Limit, Limits, Totals, Weight }
 import ./attempts { Attempt, max_unrecorded, Ms, Outcome }
-import ./jobs { AttemptId, AttemptIndexes, Job, JobId, JobIndexes }
+import ./jobs { AttemptId, AttemptIndexes, Job, JobId, JobIndexes, Stage }
 import ./labels { Name, Owner, Payload }
 import ./policy { Lease, Policy }
 import ./rejection { Rejection }
@@ -74,7 +74,7 @@ pub fn State.put(
 ) -> JobId? {
   claim if succeeds { @keeps_books(old self) and @keeps_history(old self) }
   claim if succeeds { @stays_valid(old self) and @places_follow(old self) }
-  claim if succeeds { @keeps_leases(old self, now) }
+  claim if succeeds { @keeps_leases(old self, now) and @finishes_none(old self) }
 
   // A job that's accepted has an id of its own, and is ready, just as it was given.
   claim if succeeds and result is some(id) {
@@ -151,6 +151,7 @@ pub fn State.deliver(edit self, now: Moment, lease: Lease) -> Delivery? {
 
   claim @keeps_books(old self) and @keeps_history(old self)
   claim @stays_valid(old self) and @places_follow(old self)
+  claim @finishes_none(old self)
 
   owner = try @least_served()
   id = @oldest_ready_job(owner)
@@ -175,7 +176,7 @@ pub fn State.touch(edit self, id: AttemptId, now: Moment, lease: Lease) -> Ms {
   claim if succeeds { @keeps_books(old self) and @keeps_history(old self) }
   claim if succeeds { @stays_valid(old self) and @places_follow(old self) }
   claim succeeds == (old self).is_held_at(id, now)
-  claim if succeeds { @is_held_until(id, now + lease) }
+  claim if succeeds { @is_held_until(id, now + lease) and @finishes_none(old self) }
 
   recorded = @record(id, @held_attempt(id, now), now)
   @jobs.put(id.0, Job { ..@stored_job(id.0), stage: :running(now + lease) })
@@ -199,6 +200,8 @@ pub fn State.end_attempt(edit self, id: AttemptId, outcome: Outcome, now: Moment
   // The worker that holds a job can end its attempt, and nobody else can.
   claim succeeds == ((old self).is_held_at(id, now) or (old @attempts).row(id)?.outcome == outcome)
   claim if succeeds { @attempts.row(id)?.outcome == outcome }
+  claim @jobs.differs_only_at(old @jobs, id.0)
+  claim outcome is :cancelled or @is_cancelled(id.0) == (old self).is_cancelled(id.0)
 
   attempt = @attempt(id)
   if attempt.outcome == outcome { return attempt.recorded }
@@ -241,24 +244,46 @@ fn State.settle(edit self, id: AttemptId, before: Attempt, outcome: Outcome, end
 
 // Finishes a job that's no longer wanted. A repeat changes nothing.
 pub fn State.cancel(edit self, id: JobId, now: Moment) {
+  claim if succeeds { @keeps_books(old self) and @keeps_history(old self) }
+  claim if succeeds { @stays_valid(old self) and @places_follow(old self) }
+  claim @jobs.differs_only_at(old @jobs, id)
+
+  // Any job that isn't finished can be cancelled.
+  spec stage = (old @jobs).row(id)?.stage
+  claim succeeds == (stage is some(:ready | :running(_) | :delayed(_) | :cancelled(_)))
+  claim if fails or (old self).is_cancelled(id) {
+    identical(self, old self)
+  } else {
+    @jobs.row(id)?.stage == Stage.cancelled(now) and @payloads.row(id) is none
+  }
+
   job = @job(id)
+  latest = (id, job.attempts)
   match job.stage {
-    :ready => @withdraw(id, now, Change { ready: -1, withdrawn: now })
-    :delayed(_) => @withdraw(id, now, Change { delayed: -1 })
-    :running(deadline) if now < deadline => _ = @end_attempt((id, job.attempts), :cancelled, now)
+    :ready | :delayed(_) => @withdraw(id, now)
+    :running(deadline) if now < deadline =>
+      _ = @settle(latest, @stored_attempt(latest), :cancelled, now)
     :running(deadline) => {
       // The lease has ended, though the timer hasn't noticed.
-      @expire((id, job.attempts), deadline)
-      @withdraw(id, now, Change { delayed: -1 })
+      @expire(latest, deadline)
+      @withdraw(id, now)
     }
     :cancelled(_) => {}
     :done(_) | :dropped(_) => fail Rejection.ended
   }
 }
 
-// Cancels a job that no worker holds. The change takes it out of its owner's counts.
-fn State.withdraw(edit self, id: JobId, now: Moment, change: Change) {
+// Cancels a job that no worker holds.
+fn State.withdraw(edit self, id: JobId, now: Moment) {
+  proved require @jobs.row(id)?.stage is some(:ready | :delayed(_))
+
   job = @stored_job(id)
+  change = if job.stage is :ready {
+    Change { ready: -1, withdrawn: now }
+  } else {
+    Change { delayed: -1 }
+  }
+
   @jobs.put(id, Job { ..job, stage: :cancelled(now) })
   @payloads.remove(id)
   @book(job.owner, Change { ..change, backlog: -job.size })
@@ -306,7 +331,7 @@ fn State.recording_lags(edit self, time: Moment) -> Bool {
 pub fn State.prepare_to_end(edit self, id: AttemptId, arrived: Moment, now: Moment) -> Bool {
   claim @keeps_books(old self) and @keeps_history(old self)
   claim @stays_valid(old self) and @only_charges(old self)
-  claim @keeps_leases(old self, now)
+  claim @keeps_leases(old self, now) and @finishes_none(old self)
 
   // A worker isn't kept waiting when that could cost it its lease.
   claim result or (old self).is_held_at(id, now + max_unrecorded)
@@ -323,6 +348,13 @@ pub fn State.prepare_to_end(edit self, id: AttemptId, arrived: Moment, now: Mome
 // Records a batch of running time, if cancelling this job calls for it. Returns false if the CANCEL
 // has to wait for a later change.
 pub fn State.prepare_to_cancel(edit self, id: JobId, arrived: Moment, now: Moment) -> Bool {
+  claim @keeps_books(old self) and @keeps_history(old self)
+  claim @stays_valid(old self) and @only_charges(old self)
+  claim @keeps_leases(old self, now) and @finishes_none(old self)
+  claim if result {
+    identical(@customers, old @customers) and identical(@users, old @users)
+  }
+
   job = @jobs.get(id) else return true
   time = min(arrived, now)
   must_record = match job.stage {
@@ -340,7 +372,7 @@ pub fn State.prepare_to_cancel(edit self, id: JobId, arrived: Moment, now: Momen
 pub fn State.prepare_for_setting(edit self, arrived: Moment, now: Moment) -> Bool {
   claim @keeps_books(old self) and @keeps_history(old self)
   claim @stays_valid(old self) and @only_charges(old self)
-  claim @keeps_leases(old self, now)
+  claim @keeps_leases(old self, now) and @finishes_none(old self)
   claim if result {
     identical(@customers, old @customers) and identical(@users, old @users)
   }
@@ -355,7 +387,7 @@ pub fn State.prepare_for_setting(edit self, arrived: Moment, now: Moment) -> Boo
 fn State.record_running(edit self, now: Moment) {
   claim @keeps_books(old self) and @keeps_history(old self)
   claim @stays_valid(old self) and @only_charges(old self)
-  claim @keeps_leases(old self, now)
+  claim @keeps_leases(old self, now) and @finishes_none(old self)
 
   for id in @attempts.all_by(it => it.running).before(now).limit(batch_size).keys() {
     @record_or_expire(id, now)
@@ -365,7 +397,7 @@ fn State.record_running(edit self, now: Moment) {
 fn State.record_or_expire(edit self, id: AttemptId, now: Moment) {
   claim @keeps_books(old self) and @keeps_history(old self)
   claim @stays_valid(old self) and @only_charges(old self)
-  claim @keeps_leases(old self, now)
+  claim @keeps_leases(old self, now) and @finishes_none(old self)
 
   deadline = @deadline_of(id)
   if now > deadline { @expire(id, deadline) } else { _ = @record(id, @stored_attempt(id), now) }
@@ -382,7 +414,7 @@ pub fn State.next_due(self) -> Moment? {
 pub fn State.catch_up(edit self, now: Moment) {
   claim @keeps_books(old self)
   claim @stays_valid(old self) and @only_charges(old self)
-  claim @keeps_leases(old self, now)
+  claim @keeps_leases(old self, now) and @finishes_none(old self)
 
   for id in @jobs.all_by(it => it.due).through(now).limit(batch_size).keys() {
     job = @stored_job(id)
@@ -410,7 +442,7 @@ fn State.end_delay(edit self, id: JobId, job: Job) {
   proved require @jobs.row(id) == job and job.stage is :delayed(_)
   claim @keeps_books(old self)
   claim @stays_valid(old self) and @only_charges(old self)
-  claim @jobs.differs_only_at(old @jobs, id)
+  claim @jobs.differs_only_at(old @jobs, id) and @finishes_none(old self)
 
   @jobs.put(id, Job { ..job, stage: :ready })
   @book(job.owner, Change { delayed: -1, ready: 1 })
@@ -421,7 +453,7 @@ fn State.expire(edit self, id: AttemptId, deadline: Moment) {
   proved require @jobs.row(id.0)?.stage is some(:running(_))
   claim @keeps_books(old self) and @keeps_history(old self)
   claim @stays_valid(old self) and @only_charges(old self)
-  claim @jobs.differs_only_at(old @jobs, id.0)
+  claim @jobs.differs_only_at(old @jobs, id.0) and @finishes_none(old self)
 
   _ = @settle(id, @stored_attempt(id), :expired, deadline)
 }

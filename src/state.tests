@@ -59,6 +59,13 @@ test "only a finished job can be removed, and its attempts can't go without it" 
   })
 }
 
+test "a finished job can't be made ready again, even with its owner in line" {
+  expect not is_allowed(state => {
+    state.jobs.put(JobId(1), Job(ann, "x"))
+    state.book(ann, Change { ready: 1 })
+  })
+}
+
 test "a cancelled job's payload is removed at once" {
   now = Moment.epoch()
   var state = State.new()
