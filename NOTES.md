@@ -6,6 +6,9 @@
   until then it works unrecorded, and outside any limit. A customer that kept cancelling its running
   jobs could hold more workers than its share or its limit. The alternative is to charge it, and count
   the job against its limit, until the worker is told or the lease runs out.
+- **Does rule 7 cover two workflows that replace their queued jobs at the same time?** Not fully. One
+  that sends CANCEL and then PUT while it has a job running keeps its place, but a group keeps only
+  one place. If that's another's, it may lose what it was owed. Sending the PUT first always keeps it.
 
 ## Settled questions
 SPEC.md is a brief that leaves these open. The owner has confirmed each answer.

@@ -135,6 +135,13 @@ Each customer has its own six, so two imports can still take all eight.
   workers serve acme at weight 9 and limit 2, beta at weight 2 and limit 1, and gamma. Acme's share is
   60 of 90 jobs. It gets 59 if jobs take 100 ms, 54 if they take a second, and 52 if they take ten.
 
+## Cancelling
+`CANCEL` finishes one job, whether it's ready, delayed or running. The job stops counting at once in
+the reports, against `--backlog-mb` and against any limit, and `JOB` finds it until `--history` has
+passed. A running job is charged for its time so far, and the rest of its estimate is refunded.
+**Its worker isn't interrupted,** and only finds out when its next `TOUCH`, `ACK`, `FAIL` or `DROP`
+gets `ERR ended`, so the work may still get done.
+
 ## When memory runs short
 Customers and users stay in memory for good, so new ones get `ERR unavailable`, from `PUT`, `WEIGHT`
 or `LIMIT`, as the limit that `STET_MEMORY` sets comes near. Nothing changes then, and known users and
@@ -184,12 +191,12 @@ where the proof stops.
    are also checked before each save. Ending an attempt leaves none of its estimate in its charge,
    and correcting an estimate moves it toward the true time, and never past it.
 5. **One holder, and no lost jobs.** An accepted job gets an id that's not in use, and has a payload
-   and is never removed until it's finished. It's only finished by an attempt that's done or dropped.
-   A running job has exactly one running attempt, and any other job has none. Touching or ending
-   an attempt is allowed just while it's running and its lease hasn't run out, apart from repeating
-   the way that it ended. Neither the timer nor recording running time ends a lease early, for which
-   the timer checks what its index finds on every call. That leases and delays do end, and that
-   accepted jobs survive a crash, are only tested.
+   and is never removed until it's finished. It's only finished by an attempt that's done or dropped,
+   or by a `CANCEL`. A running job has exactly one running attempt, and any other job has none. A
+   worker may touch or end an attempt just while it's running and its lease hasn't run out, apart
+   from repeating the way that it ended. Neither the timer nor recording running time ends a lease
+   early, for which the timer checks what its index finds on every call. That leases and delays do
+   end, and that accepted jobs survive a crash, are only tested.
 6. **Shares add up.** Time is divided by weight among the accounts that have a job eligible or running
    when it's recorded. The shares of all the customers, or of one customer's users, add up to the
    time that they received. For each account, the sum can be off by half a millisecond, and short by
@@ -203,8 +210,10 @@ where the proof stops.
    and five newcomers in line.
 
    A place is kept from the delivery of an account's last eligible job until it returns, goes idle
-   or misses a delivery, and at no other time. On its return, it's lifted no higher than that
-   place's own floor. That starts where the account was, and rises as whoever is first in line
+   or misses a delivery, and at no other time. Cancelling that job counts as its delivery, unless
+   another place is kept, or the account joined below the floor and hasn't been served since. On its
+   return, it's lifted no higher than that place's own floor. That starts where the account was, or
+   after a `CANCEL` at the group's floor if that's lower. It rises as whoever is first in line
    advances, or if nobody is, the highest account with a job running. It rises by no more than the
    time recorded for its absence, and never past the group's floor. The absence counts from a second
    after the delivery if others are waiting, and from a second before if not. While a limit holds it
@@ -223,6 +232,13 @@ where the proof stops.
     job, and that it keeps no more than it was owed, are only tested, as are the turns that follow.
 11. **No lost place.** Such a return never meets the tide, and never lifts an account past a kept
     place. The share that it then gets is only tested, with up to eight workers and four accounts.
+12. **Cancelled for good.** Any job that isn't finished can be cancelled, and a `CANCEL` only gets
+    `OK` once its job is. A repeat changes nothing. No change alters a finished job, except to forget
+    it, and only a ready job is delivered. That the reply waits for the disk, that this survives a
+    crash, and that a forgotten job's id isn't used again, are only tested. So are the time that a
+    cancelled attempt is charged, and the room that's freed.
+13. **Only that job.** A `CANCEL` finishes no other job, even when it first has running time recorded.
+    No other request cancels one, and nor does the timer. Reading the request's line is only tested.
 
 The rest is only tested, against a plain model, by simulated races, crashes and disk faults, and on
 the built server. That includes retries, quotas, the protocol, and the speed of `TAKE` with 40,000
