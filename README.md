@@ -155,94 +155,88 @@ workers go on.
 So a large backlog can get new customers refused for a while. If you see that, raise `STET_MEMORY`.
 
 ## What's proved and what's tested
-The proofs take the libraries' word for how tables and waits behave, and don't rule out a panic,
-after which its change isn't saved. Those about floors, tides, kept places, holders, shares and who
-is in line start from an empty queue, and show that every change keeps the rule. Nothing checks them
-against data that an earlier version saved. Here's what is proved for each rule in NOTES.md, and
-where the proof stops.
+The numbers are those of the rules in NOTES.md. "How time is shared" explains the floor, the tide and
+kept places. An account is a customer or a user, and its position is its time used for its weight.
 
-1. **Who is next.** A delivered job belongs to the least served customer with an eligible job, and
-   to that customer's least served user that has one. A tie goes to whoever joined the line first.
-   Every change moves each account's place by exactly the time that it used, for its weight. A place
-   moves further only when the account joins the line, or is first served after joining below the
-   floor. A new weight leaves it where it is, but drops what was left over from dividing, which is
-   under a millisecond. The job itself is found by an index on disk. That it's ready and is that
-   user's is checked on every call, and that it's the oldest is only tested.
-2. **No needless wait.** A delivery finds nothing only if no customer is in line, and the counts of
-   ready and running jobs move with the jobs. If a user has a job ready, and it and its customer are
-   below their limits, then that customer is in line. The count for the workers is exactly how many
-   jobs could start. Every change goes through one function, which gives the line of
-   workers the latest count once it's saved. A worker that asks is judged by the latest count too.
-   That the workers then wake, in order, is only tested, as is waking them after a change whose task
-   was stopped. If a wake-up is ever missed, the library looks again within a second.
-3. **No saved credit.** After every change, the floor has reached whoever is first in line, or the
-   highest account if nobody is waiting, and it rises no further. Apart from rule 10's case, an
-   account that joins the line starts at the floor, or where it was if that's higher. Or it starts
-   no lower than a kept place, and is lifted when it's first served to the floor that it joined
-   under, or to a lower one if a return has lowered the floor since. Or it returns to its own place,
-   as in rule 7. If it was idle and the tide is higher, it starts there, and nothing else lifts it
-   past a kept place as it joins. None of this limits its lead over anyone but the first in line. A
-   refund never lowers its settled time, and an idle account gains no share. All of that is about
-   recorded time. That at most a second of each running job is unrecorded when an account joins is
-   only tested, as is the number of turns that a newcomer then gets.
-4. **Exact charges.** In every change, each customer's and each user's charge moves by exactly as
-   much as its attempts' recorded time and unused estimates. The only exception is that forgetting
-   an old job leaves its time in the totals. An attempt that has ended never changes again. Both
-   are also checked before each save. Ending an attempt leaves none of its estimate in its charge,
-   and correcting an estimate moves it toward the true time, and never past it.
-5. **One holder, and no lost jobs.** An accepted job gets an id that's not in use, and has a payload
-   and is never removed until it's finished. It's only finished by an attempt that's done or dropped,
-   or by a `CANCEL`. A running job has exactly one running attempt, and any other job has none. A
-   worker may touch or end an attempt just while it's running and its lease hasn't run out, apart
-   from repeating the way that it ended. Neither the timer nor recording running time ends a lease
-   early, for which the timer checks what its index finds on every call. That leases and delays do
-   end, and that accepted jobs survive a crash, are only tested.
-6. **Shares add up.** Time is divided by weight among the accounts that have a job eligible or running
-   when it's recorded. The shares of all the customers, or of one customer's users, add up to the
-   time that they received. For each account, the sum can be off by half a millisecond, and short by
-   a trillionth of that time. That time is recorded before those accounts or their weights change is
-   only tested, as is writing the figures into a report's pages.
-7. **Steady accounts.** While anyone is waiting, the tide rises by all the time that's recorded, for
-   the weight of those who have work, and stops short only at a second's work past an account that's
-   waiting or has a kept place. It's never further than that past any of them. So an account that's
-   lifted above the floor as it joins is within a second's work of everyone who is waiting. That a
-   steady account then keeps getting turns, and how many, is only tested, with up to four workers
-   and five newcomers in line.
-
-   A place is kept from the delivery of an account's last eligible job until it returns, goes idle
-   or misses a delivery, and at no other time. Cancelling that job counts as its delivery, unless
-   another place is kept, or the account joined below the floor and hasn't been served since. On its
-   return, it's lifted no higher than that place's own floor. That starts where the account was, or
-   after a `CANCEL` at the group's floor if that's lower. It rises as whoever is first in line
-   advances, or if nobody is, the highest account with a job running. It rises by no more than the
-   time recorded for its absence, and never past the group's floor. The absence counts from a second
-   after the delivery if others are waiting, and from a second before if not. While a limit holds it
-   back, all recorded time counts. That this adds up to its weighted share is only tested, among up
-   to four rivals, and rule 7 gives its limits.
+1. **Who is next.** A job goes to the least served customer with an eligible job, and to that
+   customer's least served user that has one. A tie goes to whoever joined the line first. An
+   account's position moves by exactly the time that it uses, apart from being lifted as in rule 3,
+   and a new weight doesn't move it. That the job is ready and is that user's is checked on every
+   call. That it's the user's oldest is only tested.
+2. **No needless wait.** If a user has a job ready, and it and its customer are below their limits,
+   then a delivery finds a job. After every saved change, the waiting workers are told exactly how
+   many jobs could start. That they then wake, in order, is only tested, as is telling them after a
+   change that was interrupted. If a wake-up is missed, the library looks again within a second.
+3. **No saved credit.** An idle account gains no share. One that joins the line starts no lower than
+   whoever is first in it, or than anyone at all if nobody is waiting. There are three exceptions: a
+   return to its own kept place (rule 7), a return from a limit (rule 10), and joining while another's
+   place is kept. In that last case it starts no lower than that place. When it's first served, it's
+   lifted to the floor that it joined under, or a lower one if the other's return has lowered it.
+   Nobody is lifted past both the floor and the tide as it joins. Nothing limits a newcomer's lead
+   over anyone but the first in line.
+4. **Exact charges.** Each customer and user is charged exactly its attempts' recorded time, plus
+   what's left of running attempts' estimates. An attempt that has ended never changes. Both are also
+   checked before each save. Correcting an estimate moves it toward the true time, and never past it.
+   Only tested: that an attempt is timed to the right moment, such as its `ACK`, its `CANCEL` or the
+   end of its lease, and that forgetting old jobs leaves the totals as they were.
+5. **One holder, and no lost jobs.** An accepted job gets an id that's not in use. It's only finished
+   by an attempt that's done or dropped, or by a `CANCEL`. A running job has exactly one running
+   attempt, and any other job has none. A worker can touch or end that attempt until its lease runs
+   out, and not after, apart from repeating how it ended. That only finished jobs are removed, and
+   that the timer ends no lease early, are checked on every call. Only tested: that `ACK` and `DROP`
+   do finish a job, that its payload stays as it was put, and that leases and delays do end.
+6. **Shares add up.** Time is divided by weight among the accounts that have a job eligible or
+   running. The shares of all the customers, or of one customer's users, add up to the time that they
+   received. For each account, the sum can be off by half a millisecond, and short by a trillionth of
+   that time.
+7. **Steady accounts.** That a steady account isn't starved, and gets its weighted share, is only
+   tested, among a few rivals and newcomers. It can get far less when weights differ, as REVIEWS.md
+   shows. What's proved is how the tide and kept places move:
+   - While anyone waits, the tide rises by the time that's recorded, divided by the weight of all who
+     have work. It only stops short to stay within a second's work of every account that's waiting or
+     has a kept place.
+   - A place is kept from the delivery of an account's last eligible job until it returns, goes idle
+     or misses a delivery. Cancelling that job while another runs keeps the place too, with the two
+     exceptions in NOTES.md. No place is kept at any other time.
+   - An account that returns to its place is lifted by no more than the first in line advanced
+     meanwhile, or if nobody was in line, the most served account with a job running.
 8. **Room for others.** Nothing is proved. Who is refused as memory runs short is tested on the built
    server, at 48 and 64 MB.
-9. **Limits.** After a delivery, its customer and its user have no more jobs running than the limits
-   on their accounts allow. Setting a limit stores just that limit. That nothing else changes it, and
-   that a new `--max-running` reaches every customer's account, are only tested.
-10. **No credit from a limit.** An account with no eligible job and none running gains no share. One
-    that a new limit lets back in joins as in rule 3. One that the end of an attempt brings back has
-    to meet a floor in the same way: its kept place's, the position of whoever was first in line, or one
-    below the group's by at most a second of that rival's work or one of its jobs. If nobody was
-    waiting, it's the same as in rule 3. That this is at most a second of its own work for each running
-    job, and that it keeps no more than it was owed, are only tested, as are the turns that follow.
-11. **No lost place.** Such a return never meets the tide, and never lifts an account past a kept
-    place. The share that it then gets is only tested, with up to eight workers and four accounts.
+9. **Limits.** After a delivery, its customer and its user have no more jobs running than their limits
+   allow. That counts jobs and not workers, who may still be busy with one that was cancelled or whose
+   lease ran out. `LIMIT` stores the limit that it's given. That nothing else changes it, and that
+   `--max-running` reaches every customer, are only tested.
+10. **No credit from a limit.** An account that its own limit holds back gains no share while it has
+    nothing running. A user that's only held back by its customer's limit does go on gaining one.
+    If a new limit lets an account back in, it joins as in rule 3. If the end of an attempt does, it may
+    start lower: at its kept place, level with whoever is first in line, or below the floor by up to a
+    second of that rival's work or one of its jobs. That it gains at most a second for each running
+    job, beyond what it was already owed, is only tested.
+11. **No lost place.** When the end of an attempt brings an account back from a limit, it isn't lifted
+    to the tide or past a kept place. The share that it then gets is only tested, with up to eight
+    workers and four accounts.
 12. **Cancelled for good.** Any job that isn't finished can be cancelled, and a `CANCEL` only gets
-    `OK` once its job is. A repeat changes nothing. No change alters a finished job, except to forget
-    it, and only a ready job is delivered. That the reply waits for the disk, that this survives a
-    crash, and that a forgotten job's id isn't used again, are only tested. So are the time that a
-    cancelled attempt is charged, and the room that's freed.
-13. **Only that job.** A `CANCEL` finishes no other job, even when it first has running time recorded.
-    No other request cancels one, and nor does the timer. Reading the request's line is only tested.
+    `OK` once its job is cancelled. The job then never changes until it's forgotten. That only a ready
+    job is delivered is checked on every call, but a delivery made before the `CANCEL` may reach its
+    worker after the `OK`. Only tested: the room that's freed, and that a forgotten job's id isn't
+    used again.
+13. **Only that job.** A `CANCEL` finishes no other job. No other request cancels one, and nor does
+    the timer.
 
-The rest is only tested, against a plain model, by simulated races, crashes and disk faults, and on
-the built server. That includes retries, quotas, the protocol, and the speed of `TAKE` with 40,000
-accounts paused.
+These gaps are shared by several rules:
+- **Requests and replies.** Reading a request, passing it to the right step, and writing the reply or
+  the report are only tested. So is that a good request gets a reply at all, and how soon.
+- **Saving.** That a reply waits for the disk, and that a change survives a crash, are only tested.
+  The proofs take the libraries' word for how tables and waits behave. They don't rule out a panic,
+  after which its change isn't saved.
+- **Running time.** The rules on fairness are proved for recorded time. That it's within a second for
+  each running job when an account comes, goes idle or gets a weight or a limit is only tested. So is
+  the number of turns that anyone then gets.
+- **Older data.** The proofs start from an empty queue, and show that every change keeps the rules.
+  They don't cover data that an earlier version saved.
+
+The rest, such as retries, quotas and the speed of `TAKE` with 40,000 accounts paused, is only tested:
+against a plain model, by simulated races, crashes and disk faults, and on the built server.
 
 ## The code
 - **main**, **talk** and **protocol** start the server, run each connection and parse its lines.
