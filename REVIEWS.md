@@ -62,3 +62,75 @@ README.md or NOTES.md allows each of these, but a user could be hurt.
 5. **Two workflows that replace their queued jobs lose a little** (the second open question). Beside
    an import, sending `CANCEL` and then `PUT` got them 45 and 43 of 150 jobs. The other order got each
    its 50.
+
+## 2027-01-07, second review, of commit d01c0c3
+Two more bugs, and one more thing for the owner to decide. All were seen on the built server, on four
+cores. The code hasn't changed since the review above, so its bug is still open.
+
+**What I tried, and found nothing wrong with.**
+- Names and payloads that look like HTTP, CRLF, a line cut short, and a blank line in a long import.
+- Workers that half-close, vanish with requests unread, or stop reading. 8,000 waiting at once.
+- 10,000 leases running out together, and a new `--max-running` for 100,000 customers.
+- An import of a million jobs in 64 MB, running half of it, and then forgetting those. The totals
+  stayed the same. After 2.4 GB of payloads had passed through intact, the data folder took 10 MB.
+- Rule 8 at 64 and 256 MB, after each of one large customer's users had run a job.
+- 1,500 random mixes of imports, workflows, newcomers, pauses and failures, on a scratch copy with a
+  simulated clock. No steady account was starved. Another 1,600 with users' limits led to bug 2.
+- I didn't try a disk that's really full, or setting the clock, either.
+
+### Bug 1: when many small customers' users all put a job, workers can't take any, even after a restart
+**Input.** Start with `STET_MEMORY=64M` and `--lease 1h`, and no workers yet. Use names of 128 hex
+digits, such as SHA-512 hashes. Send `WEIGHT customer user 2` for 500 users of each customer, until one
+is refused, which is at about 134,000. Send one `PUT` for each user that was accepted. Then start 20
+workers.
+
+**The right answer.** The workers should get jobs. README.md says that as memory runs short, new
+accounts are refused, "and known users and workers go on". Rule 2 says that no worker waits while an
+eligible job is ready. If a `PUT` has to be refused, the jobs that were accepted should still run.
+
+**What it did.** About 24,000 `PUT`s got `OK`, and the other known users got `ERR unavailable`. Then
+every `TAKE` had its connection reset with no reply, so no job ran. That happened in all three runs, and
+restarting didn't help. With `STET_MEMORY=128M`, the jobs ran.
+
+It also happens when no account has been refused, and with shorter names. In these runs, every
+`WEIGHT` got `OK`:
+
+| Users | Names | Memory | `PUT`s refused | Workers |
+|-|-|-|-|-|
+| 100,000, 500 to a customer | 128 digits | 64M | 65,284 | One, started afterward, ran 643 jobs, and then none for over three minutes, until a restart |
+| 200,000, 100 to a customer | UUIDs | 64M | 56,620 | One, started afterward, got `ERR unavailable` for 1,282 of 1,500 `TAKE`s over a minute, until a restart |
+| 800,000, 100 to a customer | UUIDs | 256M | 353,851 | Eight, running from the start, went on |
+
+It needs no `WEIGHT`, either. At 64M, 153,776 users with UUIDs got in by putting a job, and those jobs
+were run. When each put another, with eight workers running, about 26,000 were refused.
+
+### Bug 2: a user with a limit gets an eighth of its share when another customer is busy
+**Input.** Send `LIMIT acme ann 1`. Put 6,000 jobs each for `acme ann`, `acme bo` and `zeta zed`, all at
+weight 1. Bo's take a second, and the others' take 50 ms. Run four workers for a minute, and send
+`USERS acme`.
+
+**The right answer.** Ann should have used about 60 s. Acme gets two workers, her share is one of them,
+and her limit allows one. Rule 11 says that each gets "about its weighted share, or about all that its
+limit allows". Its exception is for jobs that take well over a second, or an account that far outweighs
+a rival, and neither is so here. The owner accepted that exception at a loss of a third at worst.
+
+**What it did.** Ann had `used=8027 share=60053`, and bo had `used=112078`. She ran 158 jobs, against
+1,163 without the limit.
+
+| Change to the input | Ann's time, of the 60 s that she should get |
+|-|-|
+| None | 8 s |
+| No limit | 59 s |
+| No jobs for zeta | 59 s |
+| Each job's length varies by up to a fifth | 8 s |
+| The short jobs take 100 ms | 14 s |
+| Eight workers | 12 s |
+| Bo's jobs take five seconds | 4 s |
+
+### For the owner to decide
+6. **Raising every weight alike makes a newcomer wait far longer.** Twenty customers have backlogs of
+   5 ms jobs, and four workers have run 4,000 of them. Then `small` puts one job. With everyone at weight
+   1, about 10 jobs go ahead of it, in under 20 ms. With everyone at weight 1,000, 3,400 do, in 5.6 s.
+   No other newcomer had come. That's within the "second more of each rival's work" that README.md
+   allows, but the wait is there to stop a stream of newcomers, and equal weights should mean the same
+   at any size. Is it meant?
