@@ -29,7 +29,7 @@ fn send_for(port: net.Port, owners: [Text], verb: Str, last_word: Str) -> Replie
   parts = tasks.map_index(producers, producer => with_client(port, client => {
     var replies = Replies {}
     for i in producer..owners.size by producers {
-      reply = ask(edit client, "{verb} {owners[i]} {last_word}")
+      reply = ask(edit client, "{verb} {owners[i]} {last_word}".trim())
       check(reply.starts_with("OK") or reply == "ERR unavailable", "only memory runs short")
       if reply.starts_with("OK") {
         replies.accepted.push(owners[i])
@@ -81,5 +81,71 @@ pub fn Crowd.check_jobs_are_finished(self, port: net.Port, restarts: Bool) {
   }
 
   check_backlog_drains(port, puts.accepted.size, puts.refused)
+  stop_server(server)
+}
+
+// ## Any backlog
+
+// What makes a backlog need more memory than it took when it was accepted.
+pub type Growth =
+  | just_running
+  | later_weights  // Its users get weights.
+  | pause_lifted   // It was put while its users were paused.
+  | retries        // It was put in two parts, and the first fails once the second is in.
+  | all_held       // Each user has two jobs, and has one running while the other waits.
+  | long_payloads  // The jobs are 16 KB each.
+  | one_import     // The jobs are all one user's.
+
+// Takes this many jobs and holds them. Returns their attempts, as a request names them.
+fn hold_jobs(port: net.Port, count: Size) -> List<Text> {
+  parts = tasks.map_index(producers, producer => with_client(port, client => {
+    var held = List<Text>()
+    for _ in producer..count by producers {
+      delivery = ask(edit client, "TAKE")
+      ["RUN", job, attempt, ..] = delivery.words().list()[..] else panic("got {delivery}")
+      held.push("{job} {attempt}")
+    }
+
+    held
+  }))
+
+  parts.flat_map(part => copy part)
+}
+
+// Sends a request that mustn't be refused for each of these.
+fn insist(port: net.Port, subjects: [Text], verb: Str, last_word: Str = "") {
+  check(send_for(port, subjects, verb, last_word).refused.is_empty(), "{verb} is never refused")
+}
+
+// Whatever is accepted until the memory is full, workers can finish it.
+pub fn Crowd.check_backlog_can_grow(self, port: net.Port, growth: Growth) {
+  server = start_server(port, "{growth.name}-{@per_customer}-{@name_size}", "48M")
+  first_weight = if growth is :later_weights | :all_held { "1" } else { "2" }
+  users = send_for(port, @owners(), "WEIGHT", first_weight).accepted
+  if growth is :pause_lifted { insist(port, users, "LIMIT", "0") }
+
+  owners = match growth {
+    :all_held => users.flat_map(owner => List.filled(2, copy owner))
+    :one_import => List.filled(400_000, copy users[0])
+    else => copy users
+  }
+
+  payload = "x".repeat(if growth is :long_payloads { 16 << 10 } else { 1 })
+  var puts = send_for(port, owners, "PUT", payload)
+  var jobs = puts.accepted.size
+  check(jobs >= 100, "jobs are accepted")
+  match growth {
+    :later_weights => _ = send_for(port, puts.accepted, "WEIGHT", "2")
+    :pause_lifted => insist(port, users, "LIMIT", "default")
+    :retries | :all_held => {
+      held = hold_jobs(port, if growth is :retries { jobs } else { jobs / 2 })
+      jobs += send_for(port, puts.refused, "PUT", payload).accepted.size
+      insist(port, held, "FAIL")
+      _ = tasks.sleep(2s)
+    }
+    :just_running | :long_payloads | :one_import => {}
+  }
+
+  check_backlog_drains(port, jobs, puts.refused)
   stop_server(server)
 }
