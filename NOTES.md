@@ -84,6 +84,7 @@ SPEC.md is a brief that leaves these open. The owner has confirmed each answer.
     others divide the rest by weight. The settled question about which gives way has the exception.
 12. Once CANCEL has replied `OK`, that job is never delivered, even after a crash.
 13. CANCEL finishes no job but the one that it names.
+14. Workers can finish every job that was accepted, without more memory.
 
 ## Other rules that a user would notice
 - An attempt is timed from delivery to its end on the server's wall clock, and counts for at least
@@ -92,10 +93,11 @@ SPEC.md is a brief that leaves these open. The owner has confirmed each answer.
   time is also recorded before a customer or user joins the line, goes idle, cancels its last ready
   job or gets a weight or a limit, if any of them is a second behind. That renews no lease, and the
   request or the retry waits.
-- With over 200 jobs running, that wait counts toward the attempt that's ending. A worker's is cut
-  short in the last second of a lease, and it's skipped for a lease that the timer didn't end on
-  time, as in an outage. The account that goes idle then gets no share of what's still unrecorded,
-  and one that comes back from its limit is owed that time until it next loses its place.
+- With over 200 jobs running, or 25 once half of the memory is in use, that wait counts toward the
+  attempt that's ending. A worker's is cut short in the last second of a lease, and it's skipped for
+  a lease that the timer didn't end on time, as in an outage. The account that goes idle then gets no
+  share of what's still unrecorded, and one that comes back from its limit is owed that time until it
+  next loses its place.
 - A lease doesn't belong to a connection. A worker can report on another connection, or after a
   restart, and a worker that disconnects keeps its job until the lease runs out.
 - An attempt whose lease runs out is charged up to its deadline, even if the server was down. An ACK
@@ -139,8 +141,11 @@ SPEC.md is a brief that leaves these open. The owner has confirmed each answer.
 - The memory that users may yet need is counted over all customers, so large customers are all
   refused at about the same point. It leaves out what was needed when an earlier version's data was
   first opened, so a customer that was already past the limit keeps its users, and the room they take.
-- The memory in use rises and falls by a megabyte or two, so near the point where new accounts are
-  refused, one may get in just after another didn't.
+- The memory in use rises and falls by a few megabytes, so near the point where requests are refused,
+  one may get in just after another didn't. There, a worker may get `ERR unavailable` for a moment
+  while thousands of jobs are running, and should ask again.
+- The room for a backlog assumes that the store's caches are empty, so PUTs that were being accepted
+  may be refused once workers start and fill them.
 - When the disk is nearly full, PUT, WEIGHT and a LIMIT that opens an account are refused first.
   Workers, CANCEL and any other LIMIT use the store's reserve.
 - A start with a different `--max-running` saves a change for each customer that has unfinished jobs

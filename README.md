@@ -143,16 +143,28 @@ passed. A running job is charged for its time so far, and the rest of its estima
 gets `ERR ended`, so the work may still get done.
 
 ## When memory runs short
-Customers and users stay in memory for good, so new ones get `ERR unavailable`, from `PUT`, `WEIGHT`
-or `LIMIT`, as the limit that `STET_MEMORY` sets comes near. Nothing changes then, and known users and
-workers go on.
-- **First, customers that have 1,000 users or more** are refused new ones. That's once 45% of the
-  limit would be in use if every user had a weight and a job ready. At 64 MB, a customer with a short
-  name can have 33,000 to 41,000 users with 128-character names, or about 150,000 with short ones.
-- **New customers, and smaller customers' new users,** are refused once half of the limit is in use.
-  The caches for jobs on disk count toward that, and can grow to about 30% of it.
+The server keeps enough of the limit that `STET_MEMORY` sets for workers to finish every job that it
+has accepted. So as that limit comes near, `PUT`, `WEIGHT` and a `LIMIT` that opens an account get
+`ERR unavailable`, and nothing changes. Workers, `CANCEL` and any other `LIMIT` go on.
 
-So a large backlog can get new customers refused for a while. If you see that, raise `STET_MEMORY`.
+Customers and users stay in memory for good, so new ones are refused first.
+- **Customers that have 1,000 users or more** are refused new ones once 45% of the limit would be in
+  use if every user had a weight and a job ready. At 64 MB, a customer with a short name can have
+  32,000 to 40,000 users with 128-character names, or about 135,000 with short ones.
+- **New customers, and smaller customers' new users,** are refused once half of the limit would be in
+  use if every account had run a job. The caches for jobs on disk count toward that, and can grow to
+  about 40% of it.
+
+**A known user's `PUT` or `WEIGHT` may be refused too, until the backlog has drained.** That's when
+finishing the backlog could take the memory in use past three quarters of the limit. At 64 MB, with
+100,000 users whose names and customers' names have 128 characters, there's room for about 15,000 of
+them to have a job queued. Customers with thousands of jobs of their own are refused first, and jobs
+that are paused count too. While the accounts and their places in line can't take over a fifth of
+the limit, no backlog is too long.
+
+If you see any of these refusals, raise `STET_MEMORY`. You have to if accounts and the caches for
+finished jobs fill three quarters of it by themselves. You may also have to for a backlog that an
+earlier version accepted, or that was accepted under a higher limit.
 
 ## What's proved and what's tested
 The numbers are those of the rules in NOTES.md. "How time is shared" explains the floor, the tide and
@@ -222,6 +234,10 @@ kept places. An account is a customer or a user, and its position is its time us
     used again.
 13. **Only that job.** A `CANCEL` finishes no other job. No other request cancels one, and nor does
     the timer.
+14. **Room to finish.** That workers can finish what was accepted is only tested, on the built server
+    at 48 and 64 MB, since it rests on measurements of the store. What's proved is the arithmetic:
+    unless the accounts are few, the test for a backlog leaves the room that's estimated for it and
+    for the cache of rows, and with no backlog it passes a known user up to three quarters of the limit.
 
 These gaps are shared by several rules:
 - **Requests and replies.** Reading a request, passing it to the right step, and writing the reply or
@@ -241,7 +257,7 @@ against a plain model, by simulated races, crashes and disk faults, and on the b
 ## The code
 - **main**, **talk** and **protocol** start the server, run each connection and parse its lines.
   **dispatch** keeps workers waiting, and **timer** ends leases and delays. **startup** applies a new
-  `--max-running`.
+  `--max-running`, and **memory** decides what there's room for.
 - **commands** and **report** carry out the requests. **state** has the tables and the steps in a
   job's life, and **rules** has what every change must keep.
 - **accounts** has the arithmetic of fair shares, and **roster** keeps accounts in line by it.

@@ -44,6 +44,8 @@ pub data Totals {
   held_by_users: Size = 0,
 }
 
+pub fn Totals.unfinished(self) -> Size { @ready + @running + @delayed }
+
 // How one event in a job's life, or a new limit, changes an account.
 pub data Change {
   ready: Int = 0,

@@ -1,6 +1,7 @@
 // Carries out each request on the State, and words its reply. Nothing here waits for a client or
 // reads the clock.
 import ./jobs { JobId }
+import ./memory
 import ./policy { Policy }
 import ./protocol { Command, Query }
 import ./rejection { Rejection }
@@ -16,6 +17,7 @@ pub fn run(
   arrived: Moment,
   now: Moment,
   policy: Policy,
+  batch: Size = memory.full_batch,
 ) -> Text? {
   claim if succeeds {
     state.keeps_books(old state) and state.keeps_history(old state)
@@ -38,34 +40,34 @@ pub fn run(
   }
 
   match command {
-    :put(owner, payload) => "OK {try state.put(owner, payload, arrived, now, policy)}"
+    :put(owner, payload) => "OK {try state.put(owner, payload, arrived, now, policy, batch)}"
     :end(id, outcome) => {
-      if not state.prepare_to_end(id, arrived, now) { return none }
+      if not state.prepare_to_end(id, arrived, now, batch) { return none }
       "OK {state.end_attempt(id, outcome, now)}"
     }
     :touch(id) => "OK {state.touch(id, now, policy.lease)}"
     :cancel(id) => {
-      if not state.prepare_to_cancel(id, arrived, now) { return none }
+      if not state.prepare_to_cancel(id, arrived, now, batch) { return none }
       state.cancel(id, now)
       "OK"
     }
     :set_customer_weight(customer, weight) => {
-      if not state.prepare_for_setting(arrived, now) { return none }
+      if not state.prepare_for_setting(arrived, now, batch) { return none }
       state.set_customer_weight(customer, weight)
       "OK"
     }
     :set_user_weight(owner, weight) => {
-      if not state.prepare_for_setting(arrived, now) { return none }
+      if not state.prepare_for_setting(arrived, now, batch) { return none }
       state.set_user_weight(owner, weight, policy)
       "OK"
     }
     :set_customer_limit(customer, limit) => {
-      if not state.prepare_for_setting(arrived, now) { return none }
+      if not state.prepare_for_setting(arrived, now, batch) { return none }
       state.set_customer_limit(customer, limit, policy)
       "OK"
     }
     :set_user_limit(owner, limit) => {
-      if not state.prepare_for_setting(arrived, now) { return none }
+      if not state.prepare_for_setting(arrived, now, batch) { return none }
       state.set_user_limit(owner, limit, policy)
       "OK"
     }
@@ -100,6 +102,17 @@ pub fn account_opened_by(state: State, command: Command) -> NewAccount? {
     }
     :end(..) | :touch(_) | :cancel(_) => none
   }
+}
+
+// How many unfinished jobs belong to the customer that a command names, if it names one.
+pub fn backlog_of_customer(state: State, command: Command) -> Size {
+  customer = match command {
+    :put(owner, _) | :set_user_weight(owner, _) | :set_user_limit(owner, _) => owner.customer
+    :set_customer_weight(name, _) | :set_customer_limit(name, _) => name
+    :end(..) | :touch(_) | :cancel(_) => return 0
+  }
+
+  state.customers.accounts.get((roster.all_customers, customer))?.totals.unfinished() else 0
 }
 
 // Returns none if no job is eligible.

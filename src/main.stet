@@ -41,12 +41,13 @@ fn Options.to_policy(self) -> Policy {
 
 fn serve(address: net.Address, policy: Policy) {
   startup.apply_max_running(policy)
+  uncounted = startup.uncounted_needs()
   has_listened = listener.serve(
     address.host,
     address.port,
     talk.options,
     port => Console.line("listening on {address.line_with_port(port)}"),
-    connection => talk.handle_connection(edit connection, policy),
+    connection => talk.handle_connection(edit connection, policy, uncounted),
     talk.send_goodbye,
     background: () => timer.run(policy.history),
   )

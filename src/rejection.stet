@@ -6,4 +6,4 @@ pub type Rejection =
   | missing      // There's no such job, attempt or customer.
   | ended        // The attempt or job has ended in some other way, or the lease has run out.
   | quota        // The customer has no room for another job, or for another user.
-  | unavailable  // There's no memory to spare for this new customer or user.
+  | unavailable  // There's no memory to spare for this account, job or weight.

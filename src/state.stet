@@ -7,12 +7,12 @@ import ./accounts { Account, Change, Limit, Limits, Totals, Weight }
 import ./attempts { Attempt, max_unrecorded, Ms, Outcome }
 import ./jobs { AttemptId, AttemptIndexes, Job, JobId, JobIndexes, Stage }
 import ./labels { Name, Owner, Payload }
+import ./memory { full_batch }
 import ./policy { Lease, Policy }
 import ./rejection { Rejection }
 import ./roster { AccountId, all_customers, customer_id, Edit, Roster, user_id }
 
 const first_estimate: Ms = 1_000  // For a customer none of whose attempts has ended yet.
-const batch_size = 200
 
 // Whatever grows with the number of jobs is on disk, so that an enormous import can't fill memory.
 pub type State {
@@ -71,6 +71,7 @@ pub fn State.put(
   arrived: Moment,
   now: Moment,
   policy: Policy,
+  batch: Size = full_batch,
 ) -> JobId? {
   claim if succeeds { @keeps_books(old self) and @keeps_history(old self) }
   claim if succeeds { @stays_valid(old self) and @places_follow(old self) }
@@ -92,7 +93,7 @@ pub fn State.put(
 
   // The clock may have been set back since it arrived.
   if @must_record_before_joining(owner, min(arrived, now)) {
-    @record_running(now)
+    @record_running(now, batch)
     return none
   }
 
@@ -328,7 +329,13 @@ fn State.recording_lags(edit self, time: Moment) -> Bool {
 
 // Records a batch of running time, if ending this attempt calls for it. Returns false if there's
 // more to record first.
-pub fn State.prepare_to_end(edit self, id: AttemptId, arrived: Moment, now: Moment) -> Bool {
+pub fn State.prepare_to_end(
+  edit self,
+  id: AttemptId,
+  arrived: Moment,
+  now: Moment,
+  batch: Size,
+) -> Bool {
   claim @keeps_books(old self) and @keeps_history(old self)
   claim @stays_valid(old self) and @only_charges(old self)
   claim @keeps_leases(old self, now) and @finishes_none(old self)
@@ -341,13 +348,19 @@ pub fn State.prepare_to_end(edit self, id: AttemptId, arrived: Moment, now: Mome
   if not @must_record_before_ending(attempt.owner, time) { return true }
 
   can_wait = now + max_unrecorded < @deadline_of(id)
-  @record_running(now)
+  @record_running(now, batch)
   not (can_wait and @recording_lags(time))
 }
 
 // Records a batch of running time, if cancelling this job calls for it. Returns false if the CANCEL
 // has to wait for a later change.
-pub fn State.prepare_to_cancel(edit self, id: JobId, arrived: Moment, now: Moment) -> Bool {
+pub fn State.prepare_to_cancel(
+  edit self,
+  id: JobId,
+  arrived: Moment,
+  now: Moment,
+  batch: Size,
+) -> Bool {
   claim @keeps_books(old self) and @keeps_history(old self)
   claim @stays_valid(old self) and @only_charges(old self)
   claim @keeps_leases(old self, now) and @finishes_none(old self)
@@ -363,13 +376,13 @@ pub fn State.prepare_to_cancel(edit self, id: JobId, arrived: Moment, now: Momen
     :delayed(_) | :done(_) | :dropped(_) | :cancelled(_) => false
   }
 
-  if must_record { @record_running(now) }
+  if must_record { @record_running(now, batch) }
   not must_record
 }
 
 // Records a batch of running time, so that a new weight or limit won't apply to it. Returns false
 // if that setting has to wait for a later change.
-pub fn State.prepare_for_setting(edit self, arrived: Moment, now: Moment) -> Bool {
+pub fn State.prepare_for_setting(edit self, arrived: Moment, now: Moment, batch: Size) -> Bool {
   claim @keeps_books(old self) and @keeps_history(old self)
   claim @stays_valid(old self) and @only_charges(old self)
   claim @keeps_leases(old self, now) and @finishes_none(old self)
@@ -378,18 +391,18 @@ pub fn State.prepare_for_setting(edit self, arrived: Moment, now: Moment) -> Boo
   }
 
   if not @recording_lags(min(arrived, now)) { return true }
-  @record_running(now)
+  @record_running(now, batch)
   false
 }
 
 // Records the time so far of one batch of running attempts, starting with those that lag most. It
 // renews no lease.
-fn State.record_running(edit self, now: Moment) {
+fn State.record_running(edit self, now: Moment, batch: Size) {
   claim @keeps_books(old self) and @keeps_history(old self)
   claim @stays_valid(old self) and @only_charges(old self)
   claim @keeps_leases(old self, now) and @finishes_none(old self)
 
-  for id in @attempts.all_by(it => it.running).before(now).limit(batch_size).keys() {
+  for id in @attempts.all_by(it => it.running).before(now).limit(batch).keys() {
     @record_or_expire(id, now)
   }
 }
@@ -411,12 +424,12 @@ pub fn State.next_due(self) -> Moment? {
 
 // Ends the attempts whose leases have run out, and makes the jobs whose delays are over ready. It
 // handles one batch, so that other changes don't wait for long.
-pub fn State.catch_up(edit self, now: Moment) {
+pub fn State.catch_up(edit self, now: Moment, batch: Size = full_batch) {
   claim @keeps_books(old self)
   claim @stays_valid(old self) and @only_charges(old self)
   claim @keeps_leases(old self, now) and @finishes_none(old self)
 
-  for id in @jobs.all_by(it => it.due).through(now).limit(batch_size).keys() {
+  for id in @jobs.all_by(it => it.due).through(now).limit(batch).keys() {
     job = @stored_job(id)
     if job.due() is some(due) and due > now { panic("the index of due jobs is wrong") }
     match job.stage {
@@ -424,13 +437,13 @@ pub fn State.catch_up(edit self, now: Moment) {
         // After an outage, this would record every attempt once for each second that was missed.
         is_on_time = now - deadline < max_unrecorded
         if is_on_time and @must_record_before_ending(job.owner, deadline) {
-          return @record_running(deadline)
+          return @record_running(deadline, batch)
         }
 
         @expire((id, job.attempts), deadline)
       }
       :delayed(until) => {
-        if @must_record_before_joining(job.owner, until) { return @record_running(now) }
+        if @must_record_before_joining(job.owner, until) { return @record_running(now, batch) }
         @end_delay(id, job)
       }
       :ready | :done(_) | :dropped(_) | :cancelled(_) => panic("such a job is never due")
@@ -459,19 +472,19 @@ fn State.expire(edit self, id: AttemptId, deadline: Moment) {
 }
 
 // Returns one batch of the jobs that were finished by this time.
-pub fn State.finished_by(self, time: Moment) -> List<JobId> {
-  @jobs.all_by(it => it.finished).through(time).limit(batch_size).keys()
+pub fn State.finished_by(self, time: Moment, batch: Size = full_batch) -> List<JobId> {
+  @jobs.all_by(it => it.finished).through(time).limit(batch).keys()
 }
 
 // Removes one batch of the jobs that were finished by this time, along with their attempts. Their
 // time stays in their owners' totals.
-pub fn State.forget_finished(edit self, time: Moment) {
+pub fn State.forget_finished(edit self, time: Moment, batch: Size = full_batch) {
   claim @keeps_books(old self) and @only_forgets(old self)
   claim @stays_valid(old self) and @only_charges(old self)
 
   var attempts_removed = 0
-  for id in @finished_by(time) {
-    if attempts_removed >= batch_size { return }  // A job may have had thousands.
+  for id in @finished_by(time, batch) {
+    if attempts_removed >= batch { return }  // A job may have had thousands.
     attempts_removed += @forget(id)
   }
 }
@@ -554,7 +567,7 @@ pub fn State.customers_with_old_default(self, after: Text, policy: Policy) -> Li
     Account { limits, totals, .. } = row.value()
     if limits.own is none and limits.by_default != policy.max_running and totals.backlog > 0 {
       names.push(row.key().1)
-      if names.size == batch_size { break }
+      if names.size == full_batch { break }
     }
   }
 

@@ -4,6 +4,7 @@ import tasks
 import server/store
 import ./dispatch
 import ./jobs
+import ./memory
 import ./policy { History }
 import ./state { database }
 
@@ -35,7 +36,8 @@ fn catch_up() -> Duration {
   time_left = due - Clock.now()
   if time_left > 0s { return min(time_left, longest_sleep) }
 
-  dispatch.change(is_essential: true, (state, now) => state.catch_up(now))
+  batch = memory.batch_size()
+  dispatch.change(is_essential: true, (state, now) => state.catch_up(now, batch))
   0s
 }
 
@@ -45,6 +47,7 @@ fn forget_finished(history: History) -> Duration {
     return history_check_interval
   }
 
-  dispatch.change(is_essential: true, (state, _) => state.forget_finished(cutoff))
+  batch = memory.batch_size()
+  dispatch.change(is_essential: true, (state, _) => state.forget_finished(cutoff, batch))
   0s
 }

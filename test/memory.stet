@@ -3,6 +3,7 @@ import net
 import settings
 import tasks
 import server/listener { Connection }
+import ./backlogs { check_backlog_drains }
 import ./harness { acknowledge, ask, check, start_server, stop_server, with_client }
 
 const producers = 20
@@ -21,8 +22,6 @@ fn put_new_users_until_refused(edit client: Connection, producer: Int) -> Int {
 }
 
 fn check_queue_still_works(edit client: Connection) {
-  reply = ask(edit client, "PUT c0-0 {0.zero_pad(128)} row")
-  check(reply.starts_with("OK "), "a user that's already known can put a job")
   for _ in 0..200 {
     delivery = ask(edit client, "TAKE")
     _ = acknowledge(edit client, delivery)
@@ -36,10 +35,20 @@ fn check_full_memory(port: net.Port) {
     i => with_client(port, client => put_new_users_until_refused(edit client, i)),
   )
   check(accepted.sum() >= 80_000, "small customers can use half of the memory")
-  _ = tasks.map_index(
-    workers,
-    _ => with_client(port, client => check_queue_still_works(edit client)),
-  )
+
+  // New users are refused a little sooner, but one step in the caches' growth may pass both points.
+  known = "c0-0 {0.zero_pad(128)}"
+  reply = with_client(port, client => ask(edit client, "PUT {known} row"))
+  if reply == "ERR unavailable" {
+    check_backlog_drains(port, accepted.sum(), [known])
+  } else {
+    check(reply.starts_with("OK "), "a user that's already known can put a job")
+    _ = tasks.map_index(
+      workers,
+      _ => with_client(port, client => check_queue_still_works(edit client)),
+    )
+  }
+
   stop_server(server)
 }
 
