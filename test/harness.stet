@@ -4,14 +4,20 @@ import net
 import unix
 import server/listener { Connection }
 
-pub fn start_server(port: net.Port, data: Str, memory: Setting) -> exec.Child {
-  try_to_start(port, data, memory, []) else panic("the server didn't start")
+pub fn start_server(port: net.Port, data: Str, memory: Setting, lease: Str = "1h") -> exec.Child {
+  try_to_start(port, data, memory, [], lease) else panic("the server didn't start")
 }
 
 // Returns none if the server ends without listening.
-pub fn try_to_start(port: net.Port, data: Str, memory: Setting, options: [Text]) -> exec.Child? {
+pub fn try_to_start(
+  port: net.Port,
+  data: Str,
+  memory: Setting,
+  options: [Text],
+  lease: Str = "1h",
+) -> exec.Child? {
   program = Env.get("PROGRAM") else panic("PROGRAM isn't set")
-  usual: List<Text> = ["--listen", "127.0.0.1:{port}", "--lease", "1h", "--data", data]
+  usual: List<Text> = ["--listen", "127.0.0.1:{port}", "--lease", lease, "--data", data]
   command = exec.any_program(program, usual + options)
   limit = exec.EnvVar { name: "STET_MEMORY", value: memory }
   :started(server) = exec.start(command, exec.Start {

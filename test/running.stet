@@ -1,0 +1,107 @@
+// Checks that the built server keeps its speed while one customer has 50,000 jobs running.
+import net
+import settings
+import tasks
+import server/listener { Connection }
+import ./harness { ask, check, next_line, start_server, stop_server, with_client }
+
+const clients = 50
+const jobs_per_client = 1_000
+
+fn send_many(edit client: Connection, request: Str, reply: Str) {
+  for _ in 0..jobs_per_client {
+    check(ask(edit client, request).starts_with(reply), "the import gets going")
+  }
+}
+
+fn start_import(port: net.Port) {
+  for (request, reply) in [("PUT big ann x", "OK "), ("TAKE", "RUN ")] {
+    _ = tasks.map_index(
+      clients,
+      _ => with_client(port, client => send_many(edit client, request, reply)),
+    )
+  }
+}
+
+// Sends each request after the last one's reply. Returns false as soon as they've taken too long.
+fn is_done_within(edit client: Connection, limit: Duration, requests: [Text]) -> Bool {
+  started = Clock.monotonic()
+  for request in requests {
+    check(ask(edit client, request).starts_with("OK"), "the request is accepted")
+    if Clock.monotonic() - started >= limit { return false }
+  }
+
+  true
+}
+
+fn requests_are_quick(edit client: Connection) -> Bool {
+  check(ask(edit client, "PUT big ann x").starts_with("OK "), "the import has a job ready")
+  _ = tasks.sleep(2s)
+  if not is_done_within(edit client, 5s, List.filled_by(20, i => "PUT small u{i + 1} x")) {
+    return false
+  }
+
+  check(ask(edit client, "LIMIT big 0") == "OK", "the import is paused")
+  is_done_within(edit client, 10s, List.filled_by(1_000, i => "CANCEL {i + 1}"))
+    and is_done_within(edit client, 10s, List.filled_by(1_000, i => "ACK {i + 1_001} 1"))
+}
+
+fn keeps_its_speed(port: net.Port, data: Str) -> Bool {
+  server = start_server(port, data, "1G")
+  start_import(port)
+  is_quick = with_client(port, client => requests_are_quick(edit client))
+  stop_server(server)
+  is_quick
+}
+
+// Returns the attempts, as a request names them.
+fn put_and_take(edit client: Connection, users: Size) -> List<Text> {
+  for user in 0..users {
+    check(ask(edit client, "PUT small u{user} x").starts_with("OK "), "a job is accepted")
+  }
+
+  List.filled_by(users, _ => {
+    delivery = ask(edit client, "TAKE")
+    ["RUN", job, attempt, "small", ..] = delivery.words().list()[..] else panic("got {delivery}")
+    "{job} {attempt}"
+  })
+}
+
+fn acks_are_quick(edit client: Connection) -> Bool {
+  held = put_and_take(edit client, users: 200)
+  started = Clock.monotonic()
+  client.send(held.map(id => "ACK {id}\n").join(""))
+  var recorded = 0
+  for _ in held {
+    reply = next_line(edit client)
+    recorded += reply.strip_prefix("OK ")?.to_int() else panic("got {reply}")
+  }
+
+  time = Clock.monotonic() - started
+  check(ask(edit client, "REPORT big") == "OK 1", "small comes after big")
+  check(next_line(edit client).words().has("used={recorded}"), "it's charged just those times")
+  time < 5s
+}
+
+fn keeps_short_leases(port: net.Port, data: Str) -> Bool {
+  first = start_server(port, data, "1G")
+  start_import(port)
+  stop_server(first)
+
+  server = start_server(port, data, "1G", lease: "30s")
+  is_quick = with_client(port, client => acks_are_quick(edit client))
+  stop_server(server)
+  is_quick
+}
+
+// The machine may be busy with something else during a try.
+const tries = ["a", "b", "c"]
+
+fn main() {
+  port = settings.port("PORT") else panic("PORT isn't set")
+  check(tries.any(name => keeps_its_speed(port, "speed-{name}")), "a run of requests is quick")
+  check(
+    tries.any(name => keeps_short_leases(port, "leases-{name}")),
+    "ACKs sent together are quick",
+  )
+}
