@@ -9,6 +9,17 @@ pub type Ms = Size
 // gets a new weight.
 pub const max_unrecorded = 1s
 
+// The same, with this many attempts running. Each has to be recorded once in this time.
+pub fn allowed_lag(running: Size) -> Duration {
+  claim result >= 1s and if running <= 10_000 { result == 1s }
+
+  // However many are running, keeping up takes no more than 10,000 records a second. A billion
+  // won't fit on the disk.
+  claim running > 1_000_000_000 or 100 * running <= result.micros()
+
+  max_unrecorded
+}
+
 pub type Outcome =
   | done
   | failed     // The worker wants the job tried again.

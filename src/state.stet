@@ -4,7 +4,7 @@ part holders, rules
 import server/saved_state
 import server/store
 import ./accounts { Account, Change, Limit, Limits, Totals, Weight }
-import ./attempts { Attempt, max_unrecorded, Ms, Outcome }
+import ./attempts { allowed_lag, Attempt, max_unrecorded, Ms, Outcome }
 import ./jobs { AttemptId, AttemptIndexes, Job, JobId, JobIndexes, Stage }
 import ./labels { Name, Owner, Payload }
 import ./memory { full_batch }
@@ -320,11 +320,13 @@ fn State.must_record_before_leaving(edit self, owner: Owner, time: Moment) -> Bo
 
 // Whether any running attempt has too much of its time before `time` unrecorded.
 fn State.recording_lags(edit self, time: Moment) -> Bool {
-  if time - @recorded_until < max_unrecorded { return false }
+  if time - @recorded_until < max_unrecorded { return false }  // This saves counting them.
+  allowance = allowed_lag(@attempts.all_by(it => it.running).count())
+  if time - @recorded_until < allowance { return false }
 
   furthest_behind = @attempts.all_by(it => it.running).limit(1).keys().first()
   @recorded_until = furthest_behind.map(id => @stored_attempt(id).recorded_until()) else time
-  time - @recorded_until >= max_unrecorded
+  time - @recorded_until >= allowance
 }
 
 // Records a batch of running time, if ending this attempt calls for it. Returns false if there's

@@ -34,6 +34,21 @@ fn is_done_within(edit client: Connection, limit: Duration, requests: [Text]) ->
   true
 }
 
+// The other requests that may have to wait for running time to be recorded. Each names a job or an
+// account by a number, and `first` is the first in the run.
+table Run         | before: Str      | first: Int | after: Str {
+  fail_paused     | "FAIL "          | 3_001      | " 1"
+  drop_paused     | "DROP "          | 4_001      | " 1"
+  new_customer    | "PUT c"          | 1          | " ann x"
+  cancel_last     | "CANCEL "        | 50_022     | ""
+  customer_weight | "WEIGHT c"       | 1          | " 2"
+  user_weight     | "WEIGHT small u" | 1          | " 2"
+  customer_limit  | "LIMIT c"        | 1          | " 2"
+  user_limit      | "LIMIT small u"  | 1          | " 2"
+}
+
+fn Run.requests(self) -> List<Text> { List.filled_by(200, i => "{@before}{@first + i}{@after}") }
+
 fn requests_are_quick(edit client: Connection) -> Bool {
   check(ask(edit client, "PUT big ann x").starts_with("OK "), "the import has a job ready")
   _ = tasks.sleep(2s)
@@ -44,6 +59,7 @@ fn requests_are_quick(edit client: Connection) -> Bool {
   check(ask(edit client, "LIMIT big 0") == "OK", "the import is paused")
   is_done_within(edit client, 10s, List.filled_by(1_000, i => "CANCEL {i + 1}"))
     and is_done_within(edit client, 10s, List.filled_by(1_000, i => "ACK {i + 1_001} 1"))
+    and Run.all.all(run => is_done_within(edit client, 5s, run.requests()))
 }
 
 fn keeps_its_speed(port: net.Port, data: Str) -> Bool {
