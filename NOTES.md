@@ -53,6 +53,9 @@ SPEC.md is a brief that leaves these open. The owner has confirmed each answer.
   limit favors none of them.
 
 ## Rules that must always hold
+Wherever these notes allow a second of unrecorded time for each running job, it's longer with over
+10,000 running, as README.md says.
+
 1. Of those with an eligible job, the next goes to the least served customer for its weight, and then
    to that customer's least served user.
 2. No worker waits while an eligible job is ready.
@@ -91,8 +94,8 @@ SPEC.md is a brief that leaves these open. The owner has confirmed each answer.
   1 ms. Setting the clock back never takes recorded time away, but it lengthens leases and delays.
 - TOUCH records the time so far, so a long job counts against its owner while it runs. Running jobs'
   time is also recorded before a customer or user joins the line, goes idle, cancels its last ready
-  job or gets a weight or a limit, if any of them is a second behind. That renews no lease, and the
-  request or the retry waits.
+  job or gets a weight or a limit, if any of them is behind by its whole allowance. That renews no
+  lease, and the request or the retry waits.
 - With over 200 jobs running, or 25 once half of the memory is in use, that wait counts toward the
   attempt that's ending. A worker's is cut short in the last second of a lease, and it's skipped for
   a lease that the timer didn't end on time, as in an outage. The account that goes idle then gets no

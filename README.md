@@ -57,6 +57,11 @@ jobs, and the line ends with `limit` if the account has one.
 Running jobs are recorded to within a second before anyone comes, goes idle or gets a weight or a
 limit, so shares don't depend on `TOUCH`. NOTES.md has two exceptions, at the end of a lease.
 
+**With over 10,000 jobs running,** that second grows by another for every 5,000 more: to 9 seconds at
+50,000, and 199 at a million. So does each allowance below that's for time not yet recorded, such as
+a newcomer's second for each running job. A request that finds the recording further behind waits
+for it, which after a quiet spell takes one to four seconds at 50,000. The next ones don't wait again.
+
 Any other reply is `ERR` and one of these words:
 
 | Word | Meaning |
@@ -245,9 +250,10 @@ These gaps are shared by several rules:
 - **Saving.** That a reply waits for the disk, and that a change survives a crash, are only tested.
   The proofs take the libraries' word for how tables and waits behave. They don't rule out a panic,
   after which its change isn't saved.
-- **Running time.** The rules on fairness are proved for recorded time. That it's within a second for
-  each running job when an account comes, goes idle or gets a weight or a limit is only tested. So is
-  the number of turns that anyone then gets.
+- **Running time.** The rules on fairness are proved for recorded time. So is that the allowance is a
+  second with up to 10,000 jobs running, and never calls for over 10,000 records a second. That the
+  recording is within it when an account comes, goes idle or gets a weight or a limit is only tested.
+  So are the number of turns that anyone then gets, and the speed with 50,000 running.
 - **Older data.** The proofs start from an empty queue, and show that every change keeps the rules.
   They don't cover data that an earlier version saved.
 

@@ -9,7 +9,8 @@ pub type Ms = Size
 // gets a new weight.
 pub const max_unrecorded = 1s
 
-// The same, with this many attempts running. Each has to be recorded once in this time.
+// The same, with this many attempts running. Each has to be recorded once in this time, so it grows
+// with their number, or the first would be due again before the last was done.
 pub fn allowed_lag(running: Size) -> Duration {
   claim result >= 1s and if running <= 10_000 { result == 1s }
 
@@ -17,7 +18,7 @@ pub fn allowed_lag(running: Size) -> Duration {
   // won't fit on the disk.
   claim running > 1_000_000_000 or 100 * running <= result.micros()
 
-  max_unrecorded
+  max_unrecorded + 200us * max(running - 10_000, 0)
 }
 
 pub type Outcome =

@@ -62,10 +62,22 @@ fn requests_are_quick(edit client: Connection) -> Bool {
     and Run.all.all(run => is_done_within(edit client, 5s, run.requests()))
 }
 
+// README.md allows nine seconds for each of this many jobs.
+fn check_time_is_still_recorded(edit client: Connection, import_started: MonotonicTime) {
+  _ = tasks.sleep(12s - (Clock.monotonic() - import_started))
+  least = Clock.monotonic() - import_started - 9s
+  check(ask(edit client, "PUT late ann x").starts_with("OK "), "a newcomer's job is accepted")
+  reply = ask(edit client, "ATTEMPT 50000 1")
+  recorded = reply.strip_prefix("OK running 1000 ")?.to_int() else panic("got {reply}")
+  check(recorded >= least.ms(), "a running job is recorded to within its allowance")
+}
+
 fn keeps_its_speed(port: net.Port, data: Str) -> Bool {
   server = start_server(port, data, "1G")
   start_import(port)
+  started = Clock.monotonic()
   is_quick = with_client(port, client => requests_are_quick(edit client))
+  with_client(port, client => check_time_is_still_recorded(edit client, started))
   stop_server(server)
   is_quick
 }
