@@ -27,9 +27,12 @@ fn Stream.put(edit self, name: Str, count: Size, ms: Size = 1_000) {
   @bench.put_jobs(@owner(name), count, ms)
 }
 
+fn Stream.account(self, name: Str) -> Text {
+  if @level is :customers { copy name } else { "firm {name}" }
+}
+
 fn Stream.set_weight(edit self, name: Str, weight: Int) {
-  account = if @level is :customers { copy name } else { "firm {name}" }
-  expect @bench.send("WEIGHT {account} {weight}") == "OK"
+  expect @bench.send("WEIGHT {@account(name)} {weight}") == "OK"
 }
 
 // Has newcomers put one job each, until this many of them have one ready.
@@ -125,6 +128,26 @@ test "with long jobs or a high weight, a steady account gets less than its share
   stream.set_weight("steady", weight)
   stream.put("steady", 100, ms)
   expect turns(stream.run(100, in_line: 2, ms), "steady") == expected
+}
+
+// ## Beside an account that has no eligible job
+
+// Has an account take this many jobs and hold them. If it's at its limit, it has another ready.
+fn Stream.hold_jobs(edit self, name: Str, weight: Int, jobs: Size, is_at_limit: Bool) {
+  @bench.policy.lease = 1h
+  @set_weight(name, weight)
+  if is_at_limit { expect @bench.send("LIMIT {@account(name)} {jobs}") == "OK" }
+  @put(name, if is_at_limit { jobs + 1 } else { jobs })
+  _ = @bench.take_jobs(jobs)
+}
+
+test "a heavy account's long job doesn't let newcomers starve a steady one" {
+  set_time_limit(120s)
+  var stream = Stream { level: each(Level.all) }
+  (weight, is_at_limit) = each((1, false), (10, false), (100, false), (1_000, false), (1_000, true))
+  stream.hold_jobs("heavy", weight, jobs: 1, is_at_limit)
+  stream.put("steady", 200, 100)
+  expect 20 <= turns(stream.run(100, in_line: 2, ms: 100), "steady") <= 60
 }
 
 // ## Any stream
