@@ -228,9 +228,52 @@ test "at equal weights, with jobs of up to a second, a steady account gets its s
   expect ahead[ahead.size - 1] >= -2_000
 }
 
+type AnyWeight = Int where 1 <= it <= 1_000
+data Holder { weight: AnyWeight, jobs: Few, is_at_limit: Bool }
+type Holders = List<Holder> where 1 <= it.size <= 4
+data Crowd { level: Level, workers: Few, in_line: Few, steady_weight: Weight }
+
+// Returns how many of 60 jobs go to steady, while the holders keep other workers for themselves.
+fn Crowd.steady_turns(self, holders: [Holder]) -> Size {
+  var stream = Stream { level: @level }, order = List<Text>()
+  for i, Holder { weight, jobs, is_at_limit } in holders {
+    stream.hold_jobs("holder{i}", weight, jobs, is_at_limit)
+  }
+
+  stream.set_weight("steady", @steady_weight)
+  stream.put("steady", 61, 200)
+  while order.size < 60 {
+    running = List.filled_by(@workers, _ => {
+      stream.top_up(@in_line, 200)
+      stream.start_job()
+    })
+
+    stream.bench.wait(200ms)
+    for job in running {
+      stream.acknowledge(job)
+      order.push(job.name)
+    }
+  }
+
+  turns(order, "steady")
+}
+
+test "however heavy they are, accounts with no eligible job cost a steady one none of its turns" (
+  crowd: Crowd,
+  holders: Holders,
+) {
+  set_time_limit(120s)
+  steady_turns = crowd.steady_turns(holders)
+  expect steady_turns >= 6
+
+  // One that's no heavier than the newcomers is a rival like them, as README.md says. The others'
+  // time is still recorded, which can move a round's turns to just after the last.
+  like_newcomers = holders.filter(holder => holder.weight == 1)
+  expect steady_turns >= crowd.steady_turns(like_newcomers) - crowd.workers
+}
+
 // ## Any wait
 
-type AnyWeight = Int where 1 <= it <= 1_000
 type Seconds = Int where 1 <= it <= 600
 
 test "however long they've waited, a newcomer waits for at most a second and a job of each rival's" (
