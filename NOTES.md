@@ -9,6 +9,12 @@
 - **Does rule 7 cover two workflows that replace their queued jobs at the same time?** Not fully. One
   that sends CANCEL and then PUT while it has a job running keeps its place, but a group keeps only
   one place. If that's another's, it may lose what it was owed. Sending the PUT first always keeps it.
+- **Which gives way when a heavy account keeps coming back from its limit: a steady account's turns,
+  or a newcomer's longest wait?** The turns do. Heavy has an eligible job each time one of its own
+  ends, and a newcomer waits for at most a second more of its work. If its jobs are as short as the
+  newcomers', that leaves steady about one turn in 100, as README.md shows. The alternative is to
+  leave such an account out of that bound. A newcomer could then wait minutes for it whenever the
+  other workers were all busy.
 
 ## Settled questions
 SPEC.md is a brief that leaves these open. The owner has confirmed each answer.
@@ -69,13 +75,14 @@ Wherever these notes allow a second of unrecorded time for each running job, it'
    Nobody is charged twice for one attempt.
 5. A job that was accepted is never lost, and only one worker holds it at a time.
 6. The shares in a report add up to the time that was received.
-7. A customer or user that always has a job ready is never starved by newcomers. Nor is one that
-   puts each job before it acknowledges the last. Among rivals that always have a job ready too, it
-   gets its weighted share to within a few jobs, however few it keeps queued. For that, it has to
-   have one ready whenever a worker is given a job, and never go over a second with none ready while
-   others' jobs run. It may get less while newcomers keep coming, if jobs take over a second or
-   weights differ. It also waits while others go ahead as rule 3 allows, and until it has paid off a
-   debt at the weight that it had then.
+7. A customer or user that always has a job ready is never starved by newcomers, whatever the weight
+   of those with no eligible job. Nor is one that puts each job before it acknowledges the last. Among
+   rivals that always have a job ready too, it gets its weighted share to within a few jobs, however
+   few it keeps queued. For that, it has to have one ready whenever a worker is given a job, and never
+   go over a second with none ready while others' jobs run. It may get less while newcomers keep
+   coming, if jobs take over a second or its weight differs from that of others with eligible jobs. It
+   also waits while others go ahead as rule 3 allows, and until it has paid off a debt at the weight
+   that it had then.
 8. No one customer's users can use up the room that other customers need to get in, even if they all
    get a weight and a job later. The caches for jobs on disk can still take what's left.
 9. No delivery ever takes a customer or user past its limit, however many workers ask at once.
@@ -125,6 +132,9 @@ Wherever these notes allow a second of unrecorded time for each running job, it'
 - A newcomer's extra wait applies to any account that joins the line with nothing running, even for
   a retry. Its limit is the same at any weights, and a kept place counts as a rival. There's no
   extra wait if nobody is waiting.
+- Accounts with a weight above 1, jobs running and none eligible are left out of the tide together, if
+  their average weight is above the latest newcomer's. Each still counts for its own time. Data from
+  an earlier version leaves none out until the next newcomer.
 - One that joins the line while another's place is kept gets its first job as if level with that
   place, apart from that wait, whether or not it has jobs running. Its later jobs start from the
   floor as it was when it joined. If the other has returned by then, they start from the floor that

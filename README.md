@@ -91,6 +91,14 @@ Any other reply is `ERR` and one of these words:
   work. The tide stops a second's work past any account that's waiting or has a kept place. So a
   newcomer waits for at most a second more of each rival's work, rounded up to a whole job, and an
   account that always has a job ready keeps getting turns.
+- **An account that has jobs running and none eligible** doesn't slow the tide for the others if it
+  outweighs the latest newcomer. So a heavy customer's long job costs a steady one no turns, with or
+  without a limit. One that's no heavier than the newcomers counts as they do while their jobs run,
+  which can cost some turns to a steady account that's due more than one worker.
+- **A heavy account with short jobs** is a waiting rival each time one ends, even if it has a limit,
+  and a second of its work hardly moves the tide. Say heavy has weight 1,000 and limit 1, and another
+  worker runs 100 jobs of 100 ms for steady and a stream. Steady gets 27 of them if heavy's jobs take
+  a second, but only one if they take 100 ms. Don't give a limited customer more weight than it needs.
 - **With long jobs or a high weight,** that second is too short to give such an account its full
   share. Say two newcomers have a job ready at every `TAKE`. If all jobs take a second, a steady
   customer gets 33 of 100, which is its third. If they take ten seconds it gets 9, and with
@@ -207,11 +215,12 @@ kept places. An account is a customer or a user, and its position is its time us
    received. For each account, the sum can be off by half a millisecond, and short by a trillionth of
    that time.
 7. **Steady accounts.** That a steady account isn't starved, and gets its weighted share, is only
-   tested, among a few rivals and newcomers. It can get far less when weights differ, as REVIEWS.md
-   shows. What's proved is how the tide and kept places move:
-   - While anyone waits, the tide rises by the time that's recorded, divided by the weight of all who
-     have work. It only stops short to stay within a second's work of every account that's waiting or
-     has a kept place.
+   tested, among a few rivals and newcomers. So is that heavy accounts with no eligible job cost it no
+   turns. It can get far less when its rivals' weights differ, as "How time is shared" shows. What's
+   proved is how the tide and kept places move:
+   - While anyone waits, the tide rises by the time that's recorded, divided by no more than the
+     weight of all who have work. It only stops short to stay within a second's work of every account
+     that's waiting or has a kept place.
    - A place is kept from the delivery of an account's last eligible job until it returns, goes idle
      or misses a delivery. Cancelling that job while another runs keeps the place too, with the two
      exceptions in NOTES.md. No place is kept at any other time.

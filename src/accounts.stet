@@ -302,6 +302,7 @@ pub type Group {
   // No idle account joins below this either. It rises with all the time that's used, since a stream
   // of newcomers that each started at the floor would hold the floor still.
   pub readonly tide: Service = 0,
+  pub readonly newcomer_weight: Weight = 1_000,  // That of the last account to join from idleness.
   kept: KeptPlace? = none,
   floor_on_return: Service? = none,  // From a return to a kept place, until the next is kept.
   highest: Service = 0,              // The highest position of any account.
@@ -524,7 +525,10 @@ fn Group.add_to_line(edit self, edit account: Account, was_idle: Bool, own_floor
   } else {
     @tickets_issued += 1
     account.ticket = @tickets_issued
-    if was_idle { account.lift_to(@tide) }
+    if was_idle {
+      account.lift_to(@tide)
+      @newcomer_weight = account.weight
+    }
   }
 
   floor = min(@floor, own_floor else @floor)

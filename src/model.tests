@@ -81,6 +81,7 @@ type Model {
   floors: Map<Text, Int> = Map(),
   floors_on_return: Map<Text, Int> = Map(),
   tides: Map<Text, Int> = Map(),
+  newcomer_weights: Map<Text, Int> = Map(),
   joins: Int = 0,
 }
 
@@ -273,6 +274,7 @@ fn Model.join(edit self, at: Size, by_ending: Bool) {
   @parties[at].lift_to(min(@level(party.group), floor))
   if @count(party, "running") == 0 and not by_ending {
     @parties[at].lift_to(@tides.get(party.group) else 0)
+    @newcomer_weights[party.group] = party.weight
   }
 
   @parties[at].joined = @joins
@@ -295,6 +297,20 @@ fn Model.serve(edit self, at: Size) {
   @parties[at] = Party { ..party, is_provisional: false, left, own_floor: party.position() }
 }
 
+// Others that have a weight above 1 and no eligible job are left out, if on average such parties
+// outweigh the latest newcomer.
+fn Model.tide_weight(self, charged: Party) -> Int {
+  active = @parties.filter(party => {
+    party.group == charged.group and (@waits(party) or @count(party, "running") > 0)
+  })
+
+  holders = active.filter(party => party.weight > 1 and not @waits(party))
+  newcomer = @newcomer_weights.get(charged.group) else 1_000
+  are_heavy = holders.sum(party => party.weight - newcomer) > 0
+  left_out = holders.filter(party => are_heavy and party.name != charged.name)
+  active.sum(party => party.weight) - left_out.sum(party => party.weight)
+}
+
 fn Model.record(edit self, index: Size, until: Int) -> Spell {
   run = copy @runs[index]
   paces = [@pace(""), @pace(@jobs[run.job].customer)]
@@ -308,7 +324,8 @@ fn Model.record(edit self, index: Size, until: Int) -> Spell {
     })
 
     total_weight = active.sum(i => @parties[i].weight)
-    @tides.get_or_insert(@parties[at].group, 0) += (added * 1_000 + total_weight - 1) / total_weight
+    tide_weight = @tide_weight(@parties[at])
+    @tides.get_or_insert(@parties[at].group, 0) += (added * 1_000 + tide_weight - 1) / tide_weight
     for i in active {
       @parties[i].share_parts += @parts / total_weight * @parties[i].weight * added
     }

@@ -24,6 +24,10 @@ pub data AccountIndexes {
 
   // Those in line whose limit on the tide may be lower than that of whoever is first.
   tide_limits: store.Index<(Text, Service)>,
+
+  // Those with a job running and none eligible, and a total of their weights. It leaves out any of
+  // weight 1, since nobody is lighter.
+  holding: store.Index<Text>,
 }
 
 pub AccountIndexes is store.Indexes<AccountId, Account> {
@@ -35,7 +39,12 @@ pub AccountIndexes is store.Indexes<AccountId, Account> {
     }
 
     if account.totals.running > 0 { @running.add((id.0, account.position)) }
+    if is_weighted_holder(account) { @holding.add_amount(id.0, account.weight) }
   }
+}
+
+fn is_weighted_holder(account: Account) -> Bool {
+  account.weight > 1 and account.totals.running > 0 and not account.is_waiting()
 }
 
 fn has_own_tide_limit(account: Account) -> Bool {
@@ -53,7 +62,7 @@ fn room_needed(id: AccountId, account: Account) -> Int {
 
 fn entry_count(account: Account) -> Int {
   in_line = if not account.is_waiting() { 0 } else if has_own_tide_limit(account) { 2 } else { 1 }
-  in_line + min(account.totals.running, 1)
+  in_line + min(account.totals.running, 1) + if is_weighted_holder(account) { 1 } else { 0 }
 }
 
 // These were measured, in bytes. A row's numbers take more room as they grow from zero.
@@ -210,6 +219,26 @@ fn Roster.lowest_tide_limit(self, first: AccountId) -> Service {
   min(limit, @found_account(lowest else return limit).tide_limit())
 }
 
+// Returns the weight that the tide divides this account's time by, which is that of all in its
+// group who have work. But others that have no eligible job are left out if they outweigh the
+// latest newcomer. They can't take the turns that their weight would set aside, so newcomers would.
+fn Roster.tide_weight(self, id: AccountId) -> Size {
+  claim result <= @group_of(id.0).active_weight
+
+  group = @group(id.0)
+  holders = @accounts.count_by(it => it.holding, id.0)
+  held = @accounts.sum_by(it => it.holding, id.0)
+  if held <= holders * group.newcomer_weight { return group.active_weight }
+
+  own = if @accounts.get(id) is some(account) and is_weighted_holder(account) {
+    account.weight
+  } else {
+    0
+  }
+
+  group.active_weight - max(held - own, 0)
+}
+
 // Returns what an account is up against, if a change may take it to a limit or bring it back.
 fn Roster.rivalry(self, id: AccountId, account: Account, change: Change) -> Rivalry {
   claim if change.delivered is none and result.first is some(rival) {
@@ -318,7 +347,7 @@ fn Roster.save(edit self, id: AccountId, account: Account, booked: Group, change
   claim if booked.tide == booking.old_group.tide { @tide_follows(old self, id, change) }
 
   old_pace = @pacesetter(id.0).map(key => @found_account(key).position)
-  old_weight = @group(id.0).active_weight
+  old_weight = if change.used > 0 { @tide_weight(id) } else { 0 }
   was = @accounts.get(id)
   @room_needed += room_needed(id, account) - (was.map(each => room_needed(id, each)) else 0)
   @needs =

@@ -170,6 +170,7 @@ fn Roster.entries_held(self) -> Size {
   @accounts.all_by(it => it.line).count()
     + @accounts.all_by(it => it.running).count()
     + @accounts.all_by(it => it.tide_limits).count()
+    + @accounts.all_by(it => it.holding).count()
 }
 
 // The bytes that the users' index entries take, and those set aside for their jobs, if all names

@@ -150,6 +150,28 @@ test "a heavy account's long job doesn't let newcomers starve a steady one" {
   expect 20 <= turns(stream.run(100, in_line: 2, ms: 100), "steady") <= 60
 }
 
+// README.md gives these figures. Heavy has an eligible job each time that one of its own ends.
+test "a heavy account that keeps coming back from its limit does hold back a steady one" {
+  set_time_limit(120s)
+  (rounds_per_job, expected) = each((1, 1), (10, 27))
+  var stream = Stream { level: :customers }, order = List<Text>()
+  stream.set_weight("heavy", 1_000)
+  expect stream.bench.send("LIMIT heavy 1") == "OK"
+  stream.put("heavy", 200)
+  var held = stream.start_job()
+  stream.put("steady", 200, 100)
+  for round in 0..100 {
+    order.append(stream.run(1, in_line: 2, ms: 100))
+    if round % rounds_per_job == 0 {
+      stream.acknowledge(held)
+      stream.top_up(2, 100)
+      held = stream.start_job()
+    }
+  }
+
+  expect turns(order, "steady") == expected
+}
+
 // ## Any stream
 
 type Few = Int where 1 <= it <= 4
