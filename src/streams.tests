@@ -324,3 +324,28 @@ test "however long they've waited, a newcomer waits for at most a second and a j
     waited[i] += lengths[i]
   }
 }
+
+// ## Weights of any size
+
+// Has a newcomer put one job, and returns how many others go ahead of it.
+fn Stream.wait_of_newcomer(edit self, name: Str, ms: Size) -> Size {
+  @put(name, 1, ms)
+  var ahead = 0
+  while @run(1, in_line: 0) != [name] { ahead += 1 }
+  ahead
+}
+
+// slow/weights.stet runs 2,000 jobs first, on the built server.
+test "at equal weights of any size, a lone newcomer waits for about a job of each rival's" {
+  set_time_limit(120s)
+  var stream = Stream { level: each(Level.all) }
+  weight = each(1, 10, 100, 1_000)
+  stream.set_weight("small", weight)
+  for i in 0..20 {
+    stream.set_weight("rival{i}", weight)
+    stream.put("rival{i}", 20, 5)
+  }
+
+  _ = stream.run(300, in_line: 0)
+  expect stream.wait_of_newcomer("small", 5) <= 40
+}
