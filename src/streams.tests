@@ -349,3 +349,45 @@ test "at equal weights of any size, a lone newcomer waits for about a job of eac
   _ = stream.run(300, in_line: 0)
   expect stream.wait_of_newcomer("small", 5) <= 40
 }
+
+type Factor = Int where 100 <= it <= 250
+type Short = Int where 1 <= it <= 5
+data Rival { weight: Few, ms: Short }
+type Rivals = List<Rival> where 1 <= it.size <= 6
+data History { level: Level, rivals: Rivals, newcomer: Rival, newcomers: Few }
+
+// Returns how many jobs each newcomer waited for, with every weight multiplied by this.
+fn History.waits(self, factor: Int) -> List<Size> {
+  var stream = Stream { level: @level }
+  for i, rival in @rivals {
+    stream.set_weight("rival{i}", rival.weight * factor)
+    stream.put("rival{i}", 1, rival.ms)
+  }
+
+  List.filled_by(@newcomers, i => {
+    for _ in 0..100 / @newcomers { _ = stream.run_busy_job() }
+    stream.set_weight("small{i}", @newcomer.weight * factor)
+    stream.put("small{i}", 1, @newcomer.ms)
+    var ahead = 0
+    while stream.run_busy_job() != "small{i}" { ahead += 1 }
+    ahead
+  })
+}
+
+// Runs a job and returns whose it was. A rival's is replaced as it's delivered.
+fn Stream.run_busy_job(edit self) -> Text {
+  job = @start_job()
+  if job.name.starts_with("rival") { @put(job.name, 1, job.ms) }
+  @run_until_end(job)
+  @acknowledge(job)
+  job.name
+}
+
+test "multiplying every weight by the same number moves no newcomer by more than a job of each rival's" (
+  history: History,
+  factor: Factor,
+) {
+  set_time_limit(120s)
+  (plain, scaled) = (history.waits(1), history.waits(factor))
+  for i, wait in plain { expect (scaled[i] - wait).abs() <= history.rivals.size }
+}
