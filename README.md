@@ -118,7 +118,8 @@ Any other reply is `ERR` and one of these words:
   being kept. With none running, put the replacement first.
 - **Weights.** Set a weight before the account's first job, since a higher weight doesn't shrink a
   debt. One that ran a ten-second job at weight 1, beside a rival of weight 7, waits 70 seconds even
-  if it's then given 7 too.
+  if it's then given 7 too. Only the ratios matter, so multiplying all the rivals' weights by the same
+  number leaves the order about the same. But an account that hasn't been given one still has 1.
 - **Retries.** After a `FAIL`, or a lease that ran out, a job is delayed for a second. That doubles
   with each failure, up to an hour. So a job may run more than once.
 
@@ -219,8 +220,9 @@ kept places. An account is a customer or a user, and its position is its time us
    turns. It can get far less when its rivals' weights differ, as "How time is shared" shows. What's
    proved is how the tide and kept places move:
    - While anyone waits, the tide rises by the time that's recorded, divided by no more than the
-     weight of all who have work. It only stops short to stay within a second's work of every account
-     that's waiting or has a kept place.
+     weight of all who have work, and each rise is rounded by under a trillionth of a microsecond. It
+     only stops short to stay within a second's work of every account that's waiting or has a kept
+     place. That the size of the weights hardly changes the order is only tested.
    - A place is kept from the delivery of an account's last eligible job until it returns, goes idle
      or misses a delivery. Cancelling that job while another runs keeps the place too, with the two
      exceptions in NOTES.md. No place is kept at any other time.

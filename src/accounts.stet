@@ -30,6 +30,9 @@ const max_extra_wait: Ms = 1_000
 type FineTime = i128
 
 const fine_per_ms: FineTime = 1_000_000_000_000_000
+const fine_per_micro = 1_000_000_000_000
+
+type Fraction = Int where 0 <= it < fine_per_micro
 
 pub data Totals {
   ready: Size = 0,    // The number of jobs that are ready.
@@ -302,6 +305,8 @@ pub type Group {
   // No idle account joins below this either. It rises with all the time that's used, since a stream
   // of newcomers that each started at the floor would hold the floor still.
   pub readonly tide: Service = 0,
+  // What was left over from its rises, to carry into the next.
+  pub readonly tide_fraction: Fraction = 0,
   pub readonly newcomer_weight: Weight = 1_000,  // That of the last account to join from idleness.
   kept: KeptPlace? = none,
   floor_on_return: Service? = none,  // From a return to a kept place, until the next is kept.
@@ -377,7 +382,7 @@ pub fn Group.book(edit self, edit account: Account, change: Change, rivalry: Riv
   claim account.weight == old account.weight and account.place_follows(old account)
 
   // These spare the Roster's proofs from reading this function.
-  claim account.totals.is_after((old account).totals, change) and @tide == old @tide
+  claim account.totals.is_after((old account).totals, change) and @has_tide_of(old self)
   claim account.limits == (change.limits else old account.limits)
   claim {
     booking = Booking { old_group: old self, was: old account, change, group: self, account }
@@ -470,11 +475,19 @@ pub fn Group.keep_pace(
 // holds it back for a kept place and for the lowest limit of those in line. If there's nobody in
 // line, then nobody can be starved.
 pub fn Group.move_tide(edit self, used: Ms, weight: Size, line_limit: Service?) {
-  claim identical(self, Group { ..old self, tide: @tide })
-  spec free = (old self).free_tide(old @tide, used, weight, anyone_waits: line_limit is not none)
+  claim identical(self, Group { ..old self, tide: @tide, tide_fraction: @tide_fraction })
+  claim @carries_fraction(old self, used, weight)
+  spec free = (old self).free_tide(old self, used, weight, anyone_waits: line_limit is not none)
   claim @tide == min(free, min(line_limit else free, @kept_a_second_on() else free))
 
-  if used > 0 { @tide += (used * micros_per_ms).ceil_div(weight) }
+  // A short job among great weights is far less than a microsecond of service. The least part is
+  // rounded up, so that three thirds make a whole.
+  if used > 0 {
+    fine = @tide_fraction + (used * fine_per_ms + weight - 1) / weight
+    @tide += Int(fine / fine_per_micro)
+    @tide_fraction = Int(fine % fine_per_micro)
+  }
+
   level = @level_to_join()
   @tide = if line_limit is some(limit) { min(max(@tide, level), limit) } else { level }
   if @kept is some(kept) {

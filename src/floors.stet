@@ -91,13 +91,29 @@ pub spec fn Group.kept_a_second_on(self) -> Int? {
   max(kept.floor, kept.position) + 1_000_000 / kept.weight
 }
 
-// Where a tide should go next, unless someone holds it back. While anyone waits, it rises by the
-// time used for each unit of weight, rounded up. It's never left below where an account would join.
-pub spec fn Group.free_tide(self, tide: Int, used: Int, weight: Int, anyone_waits: Bool) -> Int {
+pub spec fn Group.has_tide_of(self, other: Group) -> Bool {
+  @tide == other.tide and @tide_fraction == other.tide_fraction
+}
+
+// The time used for each unit of weight, with what was left over from before, in trillionths of a
+// microsecond.
+spec fn Group.fine_rise(self, used: Int, weight: Int) -> Int {
+  @tide_fraction + if used > 0 and weight > 0 { (used * one_ms + weight - 1) / weight } else { 0 }
+}
+
+// Where the tide should go from where it was, unless someone holds it back. While anyone waits, it
+// rises by the whole microseconds of that. It's never left below where an account would join.
+pub spec fn Group.free_tide(self, was: Group, used: Int, weight: Int, anyone_waits: Bool) -> Int {
   opaque
   level = if @kept is some(kept) { min(@floor, max(kept.floor, kept.position)) } else { @floor }
-  rise = if used > 0 and weight > 0 { (used * 1_000).ceil_div(weight) } else { 0 }
-  if anyone_waits { max(tide + rise, level) } else { level }
+  rise = was.fine_rise(used, weight) / 1_000_000_000_000
+  if anyone_waits { max(was.tide + rise, level) } else { level }
+}
+
+// Whether the rest is kept for the next rise, so that rounding doesn't pile up.
+pub spec fn Group.carries_fraction(self, was: Group, used: Int, weight: Int) -> Bool {
+  opaque
+  @tide_fraction == was.fine_rise(used, weight) % 1_000_000_000_000
 }
 
 // ## One change

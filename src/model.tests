@@ -81,6 +81,7 @@ type Model {
   floors: Map<Text, Int> = Map(),
   floors_on_return: Map<Text, Int> = Map(),
   tides: Map<Text, Int> = Map(),
+  tide_parts: Map<Text, i128> = Map(),  // What's left over, in exact parts of a microsecond.
   newcomer_weights: Map<Text, Int> = Map(),
   joins: Int = 0,
 }
@@ -324,8 +325,10 @@ fn Model.record(edit self, index: Size, until: Int) -> Spell {
     })
 
     total_weight = active.sum(i => @parties[i].weight)
-    tide_weight = @tide_weight(@parties[at])
-    @tides.get_or_insert(@parties[at].group, 0) += (added * 1_000 + tide_weight - 1) / tide_weight
+    group = copy @parties[at].group
+    rise = (@tide_parts.get(group) else 0) + @parts / @tide_weight(@parties[at]) * added * 1_000
+    @tides.get_or_insert(group, 0) += Int(rise / @parts)
+    @tide_parts[group] = rise % @parts
     for i in active {
       @parties[i].share_parts += @parts / total_weight * @parties[i].weight * added
     }

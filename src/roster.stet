@@ -344,7 +344,7 @@ fn Roster.save(edit self, id: AccountId, account: Account, booked: Group, change
   claim if booking.shares_follow() { @shares_follow(old self, id, change) }
   claim if is_right { @line_follows(old self, id, change) }
   claim if is_right { @pace_follows(old self, id, change) }
-  claim if booked.tide == booking.old_group.tide { @tide_follows(old self, id, change) }
+  claim if booked.has_tide_of(booking.old_group) { @tide_follows(old self, id, change) }
 
   old_pace = @pacesetter(id.0).map(key => @found_account(key).position)
   old_weight = if change.used > 0 { @tide_weight(id) } else { 0 }

@@ -37,9 +37,12 @@ pub spec fn Roster.tide_follows(self, before: Roster, id: AccountId, change: Cha
   opaque
   (was, group) = (before.group_of(id.0), @group_of(id.0))
   tide = group.tide
-  free = group.free_tide(was.tide, change.used, before.tide_weight(id), @has_waiting(id.0))
+  weight = before.tide_weight(id)
+  free = group.free_tide(was, change.used, weight, @has_waiting(id.0))
   is_at_limit = group.kept_a_second_on() == tide or @line_stops_tide(id.0, tide)
-  @tide_is_held(id.0) and (tide == free or (tide < free and is_at_limit))
+  @tide_is_held(id.0)
+    and group.carries_fraction(was, change.used, weight)
+    and (tide == free or (tide < free and is_at_limit))
 }
 
 // **No long wait,** put without the tide. If an account is lifted above the floor as it joins, then
