@@ -53,7 +53,10 @@ SPEC.md is a brief that leaves these open. The owner has confirmed each answer.
   The share does. An account that keeps touching its limit can only get its exact share if it may
   make up for a missed turn, and a turn is as long as a rival's job, scaled by their weights. So if
   jobs take well over a second, or it far outweighs a rival, it can get less than rule 11 says: by a
-  third in the worst of some hundreds of simulated cases.
+  third in the worst of some hundreds of simulated cases. The next answer has a larger loss.
+- **Which gives way: a limited user's share, or picking the least served customer first?** The share
+  does. A turn that the customer gets while that user is at its limit goes to a colleague, and counts
+  against the customer. If the colleague's jobs are long, little is left, as README.md shows.
 - **Do a customer's users wait, or go idle, while the customer is at its own limit?** They wait: they
   keep their places among themselves, and go on dividing the customer's time as their `share`. That
   limit favors none of them.
@@ -82,16 +85,19 @@ Wherever these notes allow a second of unrecorded time for each running job, it'
    go over a second with none ready while others' jobs run. It may get less while newcomers keep
    coming, if jobs take over a second or its weight differs from that of others with eligible jobs. It
    also waits while others go ahead as rule 3 allows, and until it has paid off a debt at the weight
-   that it had then.
+   that it had then. An account with a limit comes under rule 11 instead.
 8. No one customer's users can use up the room that other customers need to get in, even if they all
    get a weight and a job later. The caches for jobs on disk can still take what's left.
 9. No delivery ever takes a customer or user past its limit, however many workers ask at once.
 10. Being limited or paused saves up no credit, for that account or for anyone who comes later. While
     none of its jobs is eligible, it counts as having none ready, with rule 3's allowance of a second
     for each running job. It may also keep some of what it was owed from waiting before that.
-11. Touching its limit doesn't cost an account its place. Among rivals that always have jobs ready,
+11. Touching its limit doesn't cost an account its place. Among customers that always have jobs ready,
     each gets about its weighted share, or about all that its limit allows if that's less, and the
-    others divide the rest by weight. The settled question about which gives way has the exception.
+    others divide the rest by weight. The same goes for a customer's users while no other customer
+    competes with it. Otherwise a user with a limit only gets those of its customer's turns that come
+    while it's below that limit, which may be far less than its share. The settled question about
+    which gives way has one more exception.
 12. Once CANCEL has replied `OK`, that job is never delivered, even after a crash.
 13. CANCEL finishes no job but the one that it names.
 14. Workers can finish every job that was accepted, without more memory.

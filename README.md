@@ -148,6 +148,12 @@ Each customer has its own six, so two imports can still take all eight.
 - **With long jobs or a high weight,** that can be too little to give it its full share. Say three
   workers serve acme at weight 9 and limit 2, beta at weight 2 and limit 1, and gamma. Acme's share is
   60 of 90 jobs. It gets 59 if jobs take 100 ms, 54 if they take a second, and 52 if they take ten.
+- **A user with a limit may get far less than her share, or than her limit allows,** while another
+  customer is busy. Customers are chosen first, so any turn that comes while she's at her limit goes
+  to a colleague, and the whole customer then waits until the others have caught up. Say four workers
+  run for 20 seconds after `LIMIT acme ann 1`. Her colleague bo's jobs take a second, and hers and
+  customer zeta's take 50 ms. Acme and zeta each get about 40 seconds, but ann gets about 3 of acme's.
+  Without the limit she gets about 20.
 
 ## Cancelling
 `CANCEL` finishes one job, whether it's ready, delayed or running. The job stops counting at once in
@@ -242,7 +248,8 @@ kept places. An account is a customer or a user, and its position is its time us
     job, beyond what it was already owed, is only tested.
 11. **No lost place.** When the end of an attempt brings an account back from a limit, it isn't lifted
     to the tide or past a kept place. The share that it then gets is only tested, with up to eight
-    workers and four accounts.
+    workers and four accounts at one level. A limited user whose customer has rivals can get far less,
+    as "Limits" shows.
 12. **Cancelled for good.** Any job that isn't finished can be cancelled, and a `CANCEL` only gets
     `OK` once its job is cancelled. The job then never changes until it's forgotten. That only a ready
     job is delivered is checked on every call, but a delivery made before the `CANCEL` may reach its

@@ -205,6 +205,22 @@ test "if a rival's turn outlasts the allowance, one that keeps touching its limi
   expect pool.turns(pool.deliver(90), "acme") == expected
 }
 
+// README.md gives these figures. Any turn that acme gets while ann's job is running goes to bo, and
+// she then has to wait until zeta has caught up with his long job.
+test "a limited user gets far less than her share if a colleague's long jobs use up the customer's" {
+  set_time_limit(120s)
+  (limit, ann_seconds) = each(("1", 3), ("default", 20))
+  var pool = Pool { level: :customers, workers: 4 }
+  expect pool.bench.send("LIMIT acme ann {limit}") == "OK"
+  for (owner, ms) in [("acme ann", 50), ("acme bo", 1_000), ("zeta zed", 50)] {
+    pool.bench.put_jobs(owner, 5, ms)
+  }
+
+  while pool.bench.now < Moment.epoch() + 20s { _ = pool.deliver(1) }
+  expect pool.figures("used").all(used => (used - 40_000).abs() <= 2_000)
+  expect (pool.bench.figures("USERS acme", "used")[0] - ann_seconds * 1_000).abs() <= 1_000
+}
+
 // ## Any limits
 
 type Workers = Int where 1 <= it <= 6
