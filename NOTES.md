@@ -1,14 +1,6 @@
 # Notes
 
 ## Open questions about the spec
-- **Does a customer pay for a job that it cancels while a worker has it?** It pays for the time up to
-  the CANCEL, as rule 4 requires, and none after. The worker only finds out at its next request, so
-  until then it works unrecorded, and outside any limit. A customer that kept cancelling its running
-  jobs could hold more workers than its share or its limit. The alternative is to charge it, and count
-  the job against its limit, until the worker is told or the lease runs out.
-- **Does rule 7 cover two workflows that replace their queued jobs at the same time?** Not fully. One
-  that sends CANCEL and then PUT while it has a job running keeps its place, but a group keeps only
-  one place. If that's another's, it may lose what it was owed. Sending the PUT first always keeps it.
 - **Which gives way when a heavy account keeps coming back from its limit: a steady account's turns,
   or a newcomer's longest wait?** The turns do. Heavy has an eligible job each time one of its own
   ends, and a newcomer waits for at most a second more of its work. If its jobs are as short as the
@@ -60,6 +52,15 @@ SPEC.md is a brief that leaves these open. The owner has confirmed each answer.
 - **Do a customer's users wait, or go idle, while the customer is at its own limit?** They wait: they
   keep their places among themselves, and go on dividing the customer's time as their `share`. That
   limit favors none of them.
+- **Does a customer pay for a job that it cancels while a worker has it?** Only up to the CANCEL, when
+  the job also stops counting against limits, though its worker may go on. So cancelling running jobs
+  can take more workers than a share or a limit allows.
+- **Does rule 7 cover two workflows that send CANCEL and then PUT?** No, they may lose turns, since a
+  group keeps only one place. Sending the PUT first always keeps it.
+- **May a job reach its worker after its CANCEL got `OK`?** Yes, if it was delivered before the CANCEL.
+  That attempt is then cancelled.
+- **Which lease does a TOUCH renew by, after a restart with a shorter `--lease`?** The shorter one,
+  though the worker was told the longer.
 
 ## Rules that must always hold
 Wherever these notes allow a second of unrecorded time for each running job, it's longer with over
@@ -123,8 +124,6 @@ Wherever these notes allow a second of unrecorded time for each running job, it'
 - A cancelled attempt ends like any other, so its time corrects the estimates. If the lease ran out
   before the CANCEL, the attempt is `expired`, and the job is still cancelled. Cancelling a delayed
   job leaves its attempts as they were.
-- A TAKE that comes just before a CANCEL still gets the job, and the two replies may arrive in either
-  order. That attempt is then cancelled.
 - Cancelling an account's last ready job leaves it idle, unless it has one running. Then its place is
   kept, as if that job had just been delivered, unless another's place is being kept, or was when it
   joined and it hasn't been served since. It then joins afresh with its next job.

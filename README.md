@@ -62,6 +62,9 @@ limit, so shares don't depend on `TOUCH`. NOTES.md has two exceptions, at the en
 a newcomer's second for each running job. A request that finds the recording further behind waits
 for it, which after a quiet spell takes one to four seconds at 50,000. The next ones don't wait again.
 
+**Let running jobs finish before you restart with a shorter `--lease`.** A `TOUCH` then renews by the
+shorter one, and nothing tells the worker.
+
 Any other reply is `ERR` and one of these words:
 
 | Word | Meaning |
@@ -161,6 +164,13 @@ the reports, against `--backlog-mb` and against any limit, and `JOB` finds it un
 passed. A running job is charged for its time so far, and the rest of its estimate is refunded.
 **Its worker isn't interrupted,** and only finds out when its next `TOUCH`, `ACK`, `FAIL` or `DROP`
 gets `ERR ended`, so the work may still get done.
+- **Pause an import before you cancel it,** with `LIMIT big 0`. A cancelled job stops being charged, and
+  stops counting against limits, while its worker may still be busy. So cancelling running jobs can
+  take more workers than a share or a limit allows.
+- **To replace a queued job, send the `PUT` first.** Two workflows that each send `CANCEL` and then
+  `PUT` may lose turns.
+- **A job may reach its worker after the `OK`,** if it was delivered before the `CANCEL`. That can be
+  seconds later if the worker sent other requests along with its `TAKE`.
 
 ## When memory runs short
 The server keeps enough of the limit that `STET_MEMORY` sets for workers to finish every job that it
