@@ -57,10 +57,12 @@ jobs, and the line ends with `limit` if the account has one.
 Running jobs are recorded to within a second before anyone comes, goes idle or gets a weight or a
 limit, so shares don't depend on `TOUCH`. NOTES.md has two exceptions, at the end of a lease.
 
-**With over 10,000 jobs running,** that second grows by another for every 5,000 more: to 9 seconds at
-50,000, and 199 at a million. So does each allowance below that's for time not yet recorded, such as
+**With over 10,000 jobs running,** that second grows by another for every 2,000 more: to 21 seconds at
+50,000, and 496 at a million. So does each allowance below that's for time not yet recorded, such as
 a newcomer's second for each running job. A request that finds the recording further behind waits
 for it, which after a quiet spell takes one to four seconds at 50,000. The next ones don't wait again.
+Requests are slowest with about 10,000 running, since those are recorded every second. If each has a
+user of its own, such requests take two to four times as long, and far longer while memory is short.
 
 **Let running jobs finish before you restart with a shorter `--lease`.** A `TOUCH` then renews by the
 shorter one, and nothing tells the worker.

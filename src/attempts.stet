@@ -18,7 +18,7 @@ pub fn allowed_lag(running: Size) -> Duration {
   // won't fit on the disk.
   claim running > 1_000_000_000 or 100 * running <= result.micros()
 
-  max_unrecorded + 200us * max(running - 10_000, 0)
+  max_unrecorded + 500us * max(running - 10_000, 0)
 }
 
 pub type Outcome =

@@ -62,10 +62,10 @@ fn requests_are_quick(edit client: Connection) -> Bool {
     and Run.all.all(run => is_done_within(edit client, 5s, run.requests()))
 }
 
-// README.md allows nine seconds for each of this many jobs.
+// README.md allows 21 seconds for each of this many jobs.
 fn check_time_is_still_recorded(edit client: Connection, import_started: MonotonicTime) {
-  _ = tasks.sleep(12s - (Clock.monotonic() - import_started))
-  least = Clock.monotonic() - import_started - 9s
+  _ = tasks.sleep(24s - (Clock.monotonic() - import_started))
+  least = Clock.monotonic() - import_started - 21s
   check(ask(edit client, "PUT late ann x").starts_with("OK "), "a newcomer's job is accepted")
   reply = ask(edit client, "ATTEMPT 50000 1")
   recorded = reply.strip_prefix("OK running 1000 ")?.to_int() else panic("got {reply}")
