@@ -110,11 +110,11 @@ Wherever these notes allow a second of unrecorded time for each running job, it'
   time is also recorded before a customer or user joins the line, goes idle, cancels its last ready
   job or gets a weight or a limit, if any of them is behind by its whole allowance. That renews no
   lease, and the request or the retry waits.
-- With over 200 jobs running, or 25 once half of the memory is in use, that wait counts toward the
-  attempt that's ending. A worker's is cut short in the last second of a lease, and it's skipped for
-  a lease that the timer didn't end on time, as in an outage. The account that goes idle then gets no
-  share of what's still unrecorded, and one that comes back from its limit is owed that time until it
-  next loses its place.
+- With over 200 jobs running, that wait counts toward the attempt that's ending. It does with over one
+  if under half of the memory is free, or under 128 MB. A worker's is cut short in the last second of
+  a lease, and it's skipped for a lease that the timer didn't end on time, as in an outage. The account
+  that goes idle then gets no share of what's still unrecorded, and one that comes back from its limit
+  is owed that time until it next loses its place.
 - A lease doesn't belong to a connection. A worker can report on another connection, or after a
   restart, and a worker that disconnects keeps its job until the lease runs out.
 - An attempt whose lease runs out is charged up to its deadline, even if the server was down. An ACK

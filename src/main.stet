@@ -4,6 +4,7 @@
 // describes its protocol.
 import cli
 import net
+import semaphore
 import system
 import tasks
 import server/listener
@@ -13,7 +14,7 @@ import ./dispatch { WaitingWorkers, Workers }
 import ./policy { History, Lease, MaxRunning, Policy, Quota }
 import ./startup
 import ./state { database }
-import ./talk
+import ./talk { Batches }
 import ./timer
 
 // There's no way to save a change without waking the workers.
@@ -58,7 +59,9 @@ fn main() {
   system.private_file_modes()  // so that this machine's other users can't read the payloads
   options = cli.read<Options>("fairq")
   data: Path = options.data?.path() else "data"
-  with saved_state.Store = saved_state_disk.open_in(database, data), Workers = WaitingWorkers() {
+  with saved_state.Store = saved_state_disk.open_in(database, data),
+      Workers = WaitingWorkers(),
+      Batches = semaphore.Semaphore.new(1) {
     database.upkeep().run(() => serve(options.listen, options.to_policy()))
   }
 }

@@ -31,16 +31,20 @@ pub fn read_gauge() -> Gauge? {
 }
 
 pub const full_batch = 200
-const small_batch = 25
+const bytes_per_job = 16 << 10  // The most that a change takes for each, until it's saved.
 
-// How many jobs one change may handle now. A full batch can take megabytes while it's being saved,
-// and near the limit the runtime would stop it every time.
+// How many jobs one change may handle now. The runtime stops a task that takes over an eighth of
+// what's left below seven eighths of the limit, and would stop the same batch every time.
 pub fn batch_size() -> Size {
-  if read_gauge() is some(gauge) and gauge.in_use > gauge.limit / 2 {
-    small_batch
-  } else {
-    full_batch
-  }
+  limit = runtime.read(:memory_limit) else return full_batch
+  total = runtime.read(:memory) else return full_batch
+  ((limit / 8 * 7 - total) / 8 / bytes_per_job).clamp(1, full_batch)
+}
+
+// Whether there may not be room for many requests to handle a batch each.
+pub fn is_short() -> Bool {
+  gauge = read_gauge() else return false
+  gauge.limit - gauge.in_use < max(gauge.limit / 2, 128 << 20)
 }
 
 // Whether workers could finish every job that has been accepted. A request stops sooner the more

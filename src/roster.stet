@@ -83,7 +83,8 @@ fn needs_of(id: AccountId, account: Account) -> Needs {
   }
 
   // Any job may yet be ready or running, by a retry or the end of a pause.
-  most_entries = if jobs > 1 { 3 } else if account.weight > 1 { 2 } else { 1 }
+  own_entries = if jobs > 1 { 3 } else if account.weight > 1 { 2 } else { 1 }
+  most_entries = own_entries + if is_customer { 1 } else { 0 }  // That's the total in `holding`.
   Needs {
     most: most_for_rows + most_entries * entry_bytes(id),
     backlog: new_rows * first_job_growth + (most_entries - entry_count(account)) * entry_bytes(id),

@@ -1,6 +1,8 @@
 // Handles one connection. A command gets its reply only once its change is safely on disk.
 import error
 import net
+import semaphore
+import tasks
 import server/config
 import server/listener
 import server/store
@@ -11,6 +13,9 @@ import ./policy { Policy }
 import ./protocol
 import ./rejection { Rejection }
 import ./state { database, State }
+
+// While memory is short, only one request at a time records a batch of running time.
+pub shared port Batches = semaphore.Semaphore
 
 pub const options: listener.Options = listener.Options {
   idle_timeout: 5m,
@@ -82,14 +87,34 @@ pub fn run_command(
   arrived: Moment,
   policy: Policy,
 ) -> Text {
+  // Most commands have nothing to record first, so the first try doesn't wait for a turn.
+  first_batch = if memory.is_short() { 1 } else { memory.full_batch }
+  var reply = try_command(command, is_essential, arrived, policy, first_batch)
   loop {
-    batch = memory.batch_size()
-    reply = dispatch.change(
-      is_essential,
-      (state, now) => commands.run(edit state, command, arrived, now, policy, batch),
-    )
-    return reply else continue
+    if reply is some(text) { return text }
+    reply = in_turn(() => try_command(command, is_essential, arrived, policy, memory.batch_size()))
   }
+}
+
+fn in_turn(record: fn() -> Text? fails error.Error | Rejection) -> Text? {
+  if not memory.is_short() { return record() }
+  semaphore.with_permit(Batches, () => record()) catch tasks.CancelReason(_) {
+    fail Rejection.unavailable
+  }
+}
+
+// Returns none if it recorded a batch of running time instead.
+fn try_command(
+  command: protocol.Command,
+  is_essential: Bool,
+  arrived: Moment,
+  policy: Policy,
+  batch: Size,
+) -> Text? {
+  dispatch.change(
+    is_essential,
+    (state, now) => commands.run(edit state, command, arrived, now, policy, batch),
+  )
 }
 
 // Accounts stay in memory for good. If they grew until the store refused them, the tables on disk

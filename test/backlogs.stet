@@ -122,6 +122,7 @@ pub fn Crowd.check_backlog_can_grow(self, port: net.Port, growth: Growth) {
   server = start_server(port, "{growth.name}-{@per_customer}-{@name_size}", "48M")
   first_weight = if growth is :later_weights | :all_held { "1" } else { "2" }
   users = send_for(port, @owners(), "WEIGHT", first_weight).accepted
+  check(users.size < @users, "the crowd fills the memory")
   if growth is :pause_lifted { insist(port, users, "LIMIT", "0") }
 
   owners = match growth {
@@ -146,6 +147,6 @@ pub fn Crowd.check_backlog_can_grow(self, port: net.Port, growth: Growth) {
     :just_running | :long_payloads | :one_import => {}
   }
 
-  check_backlog_drains(port, jobs, puts.refused)
+  check_backlog_drains(port, jobs, puts.refused + users)
   stop_server(server)
 }
