@@ -86,7 +86,7 @@ Wherever these notes allow a second of unrecorded time for each running job, it'
    go over a second with none ready while others' jobs run. It may get less while newcomers keep
    coming, if jobs take over a second or its weight differs from that of others with eligible jobs. It
    also waits while others go ahead as rule 3 allows, and until it has paid off a debt at the weight
-   that it had then. An account with a limit comes under rule 11 instead.
+   that it had then. The share of an account with a limit comes under rule 11.
 8. No one customer's users can use up the room that other customers need to get in, even if they all
    get a weight and a job later. The caches for jobs on disk can still take what's left.
 9. No delivery ever takes a customer or user past its limit, however many workers ask at once.

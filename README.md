@@ -189,10 +189,10 @@ Customers and users stay in memory for good, so new ones are refused first.
 
 **A known user's `PUT` or `WEIGHT` may be refused too, until the backlog has drained.** That's when
 finishing the backlog could take the memory in use past three quarters of the limit. At 64 MB, with
-100,000 users whose names and customers' names have 128 characters, there's room for about 15,000 of
-them to have a job queued. Customers with thousands of jobs of their own are refused first, and jobs
-that are paused count too. While the accounts and their places in line can't take over a fifth of
-the limit, no backlog is too long.
+100,000 users whose names and customers' names have 128 characters, there's room for 11,000 to 16,000
+of them to have a job queued. Customers with thousands of jobs of their own are refused first, and
+jobs that are paused count too. While the accounts and their places in line can't take over a fifth
+of the limit, no backlog is too long.
 
 If you see any of these refusals, raise `STET_MEMORY`. You have to if accounts and the caches for
 finished jobs fill three quarters of it by themselves. You may also have to for a backlog that an
@@ -280,10 +280,11 @@ These gaps are shared by several rules:
 - **Saving.** That a reply waits for the disk, and that a change survives a crash, are only tested.
   The proofs take the libraries' word for how tables and waits behave. They don't rule out a panic,
   after which its change isn't saved.
-- **Running time.** The rules on fairness are proved for recorded time. So is that the allowance is a
-  second with up to 10,000 jobs running, and never calls for over 10,000 records a second. That the
-  recording is within it when an account comes, goes idle or gets a weight or a limit is only tested.
-  So are the number of turns that anyone then gets, and the speed with 50,000 running.
+- **Running time.** The rules on fairness are proved for recorded time. It's also proved that the
+  allowance is a second with up to 10,000 jobs running, and calls for at most 10,000 records a second
+  with up to a billion. That the recording is within it when an account comes, goes idle or gets a
+  weight or a limit is only tested. So are how far it grows, the number of turns that anyone then
+  gets, and the speed with 50,000 running.
 - **Older data.** The proofs start from an empty queue, and show that every change keeps the rules.
   They don't cover data that an earlier version saved.
 
