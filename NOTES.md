@@ -1,13 +1,5 @@
 # Notes
 
-## Open questions about the spec
-- **Which gives way when a heavy account keeps coming back from its limit: a steady account's turns,
-  or a newcomer's longest wait?** The turns do. Heavy has an eligible job each time one of its own
-  ends, and a newcomer waits for at most a second more of its work. If its jobs are as short as the
-  newcomers', that leaves steady about one turn in 100, as README.md shows. The alternative is to
-  leave such an account out of that bound. A newcomer could then wait minutes for it whenever the
-  other workers were all busy.
-
 ## Settled questions
 SPEC.md is a brief that leaves these open. The owner has confirmed each answer.
 
@@ -86,7 +78,9 @@ Wherever these notes allow a second of unrecorded time for each running job, it'
    go over a second with none ready while others' jobs run. It may get less while newcomers keep
    coming, if jobs take over a second or its weight differs from that of others with eligible jobs. It
    also waits while others go ahead as rule 3 allows, and until it has paid off a debt at the weight
-   that it had then. The share of an account with a limit comes under rule 11.
+   that it had then. A newcomer's longest wait comes before its turns, so a heavy account that keeps
+   coming back from its limit with short jobs can leave it about one turn in 100. The share of an
+   account with a limit comes under rule 11.
 8. No one customer's users can use up the room that other customers need to get in, even if they all
    get a weight and a job later. The caches for jobs on disk can still take what's left.
 9. No delivery ever takes a customer or user past its limit, however many workers ask at once.
