@@ -78,6 +78,20 @@ test "a report lists one group by name, 500 at a time" {
   expect bench.send("USERS nobody") == "ERR missing"
 }
 
+test "the next page of customers starts after any name, whether or not it's a customer's" {
+  var bench = Bench.new()
+  for number in 100..=600 { expect bench.send("WEIGHT c{number} 1") == "OK" }
+  first_words = bench.send("REPORT").lines().map(line => copy line.cut(' ').0)
+  expect first_words[1..] == List.filled_by(500, i => "c{100 + i}")
+  expect bench.send("REPORT").starts_with("OK 500\n")
+  for after in ["c599", "c5999"] {
+    expect bench.send("REPORT {after}").starts_with("OK 1\nc600 ")
+  }
+
+  expect bench.send("REPORT c600") == "OK 0" and bench.send("USERS c600") == "OK 0"
+  expect bench.send("USERS c601") == "ERR missing"
+}
+
 test "a failed attempt is charged, and its job is tried again after a delay that doubles" {
   var bench = bench_after(["PUT acme ann a"])
   for (attempt, delay) in [(1, 1s), (2, 2s), (3, 4s)] {
@@ -185,6 +199,14 @@ test "a customer can't add users past its quota" {
   expect bench.send(each("PUT acme cy x", "WEIGHT acme cy 2")) == "ERR quota"
   expect bench.send("PUT acme bo x") == "OK 2"
   expect bench.send("PUT zeta cy x") == "OK 3"
+}
+
+test "a PUT that's over a quota records no running time" {
+  var bench = bench_after(["PUT acme ann x", "TAKE"])
+  bench.policy.max_users = 1
+  bench.wait(5s)
+  expect bench.send("PUT acme bo x") == "ERR quota"
+  expect bench.send("ATTEMPT 1 1") == "OK running 1000 0"
 }
 
 test "a finished job is forgotten after a week, but not its time, and an unfinished one never is" {

@@ -12,6 +12,8 @@ fn with_server(scenario: fn()) {
   scenarios.run(main, settings: ["--listen", "127.0.0.1:8090"], scenario)
 }
 
+fn start_with(options: [Text]) { start(["--listen", "127.0.0.1:8090"] + options) }
+
 // Sends a request on the named connection, which stays open. Returns the reply, which is empty if
 // none came within a second. Reading a reply takes 100 ms.
 fn send(connection: Str, request: Str) -> Text {
@@ -96,6 +98,67 @@ test "--history sets how long a finished job is kept" {
     expect send("client", "JOB 1") == "OK acme ann done 1"
     wait(12s)
     expect send("client", "JOB 1") == "ERR missing"
+  })
+}
+
+test "quotas are for each customer, and may differ at each start" {
+  with_server(() => {
+    start_with(["--max-users", "2", "--backlog-mb", "1"])
+    for job in 1..=16 {
+      expect send("before", "PUT acme ann {"x".repeat(65_280)}") == "OK {job}"
+    }
+
+    expect send("before", "PUT acme ann x") == "ERR quota"
+    expect send("before", "PUT beta ann x\nPUT beta bo x\nPUT beta cy x")
+      == "OK 17\nOK 18\nERR quota"
+    start_with(["--max-users", "1"])
+    expect send("after", "PUT beta bo x\nPUT acme ann x\nPUT acme bo x")
+      == "OK 19\nOK 20\nERR quota"
+  })
+}
+
+test "after a restart with a shorter --lease, only a TOUCH shortens a running job's" {
+  with_server(() => {
+    start_with(["--lease", "1h"])
+    _ = send("before", "PUT acme ann a\nPUT acme ann b\nTAKE\nTAKE")
+    start_with(["--lease", "2s"])
+    touched = number_in(send("after", "TOUCH 1 1"), 1)
+    wait(4s)
+    expect send("after", "ACK 1 1\nATTEMPT 1 1") == "ERR ended\nOK expired 1000 {touched + 2_000}"
+    expect number_in(send("after", "ACK 2 1"), 1) >= 4_000
+  })
+}
+
+test "a line may end with a carriage return, and its payload is kept byte for byte" {
+  payload = " a\tb  é😀 "
+  with_server(() => {
+    expect write_bytes("client", "PUT acme ann {payload}\r\n", 1s).bytes() == "OK 1\n"
+    expect write_bytes("client", "TAKE\r\n", 1s).bytes() == "RUN 1 1 acme ann 30000 {payload}\n"
+  })
+}
+
+test "a command with the wrong arguments leaves the connection open" {
+  with_server(() => {
+    for request in ["TAKE -1", "TAKE 1s", "TOUCH x 1", "REPORT é"] {
+      expect send("client", request) == "ERR bad"
+    }
+
+    for request in ["TAKE 1 2", "TOUCH 1", "ATTEMPT 1", "REPORT a b", "USERS"] {
+      expect send("client", request) == "ERR args"
+    }
+
+    expect send("client", "TAKE 0") == "NONE"
+  })
+}
+
+test "a connection is closed once it has been silent for a lease and five minutes" {
+  scenarios.run(main, settings: ["--listen", "127.0.0.1:8090", "--lease", "10s"], () => {
+    for worker in ["first", "second"] { expect send(worker, "TAKE") == "NONE" }
+    wait(305s)
+    expect send("first", "TAKE") == "NONE"
+    wait(10s)
+    silent = write_bytes("second", "", 1ms)
+    expect silent.is_closed() and silent.bytes().is_empty()
   })
 }
 
@@ -336,8 +399,6 @@ test "when the disk is nearly full, a pause can still be lifted, but no account 
     expect send("worker", "TAKE") == "RUN 1 1 acme ann 30000 x"
   })
 }
-
-fn start_with(options: [Text]) { start(["--listen", "127.0.0.1:8090"] + options) }
 
 test "--max-running keeps workers free, and may differ at each start" {
   with_server(() => {

@@ -30,9 +30,9 @@ pub fn try_to_start(
   server
 }
 
-pub fn with_client<T: Owned>(
+pub fn with_client<T: Owned, E>(
   port: net.Port,
-  talk: concurrent fn(edit Connection) -> T fails listener.EndReason,
+  talk: concurrent fn(edit Connection) -> T fails E,
 ) -> T {
   socket = net.connect("127.0.0.1", port)
   var connection = listener.wrap_outgoing(socket.id(), 60s)
