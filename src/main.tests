@@ -246,17 +246,18 @@ fn got_job_by(worker: Str, time: Moment) -> Bool {
   number_in(send("after", "TOUCH {job} {attempt}"), 1) >= since.ms()
 }
 
+// A fault seldom leaves a worker waiting, so the last case has one to spare.
 test "whatever fails as a job is put, no worker goes on waiting while it's ready" {
-  count = each(1, 2)
+  (jobs, workers) = each((1, 1), (2, 2), (1, 2))
   with_server(() => {
     expect send("first", "WEIGHT acme 1") == "OK"
-    for i in 0..count { begin("w{i}", "TAKE 60000") }
-    _ = simulate(() => tasks.map_index(count, i => send("p{i}", "PUT acme ann a")))
+    for i in 0..workers { begin("w{i}", "TAKE 60000") }
+    _ = simulate(() => tasks.map_index(jobs, i => send("p{i}", "PUT acme ann a")))
 
     // A fault may have ended a wait. If it hasn't, that worker's next request gets no reply.
-    replies = List.filled_by(count, i => write_bytes("w{i}", "REPORT\n", 10ms))
+    replies = List.filled_by(workers, i => write_bytes("w{i}", "REPORT\n", 10ms))
     silent = List
-      .filled_by(count, i => i)
+      .filled_by(workers, i => i)
       .filter(i => replies[i].bytes().is_empty() and not replies[i].is_closed())
     if silent.is_empty() { return }
 
