@@ -1,5 +1,5 @@
-// How a group's floor and its kept place relate to its accounts, in words for claims. None of this
-// runs.
+// What an account's limits allow, and how a group's floor, tide and kept place relate to its
+// accounts, in words for claims. None of this runs.
 part of accounts
 
 // Whether an account could have this many jobs running.

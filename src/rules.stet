@@ -26,10 +26,10 @@ pub State is saved_state.Stored {
       and charges_match(before, after, before.users, after.users, user_id)
     tx.guard_rule("the time charged equals the time recorded for attempts", charges_add_up)
 
-    lines_are_right = ready_counts_match(
+    ready_counts_add_up = ready_counts_match(
       before, after, before.customers, after.customers, customer_id,
     ) and ready_counts_match(before, after, before.users, after.users, user_id)
-    tx.guard_rule("whoever has a job ready is in line", lines_are_right)
+    tx.guard_rule("each account's count of ready jobs matches its jobs", ready_counts_add_up)
 
     // This proves the last two rules, in words that a claim can use about tables on disk.
     if not tx.skips_proof {
@@ -43,8 +43,8 @@ pub State is saved_state.Stored {
     }
 
     ready_added = after.jobs.total_change(before.jobs, job => ready_count(job))
-    workers_know = ready_added == after.ready_jobs - before.ready_jobs
-    keeps_count = tx.keeps_rule("waiting workers are told of every job that's ready", workers_know)
+    total_matches = ready_added == after.ready_jobs - before.ready_jobs
+    keeps_count = tx.keeps_rule("the queue's count of ready jobs matches its jobs", total_matches)
     proved require keeps_count
   }
 }
@@ -76,7 +76,7 @@ inline fn charges_match(
   used_matches and reserved_matches
 }
 
-// Whether a roster's counts of ready jobs, which decide who is in line, have followed the jobs.
+// Whether a roster's counts of ready jobs have followed the jobs.
 inline fn ready_counts_match(
   before: State,
   after: State,

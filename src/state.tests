@@ -40,13 +40,13 @@ test "an attempt that has ended can't be started again, even at the same charge"
   expect not is_allowed(state => state.attempts.put((JobId(1), 1), again))
 }
 
-test "a job can't be ready without its owner being in line" {
+test "a job can't be ready without being in its owner's count" {
   now = Moment.epoch()
   expect is_allowed(state => { _ = state.put(ann, "x", now, now, Policy {}) })
   expect not is_allowed(state => state.jobs.put(JobId(3), Job(ann, "x")))
 }
 
-test "the count that wakes workers can't drift from the jobs" {
+test "the queue's count of ready jobs can't drift from the jobs" {
   expect not is_allowed(state => { state.ready_jobs += 1 })
 }
 
@@ -59,7 +59,7 @@ test "only a finished job can be removed, and its attempts can't go without it" 
   })
 }
 
-test "a finished job can't be made ready again, even with its owner in line" {
+test "a finished job can't be made ready again, even if its owner counts it" {
   expect not is_allowed(state => {
     state.jobs.put(JobId(1), Job(ann, "x"))
     state.book(ann, Change { ready: 1 })
