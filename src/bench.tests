@@ -1,5 +1,6 @@
 // A queue for tests to send requests to, with a clock that they move and no server or disk.
 import server/saved_state
+import ./batches
 import ./commands
 import ./policy { Policy }
 import ./protocol
@@ -37,13 +38,13 @@ pub fn Bench.wait(edit self, time: Duration) {
   @now += time
   while @state.next_due() is some(due) and due <= @now {
     var draft = copy @state
-    draft.catch_up(@now)
+    draft.catch_up(@now, batches.full_size)
     @commit(draft)
   }
 
-  while not @state.finished_by(@now - @policy.history).is_empty() {
+  while not @state.finished_by(@now - @policy.history, batch: 1).is_empty() {
     var draft = copy @state
-    draft.forget_finished(@now - @policy.history)
+    draft.forget_finished(@now - @policy.history, batches.full_size)
     @commit(draft)
   }
 }
@@ -79,7 +80,7 @@ fn Bench.respond(edit self, request: protocol.Request) -> Text? {
   var draft = copy @state
   reply: Text? = match request {
     :query(query) => return commands.answer(@state, query, @policy)
-    :command(command) => commands.run(edit draft, command, @now, @now, @policy)
+    :command(command) => commands.run(edit draft, command, @now, @now, @policy, batches.full_size)
     :take_job(_) => commands.take_job(edit draft, @now, @policy) else "NONE"
   }
 

@@ -1,7 +1,6 @@
 // Carries out each request on the State, and words its reply. Nothing here waits for a client or
 // reads the clock.
 import ./jobs { JobId }
-import ./memory
 import ./policy { Policy }
 import ./protocol { Command, Query }
 import ./rejection { Rejection }
@@ -17,7 +16,7 @@ pub fn run(
   arrived: Moment,
   now: Moment,
   policy: Policy,
-  batch: Size = memory.full_batch,
+  batch: Size,
 ) -> Text? {
   claim if succeeds {
     state.keeps_books(old state) and state.keeps_history(old state)

@@ -30,23 +30,6 @@ pub fn read_gauge() -> Gauge? {
   Gauge { limit: try runtime.read(:memory_limit), in_use: try runtime.read(:memory_long_lived) }
 }
 
-pub const full_batch = 200
-const bytes_per_job = 16 << 10  // The most that a change takes for each, until it's saved.
-
-// How many jobs one change may handle now. The runtime stops a task that takes over an eighth of
-// what's left below seven eighths of the limit, and would stop the same batch every time.
-pub fn batch_size() -> Size {
-  limit = runtime.read(:memory_limit) else return full_batch
-  total = runtime.read(:memory) else return full_batch
-  ((limit / 8 * 7 - total) / 8 / bytes_per_job).clamp(1, full_batch)
-}
-
-// Whether there may not be room for many requests to handle a batch each.
-pub fn is_short() -> Bool {
-  gauge = read_gauge() else return false
-  gauge.limit - gauge.in_use < max(gauge.limit / 2, 128 << 20)
-}
-
 // Whether workers could finish every job that has been accepted. A request stops sooner the more
 // unfinished jobs its own customer has, or if it opens an account, so as to leave room for others.
 pub fn Gauge.has_room_for(self, needs: Needs, own_jobs: Size, opens_account: Bool) -> Bool {

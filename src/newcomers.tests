@@ -79,8 +79,14 @@ test "a newcomer gets no share of a job that was delivered after the clock was s
 test "a PUT isn't held up if the clock is set back after it arrives" {
   var bench = bench_after(["PUT acme ann a", "TAKE"])
   zeta = Owner { customer: "zeta", user: "ann" }
-  expect bench.state.put(zeta, "x", arrived: bench.now + 1h, now: bench.now, policy: bench.policy)
-    is not none
+  expect bench.state.put(
+    zeta,
+    "x",
+    arrived: bench.now + 1h,
+    now: bench.now,
+    policy: bench.policy,
+    batch: 1,
+  ) is not none
 }
 
 // ## Any history

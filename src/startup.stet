@@ -1,5 +1,6 @@
 // Brings the saved data into line with the command line, before anyone can connect.
 import tasks
+import ./batches
 import ./memory { Needs }
 import ./policy { Policy }
 import ./state { database }
@@ -12,7 +13,7 @@ pub fn apply_max_running(policy: Policy) {
   started = Clock.now()
   var after = ""
   loop {
-    customers = database.state().customers_with_old_default(after, policy)
+    customers = database.state().customers_with_old_default(after, policy, batches.full_size)
     after = customers.last() else return
     _ = tasks.map(
       customers,

@@ -7,7 +7,6 @@ import ./accounts { Account, Change, Limit, Limits, Totals, Weight }
 import ./attempts { allowed_lag, Attempt, max_unrecorded, Ms, Outcome }
 import ./jobs { AttemptId, AttemptIndexes, Job, JobId, JobIndexes, Stage }
 import ./labels { Name, Owner, Payload }
-import ./memory { full_batch }
 import ./policy { Lease, Policy }
 import ./rejection { Rejection }
 import ./roster { AccountId, all_customers, customer_id, Edit, Roster, user_id }
@@ -71,7 +70,7 @@ pub fn State.put(
   arrived: Moment,
   now: Moment,
   policy: Policy,
-  batch: Size = full_batch,
+  batch: Size,
 ) -> JobId? {
   claim if succeeds { @keeps_books(old self) and @keeps_history(old self) }
   claim if succeeds { @stays_valid(old self) and @places_follow(old self) }
@@ -426,7 +425,7 @@ pub fn State.next_due(self) -> Moment? {
 
 // Ends the attempts whose leases have run out, and makes the jobs whose delays are over ready. It
 // handles one batch, so that other changes don't wait for long.
-pub fn State.catch_up(edit self, now: Moment, batch: Size = full_batch) {
+pub fn State.catch_up(edit self, now: Moment, batch: Size) {
   claim @keeps_books(old self)
   claim @stays_valid(old self) and @only_charges(old self)
   claim @keeps_leases(old self, now) and @finishes_none(old self)
@@ -474,13 +473,13 @@ fn State.expire(edit self, id: AttemptId, deadline: Moment) {
 }
 
 // Returns one batch of the jobs that were finished by this time.
-pub fn State.finished_by(self, time: Moment, batch: Size = full_batch) -> List<JobId> {
+pub fn State.finished_by(self, time: Moment, batch: Size) -> List<JobId> {
   @jobs.all_by(it => it.finished).through(time).limit(batch).keys()
 }
 
 // Removes one batch of the jobs that were finished by this time, along with their attempts. Their
 // time stays in their owners' totals.
-pub fn State.forget_finished(edit self, time: Moment, batch: Size = full_batch) {
+pub fn State.forget_finished(edit self, time: Moment, batch: Size) {
   claim @keeps_books(old self) and @only_forgets(old self)
   claim @stays_valid(old self) and @only_charges(old self)
 
@@ -563,13 +562,18 @@ pub fn State.set_user_limit(edit self, owner: Owner, limit: Limit?, policy: Poli
 }
 
 // Returns the next batch of the customers whose jobs are still under an earlier `--max-running`.
-pub fn State.customers_with_old_default(self, after: Text, policy: Policy) -> List<Name> {
+pub fn State.customers_with_old_default(
+  self,
+  after: Text,
+  policy: Policy,
+  batch: Size,
+) -> List<Name> {
   var names = List<Name>()
   for row in @customers.accounts.all().after((all_customers, after)) {
     Account { limits, totals, .. } = row.value()
     if limits.own is none and limits.by_default != policy.max_running and totals.backlog > 0 {
       names.push(row.key().1)
-      if names.size == full_batch { break }
+      if names.size == batch { break }
     }
   }
 

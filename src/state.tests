@@ -1,4 +1,5 @@
 // These tests break each rule on purpose, which the commands never do.
+import ./batches
 
 const ann = Owner { customer: "acme", user: "ann" }
 
@@ -7,7 +8,7 @@ fn is_allowed(make_edit: fn(edit State) fails Rejection) -> Bool {
   now = Moment.epoch()
   var before = State.new()
   for _ in 0..2 {
-    _ = before.put(ann, "x", now, now, Policy {})
+    _ = before.put(ann, "x", now, now, Policy {}, batch: 1)
     _ = before.deliver(now, 30s)
   }
 
@@ -42,7 +43,7 @@ test "an attempt that has ended can't be started again, even at the same charge"
 
 test "a job can't be ready without being in its owner's count" {
   now = Moment.epoch()
-  expect is_allowed(state => { _ = state.put(ann, "x", now, now, Policy {}) })
+  expect is_allowed(state => { _ = state.put(ann, "x", now, now, Policy {}, batch: 1) })
   expect not is_allowed(state => state.jobs.put(JobId(3), Job(ann, "x")))
 }
 
@@ -51,7 +52,7 @@ test "the queue's count of ready jobs can't drift from the jobs" {
 }
 
 test "only a finished job can be removed, and its attempts can't go without it" {
-  expect is_allowed(state => state.forget_finished(Moment.epoch() + 1h))
+  expect is_allowed(state => state.forget_finished(Moment.epoch() + 1h, batches.full_size))
   expect not is_allowed(state => state.jobs.remove(JobId(2)))
   expect not is_allowed(state => {
     state.attempts.remove((JobId(1), 1))
@@ -69,7 +70,7 @@ test "a finished job can't be made ready again, even if its owner counts it" {
 test "a cancelled job's payload is removed at once" {
   now = Moment.epoch()
   var state = State.new()
-  _ = state.put(ann, "x", now, now, Policy {})
+  _ = state.put(ann, "x", now, now, Policy {}, batch: 1)
   if each(true, false) { _ = state.deliver(now, 30s) }
   state.cancel(JobId(1), now)
   expect not state.payloads.has(JobId(1))

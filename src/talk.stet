@@ -6,6 +6,7 @@ import tasks
 import server/config
 import server/listener
 import server/store
+import ./batches
 import ./commands
 import ./dispatch
 import ./memory { Needs }
@@ -88,16 +89,16 @@ pub fn run_command(
   policy: Policy,
 ) -> Text {
   // Most commands have nothing to record first, so the first try doesn't wait for a turn.
-  first_batch = if memory.is_short() { 1 } else { memory.full_batch }
+  first_batch = if batches.is_memory_short() { 1 } else { batches.full_size }
   var reply = try_command(command, is_essential, arrived, policy, first_batch)
   loop {
     if reply is some(text) { return text }
-    reply = in_turn(() => try_command(command, is_essential, arrived, policy, memory.batch_size()))
+    reply = in_turn(() => try_command(command, is_essential, arrived, policy, batches.size()))
   }
 }
 
 fn in_turn(record: fn() -> Text? fails error.Error | Rejection) -> Text? {
-  if not memory.is_short() { return record() }
+  if not batches.is_memory_short() { return record() }
   semaphore.with_permit(Batches, () => record()) catch tasks.CancelReason(_) {
     fail Rejection.unavailable
   }

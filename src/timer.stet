@@ -2,9 +2,9 @@
 import error
 import tasks
 import server/store
+import ./batches
 import ./dispatch
 import ./jobs
-import ./memory
 import ./policy { History }
 import ./state { database }
 
@@ -36,18 +36,18 @@ fn catch_up() -> Duration {
   time_left = due - Clock.now()
   if time_left > 0s { return min(time_left, longest_sleep) }
 
-  batch = memory.batch_size()
+  batch = batches.size()
   dispatch.change(is_essential: true, (state, now) => state.catch_up(now, batch))
   0s
 }
 
 fn forget_finished(history: History) -> Duration {
   cutoff = Clock.now() - history
-  if store.read_state(database.state(), state => state.finished_by(cutoff).is_empty()) {
+  if store.read_state(database.state(), state => state.finished_by(cutoff, batch: 1).is_empty()) {
     return history_check_interval
   }
 
-  batch = memory.batch_size()
+  batch = batches.size()
   dispatch.change(is_essential: true, (state, _) => state.forget_finished(cutoff, batch))
   0s
 }
