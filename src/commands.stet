@@ -73,47 +73,6 @@ pub fn run(
   }
 }
 
-// Whether a command has to work even when the disk or the memory is nearly full. Workers' commands
-// and CANCEL do, since they're how the queue empties. So does a known account's LIMIT, or a paused
-// backlog could never drain.
-pub table is_essential(command: Command, opens_account: Bool) -> Bool {
-  :end(..) or :touch(_) or :cancel(_)                          | _ => true
-  :set_customer_limit(..) or :set_user_limit(..)               | _ => not opens_account
-  :put(..) or :set_customer_weight(..) or :set_user_weight(..) | _ => false
-}
-
-// A customer with this many users is the first to be refused more, as memory runs short.
-const many_users = 1_000
-
-pub type NewAccount = ordinary | user_of_large_customer
-
-// Returns none unless a command names a customer or a user that has no account yet.
-pub fn account_opened_by(state: State, command: Command) -> NewAccount? {
-  match command {
-    :put(owner, _) | :set_user_weight(owner, _) | :set_user_limit(owner, _) => {
-      if state.users.accounts.has(roster.user_id(owner)) { return none }
-      is_large = state.users.accounts.count_under(owner.customer) >= many_users
-      if is_large { :user_of_large_customer } else { :ordinary }
-    }
-    :set_customer_weight(customer, _) | :set_customer_limit(customer, _) => {
-      if state.has_customer(customer) { return none }
-      :ordinary
-    }
-    :end(..) | :touch(_) | :cancel(_) => none
-  }
-}
-
-// How many unfinished jobs belong to the customer that a command names, if it names one.
-pub fn backlog_of_customer(state: State, command: Command) -> Size {
-  customer = match command {
-    :put(owner, _) | :set_user_weight(owner, _) | :set_user_limit(owner, _) => owner.customer
-    :set_customer_weight(name, _) | :set_customer_limit(name, _) => name
-    :end(..) | :touch(_) | :cancel(_) => return 0
-  }
-
-  state.customers.accounts.get((roster.all_customers, customer))?.totals.unfinished() else 0
-}
-
 // Returns none if no job is eligible.
 pub fn take_job(edit state: State, now: Moment, policy: Policy) -> Text? {
   Delivery { id, owner, payload } = try state.deliver(now, policy.lease)

@@ -222,57 +222,3 @@ test "a finished job is forgotten after a week, but not its time, and an unfinis
   expect bench.send("REPORT") == report
   expect bench.send("ATTEMPT 2 1") == "OK failed 1 1"
 }
-
-test "only a new user of a customer that has 1,000 is among the first to be refused" {
-  var bench = bench_after(["PUT beta ann x"])
-  for user in 1..1_000 { _ = bench.send("WEIGHT acme {user} 1") }
-  expect bench.account_opened("PUT acme ann x") == NewAccount.ordinary
-
-  _ = bench.send("PUT acme ann x")
-  for line in ["PUT acme bo x", "WEIGHT acme bo 2", "LIMIT acme bo 2"] {
-    expect bench.account_opened(line) == NewAccount.user_of_large_customer
-  }
-
-  for line in ["PUT beta bo x", "PUT zeta ann x", "WEIGHT zeta 2", "WEIGHT zeta ann 2"] {
-    expect bench.account_opened(line) == NewAccount.ordinary
-  }
-
-  for line in ["PUT acme ann x", "WEIGHT acme 7 2", "WEIGHT acme 2", "ACK 1 1", "TOUCH 1 1"] {
-    expect bench.account_opened(line) is none
-  }
-}
-
-fn Bench.account_opened(self, line: Str) -> NewAccount? {
-  :command(command) = protocol.parse(line) else panic("it isn't a command")
-  account_opened_by(@state, command)
-}
-
-test "a limit may use the store's reserve, unless it opens an account" {
-  bench = bench_after(["PUT acme ann x"])
-  for (line, is_known) in [
-    ("LIMIT acme 0", true),
-    ("LIMIT acme ann default", true),
-    ("LIMIT acme bo 1", false),
-    ("LIMIT zeta default", false),
-  ] {
-    :command(command) = protocol.parse(line) else panic("it isn't a command")
-    expect (bench.account_opened(line) is none) == is_known
-    expect is_essential(command, opens_account: not is_known) == is_known
-  }
-}
-
-test "room is set aside for a user until it has a weight and a job ready, and again afterward" {
-  var bench = Bench.new()
-  for (line, entries) in [
-    ("WEIGHT acme ann 1", 2),
-    ("PUT acme ann x", 1),
-    ("WEIGHT acme ann 2", 0),
-    ("PUT acme ann x", 0),
-    ("TAKE", 0),
-    ("TAKE", 2),
-    ("ACK 1 1", 2),
-  ] {
-    _ = bench.send(line)
-    expect bench.state.users.room_to_grow() == entries * 70
-  }
-}

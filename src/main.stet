@@ -11,6 +11,7 @@ import server/listener
 import server/saved_state
 import server/saved_state_disk
 import ./dispatch { WaitingWorkers, Workers }
+import ./memory { Shortfall, Uncounted }
 import ./policy { History, Lease, MaxRunning, Policy, Quota }
 import ./startup
 import ./state { database }
@@ -40,15 +41,18 @@ fn Options.to_policy(self) -> Policy {
   }
 }
 
-fn serve(address: net.Address, policy: Policy) {
+fn run_queue(address: net.Address, policy: Policy) {
   startup.apply_max_running(policy)
-  uncounted = startup.uncounted_needs()
+  with Uncounted = Shortfall(database.state()) { serve(address, policy) }
+}
+
+fn serve(address: net.Address, policy: Policy) {
   has_listened = listener.serve(
     address.host,
     address.port,
     talk.options,
     port => Console.line("listening on {address.line_with_port(port)}"),
-    connection => talk.handle_connection(edit connection, policy, uncounted),
+    connection => talk.handle_connection(edit connection, policy),
     talk.send_goodbye,
     background: () => timer.run(policy.history),
   )
@@ -62,6 +66,6 @@ fn main() {
   with saved_state.Store = saved_state_disk.open_in(database, data),
       Workers = WaitingWorkers(),
       Batches = semaphore.Semaphore.new(1) {
-    database.upkeep().run(() => serve(options.listen, options.to_policy()))
+    database.upkeep().run(() => run_queue(options.listen, options.to_policy()))
   }
 }

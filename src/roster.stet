@@ -7,7 +7,7 @@ import ./accounts {
   Account, Booking, Change, Figure, Group, Rivalry, Service, Sums, Totals, Weight,
 }
 import ./labels { Name, Owner }
-import ./memory { Needs }
+import ./memory { Needs, needs_of, room_needed }
 
 // The name of a group of accounts that compete with each other, and a name within that group. Each
 // customer's users are a group, and so are all the customers together.
@@ -51,45 +51,10 @@ fn has_own_tide_limit(account: Account) -> Bool {
   account.weight > 1 or account.totals.reserved > 0
 }
 
-// An index entry holds the group's name twice, in a block that may be half empty.
-fn entry_bytes(id: AccountId) -> Int { 2 * (2 * id.0.size + id.1.size + 24) }
-
-// The most memory, in bytes, that joining the line and getting a weight could add for an account.
-fn room_needed(id: AccountId, account: Account) -> Int {
-  entries = if not account.is_waiting() { 2 } else if account.weight == 1 { 1 } else { 0 }
-  entries * entry_bytes(id)
-}
-
-fn entry_count(account: Account) -> Int {
+// How many entries the indexes hold for an account.
+pub fn entry_count(account: Account) -> Int {
   in_line = if not account.is_waiting() { 0 } else if has_own_tide_limit(account) { 2 } else { 1 }
   in_line + min(account.totals.running, 1) + if is_weighted_holder(account) { 1 } else { 0 }
-}
-
-// These were measured, in bytes. A row's numbers take more room as they grow from zero.
-const new_row_size = 80
-const first_job_growth = 36
-const lifetime_growth = 72
-const reads_per_job = 4_096
-
-fn needs_of(id: AccountId, account: Account) -> Needs {
-  // A customer also has the row for its users' group, which may hold a kept place.
-  is_customer = id.0 == all_customers
-  rows = if is_customer { 3 } else { 1 }
-  new_rows = if account.totals.used == 0 { rows } else { 0 }
-  most_for_rows = rows * (id.0.size + id.1.size + new_row_size + lifetime_growth)
-  jobs = account.totals.unfinished()
-  if jobs == 0 {
-    return Needs { most: most_for_rows, unused: new_rows * lifetime_growth }
-  }
-
-  // Any job may yet be ready or running, by a retry or the end of a pause.
-  own_entries = if jobs > 1 { 3 } else if account.weight > 1 { 2 } else { 1 }
-  most_entries = own_entries + if is_customer { 1 } else { 0 }  // That's the total in `holding`.
-  Needs {
-    most: most_for_rows + most_entries * entry_bytes(id),
-    backlog: new_rows * first_job_growth + (most_entries - entry_count(account)) * entry_bytes(id),
-    reads: if is_customer { jobs * reads_per_job + account.totals.backlog } else { 0 },
-  }
 }
 
 pub type Roster {
@@ -97,11 +62,10 @@ pub type Roster {
     store.Table(),
   groups: store.Table<Text, Group> = store.Table(),
 
-  // The sum of the accounts' `room_needed`. An earlier version's data starts it at 0, so it can be
-  // short by what those accounts needed then.
-  room_needed: Int = 0,
-  pub readonly needs: Needs = Needs {},  // The same, for their `needs_of`.
-  pub readonly held_back: Size = 0,      // The sum of the accounts' `held_back`.
+  // The sums of the accounts' two estimates of memory, which memory.stet explains.
+  pub readonly room_needed: Int = 0,
+  pub readonly needs: Needs = Needs {},
+  pub readonly held_back: Size = 0,  // The sum of the accounts' `held_back`.
 }
 
 pub Roster is store.Tables
@@ -268,17 +232,6 @@ fn Roster.found_account(self, id: AccountId) -> Account {
 }
 
 pub fn Roster.group(self, name: Text) -> Group { @groups.get(name) else Group() }
-
-// How much more memory the accounts would take if they all had a weight and a job ready.
-pub fn Roster.room_to_grow(self) -> Size { max(@room_needed, 0) }
-
-// What `needs` leaves out, which only an earlier version's data makes more than nothing. No change
-// alters it. This visits every account.
-pub fn Roster.uncounted_needs(self) -> Needs {
-  var total = Needs {}
-  for row in @accounts.all() { total = total.plus(needs_of(row.key(), row.value())) }
-  total.minus(@needs)
-}
 
 pub fn Roster.book(edit self, id: AccountId, change: Change) {
   proved require change.is_one_event()

@@ -1,6 +1,5 @@
 // Who gets the workers' time. These go through the commands, as a client does.
 import random
-import sim
 import ./bench { Bench, bench_after }
 
 test "a small job doesn't wait behind another customer's import" {
@@ -166,50 +165,11 @@ fn used_per_weight(edit bench: Bench) -> [Int; 3] {
 
 // ## Memory
 
-fn Roster.entries_held(self) -> Size {
-  @accounts.all_by(it => it.line).count()
-    + @accounts.all_by(it => it.running).count()
-    + @accounts.all_by(it => it.tide_limits).count()
-    + @accounts.all_by(it => it.holding).count()
-}
-
-// The bytes that the users' index entries take, and those set aside for their jobs, if all names
-// are one character.
-fn Bench.room_for_jobs(self) -> Int {
-  @state.users.entries_held() * entry_bytes(("a", "a")) + @state.users.needs.backlog
-}
-
-test "only a request that can be refused adds to the room that jobs need" (_seed: u8) {
-  var bench = bench_after(["WEIGHT a a 1", "WEIGHT a b 1", "WEIGHT b a 1"])
-  for _ in 0..60 {
-    (owner, job) = (sim.one_of(["a a", "a b", "b a"]), 1 + Sim.below(8))
-    before = bench.room_for_jobs()
-    request = sim.one_of([
-      "PUT {owner} x",
-      "WEIGHT {owner} {1 + Sim.below(2)}",
-      "LIMIT {owner} {Sim.below(3)}",
-      "TAKE",
-      "{sim.one_of(["ACK", "FAIL", "TOUCH"])} {job} {1 + Sim.below(2)}",
-      "CANCEL {job}",
-    ])
-    _ = bench.send(request)
-    bench.wait(sim.one_of([0s, 1s, 20s]))
-
-    if not request.starts_with("PUT") and not request.starts_with("WEIGHT") {
-      expect bench.room_for_jobs() <= before
-    }
-
-    for roster in [copy bench.state.customers, copy bench.state.users] {
-      expect roster.needs.backlog >= 0 and roster.uncounted_needs() == Needs {}
-    }
-  }
-}
-
 test "what an earlier version's accounts need is made up at a start, and stays right after it" {
   var roster = Roster.new()
   roster.book(("acme", "ann"), Change { delayed: 2 })
   var earlier = Roster { ..copy roster, needs: Needs {} }
-  uncounted = earlier.uncounted_needs()
+  uncounted = memory.uncounted_in(earlier)
   expect uncounted == roster.needs
 
   change = Change { delayed: -1, ready: 1 }

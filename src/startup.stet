@@ -1,7 +1,6 @@
 // Brings the saved data into line with the command line, before anyone can connect.
 import tasks
 import ./batches
-import ./memory { Needs }
 import ./policy { Policy }
 import ./state { database }
 import ./talk
@@ -17,18 +16,7 @@ pub fn apply_max_running(policy: Policy) {
     after = customers.last() else return
     _ = tasks.map(
       customers,
-      name => talk.run_command(
-        :set_customer_limit(name, none),
-        is_essential: true,
-        started,
-        policy,
-      ),
+      name => talk.run_command(:set_customer_limit(name, none), started, policy),
     )
   }
-}
-
-// Returns the memory that an earlier version's accounts may need, which it kept no total of.
-pub fn uncounted_needs() -> Needs {
-  state = database.state()
-  state.customers.uncounted_needs().plus(state.users.uncounted_needs())
 }
