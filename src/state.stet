@@ -1,5 +1,5 @@
 // The stored data, and the steps in a job's life.
-part holders, rules
+part deadlines, history, holders, recording, rules
 
 import server/saved_state
 import server/store
@@ -287,229 +287,6 @@ fn State.withdraw(edit self, id: JobId, now: Moment) {
   @jobs.put(id, Job { ..job, stage: :cancelled(now) })
   @payloads.remove(id)
   @book(job.owner, Change { ..change, backlog: -job.size })
-}
-
-// ## Time passing
-
-// Whether a job that's ready at `time` would bring its owner into line while too much of the time
-// before that is unrecorded. The floor and the shares only follow recorded time, so the owner would
-// be paid for it.
-fn State.must_record_before_joining(edit self, owner: Owner, time: Moment) -> Bool {
-  // A job that's behind another of its user's brings nobody into line.
-  if (@users.accounts.get(user_id(owner))?.totals.ready else 0) > 0 { return false }
-  @recording_lags(time)
-}
-
-// The same, for an attempt that ends at `time`. That may bring its owner back from a limit, or
-// leave it idle, in which case it would lose its share of what's unrecorded.
-fn State.must_record_before_ending(edit self, owner: Owner, time: Moment) -> Bool {
-  user = @users.accounts.get(user_id(owner)) else panic("an attempt's owner has an account")
-  customer = @customers.accounts.get(customer_id(owner)) else panic("so does its customer")
-  has_more_work = user.is_waiting() or user.totals.running > 1
-  if has_more_work and not user.is_held() and not customer.is_held() { return false }
-  @recording_lags(time)
-}
-
-// The same, for a ready job that's cancelled at `time`. Only a user's last takes anyone out of
-// line.
-fn State.must_record_before_leaving(edit self, owner: Owner, time: Moment) -> Bool {
-  user = @users.accounts.get(user_id(owner)) else panic("a job's owner has an account")
-  user.totals.ready == 1 and @recording_lags(time)
-}
-
-// Whether any running attempt has too much of its time before `time` unrecorded.
-fn State.recording_lags(edit self, time: Moment) -> Bool {
-  if time - @recorded_until < max_unrecorded { return false }  // This saves counting them.
-  allowance = allowed_lag(@attempts.all_by(it => it.running).count())
-  if time - @recorded_until < allowance { return false }
-
-  furthest_behind = @attempts.all_by(it => it.running).limit(1).keys().first()
-  @recorded_until = furthest_behind.map(id => @stored_attempt(id).recorded_until()) else time
-  time - @recorded_until >= allowance
-}
-
-// Records a batch of running time, if ending this attempt calls for it. Returns false if there's
-// more to record first.
-pub fn State.prepare_to_end(
-  edit self,
-  id: AttemptId,
-  arrived: Moment,
-  now: Moment,
-  batch: Size,
-) -> Bool {
-  claim @keeps_books(old self) and @keeps_history(old self)
-  claim @stays_valid(old self) and @only_charges(old self)
-  claim @keeps_leases(old self, now) and @finishes_none(old self)
-
-  // A worker isn't kept waiting when that could cost it its lease.
-  claim result or (old self).is_held_at(id, now + max_unrecorded)
-
-  attempt = @held_attempt(id, now) catch _ { return true }  // There's nothing to end.
-  time = min(arrived, now)
-  if not @must_record_before_ending(attempt.owner, time) { return true }
-
-  can_wait = now + max_unrecorded < @deadline_of(id)
-  @record_running(now, batch)
-  not (can_wait and @recording_lags(time))
-}
-
-// Records a batch of running time, if cancelling this job calls for it. Returns false if the CANCEL
-// has to wait for a later change.
-pub fn State.prepare_to_cancel(
-  edit self,
-  id: JobId,
-  arrived: Moment,
-  now: Moment,
-  batch: Size,
-) -> Bool {
-  claim @keeps_books(old self) and @keeps_history(old self)
-  claim @stays_valid(old self) and @only_charges(old self)
-  claim @keeps_leases(old self, now) and @finishes_none(old self)
-  claim if result {
-    identical(@customers, old @customers) and identical(@users, old @users)
-  }
-
-  job = @jobs.get(id) else return true
-  time = min(arrived, now)
-  must_record = match job.stage {
-    :ready => @must_record_before_leaving(job.owner, time)
-    :running(_) => @must_record_before_ending(job.owner, time)
-    :delayed(_) | :done(_) | :dropped(_) | :cancelled(_) => false
-  }
-
-  if must_record { @record_running(now, batch) }
-  not must_record
-}
-
-// Records a batch of running time, so that a new weight or limit won't apply to it. Returns false
-// if that setting has to wait for a later change.
-pub fn State.prepare_for_setting(edit self, arrived: Moment, now: Moment, batch: Size) -> Bool {
-  claim @keeps_books(old self) and @keeps_history(old self)
-  claim @stays_valid(old self) and @only_charges(old self)
-  claim @keeps_leases(old self, now) and @finishes_none(old self)
-  claim if result {
-    identical(@customers, old @customers) and identical(@users, old @users)
-  }
-
-  if not @recording_lags(min(arrived, now)) { return true }
-  @record_running(now, batch)
-  false
-}
-
-// Records the time so far of one batch of running attempts, starting with those that lag most. It
-// renews no lease.
-fn State.record_running(edit self, now: Moment, batch: Size) {
-  claim @keeps_books(old self) and @keeps_history(old self)
-  claim @stays_valid(old self) and @only_charges(old self)
-  claim @keeps_leases(old self, now) and @finishes_none(old self)
-
-  for id in @attempts.all_by(it => it.running).before(now).limit(batch).keys() {
-    @record_or_expire(id, now)
-  }
-}
-
-fn State.record_or_expire(edit self, id: AttemptId, now: Moment) {
-  claim @keeps_books(old self) and @keeps_history(old self)
-  claim @stays_valid(old self) and @only_charges(old self)
-  claim @keeps_leases(old self, now) and @finishes_none(old self)
-
-  deadline = @deadline_of(id)
-  if now > deadline { @expire(id, deadline) } else { _ = @record(id, @stored_attempt(id), now) }
-}
-
-// Returns when `catch_up` will next have something to do.
-pub fn State.next_due(self) -> Moment? {
-  id = try @jobs.all_by(it => it.due).limit(1).keys().first()
-  @stored_job(id).due()
-}
-
-// Ends the attempts whose leases have run out, and makes the jobs whose delays are over ready. It
-// handles one batch, so that other changes don't wait for long.
-pub fn State.catch_up(edit self, now: Moment, batch: Size) {
-  claim @keeps_books(old self)
-  claim @stays_valid(old self) and @only_charges(old self)
-  claim @keeps_leases(old self, now) and @finishes_none(old self)
-
-  for id in @jobs.all_by(it => it.due).through(now).limit(batch).keys() {
-    job = @stored_job(id)
-    if job.due() is some(due) and due > now { panic("the index of due jobs is wrong") }
-    match job.stage {
-      :running(deadline) => {
-        // After an outage, this would record every attempt once for each second that was missed.
-        is_on_time = now - deadline < max_unrecorded
-        if is_on_time and @must_record_before_ending(job.owner, deadline) {
-          return @record_running(deadline, batch)
-        }
-
-        @expire((id, job.attempts), deadline)
-      }
-      :delayed(until) => {
-        if @must_record_before_joining(job.owner, until) { return @record_running(now, batch) }
-        @end_delay(id, job)
-      }
-      :ready | :done(_) | :dropped(_) | :cancelled(_) => panic("such a job is never due")
-    }
-  }
-}
-
-fn State.end_delay(edit self, id: JobId, job: Job) {
-  proved require @jobs.row(id) == job and job.stage is :delayed(_)
-  claim @keeps_books(old self)
-  claim @stays_valid(old self) and @only_charges(old self)
-  claim @jobs.differs_only_at(old @jobs, id) and @finishes_none(old self)
-
-  @jobs.put(id, Job { ..job, stage: :ready })
-  @book(job.owner, Change { delayed: -1, ready: 1 })
-}
-
-// The attempt is timed to its deadline and not to now, so an outage costs one lease at most.
-fn State.expire(edit self, id: AttemptId, deadline: Moment) {
-  proved require @jobs.row(id.0)?.stage is some(:running(_))
-  claim @keeps_books(old self) and @keeps_history(old self)
-  claim @stays_valid(old self) and @only_charges(old self)
-  claim @jobs.differs_only_at(old @jobs, id.0) and @finishes_none(old self)
-
-  _ = @settle(id, @stored_attempt(id), :expired, deadline)
-}
-
-// Returns one batch of the jobs that were finished by this time.
-pub fn State.finished_by(self, time: Moment, batch: Size) -> List<JobId> {
-  @jobs.all_by(it => it.finished).through(time).limit(batch).keys()
-}
-
-// Removes one batch of the jobs that were finished by this time, along with their attempts. Their
-// time stays in their owners' totals.
-pub fn State.forget_finished(edit self, time: Moment, batch: Size) {
-  claim @keeps_books(old self) and @only_forgets(old self)
-  claim @stays_valid(old self) and @only_charges(old self)
-
-  var attempts_removed = 0
-  for id in @finished_by(time, batch) {
-    if attempts_removed >= batch { return }  // A job may have had thousands.
-    attempts_removed += @forget(id)
-  }
-}
-
-// Returns the number of attempts that went with the job.
-fn State.forget(edit self, id: JobId) -> Size {
-  claim @keeps_books(old self) and @only_forgets(old self)
-  claim @stays_valid(old self) and @only_charges(old self)
-
-  job = @stored_job(id)
-  if job.finished_at() is none { panic("the index of finished jobs is wrong") }
-  @jobs.remove(id)
-  for number in 1..job.attempts + 1 {
-    invariant @jobs.row(id) is none
-    invariant @stays_valid(old self) and @only_charges(old self)
-    invariant @keeps_books(old self) and @only_forgets(old self)
-
-    attempt = @stored_attempt((id, number))
-    if attempt.outcome is none { panic("a finished job has no running attempt") }
-    @attempts.remove((id, number))
-    @book(attempt.owner, Change { forgotten: attempt.recorded })
-  }
-
-  job.attempts
 }
 
 // ## Weights and limits
