@@ -2,7 +2,7 @@
 part figures, floors
 
 import server/store
-import ./attempts { max_unrecorded, Ms }
+import ./attempts { least_allowed_lag, Ms }
 
 pub type Weight = Int where 1 <= it <= 1_000
 
@@ -228,6 +228,9 @@ fn corrected(estimate: Ms?, duration: Ms) -> Ms {
 
 // ## Touching a limit
 
+// How much work an account may start below the floor by, when it comes back from a limit.
+const lead_after_limit: Ms = 1_000
+
 // The rest of a group, as an account that reaches a limit or comes back from one finds it.
 pub data Rivalry {
   first: Account? = none,  // The first in line, apart from that account.
@@ -249,8 +252,8 @@ fn Account.floor_after_limit(self, floor: Service, rivalry: Rivalry) -> Service?
   claim if result is some(own) { own >= @lowest_floor(floor, rivalry.first) }
 
   rival = try rivalry.first
-  second = max_unrecorded.ms() * micros_per_ms
-  allowance = min(second / rival.weight, rivalry.running_jobs * second / @weight)
+  lead = lead_after_limit * micros_per_ms
+  allowance = min(lead / rival.weight, rivalry.running_jobs * lead / @weight)
   still_owed = (@owed_until else @position) - @position
   rivals_job = (rival.estimate else 0) * micros_per_ms / rival.weight
 
@@ -259,6 +262,9 @@ fn Account.floor_after_limit(self, floor: Service, rivalry: Rivalry) -> Service?
 }
 
 // ## Kept places
+
+// For this long after it leaves the line, an account whose place is kept still counts as waiting.
+const short_absence = 1s
 
 // An account leaves the line when its last eligible job is delivered or cancelled. Its place is
 // kept until it goes idle or the group's next job is delivered, since until then it hasn't missed a
@@ -289,7 +295,7 @@ fn KeptPlace.level(self) -> Service { max(@floor, @position) }
 fn KeptPlace.time_absent(self, change: Change, others_wait: Bool) -> Ms {
   if @is_held { return change.used }
   until = change.used_until else return 0
-  left = if others_wait { @since + max_unrecorded } else { @since - max_unrecorded }
+  left = if others_wait { @since + short_absence } else { @since - least_allowed_lag }
   (until - left).ms().clamp(0, change.used)
 }
 

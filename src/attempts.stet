@@ -5,12 +5,11 @@ import ./labels { Owner }
 // Worker time, in milliseconds.
 pub type Ms = Size
 
-// How far a running attempt's recorded time may lag when an account joins the line, goes idle or
-// gets a new weight.
-pub const max_unrecorded = 1s
+pub const least_allowed_lag = 1s
 
-// The same, with this many attempts running. Each has to be recorded once in this time, so it grows
-// with their number, or the first would be due again before the last was done.
+// How far a running attempt's recorded time may lag when an account joins the line, goes idle or
+// gets a weight or a limit. Each has to be recorded once in this time, so it grows with their
+// number, or the first would be due again before the last was done.
 pub fn allowed_lag(running: Size) -> Duration {
   claim result >= 1s and if running <= 10_000 { result == 1s }
 
@@ -18,7 +17,7 @@ pub fn allowed_lag(running: Size) -> Duration {
   // won't fit on the disk.
   claim running > 1_000_000_000 or 100 * running <= result.micros()
 
-  max_unrecorded + 500us * max(running - 10_000, 0)
+  least_allowed_lag + 500us * max(running - 10_000, 0)
 }
 
 pub type Outcome =

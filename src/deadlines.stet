@@ -1,6 +1,9 @@
 // Ends the leases and the delays that have run out.
 part of state
 
+// A lease that's found to have run out this long ago is ended without recording the others first.
+const max_timer_delay = 1s
+
 // Returns when `catch_up` will next have something to do.
 pub fn State.next_due(self) -> Moment? {
   id = try @jobs.all_by(it => it.due).limit(1).keys().first()
@@ -20,7 +23,7 @@ pub fn State.catch_up(edit self, now: Moment, batch: Size) {
     match job.stage {
       :running(deadline) => {
         // After an outage, this would record every attempt once for each second that was missed.
-        is_on_time = now - deadline < max_unrecorded
+        is_on_time = now - deadline < max_timer_delay
         if is_on_time and @must_record_before_ending(job.owner, deadline) {
           return @record_running(deadline, batch)
         }

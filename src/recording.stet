@@ -2,6 +2,9 @@
 // floor and the shares only follow recorded time, so that change would otherwise apply to the past.
 part of state
 
+// A worker isn't kept waiting for the recording in this last part of its lease.
+const lease_margin = 1s
+
 // Whether a job that's ready at `time` would bring its owner into line while too much of the time
 // before that is unrecorded. The floor and the shares only follow recorded time, so the owner would
 // be paid for it.
@@ -30,7 +33,7 @@ fn State.must_record_before_leaving(edit self, owner: Owner, time: Moment) -> Bo
 
 // Whether any running attempt has too much of its time before `time` unrecorded.
 fn State.recording_lags(edit self, time: Moment) -> Bool {
-  if time - @recorded_until < max_unrecorded { return false }  // This saves counting them.
+  if time - @recorded_until < least_allowed_lag { return false }  // This saves counting them.
   allowance = allowed_lag(@attempts.all_by(it => it.running).count())
   if time - @recorded_until < allowance { return false }
 
@@ -53,13 +56,13 @@ pub fn State.prepare_to_end(
   claim @keeps_leases(old self, now) and @finishes_none(old self)
 
   // A worker isn't kept waiting when that could cost it its lease.
-  claim result or (old self).is_held_at(id, now + max_unrecorded)
+  claim result or (old self).is_held_at(id, now + 1s)
 
   attempt = @held_attempt(id, now) catch _ { return true }  // There's nothing to end.
   time = min(arrived, now)
   if not @must_record_before_ending(attempt.owner, time) { return true }
 
-  can_wait = now + max_unrecorded < @deadline_of(id)
+  can_wait = now + lease_margin < @deadline_of(id)
   @record_running(now, batch)
   not (can_wait and @recording_lags(time))
 }

@@ -4,7 +4,7 @@ part deadlines, history, holders, recording, rules
 import server/saved_state
 import server/store
 import ./accounts { Account, Change, Limit, Limits, Totals, Weight }
-import ./attempts { allowed_lag, Attempt, max_unrecorded, Ms, Outcome }
+import ./attempts { allowed_lag, Attempt, least_allowed_lag, Ms, Outcome }
 import ./jobs { AttemptId, AttemptIndexes, Job, JobId, JobIndexes, Stage }
 import ./labels { Name, Owner, Payload }
 import ./policy { Lease, Policy }
