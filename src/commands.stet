@@ -8,7 +8,7 @@ import ./report
 import ./roster
 import ./state { Delivery, State }
 
-// Returns none if there was earlier work to save first. The command then has to be run again, with
+// Returns none if it recorded running time instead. The command then has to be run again, with
 // the same time of arrival.
 pub fn run(
   edit state: State,
@@ -38,39 +38,19 @@ pub fn run(
     every id: JobId { state.is_cancelled(id) == (old state).is_cancelled(id) }
   }
 
+  if not state.prepare_for(command, arrived, now, policy, batch) { return none }
   match command {
-    :put(owner, payload) => "OK {try state.put(owner, payload, arrived, now, policy, batch)}"
-    :end(id, outcome) => {
-      if not state.prepare_to_end(id, arrived, now, batch) { return none }
-      "OK {state.end_attempt(id, outcome, now)}"
-    }
-    :touch(id) => "OK {state.touch(id, now, policy.lease)}"
-    :cancel(id) => {
-      if not state.prepare_to_cancel(id, arrived, now, batch) { return none }
-      state.cancel(id, now)
-      "OK"
-    }
-    :set_customer_weight(customer, weight) => {
-      if not state.prepare_for_setting(arrived, now, batch) { return none }
-      state.set_customer_weight(customer, weight)
-      "OK"
-    }
-    :set_user_weight(owner, weight) => {
-      if not state.prepare_for_setting(arrived, now, batch) { return none }
-      state.set_user_weight(owner, weight, policy)
-      "OK"
-    }
-    :set_customer_limit(customer, limit) => {
-      if not state.prepare_for_setting(arrived, now, batch) { return none }
-      state.set_customer_limit(customer, limit, policy)
-      "OK"
-    }
-    :set_user_limit(owner, limit) => {
-      if not state.prepare_for_setting(arrived, now, batch) { return none }
-      state.set_user_limit(owner, limit, policy)
-      "OK"
-    }
+    :put(owner, payload) => return "OK {state.put(owner, payload, policy)}"
+    :end(id, outcome) => return "OK {state.end_attempt(id, outcome, now)}"
+    :touch(id) => return "OK {state.touch(id, now, policy.lease)}"
+    :cancel(id) => state.cancel(id, now)
+    :set_customer_weight(customer, weight) => state.set_customer_weight(customer, weight)
+    :set_user_weight(owner, weight) => state.set_user_weight(owner, weight, policy)
+    :set_customer_limit(customer, limit) => state.set_customer_limit(customer, limit, policy)
+    :set_user_limit(owner, limit) => state.set_user_limit(owner, limit, policy)
   }
+
+  "OK"
 }
 
 // Returns none if no job is eligible.

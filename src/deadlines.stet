@@ -24,14 +24,14 @@ pub fn State.catch_up(edit self, now: Moment, batch: Size) {
       :running(deadline) => {
         // After an outage, this would record every attempt once for each second that was missed.
         is_on_time = now - deadline < max_timer_delay
-        if is_on_time and @must_record_before_ending(job.owner, deadline) {
+        if is_on_time and @may_leave_or_return(job.owner) and @recording_lags(deadline) {
           return @record_running(deadline, batch)
         }
 
         @expire((id, job.attempts), deadline)
       }
       :delayed(until) => {
-        if @must_record_before_joining(job.owner, until) { return @record_running(now, batch) }
+        if @may_join(job.owner) and @recording_lags(until) { return @record_running(now, batch) }
         @end_delay(id, job)
       }
       :ready | :done(_) | :dropped(_) | :cancelled(_) => panic("such a job is never due")

@@ -1,6 +1,8 @@
 // What an account is given when it comes while others' jobs are running.
 import ./bench { Bench, bench_after, Held, Rivals }
+import ./commands
 import ./labels { Owner }
+import ./protocol
 
 test "a newcomer gets no credit and no share for jobs that ran without TOUCH before it came" {
   rivals = each(Rivals.all)
@@ -79,14 +81,16 @@ test "a newcomer gets no share of a job that was delivered after the clock was s
 test "a PUT isn't held up if the clock is set back after it arrives" {
   var bench = bench_after(["PUT acme ann a", "TAKE"])
   zeta = Owner { customer: "zeta", user: "ann" }
-  expect bench.state.put(
-    zeta,
-    "x",
+  put = protocol.Command.put(zeta, "x")
+  reply = commands.run(
+    edit bench.state,
+    put,
     arrived: bench.now + 1h,
     now: bench.now,
-    policy: bench.policy,
+    bench.policy,
     batch: 1,
-  ) is not none
+  )
+  expect reply == "OK 2"
 }
 
 // ## Any history

@@ -8,6 +8,7 @@ import ./attempts { allowed_lag, Attempt, least_allowed_lag, Ms, Outcome }
 import ./jobs { AttemptId, AttemptIndexes, Job, JobId, JobIndexes, Stage }
 import ./labels { Name, Owner, Payload }
 import ./policy { Lease, Policy }
+import ./protocol { Command }
 import ./rejection { Rejection }
 import ./roster { AccountId, all_customers, customer_id, Edit, Roster, user_id }
 
@@ -61,53 +62,43 @@ fn State.stored_attempt(self, id: AttemptId) -> Attempt {
   @attempts.get(id) else panic("a job's attempts are kept as long as it is")
 }
 
-// Adds a job that was asked for at `arrived`. Returns none if it recorded a batch of running time
-// instead, and has to be called again.
-pub fn State.put(
-  edit self,
-  owner: Owner,
-  payload: Payload,
-  arrived: Moment,
-  now: Moment,
-  policy: Policy,
-  batch: Size,
-) -> JobId? {
+pub fn State.put(edit self, owner: Owner, payload: Payload, policy: Policy) -> JobId {
   claim if succeeds { @keeps_books(old self) and @keeps_history(old self) }
   claim if succeeds { @stays_valid(old self) and @places_follow(old self) }
-  claim if succeeds { @keeps_leases(old self, now) and @finishes_none(old self) }
+  claim if succeeds {
+    @jobs.differs_only_at(old @jobs, result) and @finishes_none(old self)
+  }
 
   // A job that's accepted has an id of its own, and is ready, just as it was given.
-  claim if succeeds and result is some(id) {
-    (old @jobs).row(id) is none
-      and @jobs.row(id) is some(added)
+  claim if succeeds {
+    (old @jobs).row(result) is none
+      and @jobs.row(result) is some(added)
       and added.owner == owner
       and added.stage is :ready
-      and @payloads.row(id) == payload
+      and @payloads.row(result) == payload
   }
 
   job = Job(owner, payload)
-  @check_room_for_user(owner, policy)
-  customer = @customers.accounts.get(customer_id(owner)) else Account()
-  if customer.totals.backlog + job.size > (policy.backlog_mb << 20) { fail Rejection.quota }
-
-  // The clock may have been set back since it arrived.
-  if @must_record_before_joining(owner, min(arrived, now)) {
-    @record_running(now, batch)
-    return none
-  }
+  if not @has_quota_for(job, policy) { fail Rejection.quota }
 
   @jobs_accepted += 1
   id = JobId(@jobs_accepted)
   @jobs.insert(id, job)
   @payloads.insert(id, payload)
-  limits = Limits { ..customer.limits, by_default: policy.max_running }
+  own = @customers.accounts.get(customer_id(owner))?.limits.own
+  limits = Limits { own, by_default: policy.max_running }
   @book(owner, Change { ready: 1, backlog: job.size }, customer_limits: limits)
   id
 }
 
-fn State.check_room_for_user(self, owner: Owner, policy: Policy) {
-  if @users.accounts.has(user_id(owner)) { return }
-  if @users.accounts.count_under(owner.customer) >= policy.max_users { fail Rejection.quota }
+fn State.has_quota_for(self, job: Job, policy: Policy) -> Bool {
+  backlog = @customers.accounts.get(customer_id(job.owner))?.totals.backlog else 0
+  @has_quota_for_user(job.owner, policy) and backlog + job.size <= (policy.backlog_mb << 20)
+}
+
+fn State.has_quota_for_user(self, owner: Owner, policy: Policy) -> Bool {
+  @users.accounts.has(user_id(owner))
+    or @users.accounts.count_under(owner.customer) < policy.max_users
 }
 
 pub data Delivery { id: AttemptId, owner: Owner, payload: Payload }
@@ -308,7 +299,7 @@ pub fn State.set_user_weight(edit self, owner: Owner, weight: Weight, policy: Po
     offers_follow(old self, self, owner)
   }
 
-  @check_room_for_user(owner, policy)
+  if not @has_quota_for_user(owner, policy) { fail Rejection.quota }
   @customers.book(customer_id(owner), Change {})  // Reports find a user through its customer.
   @users.set_weight(user_id(owner), weight)
 }
@@ -334,7 +325,7 @@ pub fn State.set_user_limit(edit self, owner: Owner, limit: Limit?, policy: Poli
   claim if succeeds { @keeps_books(old self) }
   claim if succeeds { @stays_valid(old self) and @places_follow(old self) }
 
-  @check_room_for_user(owner, policy)
+  if not @has_quota_for_user(owner, policy) { fail Rejection.quota }
   @book(owner, Change {}, user_limits: Limits { own: limit })
 }
 

@@ -8,7 +8,7 @@ fn is_allowed(make_edit: fn(edit State) fails Rejection) -> Bool {
   now = Moment.epoch()
   var before = State.new()
   for _ in 0..2 {
-    _ = before.put(ann, "x", now, now, Policy {}, batch: 1)
+    _ = before.put(ann, "x", Policy {})
     _ = before.deliver(now, 30s)
   }
 
@@ -42,8 +42,7 @@ test "an attempt that has ended can't be started again, even at the same charge"
 }
 
 test "a job can't be ready without being in its owner's count" {
-  now = Moment.epoch()
-  expect is_allowed(state => { _ = state.put(ann, "x", now, now, Policy {}, batch: 1) })
+  expect is_allowed(state => { _ = state.put(ann, "x", Policy {}) })
   expect not is_allowed(state => state.jobs.put(JobId(3), Job(ann, "x")))
 }
 
@@ -70,7 +69,7 @@ test "a finished job can't be made ready again, even if its owner counts it" {
 test "a cancelled job's payload is removed at once" {
   now = Moment.epoch()
   var state = State.new()
-  _ = state.put(ann, "x", now, now, Policy {}, batch: 1)
+  _ = state.put(ann, "x", Policy {})
   if each(true, false) { _ = state.deliver(now, 30s) }
   state.cancel(JobId(1), now)
   expect not state.payloads.has(JobId(1))
