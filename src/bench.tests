@@ -54,21 +54,6 @@ pub fn Bench.put_jobs(edit self, owner: Str, count: Size, ms: Size) {
   for _ in 0..count { expect @send("PUT {owner} {ms}").starts_with("OK") }
 }
 
-// Has one worker run this many jobs, one after another. Returns their owners, as "acme/ann".
-pub fn Bench.work(edit self, count: Size) -> List<Text> {
-  var owners = List<Text>()
-  for _ in 0..count {
-    reply = @send("TAKE")
-    ["RUN", job, attempt, customer, user, _, ms] =
-      reply.words().list()[..] else panic("got {reply}")
-    @wait(Duration.from_ms(ms.to_int() else panic("the payload isn't a time")))
-    expect @send("ACK {job} {attempt}") == "OK {ms}"
-    owners.push("{customer}/{user}")
-  }
-
-  owners
-}
-
 fn Bench.commit(edit self, take draft: State) {
   var tx = saved_state.fake_tx("", @now)
   saved_state.run_rules(@state, draft, edit tx)
@@ -122,7 +107,20 @@ pub fn Bench.acknowledge(edit self, attempts: [Held]) {
   for held in attempts { expect @send("ACK {held.id}").starts_with("OK") }
 }
 
-// Has one worker run this many jobs, and returns how many of them were this owner's.
+// Has one worker take a job, and acknowledge it once its time has passed.
+pub fn Bench.run_job(edit self) -> Held {
+  held = @take_job()
+  @wait(held.ms * 1ms)
+  expect @send("ACK {held.id}") == "OK {held.ms}"
+  held
+}
+
+// Has one worker run this many jobs, one after another. Returns their owners.
+pub fn Bench.work(edit self, count: Size) -> List<Text> {
+  List.filled_by(count, _ => @run_job().owner)
+}
+
+// The same, but returns how many of them were this owner's.
 pub fn Bench.turns_of(edit self, owner: Str, count: Size) -> Size {
-  @work(count).count(each => each == owner.replace(" ", "/"))
+  @work(count).count(each => each == owner)
 }

@@ -41,12 +41,7 @@ fn owner_of(held: Held) -> Rival {
 }
 
 // Has one worker run a job, and returns whose it was.
-fn Contest.run_job(edit self) -> Rival {
-  held = @bench.take_job()
-  @bench.wait(held.ms * 1ms)
-  @bench.acknowledge([held])
-  owner_of(held)
-}
+fn Contest.run_job(edit self) -> Rival { owner_of(@bench.run_job()) }
 
 // Runs jobs up to the next one that isn't this rival's, and returns how many came first.
 fn Contest.turns_in_a_row(edit self, rival: Rival) -> Size {
@@ -372,5 +367,5 @@ test "a newcomer waits for an account that a refund has left below the floor" {
   bench.wait(1s)
   bench.acknowledge(running)
   bench.put_jobs("zeta ann", 1, 1_000)
-  expect bench.work(26).find("zeta/ann") == 25
+  expect bench.work(26).find("zeta ann") == 25
 }

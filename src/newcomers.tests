@@ -165,7 +165,7 @@ test "however an account comes, it starts level, to within a second for each run
 
   expect bench.figures(rivals.report, "share")[1] - share_before <= workers * 1_000 / 2
 
-  order = bench.work(workers + 2).map(owner => owner.replace("/", " "))
+  order = bench.work(workers + 2)
   expect order[..2].has(rivals.other)
   expect order.has(rivals.busy)
 }

@@ -6,7 +6,7 @@ test "a small job doesn't wait behind another customer's import" {
   var bench = Bench.new()
   bench.put_jobs("big ann", 100, 1_000)
   bench.put_jobs("small bo", 1, 10)
-  expect bench.work(3) == ["big/ann", "small/bo", "big/ann"]
+  expect bench.work(3) == ["big ann", "small bo", "big ann"]
 }
 
 test "customers get time in proportion to their weights, however long their jobs are" {
@@ -42,7 +42,7 @@ test "estimates spread the workers by weight before any job has ended" {
 
 test "a tie goes to whoever joined the line first" {
   var bench = bench_after(["PUT zeta zed 5", "PUT acme bo 5", "PUT acme ann 5"])
-  expect bench.work(3) == ["zeta/zed", "acme/bo", "acme/ann"]
+  expect bench.work(3) == ["zeta zed", "acme bo", "acme ann"]
 }
 
 test "a new weight applies from then on, and doesn't reprice the past" {
@@ -67,7 +67,7 @@ test "a customer or user that was idle, or is new, takes turns and no more" {
   bench.put_jobs(busy, 100, 100)
   _ = bench.work(50)
   bench.put_jobs(idle, 50, 100)
-  expect bench.work(10).count(owner => owner == idle.replace(" ", "/")) == 5
+  expect bench.work(10).count(owner => owner == idle) == 5
 }
 
 test "time that nobody else wanted isn't held against a customer" {
@@ -78,15 +78,15 @@ test "time that nobody else wanted isn't held against a customer" {
   for job in 1..=5 { _ = bench.send("ACK {job} 1") }
 
   for owner in ["zeta ann", "acme ann"] { bench.put_jobs(owner, 10, 100) }
-  expect bench.work(10).count(owner => owner == "acme/ann") == 5
+  expect bench.work(10).count(owner => owner == "acme ann") == 5
 }
 
 test "going idle for a moment doesn't clear a debt to those who are still waiting" {
   var bench = bench_after(["PUT acme ann 1000"])
   bench.put_jobs("zeta ann", 20, 100)
-  expect bench.work(1) == ["acme/ann"]
+  expect bench.work(1) == ["acme ann"]
   bench.put_jobs("acme ann", 1, 1_000)
-  expect bench.work(12).find("acme/ann") == 11
+  expect bench.work(12).find("acme ann") == 11
 }
 
 test "a refund of high estimates doesn't shut out a customer that joined before it" {
@@ -99,7 +99,7 @@ test "a refund of high estimates doesn't shut out a customer that joined before 
   bench.put_jobs("zeta ann", 20, 100)
   bench.wait(10ms)
   for job in 2..=11 { _ = bench.send("ACK {job} 1") }
-  expect bench.work(11).count(owner => owner == "zeta/ann") == 6
+  expect bench.work(11).count(owner => owner == "zeta ann") == 6
 }
 
 test "keeping one job running doesn't save up credit" {
@@ -107,7 +107,7 @@ test "keeping one job running doesn't save up credit" {
   bench.put_jobs("acme ann", 100, 100)
   _ = bench.work(50)
   bench.put_jobs("zeta ann", 50, 100)
-  expect bench.work(30).count(owner => owner == "zeta/ann") == 15
+  expect bench.work(30).count(owner => owner == "zeta ann") == 15
 }
 
 test "a customer that joins while long jobs are running gets no credit for their time so far" {
@@ -120,7 +120,7 @@ test "a customer that joins while long jobs are running gets no credit for their
   }
 
   bench.put_jobs("zeta ann", 20, 100)
-  expect bench.work(10).count(owner => owner == "zeta/ann") == 5
+  expect bench.work(10).count(owner => owner == "zeta ann") == 5
 }
 
 // ## Many workers

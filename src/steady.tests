@@ -75,9 +75,9 @@ test "an account that goes idle is no longer owed anything" {
   var bench = Bench.new()
   bench.put_jobs("acme ann", 10, 1_000)
   bench.put_jobs("zeta ann", 1, 10)
-  expect bench.work(2) == ["acme/ann", "zeta/ann"]
+  expect bench.work(2) == ["acme ann", "zeta ann"]
   bench.put_jobs("zeta ann", 10, 10)
-  expect bench.work(1) == ["acme/ann"]
+  expect bench.work(1) == ["acme ann"]
 }
 
 // ## Newcomers
@@ -110,7 +110,7 @@ test "newcomers don't inherit what was owed to an account that then goes idle" {
   var (bench, held) = bench_with_zeta_owed()
   for owner in ["new1 ann", "new2 ann"] { bench.put_jobs(owner, 10, 1_000) }
   bench.acknowledge([held])
-  expect bench.work(3) == ["new1/ann", "new2/ann", "acme/ann"]
+  expect bench.work(3) == ["new1 ann", "new2 ann", "acme ann"]
 }
 
 test "an account that comes back while a workflow runs a step still owes it" {
