@@ -10,9 +10,11 @@ pub type Bench {
   pub state: State = State.new(),
   pub now: Moment = Moment.epoch(),
   pub policy: Policy = Policy {},
+  level: Level,
+  limits_users: Bool = false,
 }
 
-pub fn Bench.new() -> Bench { Bench {} }
+pub fn Bench.new(level: Level = :customers) -> Bench { Bench { level } }
 
 // Handles a request as talk.stet does, but without waiting, and fails the test if its change breaks
 // one of the rules.
@@ -80,15 +82,58 @@ pub fn bench_after(lines: [Str]) -> Bench {
   bench
 }
 
-// Two owners that compete, either as customers or as users of one customer. The report lists them
-// in this order, and `other_weight` is how a request for the second one's weight begins.
-pub table Rivals | busy: Str  | other: Str | report: Str  | other_weight: Str {
-  customers      | "acme ann" | "zeta ann" | "REPORT"     | "WEIGHT zeta"
-  users          | "acme ann" | "acme zed" | "USERS acme" | "WEIGHT acme zed"
+// ## Rivals
+//
+// The same rules hold among customers and among one customer's users. So a test gives each rival
+// one name, and the bench's level says which of those it is.
+
+pub table Level | prefix: Str | suffix: Str | report: Str {
+  customers     | ""          | " ann"      | "REPORT"
+  users         | "firm "     | ""          | "USERS firm"
 }
 
-// An attempt that a worker holds. Its id and its owner are as a request gives them.
-pub data Held { id: Text, owner: Text, ms: Int }
+// Rivals that are customers may also have their limits set on their only users.
+pub table LimitLevel | level: Level | limits_users: Bool {
+  customers          | :customers   | false
+  users              | :users       | true
+  sole_users         | :customers   | true
+}
+
+pub fn LimitLevel.bench(self) -> Bench { Bench { level: @level, limits_users: @limits_users } }
+
+// How a request names a rival's account, and the owner of its jobs.
+fn Bench.account(self, name: Str) -> Text { "{@level.prefix}{name}" }
+pub fn Bench.owner(self, name: Str) -> Text { "{@account(name)}{@level.suffix}" }
+
+pub fn Bench.put(edit self, name: Str, count: Size, ms: Size = 1_000) {
+  @put_jobs(@owner(name), count, ms)
+}
+
+pub fn Bench.set_weight(edit self, name: Str, weight: Int) {
+  expect @send("WEIGHT {@account(name)} {weight}") == "OK"
+}
+
+// None removes the limit.
+pub fn Bench.set_limit(edit self, name: Str, limit: Int?) {
+  account = if @limits_users { @owner(name) } else { @account(name) }
+  expect @send("LIMIT {account} {limit.map(most => "{most}") else "default"}") == "OK"
+}
+
+// Returns one figure for each rival, in the order of their names.
+pub fn Bench.report(edit self, label: Str) -> List<Int> { @figures(@level.report, label) }
+
+pub fn Bench.figure(edit self, name: Str, label: Str) -> Int {
+  report = @send(@level.report)
+  lines = report.lines()
+  line = lines.first_where(each => each.starts_with("{name} ")) else panic("{name} isn't listed")
+  figures_in(line, label)[0]
+}
+
+// ## Workers
+
+// An attempt that a worker holds. Its id and its owner are as a request gives them, and its
+// name is that owner's as a rival.
+pub data Held { id: Text, owner: Text, name: Text, ms: Int }
 
 // Takes a job whose payload is a time.
 pub fn Bench.take_job(edit self) -> Held {
@@ -96,7 +141,8 @@ pub fn Bench.take_job(edit self) -> Held {
   ["RUN", job, attempt, customer, user, _, payload] =
     reply.words().list()[..] else panic("got {reply}")
   ms = payload.to_int() else panic("the payload isn't a time")
-  Held { id: "{job} {attempt}", owner: "{customer} {user}", ms }
+  name = if @level is :customers { customer } else { user }
+  Held { id: "{job} {attempt}", owner: "{customer} {user}", name, ms }
 }
 
 pub fn Bench.take_jobs(edit self, count: Size) -> List<Held> {
@@ -120,7 +166,7 @@ pub fn Bench.work(edit self, count: Size) -> List<Text> {
   List.filled_by(count, _ => @run_job().owner)
 }
 
-// The same, but returns how many of them were this owner's.
-pub fn Bench.turns_of(edit self, owner: Str, count: Size) -> Size {
-  @work(count).count(each => each == owner)
+// The same, but returns how many of them were this rival's.
+pub fn Bench.turns_of(edit self, name: Str, count: Size) -> Size {
+  @work(count).count(owner => owner == @owner(name))
 }

@@ -1,5 +1,5 @@
 // What CANCEL does to a job, and to its owner's account. These tests look only at replies.
-import ./bench { Bench, bench_after, Rivals }
+import ./bench { Bench, bench_after, Level, LimitLevel }
 
 test "a cancelled job stops counting, and is never delivered" {
   var bench = bench_after(["PUT acme ann a", "PUT acme ann b", "PUT acme ann c"])
@@ -108,11 +108,11 @@ test "a cancelled job is forgotten a week after its first CANCEL" {
 // ## Shares and places
 
 test "one that cancels its last job keeps its share of the time until then, and gets none after" {
-  (rivals, is_running, busy_jobs) = (each(Rivals.all), each(false, true), each(4, 250))
-  var bench = Bench.new()
-  bench.put_jobs(rivals.busy, busy_jobs, 1)
+  (is_running, busy_jobs) = (each(false, true), each(4, 250))
+  var bench = Bench(each(Level.all))
+  bench.put("busy", busy_jobs, 1)
   running = bench.take_jobs(busy_jobs)
-  bench.put_jobs(rivals.other, 1, 1)
+  bench.put("other", 1, 1)
   if is_running { _ = bench.take_job() }
   bench.wait(10s)
   expect bench.send("CANCEL {busy_jobs + 1}") == "OK"
@@ -120,67 +120,64 @@ test "one that cancels its last job keeps its share of the time until then, and 
   bench.acknowledge(running)
 
   workers = busy_jobs + if is_running { 1 } else { 0 }
-  expect bench.figures(rivals.report, "share")[1] == workers * 10_000 / 2
+  expect bench.figure("other", "share") == workers * 10_000 / 2
 }
 
 test "one that cancels its only job after waiting has gone idle, and is no longer owed anything" {
-  rivals = each(Rivals.all)
-  var bench = Bench.new()
-  bench.put_jobs(rivals.busy, 20, 1_000)
+  var bench = Bench(each(Level.all))
+  bench.put("busy", 20, 1_000)
   running = bench.take_jobs(4)
-  bench.put_jobs(rivals.other, 1, 1_000)
+  bench.put("other", 1, 1_000)
   bench.wait(10s)
   expect bench.send("CANCEL 21") == "OK"
-  bench.put_jobs(rivals.other, 20, 1_000)
+  bench.put("other", 20, 1_000)
   bench.acknowledge(running)
-  expect bench.turns_of(rivals.other, 10) == 5
+  expect bench.turns_of("other", 10) == 5
 }
 
 test "one that cancels a job and still has others ready keeps what it's owed" {
-  rivals = each(Rivals.all)
-  var bench = Bench.new()
-  bench.put_jobs(rivals.busy, 20, 1_000)
+  var bench = Bench(each(Level.all))
+  bench.put("busy", 20, 1_000)
   running = bench.take_jobs(1)
-  bench.put_jobs(rivals.other, 20, 1_000)
+  bench.put("other", 20, 1_000)
   bench.wait(10s)
   bench.acknowledge(running)
   expect bench.send("CANCEL 21") == "OK"
-  expect bench.turns_of(rivals.other, 10) == 10
+  expect bench.turns_of("other", 10) == 10
 }
 
 test "cancelling a running job brings an account back from its limit with no credit" {
-  (rivals, account) =
-    each((Rivals.customers, "zeta"), (Rivals.customers, "zeta ann"), (Rivals.users, "acme zed"))
-  var bench = bench_after(["LIMIT {account} 1"])
-  bench.put_jobs(rivals.other, 20, 1_000)
+  var bench = each(LimitLevel.all).bench()
+  bench.set_limit("other", 1)
+  bench.put("other", 20, 1_000)
   _ = bench.take_job()
-  bench.put_jobs(rivals.busy, 20, 1_000)
+  bench.put("busy", 20, 1_000)
   running = bench.take_jobs(4)
   bench.wait(10s)
   expect bench.send("CANCEL 1") == "OK"
   bench.acknowledge(running)
-  expect bench.turns_of(rivals.other, 10) is 5 | 6
+  expect bench.turns_of("other", 10) is 5 | 6
 }
 
 test "a place that's kept by a CANCEL is lost to another's delivery, and doesn't go on gaining" {
-  (rivals, misses_delivery) = (each(Rivals.all), each(false, true))
-  var bench = Bench.new()
-  bench.put_jobs(rivals.other, 2, 1_000)
+  misses_delivery = each(false, true)
+  var bench = each(LimitLevel.users, LimitLevel.sole_users).bench()
+  bench.put("other", 2, 1_000)
   held = bench.take_job()
-  bench.put_jobs(rivals.busy, 40, 1_000)
-  _ = bench.send("LIMIT {rivals.other} 1")
+  bench.put("busy", 40, 1_000)
+  bench.set_limit("other", 1)
   running = bench.take_jobs(4)
-  _ = bench.send("LIMIT {rivals.other} default")
+  bench.set_limit("other", none)
   bench.wait(2s)  // It waits with one worker to its rival's four, so it's owed six seconds.
 
   expect bench.send("CANCEL 2") == "OK"
   bench.wait(10s)
   if misses_delivery { bench.acknowledge(bench.take_jobs(1)) }
-  bench.put_jobs(rivals.other, 40, 1_000)
+  bench.put("other", 40, 1_000)
   bench.acknowledge(running + [held])
 
   var turns = 0
-  while bench.turns_of(rivals.other, 1) == 1 { turns += 1 }
+  while bench.turns_of("other", 1) == 1 { turns += 1 }
 
   // Its first second out of line counts as waiting, which adds one for each of the rival's jobs.
   expect turns == if misses_delivery { 0 } else { 6 + 4 }
@@ -201,5 +198,5 @@ test "one that joined level with another's kept place can't make that its own by
   }
 
   bench.put_jobs("beta ann", 10, 1_000)
-  expect bench.turns_of("beta ann", 10) == 5
+  expect bench.turns_of("beta", 10) == 5
 }

@@ -1,5 +1,5 @@
 // Which jobs a limit holds back. These tests look only at replies.
-import ./bench { Bench, bench_after, Rivals }
+import ./bench { Bench, bench_after, LimitLevel }
 
 // Sends this many TAKEs, and returns the job that each got, or 0 for none.
 fn takes(edit bench: Bench, count: Size) -> List<Int> {
@@ -90,19 +90,17 @@ test "the default limit is for customers without their own, which may be higher 
 }
 
 test "a pause ends a share once nothing is running, however little time has been recorded" {
-  (rivals, account) =
-    each((Rivals.customers, "zeta"), (Rivals.customers, "zeta ann"), (Rivals.users, "acme zed"))
-  var bench = Bench.new()
-  for owner in [rivals.busy, rivals.other] { bench.put_jobs(owner, 5, 1) }
+  var bench = each(LimitLevel.all).bench()
+  for name in ["busy", "other"] { bench.put(name, 5, 1) }
   running = bench.take_jobs(2)
-  _ = bench.send("LIMIT {account} 0")
+  bench.set_limit("other", 0)
   bench.wait(4s)
   bench.acknowledge(running[1..])
   bench.wait(10s)
-  _ = bench.send("LIMIT {account} default")
+  bench.set_limit("other", none)
   bench.wait(2s)
-  _ = bench.send("LIMIT {account} 0")
+  bench.set_limit("other", 0)
   bench.wait(10s)
   bench.acknowledge(running[..1])
-  expect bench.figures(rivals.report, "share") == [25_000, 5_000]
+  expect bench.report("share") == [25_000, 5_000]
 }

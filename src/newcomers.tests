@@ -1,27 +1,26 @@
 // What an account is given when it comes while others' jobs are running.
-import ./bench { Bench, bench_after, Held, Rivals }
+import ./bench { Bench, bench_after, Held, Level }
 import ./commands
 import ./labels { Owner }
 import ./protocol
 
 test "a newcomer gets no credit and no share for jobs that ran without TOUCH before it came" {
-  rivals = each(Rivals.all)
   (lease, time) = each((30s, 10s), (1h, 50m))
   earlier_jobs = each(0, 1)
-  var bench = Bench.new()
+  var bench = Bench(each(Level.all))
   bench.policy.lease = lease
-  bench.put_jobs(rivals.other, earlier_jobs, 1_000)
+  bench.put("other", earlier_jobs, 1_000)
   _ = bench.work(earlier_jobs)
 
-  bench.put_jobs(rivals.busy, 50, 1_000)
+  bench.put("busy", 50, 1_000)
   running = bench.take_jobs(4)
   bench.wait(time)
-  bench.put_jobs(rivals.other, 50, 1_000)
+  bench.put("other", 50, 1_000)
   bench.acknowledge(running)
 
-  expect bench.figures(rivals.report, "used")[0] == 4 * time.ms()
-  expect bench.figures(rivals.report, "share")[1] - earlier_jobs * 1_000 <= 2_000
-  expect bench.turns_of(rivals.busy, 6) >= 1
+  expect bench.figure("busy", "used") == 4 * time.ms()
+  expect bench.figure("other", "share") - earlier_jobs * 1_000 <= 2_000
+  expect bench.turns_of("busy", 6) >= 1
 }
 
 test "a newcomer isn't put behind, and its coming renews no lease" {
@@ -105,8 +104,8 @@ type Steps = List<Step> where it.size <= 8
 // The sixth failure delays a job for this long, which is time for any Steps and a last Pause.
 const sixth_delay = 32s
 
-fn fail_six_times(edit bench: Bench, owner: Str) {
-  bench.put_jobs(owner, 1, 1_000)
+fn fail_six_times(edit bench: Bench, name: Str) {
+  bench.put(name, 1, 1_000)
   for failures in 0..6 {
     bench.wait(sixth_delay * failures)
     held = bench.take_job()
@@ -136,36 +135,36 @@ fn keep_busy(edit bench: Bench, workers: Workers, steps: Steps) -> List<Held> {
 // This knows nothing of when the queue records time. No time passes between the arrival and the
 // acknowledgments, so the newcomer is owed nothing.
 test "however an account comes, it starts level, to within a second for each running job" (
-  rivals: Rivals,
+  level: Level,
   arrival: Arrival,
   workers: Workers,
   steps: Steps,
   last_pause: Pause,
 ) {
-  var bench = Bench.new()
+  var bench = Bench(level)
   bench.policy.lease = 1h
   match arrival {
-    :first_time => expect bench.send("{rivals.other_weight} 1") == "OK"
+    :first_time => bench.set_weight("other", 1)
     :after_idling => {
-      bench.put_jobs(rivals.other, 1, 1_000)
+      bench.put("other", 1, 1_000)
       _ = bench.work(1)
     }
     :by_retry => {
-      fail_six_times(edit bench, rivals.other)
+      fail_six_times(edit bench, "other")
       bench.wait(sixth_delay - (steps.sum(step => step.pause) + last_pause) * 1ms)
     }
   }
 
-  bench.put_jobs(rivals.busy, 30, 1_000)
-  share_before = bench.figures(rivals.report, "share")[1]
+  bench.put("busy", 30, 1_000)
+  share_before = bench.figure("other", "share")
   running = keep_busy(edit bench, workers, steps)
   bench.wait(last_pause * 1ms)
-  bench.put_jobs(rivals.other, 10, 1_000)
+  bench.put("other", 10, 1_000)
   bench.acknowledge(running)
 
-  expect bench.figures(rivals.report, "share")[1] - share_before <= workers * 1_000 / 2
+  expect bench.figure("other", "share") - share_before <= workers * 1_000 / 2
 
   order = bench.work(workers + 2)
-  expect order[..2].has(rivals.other)
-  expect order.has(rivals.busy)
+  expect order[..2].has(bench.owner("other"))
+  expect order.has(bench.owner("busy"))
 }

@@ -1,5 +1,5 @@
 import sim
-import ./bench { Bench, bench_after, Held, Rivals }
+import ./bench { Bench, bench_after, Held, Level }
 
 test "a report sets the time that each received beside its weighted share" {
   var bench = bench_after(["WEIGHT zeta 3", "WEIGHT idle 9", "PUT acme ann 400", "PUT zeta bo 1"])
@@ -48,17 +48,16 @@ test "a new queue has an empty report" {
 // ## Time that isn't recorded yet
 
 test "one that leaves keeps its share of the jobs that are still running" {
-  rivals = each(Rivals.all)
-  var bench = Bench.new()
-  bench.put_jobs(rivals.busy, 4, 20_000)
+  var bench = Bench(each(Level.all))
+  bench.put("busy", 4, 20_000)
   long_jobs = bench.take_jobs(4)
-  bench.put_jobs(rivals.other, 1, 5_000)
+  bench.put("other", 1, 5_000)
   _ = bench.work(1)
   bench.wait(15s)
   bench.acknowledge(long_jobs)
 
   // For five seconds, it had one worker out of five.
-  expect bench.figures(rivals.report, "ahead") == [7_500, -7_500]
+  expect bench.report("ahead") == [7_500, -7_500]
 }
 
 test "a last ACK waits for more than one batch of running jobs, unless its lease is nearly over" {
@@ -72,23 +71,23 @@ test "a last ACK waits for more than one batch of running jobs, unless its lease
 }
 
 test "a new weight doesn't reprice the time that running jobs have already had" {
-  rivals = each(Rivals.all)
-  var bench = bench_after(["{rivals.other_weight} 7"])
-  bench.put_jobs(rivals.other, 10, 1_000)
+  var bench = Bench(each(Level.all))
+  bench.set_weight("other", 7)
+  bench.put("other", 10, 1_000)
   running = bench.take_jobs(4)
-  bench.put_jobs(rivals.busy, 50, 1_000)
+  bench.put("busy", 50, 1_000)
   bench.wait(10s)
-  expect bench.send("{rivals.other_weight} 1") == "OK"
+  bench.set_weight("other", 1)
   bench.acknowledge(running)
 
-  expect bench.figures(rivals.report, "share") == [5_000, 35_000]
-  expect bench.turns_of(rivals.busy, 7) == 6
+  expect bench.report("share") == [5_000, 35_000]
+  expect bench.turns_of("busy", 7) == 6
 }
 
 // Lets a second pass, and divides the workers' time by weight among those who have work during it.
-fn share_a_second(edit bench: Bench, report: Str, edit shares: [F64; 3]) {
-  (ready, running) = (bench.figures(report, "ready"), bench.figures(report, "running"))
-  weights = bench.figures(report, "weight")
+fn share_a_second(edit bench: Bench, edit shares: [F64; 3]) {
+  (ready, running) = (bench.report("ready"), bench.report("running"))
+  weights = bench.report("weight")
   active = [0, 1, 2].filter(i => ready[i] + running[i] > 0)
   for i in active {
     shares[i] += F64(running.sum() * 1_000 * weights[i]) / F64(active.sum(each => weights[each]))
@@ -100,31 +99,25 @@ fn share_a_second(edit bench: Bench, report: Str, edit shares: [F64; 3]) {
 // This knows nothing of when the queue records time. Everything happens on a whole second, so the
 // lag of under a second that's allowed doesn't come into it.
 test "each share is of the time that passed while its account had work, at the weights of then" (
-  are_users: Bool,
+  level: Level,
 ) {
   set_time_limit(120s)
-  (report, prefix, suffix) = if are_users {
-    ("USERS firm", "firm ", "")
-  } else {
-    ("REPORT", "", " ann")
-  }
-
-  var bench = Bench.new(), attempts = List<Held>(), shares = [0.0; 3]
+  var bench = Bench(level), attempts = List<Held>(), shares = [0.0; 3]
   bench.policy.lease = 5s
-  for name in 0..3 { _ = bench.send("WEIGHT {prefix}{name} 1") }
+  for name in 0..3 { bench.set_weight("{name}", 1) }
 
   for _ in 0..40 {
-    account = "{prefix}{Sim.below(3)}"
+    name = "{Sim.below(3)}"
     match Sim.below(10) {
-      0 | 1 => bench.put_jobs("{account}{suffix}", 1, 0)
+      0 | 1 => bench.put(name, 1, 0)
       2..=4 => if bench.state.ready_jobs > 0 { attempts.push(bench.take_job()) }
       5 | 6 => {
-        share_a_second(edit bench, report, edit shares)
+        share_a_second(edit bench, edit shares)
         for held in attempts {
           if Sim.below(4) == 0 { _ = bench.send("TOUCH {held.id}") }
         }
       }
-      7 => expect bench.send("WEIGHT {account} {1 + Sim.below(7)}") == "OK"
+      7 => bench.set_weight(name, 1 + Sim.below(7))
       else => if not attempts.is_empty() {
         verb = ["ACK", "FAIL", "DROP"][Sim.below(3)]
         _ = bench.send("{verb} {attempts[Sim.below(attempts.size)].id}")
@@ -132,10 +125,10 @@ test "each share is of the time that passed while its account had work, at the w
     }
   }
 
-  for _ in 0..5 { share_a_second(edit bench, report, edit shares) }  // The last leases run out.
+  for _ in 0..5 { share_a_second(edit bench, edit shares) }  // The last leases run out.
 
   // A share is rounded, and an attempt that took no time counts for a millisecond.
-  for i, share in bench.figures(report, "share") {
+  for i, share in bench.report("share") {
     expect (F64(share) - shares[i]).abs() <= F64(1 + attempts.size)
   }
 }

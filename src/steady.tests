@@ -1,14 +1,14 @@
 // What an account is owed when it keeps only one job queued, as a workflow does.
-import ./bench { Bench, bench_after, Held, Rivals }
+import ./bench { Bench, bench_after, Held, Level }
 
-// Has one worker run a job, and returns its owner. If the job is a step of the workflow, the next
-// step is put just before it's acknowledged.
+// Has one worker run a job, and returns whose it was. If the job is a step of the workflow, the
+// next step is put just before it's acknowledged.
 fn run_job(edit bench: Bench, workflow: Str) -> Text {
   held = bench.take_job()
   bench.wait(held.ms * 1ms)
-  if held.owner == workflow { bench.put_jobs(workflow, 1, held.ms) }
+  if held.name == workflow { bench.put(workflow, 1, held.ms) }
   bench.acknowledge([held])
-  held.owner
+  held.name
 }
 
 // Runs jobs up to the next one that isn't the workflow's, and returns how many steps came first.
@@ -32,31 +32,31 @@ test "a workflow's next step goes ahead of a customer that has had more" {
 
 test "a workflow of short steps gets its weighted share beside an import" {
   set_time_limit(120s)
-  (rivals, weight) = (each(Rivals.all), each(1, 3))
-  var bench = bench_after(["{rivals.other_weight} {weight}"])
-  bench.put_jobs(rivals.busy, 20, 1_000)
-  bench.put_jobs(rivals.other, 1, 10)
-  expect run_job(edit bench, rivals.other) == rivals.busy
+  weight = each(1, 3)
+  var bench = Bench(each(Level.all))
+  bench.set_weight("other", weight)
+  bench.put("busy", 20, 1_000)
+  bench.put("other", 1, 10)
+  expect run_job(edit bench, "other") == "busy"
   for _ in 0..3 {
-    expect (steps_in_a_row(edit bench, rivals.other) - 100 * weight).abs() <= 1
+    expect (steps_in_a_row(edit bench, "other") - 100 * weight).abs() <= 1
   }
 }
 
 test "holding one job while other workers come and go saves up no credit" {
-  rivals = each(Rivals.all)
-  var bench = Bench.new()
-  bench.put_jobs(rivals.other, 1, 1_000)
+  var bench = Bench(each(Level.all))
+  bench.put("other", 1, 1_000)
   held = bench.take_job()
-  bench.put_jobs(rivals.busy, 200, 1_000)
+  bench.put("busy", 200, 1_000)
   for second in 1..=20 {
     running = bench.take_jobs(4)
     bench.wait(1s)
-    if second == 20 { bench.put_jobs(rivals.other, 100, 1_000) }
+    if second == 20 { bench.put("other", 100, 1_000) }
     bench.acknowledge(running)
   }
 
   bench.acknowledge([held])
-  expect bench.turns_of(rivals.busy, 10) >= 1
+  expect bench.turns_of("busy", 10) >= 1
 }
 
 test "a workflow isn't owed time that nobody was waiting for" {
@@ -64,11 +64,11 @@ test "a workflow isn't owed time that nobody was waiting for" {
   bench.put_jobs("acme ann", 4, 1)
   running = bench.take_jobs(4)
   bench.put_jobs("zeta ann", 1, 250)
-  for _ in 0..80 { _ = run_job(edit bench, "zeta ann") }
+  for _ in 0..80 { _ = run_job(edit bench, "zeta") }
 
   for owner in ["acme ann", "zeta ann"] { bench.put_jobs(owner, 10, 1_000) }
   bench.acknowledge(running)
-  expect bench.turns_of("acme ann", 4) == 2
+  expect bench.turns_of("acme", 4) == 2
 }
 
 test "an account that goes idle is no longer owed anything" {
@@ -101,8 +101,8 @@ test "a newcomer takes turns with a workflow that's catching up, whenever in a s
 
   bench.acknowledge([held])
   for _ in 0..5 {
-    pair = List.filled_by(2, _ => run_job(edit bench, "zeta ann"))
-    expect pair.sorted() == ["new ann", "zeta ann"]
+    pair = List.filled_by(2, _ => run_job(edit bench, "zeta"))
+    expect pair.sorted() == ["new", "zeta"]
   }
 }
 
@@ -121,7 +121,7 @@ test "an account that comes back while a workflow runs a step still owes it" {
   bench.wait(100ms)
   bench.put_jobs("zeta ann", 1, 100)
   bench.acknowledge([held])
-  expect steps_in_a_row(edit bench, "zeta ann") == 10
+  expect steps_in_a_row(edit bench, "zeta") == 10
 }
 
 // ## Any workflow
@@ -136,17 +136,17 @@ type Weight = Int where 1 <= it <= 4
 // after the delivery, and is then cancelled and put again whenever the owner has one running.
 type Supply = all_at_once | after_delivery | just_in_time | replaced
 
-data Load { rivals: Rivals, weight: Weight, workers: Workers, busy_ms: Lengths, other_ms: Lengths }
+data Load { level: Level, weight: Weight, workers: Workers, busy_ms: Lengths, other_ms: Lengths }
 data Running { held: Held, ends: Moment }
 
 const deliveries = 30
 
-// Returns the owners of the jobs, in the order that they were delivered.
+// Returns whose the jobs were, in the order that they were delivered.
 fn order_of_jobs(load: Load, supply: Supply) -> List<Text> {
-  rivals = load.rivals
-  var bench = bench_after(["{rivals.other_weight} {load.weight}"])
-  bench.put_jobs(rivals.busy, deliveries + 1, 0)
-  bench.put_jobs(rivals.other, if supply is :all_at_once { deliveries + 1 } else { 1 }, 0)
+  var bench = Bench(load.level)
+  bench.set_weight("other", load.weight)
+  bench.put("busy", deliveries + 1, 0)
+  bench.put("other", if supply is :all_at_once { deliveries + 1 } else { 1 }, 0)
 
   // A lone worker's jobs are longer. With several, a PUT would record long jobs' time early, which
   // can fairly change the order.
@@ -156,30 +156,30 @@ fn order_of_jobs(load: Load, supply: Supply) -> List<Text> {
     if running.size == load.workers {
       next = running.remove(running.find_min_by(each => each.ends) else panic("none is running"))
       bench.wait(next.ends - bench.now)
-      if supply is :replaced and bench.figures(rivals.report, "running")[1] > 0 {
-        latest = deliveries + 1 + order.count(owner => owner == rivals.other) + 1 + cancelled
+      if supply is :replaced and bench.figure("other", "running") > 0 {
+        latest = deliveries + 1 + order.count(name => name == "other") + 1 + cancelled
         expect bench.send("CANCEL {latest}") == "OK"
         cancelled += 1
       }
 
-      top_up(edit bench, rivals)
+      top_up(edit bench)
       bench.acknowledge([next.held])
     }
 
-    top_up(edit bench, rivals)
+    top_up(edit bench)
     held = bench.take_job()
-    if supply is :after_delivery | :replaced { top_up(edit bench, rivals) }
+    if supply is :after_delivery | :replaced { top_up(edit bench) }
 
-    lengths = if held.owner == rivals.busy { load.busy_ms } else { load.other_ms }
+    lengths = if held.name == "busy" { load.busy_ms } else { load.other_ms }
     running.push(Running { held, ends: bench.now + lengths[order.size % lengths.size] * unit })
-    order.push(held.owner)
+    order.push(held.name)
   }
 
   order
 }
 
-fn top_up(edit bench: Bench, rivals: Rivals) {
-  if bench.figures(rivals.report, "ready")[1] == 0 { bench.put_jobs(rivals.other, 1, 0) }
+fn top_up(edit bench: Bench) {
+  if bench.figure("other", "ready") == 0 { bench.put("other", 1, 0) }
 }
 
 // This knows nothing of how the queue chooses.
@@ -202,20 +202,20 @@ type Seconds = Int where 0 <= it <= 6
 // The busy account has all the workers while the other waits, and then all but one while the other
 // has nothing ready. No worker asks for a job in that time.
 test "an account keeps what it was owed while it holds a job, and doesn't add to it" (
-  rivals: Rivals,
+  level: Level,
   workers: Workers,
   waiting: Seconds,
   holding: Seconds,
   touches: Bool,
 ) {
-  var bench = Bench.new()
-  bench.put_jobs(rivals.busy, workers + 2, 1_000)
+  var bench = Bench(level)
+  bench.put("busy", workers + 2, 1_000)
   running = bench.take_jobs(workers + 1)
-  bench.put_jobs(rivals.other, 1, 1_000)
+  bench.put("other", 1, 1_000)
   bench.wait(waiting * 1s)
   bench.acknowledge(running[..1])
   held = bench.take_job()
-  expect held.owner == rivals.other
+  expect held.name == "other"
 
   for _ in 0..holding {
     bench.wait(1s)
@@ -224,12 +224,12 @@ test "an account keeps what it was owed while it holds a job, and doesn't add to
     }
   }
 
-  bench.put_jobs(rivals.other, 50, 1_000)
+  bench.put("other", 50, 1_000)
   bench.acknowledge(running[1..])
   bench.acknowledge([held])
 
   var turns = 0
-  while bench.turns_of(rivals.other, 1) == 1 { turns += 1 }
+  while bench.turns_of("other", 1) == 1 { turns += 1 }
   owed = waiting * (workers + 1)
   expect owed <= turns <= owed + workers + 1
 }
