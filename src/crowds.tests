@@ -1,52 +1,28 @@
 // Rules 3 and 7 among three or more rivals. These tests know nothing of floors or kept places, and
 // look only at replies.
 import sim
-import ./bench { Bench, Held }
-
-// The rivals are either customers or one customer's users.
-type Level = customers | users
+import ./bench { Bench, Held, Level }
 
 // A report lists them in this order.
-type Rival = acme | beta | gamma | zeta
+const rivals = ["acme", "beta", "gamma", "zeta"]
+
+fn index_of(rival: Str) -> Size { rivals.find(rival) else panic("it isn't a rival") }
 
 type Weight = Int where 1 <= it <= 7
 type Workers = Int where 1 <= it <= 4
 
-// A queue whose leases are too long to run out.
-type Contest { bench: Bench, level: Level }
-
-fn Contest.new(level: Level, weights: [Weight; 4] = [1; 4]) -> Contest {
-  var bench = Bench.new()
+// Returns a queue that knows all the rivals, and whose leases are too long to run out.
+fn contest(level: Level, weights: [Weight; 4] = [1; 4]) -> Bench {
+  var bench = Bench(level)
   bench.policy.lease = 24h
-  for rival in Rival.all {
-    account = if level is :customers { rival.name } else { "firm {rival.name}" }
-    expect bench.send("WEIGHT {account} {weights[Int(rival)]}") == "OK"
-  }
-
-  Contest { bench, level }
+  for i, rival in rivals { bench.set_weight(rival, weights[i]) }
+  bench
 }
-
-// Puts jobs that take a second each.
-fn Contest.put(edit self, rival: Rival, count: Size) {
-  owner = if @level is :customers { "{rival.name} ann" } else { "firm {rival.name}" }
-  @bench.put_jobs(owner, count, 1_000)
-}
-
-fn Contest.figure(edit self, rival: Rival, label: Str) -> Int {
-  @bench.figures(if @level is :customers { "REPORT" } else { "USERS firm" }, label)[Int(rival)]
-}
-
-fn owner_of(held: Held) -> Rival {
-  Rival.all.first_where(rival => held.owner.contains(rival.name)) else panic("it's nobody's")
-}
-
-// Has one worker run a job, and returns whose it was.
-fn Contest.run_job(edit self) -> Rival { owner_of(@bench.run_job()) }
 
 // Runs jobs up to the next one that isn't this rival's, and returns how many came first.
-fn Contest.turns_in_a_row(edit self, rival: Rival) -> Size {
+fn Bench.turns_in_a_row(edit self, rival: Str) -> Size {
   var turns = 0
-  while @run_job() == rival { turns += 1 }
+  while @run_job().name == rival { turns += 1 }
   turns
 }
 
@@ -55,17 +31,17 @@ fn Contest.turns_in_a_row(edit self, rival: Rival) -> Size {
 // Beta is owed 41 turns, and zeta starts a second after it.
 test "a newcomer goes as far ahead of a busy account as one that was kept waiting could" {
   (beta_jobs, turns) = each((0, 1), (1, 40))
-  var contest = Contest(each(Level.all))
-  contest.put(:acme, 50)
-  running = contest.bench.take_jobs(4)
-  contest.put(:beta, beta_jobs)
-  contest.bench.wait(10_001ms)  // The odd millisecond rules out a tie.
-  contest.put(:zeta, 50)
-  contest.bench.acknowledge(running)
+  var bench = contest(each(Level.all))
+  bench.put("acme", 50)
+  running = bench.take_jobs(4)
+  bench.put("beta", beta_jobs)
+  bench.wait(10_001ms)  // The odd millisecond rules out a tie.
+  bench.put("zeta", 50)
+  bench.acknowledge(running)
 
-  expect contest.figure(:zeta, "share") == 0
-  expect contest.run_job() == if beta_jobs == 0 { :acme } else { :beta }
-  expect contest.turns_in_a_row(:zeta) == turns
+  expect bench.figure("zeta", "share") == 0
+  expect bench.run_job().name == if beta_jobs == 0 { "acme" } else { "beta" }
+  expect bench.turns_in_a_row("zeta") == turns
 }
 
 type Seconds = Int where 0 <= it <= 4
@@ -80,43 +56,43 @@ test "a newcomer takes turns with the least served, and is owed a second less th
   beta_jobs: Jobs,
   has_run_before: Bool,
 ) {
-  var contest = Contest(level)
+  var bench = contest(level)
   if has_run_before {
-    contest.put(:zeta, 1)
-    _ = contest.run_job()
+    bench.put("zeta", 1)
+    _ = bench.run_job().name
   }
 
-  contest.put(:acme, workers + 1)
-  running = contest.bench.take_jobs(workers)
-  contest.bench.wait(alone * 1s)
-  contest.put(:beta, beta_jobs)
-  contest.bench.wait(waiting * 1s)
+  bench.put("acme", workers + 1)
+  running = bench.take_jobs(workers)
+  bench.wait(alone * 1s)
+  bench.put("beta", beta_jobs)
+  bench.wait(waiting * 1s)
 
   // This is in turns. An attempt counts for at least 1 ms, and it takes a turn to make that up.
   owed = if alone + waiting == 0 { 1 } else { workers * waiting }
-  contest.put(:zeta, owed + 1)
-  contest.bench.acknowledge(running)
+  bench.put("zeta", owed + 1)
+  bench.acknowledge(running)
 
   for turn in 0..owed {
-    if turn < beta_jobs { expect contest.run_job() == :beta }
+    if turn < beta_jobs { expect bench.run_job().name == "beta" }
 
     // Zeta starts later by beta's share of the time that it waited, up to a second.
-    if turn > 0 or owed == 1 { expect contest.run_job() == :zeta }
+    if turn > 0 or owed == 1 { expect bench.run_job().name == "zeta" }
   }
 
-  expect contest.run_job() == :acme
+  expect bench.run_job().name == "acme"
 }
 
 // Makes random requests, with jobs for these rivals.
-fn Contest.act_at_random(edit self, rivals: [Rival], edit running: List<Held>) {
+fn Bench.act_at_random(edit self, names: [Str], edit running: List<Held>) {
   for _ in 0..20 {
     match Sim.below(9) {
-      0 | 1 => @put(sim.one_of(rivals), 1)
-      2..=4 => if @bench.state.ready_jobs > 0 { running.push(@bench.take_job()) }
-      5 | 6 => @bench.wait(sim.one_of([1ms, 400ms, 999ms, 3s, 20s]))
+      0 | 1 => @put(sim.one_of(names), 1)
+      2..=4 => if @state.ready_jobs > 0 { running.push(@take_job()) }
+      5 | 6 => @wait(sim.one_of([1ms, 400ms, 999ms, 3s, 20s]))
       else => if not running.is_empty() {
         (at, verb) = (Sim.below(running.size), ["ACK", "ACK", "FAIL", "TOUCH"][Sim.below(4)])
-        expect @bench.send("{verb} {running[at].id}").starts_with("OK")
+        expect @send("{verb} {running[at].id}").starts_with("OK")
         if verb != "TOUCH" { running.remove(at) }
       }
     }
@@ -128,28 +104,28 @@ test "after any history, a newcomer is ahead of the least served by at most a se
   weights: [Weight; 4],
 ) {
   set_time_limit(120s)
-  var contest = Contest(level, weights), running = List<Held>()
-  others = [Rival.acme, :beta, :gamma]
-  contest.act_at_random(Rival.all, edit running)
-  while contest.figure(:zeta, "ready") + contest.figure(:zeta, "delayed") > 0 {
-    contest.bench.wait(1s)
-    if contest.bench.state.ready_jobs > 0 { running.push(contest.bench.take_job()) }
+  var bench = contest(level, weights), running = List<Held>()
+  others = ["acme", "beta", "gamma"]
+  bench.act_at_random(rivals, edit running)
+  while bench.figure("zeta", "ready") + bench.figure("zeta", "delayed") > 0 {
+    bench.wait(1s)
+    if bench.state.ready_jobs > 0 { running.push(bench.take_job()) }
   }
 
-  contest.bench.acknowledge(running.filter(held => owner_of(held) is :zeta))
-  running.retain(held => owner_of(held) is not :zeta)
-  share_before = contest.figure(:zeta, "share")
-  contest.act_at_random(others, edit running)
+  bench.acknowledge(running.filter(held => held.name == "zeta"))
+  running.retain(held => held.name != "zeta")
+  share_before = bench.figure("zeta", "share")
+  bench.act_at_random(others, edit running)
 
   // Zeta has been idle, and comes back just before the running jobs end. A second of another's time
   // can be worth as many of zeta's turns as its weight.
-  if contest.bench.state.ready_jobs == 0 { contest.put(sim.one_of(others), 1) }
-  most_turns = 1 + running.size * weights[Int(Rival.zeta)]
-  contest.put(:zeta, most_turns + 1)
-  contest.bench.acknowledge(running)
+  if bench.state.ready_jobs == 0 { bench.put(sim.one_of(others), 1) }
+  most_turns = 1 + running.size * weights[index_of("zeta")]
+  bench.put("zeta", most_turns + 1)
+  bench.acknowledge(running)
 
-  expect contest.figure(:zeta, "share") - share_before <= running.size * 1_000
-  expect contest.turns_in_a_row(:zeta) <= most_turns
+  expect bench.figure("zeta", "share") - share_before <= running.size * 1_000
+  expect bench.turns_in_a_row("zeta") <= most_turns
 }
 
 // ## Workflows
@@ -172,10 +148,10 @@ data Load {
 type Supply = all_at_once | after_delivery | just_in_time
 
 data Running { held: Held, ends: Moment }
-data Turn { rival: Rival, time: Duration }
+data Turn { rival: Text, time: Duration }
 
 const deliveries = 30
-const workflows = [Rival.beta, :zeta]
+const workflows = ["beta", "zeta"]
 
 fn Load.unit(self) -> Duration {
   if @workers == 1 { 25ms } else { 1ms }
@@ -184,36 +160,36 @@ fn Load.unit(self) -> Duration {
 // Returns the jobs in the order that they were delivered. If gamma returns, that's at random, while
 // a job is running.
 fn Load.turns(self, supply: Supply, gamma_returns: Bool) -> List<Turn> {
-  var contest = Contest(@level, @weights), running = List<Running>(), turns = List<Turn>()
-  contest.put(:acme, deliveries + 1)
-  contest.put(:gamma, @gamma_jobs)
+  var bench = contest(@level, @weights), running = List<Running>(), turns = List<Turn>()
+  bench.put("acme", deliveries + 1)
+  bench.put("gamma", @gamma_jobs)
   for rival in workflows {
-    contest.put(rival, if supply is :all_at_once { deliveries + 1 } else { 1 })
+    bench.put(rival, if supply is :all_at_once { deliveries + 1 } else { 1 })
   }
 
   for delivery in 0..deliveries {
     if running.size == @workers {
       next = running.remove(running.find_min_by(each => each.ends) else panic("none is running"))
-      contest.bench.wait(next.ends - contest.bench.now)
-      if gamma_returns and Sim.below(3) == 0 { contest.put(:gamma, 1) }
-      contest.top_up()
-      contest.bench.acknowledge([next.held])
+      bench.wait(next.ends - bench.now)
+      if gamma_returns and Sim.below(3) == 0 { bench.put("gamma", 1) }
+      bench.top_up()
+      bench.acknowledge([next.held])
     }
 
-    contest.top_up()
-    held = contest.bench.take_job()
-    if supply is :after_delivery { contest.top_up() }
+    bench.top_up()
+    held = bench.take_job()
+    if supply is :after_delivery { bench.top_up() }
 
-    rival = owner_of(held)
-    time = @lengths[Int(rival)][delivery % 2] * @unit()
-    running.push(Running { held, ends: contest.bench.now + time })
+    rival = held.name
+    time = @lengths[index_of(rival)][delivery % 2] * @unit()
+    running.push(Running { held, ends: bench.now + time })
     turns.push(Turn { rival, time })
   }
 
   turns
 }
 
-fn Contest.top_up(edit self) {
+fn Bench.top_up(edit self) {
   for rival in workflows {
     if @figure(rival, "ready") == 0 { @put(rival, 1) }
   }
@@ -237,41 +213,43 @@ test "while another rival comes and goes, no steady one is served before one tha
   var micros = [0; 4]
   for turn in Load { ..load, workers: 1 }.turns(supply, gamma_returns: true) {
     served = List.filled_by(4, i => micros[i] / load.weights[i])
-    if turn.rival is not :gamma {
-      expect [Rival.acme, :beta, :zeta].all(other => served[Int(turn.rival)] <= served[Int(other)])
+    if turn.rival != "gamma" {
+      expect ["acme", "beta", "zeta"].all(
+        other => served[index_of(turn.rival)] <= served[index_of(other)]
+      )
     }
 
-    micros[Int(turn.rival)] += turn.time.micros()
+    micros[index_of(turn.rival)] += turn.time.micros()
   }
 }
 
 // ## Beside a kept place
 
 test "of two workflows that have had the same, neither shuts the other out" {
-  var contest = Contest(each(Level.all))
-  contest.put(:gamma, 2)
-  long_job = contest.bench.take_job()
-  for rival in workflows { contest.put(rival, 1) }
-  contest.bench.wait(50s)
-  contest.bench.acknowledge([long_job])
+  var bench = contest(each(Level.all))
+  bench.put("gamma", 2)
+  long_job = bench.take_job()
+  for rival in workflows { bench.put(rival, 1) }
+  bench.wait(50s)
+  bench.acknowledge([long_job])
 
-  steps = contest.bench.take_jobs(2)
-  for rival in workflows { contest.put(rival, 60) }
-  contest.bench.acknowledge(steps)
+  steps = bench.take_jobs(2)
+  for rival in workflows { bench.put(rival, 60) }
+  bench.acknowledge(steps)
   for _ in 0..3 {
-    for rival in [Rival.zeta, :beta] { expect contest.run_job() == rival }
+    for rival in ["zeta", "beta"] { expect bench.run_job().name == rival }
   }
 }
 
 // Gamma has one long job while acme and zeta wait. Then workers take all of theirs in turn, so
 // those two are level, and zeta's place is kept. Returns the attempts that are running.
-fn Contest.hold_after_waiting(edit self, time: Duration, jobs_each: Jobs) -> List<Held> {
-  @put(:gamma, 1)
-  long_job = @bench.take_job()
-  for rival in [Rival.acme, :zeta] { @put(rival, jobs_each) }
-  @bench.wait(time)
-  @bench.acknowledge([long_job])
-  @bench.take_jobs(2 * jobs_each)
+fn Bench.hold_after_waiting(edit self, time: Duration, jobs_each: Jobs) -> List<Held> {
+  @put("gamma", 1)
+  long_job = @take_job()
+  for rival in ["acme", "zeta"] { @put(rival, jobs_each) }
+  @wait(time)
+  @acknowledge([long_job])
+  @take_jobs(2 * jobs_each)
 }
 
 test "two that are level take turns, in whatever order they put more jobs and end their last" (
@@ -280,41 +258,41 @@ test "two that are level take turns, in whatever order they put more jobs and en
   jobs_each: Jobs,
 ) {
   set_time_limit(120s)
-  var contest = Contest(level), to_put: List<Rival> = [:acme, :zeta]
-  var running = contest.hold_after_waiting(waiting * 5s, jobs_each)
+  var bench = contest(level), to_put: List<Text> = ["acme", "zeta"]
+  var running = bench.hold_after_waiting(waiting * 5s, jobs_each)
   while running.size + to_put.size > 0 {
     at = Sim.below(running.size + to_put.size)
     if at < running.size {
-      contest.bench.acknowledge([running.remove(at)])
+      bench.acknowledge([running.remove(at)])
     } else {
-      contest.put(to_put.remove(at - running.size), 6)
+      bench.put(to_put.remove(at - running.size), 6)
     }
   }
 
-  for _ in 0..3 { expect contest.run_job() != contest.run_job() }
+  for _ in 0..3 { expect bench.run_job().name != bench.run_job().name }
 }
 
 test "one that joins beside a kept place is owed the time that its estimates then keep it waiting" {
-  var contest = Contest(each(Level.all))
-  running = contest.hold_after_waiting(1s, jobs_each: 4)
-  contest.put(:acme, 10)
-  contest.bench.acknowledge(running.filter(held => owner_of(held) is :zeta))
-  contest.put(:gamma, 30)
-  expect contest.turns_in_a_row(:gamma) == 3
+  var bench = contest(each(Level.all))
+  running = bench.hold_after_waiting(1s, jobs_each: 4)
+  bench.put("acme", 10)
+  bench.acknowledge(running.filter(held => held.name == "zeta"))
+  bench.put("gamma", 30)
+  expect bench.turns_in_a_row("gamma") == 3
 
   // Acme has now had four jobs for four seconds, and a fifth for one.
-  contest.bench.acknowledge(running)
-  expect contest.turns_in_a_row(:gamma) == 17 - 3
+  bench.acknowledge(running)
+  expect bench.turns_in_a_row("gamma") == 17 - 3
 }
 
 test "holding a job saves up no credit, even if an account that's now idle has had more" {
-  var contest = Contest(each(Level.all))
-  running = contest.hold_after_waiting(50s, jobs_each: 4)
-  contest.bench.acknowledge(running.filter(held => owner_of(held) is :zeta)[1..])
-  contest.bench.wait(10s)
-  for rival in [Rival.zeta, :acme] { contest.put(rival, 40) }
-  contest.bench.acknowledge(running)
-  expect contest.turns_in_a_row(:zeta) == 1
+  var bench = contest(each(Level.all))
+  running = bench.hold_after_waiting(50s, jobs_each: 4)
+  bench.acknowledge(running.filter(held => held.name == "zeta")[1..])
+  bench.wait(10s)
+  for rival in ["zeta", "acme"] { bench.put(rival, 40) }
+  bench.acknowledge(running)
+  expect bench.turns_in_a_row("zeta") == 1
 }
 
 test "one that was level when it took its last job still is, whatever a third account has had" (
@@ -325,35 +303,35 @@ test "one that was level when it took its last job still is, whatever a third ac
   acme_waits: Bool,
 ) {
   set_time_limit(120s)
-  var contest = Contest(level)
-  running = contest.hold_after_waiting(waiting * 5s, jobs_each)
-  contest.bench.acknowledge(running.filter(held => owner_of(held) is :zeta)[1..])
-  if acme_waits { contest.put(:acme, 1) }
+  var bench = contest(level)
+  running = bench.hold_after_waiting(waiting * 5s, jobs_each)
+  bench.acknowledge(running.filter(held => held.name == "zeta")[1..])
+  if acme_waits { bench.put("acme", 1) }
   for _ in 0..holding {
-    contest.bench.wait(1s)
-    _ = contest.bench.send("TOUCH {running[Sim.below(running.size)].id}")
+    bench.wait(1s)
+    _ = bench.send("TOUCH {running[Sim.below(running.size)].id}")
   }
 
-  for rival in [Rival.zeta, :acme] { contest.put(rival, 8) }
-  contest.bench.acknowledge(running)
+  for rival in ["zeta", "acme"] { bench.put(rival, 8) }
+  bench.acknowledge(running)
 
   // Zeta wins the tie, and may be owed a second of each of acme's jobs.
-  expect 1 <= contest.turns_in_a_row(:zeta) <= 1 + jobs_each
+  expect 1 <= bench.turns_in_a_row("zeta") <= 1 + jobs_each
 }
 
 // ## The limits of rule 3
 
 test "holding a job gains as much on a busy account as one that's kept waiting does" {
-  var contest = Contest(each(Level.all))
-  contest.put(:acme, 5)
-  running = contest.bench.take_jobs(4)
-  for rival in [Rival.zeta, :beta] { contest.put(rival, 1) }
-  held = contest.bench.take_jobs(1)
-  contest.bench.wait(10s)
-  contest.put(:zeta, 50)
-  contest.bench.acknowledge(running + held)
-  expect contest.run_job() == :beta
-  expect contest.turns_in_a_row(:zeta) == 30
+  var bench = contest(each(Level.all))
+  bench.put("acme", 5)
+  running = bench.take_jobs(4)
+  for rival in ["zeta", "beta"] { bench.put(rival, 1) }
+  held = bench.take_jobs(1)
+  bench.wait(10s)
+  bench.put("zeta", 50)
+  bench.acknowledge(running + held)
+  expect bench.run_job().name == "beta"
+  expect bench.turns_in_a_row("zeta") == 30
 }
 
 test "a newcomer waits for an account that a refund has left below the floor" {

@@ -1,16 +1,12 @@
 // What a steady account gets while newcomers keep coming, and how long those newcomers wait. These
 // tests look only at replies.
-import ./bench { Bench }
-
-// The rivals are either customers or one customer's users.
-type Level = customers | users
+import ./bench { Bench, Level }
 
 // Steady's jobs are all there from the start, or each is put just before it acknowledges the last.
 type Supply = all_at_once | before_ack
 
 type Stream {
   bench: Bench = Bench.new(),
-  level: Level,
   supply: Supply = :all_at_once,
   newcomers: Size = 0,
 
@@ -19,27 +15,11 @@ type Stream {
   longest_wait: Int = 0,
 }
 
-fn Stream.owner(self, name: Str) -> Text {
-  if @level is :customers { "{name} ann" } else { "firm {name}" }
-}
-
-fn Stream.put(edit self, name: Str, count: Size, ms: Size = 1_000) {
-  @bench.put_jobs(@owner(name), count, ms)
-}
-
-fn Stream.account(self, name: Str) -> Text {
-  if @level is :customers { copy name } else { "firm {name}" }
-}
-
-fn Stream.set_weight(edit self, name: Str, weight: Int) {
-  expect @bench.send("WEIGHT {@account(name)} {weight}") == "OK"
-}
-
 // Has newcomers put one job each, until this many of them have one ready.
 fn Stream.top_up(edit self, count: Size, ms: Size = 1_000) {
   while @in_line.size < count {
     @newcomers += 1
-    @put("new{@newcomers}", 1, ms)
+    @bench.put("new{@newcomers}", 1, ms)
     @in_line["new{@newcomers}"] = 0
   }
 }
@@ -48,7 +28,7 @@ data Job { name: Text, id: Text, ends: Moment, ms: Size, is_first: Bool }
 
 fn Stream.start_job(edit self) -> Job {
   held = @bench.take_job()
-  name = held.owner.trim_prefix("firm ").trim_suffix(" ann")
+  name = held.name
   for waiting in @in_line.keys() { @in_line.increment(waiting) }
   @longest_wait = max(@longest_wait, @in_line.values().max() else 0)
   is_first = @in_line.swap_remove(name) is not none
@@ -62,7 +42,7 @@ fn Stream.run_until_end(edit self, job: Job) {
   }
 
   @bench.wait(job.ends - @bench.now)
-  if job.name == "steady" and @supply is :before_ack { @put("steady", 1, job.ms) }
+  if job.name == "steady" and @supply is :before_ack { @bench.put("steady", 1, job.ms) }
 }
 
 fn Stream.acknowledge(edit self, job: Job) { expect @bench.send("ACK {job.id}").starts_with("OK") }
@@ -83,28 +63,28 @@ fn turns(order: [Text], name: Str) -> Size { order.count(each => each == name) }
 
 test "a steady account gets its share of a stream, and no newcomer waits long" {
   set_time_limit(120s)
-  var stream = Stream { level: each(Level.all), supply: each(Supply.all) }
-  stream.put("steady", if stream.supply is :all_at_once { 200 } else { 1 })
+  var stream = Stream { bench: Bench(each(Level.all)), supply: each(Supply.all) }
+  stream.bench.put("steady", if stream.supply is :all_at_once { 200 } else { 1 })
   expect 20 <= turns(stream.run(100, in_line: 2), "steady") <= 40
   expect stream.longest_wait <= 6
 
   // It hasn't been left with a credit or a debt.
-  stream.put("zeta", 50)
+  stream.bench.put("zeta", 50)
   order = stream.run(12, in_line: 0)
   expect turns(order, "steady") >= 4 and turns(order, "zeta") >= 4
 }
 
 test "a steady account with a higher weight gets more of a stream" {
-  var stream = Stream { level: each(Level.all) }
-  stream.set_weight("steady", 9)
-  stream.put("steady", 200)
+  var stream = Stream { bench: Bench(each(Level.all)) }
+  stream.bench.set_weight("steady", 9)
+  stream.bench.put("steady", 200)
   expect 35 <= turns(stream.run(100, in_line: 2), "steady") <= 90
 }
 
 test "a steady account that starts out ahead of a stream waits, but not forever" {
-  var stream = Stream { level: each(Level.all) }
-  stream.put("steady", 1, 10_000)
-  stream.put("steady", 199)
+  var stream = Stream { bench: Bench(each(Level.all)) }
+  stream.bench.put("steady", 1, 10_000)
+  stream.bench.put("steady", 199)
   expect stream.run(1, in_line: 1) == ["steady"]
   order = stream.run(100, in_line: 2)
   expect turns(order[..5], "steady") == 0 and turns(order, "steady") >= 10
@@ -112,21 +92,21 @@ test "a steady account that starts out ahead of a stream waits, but not forever"
 
 test "a newcomer doesn't wait while an import catches up on another's long job" {
   (weight, ms, takes) = each((1, 1_000, 4), (1_000, 1_000, 4), (1, 100, 15))
-  var stream = Stream { level: each(Level.all) }
-  stream.set_weight("acme", weight)
-  stream.put("gamma", 1, 60_000)
-  stream.put("acme", 200, ms)
+  var stream = Stream { bench: Bench(each(Level.all)) }
+  stream.bench.set_weight("acme", weight)
+  stream.bench.put("gamma", 1, 60_000)
+  stream.bench.put("acme", 200, ms)
   expect stream.run(1, in_line: 0) == ["gamma"]
-  stream.put("zeta", 1)
+  stream.bench.put("zeta", 1)
   expect stream.run(takes, in_line: 0).has("zeta")
 }
 
 // README.md gives these figures.
 test "with long jobs or a high weight, a steady account gets less than its share of a stream" {
   (weight, ms, expected) = each((1, 1_000, 33), (1, 10_000, 9), (9, 1_000, 47))
-  var stream = Stream { level: :customers }
-  stream.set_weight("steady", weight)
-  stream.put("steady", 100, ms)
+  var stream = Stream {}
+  stream.bench.set_weight("steady", weight)
+  stream.bench.put("steady", 100, ms)
   expect turns(stream.run(100, in_line: 2, ms), "steady") == expected
 }
 
@@ -135,18 +115,18 @@ test "with long jobs or a high weight, a steady account gets less than its share
 // Has an account take this many jobs and hold them. If it's at its limit, it has another ready.
 fn Stream.hold_jobs(edit self, name: Str, weight: Int, jobs: Size, is_at_limit: Bool) {
   @bench.policy.lease = 1h
-  @set_weight(name, weight)
-  if is_at_limit { expect @bench.send("LIMIT {@account(name)} {jobs}") == "OK" }
-  @put(name, if is_at_limit { jobs + 1 } else { jobs })
+  @bench.set_weight(name, weight)
+  if is_at_limit { @bench.set_limit(name, jobs) }
+  @bench.put(name, if is_at_limit { jobs + 1 } else { jobs })
   _ = @bench.take_jobs(jobs)
 }
 
 test "a heavy account's long job doesn't let newcomers starve a steady one" {
   set_time_limit(120s)
-  var stream = Stream { level: each(Level.all) }
+  var stream = Stream { bench: Bench(each(Level.all)) }
   (weight, is_at_limit) = each((1, false), (10, false), (100, false), (1_000, false), (1_000, true))
   stream.hold_jobs("heavy", weight, jobs: 1, is_at_limit)
-  stream.put("steady", 200, 100)
+  stream.bench.put("steady", 200, 100)
   expect 20 <= turns(stream.run(100, in_line: 2, ms: 100), "steady") <= 60
 }
 
@@ -154,12 +134,12 @@ test "a heavy account's long job doesn't let newcomers starve a steady one" {
 test "a heavy account that keeps coming back from its limit does hold back a steady one" {
   set_time_limit(120s)
   (rounds_per_job, expected) = each((1, 1), (10, 27))
-  var stream = Stream { level: :customers }, order = List<Text>()
-  stream.set_weight("heavy", 1_000)
-  expect stream.bench.send("LIMIT heavy 1") == "OK"
-  stream.put("heavy", 200)
+  var stream = Stream {}, order = List<Text>()
+  stream.bench.set_weight("heavy", 1_000)
+  stream.bench.set_limit("heavy", 1)
+  stream.bench.put("heavy", 200)
   var held = stream.start_job()
-  stream.put("steady", 200, 100)
+  stream.bench.put("steady", 200, 100)
   for round in 0..100 {
     order.append(stream.run(1, in_line: 2, ms: 100))
     if round % rounds_per_job == 0 {
@@ -198,7 +178,7 @@ fn Stream.deliver(edit self, load: Load, edit running: List<Job>) -> Text {
     next = running.remove(running.find_min_by(job => job.ends) else panic("none is running"))
     @run_until_end(next)
     if load.arrival is :before_ack { @top_up(load.in_line + 1, load.newcomer_ms) }
-    if load.has_second_steps and next.is_first { @put(next.name, 1, next.ms) }
+    if load.has_second_steps and next.is_first { @bench.put(next.name, 1, next.ms) }
     @acknowledge(next)
   }
 
@@ -215,10 +195,10 @@ test "whatever the stream, a steady account keeps getting turns" (
   first_ms: Length,
 ) {
   set_time_limit(120s)
-  var stream = Stream { level: load.level, supply: load.supply }, running = List<Job>()
-  stream.set_weight("steady", weight)
-  stream.put("steady", 1, first_ms)
-  if load.supply is :all_at_once { stream.put("steady", 3, load.steady_ms) }
+  var stream = Stream { bench: Bench(load.level), supply: load.supply }, running = List<Job>()
+  stream.bench.set_weight("steady", weight)
+  stream.bench.put("steady", 1, first_ms)
+  if load.supply is :all_at_once { stream.bench.put("steady", 3, load.steady_ms) }
 
   // Its share is at least a 20th, and its jobs are at most six times as long as the others.
   for _ in 0..4 {
@@ -240,14 +220,12 @@ test "at equal weights, with jobs of up to a second, a steady account gets its s
     newcomer_ms: 500 + drawn.newcomer_ms / 6,
   }
 
-  var stream = Stream { level: load.level }, running = List<Job>()
-  stream.put("steady", 60, load.steady_ms)
+  var stream = Stream { bench: Bench(load.level) }, running = List<Job>()
+  stream.bench.put("steady", 60, load.steady_ms)
   for _ in 0..60 { _ = stream.deliver(load, edit running) }
 
-  // The report lists it last. It may be a turn behind, and have a job that isn't recorded yet.
-  ahead =
-    stream.bench.figures(if load.level is :customers { "REPORT" } else { "USERS firm" }, "ahead")
-  expect ahead[ahead.size - 1] >= -2_000
+  // It may be a turn behind, and have a job that isn't recorded yet.
+  expect stream.bench.figure("steady", "ahead") >= -2_000
 }
 
 type AnyWeight = Int where 1 <= it <= 1_000
@@ -257,13 +235,13 @@ data Crowd { level: Level, workers: Few, in_line: Few, steady_weight: Weight }
 
 // Returns how many of 60 jobs go to steady, while the holders keep other workers for themselves.
 fn Crowd.steady_turns(self, holders: [Holder]) -> Size {
-  var stream = Stream { level: @level }, order = List<Text>()
+  var stream = Stream { bench: Bench(@level) }, order = List<Text>()
   for i, Holder { weight, jobs, is_at_limit } in holders {
     stream.hold_jobs("holder{i}", weight, jobs, is_at_limit)
   }
 
-  stream.set_weight("steady", @steady_weight)
-  stream.put("steady", 61, 200)
+  stream.bench.set_weight("steady", @steady_weight)
+  stream.bench.put("steady", 61, 200)
   while order.size < 60 {
     running = List.filled_by(@workers, _ => {
       stream.top_up(@in_line, 200)
@@ -306,18 +284,18 @@ test "however long they've waited, a newcomer waits for at most a second and a j
   earlier: Few,
 ) {
   // Each rival is timed first, since a refund of a high estimate can add to a newcomer's wait.
-  var stream = Stream { level }
-  for i in 0..3 { stream.put("rival{i}", 1, lengths[i]) }
+  var stream = Stream { bench: Bench(level) }
+  for i in 0..3 { stream.bench.put("rival{i}", 1, lengths[i]) }
   _ = stream.run(3, in_line: 0)
 
-  stream.put("gamma", 1, long_job * 1_000)
+  stream.bench.put("gamma", 1, long_job * 1_000)
   for i in 0..3 {
-    stream.set_weight("rival{i}", weights[i])
-    stream.put("rival{i}", 10, lengths[i])
+    stream.bench.set_weight("rival{i}", weights[i])
+    stream.bench.put("rival{i}", 10, lengths[i])
   }
 
   _ = stream.run(earlier, in_line: 0)
-  stream.put("zeta", 1)
+  stream.bench.put("zeta", 1)
   var waited = [0; 3]
   while stream.run(1, in_line: 0)[0].strip_prefix("rival")?.to_int() is some(i) {
     expect waited[i] <= 1_000
@@ -329,7 +307,7 @@ test "however long they've waited, a newcomer waits for at most a second and a j
 
 // Has a newcomer put one job, and returns how many others go ahead of it.
 fn Stream.wait_of_newcomer(edit self, name: Str, ms: Size) -> Size {
-  @put(name, 1, ms)
+  @bench.put(name, 1, ms)
   var ahead = 0
   while @run(1, in_line: 0) != [name] { ahead += 1 }
   ahead
@@ -338,12 +316,12 @@ fn Stream.wait_of_newcomer(edit self, name: Str, ms: Size) -> Size {
 // slow/weights.stet runs 2,000 jobs first, on the built server.
 test "at equal weights of any size, a lone newcomer waits for about a job of each rival's" {
   set_time_limit(120s)
-  var stream = Stream { level: each(Level.all) }
+  var stream = Stream { bench: Bench(each(Level.all)) }
   weight = each(1, 10, 100, 1_000)
-  stream.set_weight("small", weight)
+  stream.bench.set_weight("small", weight)
   for i in 0..20 {
-    stream.set_weight("rival{i}", weight)
-    stream.put("rival{i}", 20, 5)
+    stream.bench.set_weight("rival{i}", weight)
+    stream.bench.put("rival{i}", 20, 5)
   }
 
   _ = stream.run(300, in_line: 0)
@@ -353,21 +331,21 @@ test "at equal weights of any size, a lone newcomer waits for about a job of eac
 type Factor = Int where 100 <= it <= 250
 type Short = Int where 1 <= it <= 5
 data Rival { weight: Few, ms: Short }
-type Rivals = List<Rival> where 1 <= it.size <= 6
-data History { level: Level, rivals: Rivals, newcomer: Rival, newcomers: Few }
+type BusyRivals = List<Rival> where 1 <= it.size <= 6
+data History { level: Level, rivals: BusyRivals, newcomer: Rival, newcomers: Few }
 
 // Returns how many jobs each newcomer waited for, with every weight multiplied by this.
 fn History.waits(self, factor: Int) -> List<Size> {
-  var stream = Stream { level: @level }
+  var stream = Stream { bench: Bench(@level) }
   for i, rival in @rivals {
-    stream.set_weight("rival{i}", rival.weight * factor)
-    stream.put("rival{i}", 1, rival.ms)
+    stream.bench.set_weight("rival{i}", rival.weight * factor)
+    stream.bench.put("rival{i}", 1, rival.ms)
   }
 
   List.filled_by(@newcomers, i => {
     for _ in 0..100 / @newcomers { _ = stream.run_busy_job() }
-    stream.set_weight("small{i}", @newcomer.weight * factor)
-    stream.put("small{i}", 1, @newcomer.ms)
+    stream.bench.set_weight("small{i}", @newcomer.weight * factor)
+    stream.bench.put("small{i}", 1, @newcomer.ms)
     var ahead = 0
     while stream.run_busy_job() != "small{i}" { ahead += 1 }
     ahead
@@ -377,7 +355,7 @@ fn History.waits(self, factor: Int) -> List<Size> {
 // Runs a job and returns whose it was. A rival's is replaced as it's delivered.
 fn Stream.run_busy_job(edit self) -> Text {
   job = @start_job()
-  if job.name.starts_with("rival") { @put(job.name, 1, job.ms) }
+  if job.name.starts_with("rival") { @bench.put(job.name, 1, job.ms) }
   @run_until_end(job)
   @acknowledge(job)
   job.name
