@@ -12,6 +12,7 @@ pub type Bench {
   pub policy: Policy = Policy {},
   level: Level,
   limits_users: Bool = false,
+  pool: List<Running> = [],
 }
 
 pub fn Bench.new(level: Level = :customers) -> Bench { Bench { level } }
@@ -170,3 +171,23 @@ pub fn Bench.work(edit self, count: Size) -> List<Text> {
 pub fn Bench.turns_of(edit self, name: Str, count: Size) -> Size {
   @work(count).count(owner => owner == @owner(name))
 }
+
+// ## A pool of workers
+
+data Running { held: Held, ends: Moment }
+
+// Has one of the pool's workers spend this long on an attempt.
+pub fn Bench.keep_busy(edit self, held: Held, time: Duration) {
+  @pool.push(Running { held, ends: @now + time })
+}
+
+pub fn Bench.busy_workers(self) -> Size { @pool.size }
+
+// Moves the clock to the end of the pool's next job, and returns it for the test to report on.
+pub fn Bench.wait_for_next_end(edit self) -> Held {
+  next = @pool.remove(@pool.find_min_by(each => each.ends) else panic("none is running"))
+  @wait(next.ends - @now)
+  next.held
+}
+
+pub fn Bench.has_job_ending_now(self) -> Bool { @pool.any(each => each.ends == @now) }

@@ -147,7 +147,6 @@ data Load {
 // last is delivered, or only when a worker is about to finish a job or ask for one.
 type Supply = all_at_once | after_delivery | just_in_time
 
-data Running { held: Held, ends: Moment }
 data Turn { rival: Text, time: Duration }
 
 const deliveries = 30
@@ -160,7 +159,7 @@ fn Load.unit(self) -> Duration {
 // Returns the jobs in the order that they were delivered. If gamma returns, that's at random, while
 // a job is running.
 fn Load.turns(self, supply: Supply, gamma_returns: Bool) -> List<Turn> {
-  var bench = contest(@level, @weights), running = List<Running>(), turns = List<Turn>()
+  var bench = contest(@level, @weights), turns = List<Turn>()
   bench.put("acme", deliveries + 1)
   bench.put("gamma", @gamma_jobs)
   for rival in workflows {
@@ -168,12 +167,11 @@ fn Load.turns(self, supply: Supply, gamma_returns: Bool) -> List<Turn> {
   }
 
   for delivery in 0..deliveries {
-    if running.size == @workers {
-      next = running.remove(running.find_min_by(each => each.ends) else panic("none is running"))
-      bench.wait(next.ends - bench.now)
+    if bench.busy_workers() == @workers {
+      next = bench.wait_for_next_end()
       if gamma_returns and Sim.below(3) == 0 { bench.put("gamma", 1) }
       bench.top_up()
-      bench.acknowledge([next.held])
+      bench.acknowledge([next])
     }
 
     bench.top_up()
@@ -182,7 +180,7 @@ fn Load.turns(self, supply: Supply, gamma_returns: Bool) -> List<Turn> {
 
     rival = held.name
     time = @lengths[index_of(rival)][delivery % 2] * @unit()
-    running.push(Running { held, ends: bench.now + time })
+    bench.keep_busy(held, time)
     turns.push(Turn { rival, time })
   }
 

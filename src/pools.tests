@@ -1,8 +1,6 @@
 // What each account gets from a pool of workers when some have limits. These tests look only at
 // replies.
-import ./bench { Bench, Held, LimitLevel }
-
-data Running { held: Held, ends: Moment }
+import ./bench { Bench, LimitLevel }
 
 type Pool {
   bench: Bench = Bench.new(),
@@ -10,26 +8,27 @@ type Pool {
 
   // Whether the workers whose jobs end together all acknowledge before any asks for another.
   in_rounds: Bool = false,
-  running: List<Running> = [],
 }
 
 // Gives an account more jobs than there are workers. Each is replaced as it's delivered.
 fn Pool.add(edit self, name: Str, ms: Size = 1_000) { @bench.put(name, @workers + 1, ms) }
 
 fn Pool.end_next_job(edit self) {
-  next = @running.remove(@running.find_min_by(each => each.ends) else panic("none is running"))
-  @bench.wait(next.ends - @bench.now)
-  @bench.acknowledge([next.held])
-  if @in_rounds and @running.any(each => each.ends == @bench.now) { @end_next_job() }
+  ended = @bench.wait_for_next_end()
+  @bench.acknowledge([ended])
+  if @in_rounds and @bench.has_job_ending_now() { @end_next_job() }
 }
 
 // Makes this many deliveries, and returns whose they were.
 fn Pool.deliver(edit self, count: Size) -> List<Text> {
   List.filled_by(count, _ => {
-    while @running.size >= @workers or @bench.state.startable_jobs() == 0 { @end_next_job() }
+    while @bench.busy_workers() >= @workers or @bench.state.startable_jobs() == 0 {
+      @end_next_job()
+    }
+
     held = @bench.take_job()
     @bench.put_jobs(held.owner, 1, held.ms)
-    @running.push(Running { held, ends: @bench.now + held.ms * 1ms })
+    @bench.keep_busy(held, held.ms * 1ms)
     held.name
   })
 }
@@ -263,7 +262,7 @@ test "however long the limits were in force, nobody is owed more than a second f
   _ = pool.deliver(60 + Int(extra) % 8)
   for i in 0..tenants.size { pool.bench.set_limit("t{i}", none) }
   pool.add("zeta")
-  while not pool.running.is_empty() { pool.end_next_job() }
+  while pool.bench.busy_workers() > 0 { pool.end_next_job() }
 
   // One worker now evens them out. Even without limits, two may be a job apart for each worker.
   before = pool.bench.report("used")

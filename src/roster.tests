@@ -125,14 +125,12 @@ test "a customer that joins while long jobs are running gets no credit for their
 
 // ## Many workers
 
-data Running { ends: Moment, id: Text }
-
 // This knows nothing of how the queue chooses. The jobs' lengths are unpredictable, so that the
 // estimates are often far out, and a third of the attempts fail.
 test "busy customers stay within a few jobs of each other, however late one of them joins" {
   var rng = random.new(each(0..20))
   (workers, longest) = (4, 400)
-  var bench = bench_after(["WEIGHT acme 2", "WEIGHT late 1"]), running = List<Running>()
+  var bench = bench_after(["WEIGHT acme 2", "WEIGHT late 1"])
   var at_join = [0, 0, 0]
   for round in 0..200 {
     if round == 100 { at_join = used_per_weight(edit bench) }
@@ -142,14 +140,13 @@ test "busy customers stay within a few jobs of each other, however late one of t
       if (ready.get(i) else 0) <= workers { bench.put_jobs("{customer} ann", workers + 1, 0) }
     }
 
-    while running.size < workers {
-      words = bench.send("TAKE").words().map(word => copy word)
-      ms = if words[3] == "zeta" { 1 + rng.below(100) } else { [5, longest][rng.below(2)] }
-      running.push(Running { ends: bench.now + ms * 1ms, id: "{words[1]} {words[2]}" })
+    while bench.busy_workers() < workers {
+      held = bench.take_job()
+      ms = if held.name == "zeta" { 1 + rng.below(100) } else { [5, longest][rng.below(2)] }
+      bench.keep_busy(held, ms * 1ms)
     }
 
-    next = running.remove(running.find_min_by(each => each.ends) else panic("none is running"))
-    bench.wait(next.ends - bench.now)
+    next = bench.wait_for_next_end()
     expect bench.send("{["ACK", "ACK", "FAIL"][rng.below(3)]} {next.id}").starts_with("OK")
   }
 

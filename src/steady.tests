@@ -137,7 +137,6 @@ type Weight = Int where 1 <= it <= 4
 type Supply = all_at_once | after_delivery | just_in_time | replaced
 
 data Load { level: Level, weight: Weight, workers: Workers, busy_ms: Lengths, other_ms: Lengths }
-data Running { held: Held, ends: Moment }
 
 const deliveries = 30
 
@@ -151,11 +150,10 @@ fn order_of_jobs(load: Load, supply: Supply) -> List<Text> {
   // A lone worker's jobs are longer. With several, a PUT would record long jobs' time early, which
   // can fairly change the order.
   unit = if load.workers == 1 { 25ms } else { 1ms }
-  var running = List<Running>(), order = List<Text>(), cancelled = 0
+  var order = List<Text>(), cancelled = 0
   for _ in 0..deliveries {
-    if running.size == load.workers {
-      next = running.remove(running.find_min_by(each => each.ends) else panic("none is running"))
-      bench.wait(next.ends - bench.now)
+    if bench.busy_workers() == load.workers {
+      next = bench.wait_for_next_end()
       if supply is :replaced and bench.figure("other", "running") > 0 {
         latest = deliveries + 1 + order.count(name => name == "other") + 1 + cancelled
         expect bench.send("CANCEL {latest}") == "OK"
@@ -163,7 +161,7 @@ fn order_of_jobs(load: Load, supply: Supply) -> List<Text> {
       }
 
       top_up(edit bench)
-      bench.acknowledge([next.held])
+      bench.acknowledge([next])
     }
 
     top_up(edit bench)
@@ -171,7 +169,7 @@ fn order_of_jobs(load: Load, supply: Supply) -> List<Text> {
     if supply is :after_delivery | :replaced { top_up(edit bench) }
 
     lengths = if held.name == "busy" { load.busy_ms } else { load.other_ms }
-    running.push(Running { held, ends: bench.now + lengths[order.size % lengths.size] * unit })
+    bench.keep_busy(held, lengths[order.size % lengths.size] * unit)
     order.push(held.name)
   }
 

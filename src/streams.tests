@@ -1,6 +1,6 @@
 // What a steady account gets while newcomers keep coming, and how long those newcomers wait. These
 // tests look only at replies.
-import ./bench { Bench, Level }
+import ./bench { Bench, Held, Level }
 
 // Steady's jobs are all there from the start, or each is put just before it acknowledges the last.
 type Supply = all_at_once | before_ack
@@ -13,6 +13,9 @@ type Stream {
   // The newcomers that have a job ready, and how many TAKEs each has seen.
   in_line: Map<Text, Int> = Map(),
   longest_wait: Int = 0,
+
+  // The newcomers whose first job has been delivered, and who haven't had the chance of a second.
+  on_first_step: Set<Text> = Set(),
 }
 
 // Has newcomers put one job each, until this many of them have one ready.
@@ -24,28 +27,31 @@ fn Stream.top_up(edit self, count: Size, ms: Size = 1_000) {
   }
 }
 
-data Job { name: Text, id: Text, ends: Moment, ms: Size, is_first: Bool }
-
-fn Stream.start_job(edit self) -> Job {
-  held = @bench.take_job()
-  name = held.name
+fn Stream.start_job(edit self) -> Held {
+  job = @bench.take_job()
   for waiting in @in_line.keys() { @in_line.increment(waiting) }
   @longest_wait = max(@longest_wait, @in_line.values().max() else 0)
-  is_first = @in_line.swap_remove(name) is not none
-  Job { name, id: held.id, ends: @bench.now + held.ms * 1ms, ms: held.ms, is_first }
+  if @in_line.swap_remove(job.name) is not none { @on_first_step.add(job.name) }
+  job
 }
 
-fn Stream.run_until_end(edit self, job: Job) {
-  while job.ends - @bench.now > 20s {
+// Has a lone worker run a job that it has just started, and renew its lease meanwhile.
+fn Stream.finish(edit self, job: Held) {
+  ends = @bench.now + job.ms * 1ms
+  while ends - @bench.now > 20s {
     @bench.wait(20s)
     expect @bench.send("TOUCH {job.id}").starts_with("OK")
   }
 
-  @bench.wait(job.ends - @bench.now)
-  if job.name == "steady" and @supply is :before_ack { @bench.put("steady", 1, job.ms) }
+  @bench.wait(ends - @bench.now)
+  @resupply(job)
+  @bench.acknowledge([job])
 }
 
-fn Stream.acknowledge(edit self, job: Job) { expect @bench.send("ACK {job.id}").starts_with("OK") }
+// Puts steady's next job, if that's due before this one is acknowledged.
+fn Stream.resupply(edit self, job: Held) {
+  if job.name == "steady" and @supply is :before_ack { @bench.put("steady", 1, job.ms) }
+}
 
 // Has one worker run this many jobs, with this many newcomers in line at each TAKE. Returns whose
 // they were.
@@ -53,8 +59,7 @@ fn Stream.run(edit self, deliveries: Size, in_line: Size, ms: Size = 1_000) -> L
   List.filled_by(deliveries, _ => {
     @top_up(in_line, ms)
     job = @start_job()
-    @run_until_end(job)
-    @acknowledge(job)
+    @finish(job)
     job.name
   })
 }
@@ -143,7 +148,7 @@ test "a heavy account that keeps coming back from its limit does hold back a ste
   for round in 0..100 {
     order.append(stream.run(1, in_line: 2, ms: 100))
     if round % rounds_per_job == 0 {
-      stream.acknowledge(held)
+      stream.bench.acknowledge([held])
       stream.top_up(2, 100)
       held = stream.start_job()
     }
@@ -173,18 +178,19 @@ data Load {
 }
 
 // Waits for a free worker if there's none, and has it take a job. Returns whose that is.
-fn Stream.deliver(edit self, load: Load, edit running: List<Job>) -> Text {
-  if running.size == load.workers {
-    next = running.remove(running.find_min_by(job => job.ends) else panic("none is running"))
-    @run_until_end(next)
+fn Stream.deliver(edit self, load: Load) -> Text {
+  if @bench.busy_workers() == load.workers {
+    next = @bench.wait_for_next_end()
+    @resupply(next)
     if load.arrival is :before_ack { @top_up(load.in_line + 1, load.newcomer_ms) }
-    if load.has_second_steps and next.is_first { @bench.put(next.name, 1, next.ms) }
-    @acknowledge(next)
+    was_first = @on_first_step.swap_remove(next.name)
+    if load.has_second_steps and was_first { @bench.put(next.name, 1, next.ms) }
+    @bench.acknowledge([next])
   }
 
   @top_up(load.in_line, load.newcomer_ms)
   job = @start_job()
-  running.push(job)
+  @bench.keep_busy(job, job.ms * 1ms)
   if load.arrival is :after_take { @top_up(load.in_line + 1, load.newcomer_ms) }
   job.name
 }
@@ -195,7 +201,7 @@ test "whatever the stream, a steady account keeps getting turns" (
   first_ms: Length,
 ) {
   set_time_limit(120s)
-  var stream = Stream { bench: Bench(load.level), supply: load.supply }, running = List<Job>()
+  var stream = Stream { bench: Bench(load.level), supply: load.supply }
   stream.bench.set_weight("steady", weight)
   stream.bench.put("steady", 1, first_ms)
   if load.supply is :all_at_once { stream.bench.put("steady", 3, load.steady_ms) }
@@ -203,7 +209,7 @@ test "whatever the stream, a steady account keeps getting turns" (
   // Its share is at least a 20th, and its jobs are at most six times as long as the others.
   for _ in 0..4 {
     var passed_over = 0
-    while stream.deliver(load, edit running) != "steady" {
+    while stream.deliver(load) != "steady" {
       passed_over += 1
       expect passed_over <= 20 * 6
     }
@@ -220,9 +226,9 @@ test "at equal weights, with jobs of up to a second, a steady account gets its s
     newcomer_ms: 500 + drawn.newcomer_ms / 6,
   }
 
-  var stream = Stream { bench: Bench(load.level) }, running = List<Job>()
+  var stream = Stream { bench: Bench(load.level) }
   stream.bench.put("steady", 60, load.steady_ms)
-  for _ in 0..60 { _ = stream.deliver(load, edit running) }
+  for _ in 0..60 { _ = stream.deliver(load) }
 
   // It may be a turn behind, and have a job that isn't recorded yet.
   expect stream.bench.figure("steady", "ahead") >= -2_000
@@ -250,7 +256,7 @@ fn Crowd.steady_turns(self, holders: [Holder]) -> Size {
 
     stream.bench.wait(200ms)
     for job in running {
-      stream.acknowledge(job)
+      stream.bench.acknowledge([job])
       order.push(job.name)
     }
   }
@@ -356,8 +362,7 @@ fn History.waits(self, factor: Int) -> List<Size> {
 fn Stream.run_busy_job(edit self) -> Text {
   job = @start_job()
   if job.name.starts_with("rival") { @bench.put(job.name, 1, job.ms) }
-  @run_until_end(job)
-  @acknowledge(job)
+  @finish(job)
   job.name
 }
 
