@@ -1,6 +1,6 @@
 // Checks that workers can finish the jobs that the built server accepted as its memory filled.
 import settings
-import ../test/backlogs { Crowd }
+import ../test/support/backlogs { Crowd }
 
 fn main() {
   port = settings.port("PORT") else panic("PORT isn't set")

@@ -1,7 +1,7 @@
 // Checks that workers can finish a backlog, in whatever way it needs more memory than when it was
 // accepted, and whoever filled the rest.
 import settings
-import ../test/backlogs { Crowd, Growth }
+import ../test/support/backlogs { Crowd, Growth }
 
 fn main() {
   port = settings.port("PORT") else panic("PORT isn't set")

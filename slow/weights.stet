@@ -3,7 +3,7 @@
 import settings
 import tasks
 import server/listener { Connection }
-import ../test/harness { acknowledge, ask, check, start_server, stop_server, with_client }
+import ../test/support/harness { acknowledge, ask, check, start_server, stop_server, with_client }
 
 // How a request names a rival, for a weight and for a job.
 table Level | account: Str | user: Str {

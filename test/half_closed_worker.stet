@@ -4,7 +4,7 @@ import net
 import settings
 import tasks
 import server/listener { Connection }
-import ./harness { ask, check, start_server, stop_server, with_client }
+import ./support/harness { ask, check, start_server, stop_server, with_client }
 
 fn wait_and_leave(edit worker: Connection, port: net.Port) {
   worker.send("TAKE 60000\n")

@@ -3,7 +3,9 @@ import net
 import settings
 import tasks
 import server/listener { Connection }
-import ./harness { acknowledge, ask, check, start_server, stop_server, try_to_start, with_client }
+import ./support/harness {
+  acknowledge, ask, check, start_server, stop_server, try_to_start, with_client,
+}
 
 const clients = 50
 const accounts_per_client = 400

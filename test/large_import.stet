@@ -1,17 +1,18 @@
 // Checks the built server for what a simulation can't show: real sockets, a real kill, a large
-// import, the longest request and many running jobs.
+// import and the longest request.
 import exec
 import net
 import settings
 import tasks
 import server/listener { Connection }
-import ./harness { acknowledge, ask, check, next_line, start_server, stop_server, with_client }
+import ./support/harness {
+  acknowledge, ask, check, next_line, start_server, stop_server, with_client,
+}
 
 const producers = 20
 const jobs_per_producer = 1_000
 const import_size = producers * jobs_per_producer
 const workers = 50
-const held_per_worker = 100
 
 fn put_import(edit client: Connection) {
   for user in 0..jobs_per_producer {
@@ -68,32 +69,7 @@ fn check_import(port: net.Port) {
   stop_server(server)
 }
 
-fn hold_jobs(edit client: Connection) {
-  for _ in 0..held_per_worker {
-    check(ask(edit client, "PUT big ann row").starts_with("OK "), "a job is accepted")
-    check(ask(edit client, "TAKE").starts_with("RUN "), "a job is delivered")
-  }
-}
-
-fn check_newcomer_has_no_share(edit client: Connection, at_least_used: Int) {
-  check(ask(edit client, "PUT small bo row").starts_with("OK "), "a newcomer's job is accepted")
-  check(ask(edit client, "REPORT") == "OK 2", "there are two customers")
-  used = next_line(edit client).words().filter_map(word => word.strip_prefix("used=")?.to_int())
-  check(used[0] >= at_least_used, "the running jobs' time is recorded")
-  check(next_line(edit client).words().has("share=0"), "the newcomer has no share of it")
-}
-
-fn check_many_running(port: net.Port) {
-  server = start_server(port, "running", "1G")
-  _ = tasks.map_index(workers, _ => with_client(port, client => hold_jobs(edit client)))
-  _ = tasks.sleep(2s)
-  at_least_used = workers * held_per_worker * 2_000
-  with_client(port, client => check_newcomer_has_no_share(edit client, at_least_used))
-  stop_server(server)
-}
-
 fn main() {
   port = settings.port("PORT") else panic("PORT isn't set")
   check_import(port)
-  check_many_running(port)
 }

@@ -3,8 +3,8 @@ import net
 import settings
 import tasks
 import server/listener { Connection }
-import ./backlogs { check_backlog_drains }
-import ./harness { acknowledge, ask, check, start_server, stop_server, with_client }
+import ./support/backlogs { check_backlog_drains }
+import ./support/harness { acknowledge, ask, check, start_server, stop_server, with_client }
 
 const producers = 20
 const workers = 50

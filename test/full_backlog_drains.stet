@@ -1,7 +1,7 @@
 // Checks that workers can finish the jobs that the built server accepted as its memory filled.
 // slow/backlog.stet has more crowds.
 import settings
-import ./backlogs { Crowd }
+import ./support/backlogs { Crowd }
 
 fn main() {
   port = settings.port("PORT") else panic("PORT isn't set")

@@ -4,7 +4,7 @@ import exec
 import settings
 import tasks
 import server/listener { Connection }
-import ./harness { ask, check, next_line, start_server, stop_server, with_client }
+import ./support/harness { ask, check, next_line, start_server, stop_server, with_client }
 
 const clients = 50
 const jobs_per_client = 400

@@ -1,7 +1,7 @@
 // Checks that workers can finish a backlog that needs more memory than when it was accepted.
 // slow/growth.stet has every way that it can, for more crowds.
 import settings
-import ./backlogs { Crowd }
+import ./support/backlogs { Crowd }
 
 fn main() {
   port = settings.port("PORT") else panic("PORT isn't set")

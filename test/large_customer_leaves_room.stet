@@ -4,7 +4,7 @@ import net
 import settings
 import tasks
 import server/listener { Connection }
-import ./harness { acknowledge, ask, check, start_server, stop_server, with_client }
+import ./support/harness { acknowledge, ask, check, start_server, stop_server, with_client }
 
 const producers = 50
 

@@ -1,9 +1,10 @@
-// Checks that the built server keeps its speed while one customer has 50,000 jobs running.
+// Checks that the built server records the time of thousands of running jobs, and keeps its speed
+// while one customer has 50,000.
 import net
 import settings
 import tasks
 import server/listener { Connection }
-import ./harness { ask, check, next_line, start_server, stop_server, with_client }
+import ./support/harness { ask, check, next_line, start_server, stop_server, with_client }
 
 const clients = 50
 const jobs_per_client = 1_000
@@ -122,11 +123,38 @@ fn keeps_short_leases(port: net.Port, data: Str) -> Bool {
   is_quick
 }
 
+const held_per_client = 100
+
+fn start_own_jobs(edit client: Connection) {
+  for _ in 0..held_per_client {
+    check(ask(edit client, "PUT big ann row").starts_with("OK "), "a job is accepted")
+    check(ask(edit client, "TAKE").starts_with("RUN "), "a job is delivered")
+  }
+}
+
+fn check_newcomer_has_no_share(edit client: Connection, at_least_used: Int) {
+  check(ask(edit client, "PUT small bo row").starts_with("OK "), "a newcomer's job is accepted")
+  check(ask(edit client, "REPORT") == "OK 2", "there are two customers")
+  used = next_line(edit client).words().filter_map(word => word.strip_prefix("used=")?.to_int())
+  check(used[0] >= at_least_used, "the running jobs' time is recorded")
+  check(next_line(edit client).words().has("share=0"), "the newcomer has no share of it")
+}
+
+fn check_time_is_recorded_for_newcomer(port: net.Port) {
+  server = start_server(port, "running", "1G")
+  _ = tasks.map_index(clients, _ => with_client(port, client => start_own_jobs(edit client)))
+  _ = tasks.sleep(2s)
+  at_least_used = clients * held_per_client * 2_000
+  with_client(port, client => check_newcomer_has_no_share(edit client, at_least_used))
+  stop_server(server)
+}
+
 // The machine may be busy with something else during a try.
 const tries = ["a", "b", "c"]
 
 fn main() {
   port = settings.port("PORT") else panic("PORT isn't set")
+  check_time_is_recorded_for_newcomer(port)
   check(tries.any(name => keeps_its_speed(port, "speed-{name}")), "a run of requests is quick")
   check(
     tries.any(name => keeps_short_leases(port, "leases-{name}")),
