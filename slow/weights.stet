@@ -3,7 +3,8 @@
 import settings
 import tasks
 import server/listener { Connection }
-import ../test/support/harness { acknowledge, ask, check, start_server, stop_server, with_client }
+import ../test/support/harness { ask, check, start_server, stop_server, with_client }
+import ../test/support/worker { worker }
 
 // How a request names a rival, for a weight and for a job.
 table Level | account: Str | user: Str {
@@ -22,10 +23,10 @@ fn Level.put(self, edit client: Connection, name: Str) {
 
 // Runs a job for 5 ms, and returns whether it was small's.
 fn run_job(edit client: Connection) -> Bool {
-  delivery = ask(edit client, "TAKE")
+  delivery = worker.take_job(edit client)
   _ = tasks.sleep(5ms)
-  _ = acknowledge(edit client, delivery)
-  delivery.ends_with(" small")
+  _ = worker.acknowledge(edit client, delivery)
+  delivery.line.ends_with(" small")
 }
 
 fn Level.check_wait(self, edit client: Connection, weight: Int) {

@@ -4,7 +4,10 @@ import exec
 import settings
 import tasks
 import server/listener { Connection }
-import ./support/harness { ask, check, next_line, start_server, stop_server, with_client }
+import ./support/harness {
+  ask, check, next_line, start_server, stop_server, with_client, with_clients,
+}
+import ./support/worker { worker }
 
 const clients = 50
 const jobs_per_client = 400
@@ -28,17 +31,6 @@ fn cancel_jobs(edit client: Connection, number: Int) {
   }
 }
 
-// Returns the attempts that it was given, as a request names them.
-fn hold_jobs(edit client: Connection) -> List<Text> {
-  var held = List<Text>()
-  for _ in 0..held_per_worker {
-    delivery = ask(edit client, "TAKE")
-    if delivery.words().list()[..] is ["RUN", job, attempt, ..] { held.push("{job} {attempt}") }
-  }
-
-  held
-}
-
 fn check_only_one_job_is_left(edit client: Connection, held: [Text]) {
   var recorded = 0
   for id in held {
@@ -58,13 +50,18 @@ fn check_only_one_job_is_left(edit client: Connection, held: [Text]) {
 fn main() {
   port = settings.port("PORT") else panic("PORT isn't set")
   killed = start_server(port, "cancelled", "1G")
-  _ = tasks.map_index(clients, i => with_client(port, client => put_import(edit client, i)))
-  held_first = tasks.map_index(clients, _ => with_client(port, client => hold_jobs(edit client)))
+  _ = with_clients(port, clients, (client, i) => put_import(edit client, i))
+  held_first =
+    with_clients(port, clients, (client, _) => worker.hold_jobs(edit client, held_per_worker))
   _ = tasks.sleep(1s)
 
   (_, held_later) = tasks.all(
-    () => tasks.map_index(clients, i => with_client(port, client => cancel_jobs(edit client, i))),
-    () => tasks.map_index(clients, _ => with_client(port, client => hold_jobs(edit client))),
+    () => with_clients(port, clients, (client, i) => cancel_jobs(edit client, i)),
+    () => with_clients(
+      port,
+      clients,
+      (client, _) => worker.hold_jobs(edit client, held_per_worker),
+    ),
   )
   reply = with_client(port, client => ask(edit client, "PUT big ann wanted"))
   check(reply == "OK {import_size + 1}", "no id is used again")

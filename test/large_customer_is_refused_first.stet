@@ -1,9 +1,12 @@
 // Checks that one customer's users leave room in the built server's memory for other customers.
 import net
 import settings
-import tasks
 import server/listener { Connection }
-import ./support/harness { acknowledge, ask, check, start_server, stop_server, with_client }
+import ./support/harness {
+  ask, check, check_new_customers_get_in, is_accepted, start_server, stop_server, with_client,
+  with_clients,
+}
+import ./support/worker { worker }
 
 const producers = 50
 
@@ -22,11 +25,10 @@ fn Opening.request(self, customer: Str, user: Str) -> Text {
 fn add_users(edit client: Connection, opening: Opening, producer: Int) -> Int {
   var accepted = 0, refused = 0
   for number in 0..100_000 {
-    reply = ask(edit client, opening.request("acme", (number * producers + producer).zero_pad(128)))
-    if reply.starts_with("OK") {
+    user = (number * producers + producer).zero_pad(128)
+    if is_accepted(edit client, opening.request("acme", user)) {
       if refused == 0 { accepted += 1 }
     } else {
-      check(reply == "ERR unavailable", "memory ran short")
       refused += 1
       if refused == 20_000 / producers { return accepted }
     }
@@ -57,32 +59,22 @@ fn check_thousandth_user_is_last(edit client: Connection, opening: Opening) {
   check(ask(edit client, "USERS mid 999") == "OK 0", "a refusal changes nothing")
 }
 
-fn check_others_get_in(edit client: Connection) {
-  for number in 0..1_000 {
-    check(ask(edit client, "PUT c{number} ann row").starts_with("OK "), "a new customer gets in")
-  }
-
+fn check_other_requests_go_on(edit client: Connection) {
+  check_new_customers_get_in(edit client)
   check(ask(edit client, "PUT beta bo row").starts_with("OK "), "a small customer adds a user")
   reply = ask(edit client, "PUT acme {0.zero_pad(128)} row")
   check(reply.starts_with("OK "), "a user that's already known can put a job")
-  for _ in 0..200 {
-    delivery = ask(edit client, "TAKE")
-    _ = acknowledge(edit client, delivery)
-  }
+  worker.run_jobs(edit client, 200)
 }
 
 fn check_room_is_left(port: net.Port, opening: Opening) {
   server = start_server(port, opening.name, "64M")
   with_client(port, client => check(ask(edit client, "PUT beta ann row") == "OK 1", "beta is in"))
   with_client(port, client => add_999_users(edit client))
-  accepted =
-    tasks.map_index(producers, i => with_client(port, client => add_users(edit client, opening, i)))
+  accepted = with_clients(port, producers, (client, i) => add_users(edit client, opening, i))
   check(accepted.sum() >= 30_000, "a customer can have 30,000 users")
-  with_client(port, client => check_others_get_in(edit client))
-  _ = tasks.map_index(
-    producers,
-    i => with_client(port, client => add_small_customer(edit client, i)),
-  )
+  with_client(port, client => check_other_requests_go_on(edit client))
+  _ = with_clients(port, producers, (client, i) => add_small_customer(edit client, i))
   with_client(port, client => check_thousandth_user_is_last(edit client, opening))
   stop_server(server)
 }

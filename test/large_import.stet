@@ -3,11 +3,11 @@
 import exec
 import net
 import settings
-import tasks
 import server/listener { Connection }
 import ./support/harness {
-  acknowledge, ask, check, next_line, start_server, stop_server, with_client,
+  ask, check, next_line, start_server, stop_server, with_client, with_clients,
 }
+import ./support/worker { Worker, worker }
 
 const producers = 20
 const jobs_per_producer = 1_000
@@ -27,20 +27,10 @@ fn check_longest_job_goes_first(edit client: Connection) {
   check(ask(edit client, "PUT {name} {name} {payload}") == "OK {id}", "no job was lost")
 
   // It's level with the import, whose first job wins the tie. That job's estimate then decides.
-  check(ask(edit client, "TAKE").starts_with("RUN "), "the import starts")
-  delivery = ask(edit client, "TAKE")
-  check(delivery == "RUN {id} 1 {name} {name} 3600000 {payload}", "a new customer is next")
-  _ = acknowledge(edit client, delivery)
-}
-
-// Returns the time recorded for each job that it ran.
-fn work(edit client: Connection) -> List<Int> {
-  var times = List<Int>()
-  loop {
-    delivery = ask(edit client, "TAKE 200")
-    if delivery == "NONE" { return times }
-    times.push(acknowledge(edit client, delivery))
-  }
+  _ = worker.take_job(edit client)
+  delivery = worker.take_job(edit client)
+  check(delivery.line == "RUN {id} 1 {name} {name} 3600000 {payload}", "a new customer is next")
+  _ = worker.acknowledge(edit client, delivery)
 }
 
 fn check_report(edit client: Connection, acknowledged: Int) {
@@ -58,12 +48,12 @@ fn check_report(edit client: Connection, acknowledged: Int) {
 
 fn check_import(port: net.Port) {
   killed = start_server(port, "import", "1G")
-  _ = tasks.map_index(producers, _ => with_client(port, client => put_import(edit client)))
+  _ = with_clients(port, producers, (client, _) => put_import(edit client))
   _ = exec.stop(killed, :kill, 10s)
 
   server = start_server(port, "import", "1G")
   with_client(port, client => check_longest_job_goes_first(edit client))
-  times = tasks.map_index(workers, _ => with_client(port, client => work(edit client)))
+  times = with_clients(port, workers, (client, _) => Worker { wait_ms: 200 }.drain(edit client))
   check(times.sum(each => each.size) == import_size - 1, "every other job ran once")
   with_client(port, client => check_report(edit client, times.sum(each => each.sum())))
   stop_server(server)

@@ -1,11 +1,11 @@
 // Checks the built server with a great many accounts held back by their limits.
 import net
 import settings
-import tasks
 import server/listener { Connection }
 import ./support/harness {
-  acknowledge, ask, check, start_server, stop_server, try_to_start, with_client,
+  ask, check, start_server, stop_server, try_to_start, with_client, with_clients,
 }
+import ./support/worker { worker }
 
 const clients = 50
 const accounts_per_client = 400
@@ -32,9 +32,9 @@ fn time_for_jobs(edit client: Connection) -> Duration {
 
   started = Clock.monotonic()
   for _ in 0..1_000 {
-    delivery = ask(edit client, "TAKE")
-    check(delivery.ends_with(" acme ann 3600000 x"), "only ann's jobs are delivered")
-    _ = acknowledge(edit client, delivery)
+    delivery = worker.take_job(edit client)
+    check(delivery.line.ends_with(" acme ann 3600000 x"), "only ann's jobs are delivered")
+    _ = worker.acknowledge(edit client, delivery)
   }
 
   time = Clock.monotonic() - started
@@ -51,10 +51,7 @@ fn time_on(port: net.Port, data: Str) -> Duration {
 
 fn check_take_is_no_slower(port: net.Port) {
   server = start_server(port, "paused", "1G")
-  _ = tasks.map_index(
-    clients,
-    i => with_client(port, client => add_paused_accounts(edit client, i)),
-  )
+  _ = with_clients(port, clients, (client, i) => add_paused_accounts(edit client, i))
   stop_server(server)
 
   // The machine may be busy with something else during a try.
@@ -75,13 +72,13 @@ fn add_busy_customers(edit client: Connection, number: Int) {
 
 fn take_all(edit client: Connection) -> Int {
   var taken = 0
-  while ask(edit client, "TAKE").starts_with("RUN ") { taken += 1 }
+  while worker.try_take(edit client) is not none { taken += 1 }
   taken
 }
 
 fn check_new_default_reaches_everyone(port: net.Port) {
   first = start_server(port, "busy", "1G")
-  _ = tasks.map_index(clients, i => with_client(port, client => add_busy_customers(edit client, i)))
+  _ = with_clients(port, clients, (client, i) => add_busy_customers(edit client, i))
   stop_server(first)
 
   if try_to_start(port, "busy", "1G", ["--max-running", "0"]) is some(server) {
@@ -91,7 +88,7 @@ fn check_new_default_reaches_everyone(port: net.Port) {
 
   for most in 1..=2 {
     server = try_to_start(port, "busy", "1G", ["--max-running", "{most}"]) else panic("it failed")
-    taken = tasks.map_index(clients, _ => with_client(port, client => take_all(edit client)))
+    taken = with_clients(port, clients, (client, _) => take_all(edit client))
     check(taken.sum() == clients * accounts_per_client, "each customer starts one more job")
     stop_server(server)
   }

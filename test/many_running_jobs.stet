@@ -4,7 +4,10 @@ import net
 import settings
 import tasks
 import server/listener { Connection }
-import ./support/harness { ask, check, next_line, start_server, stop_server, with_client }
+import ./support/harness {
+  ask, check, next_line, start_server, stop_server, with_client, with_clients,
+}
+import ./support/worker { worker }
 
 const clients = 50
 const jobs_per_client = 1_000
@@ -17,10 +20,7 @@ fn send_many(edit client: Connection, request: Str, reply: Str) {
 
 fn start_import(port: net.Port) {
   for (request, reply) in [("PUT big ann x", "OK "), ("TAKE", "RUN ")] {
-    _ = tasks.map_index(
-      clients,
-      _ => with_client(port, client => send_many(edit client, request, reply)),
-    )
+    _ = with_clients(port, clients, (client, _) => send_many(edit client, request, reply))
   }
 }
 
@@ -90,9 +90,9 @@ fn put_and_take(edit client: Connection, users: Size) -> List<Text> {
   }
 
   List.filled_by(users, _ => {
-    delivery = ask(edit client, "TAKE")
-    ["RUN", job, attempt, "small", ..] = delivery.words().list()[..] else panic("got {delivery}")
-    "{job} {attempt}"
+    delivery = worker.take_job(edit client)
+    check(delivery.customer == "small", "small's jobs go first")
+    delivery.id
   })
 }
 
@@ -128,7 +128,7 @@ const held_per_client = 100
 fn start_own_jobs(edit client: Connection) {
   for _ in 0..held_per_client {
     check(ask(edit client, "PUT big ann row").starts_with("OK "), "a job is accepted")
-    check(ask(edit client, "TAKE").starts_with("RUN "), "a job is delivered")
+    _ = worker.take_job(edit client)
   }
 }
 
@@ -142,7 +142,7 @@ fn check_newcomer_has_no_share(edit client: Connection, at_least_used: Int) {
 
 fn check_time_is_recorded_for_newcomer(port: net.Port) {
   server = start_server(port, "running", "1G")
-  _ = tasks.map_index(clients, _ => with_client(port, client => start_own_jobs(edit client)))
+  _ = with_clients(port, clients, (client, _) => start_own_jobs(edit client))
   _ = tasks.sleep(2s)
   at_least_used = clients * held_per_client * 2_000
   with_client(port, client => check_newcomer_has_no_share(edit client, at_least_used))

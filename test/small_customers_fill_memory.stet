@@ -1,10 +1,12 @@
 // Checks who the built server refuses as its memory runs short.
 import net
 import settings
-import tasks
 import server/listener { Connection }
 import ./support/backlogs { check_backlog_drains }
-import ./support/harness { acknowledge, ask, check, start_server, stop_server, with_client }
+import ./support/harness {
+  ask, check, is_accepted, start_server, stop_server, with_client, with_clients,
+}
+import ./support/worker { worker }
 
 const producers = 20
 const workers = 50
@@ -12,28 +14,17 @@ const workers = 50
 // Returns the number that were accepted. No customer gets enough of them to be refused early.
 fn put_new_users_until_refused(edit client: Connection, producer: Int) -> Int {
   for user in 0..100_000 {
-    reply = ask(edit client, "PUT c{producer}-{user / 1_000} {user.zero_pad(128)} row")
-    if reply.starts_with("OK ") { continue }
-    check(reply == "ERR unavailable", "memory ran short")
-    return user
+    request = "PUT c{producer}-{user / 1_000} {user.zero_pad(128)} row"
+    if not is_accepted(edit client, request) { return user }
   }
 
   panic("memory never ran short")
 }
 
-fn check_queue_still_works(edit client: Connection) {
-  for _ in 0..200 {
-    delivery = ask(edit client, "TAKE")
-    _ = acknowledge(edit client, delivery)
-  }
-}
-
 fn check_full_memory(port: net.Port) {
   server = start_server(port, "crowd", "64M")
-  accepted = tasks.map_index(
-    producers,
-    i => with_client(port, client => put_new_users_until_refused(edit client, i)),
-  )
+  accepted =
+    with_clients(port, producers, (client, i) => put_new_users_until_refused(edit client, i))
   check(accepted.sum() >= 80_000, "small customers can use half of the memory")
 
   // New users are refused a little sooner, but one step in the caches' growth may pass both points.
@@ -43,10 +34,7 @@ fn check_full_memory(port: net.Port) {
     check_backlog_drains(port, accepted.sum(), [known])
   } else {
     check(reply.starts_with("OK "), "a user that's already known can put a job")
-    _ = tasks.map_index(
-      workers,
-      _ => with_client(port, client => check_queue_still_works(edit client)),
-    )
+    _ = with_clients(port, workers, (client, _) => worker.run_jobs(edit client, 200))
   }
 
   stop_server(server)

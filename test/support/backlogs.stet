@@ -3,8 +3,8 @@ import codec
 import net
 import sha256
 import tasks
-import server/listener { Connection }
-import ./harness { acknowledge, ask, check, start_server, stop_server, with_client }
+import ./harness { ask, check, is_accepted, start_server, stop_server, with_client, with_clients }
+import ./worker { worker }
 
 const producers = 50
 const workers = 20
@@ -26,12 +26,10 @@ data Replies { accepted: List<Text> = [], refused: List<Text> = [] }
 
 // Sends a request for each owner, from all the producers at once.
 fn send_for(port: net.Port, owners: [Text], verb: Str, last_word: Str) -> Replies {
-  parts = tasks.map_index(producers, producer => with_client(port, client => {
+  parts = with_clients(port, producers, (client, producer) => {
     var replies = Replies {}
     for i in producer..owners.size by producers {
-      reply = ask(edit client, "{verb} {owners[i]} {last_word}".trim())
-      check(reply.starts_with("OK") or reply == "ERR unavailable", "only memory runs short")
-      if reply.starts_with("OK") {
+      if is_accepted(edit client, "{verb} {owners[i]} {last_word}".trim()) {
         replies.accepted.push(owners[i])
       } else {
         replies.refused.push(owners[i])
@@ -39,7 +37,7 @@ fn send_for(port: net.Port, owners: [Text], verb: Str, last_word: Str) -> Replie
     }
 
     replies
-  }))
+  })
 
   Replies {
     accepted: parts.flat_map(part => copy part.accepted),
@@ -47,20 +45,9 @@ fn send_for(port: net.Port, owners: [Text], verb: Str, last_word: Str) -> Replie
   }
 }
 
-// Returns the number of jobs that it finished.
-fn work(edit client: Connection) -> Int {
-  var finished = 0
-  loop {
-    delivery = ask(edit client, "TAKE")
-    if delivery == "NONE" { return finished }
-    _ = acknowledge(edit client, delivery)
-    finished += 1
-  }
-}
-
 // `known` has users that have an account, and the first has to get in afterward.
 pub fn check_backlog_drains(port: net.Port, jobs: Size, known: [Text]) {
-  finished = tasks.map_index(workers, _ => with_client(port, client => work(edit client)))
+  finished = with_clients(port, workers, (client, _) => worker.drain(edit client).size)
   check(finished.sum() == jobs, "every job that was accepted is finished")
 
   owner = known.first() else panic("memory never ran short")
@@ -96,20 +83,15 @@ pub type Growth =
   | long_payloads  // The jobs are 16 KB each.
   | one_import     // The jobs are all one user's.
 
-// Takes this many jobs and holds them. Returns their attempts, as a request names them.
-fn hold_jobs(port: net.Port, count: Size) -> List<Text> {
-  parts = tasks.map_index(producers, producer => with_client(port, client => {
-    var held = List<Text>()
-    for _ in producer..count by producers {
-      delivery = ask(edit client, "TAKE")
-      ["RUN", job, attempt, ..] = delivery.words().list()[..] else panic("got {delivery}")
-      held.push("{job} {attempt}")
-    }
+// Has the producers take this many jobs between them. Returns the attempts.
+fn start_jobs(port: net.Port, count: Size) -> List<Text> {
+  parts = with_clients(port, producers, (client, number) => {
+    worker.hold_jobs(edit client, takes: (count - number).ceil_div(producers))
+  })
 
-    held
-  }))
-
-  parts.flat_map(part => copy part)
+  held = parts.flat_map(part => copy part)
+  check(held.size == count, "each TAKE gets a job")
+  held
 }
 
 // Sends a request that mustn't be refused for each of these.
@@ -139,7 +121,7 @@ pub fn Crowd.check_backlog_can_grow(self, port: net.Port, growth: Growth) {
     :later_weights => _ = send_for(port, puts.accepted, "WEIGHT", "2")
     :pause_lifted => insist(port, users, "LIMIT", "default")
     :retries | :all_held => {
-      held = hold_jobs(port, if growth is :retries { jobs } else { jobs / 2 })
+      held = start_jobs(port, if growth is :retries { jobs } else { jobs / 2 })
       jobs += send_for(port, puts.refused, "PUT", payload).accepted.size
       insist(port, held, "FAIL")
       _ = tasks.sleep(2s)

@@ -1,6 +1,7 @@
 // Starts the built server for a script, and talks to it.
 import exec
 import net
+import tasks
 import unix
 import server/listener { Connection }
 
@@ -30,6 +31,18 @@ pub fn try_to_start(
   server
 }
 
+pub fn stop_server(server: exec.Child) {
+  // On Windows, :term is a kill.
+  stopped = exec.stop(server, :term, 10s)
+  check(stopped is :exited(0) or Process.system() is :windows, "the server stops cleanly")
+}
+
+pub fn check(holds: Bool, what: Str) {
+  if not holds { panic("it isn't true that {what}") }
+}
+
+// ## Clients
+
 pub fn with_client<T: Owned, E>(
   port: net.Port,
   talk: concurrent fn(edit Connection) -> T fails E,
@@ -39,6 +52,15 @@ pub fn with_client<T: Owned, E>(
   talk(edit connection)
 }
 
+// Has this many clients talk at once, each of which is given its number.
+pub fn with_clients<T: Owned>(
+  port: net.Port,
+  count: Size,
+  talk: concurrent fn(edit Connection, Int) -> T fails listener.EndReason,
+) -> List<T> {
+  tasks.map_index(count, number => with_client(port, client => talk(edit client, number)))
+}
+
 pub fn next_line(edit client: Connection) -> Text { client.read_line(100_000).utf8_lossy() }
 
 pub fn ask(edit client: Connection, request: Str) -> Text {
@@ -46,19 +68,15 @@ pub fn ask(edit client: Connection, request: Str) -> Text {
   next_line(edit client)
 }
 
-pub fn check(holds: Bool, what: Str) {
-  if not holds { panic("it isn't true that {what}") }
+// Returns false if the request is refused for want of memory.
+pub fn is_accepted(edit client: Connection, request: Str) -> Bool {
+  reply = ask(edit client, request)
+  check(reply.starts_with("OK") or reply == "ERR unavailable", "only memory runs short")
+  reply.starts_with("OK")
 }
 
-// Acknowledges the job that a reply delivered, and returns the time recorded.
-pub fn acknowledge(edit client: Connection, delivery: Str) -> Int {
-  ["RUN", job, attempt, ..] = delivery.words().list()[..] else panic("got {delivery}")
-  reply = ask(edit client, "ACK {job} {attempt}")
-  reply.strip_prefix("OK ")?.to_int() else panic("got {reply}")
-}
-
-pub fn stop_server(server: exec.Child) {
-  // On Windows, :term is a kill.
-  stopped = exec.stop(server, :term, 10s)
-  check(stopped is :exited(0) or Process.system() is :windows, "the server stops cleanly")
+pub fn check_new_customers_get_in(edit client: Connection) {
+  for number in 0..1_000 {
+    check(ask(edit client, "PUT c{number} ann row").starts_with("OK "), "a new customer gets in")
+  }
 }
