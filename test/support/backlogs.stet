@@ -4,7 +4,7 @@ import net
 import sha256
 import tasks
 import ./harness { ask, check, is_accepted, start_server, stop_server, with_client, with_clients }
-import ./worker { worker }
+import ./worker { Worker }
 
 const producers = 50
 const workers = 20
@@ -29,7 +29,7 @@ fn send_for(port: net.Port, owners: [Text], verb: Str, last_word: Str) -> Replie
   parts = with_clients(port, producers, (client, producer) => {
     var replies = Replies {}
     for i in producer..owners.size by producers {
-      if is_accepted(edit client, "{verb} {owners[i]} {last_word}".trim()) {
+      if is_accepted(edit client, "{verb} {owners[i]} {last_word}") {
         replies.accepted.push(owners[i])
       } else {
         replies.refused.push(owners[i])
@@ -46,7 +46,7 @@ fn send_for(port: net.Port, owners: [Text], verb: Str, last_word: Str) -> Replie
 }
 
 // `known` has users that have an account, and the first has to get in afterward.
-pub fn check_backlog_drains(port: net.Port, jobs: Size, known: [Text]) {
+pub fn check_backlog_drains(port: net.Port, jobs: Size, known: [Text], worker: Worker = Worker {}) {
   finished = with_clients(port, workers, (client, _) => worker.drain(edit client).size)
   check(finished.sum() == jobs, "every job that was accepted is finished")
 
@@ -84,7 +84,7 @@ pub type Growth =
   | one_import     // The jobs are all one user's.
 
 // Has the producers take this many jobs between them. Returns the attempts.
-fn start_jobs(port: net.Port, count: Size) -> List<Text> {
+fn start_jobs(port: net.Port, count: Size, worker: Worker) -> List<Text> {
   parts = with_clients(port, producers, (client, number) => {
     worker.hold_jobs(edit client, takes: (count - number).ceil_div(producers))
   })
@@ -94,9 +94,14 @@ fn start_jobs(port: net.Port, count: Size) -> List<Text> {
   held
 }
 
-// Sends a request that mustn't be refused for each of these.
-fn insist(port: net.Port, subjects: [Text], verb: Str, last_word: Str = "") {
-  check(send_for(port, subjects, verb, last_word).refused.is_empty(), "{verb} is never refused")
+fn fail_jobs(port: net.Port, held: [Text], worker: Worker) {
+  _ = with_clients(port, producers, (client, number) => {
+    for i in number..held.size by producers { worker.fail_job(edit client, held[i]) }
+  })
+}
+
+fn set_limits(port: net.Port, users: [Text], limit: Str) {
+  check(send_for(port, users, "LIMIT", limit).refused.is_empty(), "LIMIT is never refused")
 }
 
 // Whatever is accepted until the memory is full, workers can finish it.
@@ -105,7 +110,7 @@ pub fn Crowd.check_backlog_can_grow(self, port: net.Port, growth: Growth) {
   first_weight = if growth is :later_weights | :all_held { "1" } else { "2" }
   users = send_for(port, @owners(), "WEIGHT", first_weight).accepted
   check(users.size < @users, "the crowd fills the memory")
-  if growth is :pause_lifted { insist(port, users, "LIMIT", "0") }
+  if growth is :pause_lifted { set_limits(port, users, "0") }
 
   owners = match growth {
     :all_held => users.flat_map(owner => List.filled(2, copy owner))
@@ -117,18 +122,22 @@ pub fn Crowd.check_backlog_can_grow(self, port: net.Port, growth: Growth) {
   var puts = send_for(port, owners, "PUT", payload)
   var jobs = puts.accepted.size
   check(jobs >= 100, "jobs are accepted")
+
+  // With thousands of jobs running and the memory full, README.md says that workers may be refused
+  // for a moment.
+  worker = Worker { patience: if growth is :retries { 10s } else { 0s } }
   match growth {
     :later_weights => _ = send_for(port, puts.accepted, "WEIGHT", "2")
-    :pause_lifted => insist(port, users, "LIMIT", "default")
+    :pause_lifted => set_limits(port, users, "default")
     :retries | :all_held => {
-      held = start_jobs(port, if growth is :retries { jobs } else { jobs / 2 })
+      held = start_jobs(port, if growth is :retries { jobs } else { jobs / 2 }, worker)
       jobs += send_for(port, puts.refused, "PUT", payload).accepted.size
-      insist(port, held, "FAIL")
+      fail_jobs(port, held, worker)
       _ = tasks.sleep(2s)
     }
     :just_running | :long_payloads | :one_import => {}
   }
 
-  check_backlog_drains(port, jobs, puts.refused + users)
+  check_backlog_drains(port, jobs, puts.refused + users, worker)
   stop_server(server)
 }
