@@ -241,7 +241,7 @@ test "each account gets about its weighted share, or all that its limit allows i
   // Each may be a tenth short, and have a job for each worker that's yet to be run or recorded.
   (used, ms) = (pool.bench.report("used"), (pool.bench.now - Moment.epoch()).ms())
   for i, part in fair_thousandths(tenants, workers) {
-    // As NOTES.md says, it may be more if a light rival's turn outlasts its allowance.
+    // As rule 10 in NOTES.md says, it may be more if a light rival's turn outlasts its allowance.
     is_covered = tenants.all(rival => tenants[i].weight <= workers * rival.weight)
     tenths = if is_covered or tenants[i].limit is none { 9 } else { 7 }
     expect used[i] >= part * ms / 1_000 * tenths / 10 - (1 + part.ceil_div(1_000)) * 1_000
