@@ -28,6 +28,7 @@ pub fn State.prepare_for(
   }
 
   time = min(arrived, now)  // The clock may have been set back since it arrived.
+  if @is_recorded_near(time) { return true }
   if not (@calls_for_recording(command, now, policy) and @recording_lags(time)) { return true }
 
   :end(id, _) = command else {
@@ -85,9 +86,12 @@ fn State.has_one_job_ready(self, owner: Owner) -> Bool {
   user.totals.ready == 1
 }
 
+// Whether nothing can be lagging at `time`. This is usually so, and needs no lookup in any table.
+fn State.is_recorded_near(self, time: Moment) -> Bool { time - @recorded_until < least_allowed_lag }
+
 // Whether any running attempt has too much of its time before `time` unrecorded.
 fn State.recording_lags(edit self, time: Moment) -> Bool {
-  if time - @recorded_until < least_allowed_lag { return false }  // This saves counting them.
+  if @is_recorded_near(time) { return false }
   allowance = allowed_lag(@attempts.all_by(it => it.running).count())
   if time - @recorded_until < allowance { return false }
 
